@@ -1,0 +1,106 @@
+// An endless rotation, stored in space that depends on its tasks and not on its length.
+//
+// Slots are dealt to a number of lanes in turn, and one pass over the lanes is a round. A lane is
+// spare, or belongs to one task, or is split between its even and its odd rounds. Each half can be
+// split again, so a lane is a binary tree that's walked by the round's bits, lowest first. A leaf
+// at depth k comes up once in every lane_count * 2^k slots, and no slot can have two tasks.
+import ./task { Gap, Slot, TaskId }
+
+// A visit to a task in the first slot, and again in each period after it.
+pub data Beat { task: TaskId, first: Slot, period: Gap }
+
+// A split says how far ahead its half for even rounds is stored. The other half follows that one.
+type Node = spare | visit(TaskId) | split(Distance)
+type Distance = u32 where it >= 1
+
+// Round 0 begins in the slot `origin`. The first used_lanes nodes are the roots of the first lanes,
+// and every later lane is spare.
+pub type Rotation {
+  pub readonly origin: Slot,
+  pub readonly lane_count: Gap,
+  used_lanes: Size,
+  nodes: List<Node>,
+}
+
+// Each period has to be lane_count times a power of two, and no two beats may ever meet. Memory is
+// needed for each lane up to the highest that has a beat, so fill the low lanes first.
+pub fn Rotation.new(origin: Slot, lane_count: Gap, beats: [Beat]) -> Rotation {
+  var used_lanes = 0
+  for beat in beats {
+    used_lanes = max(used_lanes, (beat.first - origin) % lane_count + 1)
+  }
+
+  var nodes = List.filled(used_lanes, Node.spare)
+  for beat in beats {
+    offset = beat.first - origin
+    rounds = beat.period / lane_count
+    add_leaf(edit nodes, offset % lane_count, offset / lane_count, rounds, beat.task)
+  }
+
+  Rotation { origin, lane_count, used_lanes, nodes }
+}
+
+// Gives a task one round of a lane, and the same lane again each time that `rounds` have passed.
+fn add_leaf(edit nodes: List<Node>, lane: Int, round: Int, rounds: Int, task: TaskId) {
+  require rounds.is_power_of_two()
+
+  var at = lane
+  for depth in 0..rounds.trailing_zeros() {
+    if nodes[at] is :spare {
+      nodes[at] = :split(u32(nodes.size - at))
+      nodes.grow_by(2, :spare)
+    }
+
+    :split(distance) = nodes[at] else panic("two beats meet")
+    at += Int(distance) + ((round >> depth) & 1)
+  }
+
+  if nodes[at] is not :spare { panic("two beats meet") }
+  nodes[at] = :visit(task)
+}
+
+// The task that a slot belongs to, or none if it's spare. This is what a rotation means.
+pub spec fn Rotation.owner(self, slot: Int) -> TaskId? {
+  offset = slot - @origin
+  if offset < 0 or offset % @lane_count >= @used_lanes { return none }
+  leaf_owner(@nodes, offset % @lane_count, offset / @lane_count)
+}
+
+spec fn leaf_owner(nodes: [Node], at: Int, round: Int) -> TaskId? {
+  decreases nodes.size - at
+
+  if not (0 <= at < nodes.size) or round < 0 { return none }
+  match nodes[at] {
+    :spare => none
+    :visit(task) => task
+    :split(distance) => leaf_owner(nodes, at + distance + round % 2, round / 2)
+  }
+}
+
+pub fn Rotation.visit_at(self, slot: Slot) -> TaskId? {
+  require slot >= @origin
+  claim result == @owner(slot)
+
+  @visit_in((slot - @origin) % @lane_count, (slot - @origin) / @lane_count)
+}
+
+// Like visit_at, but it needs no division, for a caller that counts lanes and rounds itself.
+pub inline fn Rotation.visit_in(self, lane: Int, round: Int) -> TaskId? {
+  require 0 <= lane < @lane_count, round >= 0
+  claim result == @owner(@origin + round * @lane_count + lane)
+
+  if lane >= @used_lanes { return none }
+  var at = lane, bits = round
+  loop {
+    invariant bits >= 0 and leaf_owner(@nodes, at, bits) == leaf_owner(@nodes, lane, round)
+
+    match @nodes[at] {
+      :spare => return none
+      :visit(task) => return task
+      :split(distance) => {
+        at += Int(distance) + (bits & 1)
+        bits >>= 1
+      }
+    }
+  }
+}

@@ -1,0 +1,57 @@
+fn visits(rotation: Rotation, count: Int) -> Text {
+  List
+    .filled_by(count, i => rotation.visit_at(rotation.origin + i))
+    .map(visit => if visit is some(task) { "{task}" } else { "-" })
+    .join("")
+}
+
+test "a lane can be whole, shared or spare" {
+  beats = [
+    Beat { task: 1, first: 10, period: 3 },
+    Beat { task: 2, first: 11, period: 6 },
+    Beat { task: 3, first: 20, period: 12 },
+  ]
+
+  expect visits(Rotation.new(10, 3, beats), 24) == "12-1--12-13-12-1--12-13-"
+}
+
+test "a rotation with no beats is all spare" { expect visits(Rotation.new(0, 1, []), 3) == "---" }
+
+test "a very long rotation takes little room" {
+  deep = Rotation.new(0, 1, [Beat { task: 7, first: 5, period: 1 << 59 }])
+  expect deep.nodes.size == 119
+  expect deep.visit_at(5 + (1 << 59)) == 7 and deep.visit_at(5 + (1 << 58)) is none
+
+  lanes = task.max_number
+  wide = Rotation.new(0, lanes, [Beat { task: 7, first: 0, period: lanes }])
+  expect wide.nodes.size == 1 and wide.visit_at(lanes) == 7 and wide.visit_at(lanes - 1) is none
+}
+
+type LaneCount = Int where 1 <= it <= 5
+type Depth = Int where 0 <= it <= 3
+
+// Keeps the drawn beats that don't meet an earlier one.
+fn separate_beats(origin: Slot, lane_count: LaneCount, drawn: [(Depth, u8)]) -> List<Beat> {
+  var beats = List<Beat>()
+  for (depth, offset) in drawn {
+    beat = Beat { task: u32(beats.size), first: origin + offset, period: lane_count << depth }
+    if beats.all(other => (other.first - beat.first) % min(other.period, beat.period) != 0) {
+      beats.push(beat)
+    }
+  }
+
+  beats
+}
+
+test "each slot goes to the beat that falls on it" (
+  origin: u8,
+  lane_count: LaneCount,
+  drawn: List<(Depth, u8)>,
+) {
+  beats = separate_beats(origin, lane_count, drawn)
+  rotation = Rotation.new(origin, lane_count, beats)
+  for slot in Int(origin)..Int(origin) + 100 {
+    expected = beats.first_where(beat => (slot - beat.first) % beat.period == 0)
+    expect rotation.visit_at(slot) == expected?.task
+  }
+}

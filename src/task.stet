@@ -1,0 +1,13 @@
+// A task, and the ranges of the numbers that describe it.
+
+// With 18 digits, a slot and a few gaps can be added up in 64 bits.
+pub const max_number = 999_999_999_999_999_999
+
+// A gap of 3 means that any 3 slots in a row must include a visit.
+pub type Gap = Int where 1 <= it <= max_number
+
+pub type Slot = Int where 0 <= it
+pub type TaskId = u32
+
+// waiting_since is the slot of the task's arrival, or else the one after its latest visit.
+pub data Task { id: TaskId, gap: Gap, waiting_since: Slot = 0 }
