@@ -104,3 +104,68 @@ pub inline fn Rotation.visit_in(self, lane: Int, round: Int) -> TaskId? {
     }
   }
 }
+
+// Says whether a task has this slot, and the same leaf comes up again after each period.
+pub fn Rotation.has_beat(self, task: TaskId, slot: Slot, period: Gap) -> Bool {
+  claim result == @recurs(task, slot, period)
+
+  offset = slot - @origin
+  if offset < 0 or offset % @lane_count >= @used_lanes or period % @lane_count != 0 { return false }
+  var at = offset % @lane_count, round = offset / @lane_count, rounds = period / @lane_count
+  loop {
+    invariant round >= 0 and rounds >= 0
+    invariant leaf_recurs(@nodes, at, task, round, rounds) == @recurs(task, slot, period)
+
+    match @nodes[at] {
+      :spare => return false
+      :visit(owner) => return owner == task
+      :split(distance) => {
+        if rounds % 2 != 0 { return false }
+        (at, round, rounds) = (at + Int(distance) + round % 2, round / 2, rounds / 2)
+      }
+    }
+  }
+}
+
+pub spec fn Rotation.recurs(self, task: TaskId, slot: Int, period: Int) -> Bool {
+  offset = slot - @origin
+  offset >= 0
+    and offset % @lane_count < @used_lanes
+    and period % @lane_count == 0
+    and leaf_recurs(@nodes, offset % @lane_count, task, offset / @lane_count, period / @lane_count)
+}
+
+spec fn leaf_recurs(nodes: [Node], at: Int, task: TaskId, round: Int, rounds: Int) -> Bool {
+  decreases nodes.size - at
+
+  if not (0 <= at < nodes.size) or round < 0 or rounds < 0 { return false }
+  match nodes[at] {
+    :spare => false
+    :visit(owner) => owner == task
+    :split(distance) =>
+      rounds % 2 == 0 and leaf_recurs(nodes, at + distance + round % 2, task, round / 2, rounds / 2)
+  }
+}
+
+// A slot that recurs is the task's, and recurs again a period later. So it does for ever.
+pub proof fn beat_goes_on(rotation: Rotation, task: TaskId, slot: Int, period: Int) {
+  require period > 0, rotation.recurs(task, slot, period)
+  claim rotation.owner(slot) == task and rotation.recurs(task, slot + period, period)
+
+  offset = slot - rotation.origin
+  lanes = rotation.lane_count
+  prove (offset + period) % lanes == offset % lanes
+  prove (offset + period) / lanes == offset / lanes + period / lanes
+  leaf_goes_on(rotation.nodes, offset % lanes, task, offset / lanes, period / lanes)
+}
+
+proof fn leaf_goes_on(nodes: [Node], at: Int, task: TaskId, round: Int, rounds: Int) {
+  require leaf_recurs(nodes, at, task, round, rounds)
+  claim leaf_owner(nodes, at, round) == task
+  claim leaf_recurs(nodes, at, task, round + rounds, rounds)
+  decreases nodes.size - at
+
+  if nodes[at] is :split(distance) {
+    leaf_goes_on(nodes, at + distance + round % 2, task, round / 2, rounds / 2)
+  }
+}

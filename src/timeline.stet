@@ -1,0 +1,109 @@
+// What happens in every slot from some slot on, and the check that this is safe for a task.
+//
+// The planners are free to be clever, because all that they propose has to pass `keeps`. It reads
+// one period of a task's visits, and is proved to answer for all of time.
+import ./rotation { Rotation }
+import ./task { Gap, Slot, Task, TaskId }
+
+// The lead-in is a run of one-off slots that begins at `start`. The rotation takes over after it.
+pub data Timeline { start: Slot, lead_in: List<TaskId?>, rotation: Rotation }
+
+// The slots in which one task is visited, in order: those of the lead-in, and then those of its
+// first period in the rotation, which repeat for ever.
+pub data Route { lead_in: List<Slot> = [], visits: List<Slot>, period: Gap }
+
+pub fn Timeline.rotation_start(self) -> Slot { @start + @lead_in.size }
+
+// The task that's visited in a slot. Slots before the start aren't this timeline's to give.
+pub spec fn Timeline.owner(self, slot: Int) -> TaskId? {
+  if slot < @start { return none }
+  if slot < @start + @lead_in.size { @lead_in[slot - @start] } else { @rotation.owner(slot) }
+}
+
+// Whether a task is visited in the window of its gap's length that begins at `from`.
+pub spec fn Timeline.serves_window(self, task: Task, from: Int) -> Bool {
+  any slot in from..from + task.gap { @owner(slot) == task.id }
+}
+
+// The rule of the whole program: a task is visited in every window, from its wait's start for ever.
+pub spec fn Timeline.serves(self, task: Task) -> Bool {
+  every from: Int {
+    if from >= task.waiting_since { @serves_window(task, from) }
+  }
+}
+
+pub fn Timeline.visit_at(self, slot: Slot) -> TaskId? {
+  require slot >= @start
+  claim result == @owner(slot)
+
+  if slot < @rotation_start() { @lead_in[slot - @start] } else { @rotation.visit_at(slot) }
+}
+
+// Checks that the route's visits really are the task's, and that they never leave it too long.
+pub fn Timeline.keeps(self, task: Task, route: Route) -> Bool {
+  claim if result { @serves(task) }
+
+  var since = task.waiting_since
+  for slot in route.lead_in {
+    invariant every from in task.waiting_since..since { @serves_window(task, from) }
+
+    if slot < @start or not is_in_time(slot, since, task.gap) { return false }
+    if @visit_at(slot) != task.id { return false }
+    since = slot + 1
+  }
+
+  first = route.visits.first() else return false
+  if first < @rotation_start() { return false }
+  spec joined = since
+  for index, slot in route.visits {
+    invariant if index == 0 { since == joined } else { joined <= first < since }
+    invariant index == 0 or @rotation.recurs(task.id, first, route.period)
+    invariant every from in joined..since { @recurs_in_window(task, route.period, from) }
+
+    if not is_in_time(slot, since, task.gap) { return false }
+    if not @rotation.has_beat(task.id, slot, route.period) { return false }
+    since = slot + 1
+  }
+
+  // This is the wait across the rotation's end.
+  if not is_in_time(first + route.period, since, task.gap) { return false }
+
+  proof rotation.beat_goes_on(@rotation, task.id, first, route.period)
+  prove every from in joined..joined + route.period { @recurs_in_window(task, route.period, from) }
+  prove every from: Int {
+    if from >= joined { @serves_window(task, from) }
+  } by {
+    every_window_is_served(self, task, route.period, joined, from)
+  }
+
+  true
+}
+
+fn is_in_time(slot: Slot, waiting_since: Slot, gap: Gap) -> Bool { 0 <= slot - waiting_since < gap }
+
+spec fn Timeline.recurs_in_window(self, task: Task, period: Int, from: Int) -> Bool {
+  any slot in from..from + task.gap {
+    slot >= @start + @lead_in.size and @rotation.recurs(task.id, slot, period)
+  }
+}
+
+// If each window that begins in one period has a recurring visit, so has each later window.
+proof fn every_window_is_served(timeline: Timeline, task: Task, period: Int, low: Int, from: Int) {
+  require period > 0, from >= low
+  require every early in low..low + period { timeline.recurs_in_window(task, period, early) }
+  claim timeline.recurs_in_window(task, period, from) and timeline.serves_window(task, from)
+  decreases from - low
+
+  if from >= low + period {
+    every_window_is_served(timeline, task, period, low, from - period)
+  }
+
+  prove every slot in from - period..from + task.gap {
+    if timeline.rotation.recurs(task.id, slot, period) {
+      timeline.rotation.owner(slot) == task.id
+        and timeline.rotation.recurs(task.id, slot + period, period)
+    }
+  } by {
+    rotation.beat_goes_on(timeline.rotation, task.id, slot, period)
+  }
+}
