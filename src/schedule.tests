@@ -1,0 +1,36 @@
+import sim
+import tasks
+
+fn two_tasks() -> List<Task> {
+  [Task { id: 7, gap: 2, waiting_since: 4 }, Task { id: 8, gap: 5, waiting_since: 3 }]
+}
+
+fn two_routes() -> Plan {
+  routes: List<Route> = [
+    Route { lead_in: [5], visits: [7], period: 2 },
+    Route { lead_in: [6], visits: [10], period: 4 },
+  ]
+
+  Plan { start: 5, rotation_start: 7, origin: 7, lane_count: 2, routes }
+}
+
+test "a plan is laid out as a lead-in and a rotation" {
+  schedule = Schedule.checked(two_tasks(), two_routes())
+  visits = List.filled_by(10, i => schedule.timeline.visit_at(5 + i))
+  expect visits == [7, 8, 7, none, 7, 8, 7, none, 7, 8]
+  expect schedule.length() == 4 and schedule.spare_count() == 1
+}
+
+test "with no tasks, every slot is spare" {
+  schedule = Schedule.checked([], Plan.at_once(0, 1, []))
+  expect schedule.length() == 1 and schedule.spare_count() == 1
+}
+
+test "a plan that's too slow for one task is never used" {
+  sim.allow_panics(1)
+  var hurried = two_tasks()
+  hurried[1].gap = 3
+  expect tasks.isolated(
+    () => Schedule.checked(hurried, two_routes()).length()
+  ) fails tasks.StopReport { .. }
+}
