@@ -1,0 +1,25 @@
+// Slow and obvious versions of the rules, for the tests. They use none of the program's logic.
+import ./task { Task }
+
+// Tasks that all arrive in slot 0.
+pub fn fresh_tasks(gaps: [Int]) -> List<Task> {
+  List.filled_by(gaps.size, index => Task { id: u32(index), gap: gaps[index] })
+}
+
+// Whether the shares 1 / gap add up to no more than numerator / denominator.
+pub fn load_is_at_most(gaps: [Int], numerator: Int, denominator: Int) -> Bool {
+  var length = 1
+  for gap in gaps { length = length / length.gcd(gap) * gap }
+  gaps.sum(gap => length / gap) * denominator <= length * numerator
+}
+
+// Calls `visit` with every sorted list of `count` gaps from 1 to `longest`.
+pub fn each_set(count: Int, longest: Int, visit: fn([Int])) {
+  var gaps = List.filled(count, 1)
+  loop {
+    visit(gaps)
+    at = gaps.find_last_where(gap => gap < longest) else return
+    raised = gaps[at] + 1
+    gaps[at..].fill(raised)
+  }
+}
