@@ -23,3 +23,28 @@ pub fn each_set(count: Int, longest: Int, visit: fn([Int])) {
     gaps[at..].fill(raised)
   }
 }
+
+// Every position from which some order of visits goes on for ever. A position says within how many
+// slots each task has to be visited. This lists them all, and drops dead ends until none is left.
+pub fn safe_positions(gaps: [Int]) -> Set<List<Int>> {
+  var safe = Set.of(all_positions(gaps))
+  loop {
+    before = copy safe
+    safe.retain(position => {
+      List
+        .filled_by(gaps.size, visited => after_visit(gaps, position, visited))
+        .any(next => before.has(next))
+    })
+
+    if safe.size == before.size { return safe }
+  }
+}
+
+pub fn all_positions(gaps: [Int]) -> List<List<Int>> {
+  gap = gaps.last() else return [[]]
+  all_positions(gaps[..gaps.size - 1]).flat_map(start => List.filled_by(gap, n => start + [n + 1]))
+}
+
+pub fn after_visit(gaps: [Int], position: [Int], visited: Int) -> List<Int> {
+  List.filled_by(gaps.size, task => if task == visited { gaps[task] } else { position[task] - 1 })
+}

@@ -1,0 +1,160 @@
+// A depth-first search for an order of visits that can go on for ever.
+//
+// A position says, for each task, within how many slots it has to be visited. A move visits one
+// task. A path that comes back to one of its own positions can repeat from there, and if no path
+// does, every order of visits fails in the end. The search never leaves a slot spare, since a visit
+// can't hurt.
+import ./positions { Positions }
+import ./task { Gap }
+
+// How far back the search looks for a short cycle. Longer ones are found when a position repeats.
+const cycle_slots_per_task = 16
+
+// Both lists hold indexes of tasks. The lead-in is followed by the cycle, again and again.
+pub data Order { lead_in: List<Size>, cycle: List<Size> }
+
+pub type Outcome = found(Order) | exhausted | out_of_effort
+
+// A position on the path, and the move that's being tried from it. Its moves that are still to be
+// tried are on the stack of moves, from first_move up.
+data Step { position: Size, first_move: Size, task: Size = 0, was_within: Int = 0 }
+
+type Search {
+  gaps: [Gap],
+  within: List<Int>,
+  path: List<Step> = [],
+  moves: List<Size> = [],
+  visits_due: List<Int>,
+}
+
+// Searches from a position. The gaps have to be in rising order. Each position that's looked at
+// uses up one unit of effort for each task, so effort bounds both time and memory.
+pub fn explore(gaps: [Gap], within: [Int], edit effort: Int) -> Outcome {
+  require gaps.size > 0, within.size == gaps.size, gaps.is_sorted()
+
+  var seen = Positions.new(gaps), longest_path = 0
+  var search = Search { gaps, within: copy within, visits_due: List.filled(horizon(gaps), 0) }
+  loop {
+    if effort < gaps.size { return :out_of_effort }
+    effort -= gaps.size
+    new_number = seen.size
+    position = seen.number_of(search.within)
+    if position == new_number {
+      // Looking back is slow, so it's only done when the path is longer than it has ever been.
+      if search.path.size > longest_path {
+        longest_path = search.path.size
+        if search.short_cycle() is some(depth) { return :found(search.order(depth)) }
+      }
+
+      search.enter(position)
+    } else if search.depth_of(position) is some(depth) {
+      return :found(search.order(depth))
+    } else {
+      search.undo_move()  // This position has been left before, so it's a dead end.
+    }
+
+    if not search.make_next_move() { return :exhausted }
+  }
+}
+
+// How many slots ahead the search looks for a crowd of deadlines.
+fn horizon(gaps: [Gap]) -> Size { 3 * gaps.size + 8 }
+
+// The path's moves, with the cycle beginning at this depth.
+fn Search.order(self, depth: Size) -> Order {
+  tasks = @path.map(step => step.task)
+  Order { lead_in: tasks[..depth], cycle: tasks[depth..] }
+}
+
+// Looks for a depth from which the latest moves could be made again, and be in time for every task.
+// Then they can be made for ever. That comes long before a position repeats exactly.
+fn Search.short_cycle(self) -> Size? {
+  var first_visits = List<Size?>(), blocker = 0
+  first_visits.grow_to(@gaps.size, none)
+  for depth in reverse max(@path.size - cycle_slots_per_task * @gaps.size, 0)..@path.size {
+    first_visits[@path[depth].task] = depth
+
+    // The task that was late last time usually still is, so the tasks are tried from that one on.
+    var in_time = 0
+    while first_visits[blocker] is some(first) and first - depth < @within[blocker] {
+      in_time += 1
+      if in_time == @gaps.size { return depth }
+      blocker = (blocker + 1) % @gaps.size
+    }
+  }
+
+  none
+}
+
+// Positions are numbered as they're found, so the numbers rise along the path.
+fn Search.depth_of(self, position: Size) -> Size? {
+  depth = @path.partition_point(step => step.position < position)
+  if @path.get(depth)?.position == position { depth } else { none }
+}
+
+// Adds the current position to the path, with the moves that are worth trying from it.
+fn Search.enter(edit self, position: Size) {
+  first_move = @moves.size
+  @path.push(Step { position, first_move })
+  urgent = @urgent_span() else return
+
+  // Tasks with equal gaps can take turns, so only the one that's due first need be tried.
+  var due_first = 0
+  for task, gap in @gaps {
+    if @gaps[due_first] != gap or @within[task] < @within[due_first] { due_first = task }
+    if @gaps.get(task + 1) == gap { continue }
+
+    // Two visits in a row to one task do no more than one would.
+    is_repeat = @within[due_first] == gap and @path.size > 1 and @gaps.size > 1
+    if @within[due_first] <= urgent and not is_repeat { @moves.push(due_first) }
+  }
+
+  // The task that has waited longest goes on top. That keeps long gaps from counting far down, so
+  // positions soon repeat.
+  @moves[first_move..].sort_by(task => (@gaps[task] - @within[task], -task))
+}
+
+// Counts the visits that fall due in each coming span of slots. Returns none if some span is too
+// short for its visits. Otherwise, returns the shortest span that has no slot to spare, since the
+// next visit has to be one of its own.
+fn Search.urgent_span(edit self) -> Int? {
+  @visits_due.fill(0)
+  for task, gap in @gaps {
+    var slot = @within[task] - 1
+    while slot < @visits_due.size {
+      @visits_due[slot] += 1
+      slot += gap
+    }
+  }
+
+  var due = 0, urgent = Int.max_value()
+  for slot, count in @visits_due {
+    due += count
+    if due > slot + 1 { return none }
+    if due == slot + 1 { urgent = min(urgent, due) }
+  }
+
+  urgent
+}
+
+// Makes the next untried move, backing up as far as it must. Returns false if there's none.
+fn Search.make_next_move(edit self) -> Bool {
+  while @moves.size == @path[@path.size - 1].first_move {
+    _ = @path.pop()
+    if @path.is_empty() { return false }
+    @undo_move()
+  }
+
+  edit step = @path[@path.size - 1]
+  step.task = @moves.pop() else panic("a step's moves are on the stack")
+  step.was_within = @within[step.task]
+  for edit slots in @within { slots -= 1 }
+  @within[step.task] = @gaps[step.task]
+  true
+}
+
+fn Search.undo_move(edit self) {
+  step = @path[@path.size - 1]
+  for edit slots in @within { slots += 1 }
+  @within[step.task] = step.was_within
+}
