@@ -105,6 +105,55 @@ pub inline fn Rotation.visit_in(self, lane: Int, round: Int) -> TaskId? {
   }
 }
 
+// The first slot from `from` on that's a whole number of periods away from `slot`.
+pub fn next_repeat(slot: Int, period: Gap, from: Slot) -> Slot {
+  claim from <= result < from + period and (result - slot) % period == 0
+
+  from + (slot - from).floor_mod(period)
+}
+
+// `count` spare slots in a row, which come up again after each period.
+pub data SpareRun { first: Slot, count: Gap = 1, period: Gap }
+
+// Lists the spare slots in one period from `from`, lowest lane first.
+pub fn Rotation.spare_runs(self, from: Slot) -> List<SpareRun> {
+  var runs = List<SpareRun>()
+  for lane in 0..@used_lanes {
+    @add_spare_leaves(lane, @origin + lane, @lane_count, from, edit runs)
+  }
+
+  unused = @lane_count - @used_lanes
+  if unused > 0 {
+    // If `from` falls among the unused lanes, the later ones come up before the earlier ones.
+    first = next_repeat(@origin + @used_lanes, @lane_count, from)
+    count = min(unused, from + @lane_count - first)
+    runs.push(SpareRun { first, count, period: @lane_count })
+    if count < unused {
+      runs.push(SpareRun { first: from, count: unused - count, period: @lane_count })
+    }
+  }
+
+  runs
+}
+
+fn Rotation.add_spare_leaves(
+  self,
+  at: Int,
+  slot: Slot,
+  period: Gap,
+  from: Slot,
+  edit runs: List<SpareRun>,
+) {
+  match @nodes[at] {
+    :spare => runs.push(SpareRun { first: next_repeat(slot, period, from), period })
+    :visit(_) => {}
+    :split(distance) => {
+      @add_spare_leaves(at + distance, slot, 2 * period, from, edit runs)
+      @add_spare_leaves(at + distance + 1, slot + period, 2 * period, from, edit runs)
+    }
+  }
+}
+
 // Says whether a task has this slot, and the same leaf comes up again after each period.
 pub fn Rotation.has_beat(self, task: TaskId, slot: Slot, period: Gap) -> Bool {
   claim result == @recurs(task, slot, period)

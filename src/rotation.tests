@@ -55,3 +55,17 @@ test "each slot goes to the beat that falls on it" (
     expect rotation.visit_at(slot) == expected?.task
   }
 }
+
+test "the spare runs cover each spare slot once, and no other" (
+  from: u8,
+  lane_count: LaneCount,
+  drawn: List<(Depth, u8)>,
+) {
+  rotation = Rotation.new(0, lane_count, separate_beats(0, lane_count, drawn))
+  runs = rotation.spare_runs(from)
+  expect runs.all(run => from <= run.first and run.first + run.count <= from + run.period)
+  for slot in Int(from)..Int(from) + 100 {
+    covering = runs.count(run => (slot - run.first).floor_mod(run.period) < run.count)
+    expect covering == Int(rotation.visit_at(slot) is none)
+  }
+}
