@@ -1,0 +1,61 @@
+// Reads a yard's description, which has a line for each task. A word that begins with # starts a
+// comment.
+//
+//     NAME GAP
+import ./task { Gap, Task, TaskId }
+
+// This stands for a spare slot in the output, so no task can have it as its name.
+pub const spare_name = "-"
+
+// A task's id is its index in `names`.
+pub data Scenario { names: List<Text> = [], tasks: List<Task> = [] }
+
+pub table Problem | message: Str {
+  not_utf8        | "the line isn't UTF-8"
+  unknown_form    | "expected NAME GAP"
+  bad_name        | "a name can't be - or have control characters"
+  bad_gap         | "a gap must be a whole number from 1 up, with at most 18 digits"
+  repeated_name   | "this name is already listed"
+}
+
+pub data InvalidLine { number: Int, problem: Problem }
+
+type Parser { scenario: Scenario = Scenario {}, ids: Map<Text, TaskId> = Map() }
+
+pub fn parse(text: [u8]) -> Scenario {
+  var parser = Parser {}, number = 0
+  for line in (text.strip_prefix("\u{feff}") else text).split('\n') {
+    number += 1
+    parser.add_line(line) catch problem { fail InvalidLine { number, problem } }
+  }
+
+  take parser.scenario
+}
+
+fn Parser.add_line(edit self, line: [u8]) {
+  words = (line.utf8() else fail Problem.not_utf8).words().list()
+  match words[..words.find_where(word => word.starts_with("#")) else words.size] {
+    [] => {}
+    [name, gap] => {
+      if @ids.has(name) { fail Problem.repeated_name }
+      id = @id_of(name)
+      @scenario.tasks.push(Task { id, gap: parse_gap(gap) })
+    }
+    else => fail Problem.unknown_form
+  }
+}
+
+// Gives a name the next id if it's new.
+fn Parser.id_of(edit self, name: Str) -> TaskId {
+  if @ids.get(name) is some(id) { return id }
+  if name == spare_name or name.chars.any(c => c.is_unsafe_to_print()) { fail Problem.bad_name }
+  id = TaskId(@scenario.names.size)
+  @ids[name] = id
+  @scenario.names.push(name)
+  id
+}
+
+fn parse_gap(word: Str) -> Gap {
+  number = word.parse_digits(10) else fail Problem.bad_gap
+  Gap.of(number) else fail Problem.bad_gap
+}
