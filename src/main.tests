@@ -1,5 +1,5 @@
 // These tests run the real main on a simulated machine.
-import server/scenarios { CommandResult, run_command }
+import server/scenarios { CommandResult, run_command, start_command }
 
 fn with_tool(scene: fn()) {
   scenarios.run(main, autostart: false, files: [("yard", "bing 2\nrainier 5\nlapins 9\n")], scene)
@@ -76,5 +76,32 @@ test "bad input exits with 2, and prints no plan" with scenarios {
       == CommandResult { exit_code: 2, stderr: "pinwheel: \"x\": no such file or folder\n" }
     expect run_command("plan yard --effort=-1").exit_code == 2
     expect run_command("--help").stdout.contains("usage")
+  })
+}
+
+test "run prints the visit in each slot" with scenarios {
+  with_tool(() => {
+    expect run_command("run yard --slots 10") == printed(
+      0,
+      "0 lapins\n1 bing\n2 rainier\n3 bing\n4 -\n5 bing\n6 rainier\n7 bing\n8 lapins\n9 bing",
+    )
+    expect run_command("run yard --slots 0") == CommandResult {}
+    expect run_command("run --slots 2", input: "") == printed(0, "0 -\n1 -")
+  })
+}
+
+test "run dispatches nothing for a set that's refused" with scenarios {
+  with_tool(() => {
+    stderr =
+      "slot 0: 2 tasks refused, impossible: the set needs more than all the slots (about 150.0%)\n"
+    expect run_command("run --slots 5", input: "a 1\nb 2") == CommandResult { exit_code: 1, stderr }
+  })
+}
+
+test "a reader that goes away ends the tool with 141" with scenarios {
+  with_tool(() => {
+    process = start_command("run yard --slots 1000000000000")
+    process.close_output()
+    expect process.wait_for_exit(1m) == 141
   })
 }

@@ -1,0 +1,51 @@
+// Hands out one visit in each slot. Its only state is three counters, however many tasks there are
+// and however long the rotation is.
+import ./task { Slot, TaskId }
+import ./timeline { Timeline }
+
+// lane and round stay at the rotation's first slot until the lead-in is over.
+pub type Dispatcher {
+  pub readonly timeline: read Timeline,
+  pub readonly slot: Slot,
+  lane: Int,
+  round: Int,
+} where slot >= timeline.start, 0 <= lane < timeline.rotation.lane_count, round >= 0
+  claim max(@slot, @timeline.start + @timeline.lead_in.size)
+    == @timeline.rotation.origin + @round * @timeline.rotation.lane_count + @lane
+
+pub fn Dispatcher.new(timeline: Timeline) -> Dispatcher {
+  require timeline.rotation.origin <= timeline.rotation_start()
+  claim result.timeline == timeline and result.slot == timeline.start
+
+  offset = timeline.rotation_start() - timeline.rotation.origin
+  lane_count = timeline.rotation.lane_count
+  Dispatcher {
+    timeline,
+    slot: timeline.start,
+    lane: offset % lane_count,
+    round: offset / lane_count,
+  }
+}
+
+// Returns the task to visit in the current slot, or none if it's spare, and moves on to the next.
+pub fn Dispatcher.next(edit self) -> TaskId? {
+  claim result == @timeline.owner(old @slot)
+  claim @slot == old @slot + 1 and @timeline == old @timeline
+  claim never allocates
+
+  if @slot < @timeline.rotation_start() {
+    @slot += 1
+    return @timeline.lead_in[@slot - 1 - @timeline.start]
+  }
+
+  visit = @timeline.rotation.visit_in(@lane, @round)
+  @slot += 1
+  if @lane + 1 < @timeline.rotation.lane_count {
+    @lane += 1
+  } else {
+    @lane = 0
+    @round += 1
+  }
+
+  visit
+}
