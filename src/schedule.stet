@@ -55,6 +55,47 @@ fn lay_out(tasks: [Task], plan: Plan) -> Timeline {
   Timeline { start: plan.start, lead_in, rotation }
 }
 
+// The tasks as they stand when the slot `now` begins, for the schedule that takes over then.
+pub fn Schedule.tasks_at(self, now: Slot) -> List<Task> {
+  claim result.size == @tasks.size
+  claim every index, task in result { @hands_over(@tasks[index], task, now) }
+
+  List.filled_by(@tasks.size, index => @task_at(index, now))
+}
+
+fn Schedule.task_at(self, index: Size, now: Slot) -> Task {
+  claim @hands_over(@tasks[index], result, now)
+
+  task = @tasks[index]
+  latest = @routes[index].last_visit_before(now) else return task
+  if not (task.waiting_since <= latest < now) or @timeline.visit_at(latest) != task.id {
+    panic("a route has a visit that its timeline doesn't")
+  }
+
+  Task { ..task, waiting_since: latest + 1 }
+}
+
+// It's the same task, and its wait has only begun again if it really was visited.
+pub spec fn Schedule.hands_over(self, before: Task, after: Task, now: Slot) -> Bool {
+  was_visited = before.waiting_since < after.waiting_since <= now
+    and @timeline.owner(after.waiting_since - 1) == before.id
+  after == before
+    or (was_visited and after == Task { ..before, waiting_since: after.waiting_since })
+}
+
+// The plan that just carries on from the slot `now`.
+pub fn Schedule.plan_at(self, now: Slot) -> Plan {
+  claim result.start == now
+
+  Plan {
+    start: now,
+    rotation_start: max(now, @timeline.rotation_start()),
+    origin: @timeline.rotation.origin,
+    lane_count: @timeline.rotation.lane_count,
+    routes: @routes.map(route => route.from(now)),
+  }
+}
+
 // The number of slots after which the whole rotation repeats.
 pub fn Schedule.length(self) -> Gap {
   var length = @timeline.rotation.lane_count

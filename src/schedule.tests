@@ -34,3 +34,18 @@ test "a plan that's too slow for one task is never used" {
     () => Schedule.checked(hurried, two_routes()).length()
   ) fails tasks.StopReport { .. }
 }
+
+test "a wait begins again after each visit" {
+  schedule = Schedule.checked(two_tasks(), two_routes())
+  waits = List.filled_by(8, i => schedule.tasks_at(5 + i).map(task => task.waiting_since))
+  expect waits == [[4, 3], [6, 3], [6, 7], [8, 7], [8, 7], [10, 7], [10, 11], [12, 11]]
+}
+
+test "carrying on from any slot changes no visit" {
+  schedule = Schedule.checked(two_tasks(), two_routes())
+  now = each(5, 6, 7, 8, 11, 12, task.max_number)
+  carried = Schedule.checked(schedule.tasks_at(now), schedule.plan_at(now))
+  for slot in now..now + 20 {
+    expect carried.timeline.visit_at(slot) == schedule.timeline.visit_at(slot)
+  }
+}

@@ -9,8 +9,8 @@ pub type Gap = Int where 1 <= it <= max_number
 pub type Slot = Int where 0 <= it
 pub type TaskId = u32
 
-// waiting_since is the slot of the task's arrival, or else the one after its latest visit.
-pub data Task { id: TaskId, gap: Gap, waiting_since: Slot = 0 }
+// waiting_since is the slot in which the task arrived, or else the one after its latest visit.
+pub data Task { id: TaskId, gap: Gap, arrived: Slot = 0, waiting_since: Slot = 0 }
 
 // The first slot in which a visit would come too late.
 pub fn Task.deadline(self) -> Slot { @waiting_since + @gap }

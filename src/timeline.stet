@@ -12,6 +12,24 @@ pub data Timeline { start: Slot, lead_in: List<TaskId?>, rotation: Rotation }
 // first period in the rotation, which repeat for ever.
 pub data Route { lead_in: List<Slot> = [], visits: List<Slot>, period: Gap }
 
+pub fn Route.last_visit_before(self, now: Slot) -> Slot? {
+  var latest = @lead_in.last_where(slot => slot < now) else -1
+  for first in @visits {
+    if first < now {
+      latest = max(latest, rotation.next_repeat(first, @period, now) - @period)
+    }
+  }
+
+  Slot.of(latest)
+}
+
+// The same visits, without those before `now`.
+pub fn Route.from(self, now: Slot) -> Route {
+  var visits = @visits.map(first => rotation.next_repeat(first, @period, max(first, now)))
+  visits.sort()
+  Route { lead_in: @lead_in.filter(slot => slot >= now), visits, period: @period }
+}
+
 pub fn Timeline.rotation_start(self) -> Slot { @start + @lead_in.size }
 
 // The task that's visited in a slot. Slots before the start aren't this timeline's to give.
