@@ -1,0 +1,105 @@
+// The tasks that are in the yard now, and the changeovers from one schedule to the next.
+import ./planner { Method }
+import ./schedule { Schedule }
+import ./task { Slot, Task, TaskId }
+import ./timeline { Timeline }
+
+// `past` has each timeline that has been replaced, oldest first. Only the proofs use it.
+pub type Yard { pub readonly schedule: Schedule, past: ProofOnly<List<Timeline>> = proof_only([]) }
+  // From its arrival on, through every changeover, no task goes a whole gap without a visit.
+  claim every task in @schedule.tasks { is_always_served(@past, @schedule.timeline, task) }
+  claim every task in @schedule.tasks { has_true_wait(@past, @schedule.timeline, task) }
+
+// The task that was, or will be, visited in a slot. Each timeline holds until the next one starts.
+pub spec fn Yard.owner(self, slot: Int) -> TaskId? { owner_of(@past, @schedule.timeline, slot) }
+
+spec fn owner_of(past: [Timeline], current: Timeline, slot: Int) -> TaskId? {
+  if slot >= current.start { return current.owner(slot) }
+  previous = past.last() else return none
+  owner_of(past[..past.size - 1], previous, slot)
+}
+
+spec fn is_served(past: [Timeline], current: Timeline, task: Task, from: Int) -> Bool {
+  any slot in from..from + task.gap { owner_of(past, current, slot) == task.id }
+}
+
+spec fn is_always_served(past: [Timeline], current: Timeline, task: Task) -> Bool {
+  every from: Int {
+    if from >= task.arrived { is_served(past, current, task, from) }
+  }
+}
+
+// A wait began when the task arrived, or else just after a visit that has already been made.
+spec fn has_true_wait(past: [Timeline], current: Timeline, task: Task) -> Bool {
+  since = task.waiting_since
+  since == task.arrived
+    or (since <= current.start and owner_of(past, current, since - 1) == task.id)
+}
+
+// Admits all of the tasks in slot 0, or fails with a Refusal.
+pub fn Yard.open(tasks: [Task], effort: Size) -> (Yard, Method) {
+  require every task in tasks { task.arrived == 0 and task.waiting_since == 0 }
+  claim if succeeds { result.0.schedule.tasks == tasks }
+
+  planned = planner.plan(tasks, 0, effort)
+  (Yard { schedule: take planned.schedule }, planned.method)
+}
+
+// Makes a task's slots spare from `now` on. Returns false if it isn't in the yard.
+pub fn Yard.leave(edit self, now: Slot, id: TaskId) -> Bool {
+  require now >= @schedule.timeline.start
+  claim result == (old @schedule.tasks).any(task => task.id == id)
+  claim result or identical(self, old self)
+  claim every task in old @schedule.tasks { task.id == id or @holds(task) }
+  claim every slot in 0..now { @owner(slot) == (old self).owner(slot) }
+
+  index = @schedule.tasks.find_where(task => task.id == id) else return false
+  var tasks = @schedule.tasks_at(now), plan = @schedule.plan_at(now)
+  _ = tasks.remove(index)
+  _ = plan.routes.remove(index)
+  @change_over(Schedule.checked(tasks, plan))
+  true
+}
+
+// Whether a task is in the yard, on the terms that it was admitted with.
+pub spec fn Yard.holds(self, task: Task) -> Bool {
+  any held in @schedule.tasks {
+    held.id == task.id and held.gap == task.gap and held.arrived == task.arrived
+  }
+}
+
+// Every change of schedule goes through here.
+fn Yard.change_over(edit self, take next: Schedule) {
+  proved require next.timeline.start >= @schedule.timeline.start
+  proved require every task in next.tasks { may_join(@schedule, task, next.timeline.start) }
+  claim @schedule == old next
+  claim every slot in 0..@schedule.timeline.start { @owner(slot) == (old self).owner(slot) }
+
+  prove every task in next.tasks {
+    is_always_served(@past + [@schedule.timeline], next.timeline, task)
+      and has_true_wait(@past + [@schedule.timeline], next.timeline, task)
+  } by {
+    changeover_is_safe(self, next, task)
+  }
+
+  self = Yard { schedule: next, past: proof_only(@past + [@schedule.timeline]) }
+}
+
+// A task either arrives now, or brings its wait with it from the old schedule.
+spec fn may_join(previous: Schedule, task: Task, now: Slot) -> Bool {
+  (task.arrived == now and task.waiting_since == now)
+    or any before in previous.tasks { previous.hands_over(before, task, now) }
+}
+
+proof fn changeover_is_safe(yard: Yard, next: Schedule, task: Task) {
+  require next.timeline.start >= yard.schedule.timeline.start, next.timeline.serves(task)
+  require may_join(yard.schedule, task, next.timeline.start)
+  claim is_always_served(yard.past + [yard.schedule.timeline], next.timeline, task)
+  claim has_true_wait(yard.past + [yard.schedule.timeline], next.timeline, task)
+
+  past = yard.past + [yard.schedule.timeline]
+  prove every slot: Int {
+    owner_of(past, next.timeline, slot)
+      == if slot >= next.timeline.start { next.timeline.owner(slot) } else { yard.owner(slot) }
+  }
+}
