@@ -1,6 +1,6 @@
 // Turns an order that the search found into a plan. The search fills every slot, so this is where
 // the visits that nobody needs become spare slots.
-import ./doubling
+import ./rotation
 import ./schedule { Plan }
 import ./search { Order }
 import ./task { Gap, Slot, Task }
@@ -19,7 +19,7 @@ pub fn plan(tasks: [Task], now: Slot, order: Order) -> Plan {
     visits = needed_visits(repeated[index], gap, length)
 
     // A task that needs just one visit in a pass may not need every pass.
-    period = if visits.size == 1 { doubling.round_down(gap, length) } else { length }
+    period = if visits.size == 1 { rotation.round_down(gap, length) } else { length }
     Route { lead_in: early[index], visits, period }
   })
 

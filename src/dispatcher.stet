@@ -13,18 +13,13 @@ pub type Dispatcher {
   claim max(@slot, @timeline.start + @timeline.lead_in.size)
     == @timeline.rotation.origin + @round * @timeline.rotation.lane_count + @lane
 
-pub fn Dispatcher.new(timeline: Timeline) -> Dispatcher {
-  require timeline.rotation.origin <= timeline.rotation_start()
-  claim result.timeline == timeline and result.slot == timeline.start
+pub fn Dispatcher.new(timeline: Timeline, slot: Slot) -> Dispatcher {
+  require slot >= timeline.start, timeline.rotation.origin <= timeline.rotation_start()
+  claim result.timeline == timeline and result.slot == slot
 
-  offset = timeline.rotation_start() - timeline.rotation.origin
+  offset = max(slot, timeline.rotation_start()) - timeline.rotation.origin
   lane_count = timeline.rotation.lane_count
-  Dispatcher {
-    timeline,
-    slot: timeline.start,
-    lane: offset % lane_count,
-    round: offset / lane_count,
-  }
+  Dispatcher { timeline, slot, lane: offset % lane_count, round: offset / lane_count }
 }
 
 // Returns the task to visit in the current slot, or none if it's spare, and moves on to the next.

@@ -8,7 +8,7 @@ fn rotation() -> Rotation {
 }
 
 fn visits(timeline: Timeline, count: Int) -> List<TaskId?> {
-  var dispatcher = Dispatcher.new(timeline), visited = List<TaskId?>()
+  var dispatcher = Dispatcher.new(timeline, timeline.start), visited = List<TaskId?>()
   for _ in 0..count { visited.push(dispatcher.next()) }
   visited
 }

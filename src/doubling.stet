@@ -1,6 +1,7 @@
 // Plans a rotation by rounding each gap down to a member of one doubling family: base, 2 * base,
 // 4 * base and so on. Such periods pack without waste, so they fit whenever their shares of the
 // slots add up to no more than 1.
+import ./rotation
 import ./schedule { Plan }
 import ./task { Gap, Slot, Task }
 import ./timeline { Route }
@@ -19,21 +20,6 @@ pub fn plan(tasks: [Task], now: Slot) -> Plan? {
   }
 
   none
-}
-
-// The longest period of base's family that's within the gap.
-pub fn round_down(gap: Gap, base: Gap) -> Gap {
-  require base <= gap
-  claim base <= result <= gap < 2 * result and result % base == 0
-
-  var period = base
-  while period <= gap / 2 {
-    invariant base <= period <= gap and period % base == 0
-
-    period *= 2
-  }
-
-  period
 }
 
 fn doublings(gap: Gap, base: Gap) -> Int { u64(gap / base).bit_width() - 1 }
@@ -76,7 +62,7 @@ data Claimant { index: Size, period: Gap, within: Int }
 // this family, one is found.
 fn routes_in_family(tasks: [Task], base: Gap, now: Slot) -> List<Route>? {
   var claimants = List.filled_by(tasks.size, index => {
-    period = round_down(tasks[index].gap, base)
+    period = rotation.round_down(tasks[index].gap, base)
     Claimant { index, period, within: min(period, tasks[index].deadline() - now) }
   })
 
@@ -109,6 +95,6 @@ fn routes_in_family(tasks: [Task], base: Gap, now: Slot) -> List<Route>? {
   }
 
   List.filled_by(tasks.size, index => {
-    Route { visits: [first_visits[index]], period: round_down(tasks[index].gap, base) }
+    Route { visits: [first_visits[index]], period: rotation.round_down(tasks[index].gap, base) }
   })
 }

@@ -72,7 +72,7 @@ fn dispatch(scenario: Scenario, effort: Size, slots: SlotCount) -> u8 {
 
 // Prints a line for each slot from the timeline's start until just before `end`.
 fn print_visits(timeline: Timeline, end: Slot, names: [Text]) {
-  var dispatcher = Dispatcher.new(timeline), chunk = List<u8>()
+  var dispatcher = Dispatcher.new(timeline, timeline.start), chunk = List<u8>()
   while dispatcher.slot < end {
     chunk.extend_number(dispatcher.slot, 10)
     chunk.push(' ')

@@ -105,6 +105,21 @@ pub inline fn Rotation.visit_in(self, lane: Int, round: Int) -> TaskId? {
   }
 }
 
+// The longest period of base's family that's within the gap.
+pub fn round_down(gap: Gap, base: Gap) -> Gap {
+  require base <= gap
+  claim base <= result <= gap < 2 * result and result % base == 0
+
+  var period = base
+  while period <= gap / 2 {
+    invariant base <= period <= gap and period % base == 0
+
+    period *= 2
+  }
+
+  period
+}
+
 // The first slot from `from` on that's a whole number of periods away from `slot`.
 pub fn next_repeat(slot: Int, period: Gap, from: Slot) -> Slot {
   claim from <= result < from + period and (result - slot) % period == 0

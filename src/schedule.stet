@@ -1,5 +1,5 @@
 // A timeline that's safe for all of its tasks. The only way to get one is to have a plan checked.
-import ./rotation { Beat, Rotation }
+import ./rotation { Beat, Rotation, SpareRun }
 import ./task { Gap, Slot, Task, TaskId }
 import ./timeline { Route, Timeline }
 
@@ -94,6 +94,20 @@ pub fn Schedule.plan_at(self, now: Slot) -> Plan {
     lane_count: @timeline.rotation.lane_count,
     routes: @routes.map(route => route.from(now)),
   }
+}
+
+// A route for a task that arrives in the slot `now`, which uses only spare slots of the rotation.
+// It takes the rarest spare slot that will do, to keep the frequent ones for shorter gaps. Among
+// equals it takes the lowest lane, which keeps the rotation small.
+pub fn Schedule.spare_route(self, now: Slot, gap: Gap) -> Route? {
+  var best: SpareRun? = none
+  for run in @timeline.rotation.spare_runs(max(now, @timeline.rotation_start())) {
+    will_do = run.period <= gap and run.first < now + gap
+    if will_do and run.period > (best?.period else 0) { best = run }
+  }
+
+  chosen = try best
+  Route { visits: [chosen.first], period: rotation.round_down(gap, chosen.period) }
 }
 
 // The number of slots after which the whole rotation repeats.

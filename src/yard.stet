@@ -1,7 +1,7 @@
 // The tasks that are in the yard now, and the changeovers from one schedule to the next.
-import ./planner { Method }
+import ./planner { Method, Refusal }
 import ./schedule { Schedule }
-import ./task { Slot, Task, TaskId }
+import ./task { Gap, Slot, Task, TaskId }
 import ./timeline { Timeline }
 
 // `past` has each timeline that has been replaced, oldest first. Only the proofs use it.
@@ -43,6 +43,36 @@ pub fn Yard.open(tasks: [Task], effort: Size) -> (Yard, Method) {
 
   planned = planner.plan(tasks, 0, effort)
   (Yard { schedule: take planned.schedule }, planned.method)
+}
+
+pub type Arrival = took_spare | replanned(Method) | refused(Refusal) | already_there
+
+// Admits a task whose wait begins in the slot `now`, as the last of the schedule's tasks. It gets
+// spare slots if they'll do, and otherwise the whole yard is planned again.
+pub fn Yard.arrive(edit self, now: Slot, id: TaskId, gap: Gap, effort: Size) -> Arrival {
+  require now >= @schedule.timeline.start
+  claim match result {
+    :took_spare | :replanned(_) => @holds(Task { id, gap, arrived: now })
+    :refused(_) | :already_there => identical(self, old self)
+  }
+
+  claim every task in old @schedule.tasks { @holds(task) }
+  claim every slot in 0..now { @owner(slot) == (old self).owner(slot) }
+
+  if @schedule.tasks.any(task => task.id == id) { return :already_there }
+  var tasks = @schedule.tasks_at(now)
+  tasks.push(Task { id, gap, arrived: now, waiting_since: now })
+
+  if @schedule.spare_route(now, gap) is some(route) {
+    var plan = @schedule.plan_at(now)
+    plan.routes.push(route)
+    @change_over(Schedule.checked(tasks, plan))
+    return :took_spare
+  }
+
+  planned = planner.plan(tasks, now, effort) catch refusal { return :refused(refusal) }
+  @change_over(take planned.schedule)
+  :replanned(planned.method)
 }
 
 // Makes a task's slots spare from `now` on. Returns false if it isn't in the yard.

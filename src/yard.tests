@@ -1,4 +1,6 @@
-import ./model { fresh_tasks }
+import random
+import ./dispatcher { Dispatcher }
+import ./model { fresh_tasks, load_is_at_most, safe_positions }
 
 fn yard_of(gaps: [Int]) -> Yard { Yard.open(fresh_tasks(gaps), 100_000).0 }
 
@@ -16,4 +18,105 @@ test "a task that leaves frees its slots, and moves nobody else" {
   expect yard.visits(5, 11) == "0-020-0-0-0"
   expect not yard.leave(6, 1)
   expect yard.leave(6, 0) and yard.leave(6, 2) and yard.visits(6, 4) == "----"
+}
+
+test "an arrival takes the rarest spare slot that will do, and moves nobody" {
+  var yard = yard_of([2, 8])
+  expect yard.visits(0, 16) == "10-0-0-010-0-0-0"
+  expect yard.arrive(1, 2, 17, 0) == :took_spare and yard.arrive(1, 3, 4, 0) == :took_spare
+  expect yard.visits(1, 20) == "03020301030-03010302"
+}
+
+test "an arrival among a billion lanes takes the lowest that's free" {
+  var yard = yard_of([1_000_000_000])
+  expect yard.arrive(500_000_000, 1, 1_000_000_000, 0) == :took_spare
+  expect yard.visits(1_000_000_000, 3) == "01-"
+}
+
+test "an arrival that no spare slot suits brings a new rotation" {
+  var yard = yard_of([4, 6])
+  expect yard.arrive(3, 2, 3, 0) == :replanned(:doubling(3))
+}
+
+test "a refusal leaves the schedule as it was" {
+  var yard = yard_of([2, 3])
+  before = copy yard.schedule
+  expect yard.arrive(4, 2, 5, 1000) is :refused(:overloaded(_))
+  expect yard.arrive(4, 2, 100, 1000) == :refused(:no_rotation([2, 3, 100]))
+  expect yard.arrive(4, 2, 100, 0) == :refused(:out_of_effort)
+  expect yard.arrive(4, 1, 100, 1000) == :already_there
+  expect yard.schedule == before
+}
+
+// Keeps its own count of each task's wait, from the dispatcher's visits alone.
+type Watcher { now: Slot = 0, gaps: Map<TaskId, Int> = Map(), within: Map<TaskId, Int> = Map() }
+
+fn Watcher.watch(edit self, yard: Yard, slots: Size) {
+  var dispatcher = Dispatcher.new(yard.schedule.timeline, @now)
+  for _ in 0..slots {
+    visit = dispatcher.next()
+    expect visit is none or @gaps.any((id, _) => id == visit)
+    for id, gap in @gaps {
+      @within[id] = if visit == id { gap } else { @within[id] - 1 }
+      expect @within[id] > 0
+    }
+  }
+
+  @now += slots
+}
+
+// Whether any order of visits at all would serve the yard with one more task.
+fn Watcher.could_admit(self, gap: Int) -> Bool {
+  gaps = @gaps.values() + [gap]
+  position = @gaps.keys().map(id => @within[id]) + [gap]
+  load_is_at_most(gaps, 1, 1) and safe_positions(gaps).has(position)
+}
+
+// Tasks come and go at random. `judge` sees each arrival's gap and answer, before it's counted.
+fn churn(seed: u64, ids: Int, longest: Int, steps: Int, judge: fn(Watcher, Int, Arrival)) {
+  var rng = random.new(seed), yard = yard_of([]), watcher = Watcher {}
+  for _ in 0..steps {
+    watcher.watch(yard, rng.below(4) * rng.below(4))
+    id = TaskId(rng.below(ids))
+    if watcher.gaps.has(id) {
+      expect yard.leave(watcher.now, id)
+      _ = watcher.gaps.swap_remove(id)
+      continue
+    }
+
+    gap = 1 + rng.below(longest)
+    arrival = yard.arrive(watcher.now, id, gap, 20_000)
+    judge(watcher, gap, arrival)
+    if arrival is :took_spare | :replanned(_) {
+      watcher.gaps[id] = gap
+      watcher.within[id] = gap
+    }
+  }
+
+  watcher.watch(yard, 3 * longest)
+}
+
+test "in a small yard, an arrival is admitted just when the model can serve it" {
+  set_time_limit(120s)
+  var kinds = Set<Text>()
+  churn(1, ids: 4, longest: 7, steps: 3000, (watcher, gap, arrival) => {
+    if watcher.could_admit(gap) {
+      expect arrival is :took_spare | :replanned(_)
+    } else {
+      expect arrival is :refused(refusal) and refusal.verdict() == :impossible
+    }
+
+    kinds.add("{arrival}")
+  })
+
+  expect kinds.has("refused(no_changeover)") and kinds.has("replanned(search)")
+}
+
+test "nobody waits beyond their gap as tasks come and go" (seed: u64) {
+  churn(seed, ids: 16, longest: 24, steps: 40, (_, _, _) => {})
+}
+
+test "nor in a large yard that's full" {
+  set_time_limit(120s)
+  churn(2, ids: 300, longest: 400, steps: 3000, (_, _, _) => {})
 }
