@@ -1,21 +1,30 @@
-// Reads a yard's description, which has a line for each task. A word that begins with # starts a
-// comment.
+// Reads a yard's description, which has a line for each task that it starts with, and then one for
+// each change. A word that begins with # starts a comment.
 //
 //     NAME GAP
-import ./task { Gap, Task, TaskId }
+//     at SLOT arrive NAME GAP
+//     at SLOT leave NAME
+import ./task { Gap, Slot, Task, TaskId }
 
 // This stands for a spare slot in the output, so no task can have it as its name.
 pub const spare_name = "-"
 
 // A task's id is its index in `names`.
-pub data Scenario { names: List<Text> = [], tasks: List<Task> = [] }
+pub data Scenario { names: List<Text> = [], tasks: List<Task> = [], events: List<Event> = [] }
+
+pub data Event { slot: Slot, id: TaskId, change: Change }
+pub type Change = arrive(Gap) | leave
 
 pub table Problem | message: Str {
   not_utf8        | "the line isn't UTF-8"
-  unknown_form    | "expected NAME GAP"
+  unknown_form    | "expected NAME GAP, or at SLOT arrive NAME GAP, or at SLOT leave NAME"
   bad_name        | "a name can't be - or have control characters"
   bad_gap         | "a gap must be a whole number from 1 up, with at most 18 digits"
+  bad_slot        | "a slot must be a whole number from 0 up, with at most 18 digits"
   repeated_name   | "this name is already listed"
+  unknown_name    | "no earlier line has this name"
+  late_task       | "the starting tasks must come before the arrivals and departures"
+  out_of_order    | "this slot is earlier than the one before it"
 }
 
 pub data InvalidLine { number: Int, problem: Problem }
@@ -37,12 +46,28 @@ fn Parser.add_line(edit self, line: [u8]) {
   match words[..words.find_where(word => word.starts_with("#")) else words.size] {
     [] => {}
     [name, gap] => {
+      if not @scenario.events.is_empty() { fail Problem.late_task }
       if @ids.has(name) { fail Problem.repeated_name }
       id = @id_of(name)
       @scenario.tasks.push(Task { id, gap: parse_gap(gap) })
     }
+    ["at", slot, "arrive", name, gap] => {
+      id = @id_of(name)
+      @add_event(slot, id, :arrive(parse_gap(gap)))
+    }
+    ["at", slot, "leave", name] => {
+      id = @ids.get(name) else fail Problem.unknown_name
+      @add_event(slot, id, :leave)
+    }
     else => fail Problem.unknown_form
   }
+}
+
+fn Parser.add_event(edit self, word: Str, id: TaskId, change: Change) {
+  slot = word.parse_digits(10) else fail Problem.bad_slot
+  if slot > task.max_number { fail Problem.bad_slot }
+  if @scenario.events.last() is some(last) and slot < last.slot { fail Problem.out_of_order }
+  @scenario.events.push(Event { slot: Slot(slot), id, change })
 }
 
 // Gives a name the next id if it's new.

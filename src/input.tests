@@ -18,3 +18,33 @@ test "a bad line is refused, with its number" {
   expect parse("a\u{1b} 2") fails InvalidLine { number: 1, problem: :bad_name }
   expect parse([0xff, ' ', '2']) fails InvalidLine { number: 1, problem: :not_utf8 }
 }
+
+test "arrivals and departures follow the starting tasks" {
+  scenario = parse("at 4\nat 0 arrive b 3\nat 7 leave at\nat 7 arrive at 9")
+  expect scenario.names == ["at", "b"] and scenario.tasks == [Task { id: 0, gap: 4 }]
+  expect scenario.events == [
+    Event { slot: 0, id: 1, change: :arrive(3) },
+    Event { slot: 7, id: 0, change: :leave },
+    Event { slot: 7, id: 0, change: :arrive(9) },
+  ]
+}
+
+fn fault_in(text: Str) -> InvalidLine? {
+  _ = parse(text) catch fault { return fault }
+  none
+}
+
+test "a bad event is refused" {
+  (line, problem) = each(
+    ("at 4 leave a", Problem.out_of_order),
+    ("at -1 leave a", Problem.bad_slot),
+    ("at 1000000000000000000 leave a", Problem.bad_slot),
+    ("at 5 leave b", Problem.unknown_name),
+    ("at 5 arrive b 0", Problem.bad_gap),
+    ("at 5 arrive - 3", Problem.bad_name),
+    ("at 5 arrive b", Problem.unknown_form),
+    ("b 3", Problem.late_task),
+  )
+
+  expect fault_in("at 5 arrive a 2\n{line}") == InvalidLine { number: 2, problem }
+}

@@ -1,16 +1,18 @@
 // pinwheel plan [FILE]
 // pinwheel run [FILE] --slots N
 //
-// Reads a yard's tasks, and prints a rotation that visits each of them in time, or its visits.
+// Reads a yard's tasks, arrivals and departures, and prints the rotations that visit each task in
+// time, or the visits themselves.
 import cli
 import io
 import system
 import ./dispatcher { Dispatcher }
 import ./input { Scenario }
-import ./planner { Verdict }
+import ./planner { Refusal }
 import ./report
 import ./task { Slot }
 import ./timeline { Timeline }
+import ./yard { Arrival, Yard }
 
 // Finds an endless rotation that visits each task at least once in every window of its gap.
 data Options {
@@ -31,14 +33,31 @@ type SlotCount = Int where 0 <= it <= task.max_number
 Options is cli.Cli { effort as "--effort N", command as "COMMAND" }
 Run is cli.Cli { slots as "--slots N" }
 
-const bad_input: u8 = 2
-const lost_output: u8 = 101
-const closed_pipe: u8 = 141
 const chunk_bytes = 1 << 16
 
-table exit_code(verdict: Verdict) -> u8 {
-  :impossible => 1
-  :undecided  => 3
+table Exit    | code: u8 {
+  admitted    | 0
+  undecided   | 3
+  refused     | 1
+  bad_input   | 2
+  lost_output | 101
+  closed_pipe | 141
+}
+
+fn exit_for(refusal: Refusal) -> Exit {
+  match refusal.verdict() {
+    :impossible => :refused
+    :undecided => :undecided
+  }
+}
+
+// A definite refusal outranks an undecided one, whichever came first.
+fn after_arrival(so_far: Exit, answer: Arrival) -> Exit {
+  match answer {
+    :took_spare | :replanned(_) => so_far
+    :refused(refusal) => if so_far == :refused { so_far } else { exit_for(refusal) }
+    :already_there => :refused
+  }
 }
 
 type Unreadable { message: Text }
@@ -50,29 +69,70 @@ fn read_scenario(file: cli.FileOrDash?) -> Scenario {
   }
 }
 
-fn print_plan(scenario: Scenario, effort: Size) -> u8 {
-  planned = planner.plan(scenario.tasks, 0, effort) catch refusal {
+fn print_plan(scenario: Scenario, effort: Size) -> Exit {
+  names = scenario.names
+  var (yard, method) = Yard.open(scenario.tasks, effort) catch refusal {
     io.write_stdout(report.refused_opening(scenario.tasks.size, refusal))
-    return exit_code(refusal.verdict())
+    return exit_for(refusal)
   }
 
-  io.write_stdout(report.opening(planned, scenario.names))
-  0
+  io.write_stdout(report.opening(yard.schedule, method, names))
+  var exit = Exit.admitted, is_table_current = true
+  for event in scenario.events {
+    name = names[event.id]
+    match event.change {
+      :arrive(gap) => {
+        answer = yard.arrive(event.slot, event.id, gap, effort)
+        io.write_stdout(report.arrival(event.slot, name, gap, answer, yard.schedule, names))
+        exit = after_arrival(exit, answer)
+        is_table_current = answer is :replanned(_) or (is_table_current and answer != :took_spare)
+      }
+      :leave => {
+        was_there = yard.leave(event.slot, event.id)
+        io.write_stdout(report.departure(event.slot, name, was_there, yard.schedule))
+        if was_there { is_table_current = false }
+      }
+    }
+  }
+
+  if not is_table_current { io.write_stdout(report.closing(yard.schedule, names)) }
+  exit
 }
 
-fn dispatch(scenario: Scenario, effort: Size, slots: SlotCount) -> u8 {
-  planned = planner.plan(scenario.tasks, 0, effort) catch refusal {
+// Standard output has only the visits, so refusals go to standard error.
+fn dispatch(scenario: Scenario, effort: Size, slots: SlotCount) -> Exit {
+  names = scenario.names
+  var (yard, _) = Yard.open(scenario.tasks, effort) catch refusal {
     io.print_error(report.refused_opening(scenario.tasks.size, refusal).trim_end())
-    return exit_code(refusal.verdict())
+    return exit_for(refusal)
   }
 
-  print_visits(planned.schedule.timeline, slots, scenario.names)
-  0
+  var exit = Exit.admitted, now: Slot = 0
+  for event in scenario.events {
+    if event.slot >= slots { break }
+    print_visits(yard.schedule.timeline, now, event.slot, names)
+    now = event.slot
+    match event.change {
+      :arrive(gap) => {
+        answer = yard.arrive(now, event.id, gap, effort)
+        exit = after_arrival(exit, answer)
+        if answer is :refused(_) | :already_there {
+          io.print_error(
+            report.arrival(now, names[event.id], gap, answer, yard.schedule, names).trim_end()
+          )
+        }
+      }
+      :leave => _ = yard.leave(now, event.id)
+    }
+  }
+
+  print_visits(yard.schedule.timeline, now, slots, names)
+  exit
 }
 
-// Prints a line for each slot from the timeline's start until just before `end`.
-fn print_visits(timeline: Timeline, end: Slot, names: [Text]) {
-  var dispatcher = Dispatcher.new(timeline, timeline.start), chunk = List<u8>()
+// Prints a line for each slot from `start` until just before `end`.
+fn print_visits(timeline: Timeline, start: Slot, end: Slot, names: [Text]) {
+  var dispatcher = Dispatcher.new(timeline, start), chunk = List<u8>()
   while dispatcher.slot < end {
     chunk.extend_number(dispatcher.slot, 10)
     chunk.push(' ')
@@ -85,7 +145,7 @@ fn print_visits(timeline: Timeline, end: Slot, names: [Text]) {
   }
 }
 
-fn execute(options: Options) -> u8 {
+fn execute(options: Options) -> Exit {
   match options.command {
     :plan(file) => print_plan(read_scenario(file), options.effort)
     :run(file, run) => dispatch(read_scenario(file), options.effort, run.slots)
@@ -94,11 +154,12 @@ fn execute(options: Options) -> u8 {
 
 fn main() -> u8 {
   options = cli.read<Options>("pinwheel") catch e { return cli.report(e) }
-  execute(options) catch e {
+  execute(options).code catch e {
     match e {
-      Unreadable(bad) => io.report(bad_input, "pinwheel: {system.unquoted_line(bad.message)}")
-      io.Error(error) if error.reason is :closed => closed_pipe
-      io.Error(error) => io.report(lost_output, "pinwheel: output was lost: {error}")
+      Unreadable(bad) =>
+        io.report(Exit.bad_input.code, "pinwheel: {system.unquoted_line(bad.message)}")
+      io.Error(error) if error.reason is :closed => Exit.closed_pipe.code
+      io.Error(error) => io.report(Exit.lost_output.code, "pinwheel: output was lost: {error}")
     }
   }
 }

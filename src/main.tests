@@ -1,5 +1,5 @@
 // These tests run the real main on a simulated machine.
-import server/scenarios { CommandResult, run_command, start_command }
+import server/scenarios { CommandResult, run_command, start_command, write_file }
 
 fn with_tool(scene: fn()) {
   scenarios.run(main, autostart: false, files: [("yard", "bing 2\nrainier 5\nlapins 9\n")], scene)
@@ -103,5 +103,81 @@ test "a reader that goes away ends the tool with 141" with scenarios {
     process = start_command("run yard --slots 1000000000000")
     process.close_output()
     expect process.wait_for_exit(1m) == 141
+  })
+}
+
+const sample_yard: [u8] = embed "../yard.txt"
+
+test "plan reports each arrival and departure" with scenarios {
+  with_tool(() => {
+    write_file("sample", sample_yard)
+    expect run_command("plan sample") == printed(1, """
+        slot 0: 3 tasks admitted, by rounding gaps down to 3, 6, 12, ...
+          rotation from slot 0: 1 of every 6 slots spare
+          order: lapins bing rainier - bing rainier
+          task     gap  every  from slots
+          bing       3      3  1
+          rainier    4      3  2
+          lapins     9      6  0
+          -                 6  3
+        slot 5: skeena (gap 12) admitted, in spare slots: every 12 from slot 9
+        slot 6: chelan (gap 3) refused, impossible: the set needs more than all the slots (about 111.1%)
+        slot 10: skeena left, which makes 1 of every 6 slots spare
+        slot 11: santina (gap 5) admitted, by search
+          lead-in from slot 11: lapins rainier
+          rotation from slot 13: 0 of every 8 slots spare
+          order: bing santina rainier bing santina bing rainier lapins
+          task     gap  every  from slots
+          bing       3      8  13 16 18
+          rainier    4      8  15 19
+          lapins     9      8  20
+          santina    5      8  14 17
+        slot 30: bing left, which makes 3 of every 8 slots spare
+        in the end: 3 tasks
+          rotation from slot 30: 3 of every 8 slots spare
+          order: santina rainier - santina - rainier lapins -
+          task     gap  every  from slots
+          rainier    4      8  31 35
+          lapins     9      8  36
+          santina    5      8  30 33
+          -                 8  32 34 37
+        """)
+  })
+}
+
+test "a name can't arrive twice, and can come back after a refusal or a departure" with scenarios {
+  with_tool(() => {
+    input = "a 1\nat 1 arrive a 2\nat 2 arrive b 2\nat 3 leave b\nat 4 leave a\nat 4 arrive b 2"
+    expect run_command("plan", input: input).stdout.lines()[5..10] == [
+      "slot 1: a (gap 2) refused, since it's already in the yard",
+      "slot 2: b (gap 2) refused, impossible: the set needs more than all the slots (about 150.0%)",
+      "slot 3: b wasn't in the yard, so nothing changes",
+      "slot 4: a left, which makes 1 of every 1 slots spare",
+      "slot 4: b (gap 2) admitted, in spare slots: every 2 from slot 4",
+    ]
+
+    result = run_command("run --slots 6", input: input)
+    expect result.stdout == "0 a\n1 a\n2 a\n3 a\n4 b\n5 -\n"
+    expect result.exit_code == 1 and result.stderr.lines().size == 2
+  })
+}
+
+test "a definite refusal decides the exit code, and run ignores events after its last slot"
+    with scenarios {
+  with_tool(() => {
+    input = "a 2\nb 3\nat 5 arrive c 9\nat 6 arrive c 2\nat 7 arrive c 9"
+    codes = [5, 6, 7, 8].map(
+      slots => run_command("run --effort 0 --slots {slots}", input: input).exit_code
+    )
+    expect codes == [0, 3, 1, 1]
+  })
+}
+
+test "the largest gaps and slots are planned without counting up to them" with scenarios {
+  with_tool(() => {
+    last = task.max_number
+    input = "a {last}\nb 3\nat {last} arrive c {last}\nat {last} arrive d 2\nat {last} leave b"
+    result = run_command("plan --effort 1000", input: input)
+    expect result.stderr == "" and result.stdout.contains("in the end: 2 tasks")
   })
 }

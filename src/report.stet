@@ -1,21 +1,55 @@
 // Words a schedule or a refusal for people. Each text ends with a newline.
 import unicode
 import ./input { spare_name }
-import ./planner { Method, Planned, Refusal }
+import ./planner { Method, Refusal }
 import ./rotation { SpareRun }
 import ./schedule { Schedule }
-import ./task { Slot, TaskId }
+import ./task { Gap, Slot, TaskId }
+import ./yard { Arrival }
 
 // A longer rotation isn't spelled out slot by slot. Its table still says all that it does.
 const longest_order = 100
 
-pub fn opening(planned: Planned, names: [Text]) -> Text {
-  count = planned.schedule.tasks.size.with_noun("task")
-  "slot 0: {count} admitted, {method(planned.method)}\n" + rotation_lines(planned.schedule, names)
+pub fn opening(schedule: Schedule, how: Method, names: [Text]) -> Text {
+  "slot 0: {schedule.tasks.size.with_noun("task")} admitted, {method(how)}\n"
+    + rotation_lines(schedule, names)
 }
 
 pub fn refused_opening(count: Size, refusal: Refusal) -> Text {
   "slot 0: {count.with_noun("task")} refused, {reason(refusal)}\n"
+}
+
+// The schedule is the one that's in force after the arrival.
+pub fn arrival(
+  now: Slot,
+  name: Str,
+  gap: Gap,
+  answer: Arrival,
+  schedule: Schedule,
+  names: [Text],
+) -> Text {
+  heading = "slot {now}: {name} (gap {gap})"
+  match answer {
+    :took_spare => {
+      route = schedule.routes[schedule.routes.size - 1]
+      "{heading} admitted, in spare slots: every {route.period} from slot {slot_list(route.visits)}\n"
+    }
+    :replanned(how) => "{heading} admitted, {method(how)}\n" + rotation_lines(schedule, names)
+    :refused(refusal) => "{heading} refused, {reason(refusal)}\n"
+    :already_there => "{heading} refused, since it's already in the yard\n"
+  }
+}
+
+pub fn departure(now: Slot, name: Str, was_there: Bool, schedule: Schedule) -> Text {
+  if not was_there {
+    return "slot {now}: {name} wasn't in the yard, so nothing changes\n"
+  }
+
+  "slot {now}: {name} left, which makes {spare_share(schedule)}\n"
+}
+
+pub fn closing(schedule: Schedule, names: [Text]) -> Text {
+  "in the end: {schedule.tasks.size.with_noun("task")}\n" + rotation_lines(schedule, names)
 }
 
 fn method(how: Method) -> Text {
@@ -45,7 +79,13 @@ fn rotation_lines(schedule: Schedule, names: [Text]) -> Text {
   timeline = schedule.timeline
   start = timeline.rotation_start()
   length = schedule.length()
-  var text = "  rotation from slot {start}: {spare_share(schedule)}\n"
+  var text = ""
+  if not timeline.lead_in.is_empty() {
+    visits = timeline.lead_in.map(visit => name_of(visit, names))
+    text.add("  lead-in from slot {timeline.start}: {visits.join(" ")}\n")
+  }
+
+  text.add("  rotation from slot {start}: {spare_share(schedule)}\n")
   if length <= longest_order {
     order = List.filled_by(length, offset => name_of(timeline.visit_at(start + offset), names))
     text.add("  order: {order.join(" ")}\n")
