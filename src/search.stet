@@ -4,11 +4,15 @@
 // task. A path that comes back to one of its own positions can repeat from there, and if no path
 // does, every order of visits fails in the end. The search never leaves a slot spare, since a visit
 // can't hurt.
+import ./load
 import ./positions { Positions }
 import ./task { Gap }
 
 // How far back the search looks for a short cycle. Longer ones are found when a position repeats.
 const cycle_slots_per_task = 16
+
+// What the long gaps are cut to in the first tries, in slots for each task in the set.
+const shortened_gaps = [16, 256]
 
 // Both lists hold indexes of tasks. The lead-in is followed by the cycle, again and again.
 pub data Order { lead_in: List<Size>, cycle: List<Size> }
@@ -29,9 +33,30 @@ type Search {
 
 // Searches from a position. The gaps have to be in rising order. Each position that's looked at
 // uses up one unit of effort for each task, so effort bounds both time and memory.
+//
+// The short tasks can fall into a pattern that leaves no slot for a long one, and the search only
+// backs out once the long gap has counted down. So it first tries with the long gaps cut short. An
+// order for those is safe for the true gaps too, but failing to find one shows nothing.
 pub fn explore(gaps: [Gap], within: [Int], edit effort: Int) -> Outcome {
   require gaps.size > 0, within.size == gaps.size, gaps.is_sorted()
 
+  for slots_per_task in shortened_gaps {
+    longest = slots_per_task * gaps.size
+    if longest >= gaps[gaps.size - 1] { break }
+    shortened = gaps.map(gap => Gap(min(gap, longest)))
+    if load.is_overloaded(shortened) { continue }
+
+    var share = effort / 4
+    effort -= share
+    outcome = depth_first(shortened, within.map(slots => min(slots, longest)), edit share)
+    effort += share
+    if outcome is :found(_) { return outcome }
+  }
+
+  depth_first(gaps, within, edit effort)
+}
+
+fn depth_first(gaps: [Gap], within: [Int], edit effort: Int) -> Outcome {
   var seen = Positions.new(gaps), longest_path = 0
   var search = Search { gaps, within: copy within, visits_due: List.filled(horizon(gaps), 0) }
   loop {

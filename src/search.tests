@@ -74,3 +74,17 @@ test "it spends no more effort than it has" {
   expect explore([2, 3, 1 << 40], [2, 3, 1 << 40], edit effort) == :out_of_effort
   expect effort == 1
 }
+
+test "long gaps don't trap it in a pattern that has no slot for them" {
+  set_time_limit(120s)
+  long = [1_000_000_000, 100_000_000_000, 100_000_000_000]
+  for count in 1..=5 {
+    each_set(count, 10, short => {
+      // This leaves the whole set below 5/6.
+      if load_is_at_most(short, 83, 100) {
+        gaps = short + long
+        expect outcome(gaps, gaps) is :found(order) and is_safe(order, gaps, gaps)
+      }
+    })
+  }
+}
