@@ -1,5 +1,7 @@
 // These tests run the real main on a simulated machine.
+import random
 import server/scenarios { CommandResult, run_command, start_command, write_file }
+import ./reader
 
 fn with_tool(scene: fn()) {
   scenarios.run(main, autostart: false, files: [("yard", "bing 2\nrainier 5\nlapins 9\n")], scene)
@@ -63,7 +65,7 @@ test "each refusal has its reason and its exit code" with scenarios {
       == printed(1, "slot 0: 4 tasks refused, impossible: no rotation can serve gaps of 2, 3, 100")
     expect run_command("plan --effort 10", input: "a 3\nb 4\nc 5\nd 8\n") == printed(
       3,
-      "slot 0: 4 tasks refused, undecided: no doubling family would do, and the search ran out of effort",
+      "slot 0: 4 tasks refused, undecided: rounding found no plan, and the search ran out of effort",
     )
   })
 }
@@ -179,5 +181,57 @@ test "the largest gaps and slots are planned without counting up to them" with s
     input = "a {last}\nb 3\nat {last} arrive c {last}\nat {last} arrive d 2\nat {last} leave b"
     result = run_command("plan --effort 1000", input: input)
     expect result.stderr == "" and result.stdout.contains("in the end: 2 tasks")
+  })
+}
+
+// Returns a yard's description, and its last slot.
+fn random_yard(seed: u64) -> (Text, Int) {
+  var rng = random.new(seed), text = "", slot = 0
+  for id in 0..8 {
+    text.add(
+      if id < 3 { "c{id} {4 + rng.below(12)}\n" } else { "at 0 arrive c{id} {2 + rng.below(20)}\n" }
+    )
+  }
+
+  for _ in 0..20 {
+    slot += rng.below(4)
+    text.add(
+      "at {slot} leave c{rng.below(8)}\nat {slot} arrive c{rng.below(8)} {2 + rng.below(20)}\n"
+    )
+  }
+
+  (text, slot)
+}
+
+test "run does what plan printed, and that visits everyone in every window" (seed: u64)
+    with scenarios {
+  (input, last_slot) = random_yard(seed)
+  end = last_slot + 150
+  with_tool(() => {
+    plan = run_command("plan --effort 20000", input: input)
+    run = run_command("run --effort 20000 --slots {end}", input: input)
+    expected = reader.follow(plan.stdout, end)
+    expect run.stdout == List.filled_by(end, slot => "{slot} {expected.visits[slot]}\n").join("")
+    expect run.exit_code == plan.exit_code
+    expect run.stderr.lines() == plan.stdout.lines().filter(line => line.contains("refused"))
+
+    expect expected.stays.size >= 3
+    for stay in expected.stays {
+      for from in stay.from..=stay.until - stay.gap {
+        expect expected.visits[from..from + stay.gap].has(stay.name)
+      }
+    }
+  })
+}
+
+test "damaged input is planned or refused, and never crashes" (position: u16, byte: u8?)
+    with scenarios {
+  var input = copy sample_yard
+  index = Int(position) % input.size
+  if byte is some(new) { input[index] = new } else { input.truncate(index) }
+  with_tool(() => {
+    write_file("damaged", input)
+    result = run_command("plan damaged --effort 20000")
+    expect result.exit_code <= 3 and (result.exit_code == 2) == result.stdout.is_empty()
   })
 }

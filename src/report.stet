@@ -65,7 +65,7 @@ fn reason(refusal: Refusal) -> Text {
     :no_rotation(gaps) => "no rotation can serve gaps of {gaps.map(gap => "{gap}").join(", ")}"
     :no_changeover =>
       "starting from this slot, every order of visits leaves a task waiting too long"
-    :out_of_effort => "no doubling family would do, and the search ran out of effort"
+    :out_of_effort => "rounding found no plan, and the search ran out of effort"
   }
 
   "{refusal.verdict().name}: {why}"

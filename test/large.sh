@@ -1,0 +1,59 @@
+#!/bin/sh
+# Runs large yards through the built program, and checks every wait from the printed visits.
+set -eu
+
+# Writes $1 containers that need about two thirds of the slots, and then swaps $2 of them for new
+# ones. Their gaps vary by a factor of 10.
+make_yard() {
+  awk -v count="$1" -v swaps="$2" '
+    function gap() { return int(0.58 * count * 10 ^ rand()) }
+    BEGIN {
+      srand(1)
+      for (i = 0; i < count; i++) print "c" i, gap()
+      for (i = 0; i < swaps; i++) {
+        print "at", 500 * i, "leave", "c" i
+        print "at", 500 * i, "arrive", "c" (count + i), gap()
+      }
+    }'
+}
+
+# Checks $2 slots of visits on standard input against the yard $1, all of which was admitted.
+check_waits() {
+  awk -v slots="$2" '
+    function check(name, until) {
+      if (until - since[name] >= gap[name]) { print name, "waited too long by slot", until; exit 1 }
+    }
+    NR == FNR && NF == 2 { since[$1] = 0; gap[$1] = $2; next }
+    NR == FNR && $3 == "arrive" { since[$4] = $2; gap[$4] = $5; next }
+    NR == FNR { left[$4] = $2; next }
+    $1 != seen++ { print "slot", $1, "is out of order"; exit 1 }
+    $2 == "-" { next }
+    $1 < since[$2] || ($2 in left && $1 >= left[$2]) { print $2, "is not here in slot", $1; exit 1 }
+    { check($2, $1); since[$2] = $1 + 1 }
+    END {
+      if (seen != slots) { print "only", seen, "slots were checked"; exit 1 }
+      for (name in gap) check(name, name in left ? left[name] : slots)
+    }' "$1" -
+}
+
+make_yard 10000 2000 > busy
+"$PROGRAM" plan busy > plan
+[ "$(grep -c 'admitted, by rounding' plan)" -gt 1 ] || { echo "there was no changeover"; exit 1; }
+"$PROGRAM" run busy --slots 1200000 > visits
+check_waits busy 1200000 < visits
+
+make_yard 1000000 0 > huge
+"$PROGRAM" plan huge > plan
+grep -q '^slot 0: 1,000,000 tasks admitted' plan
+"$PROGRAM" run huge --slots 1000000 > visits
+[ "$(wc -l < visits)" -eq 1000000 ]
+
+# This load is exactly 1, which takes big numbers to tell. One more task is too many.
+awk 'BEGIN { for (i = 0; i < 100000; i++) print "c" i, 100000 }' > full
+"$PROGRAM" plan full > plan
+grep -q ': 0 of every 100000 slots spare' plan
+echo 'at 7 arrive extra 999999999999999999' >> full
+code=0
+"$PROGRAM" plan full > plan || code=$?
+[ "$code" -eq 1 ]
+grep -q '^slot 7: extra .* impossible: the set needs more than all the slots' plan
