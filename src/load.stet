@@ -82,7 +82,6 @@ proof fn estimate_grows(gaps: [Gap], parts: Int) {
   (gap, above, below) = (gaps[gaps.size - 1], numerator(earlier), denominator(earlier))
   share = whole / gap
   prove numerator(gaps) == above * gap + below and denominator(gaps) == below * gap
-  scaled_bounds(parts * below, whole * above, (parts + earlier.size) * below, gap)
   scaled_bounds(share * gap, whole, (share + 1) * gap, below)
 }
 

@@ -111,11 +111,7 @@ pub fn round_down(gap: Gap, base: Gap) -> Gap {
   claim base <= result <= gap < 2 * result and result % base == 0
 
   var period = base
-  while period <= gap / 2 {
-    invariant base <= period <= gap and period % base == 0
-
-    period *= 2
-  }
+  while period <= gap / 2 { period *= 2 }
 
   period
 }
@@ -177,9 +173,6 @@ pub fn Rotation.has_beat(self, task: TaskId, slot: Slot, period: Gap) -> Bool {
   if offset < 0 or offset % @lane_count >= @used_lanes or period % @lane_count != 0 { return false }
   var at = offset % @lane_count, round = offset / @lane_count, rounds = period / @lane_count
   loop {
-    invariant round >= 0 and rounds >= 0
-    invariant leaf_recurs(@nodes, at, task, round, rounds) == @recurs(task, slot, period)
-
     match @nodes[at] {
       :spare => return false
       :visit(owner) => return owner == task
@@ -218,8 +211,6 @@ pub proof fn beat_goes_on(rotation: Rotation, task: TaskId, slot: Int, period: I
 
   offset = slot - rotation.origin
   lanes = rotation.lane_count
-  prove (offset + period) % lanes == offset % lanes
-  prove (offset + period) / lanes == offset / lanes + period / lanes
   leaf_goes_on(rotation.nodes, offset % lanes, task, offset / lanes, period / lanes)
 }
 

@@ -87,6 +87,8 @@ pub fn Timeline.keeps(self, task: Task, route: Route) -> Bool {
   if not is_in_time(first + route.period, since, task.gap) { return false }
 
   proof rotation.beat_goes_on(@rotation, task.id, first, route.period)
+
+  // The windows that begin in one whole period are now covered, and the later ones repeat them.
   prove every from in joined..joined + route.period { @recurs_in_window(task, route.period, from) }
   prove every from: Int {
     if from >= joined { @serves_window(task, from) }

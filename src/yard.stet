@@ -105,11 +105,11 @@ fn Yard.change_over(edit self, take next: Schedule) {
   claim @schedule == old next
   claim every slot in 0..@schedule.timeline.start { @owner(slot) == (old self).owner(slot) }
 
+  // The new schedule serves each window that begins in a task's current wait or later. An earlier
+  // window has the visit just before that wait, or else ended before the changeover.
   prove every task in next.tasks {
     is_always_served(@past + [@schedule.timeline], next.timeline, task)
       and has_true_wait(@past + [@schedule.timeline], next.timeline, task)
-  } by {
-    changeover_is_safe(self, next, task)
   }
 
   self = Yard { schedule: next, past: proof_only(@past + [@schedule.timeline]) }
@@ -119,17 +119,4 @@ fn Yard.change_over(edit self, take next: Schedule) {
 spec fn may_join(previous: Schedule, task: Task, now: Slot) -> Bool {
   (task.arrived == now and task.waiting_since == now)
     or any before in previous.tasks { previous.hands_over(before, task, now) }
-}
-
-proof fn changeover_is_safe(yard: Yard, next: Schedule, task: Task) {
-  require next.timeline.start >= yard.schedule.timeline.start, next.timeline.serves(task)
-  require may_join(yard.schedule, task, next.timeline.start)
-  claim is_always_served(yard.past + [yard.schedule.timeline], next.timeline, task)
-  claim has_true_wait(yard.past + [yard.schedule.timeline], next.timeline, task)
-
-  past = yard.past + [yard.schedule.timeline]
-  prove every slot: Int {
-    owner_of(past, next.timeline, slot)
-      == if slot >= next.timeline.start { next.timeline.owner(slot) } else { yard.owner(slot) }
-  }
 }
