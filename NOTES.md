@@ -14,3 +14,19 @@
 4. A refused arrival changes nothing for the containers that are already there.
 5. A set that needs more than all the slots is called impossible, however slight the excess.
 6. Nothing is called impossible that could be done. A search that runs out of effort says undecided.
+
+## Other rules
+- The starting tasks are admitted or refused together. If they're refused, no arrival or departure
+  is looked at, and `run` prints no visits. To have them judged one by one, write arrivals at slot 0.
+- A change takes effect before its slot's visit. Changes in one slot go in the file's order, so list
+  a departure before the arrival that needs its room.
+- A refused task can arrive again later. A reason that begins "starting from this slot" is about
+  the waits at that moment, so another slot may do.
+- A departure of a task that isn't in the yard changes nothing, not even the exit code. If no
+  earlier line has its name, it's an input error.
+- Names are compared byte for byte. One can't be `-`, begin with `#` or have control characters.
+- The whole input is read before anything is planned, so a mistake in it gives no output.
+- A changeover tries only the 32 doubling families with the most spare slots, and then searches.
+- `plan` ends with the final rotation, unless the last one that it printed still holds.
+- `run` prints refusals on standard error, and ignores changes after its last slot.
+- Output that can't be written exits with 101, or with 141 if the reader has gone.
