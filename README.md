@@ -33,8 +33,12 @@ A gap of 3 means that any 3 slots in a row have a visit. Numbers can have up to 
 [yard.txt](yard.txt) is a sample with a changeover and a refusal.
 
 ## How it decides
-1. An arrival takes spare slots if they'll do, and a departure frees its own. Nobody else moves.
-2. Otherwise, a set whose shares 1/gap add up to more than 1 is **impossible**.
+1. A departure frees its slots, and nobody else moves. Nor does anybody move if an arrival can take
+   one spare slot of the rotation: one whose row in the table repeats at least as often as the
+   newcomer's gap, and that comes up in time. Rarer spare slots are never put together, and a
+   lead-in's aren't used. So beside `a 120`, a gap of 120 takes a spare slot, but a gap of 60 doesn't.
+2. Otherwise the whole yard is planned again, and any task may move. A set whose shares 1/gap
+   add up to more than 1 is **impossible**.
 3. The gaps are rounded down to a doubling family, such as 3, 6, 12, with first visits that respect
    the waits that have already begun. With many varied gaps, this works up to about 70% of the slots.
 4. If no family fits, it searches. That suits up to about 20 tasks. If every order of visits fails,

@@ -48,7 +48,8 @@ pub fn Yard.open(tasks: [Task], effort: Size) -> (Yard, Method) {
 pub type Arrival = took_spare | replanned(Method) | refused(Refusal) | already_there
 
 // Admits a task whose wait begins in the slot `now`, as the last of the schedule's tasks. It gets
-// spare slots if they'll do, and otherwise the whole yard is planned again.
+// a spare slot if one comes up often enough by itself, and otherwise the whole yard is planned
+// again.
 pub fn Yard.arrive(edit self, now: Slot, id: TaskId, gap: Gap, effort: Size) -> Arrival {
   require now >= @schedule.timeline.start
   claim match result {

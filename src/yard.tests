@@ -38,6 +38,13 @@ test "an arrival that no spare slot suits brings a new rotation" {
   expect yard.arrive(3, 2, 3, 0) == :replanned(:doubling(3))
 }
 
+test "spare slots that are each too rare aren't put together, so others may move" {
+  var patient = yard_of([120]), hurried = yard_of([120])
+  expect patient.arrive(1, 1, 120, 0) == :took_spare and patient.visits(120, 3) == "01-"
+  expect hurried.arrive(1, 1, 60, 0) == :replanned(:doubling(60))
+  expect hurried.visits(120, 3) == "-01"
+}
+
 test "a refusal leaves the schedule as it was" {
   var yard = yard_of([2, 3])
   before = copy yard.schedule
