@@ -1,5 +1,6 @@
 // Finds a schedule for a set of tasks, or says why there's none.
 import ./cycle
+import ./deadlines { are_waiting, gaps_of, is_impossible, position_of }
 import ./doubling
 import ./load
 import ./schedule { Schedule }
@@ -31,10 +32,17 @@ pub fn plan(tasks: [Task], now: Slot, effort: Size) -> Planned {
     result.schedule.tasks == tasks and result.schedule.timeline.start == now
   }
 
-  claim (fails Refusal.overloaded(_)) == load.needs_more_than_all(tasks.map(task => task.gap))
+  claim (fails Refusal.overloaded(_)) == load.needs_more_than_all(gaps_of(tasks))
+  claim if are_waiting(tasks, now) and fails Refusal.overloaded(_) { is_impossible(tasks, now) }
 
   gaps = tasks.map(task => task.gap)
-  if load.is_overloaded(gaps) { fail Refusal.overloaded(load.approximate_percent(gaps)) }
+  if load.is_overloaded(gaps) {
+    proof if are_waiting(tasks, now) {
+      deadlines.overloaded_is_dead_end(gaps, position_of(tasks, now))
+    }
+
+    fail Refusal.overloaded(load.approximate_percent(gaps))
+  }
 
   if doubling.plan(tasks, now) is some(rounded) {
     method = Method.doubling(rounded.lane_count)

@@ -1,0 +1,77 @@
+// What "impossible" means, for the claims. Nothing here runs.
+//
+// A position says, for each task, within how many slots it has to be visited. It's a dead end if
+// every order of visits from it, spare slots and all, misses a deadline sooner or later.
+part proofs/crowding, proofs/deadlines
+
+import ./load
+import ./task { Gap, Task }
+
+// The position one slot later. A `visited` that isn't a task's index leaves the slot spare.
+pub spec fn after_slot(gaps: [Int], within: [Int], visited: Int) -> [Int] {
+  claim result.size == gaps.size
+  claim every task in 0..gaps.size {
+    result[task] == if task == visited { gaps[task] } else { (within.get(task) else 0) - 1 }
+  }
+
+  range_list(0, gaps.size)
+    .map(task => if task == visited { gaps[task] } else { (within.get(task) else 0) - 1 })
+}
+
+// Whether some order of visits gets through this many slots with nobody overdue.
+pub spec fn lasts(gaps: [Int], within: [Int], slots: Int) -> Bool {
+  decreases slots
+
+  if not (every left in within { left >= 1 }) { return false }
+  slots <= 0
+    or any visited in 0..=gaps.size { lasts(gaps, after_slot(gaps, within, visited), slots - 1) }
+}
+
+// A number of slots that needn't fit in 64 bits.
+pub spec data Horizon { slots: Int }
+
+pub spec fn is_dead_end(gaps: [Int], within: [Int]) -> Bool {
+  opaque
+
+  any horizon: Horizon { not lasts(gaps, within, horizon.slots) }
+}
+
+// Nobody is overdue, and nobody has longer than their gap.
+pub spec fn is_position(gaps: [Int], within: [Int]) -> Bool {
+  within.size == gaps.size and every task in 0..gaps.size { 1 <= within[task] <= gaps[task] }
+}
+
+pub spec fn gaps_of(tasks: [Task]) -> [Gap] { tasks.map(task => task.gap) }
+
+// Where the tasks stand when the slot `now` begins.
+pub spec fn position_of(tasks: [Task], now: Int) -> [Int] {
+  tasks.map(task => task.waiting_since + task.gap - now)
+}
+
+// Each task's wait has begun, and hasn't yet gone on too long.
+pub spec fn are_waiting(tasks: [Task], now: Int) -> Bool {
+  every task in tasks { task.waiting_since <= now < task.waiting_since + task.gap }
+}
+
+pub spec fn is_impossible(tasks: [Task], now: Int) -> Bool {
+  is_dead_end(gaps_of(tasks), position_of(tasks, now))
+}
+
+// Whether visits from the slot `now` on, which are indexes of tasks, leave no window without one.
+// Only the windows that are over when the visits run out count.
+pub spec fn covers_windows(tasks: [Task], now: Int, visits: [Int]) -> Bool {
+  every index, task in tasks {
+    every from in task.waiting_since..=now + visits.size - task.gap {
+      any at in 0..visits.size { visits[at] == index and from <= now + at < from + task.gap }
+    }
+  }
+}
+
+// This checks the definitions above against the spec's own words. Any list of visits that covers
+// every window is an order that `lasts` counts, so in a dead end no such list can go on for ever.
+pub proof fn every_order_is_counted(tasks: [Task], now: Int, visits: [Int]) {
+  require are_waiting(tasks, now), covers_windows(tasks, now, visits)
+  claim lasts(gaps_of(tasks), position_of(tasks, now), visits.size)
+
+  rest_of_order_lasts(tasks, now, visits, 0, position_of(tasks, now))
+}
