@@ -4,6 +4,9 @@
 // task. A path that comes back to one of its own positions can repeat from there, and if no path
 // does, every order of visits fails in the end. The search never leaves a slot spare, since a visit
 // can't hurt.
+part proofs/pruning
+
+import ./deadlines { after_slot, crowd, is_dead_end, is_position, visits_needed }
 import ./load
 import ./positions { Positions }
 import ./task { Gap }
@@ -119,6 +122,13 @@ fn Search.depth_of(self, position: Size) -> Size? {
 
 // Adds the current position to the path, with the moves that are worth trying from it.
 fn Search.enter(edit self, position: Size) {
+  proved require @gaps.size > 0 and is_position(@gaps, @within) and @visits_due.size > 0
+  proved require @path.is_empty() or at_most_one_is_fresh(@gaps, @within)
+  claim @gaps == old @gaps and @within == old @within and @visits_due.size == old @visits_due.size
+  claim @path == old @path + [Step { position, first_move: old @moves.size }]
+  claim @moves.size >= old @moves.size and @moves[..old @moves.size] == old @moves
+  claim are_enough(@gaps, @within, @moves[old @moves.size..])
+
   first_move = @moves.size
   @path.push(Step { position, first_move })
   urgent = @urgent_span() else return
@@ -126,6 +136,16 @@ fn Search.enter(edit self, position: Size) {
   // Tasks with equal gaps can take turns, so only the one that's due first need be tried.
   var due_first = 0
   for task, gap in @gaps {
+    invariant 0 <= due_first < @gaps.size
+    invariant @moves.size >= first_move and @moves[..first_move] == old @moves
+    invariant every move in @moves[first_move..] { move < @gaps.size and @within[move] <= urgent }
+    invariant every other in 0..task {
+      needs_no_try(@gaps, @within, @moves[first_move..], urgent, @path.size > 1, other)
+        or (task < @gaps.size
+          and @gaps[task] == @gaps[other]
+          and stands_in(@gaps, @within, due_first, other))
+    }
+
     if @gaps[due_first] != gap or @within[task] < @within[due_first] { due_first = task }
     if @gaps.get(task + 1) == gap { continue }
 
@@ -134,19 +154,43 @@ fn Search.enter(edit self, position: Size) {
     if @within[due_first] <= urgent and not is_repeat { @moves.push(due_first) }
   }
 
+  spec unsorted = @moves[first_move..]
+
   // The task that has waited longest goes on top. That keeps long gaps from counting far down, so
   // positions soon repeat.
   @moves[first_move..].sort_by(task => (@gaps[task] - @within[task], -task))
+  proof pruning_is_safe(@gaps, @within, unsorted, urgent, @path.size > 1)
+  proof any_order_is_enough(@gaps, @within, unsorted, @moves[first_move..])
 }
 
 // Counts the visits that fall due in each coming span of slots. Returns none if some span is too
 // short for its visits. Otherwise, returns the shortest span that has no slot to spare, since the
 // next visit has to be one of its own.
 fn Search.urgent_span(edit self) -> Int? {
+  proved require is_position(@gaps, @within) and @visits_due.size > 0
+  claim identical(self, Search { ..old self, visits_due: @visits_due })
+  claim @visits_due.size == old @visits_due.size
+  claim if result is some(span) {
+    is_urgent(@gaps, @within, span)
+  } else {
+    is_dead_end(@gaps, @within)
+  }
+
   @visits_due.fill(0)
   for task, gap in @gaps {
+    invariant @visits_due.size == old @visits_due.size
+    invariant every span in 0..=@visits_due.size {
+      @visits_due[..span].sum() == crowd(@gaps, @within, task, span)
+    }
+
     var slot = @within[task] - 1
     while slot < @visits_due.size {
+      invariant slot >= 0 and @visits_due.size == old @visits_due.size
+      invariant every span in 0..=@visits_due.size {
+        @visits_due[..span].sum() + visits_needed(gap, slot + 1, span)
+          == crowd(@gaps, @within, task + 1, span)
+      }
+
       @visits_due[slot] += 1
       slot += gap
     }
@@ -154,8 +198,17 @@ fn Search.urgent_span(edit self) -> Int? {
 
   var due = 0, urgent = Int.max_value()
   for slot, count in @visits_due {
+    invariant due == @visits_due[..slot].sum()
+    invariant urgent == Int.max_value() or 1 <= urgent <= crowd(@gaps, @within, @gaps.size, urgent)
+    invariant slot == 0 or is_urgent(@gaps, @within, urgent)
+
     due += count
-    if due > slot + 1 { return none }
+    prove due == crowd(@gaps, @within, @gaps.size, slot + 1)
+    if due > slot + 1 {
+      proof deadlines.crowded_is_dead_end(@gaps, @within, slot + 1)
+      return none
+    }
+
     if due == slot + 1 { urgent = min(urgent, due) }
   }
 

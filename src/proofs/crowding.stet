@@ -128,3 +128,13 @@ pub proof fn overloaded_is_dead_end(gaps: [Gap], within: [Int]) {
   crowd_has_load(gaps, within, gaps.size, 1)
   crowded_is_dead_end(gaps, within, load.denominator(gaps))
 }
+
+// Each task that's due in the next slot adds one to its crowd.
+pub proof fn due_now_are_counted(gaps: [Int], within: [Int], count: Int, a: Int, b: Int) {
+  require is_position(gaps, within), 0 <= count <= gaps.size, a != b
+  claim crowd(gaps, within, count, 1)
+    >= Int(0 <= a < count and within[a] == 1) + Int(0 <= b < count and within[b] == 1)
+  decreases count
+
+  if count > 0 { due_now_are_counted(gaps, within, count - 1, a, b) }
+}
