@@ -28,19 +28,17 @@ pub fn Refusal.verdict(self) -> Verdict {
 
 // Plans from the slot `now`. No task may be overdue already.
 pub fn plan(tasks: [Task], now: Slot, effort: Size) -> Planned {
+  require every task in tasks { task.waiting_since <= now < task.deadline() }
   claim if succeeds {
     result.schedule.tasks == tasks and result.schedule.timeline.start == now
   }
 
   claim (fails Refusal.overloaded(_)) == load.needs_more_than_all(gaps_of(tasks))
-  claim if are_waiting(tasks, now) and fails Refusal.overloaded(_) { is_impossible(tasks, now) }
+  claim if fails Refusal.overloaded(_) { is_impossible(tasks, now) }
 
   gaps = tasks.map(task => task.gap)
   if load.is_overloaded(gaps) {
-    proof if are_waiting(tasks, now) {
-      deadlines.overloaded_is_dead_end(gaps, position_of(tasks, now))
-    }
-
+    proof deadlines.overloaded_is_dead_end(gaps, position_of(tasks, now))
     fail Refusal.overloaded(load.approximate_percent(gaps))
   }
 
@@ -54,6 +52,7 @@ pub fn plan(tasks: [Task], now: Slot, effort: Size) -> Planned {
 }
 
 fn find_order(tasks: [Task], now: Slot, effort: Size) -> Order {
+  proved require are_waiting(tasks, now)
   claim never (fails Refusal.overloaded(_))
 
   by_gap = List.filled_by(tasks.size, index => Size(index)).sorted_by(index => tasks[index].gap)

@@ -4,7 +4,7 @@
 // task. A path that comes back to one of its own positions can repeat from there, and if no path
 // does, every order of visits fails in the end. The search never leaves a slot spare, since a visit
 // can't hurt.
-part proofs/pruning
+part proofs/path, proofs/pruning
 
 import ./deadlines { after_slot, crowd, is_dead_end, is_position, visits_needed }
 import ./load
@@ -24,7 +24,13 @@ pub type Outcome = found(Order) | exhausted | out_of_effort
 
 // A position on the path, and the move that's being tried from it. Its moves that are still to be
 // tried are on the stack of moves, from first_move up.
-data Step { position: Size, first_move: Size, task: Size = 0, was_within: Int = 0 }
+data Step {
+  position: Size,
+  counters: ProofOnly<List<Int>>,
+  first_move: Size,
+  task: Size = 0,
+  was_within: Int = 0,
+}
 
 type Search {
   gaps: [Gap],
@@ -42,6 +48,8 @@ type Search {
 // order for those is safe for the true gaps too, but failing to find one shows nothing.
 pub fn explore(gaps: [Gap], within: [Int], edit effort: Int) -> Outcome {
   require gaps.size > 0, within.size == gaps.size, gaps.is_sorted()
+  proved require is_position(gaps, within)
+  claim if result is :exhausted { is_dead_end(gaps, within) }
 
   for slots_per_task in shortened_gaps {
     longest = slots_per_task * gaps.size
@@ -60,9 +68,16 @@ pub fn explore(gaps: [Gap], within: [Int], edit effort: Int) -> Outcome {
 }
 
 fn depth_first(gaps: [Gap], within: [Int], edit effort: Int) -> Outcome {
+  proved require gaps.size > 0 and is_position(gaps, within)
+  claim if result is :exhausted { is_dead_end(gaps, within) }
+
   var seen = Positions.new(gaps), longest_path = 0
   var search = Search { gaps, within: copy within, visits_due: List.filled(horizon(gaps), 0) }
   loop {
+    invariant search.gaps == gaps and seen.gaps == gaps and search.visits_due.size > 0
+    invariant leads_to(gaps, within, search.path, search.moves, search.within)
+    invariant accounts_for(gaps, search.path, seen.known)
+
     if effort < gaps.size { return :out_of_effort }
     effort -= gaps.size
     new_number = seen.size
@@ -78,10 +93,17 @@ fn depth_first(gaps: [Gap], within: [Int], edit effort: Int) -> Outcome {
     } else if search.depth_of(position) is some(depth) {
       return :found(search.order(depth))
     } else {
-      search.undo_move()  // This position has been left before, so it's a dead end.
+      prove is_dead_end(gaps, search.within)
+
+      // This position has been left before, so it's a dead end.
+      search.undo_move(proof_only(within))
     }
 
-    if not search.make_next_move() { return :exhausted }
+    prove rests_at(gaps, within, search.path, search.moves, search.within)
+    prove accounts_for(gaps, search.path, seen.known)
+    spec before = search.path
+    if not search.make_next_move(proof_only(within)) { return :exhausted }
+    proof backing_up_loses_nothing(gaps, before, search.path, seen.known)
   }
 }
 
@@ -116,6 +138,13 @@ fn Search.short_cycle(self) -> Size? {
 
 // Positions are numbered as they're found, so the numbers rise along the path.
 fn Search.depth_of(self, position: Size) -> Size? {
+  proved require numbers_rise(@path)
+  claim if result is some(depth) {
+    depth < @path.size and @path[depth].position == position
+  } else {
+    every step in @path { step.position != position }
+  }
+
   depth = @path.partition_point(step => step.position < position)
   if @path.get(depth)?.position == position { depth } else { none }
 }
@@ -125,12 +154,15 @@ fn Search.enter(edit self, position: Size) {
   proved require @gaps.size > 0 and is_position(@gaps, @within) and @visits_due.size > 0
   proved require @path.is_empty() or at_most_one_is_fresh(@gaps, @within)
   claim @gaps == old @gaps and @within == old @within and @visits_due.size == old @visits_due.size
-  claim @path == old @path + [Step { position, first_move: old @moves.size }]
+  claim identical(
+    @path,
+    old @path + [Step { position, counters: proof_only(@within), first_move: old @moves.size }],
+  )
   claim @moves.size >= old @moves.size and @moves[..old @moves.size] == old @moves
   claim are_enough(@gaps, @within, @moves[old @moves.size..])
 
   first_move = @moves.size
-  @path.push(Step { position, first_move })
+  @path.push(Step { position, counters: proof_only(@within), first_move })
   urgent = @urgent_span() else return
 
   // Tasks with equal gaps can take turns, so only the one that's due first need be tried.
@@ -216,23 +248,57 @@ fn Search.urgent_span(edit self) -> Int? {
 }
 
 // Makes the next untried move, backing up as far as it must. Returns false if there's none.
-fn Search.make_next_move(edit self) -> Bool {
-  while @moves.size == @path[@path.size - 1].first_move {
-    _ = @path.pop()
-    if @path.is_empty() { return false }
-    @undo_move()
+fn Search.make_next_move(edit self, start: ProofOnly<List<Int>>) -> Bool {
+  proved require rests_at(@gaps, start, @path, @moves, @within)
+  claim @gaps == old @gaps and @visits_due == old @visits_due
+  claim if result {
+    leads_to(@gaps, start, @path, @moves, @within)
+  } else {
+    is_dead_end(@gaps, start)
   }
 
+  claim has_backed_up(@gaps, old @path, @path)
+
+  while @moves.size == @path[@path.size - 1].first_move {
+    invariant @gaps == old @gaps and @visits_due == old @visits_due
+    invariant rests_at(@gaps, start, @path, @moves, @within)
+    invariant has_backed_up(@gaps, old @path, @path)
+
+    prove is_dead_end(@gaps, @within)
+    _ = @path.pop()
+    prove leads_to(@gaps, start, @path, @moves, @within)
+    if @path.is_empty() { return false }
+    @undo_move(start)
+  }
+
+  spec (earlier, untried) = (@path[..@path.size - 1], @moves)
   edit step = @path[@path.size - 1]
   step.task = @moves.pop() else panic("a step's moves are on the stack")
   step.was_within = @within[step.task]
-  for edit slots in @within { slots -= 1 }
+  spec before = @within
+  prove untried[step.first_move..] == @moves[step.first_move..] + [step.task]
+  prove untried[..step.first_move] == @moves[..step.first_move]
+  for index, edit slots in @within {
+    invariant @within.size == before.size
+    invariant every task in 0..before.size { @within[task] == before[task] - Int(task < index) }
+
+    slots -= 1
+  }
+
   @within[step.task] = @gaps[step.task]
+  prove @within == after_slot(@gaps, before, step.task)
+  prove identical(@path[..@path.size - 1], earlier)
   true
 }
 
-fn Search.undo_move(edit self) {
+// Takes back a move that led to a dead end.
+fn Search.undo_move(edit self, start: ProofOnly<List<Int>>) {
+  proved require leads_to(@gaps, start, @path, @moves, @within) and is_dead_end(@gaps, @within)
+  claim identical(self, Search { ..old self, within: @within })
+  claim rests_at(@gaps, start, @path, @moves, @within)
+
   step = @path[@path.size - 1]
   for edit slots in @within { slots += 1 }
   @within[step.task] = step.was_within
+  prove @within == step.counters
 }
