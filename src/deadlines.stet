@@ -2,7 +2,7 @@
 //
 // A position says, for each task, within how many slots it has to be visited. It's a dead end if
 // every order of visits from it, spare slots and all, misses a deadline sooner or later.
-part proofs/crowding, proofs/deadlines
+part proofs/crowding, proofs/deadlines, proofs/long_gap
 
 import ./load
 import ./task { Gap, Task }

@@ -1,6 +1,6 @@
 // Finds a schedule for a set of tasks, or says why there's none.
 import ./cycle
-import ./deadlines { are_waiting, gaps_of, is_impossible, position_of }
+import ./deadlines { are_waiting, gaps_of, is_dead_end, is_impossible, position_of }
 import ./doubling
 import ./load
 import ./schedule { Schedule }
@@ -20,9 +20,25 @@ pub type Refusal =
 pub type Verdict = impossible | undecided
 
 pub fn Refusal.verdict(self) -> Verdict {
+  claim (result == :undecided) == (self is :out_of_effort)
+
   match self {
     :overloaded(_) | :no_rotation(_) | :no_changeover => :impossible
     :out_of_effort => :undecided
+  }
+}
+
+// Whether a refusal says only what's so, of these tasks in the slot `now`.
+pub spec fn Refusal.is_true(self, tasks: [Task], now: Int) -> Bool {
+  match self {
+    :overloaded(_) => is_impossible(tasks, now) and load.needs_more_than_all(gaps_of(tasks))
+    :no_rotation(gaps) => is_impossible(tasks, now)
+      and is_dead_end(gaps, gaps)
+      and every gap in gaps {
+        any task in tasks { task.gap == gap }
+      }
+    :no_changeover => is_impossible(tasks, now)
+    :out_of_effort => true
   }
 }
 
@@ -34,7 +50,7 @@ pub fn plan(tasks: [Task], now: Slot, effort: Size) -> Planned {
   }
 
   claim (fails Refusal.overloaded(_)) == load.needs_more_than_all(gaps_of(tasks))
-  claim if fails Refusal.overloaded(_) { is_impossible(tasks, now) }
+  claim if fails Refusal(refusal) { refusal.is_true(tasks, now) }
 
   gaps = tasks.map(task => task.gap)
   if load.is_overloaded(gaps) {
@@ -54,26 +70,45 @@ pub fn plan(tasks: [Task], now: Slot, effort: Size) -> Planned {
 fn find_order(tasks: [Task], now: Slot, effort: Size) -> Order {
   proved require are_waiting(tasks, now)
   claim never (fails Refusal.overloaded(_))
+  claim if fails Refusal(refusal) { refusal.is_true(tasks, now) }
 
   by_gap = List.filled_by(tasks.size, index => Size(index)).sorted_by(index => tasks[index].gap)
   gaps = by_gap.map(index => tasks[index].gap)
   within = by_gap.map(index => tasks[index].deadline() - now)
 
+  prove by_gap.all_distinct(index => index) and every index in by_gap { index < tasks.size }
+
   // A quarter of the effort may go on looking for a few tasks that clash by themselves.
   reserved = effort - effort / 4
   var left: Int = effort / 4
-  if shortest_clash(gaps, edit left) is some(count) { fail Refusal.no_rotation(gaps[..count]) }
+  if shortest_clash(gaps, edit left) is some(count) {
+    proof some_rule_out_all(tasks, now, by_gap[..count], gaps[..count], gaps[..count])
+    fail Refusal.no_rotation(gaps[..count])
+  }
 
   left += reserved
-  match search.explore(gaps, within, edit left) {
+  outcome = search.explore(gaps, within, edit left)
+  proof if outcome is :exhausted { some_rule_out_all(tasks, now, by_gap, gaps, within) }
+  match outcome {
     :found(order) => Order {
       lead_in: order.lead_in.map(at => by_gap[at]),
       cycle: order.cycle.map(at => by_gap[at]),
     }
-    :exhausted if tasks.all(task => task.waiting_since == now) => fail Refusal.no_rotation(gaps)
+    :exhausted if tasks.all(task => task.waiting_since == now) => {
+      prove within == gaps
+      fail Refusal.no_rotation(gaps)
+    }
     :exhausted => fail Refusal.no_changeover
     :out_of_effort => fail Refusal.out_of_effort
   }
+}
+
+proof fn some_rule_out_all(tasks: [Task], now: Int, picks: [Int], gaps: [Int], within: [Int]) {
+  require deadlines.is_easier(gaps, within, gaps_of(tasks), position_of(tasks, now), picks)
+  require is_dead_end(gaps, within)
+  claim is_impossible(tasks, now)
+
+  deadlines.harder_is_dead_end(gaps, within, gaps_of(tasks), position_of(tasks, now), picks)
 }
 
 // Returns how many of the shortest gaps are enough to rule out any rotation, if it can tell.
@@ -83,13 +118,28 @@ fn find_order(tasks: [Task], now: Slot, effort: Size) -> Order {
 // keep leaving slots, they can do so in a cycle that repeats no position, which is at most n long.
 // So for the next task, a gap of n is as good as any longer one.
 fn shortest_clash(gaps: [Gap], edit effort: Int) -> Size? {
+  claim if result is some(count) {
+    count <= gaps.size and is_dead_end(gaps[..count], gaps[..count])
+  }
+
   var position_count = 1
   for last in 1..gaps.size {
+    invariant position_count == min(load.denominator(gaps[..last - 1]), task.max_number)
+
+    prove load.denominator(gaps[..last]) == load.denominator(gaps[..last - 1]) * gaps[last - 1]
     position_count = Int(min(i128(position_count) * gaps[last - 1], task.max_number))
     few = gaps[..last] + [Gap(min(gaps[last], position_count))]
-    match search.explore(few, few.map(gap => Int(gap)), edit effort) {
+    fresh = few.map(gap => Int(gap))
+    match search.explore(few, fresh, edit effort) {
       :found(_) => {}
-      :exhausted => return few.size
+      :exhausted => {
+        prove fresh == few and gaps[..last + 1] == gaps[..last] + [gaps[last]]
+        proof if position_count < gaps[last] {
+          deadlines.longer_gap_is_no_help(gaps[..last], position_count, gaps[last])
+        }
+
+        return few.size
+      }
       :out_of_effort => return none
     }
   }

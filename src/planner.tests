@@ -20,6 +20,19 @@ test "a clash among the shortest gaps is found, however long the others are" {
   ])
 }
 
+test "a clash isn't seen where the short gaps leave a slot only now and then" {
+  short: List<Int> = [3, 6, 9, 11, 13, 13, 14]
+  expect method_for(short + [36], effort: 10_000_000) == :search
+  expect method_for(short + [35], effort: 10_000_000) fails Refusal.no_rotation(_)
+}
+
+// The search first tries these with the longest gaps cut to 144, which leaves no rotation.
+test "a set that only just has a rotation isn't judged by its shortened gaps" {
+  halves: List<Int> = [2, 4, 8, 16, 32]
+  expect method_for(halves + [96, 160, 160, 160], effort: 10_000_000) == :search
+  expect method_for(halves + [96, 144, 144, 144], effort: 10_000_000) fails Refusal.no_rotation(_)
+}
+
 test "running out of effort is undecided, whether or not there's a rotation" {
   expect method_for([3, 4, 5, 8], effort: 10) fails Refusal.out_of_effort
   expect method_for([2, 3, 100], effort: 10) fails Refusal.out_of_effort
