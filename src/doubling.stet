@@ -1,9 +1,13 @@
 // Plans a rotation by rounding each gap down to a member of one doubling family: base, 2 * base,
 // 4 * base and so on. Such periods pack without waste, so they fit whenever their shares of the
 // slots add up to no more than 1.
+part proofs/doubling
+
+import ./deadlines { are_waiting }
+import ./family { divides, in_family, meet }
 import ./rotation
 import ./schedule { Plan }
-import ./task { Gap, Slot, Task }
+import ./task { ChangeSlot, Gap, Task }
 import ./timeline { Route }
 
 // No gap can be halved more often than this.
@@ -14,7 +18,10 @@ const max_doublings = 60
 const max_families = 32
 
 // Returns a plan that begins in the slot `now`, if one of the lightest families has one.
-pub fn plan(tasks: [Task], now: Slot) -> Plan? {
+pub fn plan(tasks: [Task], now: ChangeSlot) -> Plan? {
+  proved require are_waiting(tasks, now)
+  claim if result is some(plan) { plan.start == now and plan.is_sound(tasks) }
+
   for base in fitting_bases(tasks).first_items(max_families) {
     if routes_in_family(tasks, base, now) is some(routes) { return Plan.at_once(now, base, routes) }
   }
@@ -33,18 +40,31 @@ fn lane_share(doublings: Int) -> i128 { 1 << (max_doublings - doublings) }
 // only shortens the periods, until it reaches a value at which some task's period can double once
 // more. So only those values are worth trying, and one sweep down through them weighs them all.
 fn fitting_bases(tasks: [Task]) -> List<Gap> {
+  claim every base in result {
+    every task in tasks { base <= task.gap }
+  }
+
   shortest = tasks.min_by(task => task.gap)?.gap else return [1]
   var lanes_needed = i128(0), savings: List<(Gap, i128)> = [(shortest, 0)]
   for task in tasks {
+    invariant every saving in savings { saving.0 <= shortest }
+
     count = doublings(task.gap, shortest)
     lanes_needed += lane_share(count)
     base = task.gap >> (count + 1)
+    prove base <= shortest by {
+      quotient_bound(task.gap, shortest, 1 << (count + 1))
+      quotient_bound(task.gap, 1 << (count + 1), shortest)
+    }
+
     if 2 * base > shortest { savings.push((base, lane_share(count + 1))) }
   }
 
   savings.sort_by_int(((base, _)) => -base)
   var fitting = List<(Gap, F64)>()
   for same_base in savings.chunks_by(((base, _)) => base) {
+    invariant every fit in fitting { fit.0 <= shortest }
+
     base = same_base[0].0
     for (_, saving) in same_base { lanes_needed -= saving }
     if lanes_needed <= base * lane_share(0) { fitting.push((base, F64(lanes_needed) / F64(base))) }
@@ -54,47 +74,144 @@ fn fitting_bases(tasks: [Task]) -> List<Gap> {
   fitting.map(((base, _)) => base)
 }
 
+// Stands for the first visit of a task that has none yet.
+const unseated = -1
+
 // A task that needs a first visit, fewer than `within` slots from now.
 data Claimant { index: Size, period: Gap, within: Int }
 
 // Gives each task its first visit, shortest periods first. Each gets the latest free slot that's in
 // time, which leaves the early ones to the longer periods. So if any choice of first visits suits
 // this family, one is found.
-fn routes_in_family(tasks: [Task], base: Gap, now: Slot) -> List<Route>? {
-  var claimants = List.filled_by(tasks.size, index => {
+fn routes_in_family(tasks: [Task], base: Gap, now: ChangeSlot) -> List<Route>? {
+  proved require are_waiting(tasks, now)
+  proved require every task in tasks { base <= task.gap }
+  claim if result is some(routes) {
+    Plan { start: now, rotation_start: now, origin: now, lane_count: base, routes }.is_sound(tasks)
+  }
+
+  claimants = List.filled_by(tasks.size, index => {
     period = rotation.round_down(tasks[index].gap, base)
     Claimant { index, period, within: min(period, tasks[index].deadline() - now) }
   })
 
+  spec listed = claimants
+  offsets = try first_offsets(claimants, base)
+  routes = List.filled_by(tasks.size, index => {
+    Route { visits: [now + offsets[index]], period: rotation.round_down(tasks[index].gap, base) }
+  })
+
+  proof offsets_make_a_plan(tasks, base, now, listed, offsets, routes)
+  routes
+}
+
+// Returns how many slots from now each claimant's first visit is.
+fn first_offsets(take claimants: List<Claimant>, base: Gap) -> List<Int>? {
+  spec listed = old claimants
+  proved require every index, claimant in listed {
+    claimant.index == index and in_family(base, claimant.period)
+  }
+
+  claim if result is some(offsets) { are_seated(listed, offsets) and not offsets.has(unseated) }
+
   claimants.sort_by_int(claimant => claimant.within)
   claimants.sort_by_int(claimant => claimant.period)
+  prove every claimant in claimants {
+    claimant.index < listed.size and listed[claimant.index] == claimant
+  }
+
+  prove every claimant in listed { claimants.has(claimant) }
 
   // These are the earliest free slots in one period, counted from now. One for each task that's
   // left is all that can ever be used, so a long period costs no more than a short one.
-  var free = List.filled_by(min(base, tasks.size), offset => offset)
-  var period = base, tasks_left = tasks.size, first_visits = List.filled(tasks.size, 0)
-  for level in claimants.chunks_by(claimant => claimant.period) {
-    while period < level[0].period {
-      for at in 0..min(free.size, tasks_left - free.size) { free.push(free[at] + period) }
+  var free = List.filled_by(min(base, claimants.size), offset => offset)
+  var period = base, done = 0, offsets = List.filled(claimants.size, unseated)
+  while done < claimants.size {
+    invariant 0 <= done <= claimants.size and in_family(base, period)
+    invariant are_seated(listed, offsets) and are_free(free, period, listed, offsets)
+    invariant every at, claimant in claimants {
+      if at < done { offsets[claimant.index] != unseated } else { period <= claimant.period }
+    }
+
+    left = claimants[done..]
+    while period < left[0].period {
+      invariant in_family(base, period) and period <= left[0].period
+      invariant are_free(free, period, listed, offsets)
+
+      proof family.family_is_ordered(base, period, left[0].period)
+      spec before = free
+      double_up(edit free, period, left.size)
+      proof doubled_are_free(before, free, base, period, listed, offsets)
       period *= 2
     }
 
-    var waiting = level.size, still_free = List<Int>()
-    for offset in reverse free {
-      if waiting > 0 and offset < level[waiting - 1].within {
-        waiting -= 1
-        first_visits[level[waiting].index] = now + offset
-      } else {
-        still_free.push(offset)
-      }
-    }
-
-    if waiting > 0 { return none }
-    free = still_free.reversed()
-    tasks_left -= level.size
+    level = left[..left.find_where(claimant => claimant.period != period) else left.size]
+    free = try seat(level, free, edit offsets, proof_only(listed), proof_only(period))
+    done += level.size
   }
 
-  List.filled_by(tasks.size, index => {
-    Route { visits: [first_visits[index]], period: rotation.round_down(tasks[index].gap, base) }
-  })
+  offsets
+}
+
+// Makes the free slots of one period into those of two, or as many of those as are wanted.
+fn double_up(edit free: List<Int>, period: Gap, wanted: Size) {
+  proved require every offset in free { offset < period }
+  claim is_doubled(old free, free, period)
+
+  for at in 0..min(free.size, wanted - free.size) {
+    invariant is_doubled(old free, free, period) and free.size == old free.size + at
+
+    free.push(free[at] + period)
+  }
+}
+
+// Seats claimants that have the same period as the free slots, and returns the slots that are left.
+fn seat(
+  level: [Claimant],
+  free: [Int],
+  edit offsets: List<Int>,
+  listed: ProofOnly<List<Claimant>>,
+  period: ProofOnly<Int>,
+) -> List<Int>? {
+  proved require are_seated(listed, offsets) and are_free(free, period, listed, offsets)
+  proved require every claimant in level {
+    claimant.index < listed.size
+      and listed[claimant.index] == claimant
+      and claimant.period == period
+  }
+
+  claim if result is some(left) {
+    are_seated(listed, offsets)
+      and are_free(left, period, listed, offsets)
+      and (every claimant in level { offsets[claimant.index] != unseated })
+      and every index, offset in old offsets { offset == unseated or offsets[index] != unseated }
+  }
+
+  var waiting = level.size, still_free = List<Int>()
+  for at, offset in reverse free {
+    invariant 0 <= waiting <= level.size and are_seated(listed, offsets)
+    invariant are_free(free[..at], period, listed, offsets)
+      and are_free(still_free, period, listed, offsets)
+    invariant every kept in still_free { not free[..at].has(kept) }
+    invariant every later in waiting..level.size { offsets[level[later].index] != unseated }
+    invariant every index, before in old offsets {
+      before == unseated or offsets[index] != unseated
+    }
+
+    if waiting > 0 and offset < level[waiting - 1].within {
+      waiting -= 1
+      proof {
+        seating_meets_nobody(listed, offsets, level[waiting].index, offset)
+        others_stay_free(free[..at], listed, offsets, level[waiting].index, offset)
+        others_stay_free(still_free, listed, offsets, level[waiting].index, offset)
+      }
+
+      offsets[level[waiting].index] = offset
+    } else {
+      still_free.push(offset)
+    }
+  }
+
+  if waiting > 0 { return none }
+  still_free.reversed()
 }

@@ -2,7 +2,7 @@ import ./model { each_set, fresh_tasks, load_is_at_most }
 import ./schedule { Schedule }
 
 // Returns the periods, once the plan has passed the check.
-fn periods(tasks: [Task], now: Slot = 0) -> List<Gap>? {
+fn periods(tasks: [Task], now: ChangeSlot = 0) -> List<Gap>? {
   Schedule.checked(copy tasks, try plan(tasks, now)).routes.map(route => route.period)
 }
 

@@ -4,7 +4,7 @@
 //     NAME GAP
 //     at SLOT arrive NAME GAP
 //     at SLOT leave NAME
-import ./task { Gap, Slot, Task, TaskId }
+import ./task { ChangeSlot, Gap, Task, TaskId }
 
 // This stands for a spare slot in the output, so no task can have it as its name.
 pub const spare_name = "-"
@@ -12,7 +12,7 @@ pub const spare_name = "-"
 // A task's id is its index in `names`.
 pub data Scenario { names: List<Text> = [], tasks: List<Task> = [], events: List<Event> = [] }
 
-pub data Event { slot: Slot, id: TaskId, change: Change }
+pub data Event { slot: ChangeSlot, id: TaskId, change: Change }
 pub type Change = arrive(Gap) | leave
 
 pub table Problem | message: Str {
@@ -64,10 +64,10 @@ fn Parser.add_line(edit self, line: [u8]) {
 }
 
 fn Parser.add_event(edit self, word: Str, id: TaskId, change: Change) {
-  slot = word.parse_digits(10) else fail Problem.bad_slot
-  if slot > task.max_number { fail Problem.bad_slot }
+  number = word.parse_digits(10) else fail Problem.bad_slot
+  slot = ChangeSlot.of(number) else fail Problem.bad_slot
   if @scenario.events.last() is some(last) and slot < last.slot { fail Problem.out_of_order }
-  @scenario.events.push(Event { slot: Slot(slot), id, change })
+  @scenario.events.push(Event { slot, id, change })
 }
 
 // Gives a name the next id if it's new.

@@ -5,7 +5,7 @@ import ./doubling
 import ./load
 import ./schedule { Schedule }
 import ./search { Order }
-import ./task { Gap, Slot, Task }
+import ./task { ChangeSlot, Gap, Task }
 
 pub type Method = doubling(base: Gap) | search
 
@@ -43,7 +43,7 @@ pub spec fn Refusal.is_true(self, tasks: [Task], now: Int) -> Bool {
 }
 
 // Plans from the slot `now`. No task may be overdue already.
-pub fn plan(tasks: [Task], now: Slot, effort: Size) -> Planned {
+pub fn plan(tasks: [Task], now: ChangeSlot, effort: Size) -> Planned {
   require every task in tasks { task.waiting_since <= now < task.deadline() }
   claim if succeeds {
     result.schedule.tasks == tasks and result.schedule.timeline.start == now
@@ -67,7 +67,7 @@ pub fn plan(tasks: [Task], now: Slot, effort: Size) -> Planned {
   Planned { schedule: Schedule.checked(copy tasks, cycle.plan(tasks, now, order)), method: :search }
 }
 
-fn find_order(tasks: [Task], now: Slot, effort: Size) -> Order {
+fn find_order(tasks: [Task], now: ChangeSlot, effort: Size) -> Order {
   proved require are_waiting(tasks, now)
   claim never (fails Refusal.overloaded(_))
   claim if fails Refusal(refusal) { refusal.is_true(tasks, now) }

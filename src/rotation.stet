@@ -4,6 +4,7 @@
 // spare, or belongs to one task, or is split between its even and its odd rounds. Each half can be
 // split again, so a lane is a binary tree that's walked by the round's bits, lowest first. A leaf
 // at depth k comes up once in every lane_count * 2^k slots, and no slot can have two tasks.
+import ./family { in_family }
 import ./task { Gap, Slot, TaskId }
 
 // A visit to a task in the first slot, and again in each period after it.
@@ -109,6 +110,7 @@ pub inline fn Rotation.visit_in(self, lane: Int, round: Int) -> TaskId? {
 pub fn round_down(gap: Gap, base: Gap) -> Gap {
   require base <= gap
   claim base <= result <= gap < 2 * result and result % base == 0
+  claim in_family(base, result)
 
   var period = base
   while period <= gap / 2 { period *= 2 }

@@ -1,4 +1,5 @@
 // A timeline that's safe for all of its tasks. The only way to get one is to have a plan checked.
+import ./family { in_family }
 import ./rotation { Beat, Rotation, SpareRun }
 import ./task { Gap, Slot, Task, TaskId }
 import ./timeline { Route, Timeline }
@@ -12,6 +13,22 @@ pub data Plan {
   origin: Slot,
   lane_count: Gap,
   routes: List<Route>,
+}
+
+// What each planner is proved to propose. Such a plan always passes the check.
+pub spec fn Plan.is_sound(self, tasks: [Task]) -> Bool {
+  @routes.size == tasks.size
+    and @start <= @rotation_start <= 2 * task.max_number
+    and @origin <= @rotation_start
+    and (every index, route in @routes {
+      tasks[index].waiting_since <= @start
+        and in_family(@lane_count, route.period)
+        and route.is_orderly(@start, @rotation_start)
+        and route.suits(tasks[index])
+    })
+    and every a, route in @routes {
+      every b, other in @routes { a == b or route.avoids(other) }
+    }
 }
 
 // The plan for a rotation that begins at once.

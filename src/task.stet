@@ -7,6 +7,10 @@ pub const max_number = 999_999_999_999_999_999
 pub type Gap = Int where 1 <= it <= max_number
 
 pub type Slot = Int where 0 <= it
+
+// A slot in which tasks may arrive or leave. Visits go on beyond the last of these.
+pub type ChangeSlot = Int where 0 <= it <= max_number
+
 pub type TaskId = u32
 
 // waiting_since is the slot in which the task arrived, or else the one after its latest visit.

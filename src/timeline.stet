@@ -2,6 +2,7 @@
 //
 // The planners are free to be clever, because all that they propose has to pass `keeps`. It reads
 // one period of a task's visits, and is proved to answer for all of time.
+import ./family { divides, meet }
 import ./rotation { Rotation }
 import ./task { Gap, Slot, Task, TaskId }
 
@@ -11,6 +12,46 @@ pub data Timeline { start: Slot, lead_in: List<TaskId?>, rotation: Rotation }
 // The slots in which one task is visited, in order: those of the lead-in, and then those of its
 // first period in the rotation, which repeat for ever.
 pub data Route { lead_in: List<Slot> = [], visits: List<Slot>, period: Gap }
+
+// Whether the route has a visit in this slot. This is what a row of the printed table means.
+pub spec fn Route.has(self, slot: Int) -> Bool {
+  @lead_in.has(slot) or any first in @visits { slot >= first and divides(@period, slot - first) }
+}
+
+// The slots all lie from `from` until just before `until`, in rising order.
+pub spec fn rise_between(slots: [Int], from: Int, until: Int) -> Bool {
+  every at, slot in slots {
+    from <= slot < until and every earlier in 0..at { slots[earlier] < slot }
+  }
+}
+
+pub spec fn Route.is_orderly(self, start: Int, rotation_start: Int) -> Bool {
+  rise_between(@lead_in, start, rotation_start)
+    and rise_between(@visits, rotation_start, rotation_start + @period)
+    and @visits.size > 0
+}
+
+// Each slot comes within a gap of the one before it, and so does `next` after them all.
+pub spec fn keep_pace(previous: Int, slots: [Int], next: Int, gap: Int) -> Bool {
+  every at in 0..=slots.size {
+    (if at < slots.size { slots[at] } else { next })
+        - (if at > 0 { slots[at - 1] } else { previous })
+      <= gap
+  }
+}
+
+// No wait is too long, in the lead-in, in the rotation or across its end.
+pub spec fn Route.suits(self, task: Task) -> Bool {
+  first = @visits.first() else return false
+  keep_pace(task.waiting_since - 1, @lead_in, first, task.gap)
+    and keep_pace(first, @visits, first + @period, task.gap)
+}
+
+pub spec fn Route.avoids(self, other: Route) -> Bool {
+  (every slot in @lead_in { not other.lead_in.has(slot) }) and every first in @visits {
+    every other_first in other.visits { not meet(first, @period, other_first, other.period) }
+  }
+}
 
 pub fn Route.last_visit_before(self, now: Slot) -> Slot? {
   var latest = @lead_in.last_where(slot => slot < now) else -1

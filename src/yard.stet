@@ -1,7 +1,7 @@
 // The tasks that are in the yard now, and the changeovers from one schedule to the next.
 import ./planner { Method, Refusal }
 import ./schedule { Schedule }
-import ./task { Gap, Slot, Task, TaskId }
+import ./task { ChangeSlot, Gap, Slot, Task, TaskId }
 import ./timeline { Timeline }
 
 // `past` has each timeline that has been replaced, oldest first. Only the proofs use it.
@@ -50,7 +50,7 @@ pub type Arrival = took_spare | replanned(Method) | refused(Refusal) | already_t
 // Admits a task whose wait begins in the slot `now`, as the last of the schedule's tasks. It gets
 // a spare slot if one comes up often enough by itself, and otherwise the whole yard is planned
 // again.
-pub fn Yard.arrive(edit self, now: Slot, id: TaskId, gap: Gap, effort: Size) -> Arrival {
+pub fn Yard.arrive(edit self, now: ChangeSlot, id: TaskId, gap: Gap, effort: Size) -> Arrival {
   require now >= @schedule.timeline.start
   claim match result {
     :took_spare | :replanned(_) => @holds(Task { id, gap, arrived: now })
@@ -77,7 +77,7 @@ pub fn Yard.arrive(edit self, now: Slot, id: TaskId, gap: Gap, effort: Size) -> 
 }
 
 // Makes a task's slots spare from `now` on. Returns false if it isn't in the yard.
-pub fn Yard.leave(edit self, now: Slot, id: TaskId) -> Bool {
+pub fn Yard.leave(edit self, now: ChangeSlot, id: TaskId) -> Bool {
   require now >= @schedule.timeline.start
   claim result == (old @schedule.tasks).any(task => task.id == id)
   claim result or identical(self, old self)
