@@ -1,10 +1,12 @@
 // Finds a schedule for a set of tasks, or says why there's none.
+part proofs/planner
+
 import ./cycle
 import ./deadlines { are_waiting, gaps_of, is_dead_end, is_impossible, position_of }
 import ./doubling
 import ./load
 import ./schedule { Schedule }
-import ./search { Order }
+import ./search { Order, comes_within }
 import ./task { ChangeSlot, Gap, Task }
 
 pub type Method = doubling(base: Gap) | search
@@ -69,6 +71,7 @@ pub fn plan(tasks: [Task], now: ChangeSlot, effort: Size) -> Planned {
 
 fn find_order(tasks: [Task], now: ChangeSlot, effort: Size) -> Order {
   proved require are_waiting(tasks, now)
+  claim if succeeds { result.is_safe(gaps_of(tasks), position_of(tasks, now)) }
   claim never (fails Refusal.overloaded(_))
   claim if fails Refusal(refusal) { refusal.is_true(tasks, now) }
 
@@ -90,9 +93,14 @@ fn find_order(tasks: [Task], now: ChangeSlot, effort: Size) -> Order {
   outcome = search.explore(gaps, within, edit left)
   proof if outcome is :exhausted { some_rule_out_all(tasks, now, by_gap, gaps, within) }
   match outcome {
-    :found(order) => Order {
-      lead_in: order.lead_in.map(at => by_gap[at]),
-      cycle: order.cycle.map(at => by_gap[at]),
+    :found(order) => {
+      renumbered = Order {
+        lead_in: order.lead_in.map(at => by_gap[at]),
+        cycle: order.cycle.map(at => by_gap[at]),
+      }
+
+      proof renumbered_is_safe(tasks, now, by_gap, gaps, within, order, renumbered)
+      renumbered
     }
     :exhausted if tasks.all(task => task.waiting_since == now) => {
       prove within == gaps
@@ -101,14 +109,6 @@ fn find_order(tasks: [Task], now: ChangeSlot, effort: Size) -> Order {
     :exhausted => fail Refusal.no_changeover
     :out_of_effort => fail Refusal.out_of_effort
   }
-}
-
-proof fn some_rule_out_all(tasks: [Task], now: Int, picks: [Int], gaps: [Int], within: [Int]) {
-  require deadlines.is_easier(gaps, within, gaps_of(tasks), position_of(tasks, now), picks)
-  require is_dead_end(gaps, within)
-  claim is_impossible(tasks, now)
-
-  deadlines.harder_is_dead_end(gaps, within, gaps_of(tasks), position_of(tasks, now), picks)
 }
 
 // Returns how many of the shortest gaps are enough to rule out any rotation, if it can tell.

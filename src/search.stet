@@ -4,7 +4,7 @@
 // task. A path that comes back to one of its own positions can repeat from there, and if no path
 // does, every order of visits fails in the end. The search never leaves a slot spare, since a visit
 // can't hurt.
-part proofs/path, proofs/pruning
+part proofs/found, proofs/path, proofs/pruning
 
 import ./deadlines { after_slot, crowd, is_dead_end, is_position, visits_needed }
 import ./load
@@ -19,6 +19,25 @@ const shortened_gaps = [16, 256]
 
 // Both lists hold indexes of tasks. The lead-in is followed by the cycle, again and again.
 pub data Order { lead_in: List<Size>, cycle: List<Size> }
+
+// Whether a task has one of the `slots` visits that begin at `from`.
+pub spec fn comes_within(visits: [Size], from: Int, task: Int, slots: Int) -> Bool {
+  any at, visited in visits { visited == task and from <= at < from + slots }
+}
+
+// Each task's first visit is in time, and it has one in each window that begins by the end of the
+// first cycle. The later windows only repeat those.
+pub spec fn Order.is_safe(self, gaps: [Gap], within: [Int]) -> Bool {
+  visits = @lead_in + @cycle + @cycle
+  within.size == gaps.size
+    and (every task in visits { task < gaps.size })
+    and every task in 0..gaps.size {
+      comes_within(visits, 0, task, within[task])
+        and every from in 0..=@lead_in.size + @cycle.size {
+          comes_within(visits, from, task, gaps[task])
+        }
+    }
+}
 
 pub type Outcome = found(Order) | exhausted | out_of_effort
 
@@ -50,6 +69,8 @@ pub fn explore(gaps: [Gap], within: [Int], edit effort: Int) -> Outcome {
   require gaps.size > 0, within.size == gaps.size, gaps.is_sorted()
   proved require is_position(gaps, within)
   claim if result is :exhausted { is_dead_end(gaps, within) }
+  claim if result is :found(order) { order.is_safe(gaps, within) }
+  claim if result is :out_of_effort { effort < gaps.size }
 
   for slots_per_task in shortened_gaps {
     longest = slots_per_task * gaps.size
@@ -70,6 +91,8 @@ pub fn explore(gaps: [Gap], within: [Int], edit effort: Int) -> Outcome {
 fn depth_first(gaps: [Gap], within: [Int], edit effort: Int) -> Outcome {
   proved require gaps.size > 0 and is_position(gaps, within)
   claim if result is :exhausted { is_dead_end(gaps, within) }
+  claim if result is :found(order) { order.is_safe(gaps, within) }
+  claim if result is :out_of_effort { effort < gaps.size }
 
   var seen = Positions.new(gaps), longest_path = 0
   var search = Search { gaps, within: copy within, visits_due: List.filled(horizon(gaps), 0) }
@@ -86,12 +109,15 @@ fn depth_first(gaps: [Gap], within: [Int], edit effort: Int) -> Outcome {
       // Looking back is slow, so it's only done when the path is longer than it has ever been.
       if search.path.size > longest_path {
         longest_path = search.path.size
-        if search.short_cycle() is some(depth) { return :found(search.order(depth)) }
+        if search.short_cycle() is some(depth) {
+          return :found(search.order(depth, proof_only(within)))
+        }
       }
 
       search.enter(position)
     } else if search.depth_of(position) is some(depth) {
-      return :found(search.order(depth))
+      proof repeat_is_a_cycle(gaps, within, search.path, search.moves, search.within, depth)
+      return :found(search.order(depth, proof_only(within)))
     } else {
       prove is_dead_end(gaps, search.within)
 
@@ -111,22 +137,42 @@ fn depth_first(gaps: [Gap], within: [Int], edit effort: Int) -> Outcome {
 fn horizon(gaps: [Gap]) -> Size { 3 * gaps.size + 8 }
 
 // The path's moves, with the cycle beginning at this depth.
-fn Search.order(self, depth: Size) -> Order {
+fn Search.order(self, depth: Size, start: ProofOnly<List<Int>>) -> Order {
+  proved require leads_to(@gaps, start, @path, @moves, @within)
+    and can_repeat(@path, depth, @within)
+  claim result.is_safe(@gaps, start)
+
   tasks = @path.map(step => step.task)
+  proof cycle_is_safe(@gaps, start, @path, @moves, @within, tasks[..depth], tasks[depth..])
   Order { lead_in: tasks[..depth], cycle: tasks[depth..] }
 }
 
 // Looks for a depth from which the latest moves could be made again, and be in time for every task.
 // Then they can be made for ever. That comes long before a position repeats exactly.
 fn Search.short_cycle(self) -> Size? {
+  proved require @gaps.size > 0 and @within.size == @gaps.size
+  claim if result is some(depth) { can_repeat(@path, depth, @within) }
+
   var first_visits = List<Size?>(), blocker = 0
   first_visits.grow_to(@gaps.size, none)
   for depth in reverse max(@path.size - cycle_slots_per_task * @gaps.size, 0)..@path.size {
+    invariant first_visits.size == @gaps.size and 0 <= blocker < @gaps.size
+    invariant every task, visit in first_visits {
+      if visit is some(first) { depth <= first < @path.size and @path[first].task == task }
+    }
+
     first_visits[@path[depth].task] = depth
 
     // The task that was late last time usually still is, so the tasks are tried from that one on.
     var in_time = 0
     while first_visits[blocker] is some(first) and first - depth < @within[blocker] {
+      invariant 0 <= blocker < @gaps.size and 0 <= in_time < @gaps.size
+      invariant every task in 0..@gaps.size {
+        blocker - task + (if task < blocker { 0 } else { @gaps.size }) > in_time
+          or is_moved_within(@path, depth, task, @within[task])
+      }
+
+      prove is_moved_within(@path, depth, blocker, @within[blocker])
       in_time += 1
       if in_time == @gaps.size { return depth }
       blocker = (blocker + 1) % @gaps.size
