@@ -20,7 +20,11 @@ const max_families = 32
 // Returns a plan that begins in the slot `now`, if one of the lightest families has one.
 pub fn plan(tasks: [Task], now: ChangeSlot) -> Plan? {
   proved require are_waiting(tasks, now)
-  claim if result is some(plan) { plan.start == now and plan.is_sound(tasks) }
+  claim if result is some(plan) {
+    plan.start == now and plan.is_sound(tasks)
+  } else {
+    tasks.size > 0
+  }
 
   for base in fitting_bases(tasks).first_items(max_families) {
     if routes_in_family(tasks, base, now) is some(routes) { return Plan.at_once(now, base, routes) }
@@ -40,6 +44,7 @@ fn lane_share(doublings: Int) -> i128 { 1 << (max_doublings - doublings) }
 // only shortens the periods, until it reaches a value at which some task's period can double once
 // more. So only those values are worth trying, and one sweep down through them weighs them all.
 fn fitting_bases(tasks: [Task]) -> List<Gap> {
+  claim if tasks.is_empty() { result == [1] }
   claim every base in result {
     every task in tasks { base <= task.gap }
   }
@@ -86,6 +91,7 @@ data Claimant { index: Size, period: Gap, within: Int }
 fn routes_in_family(tasks: [Task], base: Gap, now: ChangeSlot) -> List<Route>? {
   proved require are_waiting(tasks, now)
   proved require every task in tasks { base <= task.gap }
+  claim result is not none or tasks.size > 0
   claim if result is some(routes) {
     Plan { start: now, rotation_start: now, origin: now, lane_count: base, routes }.is_sound(tasks)
   }
@@ -112,6 +118,7 @@ fn first_offsets(take claimants: List<Claimant>, base: Gap) -> List<Int>? {
     claimant.index == index and in_family(base, claimant.period)
   }
 
+  claim result is not none or listed.size > 0
   claim if result is some(offsets) { are_seated(listed, offsets) and not offsets.has(unseated) }
 
   claimants.sort_by_int(claimant => claimant.within)

@@ -2,6 +2,8 @@
 //
 // The planners are free to be clever, because all that they propose has to pass `keeps`. It reads
 // one period of a task's visits, and is proved to answer for all of time.
+part proofs/routes
+
 import ./family { divides, meet }
 import ./rotation { Rotation }
 import ./task { Gap, Slot, Task, TaskId }
