@@ -4,8 +4,10 @@
 // spare, or belongs to one task, or is split between its even and its odd rounds. Each half can be
 // split again, so a lane is a binary tree that's walked by the round's bits, lowest first. A leaf
 // at depth k comes up once in every lane_count * 2^k slots, and no slot can have two tasks.
-import ./family { in_family }
-import ./task { Gap, Slot, TaskId }
+part proofs/tree
+
+import ./family { divides, in_family, meet }
+import ./task { Gap, Slot, TaskId, max_number }
 
 // A visit to a task in the first slot, and again in each period after it.
 pub data Beat { task: TaskId, first: Slot, period: Gap }
@@ -22,42 +24,159 @@ pub type Rotation {
   used_lanes: Size,
   nodes: List<Node>,
 }
+  claim @used_lanes <= @lane_count
+  claim every lane in 0..@used_lanes { is_subtree(@nodes, lane, @lane_count) }
 
-// Each period has to be lane_count times a power of two, and no two beats may ever meet. Memory is
-// needed for each lane up to the highest that has a beat, so fill the low lanes first.
+// Memory is needed for each lane up to the highest that has a beat, so fill the low lanes first.
 pub fn Rotation.new(origin: Slot, lane_count: Gap, beats: [Beat]) -> Rotation {
+  proved require every at, beat in beats {
+    beat.first >= origin and in_family(lane_count, beat.period) and every other in beats[..at] {
+      not meet(other.first, other.period, beat.first, beat.period)
+    }
+  }
+
+  claim result.origin == origin and result.lane_count == lane_count
+
+  // It has every beat, and no other visit.
+  claim every beat in beats { result.recurs(beat.task, beat.first, beat.period) }
+  claim every slot: Int {
+    if result.owner(slot) is some(task) {
+      any beat in beats {
+        beat.task == task and divides(beat.period, slot - beat.first)
+      }
+    }
+  }
+
   var used_lanes = 0
-  for beat in beats {
+  for at, beat in beats {
+    invariant 0 <= used_lanes <= lane_count
+    invariant every done in beats[..at] { (done.first - origin) % lane_count < used_lanes }
+
     used_lanes = max(used_lanes, (beat.first - origin) % lane_count + 1)
   }
 
   var nodes = List.filled(used_lanes, Node.spare)
-  for beat in beats {
+  var shares: ProofOnly<List<Share>> = proof_only(
+    range_list(0, used_lanes).map(lane => Share { first: origin + lane, period: lane_count })
+  )
+  for at, beat in beats {
+    invariant is_tree(nodes, shares, lane_count)
+      and has_roots(shares, origin, lane_count, used_lanes)
+    invariant comes_from(nodes, shares, beats[..at])
+    invariant every done in beats[..at] { has_leaf(nodes, origin, lane_count, done) }
+
     offset = beat.first - origin
-    rounds = beat.period / lane_count
-    add_leaf(edit nodes, offset % lane_count, offset / lane_count, rounds, beat.task)
+    proof family.family_divides(lane_count, beat.period)
+    proof family.quotient(lane_count, beat.period)
+    spec before = nodes
+    add_leaf(
+      edit nodes,
+      edit shares,
+      offset % lane_count,
+      offset / lane_count,
+      beat.period / lane_count,
+      beat,
+      proof_only(beats[..at]),
+      proof_only(lane_count),
+    )
+    prove beats[..at + 1] == beats[..at] + [beat]
+    prove every done in beats[..at] { has_leaf(nodes, origin, lane_count, done) } by {
+      early = done.first - origin
+      leaf_stays(
+        before,
+        nodes,
+        early % lane_count,
+        done.task,
+        early / lane_count,
+        done.period / lane_count,
+      )
+    }
   }
 
-  Rotation { origin, lane_count, used_lanes, nodes }
+  prove every lane in 0..used_lanes { is_subtree(nodes, lane, lane_count) } by {
+    each_node_is_a_subtree(nodes, shares, lane_count, lane)
+  }
+
+  rotation = Rotation { origin, lane_count, used_lanes, nodes }
+  proof has_just_the_beats(rotation, shares, beats)
+  rotation
 }
 
-// Gives a task one round of a lane, and the same lane again each time that `rounds` have passed.
-fn add_leaf(edit nodes: List<Node>, lane: Int, round: Int, rounds: Int, task: TaskId) {
-  require rounds.is_power_of_two()
-
-  var at = lane
-  for depth in 0..rounds.trailing_zeros() {
-    if nodes[at] is :spare {
-      nodes[at] = :split(u32(nodes.size - at))
-      nodes.grow_by(2, :spare)
-    }
-
-    :split(distance) = nodes[at] else panic("two beats meet")
-    at += Int(distance) + ((round >> depth) & 1)
+// Gives a beat one round of a lane, and the same lane again each time that `rounds` have passed.
+fn add_leaf(
+  edit nodes: List<Node>,
+  edit shares: ProofOnly<List<Share>>,
+  lane: Int,
+  round: Int,
+  rounds: Int,
+  beat: Beat,
+  earlier: ProofOnly<List<Beat>>,
+  base: ProofOnly<Int>,
+) {
+  proved require is_tree(nodes, shares, base) and comes_from(nodes, shares, earlier)
+  proved require 0 <= lane < nodes.size and is_on_the_way(shares[lane], round, rounds, beat)
+  proved require every other in earlier {
+    not meet(other.first, other.period, beat.first, beat.period)
   }
 
-  if nodes[at] is not :spare { panic("two beats meet") }
-  nodes[at] = :visit(task)
+  claim is_tree(nodes, shares, base) and comes_from(nodes, shares, earlier + [beat])
+  claim has_grown(old nodes, nodes) and (old shares).is_prefix_of(shares)
+  claim leaf_recurs(nodes, lane, beat.task, round, rounds)
+
+  var at = lane, bits = round, left = rounds
+  while left > 1 {
+    invariant is_tree(nodes, shares, base) and comes_from(nodes, shares, earlier + [beat])
+    invariant has_grown(old nodes, nodes) and (old shares).is_prefix_of(shares)
+    invariant lane <= at < nodes.size and is_on_the_way(shares[at], bits, left, beat)
+    invariant every later in at..nodes.size {
+      nodes[later] is :spare or is_explained(nodes[later], shares[later], earlier)
+    }
+
+    invariant leads_down(nodes, lane, round, rounds, at, bits, left)
+
+    spec share = shares[at]
+    proof halves_are_on_the_way(share, bits, left, beat)
+    proof if nodes[at] is not :spare {
+      is_split_for_others(nodes[at], share, bits, left, beat, earlier)
+    }
+
+    if nodes[at] is :spare {
+      spec (before, shares_before) = (nodes, shares)
+      nodes[at] = :split(distance_of(nodes.size - at))
+      nodes.grow_by(2, :spare)
+      shares = proof_only(shares + [share.half(0), share.half(1)])
+      proof way_stays(before, nodes, lane, round, rounds, at, bits, left)
+      prove is_explained(nodes[at], share, earlier + [beat]) by {
+        prove (earlier + [beat])[earlier.size] == beat
+      }
+    }
+
+    :split(distance) = nodes[at] else task.ruled_out("two beats meet")
+    proof way_goes_on(nodes, lane, round, rounds, at, bits, left)
+    (at, bits, left) = (at + Int(distance) + bits % 2, bits / 2, left / 2)
+  }
+
+  proof if nodes[at] is not :spare {
+    is_split_for_others(nodes[at], shares[at], bits, left, beat, earlier)
+  }
+
+  if nodes[at] is not :spare { task.ruled_out("two beats meet") }
+  spec before = nodes
+  nodes[at] = :visit(beat.task)
+  proof {
+    family.multiple(beat.period, bits)
+    prove (earlier + [beat])[earlier.size] == beat
+    prove is_explained(nodes[at], shares[at], earlier + [beat])
+    way_stays(before, nodes, lane, round, rounds, at, bits, left)
+    way_ends_in_leaf(nodes, lane, round, rounds, at, bits, left, beat.task)
+  }
+}
+
+// A rotation would need tens of gigabytes to get this far.
+fn distance_of(count: Int) -> Distance {
+  claim result == count
+
+  Distance.of(count) else panic("a rotation has more than 4 billion nodes")
 }
 
 // The task that a slot belongs to, or none if it's spare. This is what a rotation means.

@@ -18,3 +18,10 @@ pub data Task { id: TaskId, gap: Gap, arrived: Slot = 0, waiting_since: Slot = 0
 
 // The first slot in which a visit would come too late.
 pub fn Task.deadline(self) -> Slot { @waiting_since + @gap }
+
+// Stands where a check would fail. Each call is proved to be out of reach.
+pub fn ruled_out(why: Str) -> never {
+  proved require false
+
+  panic("{why}")
+}

@@ -1,0 +1,292 @@
+// A rotation's trees hold just the beats that they were built from.
+part of rotation
+
+// A node that comes up once in each period, and all that's below it.
+spec fn is_subtree(nodes: [Node], at: Int, period: Int) -> Bool {
+  decreases nodes.size - at
+
+  if not (0 <= at < nodes.size and period <= max_number) { return false }
+  :split(distance) = nodes[at] else return true
+  is_subtree(nodes, at + distance, 2 * period) and is_subtree(nodes, at + distance + 1, 2 * period)
+}
+
+// The slots that reach one node: the first, and another after each period.
+spec data Share { first: Int, period: Int }
+
+spec fn Share.half(self, bit: Int) -> Share {
+  Share { first: @first + bit * @period, period: 2 * @period }
+}
+
+spec fn is_tree(nodes: [Node], shares: [Share], base: Int) -> Bool {
+  shares.size == nodes.size and every at, share in shares {
+    in_family(base, share.period)
+      and share.period <= max_number
+      and if nodes[at] is :split(distance) {
+        at + distance + 1 < nodes.size
+          and shares[at + distance] == share.half(0)
+          and shares[at + distance + 1] == share.half(1)
+      } else {
+        true
+      }
+  }
+}
+
+spec fn has_roots(shares: [Share], origin: Int, lane_count: Int, used_lanes: Int) -> Bool {
+  used_lanes <= min(lane_count, shares.size) and every lane in 0..used_lanes {
+    shares[lane] == Share { first: origin + lane, period: lane_count }
+  }
+}
+
+proof fn each_node_is_a_subtree(nodes: [Node], shares: [Share], base: Int, at: Int) {
+  require is_tree(nodes, shares, base), 0 <= at < nodes.size
+  claim is_subtree(nodes, at, shares[at].period)
+  decreases nodes.size - at
+
+  if nodes[at] is :split(distance) {
+    each_node_is_a_subtree(nodes, shares, base, at + distance)
+    each_node_is_a_subtree(nodes, shares, base, at + distance + 1)
+  }
+}
+
+// A leaf is one of the beats, and a split has one somewhere below it.
+spec fn is_explained(node: Node, share: Share, beats: [Beat]) -> Bool {
+  any beat in beats {
+    divides(share.period, beat.first - share.first) and match node {
+      :spare => false
+      :visit(task) => beat.task == task and beat.period == share.period
+      :split(_) => beat.period > share.period
+    }
+  }
+}
+
+spec fn comes_from(nodes: [Node], shares: [Share], beats: [Beat]) -> Bool {
+  shares.size == nodes.size
+    and every at, node in nodes { node is :spare or is_explained(node, shares[at], beats) }
+}
+
+spec fn has_leaf(nodes: [Node], origin: Int, lane_count: Gap, beat: Beat) -> Bool {
+  offset = beat.first - origin
+  leaf_recurs(nodes, offset % lane_count, beat.task, offset / lane_count, beat.period / lane_count)
+}
+
+// Only spare nodes have changed.
+spec fn has_grown(before: [Node], nodes: [Node]) -> Bool {
+  before.size <= nodes.size and every at, node in before { node is :spare or nodes[at] == node }
+}
+
+// The beat has one of this share's rounds, and another each time that `rounds` have passed.
+spec fn is_on_the_way(share: Share, round: Int, rounds: Int, beat: Beat) -> Bool {
+  round >= 0
+    and rounds >= 1
+    and in_family(share.period, beat.period)
+    and beat.first == share.first + round * share.period
+    and beat.period == rounds * share.period
+}
+
+// The walk from the node `from` comes to the node `to`, with so much of the round left to read.
+spec fn leads_down(
+  nodes: [Node],
+  from: Int,
+  round: Int,
+  rounds: Int,
+  to: Int,
+  bits: Int,
+  left: Int,
+) -> Bool {
+  decreases nodes.size - from
+
+  if not (0 <= from < nodes.size) or round < 0 or rounds < 0 { return false }
+  if from == to { return round == bits and rounds == left }
+  nodes[from] is :split(distance)
+    and rounds % 2 == 0
+    and leads_down(nodes, from + distance + round % 2, round / 2, rounds / 2, to, bits, left)
+}
+
+proof fn way_stays(
+  before: [Node],
+  nodes: [Node],
+  from: Int,
+  round: Int,
+  rounds: Int,
+  to: Int,
+  bits: Int,
+  left: Int,
+) {
+  require has_grown(before, nodes), leads_down(before, from, round, rounds, to, bits, left)
+  claim leads_down(nodes, from, round, rounds, to, bits, left)
+  decreases before.size - from
+
+  if from != to and before[from] is :split(distance) {
+    way_stays(before, nodes, from + distance + round % 2, round / 2, rounds / 2, to, bits, left)
+  }
+}
+
+proof fn way_goes_on(
+  nodes: [Node],
+  from: Int,
+  round: Int,
+  rounds: Int,
+  to: Int,
+  bits: Int,
+  left: Int,
+) {
+  require leads_down(nodes, from, round, rounds, to, bits, left),
+    left % 2 == 0,
+    0 <= to < nodes.size
+  claim from <= to
+  claim if nodes[to] is :split(distance) and to + distance + 1 < nodes.size {
+    leads_down(nodes, from, round, rounds, to + distance + bits % 2, bits / 2, left / 2)
+  }
+
+  decreases nodes.size - from
+
+  if from != to and nodes[from] is :split(distance) {
+    way_goes_on(nodes, from + distance + round % 2, round / 2, rounds / 2, to, bits, left)
+  }
+}
+
+proof fn way_ends_in_leaf(
+  nodes: [Node],
+  from: Int,
+  round: Int,
+  rounds: Int,
+  to: Int,
+  bits: Int,
+  left: Int,
+  task: TaskId,
+) {
+  require leads_down(nodes, from, round, rounds, to, bits, left),
+    0 <= to < nodes.size,
+    nodes[to] == :visit(task)
+  claim leaf_recurs(nodes, from, task, round, rounds)
+  decreases nodes.size - from
+
+  if from != to and nodes[from] is :split(distance) {
+    way_ends_in_leaf(
+      nodes,
+      from + distance + round % 2,
+      round / 2,
+      rounds / 2,
+      to,
+      bits,
+      left,
+      task,
+    )
+  }
+}
+
+proof fn leaf_stays(before: [Node], nodes: [Node], at: Int, task: TaskId, round: Int, rounds: Int) {
+  require has_grown(before, nodes), leaf_recurs(before, at, task, round, rounds)
+  claim leaf_recurs(nodes, at, task, round, rounds)
+  decreases before.size - at
+
+  if before[at] is :split(distance) {
+    leaf_stays(before, nodes, at + distance + round % 2, task, round / 2, rounds / 2)
+  }
+}
+
+proof fn halves_are_on_the_way(share: Share, round: Int, rounds: Int, beat: Beat) {
+  require is_on_the_way(share, round, rounds, beat), rounds > 1
+  claim rounds % 2 == 0 and is_on_the_way(share.half(round % 2), round / 2, rounds / 2, beat)
+  claim divides(share.period, beat.first - share.first) and 2 * share.period <= beat.period
+
+  mul_monotonic(2, rounds, share.period)
+  family.multiple(share.period, round)
+  family.family_divides(share.period, beat.period)
+  family.family_divides(2 * share.period, beat.period)
+  family.quotient(2 * share.period, beat.period)
+  half = beat.period / (2 * share.period)
+  prove rounds * share.period == 2 * half * share.period
+  prove rounds == 2 * half
+  multiply_both_sides(round, round / 2 * 2 + round % 2, share.period)
+}
+
+// Since the beat meets no earlier one, its way leads through none of their leaves, and doesn't end
+// above one.
+proof fn is_split_for_others(
+  node: Node,
+  share: Share,
+  round: Int,
+  rounds: Int,
+  beat: Beat,
+  earlier: [Beat],
+) {
+  require is_on_the_way(share, round, rounds, beat), is_explained(node, share, earlier)
+  require every other in earlier { not meet(other.first, other.period, beat.first, beat.period) }
+  claim node is :split(_) and rounds > 1
+
+  family.multiple(share.period, round)
+  prove every other in earlier {
+    if divides(share.period, other.first - share.first) {
+      divides(share.period, other.first - beat.first)
+    }
+  } by {
+    family.multiples_add(share.period, beat.first - share.first, other.first - beat.first)
+  }
+}
+
+proof fn leaf_is_a_beat(
+  nodes: [Node],
+  shares: [Share],
+  base: Int,
+  beats: [Beat],
+  at: Int,
+  round: Int,
+  slot: Int,
+) {
+  require is_tree(nodes, shares, base), comes_from(nodes, shares, beats), 0 <= at < nodes.size
+  require round >= 0, slot == shares[at].first + round * shares[at].period
+  claim if leaf_owner(nodes, at, round) is some(task) {
+    any beat in beats {
+      beat.task == task and divides(beat.period, slot - beat.first)
+    }
+  }
+
+  decreases nodes.size - at
+
+  share = shares[at]
+  if nodes[at] is :split(distance) {
+    multiply_both_sides(round, round / 2 * 2 + round % 2, share.period)
+    prove shares[at + distance + round % 2] == share.half(round % 2)
+    leaf_is_a_beat(nodes, shares, base, beats, at + distance + round % 2, round / 2, slot)
+  } else {
+    family.multiple(share.period, round)
+    prove every beat in beats {
+      if divides(share.period, beat.first - share.first) {
+        divides(share.period, slot - beat.first)
+      }
+    } by {
+      family.multiples_add(share.period, beat.first - share.first, slot - beat.first)
+    }
+  }
+}
+
+proof fn has_just_the_beats(rotation: Rotation, shares: [Share], beats: [Beat]) {
+  spec (origin, lanes) = (rotation.origin, rotation.lane_count)
+
+  require is_tree(rotation.nodes, shares, lanes),
+    has_roots(shares, origin, lanes, rotation.used_lanes)
+  require comes_from(rotation.nodes, shares, beats)
+  require every beat in beats {
+    beat.first >= origin
+      and (beat.first - origin) % lanes < rotation.used_lanes
+      and in_family(lanes, beat.period)
+      and has_leaf(rotation.nodes, origin, lanes, beat)
+  }
+
+  claim every beat in beats { rotation.recurs(beat.task, beat.first, beat.period) } by {
+    family.family_divides(lanes, beat.period)
+    family.quotient(lanes, beat.period)
+  }
+
+  claim every slot: Int {
+    if rotation.owner(slot) is some(task) {
+      any beat in beats {
+        beat.task == task and divides(beat.period, slot - beat.first)
+      }
+    }
+  } by {
+    offset = slot - origin
+    leaf_is_a_beat(rotation.nodes, shares, lanes, beats, offset % lanes, offset / lanes, slot)
+  }
+}
