@@ -1,8 +1,11 @@
 // A timeline that's safe for all of its tasks. The only way to get one is to have a plan checked.
-import ./family { in_family }
+part proofs/schedule
+
+import ./deadlines { are_waiting }
+import ./family { divides, in_family, meet }
 import ./rotation { Beat, Rotation, SpareRun }
-import ./task { Gap, Slot, Task, TaskId }
-import ./timeline { Route, Timeline }
+import ./task { ChangeSlot, Gap, Slot, Task, TaskId, max_number, ruled_out }
+import ./timeline { Route, Timeline, falls_on_route }
 
 // What a planner proposes, with a route for each task. The lead-in runs from `start` until
 // rotation_start. `origin` is where the rotation's rounds are counted from, which is before
@@ -17,17 +20,28 @@ pub data Plan {
 
 // What each planner is proved to propose. Such a plan always passes the check.
 pub spec fn Plan.is_sound(self, tasks: [Task]) -> Bool {
-  @routes.size == tasks.size
-    and @start <= @rotation_start <= 2 * task.max_number
+  @start <= max_number
+    and @start <= @rotation_start <= 2 * max_number
     and @origin <= @rotation_start
-    and (every index, route in @routes {
-      tasks[index].waiting_since <= @start
-        and in_family(@lane_count, route.period)
-        and route.is_orderly(@start, @rotation_start)
+    and are_sound(@routes, tasks, @start, @rotation_start, @lane_count)
+}
+
+spec fn are_sound(
+  routes: [Route],
+  tasks: [Task],
+  start: Int,
+  rotation_start: Int,
+  lane_count: Int,
+) -> Bool {
+  routes.size == tasks.size
+    and (every index, route in routes {
+      tasks[index].waiting_since <= start
+        and in_family(lane_count, route.period)
+        and route.is_orderly(start, rotation_start)
         and route.suits(tasks[index])
     })
-    and every a, route in @routes {
-      every b, other in @routes { a == b or route.avoids(other) }
+    and every a, route in routes {
+      every b, other in routes { a == b or route.avoids(other) }
     }
 }
 
@@ -44,32 +58,101 @@ pub type Schedule {
   // No task ever waits beyond its gap.
   claim every task in @tasks { @timeline.serves(task) }
 
-// Panics if the plan isn't safe, since that can only be a planner's bug.
+  // The timeline, which is dispatched, has just the visits of the routes, which are printed.
+  claim follows(@timeline, @tasks, @routes)
+  claim have_own_ids(@tasks)
+  claim @timeline.start <= max_number and @timeline.start + @timeline.lead_in.size <= 2 * max_number
+  claim @timeline.rotation.origin <= @timeline.start + @timeline.lead_in.size
+  claim are_sound(
+    @routes,
+    @tasks,
+    @timeline.start,
+    @timeline.start + @timeline.lead_in.size,
+    @timeline.rotation.lane_count,
+  )
+
+pub spec fn have_own_ids(tasks: [Task]) -> Bool { tasks.all_distinct(task => task.id) }
+
+spec fn follows(timeline: Timeline, tasks: [Task], routes: [Route]) -> Bool {
+  routes.size == tasks.size
+    and (every index, route in routes { timeline.shows(tasks[index].id, route) })
+    and every slot: Int {
+      if timeline.owner(slot) is some(id) {
+        any index, route in routes { tasks[index].id == id and route.has(slot) }
+      }
+    }
+}
+
+// The check is proved to pass. It still runs, so that safety doesn't rest on the planners' proofs.
 pub fn Schedule.checked(take tasks: List<Task>, take plan: Plan) -> Schedule {
   require tasks.size == plan.routes.size
+  proved require plan.is_sound(tasks) and have_own_ids(tasks)
   claim result.tasks == old tasks and result.timeline.start == old plan.start
+  claim result.routes == old plan.routes
 
   timeline = lay_out(tasks, plan)
   for index, task in tasks {
-    if not timeline.keeps(task, plan.routes[index]) { panic("a plan would leave a task waiting") }
+    if not timeline.keeps(task, plan.routes[index]) {
+      ruled_out("a plan would leave a task waiting")
+    }
   }
 
   Schedule { timeline, tasks, routes: take plan.routes }
 }
 
 fn lay_out(tasks: [Task], plan: Plan) -> Timeline {
-  claim result.start == plan.start
+  proved require plan.is_sound(tasks)
+  claim result.start == plan.start and result.start + result.lead_in.size == plan.rotation_start
+  claim result.rotation.origin == plan.origin and result.rotation.lane_count == plan.lane_count
+  claim follows(result, tasks, plan.routes)
 
-  var lead_in = List<TaskId?>(), beats = List<Beat>()
+  beats = beats_of(tasks, plan)
+  rotation = Rotation.new(plan.origin, plan.lane_count, beats)
+  timeline = Timeline { start: plan.start, lead_in: lead_in_of(tasks, plan), rotation }
+  proof laid_out_follows(timeline, tasks, plan, beats)
+  timeline
+}
+
+fn lead_in_of(tasks: [Task], plan: Plan) -> List<TaskId?> {
+  proved require plan.is_sound(tasks)
+  claim is_lead_in(result, tasks, plan, tasks.size, 0)
+
+  var lead_in = List<TaskId?>()
   lead_in.grow_to(plan.rotation_start - plan.start, none)
   for index, route in plan.routes {
-    id = tasks[index].id
-    for slot in route.lead_in { lead_in[slot - plan.start] = id }
-    for first in route.visits { beats.push(Beat { task: id, first, period: route.period }) }
+    invariant is_lead_in(lead_in, tasks, plan, index, 0)
+
+    for at, slot in route.lead_in {
+      invariant is_lead_in(lead_in, tasks, plan, index, at)
+
+      prove every done in 0..index { not plan.routes[done].lead_in.has(slot) } by {
+        prove route.avoids(plan.routes[done])
+      }
+
+      lead_in[slot - plan.start] = tasks[index].id
+    }
   }
 
-  rotation = Rotation.new(plan.origin, plan.lane_count, beats)
-  Timeline { start: plan.start, lead_in, rotation }
+  lead_in
+}
+
+fn beats_of(tasks: [Task], plan: Plan) -> List<Beat> {
+  proved require plan.is_sound(tasks)
+  claim are_beats(result, tasks, plan.routes, tasks.size, 0) and never_meet(result)
+
+  var beats = List<Beat>()
+  for index, route in plan.routes {
+    invariant are_beats(beats, tasks, plan.routes, index, 0) and never_meet(beats)
+
+    for at, first in route.visits {
+      invariant are_beats(beats, tasks, plan.routes, index, at) and never_meet(beats)
+
+      proof one_more_beat(beats, tasks, plan, index, at)
+      beats.push(Beat { task: tasks[index].id, first, period: route.period })
+    }
+  }
+
+  beats
 }
 
 // The tasks as they stand when the slot `now` begins, for the schedule that takes over then.

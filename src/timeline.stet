@@ -93,6 +93,13 @@ pub spec fn Timeline.serves(self, task: Task) -> Bool {
   }
 }
 
+// Each visit of the route is the task's in this timeline.
+pub spec fn Timeline.shows(self, id: TaskId, route: Route) -> Bool {
+  route.is_orderly(@start, @start + @lead_in.size)
+    and (every slot in route.lead_in { @owner(slot) == id })
+    and every first in route.visits { @rotation.recurs(id, first, route.period) }
+}
+
 pub fn Timeline.visit_at(self, slot: Slot) -> TaskId? {
   require slot >= @start
   claim result == @owner(slot)
@@ -103,9 +110,11 @@ pub fn Timeline.visit_at(self, slot: Slot) -> TaskId? {
 // Checks that the route's visits really are the task's, and that they never leave it too long.
 pub fn Timeline.keeps(self, task: Task, route: Route) -> Bool {
   claim if result { @serves(task) }
+  claim if @shows(task.id, route) and route.suits(task) and task.waiting_since <= @start { result }
 
   var since = task.waiting_since
-  for slot in route.lead_in {
+  for index, slot in route.lead_in {
+    invariant since == if index == 0 { task.waiting_since } else { route.lead_in[index - 1] + 1 }
     invariant every from in task.waiting_since..since { @serves_window(task, from) }
 
     if slot < @start or not is_in_time(slot, since, task.gap) { return false }
@@ -118,6 +127,7 @@ pub fn Timeline.keeps(self, task: Task, route: Route) -> Bool {
   spec joined = since
   for index, slot in route.visits {
     invariant if index == 0 { since == joined } else { joined <= first < since }
+    invariant index == 0 or since == route.visits[index - 1] + 1
     invariant index == 0 or @rotation.recurs(task.id, first, route.period)
     invariant every from in joined..since { @recurs_in_window(task, route.period, from) }
 

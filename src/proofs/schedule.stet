@@ -1,0 +1,101 @@
+// A sound plan is laid out as a timeline that has its visits and no others.
+part of schedule
+
+// The visits that have been laid out: all of the first `done` routes', and `extra` of the next
+// one's.
+spec fn is_done(index: Int, at: Int, done: Int, extra: Int) -> Bool {
+  index < done or (index == done and at < extra)
+}
+
+spec fn is_lead_in(lead_in: [TaskId?], tasks: [Task], plan: Plan, done: Int, extra: Int) -> Bool {
+  lead_in.size == plan.rotation_start - plan.start
+    and plan.routes.size == tasks.size
+    and (every index, route in plan.routes {
+      every at, slot in route.lead_in {
+        not is_done(index, at, done, extra)
+          or (plan.start <= slot < plan.rotation_start
+            and lead_in[slot - plan.start] == tasks[index].id)
+      }
+    })
+    and every offset, visit in lead_in {
+      visit is none or any index, route in plan.routes {
+        visit == tasks[index].id and route.lead_in.has(plan.start + offset)
+      }
+    }
+}
+
+spec fn is_beat_of(beat: Beat, task: Task, route: Route, first: Int) -> Bool {
+  beat.task == task.id and beat.period == route.period and beat.first == first
+}
+
+spec fn are_beats(beats: [Beat], tasks: [Task], routes: [Route], done: Int, extra: Int) -> Bool {
+  routes.size == tasks.size
+    and (every index, route in routes {
+      every at, first in route.visits {
+        not is_done(index, at, done, extra)
+          or any beat in beats { is_beat_of(beat, tasks[index], route, first) }
+      }
+    })
+    and every beat in beats {
+      any index, route in routes {
+        any at, first in route.visits {
+          is_done(index, at, done, extra) and is_beat_of(beat, tasks[index], route, first)
+        }
+      }
+    }
+}
+
+spec fn never_meet(beats: [Beat]) -> Bool {
+  every at, beat in beats {
+    every other in beats[..at] { not meet(other.first, other.period, beat.first, beat.period) }
+  }
+}
+
+proof fn one_more_beat(beats: [Beat], tasks: [Task], plan: Plan, index: Int, at: Int) {
+  require plan.is_sound(tasks), 0 <= index < tasks.size, 0 <= at < plan.routes[index].visits.size
+  require are_beats(beats, tasks, plan.routes, index, at), never_meet(beats)
+
+  spec route = plan.routes[index]
+  spec beat = Beat { task: tasks[index].id, first: route.visits[at], period: route.period }
+  claim are_beats(beats + [beat], tasks, plan.routes, index, at + 1) and never_meet(beats + [beat])
+
+  prove every earlier in 0..at {
+    not meet(route.visits[earlier], route.period, beat.first, beat.period)
+  } by {
+    family.no_short_multiple(route.period, route.visits[earlier] - beat.first)
+  }
+
+  prove every done in 0..index { plan.routes[done].avoids(route) }
+  prove every other in beats { not meet(other.first, other.period, beat.first, beat.period) }
+  prove (beats + [beat])[beats.size] == beat
+  prove every place, other in beats { (beats + [beat])[place] == other }
+}
+
+proof fn laid_out_follows(timeline: Timeline, tasks: [Task], plan: Plan, beats: [Beat]) {
+  require plan.is_sound(tasks), timeline.start == plan.start
+  require is_lead_in(timeline.lead_in, tasks, plan, tasks.size, 0),
+    are_beats(beats, tasks, plan.routes, tasks.size, 0)
+  require every beat in beats { timeline.rotation.recurs(beat.task, beat.first, beat.period) }
+  require every slot: Int {
+    if timeline.rotation.owner(slot) is some(id) {
+      any beat in beats { beat.task == id and divides(beat.period, slot - beat.first) }
+    }
+  }
+
+  claim follows(timeline, tasks, plan.routes)
+
+  prove every index, route in plan.routes { timeline.shows(tasks[index].id, route) }
+  prove every slot: Int {
+    if timeline.owner(slot) is some(id) {
+      any index, route in plan.routes { tasks[index].id == id and route.has(slot) }
+    }
+  } by {
+    prove every index, route in plan.routes {
+      every first in route.visits {
+        if slot >= plan.rotation_start and divides(route.period, slot - first) { route.has(slot) }
+      }
+    } by {
+      falls_on_route(route, plan.start, plan.rotation_start, first, slot)
+    }
+  }
+}
