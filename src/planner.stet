@@ -46,7 +46,7 @@ pub spec fn Refusal.is_true(self, tasks: [Task], now: Int) -> Bool {
 
 // Plans from the slot `now`. No task may be overdue already.
 pub fn plan(tasks: [Task], now: ChangeSlot, effort: Size) -> Planned {
-  require every task in tasks { task.waiting_since <= now < task.deadline() }
+  proved require are_waiting(tasks, now) and schedule.have_own_ids(tasks)
   claim if succeeds {
     result.schedule.tasks == tasks and result.schedule.timeline.start == now
   }

@@ -240,6 +240,7 @@ pub fn round_down(gap: Gap, base: Gap) -> Gap {
 // The first slot from `from` on that's a whole number of periods away from `slot`.
 pub fn next_repeat(slot: Int, period: Gap, from: Slot) -> Slot {
   claim from <= result < from + period and (result - slot) % period == 0
+  claim divides(period, result - slot) by { family.quotient(period, result - slot) }
 
   from + (slot - from).floor_mod(period)
 }

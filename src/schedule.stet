@@ -1,5 +1,5 @@
 // A timeline that's safe for all of its tasks. The only way to get one is to have a plan checked.
-part proofs/schedule
+part proofs/carrying_on, proofs/schedule
 
 import ./deadlines { are_waiting }
 import ./family { divides, in_family, meet }
@@ -156,36 +156,44 @@ fn beats_of(tasks: [Task], plan: Plan) -> List<Beat> {
 }
 
 // The tasks as they stand when the slot `now` begins, for the schedule that takes over then.
-pub fn Schedule.tasks_at(self, now: Slot) -> List<Task> {
-  claim result.size == @tasks.size
+pub fn Schedule.tasks_at(self, now: ChangeSlot) -> List<Task> {
+  proved require now >= @timeline.start
+  claim result.size == @tasks.size and are_waiting(result, now)
   claim every index, task in result { @hands_over(@tasks[index], task, now) }
 
   List.filled_by(@tasks.size, index => @task_at(index, now))
 }
 
-fn Schedule.task_at(self, index: Size, now: Slot) -> Task {
+fn Schedule.task_at(self, index: Size, now: ChangeSlot) -> Task {
+  proved require index < @tasks.size and now >= @timeline.start
   claim @hands_over(@tasks[index], result, now)
+  claim result.waiting_since <= now < result.waiting_since + result.gap
 
   task = @tasks[index]
-  latest = @routes[index].last_visit_before(now) else return task
-  if not (task.waiting_since <= latest < now) or @timeline.visit_at(latest) != task.id {
-    panic("a route has a visit that its timeline doesn't")
+  latest = @routes[index].last_visit_before(now)
+  proof wait_begins_after(self, index, now, latest)
+  visit = latest else return task
+  if not (task.waiting_since <= visit < now) or @timeline.visit_at(visit) != task.id {
+    ruled_out("a route has a visit that its timeline doesn't")
   }
 
-  Task { ..task, waiting_since: latest + 1 }
+  Task { ..task, waiting_since: visit + 1 }
 }
 
-// It's the same task, and its wait has only begun again if it really was visited.
+// It's the same task. Its wait has only begun again if it really was visited, and there has been no
+// visit since.
 pub spec fn Schedule.hands_over(self, before: Task, after: Task, now: Slot) -> Bool {
   was_visited = before.waiting_since < after.waiting_since <= now
     and @timeline.owner(after.waiting_since - 1) == before.id
-  after == before
-    or (was_visited and after == Task { ..before, waiting_since: after.waiting_since })
+  (after == before
+      or (was_visited and after == Task { ..before, waiting_since: after.waiting_since }))
+    and every slot in after.waiting_since..now { @timeline.owner(slot) != before.id }
 }
 
 // The plan that just carries on from the slot `now`.
-pub fn Schedule.plan_at(self, now: Slot) -> Plan {
-  claim result.start == now
+pub fn Schedule.plan_at(self, now: ChangeSlot) -> Plan {
+  proved require now >= @timeline.start
+  claim @is_carried_on(result, now)
 
   Plan {
     start: now,
@@ -194,6 +202,15 @@ pub fn Schedule.plan_at(self, now: Slot) -> Plan {
     lane_count: @timeline.rotation.lane_count,
     routes: @routes.map(route => route.from(now)),
   }
+}
+
+pub spec fn Schedule.is_carried_on(self, plan: Plan, now: Int) -> Bool {
+  plan.start == now
+    and plan.rotation_start == max(now, @timeline.start + @timeline.lead_in.size)
+    and plan.origin == @timeline.rotation.origin
+    and plan.lane_count == @timeline.rotation.lane_count
+    and plan.routes.size == @routes.size
+    and every index, route in plan.routes { route.carries_on(@routes[index], now) }
 }
 
 // A route for a task that arrives in the slot `now`, which uses only spare slots of the rotation.

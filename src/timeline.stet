@@ -4,9 +4,9 @@
 // one period of a task's visits, and is proved to answer for all of time.
 part proofs/routes
 
-import ./family { divides, meet }
+import ./family { divides, in_family, meet }
 import ./rotation { Rotation }
-import ./task { Gap, Slot, Task, TaskId }
+import ./task { ChangeSlot, Gap, Slot, Task, TaskId, max_number }
 
 // The lead-in is a run of one-off slots that begins at `start`. The rotation takes over after it.
 pub data Timeline { start: Slot, lead_in: List<TaskId?>, rotation: Rotation }
@@ -17,7 +17,8 @@ pub data Route { lead_in: List<Slot> = [], visits: List<Slot>, period: Gap }
 
 // Whether the route has a visit in this slot. This is what a row of the printed table means.
 pub spec fn Route.has(self, slot: Int) -> Bool {
-  @lead_in.has(slot) or any first in @visits { slot >= first and divides(@period, slot - first) }
+  (any early in @lead_in { early == slot })
+    or any first in @visits { slot >= first and divides(@period, slot - first) }
 }
 
 // The slots all lie from `from` until just before `until`, in rising order.
@@ -55,11 +56,23 @@ pub spec fn Route.avoids(self, other: Route) -> Bool {
   }
 }
 
-pub fn Route.last_visit_before(self, now: Slot) -> Slot? {
+pub fn Route.last_visit_before(self, now: ChangeSlot) -> Slot? {
+  proved require rise_between(@lead_in, 0, 2 * max_number)
+  claim if result is some(latest) { latest < now and @has(latest) }
+  claim every slot in (result else -1) + 1..now { not @has(slot) }
+
   var latest = @lead_in.last_where(slot => slot < now) else -1
-  for first in @visits {
+  for at, first in @visits {
+    invariant latest == -1 or (0 <= latest < now and @has(latest))
+    invariant every slot in latest + 1..now {
+      not @lead_in.has(slot)
+        and every done in @visits[..at] { slot < done or not divides(@period, slot - done) }
+    }
+
     if first < now {
-      latest = max(latest, rotation.next_repeat(first, @period, now) - @period)
+      previous = rotation.next_repeat(first, @period, now) - @period
+      proof is_latest_repeat(first, @period, now, previous)
+      latest = max(latest, previous)
     }
   }
 
@@ -67,10 +80,25 @@ pub fn Route.last_visit_before(self, now: Slot) -> Slot? {
 }
 
 // The same visits, without those before `now`.
-pub fn Route.from(self, now: Slot) -> Route {
+pub fn Route.from(self, now: ChangeSlot) -> Route {
+  proved require @visits.size > 0 and rise_between(@visits, @visits[0], @visits[0] + @period)
+  proved require rise_between(@lead_in, 0, 2 * max_number) and @visits[0] <= 3 * max_number
+  claim result.carries_on(self, now)
+
   var visits = @visits.map(first => rotation.next_repeat(first, @period, max(first, now)))
+  spec unsorted = visits
   visits.sort()
+  proof sorted_repeats_carry_on(self, now, unsorted, visits)
   Route { lead_in: @lead_in.filter(slot => slot >= now), visits, period: @period }
+}
+
+// Each of its visits is the first repeat, from `now` on, of one in the route before.
+pub spec fn Route.carries_on(self, before: Route, now: Int) -> Bool {
+  @period == before.period
+    and rise_between(@lead_in, now, 2 * max_number)
+    and (every slot in @lead_in { before.lead_in.has(slot) })
+    and (every slot in before.lead_in { slot < now or @lead_in.has(slot) })
+    and are_next_repeats(@visits, before, now)
 }
 
 pub fn Timeline.rotation_start(self) -> Slot { @start + @lead_in.size }

@@ -39,6 +39,7 @@ spec fn has_true_wait(past: [Timeline], current: Timeline, task: Task) -> Bool {
 // Admits all of the tasks in slot 0, or fails with a Refusal.
 pub fn Yard.open(tasks: [Task], effort: Size) -> (Yard, Method) {
   require every task in tasks { task.arrived == 0 and task.waiting_since == 0 }
+  proved require schedule.have_own_ids(tasks)
   claim if succeeds { result.0.schedule.tasks == tasks }
 
   planned = planner.plan(tasks, 0, effort)
@@ -86,8 +87,11 @@ pub fn Yard.leave(edit self, now: ChangeSlot, id: TaskId) -> Bool {
 
   index = @schedule.tasks.find_where(task => task.id == id) else return false
   var tasks = @schedule.tasks_at(now), plan = @schedule.plan_at(now)
+  proof schedule.carrying_on_is_sound(@schedule, tasks, plan, now)
+  spec (all_tasks, whole_plan) = (tasks, plan)
   _ = tasks.remove(index)
   _ = plan.routes.remove(index)
+  proof schedule.sound_without(whole_plan, all_tasks, index, plan)
   @change_over(Schedule.checked(tasks, plan))
   true
 }

@@ -46,3 +46,211 @@ pub proof fn falls_on_route(route: Route, start: Int, rotation_start: Int, first
 
   if slot < first { family.no_short_multiple(route.period, slot - first) }
 }
+
+proof fn is_latest_repeat(first: Int, period: Int, now: Int, previous: Int) {
+  require first < now, now - period <= previous < now, divides(period, previous + period - first)
+  claim previous >= first and divides(period, previous - first)
+  claim every slot in previous + 1..now { not divides(period, slot - first) } by {
+    family.multiples_add(period, previous - first, slot - previous)
+    family.no_short_multiple(period, slot - previous)
+  }
+
+  family.multiple(period, 1)
+  family.multiples_add(period, period, previous - first)
+  if previous < first { family.no_short_multiple(period, previous - first) }
+}
+
+spec fn is_next_repeat(visit: Int, first: Int, period: Int, now: Int) -> Bool {
+  divides(period, visit - first)
+    and if first >= now { visit == first } else { now <= visit < now + period }
+}
+
+spec fn are_next_repeats(visits: [Slot], before: Route, now: Int) -> Bool {
+  rise_between(visits, now, 5 * max_number)
+    and (every visit in visits {
+      any first in before.visits { is_next_repeat(visit, first, before.period, now) }
+    })
+    and every first in before.visits {
+      any visit in visits { is_next_repeat(visit, first, before.period, now) }
+    }
+}
+
+proof fn sorted_repeats_carry_on(route: Route, now: ChangeSlot, unsorted: [Slot], visits: [Slot]) {
+  require route.visits.size > 0, route.visits[0] <= 3 * max_number
+  require rise_between(route.visits, route.visits[0], route.visits[0] + route.period)
+  require unsorted.size == route.visits.size, is_permutation(visits, unsorted), visits.is_sorted()
+  require every at, first in route.visits {
+    max(first, now) <= unsorted[at] < max(first, now) + route.period
+      and divides(route.period, unsorted[at] - first)
+  }
+
+  claim are_next_repeats(visits, route, now)
+
+  prove every at, first in route.visits {
+    is_next_repeat(unsorted[at], first, route.period, now)
+  } by {
+    if first >= now { family.no_short_multiple(route.period, unsorted[at] - first) }
+  }
+
+  prove every at, first in route.visits {
+    every earlier in 0..at { unsorted[earlier] != unsorted[at] }
+  } by {
+    family.multiples_add(route.period, unsorted[at] - first, first - route.visits[earlier])
+    family.no_short_multiple(route.period, first - route.visits[earlier])
+  }
+
+  prove unsorted.all_distinct(visit => visit)
+  prove visits.all_distinct(visit => visit)
+  prove every visit in visits { unsorted.has(visit) }
+  prove every visit in unsorted { visits.has(visit) }
+}
+
+pub proof fn carried_route_is_orderly(
+  route: Route,
+  before: Route,
+  start: Int,
+  rotation_start: Int,
+  now: Int,
+) {
+  require route.carries_on(before, now), before.is_orderly(start, rotation_start)
+  claim route.is_orderly(now, max(now, rotation_start))
+
+  prove any visit in route.visits { is_next_repeat(visit, before.visits[0], before.period, now) }
+}
+
+pub proof fn carried_route_is_the_same(route: Route, before: Route, now: Int, slot: Int) {
+  require route.carries_on(before, now)
+  claim route.has(slot) == (slot >= now and before.has(slot))
+
+  prove every first in before.visits {
+    every visit in route.visits {
+      if is_next_repeat(visit, first, route.period, now) {
+        (slot >= visit and divides(route.period, slot - visit))
+          == (slot >= now and slot >= first and divides(route.period, slot - first))
+      }
+    }
+  } by {
+    family.multiples_add(route.period, visit - first, slot - visit)
+    if now <= slot < visit and first < now { family.no_short_multiple(route.period, slot - visit) }
+  }
+}
+
+pub proof fn carried_routes_still_avoid(
+  route: Route,
+  before: Route,
+  other: Route,
+  other_before: Route,
+  now: Int,
+  base: Int,
+) {
+  require route.carries_on(before, now),
+    other.carries_on(other_before, now),
+    before.avoids(other_before)
+  require in_family(base, route.period), in_family(base, other.period)
+  claim route.avoids(other)
+
+  prove every visit in route.visits {
+    every other_visit in other.visits { not meet(visit, route.period, other_visit, other.period) }
+  } by {
+    if before.visits.first_where(first => is_next_repeat(visit, first, route.period, now))
+        is some(first) {
+      if other_before.visits.first_where(
+        slot => is_next_repeat(other_visit, slot, other.period, now)
+      ) is some(other_first) {
+        if meet(visit, route.period, other_visit, other.period) {
+          family.meets_the_whole(
+            base, first, route.period, visit, route.period, other_visit, other.period,
+          )
+          family.meeting_is_mutual(first, route.period, other_visit, other.period)
+          family.meets_the_whole(
+            base, other_first, other.period, other_visit, other.period, first, route.period,
+          )
+          family.meeting_is_mutual(other_first, other.period, first, route.period)
+        }
+      }
+    }
+  }
+}
+
+pub spec fn Route.serves_window(self, from: Int, gap: Int) -> Bool {
+  any slot in from..from + gap { @has(slot) }
+}
+
+proof fn pace_leaves_no_window(previous: Int, slots: [Int], next: Int, gap: Int, from: Int) {
+  require keep_pace(previous, slots, next, gap), previous < from <= next
+  claim next < from + gap or any slot in slots { from <= slot < from + gap }
+  decreases slots.size
+
+  if slots.last() is some(last) and last >= from {
+    pace_leaves_no_window(previous, slots[..slots.size - 1], last, gap, from)
+  }
+}
+
+pub proof fn suited_route_serves(route: Route, task: Task, from: Int) {
+  require route.suits(task), from >= task.waiting_since
+  claim route.serves_window(from, task.gap)
+  decreases from
+
+  (first, period) = (route.visits[0], route.period)
+  family.multiple(period, 0)
+  family.multiple(period, 1)
+  prove route.has(first)
+    and route.has(first + period)
+    and every slot in route.visits { route.has(slot) }
+  prove every slot in route.lead_in { route.has(slot) }
+  if from <= first {
+    pace_leaves_no_window(task.waiting_since - 1, route.lead_in, first, task.gap, from)
+  } else {
+    repeats_serve(route, task.gap, from)
+  }
+}
+
+proof fn repeats_serve(route: Route, gap: Int, from: Int) {
+  require route.visits.size > 0, from > route.visits[0]
+  require keep_pace(route.visits[0], route.visits, route.visits[0] + route.period, gap)
+  claim route.serves_window(from, gap)
+
+  (first, period) = (route.visits[0], route.period)
+  rounds = (from - first - 1) / period
+  skipped = rounds * period
+  family.multiple(period, rounds)
+  family.multiple(period, rounds + 1)
+  prove skipped >= 0 and first < from - skipped <= first + period
+  pace_leaves_no_window(first, route.visits, first + period, gap, from - skipped)
+  prove route.has(first + period + skipped)
+  prove every slot in route.visits { route.has(slot + skipped) }
+}
+
+pub proof fn serving_route_suits(route: Route, task: Task, start: Int, rotation_start: Int) {
+  require route.is_orderly(start, rotation_start), task.waiting_since <= start <= rotation_start
+  require every from in task.waiting_since..=rotation_start + route.period {
+    route.serves_window(from, task.gap)
+  }
+
+  claim route.suits(task)
+
+  (first, period) = (route.visits[0], route.period)
+  prove every slot in task.waiting_since..first + period {
+    if route.has(slot) { route.lead_in.has(slot) or route.visits.has(slot) }
+  } by {
+    prove every visit in route.visits {
+      if slot > visit { not divides(period, slot - visit) }
+    } by {
+      family.no_short_multiple(period, slot - visit)
+    }
+  }
+
+  prove route.serves_window(task.waiting_since, task.gap)
+  prove every slot in route.lead_in { is_followed(slot, route.lead_in, first, task.gap) } by {
+    prove route.serves_window(slot + 1, task.gap)
+  }
+
+  prove every slot in route.visits {
+    is_followed(slot, route.visits, first + period, task.gap)
+  } by {
+    prove route.serves_window(slot + 1, task.gap)
+  }
+
+  followed_slots_keep_pace(task.waiting_since - 1, route.lead_in, first, task.gap)
+  followed_slots_keep_pace(first, route.visits, first + period, task.gap)
+}

@@ -1,0 +1,108 @@
+// A schedule that's taken up again from a later slot is still sound, and has the same visits.
+part of schedule
+
+// A task is visited in just the slots of its route.
+pub proof fn visited_by_route(schedule: Schedule, index: Int, slot: Slot) {
+  require 0 <= index < schedule.tasks.size
+  claim (schedule.timeline.owner(slot) == schedule.tasks[index].id)
+    == schedule.routes[index].has(slot)
+
+  if schedule.routes[index].has(slot) {
+    timeline.shown_visit_is_made(
+      schedule.timeline,
+      schedule.tasks[index].id,
+      schedule.routes[index],
+      slot,
+    )
+  }
+}
+
+proof fn wait_begins_after(schedule: Schedule, index: Int, now: ChangeSlot, latest: Slot?) {
+  require 0 <= index < schedule.tasks.size, now >= schedule.timeline.start
+
+  spec (task, route) = (schedule.tasks[index], schedule.routes[index])
+
+  require if latest is some(visit) { visit < now and route.has(visit) }
+  require every slot in (latest else -1) + 1..now { not route.has(slot) }
+
+  spec since = if latest is some(visit) { visit + 1 } else { task.waiting_since }
+  claim if latest is some(visit) {
+    visit >= schedule.timeline.start and schedule.timeline.owner(visit) == task.id
+  }
+
+  claim every slot in since..now { schedule.timeline.owner(slot) != task.id } by {
+    visited_by_route(schedule, index, slot)
+  }
+
+  claim now < since + task.gap
+
+  if latest is some(visit) { visited_by_route(schedule, index, visit) }
+  timeline.suited_route_serves(route, task, since)
+}
+
+proof fn carried_route_suits(
+  schedule: Schedule,
+  index: Int,
+  task: Task,
+  route: Route,
+  now: ChangeSlot,
+) {
+  require 0 <= index < schedule.tasks.size, now >= schedule.timeline.start
+  require schedule.hands_over(schedule.tasks[index], task, now),
+    route.carries_on(schedule.routes[index], now)
+
+  spec rotation_start = schedule.timeline.start + schedule.timeline.lead_in.size
+  claim route.is_orderly(now, max(now, rotation_start)) and route.suits(task)
+
+  before = schedule.routes[index]
+  timeline.carried_route_is_orderly(route, before, schedule.timeline.start, rotation_start, now)
+  prove every slot in task.waiting_since..4 * max_number {
+    if before.has(slot) { route.has(slot) }
+  } by {
+    visited_by_route(schedule, index, slot)
+    timeline.carried_route_is_the_same(route, before, now, slot)
+  }
+
+  prove every from in task.waiting_since..=max(now, rotation_start) + route.period {
+    route.serves_window(from, task.gap)
+  } by {
+    timeline.suited_route_serves(before, schedule.tasks[index], from)
+  }
+
+  timeline.serving_route_suits(route, task, now, max(now, rotation_start))
+}
+
+pub proof fn carrying_on_is_sound(schedule: Schedule, tasks: [Task], plan: Plan, now: ChangeSlot) {
+  require now >= schedule.timeline.start,
+    schedule.is_carried_on(plan, now),
+    tasks.size == schedule.tasks.size
+  require every index, task in tasks { schedule.hands_over(schedule.tasks[index], task, now) }
+  claim plan.is_sound(tasks)
+
+  prove every index, route in plan.routes {
+    route.is_orderly(now, plan.rotation_start) and route.suits(tasks[index])
+  } by {
+    carried_route_suits(schedule, index, tasks[index], route, now)
+  }
+
+  prove every a, route in plan.routes {
+    every b, other in plan.routes { a == b or route.avoids(other) }
+  } by {
+    if a != b {
+      timeline.carried_routes_still_avoid(
+        route,
+        schedule.routes[a],
+        other,
+        schedule.routes[b],
+        now,
+        plan.lane_count,
+      )
+    }
+  }
+}
+
+pub proof fn sound_without(plan: Plan, tasks: [Task], index: Int, fewer: Plan) {
+  require plan.is_sound(tasks), 0 <= index < tasks.size
+  require fewer == Plan { ..plan, routes: plan.routes.without(index) }
+  claim fewer.is_sound(tasks.without(index))
+}
