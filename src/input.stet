@@ -12,6 +12,15 @@ pub const spare_name = "-"
 // A task's id is its index in `names`.
 pub data Scenario { names: List<Text> = [], tasks: List<Task> = [], events: List<Event> = [] }
 
+// The starting tasks each have an id of their own, and the events are in order.
+pub spec fn Scenario.is_valid(self) -> Bool {
+  @tasks.all_distinct(task => task.id)
+    and (every task in @tasks {
+      task.id < @names.size and task.arrived == 0 and task.waiting_since == 0
+    })
+    and every at, event in @events { at == 0 or @events[at - 1].slot <= event.slot }
+}
+
 pub data Event { slot: ChangeSlot, id: TaskId, change: Change }
 pub type Change = arrive(Gap) | leave
 
@@ -30,8 +39,11 @@ pub table Problem | message: Str {
 pub data InvalidLine { number: Int, problem: Problem }
 
 type Parser { scenario: Scenario = Scenario {}, ids: Map<Text, TaskId> = Map() }
+  claim @scenario.is_valid()
 
 pub fn parse(text: [u8]) -> Scenario {
+  claim if succeeds { result.is_valid() }
+
   var parser = Parser {}, number = 0
   for line in (text.strip_prefix("\u{feff}") else text).split('\n') {
     number += 1

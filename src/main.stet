@@ -63,6 +63,8 @@ fn after_arrival(so_far: Exit, answer: Arrival) -> Exit {
 type Unreadable { message: Text }
 
 fn read_scenario(file: cli.FileOrDash?) -> Scenario {
+  claim if succeeds { result.is_valid() }
+
   text = io.reader_or_stdin(file?.path()).read_all() catch e { fail Unreadable { message: "{e}" } }
   input.parse(text) catch line {
     fail Unreadable { message: "line {line.number}: {line.problem.message}" }
@@ -70,6 +72,8 @@ fn read_scenario(file: cli.FileOrDash?) -> Scenario {
 }
 
 fn print_plan(scenario: Scenario, effort: Size) -> Exit {
+  proved require scenario.is_valid()
+
   names = scenario.names
   var (yard, method) = Yard.open(scenario.tasks, effort) catch refusal {
     io.write_stdout(report.refused_opening(scenario.tasks.size, refusal))
@@ -101,6 +105,8 @@ fn print_plan(scenario: Scenario, effort: Size) -> Exit {
 
 // Standard output has only the visits, so refusals go to standard error.
 fn dispatch(scenario: Scenario, effort: Size, slots: SlotCount) -> Exit {
+  proved require scenario.is_valid()
+
   names = scenario.names
   var (yard, _) = Yard.open(scenario.tasks, effort) catch refusal {
     io.print_error(report.refused_opening(scenario.tasks.size, refusal).trim_end())

@@ -4,7 +4,7 @@
 // spare, or belongs to one task, or is split between its even and its odd rounds. Each half can be
 // split again, so a lane is a binary tree that's walked by the round's bits, lowest first. A leaf
 // at depth k comes up once in every lane_count * 2^k slots, and no slot can have two tasks.
-part proofs/tree
+part proofs/spare, proofs/tree
 
 import ./family { divides, in_family, meet }
 import ./task { Gap, Slot, TaskId, max_number }
@@ -248,10 +248,28 @@ pub fn next_repeat(slot: Int, period: Gap, from: Slot) -> Slot {
 // `count` spare slots in a row, which come up again after each period.
 pub data SpareRun { first: Slot, count: Gap = 1, period: Gap }
 
+// These slots begin in the period from `from`, and no task ever has one of them.
+pub spec fn Rotation.leaves_spare(self, run: SpareRun, from: Int) -> Bool {
+  in_family(@lane_count, run.period)
+    and from <= run.first
+    and run.first + run.count <= from + run.period
+    and every first in run.first..run.first + run.count { @is_always_spare(first, run.period) }
+}
+
+pub spec fn Rotation.is_always_spare(self, first: Int, period: Int) -> Bool {
+  every slot: Int { not divides(period, slot - first) or @owner(slot) is none }
+}
+
 // Lists the spare slots in one period from `from`, lowest lane first.
 pub fn Rotation.spare_runs(self, from: Slot) -> List<SpareRun> {
+  proved require @origin <= from <= 2 * max_number
+  claim every run in result { @leaves_spare(run, from) }
+
   var runs = List<SpareRun>()
   for lane in 0..@used_lanes {
+    invariant every run in runs { @leaves_spare(run, from) }
+
+    proof lane_reaches_root(self, lane)
     @add_spare_leaves(lane, @origin + lane, @lane_count, from, edit runs)
   }
 
@@ -260,8 +278,13 @@ pub fn Rotation.spare_runs(self, from: Slot) -> List<SpareRun> {
     // If `from` falls among the unused lanes, the later ones come up before the earlier ones.
     first = next_repeat(@origin + @used_lanes, @lane_count, from)
     count = min(unused, from + @lane_count - first)
+    proof unused_lanes_are_spare(self, first, count, 0)
     runs.push(SpareRun { first, count, period: @lane_count })
     if count < unused {
+      proof family.multiple(@lane_count, 1)
+      proof family.multiples_add(@lane_count, @lane_count, from - @origin - @used_lanes - count)
+      prove divides(@lane_count, from + @lane_count - @origin - @used_lanes - count)
+      proof unused_lanes_are_spare(self, from, unused - count, count)
       runs.push(SpareRun { first: from, count: unused - count, period: @lane_count })
     }
   }
@@ -277,10 +300,21 @@ fn Rotation.add_spare_leaves(
   from: Slot,
   edit runs: List<SpareRun>,
 ) {
+  proved require @origin <= from <= 2 * max_number and @reaches(at, slot, period)
+  proved require every run in runs { @leaves_spare(run, from) }
+  claim every run in runs { @leaves_spare(run, from) }
+  decreases @nodes.size - at
+
   match @nodes[at] {
-    :spare => runs.push(SpareRun { first: next_repeat(slot, period, from), period })
+    :spare => {
+      first = next_repeat(slot, period, from)
+      proof spare_leaf_is_spare(self, at, slot, period, first)
+      runs.push(SpareRun { first, period })
+    }
     :visit(_) => {}
     :split(distance) => {
+      proof half_is_reached(self, at, slot, period, distance, 0)
+      proof half_is_reached(self, at, slot, period, distance, 1)
       @add_spare_leaves(at + distance, slot, 2 * period, from, edit runs)
       @add_spare_leaves(at + distance + 1, slot + period, 2 * period, from, edit runs)
     }

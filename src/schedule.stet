@@ -216,15 +216,65 @@ pub spec fn Schedule.is_carried_on(self, plan: Plan, now: Int) -> Bool {
 // A route for a task that arrives in the slot `now`, which uses only spare slots of the rotation.
 // It takes the rarest spare slot that will do, to keep the frequent ones for shorter gaps. Among
 // equals it takes the lowest lane, which keeps the rotation small.
-pub fn Schedule.spare_route(self, now: Slot, gap: Gap) -> Route? {
+pub fn Schedule.spare_route(self, now: ChangeSlot, gap: Gap) -> Route? {
+  claim if result is some(route) { @has_room_for(route, now, gap) }
+
+  from = max(now, @timeline.rotation_start())
   var best: SpareRun? = none
-  for run in @timeline.rotation.spare_runs(max(now, @timeline.rotation_start())) {
+  for run in @timeline.rotation.spare_runs(from) {
+    invariant if best is some(kept) {
+      @timeline.rotation.leaves_spare(kept, from) and kept.period <= gap and kept.first < now + gap
+    }
+
     will_do = run.period <= gap and run.first < now + gap
     if will_do and run.period > (best?.period else 0) { best = run }
   }
 
   chosen = try best
-  Route { visits: [chosen.first], period: rotation.round_down(gap, chosen.period) }
+  period = rotation.round_down(gap, chosen.period)
+  proof rarer_slots_are_spare(@timeline.rotation, chosen.first, chosen.period, period)
+  Route { visits: [chosen.first], period }
+}
+
+// The route has one visit in each period, which is spare and comes in time.
+pub spec fn Schedule.has_room_for(self, route: Route, now: Int, gap: Int) -> Bool {
+  from = max(now, @timeline.start + @timeline.lead_in.size)
+  route.lead_in.is_empty()
+    and route.visits.size == 1
+    and from <= route.visits[0] < min(from + route.period, now + gap)
+    and route.period <= gap
+    and in_family(@timeline.rotation.lane_count, route.period)
+    and @timeline.rotation.is_always_spare(route.visits[0], route.period)
+}
+
+// The schedule from `now` on, with one more task in a route that was spare.
+pub fn Schedule.with_task(self, now: ChangeSlot, task: Task, route: Route) -> Schedule {
+  proved require now >= @timeline.start and task.waiting_since == now
+  proved require @has_room_for(route, now, task.gap)
+    and every other in @tasks { other.id != task.id }
+  claim result.timeline.start == now and result.tasks == @tasks_at(now) + [task]
+
+  tasks = @tasks_at(now)
+  var plan = @plan_at(now)
+  proof carrying_on_is_sound(self, tasks, plan, now)
+  spec before = plan
+  plan.routes.push(route)
+  proof sound_with(self, before, tasks, route, task, now, plan)
+  Schedule.checked(tasks + [task], plan)
+}
+
+// The schedule from `now` on, with one task's slots made spare.
+pub fn Schedule.without_task(self, now: ChangeSlot, index: Size) -> Schedule {
+  proved require now >= @timeline.start and index < @tasks.size
+  claim result.timeline.start == now and result.tasks == @tasks_at(now).without(index)
+
+  var tasks = @tasks_at(now), plan = @plan_at(now)
+  proof carrying_on_is_sound(self, tasks, plan, now)
+  spec (all_tasks, before) = (tasks, plan)
+  _ = tasks.remove(index)
+  _ = plan.routes.remove(index)
+  proof sound_without(before, all_tasks, index, plan)
+  Schedule.checked(tasks, plan)
 }
 
 // The number of slots after which the whole rotation repeats.

@@ -1,4 +1,6 @@
 // The tasks that are in the yard now, and the changeovers from one schedule to the next.
+part proofs/yard
+
 import ./planner { Method, Refusal }
 import ./schedule { Schedule }
 import ./task { ChangeSlot, Gap, Slot, Task, TaskId }
@@ -29,11 +31,12 @@ spec fn is_always_served(past: [Timeline], current: Timeline, task: Task) -> Boo
   }
 }
 
-// A wait began when the task arrived, or else just after a visit that has already been made.
+// A wait began when the task arrived, or else just after its latest visit.
 spec fn has_true_wait(past: [Timeline], current: Timeline, task: Task) -> Bool {
   since = task.waiting_since
-  since == task.arrived
-    or (since <= current.start and owner_of(past, current, since - 1) == task.id)
+  (since == task.arrived or owner_of(past, current, since - 1) == task.id)
+    and since <= current.start
+    and every slot in since..current.start { owner_of(past, current, slot) != task.id }
 }
 
 // Admits all of the tasks in slot 0, or fails with a Refusal.
@@ -62,16 +65,13 @@ pub fn Yard.arrive(edit self, now: ChangeSlot, id: TaskId, gap: Gap, effort: Siz
   claim every slot in 0..now { @owner(slot) == (old self).owner(slot) }
 
   if @schedule.tasks.any(task => task.id == id) { return :already_there }
-  var tasks = @schedule.tasks_at(now)
-  tasks.push(Task { id, gap, arrived: now, waiting_since: now })
-
+  newcomer = Task { id, gap, arrived: now, waiting_since: now }
   if @schedule.spare_route(now, gap) is some(route) {
-    var plan = @schedule.plan_at(now)
-    plan.routes.push(route)
-    @change_over(Schedule.checked(tasks, plan))
+    @change_over(@schedule.with_task(now, newcomer, route))
     return :took_spare
   }
 
+  tasks = @schedule.tasks_at(now) + [newcomer]
   planned = planner.plan(tasks, now, effort) catch refusal { return :refused(refusal) }
   @change_over(take planned.schedule)
   :replanned(planned.method)
@@ -86,13 +86,7 @@ pub fn Yard.leave(edit self, now: ChangeSlot, id: TaskId) -> Bool {
   claim every slot in 0..now { @owner(slot) == (old self).owner(slot) }
 
   index = @schedule.tasks.find_where(task => task.id == id) else return false
-  var tasks = @schedule.tasks_at(now), plan = @schedule.plan_at(now)
-  proof schedule.carrying_on_is_sound(@schedule, tasks, plan, now)
-  spec (all_tasks, whole_plan) = (tasks, plan)
-  _ = tasks.remove(index)
-  _ = plan.routes.remove(index)
-  proof schedule.sound_without(whole_plan, all_tasks, index, plan)
-  @change_over(Schedule.checked(tasks, plan))
+  @change_over(@schedule.without_task(now, index))
   true
 }
 
@@ -115,6 +109,8 @@ fn Yard.change_over(edit self, take next: Schedule) {
   prove every task in next.tasks {
     is_always_served(@past + [@schedule.timeline], next.timeline, task)
       and has_true_wait(@past + [@schedule.timeline], next.timeline, task)
+  } by {
+    changeover_keeps_gap(self, next, task)
   }
 
   self = Yard { schedule: next, past: proof_only(@past + [@schedule.timeline]) }

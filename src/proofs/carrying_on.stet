@@ -72,7 +72,7 @@ proof fn carried_route_suits(
   timeline.serving_route_suits(route, task, now, max(now, rotation_start))
 }
 
-pub proof fn carrying_on_is_sound(schedule: Schedule, tasks: [Task], plan: Plan, now: ChangeSlot) {
+proof fn carrying_on_is_sound(schedule: Schedule, tasks: [Task], plan: Plan, now: ChangeSlot) {
   require now >= schedule.timeline.start,
     schedule.is_carried_on(plan, now),
     tasks.size == schedule.tasks.size
@@ -101,8 +101,78 @@ pub proof fn carrying_on_is_sound(schedule: Schedule, tasks: [Task], plan: Plan,
   }
 }
 
-pub proof fn sound_without(plan: Plan, tasks: [Task], index: Int, fewer: Plan) {
+proof fn sound_without(plan: Plan, tasks: [Task], index: Int, fewer: Plan) {
   require plan.is_sound(tasks), 0 <= index < tasks.size
   require fewer == Plan { ..plan, routes: plan.routes.without(index) }
   claim fewer.is_sound(tasks.without(index))
+}
+
+proof fn rarer_slots_are_spare(rotation: Rotation, first: Int, period: Int, longer: Int) {
+  require rotation.is_always_spare(first, period),
+    in_family(rotation.lane_count, period),
+    in_family(period, longer)
+  claim rotation.is_always_spare(first, longer) and in_family(rotation.lane_count, longer)
+
+  family.family_goes_on(rotation.lane_count, period, longer)
+  family.family_divides(period, longer)
+  prove every slot: Int {
+    if divides(longer, slot - first) { divides(period, slot - first) }
+  } by {
+    family.divides_through(period, longer, slot - first)
+  }
+}
+
+// If they met, the first visit of the one with the longer period would be both spare and taken.
+proof fn spare_route_meets_nobody(
+  schedule: Schedule,
+  route: Route,
+  gap: Gap,
+  now: ChangeSlot,
+  index: Int,
+  other: Route,
+) {
+  require schedule.has_room_for(route, now, gap), 0 <= index < schedule.routes.size
+  require other.carries_on(schedule.routes[index], now)
+  claim route.avoids(other) and other.avoids(route)
+
+  first = route.visits[0]
+  (start, rotation_start) =
+    (schedule.timeline.start, schedule.timeline.start + schedule.timeline.lead_in.size)
+  timeline.carried_route_is_orderly(other, schedule.routes[index], start, rotation_start, now)
+  prove every visit in other.visits { not meet(visit, other.period, first, route.period) } by {
+    slot = if other.period < route.period { first } else { visit }
+    family.multiple(route.period, 0)
+    family.multiple(other.period, 0)
+    if meet(visit, other.period, first, route.period) {
+      family.meeting_is_mutual(visit, other.period, first, route.period)
+      falls_on_route(other, now, max(now, rotation_start), visit, slot)
+      timeline.carried_route_is_the_same(other, schedule.routes[index], now, slot)
+      visited_by_route(schedule, index, slot)
+    }
+  }
+
+  prove every visit in other.visits { not meet(first, route.period, visit, other.period) } by {
+    if meet(first, route.period, visit, other.period) {
+      family.meeting_is_mutual(first, route.period, visit, other.period)
+    }
+  }
+}
+
+proof fn sound_with(
+  schedule: Schedule,
+  plan: Plan,
+  tasks: [Task],
+  route: Route,
+  task: Task,
+  now: ChangeSlot,
+  more: Plan,
+) {
+  require schedule.is_carried_on(plan, now), plan.is_sound(tasks)
+  require schedule.has_room_for(route, now, task.gap), task.waiting_since == now
+  require more == Plan { ..plan, routes: plan.routes + [route] }
+  claim more.is_sound(tasks + [task])
+
+  prove every index, other in plan.routes { route.avoids(other) and other.avoids(route) } by {
+    spare_route_meets_nobody(schedule, route, task.gap, now, index, other)
+  }
 }
