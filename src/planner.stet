@@ -44,6 +44,11 @@ pub spec fn Refusal.is_true(self, tasks: [Task], now: Int) -> Bool {
   }
 }
 
+// Rounding found no plan, and the last search stopped with too little effort left to go on.
+pub spec fn has_tried_everything() -> Bool {
+  last doubling.plan returned none and last search.explore returned :out_of_effort
+}
+
 // Plans from the slot `now`. No task may be overdue already.
 pub fn plan(tasks: [Task], now: ChangeSlot, effort: Size) -> Planned {
   proved require are_waiting(tasks, now) and schedule.have_own_ids(tasks)
@@ -53,6 +58,7 @@ pub fn plan(tasks: [Task], now: ChangeSlot, effort: Size) -> Planned {
 
   claim (fails Refusal.overloaded(_)) == load.needs_more_than_all(gaps_of(tasks))
   claim if fails Refusal(refusal) { refusal.is_true(tasks, now) }
+  claim if fails Refusal.out_of_effort { has_tried_everything() }
 
   gaps = tasks.map(task => task.gap)
   if load.is_overloaded(gaps) {

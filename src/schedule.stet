@@ -1,8 +1,9 @@
 // A timeline that's safe for all of its tasks. The only way to get one is to have a plan checked.
 part proofs/carrying_on, proofs/schedule
 
-import ./deadlines { are_waiting }
+import ./deadlines { are_waiting, gaps_of, position_of }
 import ./family { divides, in_family, meet }
+import ./load
 import ./rotation { Beat, Rotation, SpareRun }
 import ./task { ChangeSlot, Gap, Slot, Task, TaskId, max_number, ruled_out }
 import ./timeline { Route, Timeline, falls_on_route }
@@ -155,13 +156,31 @@ fn beats_of(tasks: [Task], plan: Plan) -> List<Beat> {
   beats
 }
 
-// The tasks as they stand when the slot `now` begins, for the schedule that takes over then.
+// The tasks as they stand when the slot `now` begins. This looks back slot by slot.
+pub spec fn Schedule.standing_at(self, now: Slot) -> [Task] {
+  @tasks.map(task => Task { ..task, waiting_since: @wait_start(task, now) })
+}
+
+spec fn Schedule.wait_start(self, task: Task, now: Slot) -> Slot {
+  decreases now
+
+  if now <= task.waiting_since { return task.waiting_since }
+  if @timeline.owner(now - 1) == task.id { now } else { @wait_start(task, now - 1) }
+}
+
+// Works that out from the routes, for the schedule that takes over then.
 pub fn Schedule.tasks_at(self, now: ChangeSlot) -> List<Task> {
   proved require now >= @timeline.start
   claim result.size == @tasks.size and are_waiting(result, now)
   claim every index, task in result { @hands_over(@tasks[index], task, now) }
+  claim result == @standing_at(now)
 
-  List.filled_by(@tasks.size, index => @task_at(index, now))
+  tasks = List.filled_by(@tasks.size, index => @task_at(index, now))
+  prove every index, task in tasks { task.waiting_since == @wait_start(@tasks[index], now) } by {
+    handed_wait_is_exact(self, @tasks[index], task, now)
+  }
+
+  tasks
 }
 
 fn Schedule.task_at(self, index: Size, now: ChangeSlot) -> Task {
@@ -252,7 +271,14 @@ pub fn Schedule.with_task(self, now: ChangeSlot, task: Task, route: Route) -> Sc
   proved require now >= @timeline.start and task.waiting_since == now
   proved require @has_room_for(route, now, task.gap)
     and every other in @tasks { other.id != task.id }
-  claim result.timeline.start == now and result.tasks == @tasks_at(now) + [task]
+  claim result.timeline.start == now and result.tasks == @standing_at(now) + [task]
+  claim every index, kept in @tasks { @hands_over(kept, result.tasks[index], now) }
+  claim every slot: Slot {
+    if slot >= now {
+      visit = result.timeline.owner(slot)
+      visit == @timeline.owner(slot) or (visit == task.id and @timeline.owner(slot) is none)
+    }
+  }
 
   tasks = @tasks_at(now)
   var plan = @plan_at(now)
@@ -260,13 +286,33 @@ pub fn Schedule.with_task(self, now: ChangeSlot, task: Task, route: Route) -> Sc
   spec before = plan
   plan.routes.push(route)
   proof sound_with(self, before, tasks, route, task, now, plan)
-  Schedule.checked(tasks + [task], plan)
+  next = Schedule.checked(tasks + [task], plan)
+  prove every slot: Slot {
+    if slot >= now {
+      visit = next.timeline.owner(slot)
+      visit == @timeline.owner(slot) or (visit == task.id and @timeline.owner(slot) is none)
+    }
+  } by {
+    newcomer_moves_nobody(self, next, now, slot)
+  }
+
+  next
 }
 
 // The schedule from `now` on, with one task's slots made spare.
 pub fn Schedule.without_task(self, now: ChangeSlot, index: Size) -> Schedule {
   proved require now >= @timeline.start and index < @tasks.size
-  claim result.timeline.start == now and result.tasks == @tasks_at(now).without(index)
+  claim result.timeline.start == now and result.tasks == @standing_at(now).without(index)
+  claim every at, kept in result.tasks {
+    @hands_over(@tasks[if at < index { at } else { at + 1 }], kept, now)
+  }
+
+  claim every slot: Slot {
+    if slot >= now {
+      visit = @timeline.owner(slot)
+      result.timeline.owner(slot) == if visit == @tasks[index].id { none } else { visit }
+    }
+  }
 
   var tasks = @tasks_at(now), plan = @plan_at(now)
   proof carrying_on_is_sound(self, tasks, plan, now)
@@ -274,7 +320,17 @@ pub fn Schedule.without_task(self, now: ChangeSlot, index: Size) -> Schedule {
   _ = tasks.remove(index)
   _ = plan.routes.remove(index)
   proof sound_without(before, all_tasks, index, plan)
-  Schedule.checked(tasks, plan)
+  next = Schedule.checked(tasks, plan)
+  prove every slot: Slot {
+    if slot >= now {
+      visit = @timeline.owner(slot)
+      next.timeline.owner(slot) == if visit == @tasks[index].id { none } else { visit }
+    }
+  } by {
+    departure_moves_nobody(self, next, now, index, slot)
+  }
+
+  next
 }
 
 // The number of slots after which the whole rotation repeats.

@@ -1,6 +1,8 @@
 // The tasks that are in the yard now, and the changeovers from one schedule to the next.
 part proofs/yard
 
+import ./deadlines { gaps_of }
+import ./load
 import ./planner { Method, Refusal }
 import ./schedule { Schedule }
 import ./task { ChangeSlot, Gap, Slot, Task, TaskId }
@@ -11,6 +13,13 @@ pub type Yard { pub readonly schedule: Schedule, past: ProofOnly<List<Timeline>>
   // From its arrival on, through every changeover, no task goes a whole gap without a visit.
   claim every task in @schedule.tasks { is_always_served(@past, @schedule.timeline, task) }
   claim every task in @schedule.tasks { has_true_wait(@past, @schedule.timeline, task) }
+
+  // Only the tasks that are in the yard are visited.
+  claim every slot: Slot {
+    if slot >= @schedule.timeline.start and owner_of(@past, @schedule.timeline, slot) is some(id) {
+      any task in @schedule.tasks { task.id == id }
+    }
+  }
 
 // The task that was, or will be, visited in a slot. Each timeline holds until the next one starts.
 pub spec fn Yard.owner(self, slot: Int) -> TaskId? { owner_of(@past, @schedule.timeline, slot) }
@@ -43,9 +52,19 @@ spec fn has_true_wait(past: [Timeline], current: Timeline, task: Task) -> Bool {
 pub fn Yard.open(tasks: [Task], effort: Size) -> (Yard, Method) {
   require every task in tasks { task.arrived == 0 and task.waiting_since == 0 }
   proved require schedule.have_own_ids(tasks)
-  claim if succeeds { result.0.schedule.tasks == tasks }
+  claim if succeeds {
+    result.0.schedule.tasks == tasks and result.0.schedule.timeline.start == 0
+  }
+
+  claim (fails Refusal.overloaded(_)) == load.needs_more_than_all(gaps_of(tasks))
+  claim if fails Refusal(refusal) { refusal.is_true(tasks, 0) }
+  claim if fails Refusal.out_of_effort { planner.has_tried_everything() }
 
   planned = planner.plan(tasks, 0, effort)
+  prove every task in tasks { is_always_served([], planned.schedule.timeline, task) } by {
+    first_schedule_serves(planned.schedule.timeline, task)
+  }
+
   (Yard { schedule: take planned.schedule }, planned.method)
 }
 
@@ -56,18 +75,39 @@ pub type Arrival = took_spare | replanned(Method) | refused(Refusal) | already_t
 // again.
 pub fn Yard.arrive(edit self, now: ChangeSlot, id: TaskId, gap: Gap, effort: Size) -> Arrival {
   require now >= @schedule.timeline.start
+  spec before = old @schedule
+  spec is_new = every task in before.tasks { task.id != id }
+  spec wanted = before.standing_at(now) + [Task { id, gap, arrived: now, waiting_since: now }]
   claim match result {
-    :took_spare | :replanned(_) => @holds(Task { id, gap, arrived: now })
+    :took_spare | :replanned(_) => @schedule.tasks == wanted and @schedule.timeline.start == now
     :refused(_) | :already_there => identical(self, old self)
   }
 
+  claim if result is :took_spare | :replanned(_) { @holds(Task { id, gap, arrived: now }) }
   claim every task in old @schedule.tasks { @holds(task) }
   claim every slot in 0..now { @owner(slot) == (old self).owner(slot) }
 
+  // It's only refused for a reason that's true.
+  claim (result is :already_there) == not is_new
+  claim if result is :refused(refusal) { refusal.is_true(wanted, now) }
+  claim (result is :refused(:overloaded(_)))
+    == (is_new and load.needs_more_than_all(gaps_of(before.tasks) + [gap]))
+  claim if result is :refused(:out_of_effort) { planner.has_tried_everything() }
+
+  // Taking spare slots moves nobody.
+  claim if result is :took_spare {
+    every slot: Slot {
+      visit = (old self).owner(slot)
+      @owner(slot) == visit or (@owner(slot) == id and visit is none)
+    }
+  }
+
   if @schedule.tasks.any(task => task.id == id) { return :already_there }
   newcomer = Task { id, gap, arrived: now, waiting_since: now }
+  prove gaps_of(@schedule.standing_at(now) + [newcomer]) == gaps_of(@schedule.tasks) + [gap]
   if @schedule.spare_route(now, gap) is some(route) {
     @change_over(@schedule.with_task(now, newcomer, route))
+    proof schedule.scheduled_is_possible(@schedule)
     return :took_spare
   }
 
@@ -84,6 +124,16 @@ pub fn Yard.leave(edit self, now: ChangeSlot, id: TaskId) -> Bool {
   claim result or identical(self, old self)
   claim every task in old @schedule.tasks { task.id == id or @holds(task) }
   claim every slot in 0..now { @owner(slot) == (old self).owner(slot) }
+  claim @schedule.timeline.start <= now
+
+  // The task is gone, its slots are spare, and nobody else moves or comes in.
+  claim every task in @schedule.tasks { task.id != id and (old self).holds(task) }
+  claim every slot: Slot {
+    visit = (old self).owner(slot)
+    if slot >= now {
+      @owner(slot) == if visit == id { none } else { visit }
+    }
+  }
 
   index = @schedule.tasks.find_where(task => task.id == id) else return false
   @change_over(@schedule.without_task(now, index))

@@ -40,6 +40,14 @@ proof fn wait_begins_after(schedule: Schedule, index: Int, now: ChangeSlot, late
   timeline.suited_route_serves(route, task, since)
 }
 
+proof fn handed_wait_is_exact(schedule: Schedule, before: Task, after: Task, now: Slot) {
+  require schedule.hands_over(before, after, now)
+  claim after.waiting_since == schedule.wait_start(before, now)
+  decreases now
+
+  if now > after.waiting_since { handed_wait_is_exact(schedule, before, after, now - 1) }
+}
+
 proof fn carried_route_suits(
   schedule: Schedule,
   index: Int,
@@ -174,5 +182,76 @@ proof fn sound_with(
 
   prove every index, other in plan.routes { route.avoids(other) and other.avoids(route) } by {
     spare_route_meets_nobody(schedule, route, task.gap, now, index, other)
+  }
+}
+
+spec fn is_carried(
+  schedule: Schedule,
+  index: Int,
+  next: Schedule,
+  next_index: Int,
+  now: Int,
+) -> Bool {
+  0 <= index < schedule.tasks.size
+    and 0 <= next_index < next.tasks.size
+    and next.tasks[next_index].id == schedule.tasks[index].id
+    and next.routes[next_index].carries_on(schedule.routes[index], now)
+}
+
+proof fn carried_task_stays(
+  schedule: Schedule,
+  index: Int,
+  next: Schedule,
+  next_index: Int,
+  now: Int,
+  slot: Slot,
+) {
+  require is_carried(schedule, index, next, next_index, now), slot >= now
+
+  spec id = schedule.tasks[index].id
+  claim (next.timeline.owner(slot) == id) == (schedule.timeline.owner(slot) == id)
+
+  visited_by_route(schedule, index, slot)
+  visited_by_route(next, next_index, slot)
+  timeline.carried_route_is_the_same(next.routes[next_index], schedule.routes[index], now, slot)
+}
+
+proof fn newcomer_moves_nobody(schedule: Schedule, next: Schedule, now: Int, slot: Slot) {
+  require next.tasks.size == schedule.tasks.size + 1, slot >= now
+  require every index in 0..schedule.tasks.size { is_carried(schedule, index, next, index, now) }
+
+  spec (before, after) = (schedule.timeline.owner(slot), next.timeline.owner(slot))
+  claim after == before or (after == next.tasks[schedule.tasks.size].id and before is none)
+
+  prove every index, task in schedule.tasks { (after == task.id) == (before == task.id) } by {
+    carried_task_stays(schedule, index, next, index, now, slot)
+  }
+}
+
+proof fn departure_moves_nobody(
+  schedule: Schedule,
+  next: Schedule,
+  now: Int,
+  gone: Int,
+  slot: Slot,
+) {
+  require next.tasks.size == schedule.tasks.size - 1, 0 <= gone < schedule.tasks.size, slot >= now
+  require every at in 0..next.tasks.size {
+    is_carried(schedule, if at < gone { at } else { at + 1 }, next, at, now)
+  }
+
+  spec (before, after) = (schedule.timeline.owner(slot), next.timeline.owner(slot))
+  claim after == if before == schedule.tasks[gone].id { none } else { before }
+
+  prove every at, task in next.tasks {
+    (after == task.id) == (before == task.id) and task.id != schedule.tasks[gone].id
+  } by {
+    carried_task_stays(schedule, if at < gone { at } else { at + 1 }, next, at, now, slot)
+  }
+
+  prove every index, task in schedule.tasks {
+    if index != gone { (after == task.id) == (before == task.id) }
+  } by {
+    prove is_carried(schedule, index, next, if index < gone { index } else { index - 1 }, now)
   }
 }

@@ -1,6 +1,17 @@
 // What a changeover keeps.
 part of yard
 
+proof fn first_schedule_serves(timeline: Timeline, task: Task) {
+  require timeline.serves(task), task.arrived == task.waiting_since
+  claim is_always_served([], timeline, task)
+
+  prove every from: Int {
+    if from >= task.arrived { is_served([], timeline, task, from) }
+  } by {
+    prove timeline.serves_window(task, from)
+  }
+}
+
 proof fn history_is_kept(past: [Timeline], current: Timeline, next: Timeline, slot: Int) {
   claim owner_of(past + [current], next, slot)
     == if slot >= next.start { next.owner(slot) } else { owner_of(past, current, slot) }
