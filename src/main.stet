@@ -3,14 +3,16 @@
 //
 // Reads a yard's tasks, arrivals and departures, and prints the rotations that visit each task in
 // time, or the visits themselves.
+part proofs/main
+
 import cli
 import io
 import system
 import ./dispatcher { Dispatcher }
-import ./input { Scenario }
+import ./input { Event, Scenario }
 import ./planner { Refusal }
 import ./report
-import ./task { Slot }
+import ./task { Slot, TaskId }
 import ./timeline { Timeline }
 import ./yard { Arrival, Yard }
 
@@ -106,21 +108,53 @@ fn print_plan(scenario: Scenario, effort: Size) -> Exit {
 // Standard output has only the visits, so refusals go to standard error.
 fn dispatch(scenario: Scenario, effort: Size, slots: SlotCount) -> Exit {
   proved require scenario.is_valid()
+  claim never uses Stdout except [run_yard]
+  claim run_yard.calls.size <= 1
 
-  names = scenario.names
   var (yard, _) = Yard.open(scenario.tasks, effort) catch refusal {
     io.print_error(report.refused_opening(scenario.tasks.size, refusal).trim_end())
     return exit_for(refusal)
   }
 
+  run_yard(edit yard, scenario, effort, slots)
+}
+
+// Makes each change in its slot, and prints the visits in between.
+fn run_yard(edit yard: Yard, scenario: Scenario, effort: Size, slots: SlotCount) -> Exit {
+  proved require scenario.is_valid() and yard.schedule.timeline.start == 0
+
+  // The output is the yard's own history, which is what its claims are about, and nothing else.
+  claim if succeeds {
+    io.printed() == history_lines(yard, 0, slots, scenario.names)
+  }
+
+  // No change is left out, and none is made up.
+  claim if succeeds {
+    every event in scenario.events { event.slot >= slots or was_made(event) }
+  }
+
+  claim before Yard.arrive(_, slot, id, gap, _) {
+    scenario.events.has(Event { slot, id, change: :arrive(gap) })
+  }
+
+  claim before Yard.leave(_, slot, id) { scenario.events.has(Event { slot, id, change: :leave }) }
+
+  names = scenario.names
   var exit = Exit.admitted, now: Slot = 0
-  for event in scenario.events {
+  for at, event in scenario.events {
+    invariant yard.schedule.timeline.start <= now <= slots
+    invariant now == if at == 0 { 0 } else { scenario.events[at - 1].slot }
+    invariant io.printed() == history_lines(yard, 0, now, names)
+    invariant every done in scenario.events[..at] { was_made(done) }
+
     if event.slot >= slots { break }
     print_visits(yard.schedule.timeline, now, event.slot, names)
+    proof history_goes_on(yard, now, event.slot, names)
     now = event.slot
+    spec before = yard
     match event.change {
       :arrive(gap) => {
-        answer = yard.arrive(now, event.id, gap, effort)
+        answer = yard.arrive(event.slot, event.id, gap, effort)
         exit = after_arrival(exit, answer)
         if answer is :refused(_) | :already_there {
           io.print_error(
@@ -128,22 +162,55 @@ fn dispatch(scenario: Scenario, effort: Size, slots: SlotCount) -> Exit {
           )
         }
       }
-      :leave => _ = yard.leave(now, event.id)
+      :leave => _ = yard.leave(event.slot, event.id)
     }
+
+    proof history_is_unchanged(before, yard, now, names)
   }
 
   print_visits(yard.schedule.timeline, now, slots, names)
+  proof history_goes_on(yard, now, slots, names)
   exit
+}
+
+spec fn was_made(event: Event) -> Bool {
+  match event.change {
+    :arrive(gap) => any Yard.arrive(_, slot, id, asked, _) returned _ {
+      slot == event.slot and id == event.id and asked == gap
+    }
+    :leave => any Yard.leave(_, slot, id) returned _ { slot == event.slot and id == event.id }
+  }
+}
+
+spec fn history_lines(yard: Yard, start: Int, end: Int, names: [Text]) -> [u8] {
+  decreases end - start
+
+  if end <= start { return [] }
+  history_lines(yard, start, end - 1, names) + visit_line(end - 1, yard.owner(end - 1), names)
+}
+
+spec fn visit_line(slot: Int, visit: TaskId?, names: [Text]) -> [u8] {
+  name: [u8] = if visit is some(id) and id < names.size { names[id].bytes } else { ['-'] }
+  signed_decimal(slot) + [' '] + name + ['\n']
 }
 
 // Prints a line for each slot from `start` until just before `end`.
 fn print_visits(timeline: Timeline, start: Slot, end: Slot, names: [Text]) {
+  claim if succeeds { io.printed() == timeline_lines(timeline, start, end, names) }
+
   var dispatcher = Dispatcher.new(timeline, start), chunk = List<u8>()
   while dispatcher.slot < end {
+    invariant dispatcher.timeline == timeline and start <= dispatcher.slot <= max(start, end)
+    invariant io.printed() is some(out)
+      and out + chunk == timeline_lines(timeline, start, dispatcher.slot, names)
+    invariant dispatcher.slot < end or chunk.is_empty()
+
+    spec (slot, earlier) = (dispatcher.slot, chunk)
     chunk.extend_number(dispatcher.slot, 10)
     chunk.push(' ')
     chunk.extend(report.name_of(dispatcher.next(), names))
     chunk.push('\n')
+    prove chunk == earlier + visit_line(slot, timeline.owner(slot), names)
     if chunk.size >= chunk_bytes or dispatcher.slot == end {
       io.write_stdout(chunk)
       chunk.clear()
