@@ -15,6 +15,7 @@ pub fn plan(tasks: [Task], now: ChangeSlot, order: Order) -> Plan {
   proved require tasks.size > 0 and are_waiting(tasks, now)
   proved require order.is_safe(gaps_of(tasks), position_of(tasks, now))
   claim result.start == now and result.is_sound(tasks)
+  claim never panics
 
   prove every index in 0..tasks.size { order.cycle.has(index) } by {
     cycle_has_task(tasks, now, order, index)

@@ -20,6 +20,7 @@ const max_families = 32
 // Returns a plan that begins in the slot `now`, if one of the lightest families has one.
 pub fn plan(tasks: [Task], now: ChangeSlot) -> Plan? {
   proved require are_waiting(tasks, now)
+  claim never panics
   claim if result is some(plan) {
     plan.start == now and plan.is_sound(tasks)
   } else {
@@ -51,8 +52,12 @@ fn fitting_bases(tasks: [Task]) -> List<Gap> {
 
   shortest = tasks.min_by(task => task.gap)?.gap else return [1]
   var lanes_needed = i128(0), savings: List<(Gap, i128)> = [(shortest, 0)]
-  for task in tasks {
-    invariant every saving in savings { saving.0 <= shortest }
+  for at, task in tasks {
+    invariant every saving in savings {
+      saving.0 <= shortest and 0 <= saving.1 <= 1 << max_doublings
+    }
+
+    invariant 0 <= lanes_needed <= at * (1 << max_doublings)
 
     count = doublings(task.gap, shortest)
     lanes_needed += lane_share(count)
@@ -67,11 +72,12 @@ fn fitting_bases(tasks: [Task]) -> List<Gap> {
 
   savings.sort_by_int(((base, _)) => -base)
   var fitting = List<(Gap, F64)>()
-  for same_base in savings.chunks_by(((base, _)) => base) {
+  for at, (base, saving) in savings {
     invariant every fit in fitting { fit.0 <= shortest }
+    invariant -at * (1 << max_doublings) <= lanes_needed <= tasks.size * (1 << max_doublings)
 
-    base = same_base[0].0
-    for (_, saving) in same_base { lanes_needed -= saving }
+    lanes_needed -= saving
+    if savings.get(at + 1) is some(next) and next.0 == base { continue }
     if lanes_needed <= base * lane_share(0) { fitting.push((base, F64(lanes_needed) / F64(base))) }
   }
 

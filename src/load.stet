@@ -25,6 +25,7 @@ pub spec fn needs_more_than_all(gaps: [Gap]) -> Bool { numerator(gaps) > denomin
 // This is exact. Big numbers are only needed when the load is 1, or very nearly.
 pub fn is_overloaded(gaps: [Gap]) -> Bool {
   claim result == needs_more_than_all(gaps)
+  claim never panics except ["deep recursion"]
 
   // Each share is rounded down, by less than one part.
   var parts = i128(0)

@@ -5,6 +5,7 @@ import ./cycle
 import ./deadlines { are_waiting, gaps_of, is_dead_end, is_impossible, position_of }
 import ./doubling
 import ./load
+import ./rotation
 import ./schedule { Schedule }
 import ./search { Order, comes_within }
 import ./task { ChangeSlot, Gap, Task }
@@ -59,6 +60,7 @@ pub fn plan(tasks: [Task], now: ChangeSlot, effort: Size) -> Planned {
   claim (fails Refusal.overloaded(_)) == load.needs_more_than_all(gaps_of(tasks))
   claim if fails Refusal(refusal) { refusal.is_true(tasks, now) }
   claim if fails Refusal.out_of_effort { has_tried_everything() }
+  claim never panics except [rotation.distance_of, "deep recursion"]
 
   gaps = tasks.map(task => task.gap)
   if load.is_overloaded(gaps) {
@@ -124,6 +126,8 @@ fn find_order(tasks: [Task], now: ChangeSlot, effort: Size) -> Order {
 // keep leaving slots, they can do so in a cycle that repeats no position, which is at most n long.
 // So for the next task, a gap of n is as good as any longer one.
 fn shortest_clash(gaps: [Gap], edit effort: Int) -> Size? {
+  proved require gaps.is_sorted() and effort >= 0
+  claim 0 <= effort <= old effort
   claim if result is some(count) {
     count <= gaps.size and is_dead_end(gaps[..count], gaps[..count])
   }

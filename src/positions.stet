@@ -16,7 +16,9 @@ pub type Positions {
 }
   claim @known.size == @size and @store.words.size == @size * @store.width
   claim is_layout(@fields, @gaps, @store.width)
-  claim every entry in @store.table { entry <= @size }
+  claim @store.width > 0
+    and @store.table.size > 0
+    and every entry in @store.table { entry <= @size }
   claim every number, counters in @known {
     is_packed(@store.words, number * @store.width, @fields, counters)
   }
@@ -49,12 +51,13 @@ pub fn Positions.new(gaps: [Gap]) -> Positions {
 // Returns a position's number. They count up from 0, so a new position gets the old size.
 pub fn Positions.number_of(edit self, counters: [Int]) -> Size {
   require counters.size == @fields.size
-  proved require every index, gap in @gaps { counters[index] <= gap }
+  proved require every index, gap in @gaps { 0 <= counters[index] <= gap }
 
   // One position is never taken for another.
   claim result <= old @size and result < @size and @known[result] == counters
   claim @known == if result == old @size { old @known + [counters] } else { old @known }
   claim @gaps == old @gaps
+  claim never panics
 
   // The position is packed where it would be kept, and dropped again if it isn't new.
   end = @store.words.size
@@ -68,6 +71,11 @@ pub fn Positions.number_of(edit self, counters: [Int]) -> Size {
   }
 
   prove is_packed(@store.words, end, @fields, counters)
+  prove every entry in @store.table { @store.holds(entry) } by {
+    mul_monotonic(entry, @size, @store.width)
+  }
+
+  proof mul_monotonic(1, @store.width, @size + 1)
   slot = @store.find_slot(@size)
   if @store.table[slot] != 0 {
     number = @store.table[slot] - 1
@@ -97,7 +105,7 @@ pub fn Positions.number_of(edit self, counters: [Int]) -> Size {
 
 inline fn pack(edit words: [u64], fields: [Field], counters: [Int]) {
   proved require are_apart(fields, words.size) and counters.size == fields.size
-  proved require every index, field in fields { counters[index] < 1 << field.bits }
+  proved require every index, field in fields { 0 <= counters[index] < 1 << field.bits }
   proved require every word in words { word == 0 }
   claim is_packed(words, 0, fields, counters)
 
@@ -118,10 +126,18 @@ inline fn pack(edit words: [u64], fields: [Field], counters: [Int]) {
   }
 }
 
-fn Store.packed(self, number: Size) -> [u64] { @words[number * @width..(number + 1) * @width] }
+// The words of this many positions are there.
+spec fn Store.holds(self, count: Int) -> Bool { count * @width <= @words.size }
+
+fn Store.packed(self, number: Size) -> [u64] {
+  proved require @holds(number + 1)
+
+  @words[number * @width..(number + 1) * @width]
+}
 
 // Returns the slot of an equal position, or else the empty one where this one belongs.
 fn Store.find_slot(self, number: Size) -> Size {
+  proved require @table.size > 0 and @holds(number + 1) and every entry in @table { @holds(entry) }
   claim result < @table.size
   claim @table[result] == 0 or @packed(@table[result] - 1) == @packed(number)
 
@@ -133,11 +149,18 @@ fn Store.find_slot(self, number: Size) -> Size {
 }
 
 fn Store.grow(edit self, count: Size) {
-  claim @words == old @words and @width == old @width
+  proved require @table.size > 0 and @holds(count)
+  claim @words == old @words and @width == old @width and @table.size > 0
   claim every entry in @table { entry <= count }
 
   @table = List.filled(2 * @table.size, 0)
-  for number in 0..count { @table[@find_slot(number)] = number + 1 }
+  for number in 0..count {
+    invariant @words == old @words and @width == old @width and @table.size > 0
+    invariant every entry in @table { entry <= count }
+
+    prove every fewer in 0..=count { @holds(fewer) } by { mul_monotonic(fewer, count, @width) }
+    @table[@find_slot(number)] = number + 1
+  }
 }
 
 // The factor is odd, with its bits well mixed. Folding the product lets high bits reach low ones.

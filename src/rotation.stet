@@ -211,7 +211,9 @@ pub inline fn Rotation.visit_in(self, lane: Int, round: Int) -> TaskId? {
 
   if lane >= @used_lanes { return none }
   var at = lane, bits = round
+  spec var period: Int = @lane_count
   loop {
+    invariant is_subtree(@nodes, at, period)
     invariant bits >= 0 and leaf_owner(@nodes, at, bits) == leaf_owner(@nodes, lane, round)
 
     match @nodes[at] {
@@ -220,6 +222,7 @@ pub inline fn Rotation.visit_in(self, lane: Int, round: Int) -> TaskId? {
       :split(distance) => {
         at += Int(distance) + (bits & 1)
         bits >>= 1
+        spec period *= 2
       }
     }
   }
@@ -328,13 +331,17 @@ pub fn Rotation.has_beat(self, task: TaskId, slot: Slot, period: Gap) -> Bool {
   offset = slot - @origin
   if offset < 0 or offset % @lane_count >= @used_lanes or period % @lane_count != 0 { return false }
   var at = offset % @lane_count, round = offset / @lane_count, rounds = period / @lane_count
+  spec var node_period: Int = @lane_count
   loop {
+    invariant round >= 0 and is_subtree(@nodes, at, node_period)
+
     match @nodes[at] {
       :spare => return false
       :visit(owner) => return owner == task
       :split(distance) => {
         if rounds % 2 != 0 { return false }
         (at, round, rounds) = (at + Int(distance) + round % 2, round / 2, rounds / 2)
+        spec node_period *= 2
       }
     }
   }

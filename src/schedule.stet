@@ -84,12 +84,13 @@ spec fn follows(timeline: Timeline, tasks: [Task], routes: [Route]) -> Bool {
     }
 }
 
-// The check is proved to pass. It still runs, so that safety doesn't rest on the planners' proofs.
+// The check is proved to pass. It still runs, as a second line of defense.
 pub fn Schedule.checked(take tasks: List<Task>, take plan: Plan) -> Schedule {
   require tasks.size == plan.routes.size
   proved require plan.is_sound(tasks) and have_own_ids(tasks)
   claim result.tasks == old tasks and result.timeline.start == old plan.start
   claim result.routes == old plan.routes
+  claim never panics except [rotation.distance_of]
 
   timeline = lay_out(tasks, plan)
   for index, task in tasks {

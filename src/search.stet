@@ -67,14 +67,19 @@ type Search {
 // order for those is safe for the true gaps too, but failing to find one shows nothing.
 pub fn explore(gaps: [Gap], within: [Int], edit effort: Int) -> Outcome {
   require gaps.size > 0, within.size == gaps.size, gaps.is_sorted()
-  proved require is_position(gaps, within)
+  proved require is_position(gaps, within) and effort >= 0
+  claim 0 <= effort <= old effort
   claim if result is :exhausted { is_dead_end(gaps, within) }
   claim if result is :found(order) { order.is_safe(gaps, within) }
   claim if result is :out_of_effort { effort < gaps.size }
+  claim never panics except ["deep recursion"]
 
   for slots_per_task in shortened_gaps {
+    invariant 0 <= effort <= old effort
+
     longest = slots_per_task * gaps.size
     if longest >= gaps[gaps.size - 1] { break }
+    prove longest >= 1
     shortened = gaps.map(gap => Gap(min(gap, longest)))
     if load.is_overloaded(shortened) { continue }
 
@@ -89,10 +94,12 @@ pub fn explore(gaps: [Gap], within: [Int], edit effort: Int) -> Outcome {
 }
 
 fn depth_first(gaps: [Gap], within: [Int], edit effort: Int) -> Outcome {
-  proved require gaps.size > 0 and is_position(gaps, within)
+  proved require gaps.size > 0 and is_position(gaps, within) and effort >= 0
+  claim 0 <= effort <= old effort
   claim if result is :exhausted { is_dead_end(gaps, within) }
   claim if result is :found(order) { order.is_safe(gaps, within) }
   claim if result is :out_of_effort { effort < gaps.size }
+  claim never panics
 
   var seen = Positions.new(gaps), longest_path = 0
   var search = Search { gaps, within: copy within, visits_due: List.filled(horizon(gaps), 0) }
@@ -100,6 +107,7 @@ fn depth_first(gaps: [Gap], within: [Int], edit effort: Int) -> Outcome {
     invariant search.gaps == gaps and seen.gaps == gaps and search.visits_due.size > 0
     invariant leads_to(gaps, within, search.path, search.moves, search.within)
     invariant accounts_for(gaps, search.path, seen.known)
+      and (search.path.size > 0 or seen.size == 0)
 
     if effort < gaps.size { return :out_of_effort }
     effort -= gaps.size
@@ -109,6 +117,7 @@ fn depth_first(gaps: [Gap], within: [Int], edit effort: Int) -> Outcome {
       // Looking back is slow, so it's only done when the path is longer than it has ever been.
       if search.path.size > longest_path {
         longest_path = search.path.size
+        proof moves_are_tasks(gaps, within, search.path, search.moves, search.within)
         if search.short_cycle() is some(depth) {
           return :found(search.order(depth, proof_only(within)))
         }
@@ -151,6 +160,7 @@ fn Search.order(self, depth: Size, start: ProofOnly<List<Int>>) -> Order {
 // Then they can be made for ever. That comes long before a position repeats exactly.
 fn Search.short_cycle(self) -> Size? {
   proved require @gaps.size > 0 and @within.size == @gaps.size
+  proved require every step in @path { step.task < @gaps.size }
   claim if result is some(depth) { can_repeat(@path, depth, @within) }
 
   var first_visits = List<Size?>(), blocker = 0
@@ -247,6 +257,7 @@ fn Search.enter(edit self, position: Size) {
 fn Search.urgent_span(edit self) -> Int? {
   proved require is_position(@gaps, @within) and @visits_due.size > 0
   claim identical(self, Search { ..old self, visits_due: @visits_due })
+  claim never panics
   claim @visits_due.size == old @visits_due.size
   claim if result is some(span) {
     is_urgent(@gaps, @within, span)
@@ -257,12 +268,14 @@ fn Search.urgent_span(edit self) -> Int? {
   @visits_due.fill(0)
   for task, gap in @gaps {
     invariant @visits_due.size == old @visits_due.size
+      and every count in @visits_due { 0 <= count <= task }
     invariant every span in 0..=@visits_due.size {
       @visits_due[..span].sum() == crowd(@gaps, @within, task, span)
     }
 
     var slot = @within[task] - 1
     while slot < @visits_due.size {
+      invariant every at, count in @visits_due { 0 <= count <= task + Int(at < slot) }
       invariant slot >= 0 and @visits_due.size == old @visits_due.size
       invariant every span in 0..=@visits_due.size {
         @visits_due[..span].sum() + visits_needed(gap, slot + 1, span)
@@ -276,7 +289,7 @@ fn Search.urgent_span(edit self) -> Int? {
 
   var due = 0, urgent = Int.max_value()
   for slot, count in @visits_due {
-    invariant due == @visits_due[..slot].sum()
+    invariant 0 <= due <= slot and due == @visits_due[..slot].sum()
     invariant urgent == Int.max_value() or 1 <= urgent <= crowd(@gaps, @within, @gaps.size, urgent)
     invariant slot == 0 or is_urgent(@gaps, @within, urgent)
 
@@ -303,7 +316,7 @@ fn Search.make_next_move(edit self, start: ProofOnly<List<Int>>) -> Bool {
     is_dead_end(@gaps, start)
   }
 
-  claim has_backed_up(@gaps, old @path, @path)
+  claim has_backed_up(@gaps, old @path, @path) and result == (@path.size > 0)
 
   while @moves.size == @path[@path.size - 1].first_move {
     invariant @gaps == old @gaps and @visits_due == old @visits_due
@@ -340,6 +353,7 @@ fn Search.make_next_move(edit self, start: ProofOnly<List<Int>>) -> Bool {
 // Takes back a move that led to a dead end.
 fn Search.undo_move(edit self, start: ProofOnly<List<Int>>) {
   proved require leads_to(@gaps, start, @path, @moves, @within) and is_dead_end(@gaps, @within)
+  proved require @path.size > 0
   claim identical(self, Search { ..old self, within: @within })
   claim rests_at(@gaps, start, @path, @moves, @within)
 

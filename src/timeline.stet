@@ -137,6 +137,8 @@ pub fn Timeline.visit_at(self, slot: Slot) -> TaskId? {
 
 // Checks that the route's visits really are the task's, and that they never leave it too long.
 pub fn Timeline.keeps(self, task: Task, route: Route) -> Bool {
+  proved require @rotation.origin <= @start + @lead_in.size <= 2 * max_number
+  proved require route.is_orderly(@start, @start + @lead_in.size)
   claim if result { @serves(task) }
   claim if @shows(task.id, route) and route.suits(task) and task.waiting_since <= @start { result }
 

@@ -4,6 +4,7 @@ part proofs/yard
 import ./deadlines { gaps_of }
 import ./load
 import ./planner { Method, Refusal }
+import ./rotation
 import ./schedule { Schedule }
 import ./task { ChangeSlot, Gap, Slot, Task, TaskId }
 import ./timeline { Timeline }
@@ -56,6 +57,7 @@ pub fn Yard.open(tasks: [Task], effort: Size) -> (Yard, Method) {
     result.0.schedule.tasks == tasks and result.0.schedule.timeline.start == 0
   }
 
+  claim never panics except [rotation.distance_of, "deep recursion"]
   claim (fails Refusal.overloaded(_)) == load.needs_more_than_all(gaps_of(tasks))
   claim if fails Refusal(refusal) { refusal.is_true(tasks, 0) }
   claim if fails Refusal.out_of_effort { planner.has_tried_everything() }
@@ -78,6 +80,7 @@ pub fn Yard.arrive(edit self, now: ChangeSlot, id: TaskId, gap: Gap, effort: Siz
   spec before = old @schedule
   spec is_new = every task in before.tasks { task.id != id }
   spec wanted = before.standing_at(now) + [Task { id, gap, arrived: now, waiting_since: now }]
+  claim never panics except [rotation.distance_of, "deep recursion"]
   claim match result {
     :took_spare | :replanned(_) => @schedule.tasks == wanted and @schedule.timeline.start == now
     :refused(_) | :already_there => identical(self, old self)
@@ -121,6 +124,7 @@ pub fn Yard.arrive(edit self, now: ChangeSlot, id: TaskId, gap: Gap, effort: Siz
 pub fn Yard.leave(edit self, now: ChangeSlot, id: TaskId) -> Bool {
   require now >= @schedule.timeline.start
   claim result == (old @schedule.tasks).any(task => task.id == id)
+  claim never panics except [rotation.distance_of]
   claim result or identical(self, old self)
   claim every task in old @schedule.tasks { task.id == id or @holds(task) }
   claim every slot in 0..now { @owner(slot) == (old self).owner(slot) }
