@@ -1,4 +1,5 @@
 // Follows a printed plan as a person would, by its words alone, to say what `run` has to print.
+// It also checks that the plan agrees with itself.
 
 data Row { name: Text, period: Int, first: Int }
 
@@ -7,7 +8,21 @@ pub data Stay { name: Text, gap: Int, from: Int, until: Int }
 
 pub data Reading { visits: List<Text> = [], stays: List<Stay> = [] }
 
-type Reader { reading: Reading = Reading {}, rows: List<Row> = [], lead_in: Map<Int, Text> = Map() }
+// What the plan says about a rotation, besides its tasks' rows.
+data Summary {
+  start: Int,
+  length: Int,
+  spare_count: Int,
+  order: List<Text> = [],
+  spare_rows: List<Row> = [],
+}
+
+type Reader {
+  reading: Reading = Reading {},
+  rows: List<Row> = [],
+  lead_in: Map<Int, Text> = Map(),
+  summary: Summary? = none,
+}
 
 fn number(word: Str) -> Int {
   word.trim_chars(ascii_set(":)")).to_int() else panic("not a number")
@@ -18,6 +33,7 @@ pub fn follow(plan: Str, end: Int) -> Reading {
   var reader = Reader {}, is_opening = true
   for index, line in plan.lines() {
     words = line.words().list()
+    if not line.starts_with(" ") { reader.check_summary() }
     if words[0] == "slot" { reader.advance(number(words[1])) }
     if index > 0 and not line.starts_with(" ") { is_opening = false }
     match words[..] {
@@ -29,12 +45,33 @@ pub fn follow(plan: Str, end: Int) -> Reading {
           reader.forget_table()
         }
       }
-      ["slot", now, name, "left,", ..] => reader.remove(name, number(now))
+      ["slot", now, name, "left,", _, _, spare, _, _, length, ..] => {
+        reader.remove(name, number(now))
+        reader.check_spare_count(number(spare), number(length))
+      }
       ["in", "the", "end:", ..] => reader.forget_table()
       ["lead-in", _, _, start, ..] => for offset, name in words[4..] {
         reader.lead_in[number(start) + offset] = name
       }
-      ["slot" | "rotation" | "order:" | "task" | "-", ..] => {}
+      ["rotation", _, _, start, spare, _, _, length, ..] => reader.summary = Summary {
+        start: number(start),
+        length: number(length),
+        spare_count: number(spare),
+      }
+      ["order:", ..] => {
+        edit summary = reader.summary else panic("an order without a rotation")
+        for name in words[1..] { summary.order.push(name) }
+      }
+      ["-", period, ..] => {
+        edit summary = reader.summary else panic("spare slots without a rotation")
+        for span in words[2..] {
+          (first, last) = span.cut('-')
+          for slot in number(first)..=number(last else first) {
+            summary.spare_rows.push(Row { name: "-", period: number(period), first: slot })
+          }
+        }
+      }
+      ["slot" | "task", ..] => {}
       [name, gap, period, ..] => {
         if is_opening {
           reader.reading.stays.push(Stay { name, gap: number(gap), from: 0, until: end })
@@ -48,8 +85,33 @@ pub fn follow(plan: Str, end: Int) -> Reading {
     }
   }
 
+  reader.check_summary()
   reader.advance(end)
   take reader.reading
+}
+
+fn names_in(rows: [Row], slot: Int) -> List<Text> {
+  rows
+    .filter(row => slot >= row.first and (slot - row.first) % row.period == 0)
+    .map(row => row.name)
+}
+
+// Each slot is in just one row, a task's or a spare one, and the order says the same.
+fn Reader.check_summary(edit self) {
+  summary = @summary.take() else return
+  @check_spare_count(summary.spare_count, summary.length)
+  expect summary.order.size == if summary.length <= 100 { summary.length } else { 0 }
+  rows = @rows + summary.spare_rows
+  for offset in 0..summary.length {
+    names = names_in(rows, summary.start + offset)
+    expect names.size == 1
+    if summary.order.get(offset) is some(name) { expect name == names[0] }
+  }
+}
+
+fn Reader.check_spare_count(self, spare_count: Int, length: Int) {
+  expect @rows.all(row => length % row.period == 0)
+  expect spare_count == length - @rows.sum(row => length / row.period)
 }
 
 fn Reader.forget_table(edit self) {
@@ -67,9 +129,7 @@ fn Reader.remove(edit self, name: Str, now: Int) {
 
 fn Reader.advance(edit self, end: Int) {
   for slot in @reading.visits.size..end {
-    var names = @rows
-      .filter(row => slot >= row.first and (slot - row.first) % row.period == 0)
-      .map(row => row.name)
+    var names = names_in(@rows, slot)
     if @lead_in.get(slot) is some(name) and name != "-" { names.push(name) }
     if names.size > 1 { panic("the plan has two visits in one slot") }
     @reading.visits.push(names.first() else "-")
