@@ -18,6 +18,7 @@ pub spec fn Scenario.is_valid(self) -> Bool {
     and (every task in @tasks {
       task.id < @names.size and task.arrived == 0 and task.waiting_since == 0
     })
+    and (every event in @events { event.id < @names.size })
     and every at, event in @events { at == 0 or @events[at - 1].slot <= event.slot }
 }
 
@@ -39,7 +40,7 @@ pub table Problem | message: Str {
 pub data InvalidLine { number: Int, problem: Problem }
 
 type Parser { scenario: Scenario = Scenario {}, ids: Map<Text, TaskId> = Map() }
-  claim @scenario.is_valid()
+  claim @scenario.is_valid() and every _, id in @ids { id < @scenario.names.size }
 
 pub fn parse(text: [u8]) -> Scenario {
   claim if succeeds { result.is_valid() }
@@ -76,6 +77,8 @@ fn Parser.add_line(edit self, line: [u8]) {
 }
 
 fn Parser.add_event(edit self, word: Str, id: TaskId, change: Change) {
+  proved require id < @scenario.names.size
+
   number = word.parse_digits(10) else fail Problem.bad_slot
   slot = ChangeSlot.of(number) else fail Problem.bad_slot
   if @scenario.events.last() is some(last) and slot < last.slot { fail Problem.out_of_order }

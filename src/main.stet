@@ -12,6 +12,7 @@ import ./dispatcher { Dispatcher }
 import ./input { Event, Scenario }
 import ./planner { Refusal }
 import ./report
+import ./rotation
 import ./task { Slot, TaskId }
 import ./timeline { Timeline }
 import ./yard { Arrival, Yard }
@@ -110,6 +111,7 @@ fn dispatch(scenario: Scenario, effort: Size, slots: SlotCount) -> Exit {
   proved require scenario.is_valid()
   claim never uses Stdout except [run_yard]
   claim run_yard.calls.size <= 1
+  claim never panics except [rotation.distance_of, "deep recursion"]
 
   var (yard, _) = Yard.open(scenario.tasks, effort) catch refusal {
     io.print_error(report.refused_opening(scenario.tasks.size, refusal).trim_end())
@@ -122,6 +124,8 @@ fn dispatch(scenario: Scenario, effort: Size, slots: SlotCount) -> Exit {
 // Makes each change in its slot, and prints the visits in between.
 fn run_yard(edit yard: Yard, scenario: Scenario, effort: Size, slots: SlotCount) -> Exit {
   proved require scenario.is_valid() and yard.schedule.timeline.start == 0
+  proved require every task in yard.schedule.tasks { task.id < scenario.names.size }
+  claim never panics except [rotation.distance_of, "deep recursion"]
 
   // The output is the yard's own history, which is what its claims are about, and nothing else.
   claim if succeeds {
@@ -143,6 +147,7 @@ fn run_yard(edit yard: Yard, scenario: Scenario, effort: Size, slots: SlotCount)
   var exit = Exit.admitted, now: Slot = 0
   for at, event in scenario.events {
     invariant yard.schedule.timeline.start <= now <= slots
+    invariant every task in yard.schedule.tasks { task.id < names.size }
     invariant now == if at == 0 { 0 } else { scenario.events[at - 1].slot }
     invariant io.printed() == history_lines(yard, 0, now, names)
     invariant every done in scenario.events[..at] { was_made(done) }
@@ -156,10 +161,12 @@ fn run_yard(edit yard: Yard, scenario: Scenario, effort: Size, slots: SlotCount)
       :arrive(gap) => {
         answer = yard.arrive(event.slot, event.id, gap, effort)
         exit = after_arrival(exit, answer)
-        if answer is :refused(_) | :already_there {
-          io.print_error(
-            report.arrival(now, names[event.id], gap, answer, yard.schedule, names).trim_end()
-          )
+        name = names[event.id]
+        match answer {
+          :took_spare | :replanned(_) => {}
+          :refused(refusal) =>
+            io.print_error(report.refused_arrival(now, name, gap, refusal).trim_end())
+          :already_there => io.print_error(report.repeated_arrival(now, name, gap).trim_end())
         }
       }
       :leave => _ = yard.leave(event.slot, event.id)
@@ -196,6 +203,15 @@ spec fn visit_line(slot: Int, visit: TaskId?, names: [Text]) -> [u8] {
 
 // Prints a line for each slot from `start` until just before `end`.
 fn print_visits(timeline: Timeline, start: Slot, end: Slot, names: [Text]) {
+  proved require timeline.start <= start and end <= task.max_number
+  proved require timeline.rotation.origin
+    <= timeline.start + timeline.lead_in.size
+    <= 2 * task.max_number
+  proved require every slot: Int {
+    if timeline.owner(slot) is some(id) { id < names.size }
+  }
+
+  claim never panics
   claim if succeeds { io.printed() == timeline_lines(timeline, start, end, names) }
 
   var dispatcher = Dispatcher.new(timeline, start), chunk = List<u8>()

@@ -28,17 +28,27 @@ pub fn arrival(
   schedule: Schedule,
   names: [Text],
 ) -> Text {
-  heading = "slot {now}: {name} (gap {gap})"
+  heading = arrival_heading(now, name, gap)
   match answer {
     :took_spare => {
       route = schedule.routes[schedule.routes.size - 1]
       "{heading} admitted, in spare slots: every {route.period} from slot {slot_list(route.visits)}\n"
     }
     :replanned(how) => "{heading} admitted, {method(how)}\n" + rotation_lines(schedule, names)
-    :refused(refusal) => "{heading} refused, {reason(refusal)}\n"
-    :already_there => "{heading} refused, since it's already in the yard\n"
+    :refused(refusal) => refused_arrival(now, name, gap, refusal)
+    :already_there => repeated_arrival(now, name, gap)
   }
 }
+
+pub fn refused_arrival(now: Slot, name: Str, gap: Gap, refusal: Refusal) -> Text {
+  "{arrival_heading(now, name, gap)} refused, {reason(refusal)}\n"
+}
+
+pub fn repeated_arrival(now: Slot, name: Str, gap: Gap) -> Text {
+  "{arrival_heading(now, name, gap)} refused, since it's already in the yard\n"
+}
+
+fn arrival_heading(now: Slot, name: Str, gap: Gap) -> Text { "slot {now}: {name} (gap {gap})" }
 
 pub fn departure(now: Slot, name: Str, was_there: Bool, schedule: Schedule) -> Text {
   if not was_there {
