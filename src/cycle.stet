@@ -21,8 +21,6 @@ pub fn plan(tasks: [Task], now: ChangeSlot, order: Order) -> Plan {
     cycle_has_task(tasks, now, order, index)
   }
 
-  proof order_has_only_tasks(tasks, now, order)
-
   // The search may have wandered before it came to the cycle.
   lead_in: [Size] = if can_join(tasks, now, order.cycle) { [] } else { order.lead_in }
   rotation_start = now + lead_in.size
@@ -75,13 +73,7 @@ fn can_join(tasks: [Task], now: ChangeSlot, cycle: [Size]) -> Bool {
   }
 
   for index, slots in slots_by_task(cycle, now, tasks.size) {
-    invariant every done, task in tasks[..index] {
-      comes_within(cycle, 0, done, task.waiting_since + task.gap - now)
-    }
-
-    prove are_slots_of(slots, cycle, now, index) and slots.size > 0
     if slots[0] >= tasks[index].deadline() { return false }
-    prove cycle[slots[0] - now] == index
   }
 
   true
@@ -93,14 +85,7 @@ fn slots_by_task(order: [Size], start: Slot, task_count: Size) -> List<List<Slot
   claim every index, slots in result { are_slots_of(slots, order, start, index) }
 
   var slots = List.filled(task_count, List<Slot>())
-  for offset, task in order {
-    invariant slots.size == task_count
-    invariant every index in 0..task_count {
-      are_slots_of(slots[index], order[..offset], start, index)
-    }
-
-    slots[task].push(start + offset)
-  }
+  for offset, task in order { slots[task].push(start + offset) }
 
   slots
 }
@@ -129,10 +114,6 @@ fn needed_visits(visits: [Slot], gap: Gap, length: Gap) -> List<Slot> {
 
   var needed: List<Slot> = [visits[0]]
   for at in 1..visits.size {
-    invariant needed.size > 0
-      and needed[0] == visits[0]
-      and every slot in needed { visits.has(slot) }
-    invariant rise_between(needed, 0, visits[at - 1] + 1)
     invariant keep_pace(visits[0], needed, visits.get(at) else (visits[0] + length), gap)
 
     next = visits.get(at + 1) else (visits[0] + length)

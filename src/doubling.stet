@@ -62,10 +62,7 @@ fn fitting_bases(tasks: [Task]) -> List<Gap> {
     count = doublings(task.gap, shortest)
     lanes_needed += lane_share(count)
     base = task.gap >> (count + 1)
-    prove base <= shortest by {
-      quotient_bound(task.gap, shortest, 1 << (count + 1))
-      quotient_bound(task.gap, 1 << (count + 1), shortest)
-    }
+    prove base <= shortest
 
     if 2 * base > shortest { savings.push((base, lane_share(count + 1))) }
   }
@@ -73,7 +70,6 @@ fn fitting_bases(tasks: [Task]) -> List<Gap> {
   savings.sort_by_int(((base, _)) => -base)
   var fitting = List<(Gap, F64)>()
   for at, (base, saving) in savings {
-    invariant every fit in fitting { fit.0 <= shortest }
     invariant -at * (1 << max_doublings) <= lanes_needed <= tasks.size * (1 << max_doublings)
 
     lanes_needed -= saving
@@ -107,14 +103,10 @@ fn routes_in_family(tasks: [Task], base: Gap, now: ChangeSlot) -> List<Route>? {
     Claimant { index, period, within: min(period, tasks[index].deadline() - now) }
   })
 
-  spec listed = claimants
   offsets = try first_offsets(claimants, base)
-  routes = List.filled_by(tasks.size, index => {
+  List.filled_by(tasks.size, index => {
     Route { visits: [now + offsets[index]], period: rotation.round_down(tasks[index].gap, base) }
   })
-
-  proof offsets_make_a_plan(tasks, base, now, listed, offsets, routes)
-  routes
 }
 
 // Returns how many slots from now each claimant's first visit is.
@@ -133,14 +125,11 @@ fn first_offsets(take claimants: List<Claimant>, base: Gap) -> List<Int>? {
     claimant.index < listed.size and listed[claimant.index] == claimant
   }
 
-  prove every claimant in listed { claimants.has(claimant) }
-
   // These are the earliest free slots in one period, counted from now. One for each task that's
   // left is all that can ever be used, so a long period costs no more than a short one.
   var free = List.filled_by(min(base, claimants.size), offset => offset)
   var period = base, done = 0, offsets = List.filled(claimants.size, unseated)
   while done < claimants.size {
-    invariant 0 <= done <= claimants.size and in_family(base, period)
     invariant are_seated(listed, offsets) and are_free(free, period, listed, offsets)
     invariant every at, claimant in claimants {
       if at < done { offsets[claimant.index] != unseated } else { period <= claimant.period }
@@ -149,7 +138,6 @@ fn first_offsets(take claimants: List<Claimant>, base: Gap) -> List<Int>? {
     left = claimants[done..]
     while period < left[0].period {
       invariant in_family(base, period) and period <= left[0].period
-      invariant are_free(free, period, listed, offsets)
 
       proof family.family_is_ordered(base, period, left[0].period)
       spec before = free
@@ -171,11 +159,7 @@ fn double_up(edit free: List<Int>, period: Gap, wanted: Size) {
   proved require every offset in free { offset < period }
   claim is_doubled(old free, free, period)
 
-  for at in 0..min(free.size, wanted - free.size) {
-    invariant is_doubled(old free, free, period) and free.size == old free.size + at
-
-    free.push(free[at] + period)
-  }
+  for at in 0..min(free.size, wanted - free.size) { free.push(free[at] + period) }
 }
 
 // Seats claimants that have the same period as the free slots, and returns the slots that are left.
@@ -207,18 +191,9 @@ fn seat(
       and are_free(still_free, period, listed, offsets)
     invariant every kept in still_free { not free[..at].has(kept) }
     invariant every later in waiting..level.size { offsets[level[later].index] != unseated }
-    invariant every index, before in old offsets {
-      before == unseated or offsets[index] != unseated
-    }
 
     if waiting > 0 and offset < level[waiting - 1].within {
       waiting -= 1
-      proof {
-        seating_meets_nobody(listed, offsets, level[waiting].index, offset)
-        others_stay_free(free[..at], listed, offsets, level[waiting].index, offset)
-        others_stay_free(still_free, listed, offsets, level[waiting].index, offset)
-      }
-
       offsets[level[waiting].index] = offset
     } else {
       still_free.push(offset)

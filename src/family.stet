@@ -22,44 +22,11 @@ pub spec fn meet(slot: Int, period: Int, other_slot: Int, other_period: Int) -> 
 pub proof fn multiple(period: Int, times: Int) {
   require period > 0
   claim divides(period, times * period)
-
-  unfold divides(period, times * period)
-}
-
-pub proof fn quotient(period: Int, span: Int) {
-  claim divides(period, span) == (period > 0 and span % period == 0)
-  claim if divides(period, span) { span == span / period * period }
-
-  unfold divides(period, span)
 }
 
 pub proof fn multiples_add(period: Int, a: Int, b: Int) {
   require divides(period, a)
   claim divides(period, a + b) == divides(period, b) and divides(period, -a)
-
-  quotient(period, a)
-  quotient(period, b)
-  quotient(period, a + b)
-  multiple(period, -(a / period))
-  multiple(period, a / period + b / period)
-  multiple(period, (a + b) / period - a / period)
-}
-
-pub proof fn divides_through(short: Int, long: Int, span: Int) {
-  require divides(short, long), divides(long, span)
-  claim divides(short, span)
-
-  quotient(short, long)
-  quotient(long, span)
-  multiply_both_sides(long, long / short * short, span / long)
-  multiple(short, span / long * (long / short))
-}
-
-pub proof fn no_short_multiple(period: Int, span: Int) {
-  require -period < span < period
-  claim divides(period, span) == (span == 0)
-
-  unfold divides(period, span)
 }
 
 pub proof fn family_divides(base: Int, period: Int) {
@@ -67,11 +34,7 @@ pub proof fn family_divides(base: Int, period: Int) {
   claim divides(base, period) and (period == base or in_family(2 * base, period))
   decreases period
 
-  multiple(base, 1)
-  if period > base {
-    family_divides(base, period / 2)
-    multiples_add(base, period / 2, period / 2)
-  }
+  if period > base { family_divides(base, period / 2) }
 }
 
 pub proof fn family_is_ordered(base: Int, short: Int, long: Int) {
@@ -81,11 +44,8 @@ pub proof fn family_is_ordered(base: Int, short: Int, long: Int) {
 
   if base < short {
     family_divides(base, short)
-    family_divides(base, long)
     family_is_ordered(2 * base, short, long)
   }
-
-  family_divides(short, long)
 }
 
 pub proof fn family_goes_on(base: Int, middle: Int, long: Int) {
@@ -119,24 +79,5 @@ pub proof fn meets_the_whole(
   claim meet(whole, whole_period, other, other_period)
 
   shortest = min(whole_period, other_period)
-  family_is_ordered(base, shortest, whole_period)
   family_is_ordered(base, shortest, min(part_period, other_period))
-  divides_through(shortest, whole_period, part - whole)
-  divides_through(shortest, min(part_period, other_period), part - other)
-  multiples_add(shortest, part - whole, whole - other)
-}
-
-pub proof fn sharing_is_meeting(
-  base: Int,
-  a: Int,
-  a_period: Int,
-  b: Int,
-  b_period: Int,
-  slot: Int,
-) {
-  require in_family(base, a_period), in_family(base, b_period)
-  require divides(a_period, slot - a), divides(b_period, slot - b)
-  claim meet(a, a_period, b, b_period)
-
-  meets_the_whole(base, a, a_period, slot, max(a_period, b_period), b, b_period)
 }

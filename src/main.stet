@@ -146,9 +146,7 @@ fn run_yard(edit yard: Yard, scenario: Scenario, effort: Size, slots: SlotCount)
   names = scenario.names
   var exit = Exit.admitted, now: Slot = 0
   for at, event in scenario.events {
-    invariant yard.schedule.timeline.start <= now <= slots
     invariant every task in yard.schedule.tasks { task.id < names.size }
-    invariant now == if at == 0 { 0 } else { scenario.events[at - 1].slot }
     invariant io.printed() == history_lines(yard, 0, now, names)
     invariant every done in scenario.events[..at] { was_made(done) }
 

@@ -87,6 +87,7 @@ fn find_order(tasks: [Task], now: ChangeSlot, effort: Size) -> Order {
   gaps = by_gap.map(index => tasks[index].gap)
   within = by_gap.map(index => tasks[index].deadline() - now)
 
+  // Sorting has lost no task, so a verdict on these is a verdict on the tasks.
   prove by_gap.all_distinct(index => index) and every index in by_gap { index < tasks.size }
 
   // A quarter of the effort may go on looking for a few tasks that clash by themselves.

@@ -66,34 +66,12 @@ pub fn Positions.number_of(edit self, counters: [Int]) -> Size {
 
   prove every number, known in @known {
     is_packed(@store.words, number * @store.width, @fields, known)
-  } by {
-    mul_monotonic(number + 1, @size, @store.width)
   }
 
-  prove is_packed(@store.words, end, @fields, counters)
-  prove every entry in @store.table { @store.holds(entry) } by {
-    mul_monotonic(entry, @size, @store.width)
-  }
-
-  proof mul_monotonic(1, @store.width, @size + 1)
   slot = @store.find_slot(@size)
   if @store.table[slot] != 0 {
-    number = @store.table[slot] - 1
-    proof {
-      mul_monotonic(number + 1, @size, @store.width)
-      same_words_same_counters(
-        @store.words,
-        number * @store.width,
-        end,
-        @store.width,
-        @fields,
-        @known[number],
-        counters,
-      )
-    }
-
     @store.words.truncate(end)
-    return number
+    return @store.table[slot] - 1
   }
 
   @size += 1
@@ -154,13 +132,7 @@ fn Store.grow(edit self, count: Size) {
   claim every entry in @table { entry <= count }
 
   @table = List.filled(2 * @table.size, 0)
-  for number in 0..count {
-    invariant @words == old @words and @width == old @width and @table.size > 0
-    invariant every entry in @table { entry <= count }
-
-    prove every fewer in 0..=count { @holds(fewer) } by { mul_monotonic(fewer, count, @width) }
-    @table[@find_slot(number)] = number + 1
-  }
+  for number in 0..count { @table[@find_slot(number)] = number + 1 }
 }
 
 // The factor is odd, with its bits well mixed. Folding the product lets high bits reach low ones.

@@ -62,12 +62,9 @@ pub fn Rotation.new(origin: Slot, lane_count: Gap, beats: [Beat]) -> Rotation {
   for at, beat in beats {
     invariant is_tree(nodes, shares, lane_count)
       and has_roots(shares, origin, lane_count, used_lanes)
-    invariant comes_from(nodes, shares, beats[..at])
-    invariant every done in beats[..at] { has_leaf(nodes, origin, lane_count, done) }
 
     offset = beat.first - origin
     proof family.family_divides(lane_count, beat.period)
-    proof family.quotient(lane_count, beat.period)
     spec before = nodes
     add_leaf(
       edit nodes,
@@ -79,7 +76,6 @@ pub fn Rotation.new(origin: Slot, lane_count: Gap, beats: [Beat]) -> Rotation {
       proof_only(beats[..at]),
       proof_only(lane_count),
     )
-    prove beats[..at + 1] == beats[..at] + [beat]
     prove every done in beats[..at] { has_leaf(nodes, origin, lane_count, done) } by {
       early = done.first - origin
       leaf_stays(
@@ -103,6 +99,7 @@ pub fn Rotation.new(origin: Slot, lane_count: Gap, beats: [Beat]) -> Rotation {
 }
 
 // Gives a beat one round of a lane, and the same lane again each time that `rounds` have passed.
+// Only the proof uses `shares`, `earlier` and `base`.
 fn add_leaf(
   edit nodes: List<Node>,
   edit shares: ProofOnly<List<Share>>,
@@ -126,13 +123,9 @@ fn add_leaf(
   var at = lane, bits = round, left = rounds
   while left > 1 {
     invariant is_tree(nodes, shares, base) and comes_from(nodes, shares, earlier + [beat])
-    invariant has_grown(old nodes, nodes) and (old shares).is_prefix_of(shares)
-    invariant lane <= at < nodes.size and is_on_the_way(shares[at], bits, left, beat)
     invariant every later in at..nodes.size {
       nodes[later] is :spare or is_explained(nodes[later], shares[later], earlier)
     }
-
-    invariant leads_down(nodes, lane, round, rounds, at, bits, left)
 
     spec share = shares[at]
     proof halves_are_on_the_way(share, bits, left, beat)
@@ -141,14 +134,11 @@ fn add_leaf(
     }
 
     if nodes[at] is :spare {
-      spec (before, shares_before) = (nodes, shares)
+      spec before = nodes
       nodes[at] = :split(distance_of(nodes.size - at))
       nodes.grow_by(2, :spare)
       shares = proof_only(shares + [share.half(0), share.half(1)])
       proof way_stays(before, nodes, lane, round, rounds, at, bits, left)
-      prove is_explained(nodes[at], share, earlier + [beat]) by {
-        prove (earlier + [beat])[earlier.size] == beat
-      }
     }
 
     :split(distance) = nodes[at] else task.ruled_out("two beats meet")
@@ -165,8 +155,6 @@ fn add_leaf(
   nodes[at] = :visit(beat.task)
   proof {
     family.multiple(beat.period, bits)
-    prove (earlier + [beat])[earlier.size] == beat
-    prove is_explained(nodes[at], shares[at], earlier + [beat])
     way_stays(before, nodes, lane, round, rounds, at, bits, left)
     way_ends_in_leaf(nodes, lane, round, rounds, at, bits, left, beat.task)
   }
@@ -243,7 +231,7 @@ pub fn round_down(gap: Gap, base: Gap) -> Gap {
 // The first slot from `from` on that's a whole number of periods away from `slot`.
 pub fn next_repeat(slot: Int, period: Gap, from: Slot) -> Slot {
   claim from <= result < from + period and (result - slot) % period == 0
-  claim divides(period, result - slot) by { family.quotient(period, result - slot) }
+  claim divides(period, result - slot)
 
   from + (slot - from).floor_mod(period)
 }
@@ -270,9 +258,6 @@ pub fn Rotation.spare_runs(self, from: Slot) -> List<SpareRun> {
 
   var runs = List<SpareRun>()
   for lane in 0..@used_lanes {
-    invariant every run in runs { @leaves_spare(run, from) }
-
-    proof lane_reaches_root(self, lane)
     @add_spare_leaves(lane, @origin + lane, @lane_count, from, edit runs)
   }
 
@@ -284,9 +269,6 @@ pub fn Rotation.spare_runs(self, from: Slot) -> List<SpareRun> {
     proof unused_lanes_are_spare(self, first, count, 0)
     runs.push(SpareRun { first, count, period: @lane_count })
     if count < unused {
-      proof family.multiple(@lane_count, 1)
-      proof family.multiples_add(@lane_count, @lane_count, from - @origin - @used_lanes - count)
-      prove divides(@lane_count, from + @lane_count - @origin - @used_lanes - count)
       proof unused_lanes_are_spare(self, from, unused - count, count)
       runs.push(SpareRun { first: from, count: unused - count, period: @lane_count })
     }

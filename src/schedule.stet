@@ -111,7 +111,6 @@ fn lay_out(tasks: [Task], plan: Plan) -> Timeline {
   beats = beats_of(tasks, plan)
   rotation = Rotation.new(plan.origin, plan.lane_count, beats)
   timeline = Timeline { start: plan.start, lead_in: lead_in_of(tasks, plan), rotation }
-  proof laid_out_follows(timeline, tasks, plan, beats)
   timeline
 }
 
@@ -122,14 +121,8 @@ fn lead_in_of(tasks: [Task], plan: Plan) -> List<TaskId?> {
   var lead_in = List<TaskId?>()
   lead_in.grow_to(plan.rotation_start - plan.start, none)
   for index, route in plan.routes {
-    invariant is_lead_in(lead_in, tasks, plan, index, 0)
-
     for at, slot in route.lead_in {
       invariant is_lead_in(lead_in, tasks, plan, index, at)
-
-      prove every done in 0..index { not plan.routes[done].lead_in.has(slot) } by {
-        prove route.avoids(plan.routes[done])
-      }
 
       lead_in[slot - plan.start] = tasks[index].id
     }
@@ -144,11 +137,7 @@ fn beats_of(tasks: [Task], plan: Plan) -> List<Beat> {
 
   var beats = List<Beat>()
   for index, route in plan.routes {
-    invariant are_beats(beats, tasks, plan.routes, index, 0) and never_meet(beats)
-
     for at, first in route.visits {
-      invariant are_beats(beats, tasks, plan.routes, index, at) and never_meet(beats)
-
       proof one_more_beat(beats, tasks, plan, index, at)
       beats.push(Beat { task: tasks[index].id, first, period: route.period })
     }

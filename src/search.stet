@@ -42,7 +42,7 @@ pub spec fn Order.is_safe(self, gaps: [Gap], within: [Int]) -> Bool {
 pub type Outcome = found(Order) | exhausted | out_of_effort
 
 // A position on the path, and the move that's being tried from it. Its moves that are still to be
-// tried are on the stack of moves, from first_move up.
+// tried are on the stack of moves, from first_move up. Only the proofs use `counters`.
 data Step {
   position: Size,
   counters: ProofOnly<List<Int>>,
@@ -104,7 +104,6 @@ fn depth_first(gaps: [Gap], within: [Int], edit effort: Int) -> Outcome {
   var seen = Positions.new(gaps), longest_path = 0
   var search = Search { gaps, within: copy within, visits_due: List.filled(horizon(gaps), 0) }
   loop {
-    invariant search.gaps == gaps and seen.gaps == gaps and search.visits_due.size > 0
     invariant leads_to(gaps, within, search.path, search.moves, search.within)
     invariant accounts_for(gaps, search.path, seen.known)
       and (search.path.size > 0 or seen.size == 0)
@@ -128,14 +127,10 @@ fn depth_first(gaps: [Gap], within: [Int], edit effort: Int) -> Outcome {
       proof repeat_is_a_cycle(gaps, within, search.path, search.moves, search.within, depth)
       return :found(search.order(depth, proof_only(within)))
     } else {
-      prove is_dead_end(gaps, search.within)
-
       // This position has been left before, so it's a dead end.
       search.undo_move(proof_only(within))
     }
 
-    prove rests_at(gaps, within, search.path, search.moves, search.within)
-    prove accounts_for(gaps, search.path, seen.known)
     spec before = search.path
     if not search.make_next_move(proof_only(within)) { return :exhausted }
     proof backing_up_loses_nothing(gaps, before, search.path, seen.known)
@@ -166,7 +161,6 @@ fn Search.short_cycle(self) -> Size? {
   var first_visits = List<Size?>(), blocker = 0
   first_visits.grow_to(@gaps.size, none)
   for depth in reverse max(@path.size - cycle_slots_per_task * @gaps.size, 0)..@path.size {
-    invariant first_visits.size == @gaps.size and 0 <= blocker < @gaps.size
     invariant every task, visit in first_visits {
       if visit is some(first) { depth <= first < @path.size and @path[first].task == task }
     }
@@ -176,13 +170,11 @@ fn Search.short_cycle(self) -> Size? {
     // The task that was late last time usually still is, so the tasks are tried from that one on.
     var in_time = 0
     while first_visits[blocker] is some(first) and first - depth < @within[blocker] {
-      invariant 0 <= blocker < @gaps.size and 0 <= in_time < @gaps.size
       invariant every task in 0..@gaps.size {
         blocker - task + (if task < blocker { 0 } else { @gaps.size }) > in_time
           or is_moved_within(@path, depth, task, @within[task])
       }
 
-      prove is_moved_within(@path, depth, blocker, @within[blocker])
       in_time += 1
       if in_time == @gaps.size { return depth }
       blocker = (blocker + 1) % @gaps.size
@@ -276,7 +268,6 @@ fn Search.urgent_span(edit self) -> Int? {
     var slot = @within[task] - 1
     while slot < @visits_due.size {
       invariant every at, count in @visits_due { 0 <= count <= task + Int(at < slot) }
-      invariant slot >= 0 and @visits_due.size == old @visits_due.size
       invariant every span in 0..=@visits_due.size {
         @visits_due[..span].sum() + visits_needed(gap, slot + 1, span)
           == crowd(@gaps, @within, task + 1, span)
@@ -294,7 +285,6 @@ fn Search.urgent_span(edit self) -> Int? {
     invariant slot == 0 or is_urgent(@gaps, @within, urgent)
 
     due += count
-    prove due == crowd(@gaps, @within, @gaps.size, slot + 1)
     if due > slot + 1 {
       proof deadlines.crowded_is_dead_end(@gaps, @within, slot + 1)
       return none
@@ -319,34 +309,20 @@ fn Search.make_next_move(edit self, start: ProofOnly<List<Int>>) -> Bool {
   claim has_backed_up(@gaps, old @path, @path) and result == (@path.size > 0)
 
   while @moves.size == @path[@path.size - 1].first_move {
-    invariant @gaps == old @gaps and @visits_due == old @visits_due
     invariant rests_at(@gaps, start, @path, @moves, @within)
-    invariant has_backed_up(@gaps, old @path, @path)
 
-    prove is_dead_end(@gaps, @within)
     _ = @path.pop()
-    prove leads_to(@gaps, start, @path, @moves, @within)
     if @path.is_empty() { return false }
     @undo_move(start)
   }
 
-  spec (earlier, untried) = (@path[..@path.size - 1], @moves)
   edit step = @path[@path.size - 1]
   step.task = @moves.pop() else panic("a step's moves are on the stack")
   step.was_within = @within[step.task]
   spec before = @within
-  prove untried[step.first_move..] == @moves[step.first_move..] + [step.task]
-  prove untried[..step.first_move] == @moves[..step.first_move]
-  for index, edit slots in @within {
-    invariant @within.size == before.size
-    invariant every task in 0..before.size { @within[task] == before[task] - Int(task < index) }
-
-    slots -= 1
-  }
-
+  for edit slots in @within { slots -= 1 }
   @within[step.task] = @gaps[step.task]
   prove @within == after_slot(@gaps, before, step.task)
-  prove identical(@path[..@path.size - 1], earlier)
   true
 }
 
@@ -360,5 +336,4 @@ fn Search.undo_move(edit self, start: ProofOnly<List<Int>>) {
   step = @path[@path.size - 1]
   for edit slots in @within { slots += 1 }
   @within[step.task] = step.was_within
-  prove @within == step.counters
 }

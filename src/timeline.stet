@@ -1,7 +1,7 @@
 // What happens in every slot from some slot on, and the check that this is safe for a task.
 //
-// The planners are free to be clever, because all that they propose has to pass `keeps`. It reads
-// one period of a task's visits, and is proved to answer for all of time.
+// All that the planners propose has to pass `keeps`. It reads one period of a task's visits, and is
+// proved to answer for all of time.
 part proofs/routes
 
 import ./family { divides, in_family, meet }
@@ -62,16 +62,9 @@ pub fn Route.last_visit_before(self, now: ChangeSlot) -> Slot? {
   claim every slot in (result else -1) + 1..now { not @has(slot) }
 
   var latest = @lead_in.last_where(slot => slot < now) else -1
-  for at, first in @visits {
-    invariant latest == -1 or (0 <= latest < now and @has(latest))
-    invariant every slot in latest + 1..now {
-      not @lead_in.has(slot)
-        and every done in @visits[..at] { slot < done or not divides(@period, slot - done) }
-    }
-
+  for first in @visits {
     if first < now {
       previous = rotation.next_repeat(first, @period, now) - @period
-      proof is_latest_repeat(first, @period, now, previous)
       latest = max(latest, previous)
     }
   }

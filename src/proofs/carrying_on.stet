@@ -36,7 +36,6 @@ proof fn wait_begins_after(schedule: Schedule, index: Int, now: ChangeSlot, late
 
   claim now < since + task.gap
 
-  if latest is some(visit) { visited_by_route(schedule, index, visit) }
   timeline.suited_route_serves(route, task, since)
 }
 
@@ -68,13 +67,6 @@ proof fn carried_route_suits(
     if before.has(slot) { route.has(slot) }
   } by {
     visited_by_route(schedule, index, slot)
-    timeline.carried_route_is_the_same(route, before, now, slot)
-  }
-
-  prove every from in task.waiting_since..=max(now, rotation_start) + route.period {
-    route.serves_window(from, task.gap)
-  } by {
-    timeline.suited_route_serves(before, schedule.tasks[index], from)
   }
 
   timeline.serving_route_suits(route, task, now, max(now, rotation_start))
@@ -121,13 +113,7 @@ proof fn rarer_slots_are_spare(rotation: Rotation, first: Int, period: Int, long
     in_family(period, longer)
   claim rotation.is_always_spare(first, longer) and in_family(rotation.lane_count, longer)
 
-  family.family_goes_on(rotation.lane_count, period, longer)
   family.family_divides(period, longer)
-  prove every slot: Int {
-    if divides(longer, slot - first) { divides(period, slot - first) }
-  } by {
-    family.divides_through(period, longer, slot - first)
-  }
 }
 
 // If they met, the first visit of the one with the longer period would be both spare and taken.
@@ -144,24 +130,12 @@ proof fn spare_route_meets_nobody(
   claim route.avoids(other) and other.avoids(route)
 
   first = route.visits[0]
-  (start, rotation_start) =
-    (schedule.timeline.start, schedule.timeline.start + schedule.timeline.lead_in.size)
-  timeline.carried_route_is_orderly(other, schedule.routes[index], start, rotation_start, now)
   prove every visit in other.visits { not meet(visit, other.period, first, route.period) } by {
     slot = if other.period < route.period { first } else { visit }
     family.multiple(route.period, 0)
-    family.multiple(other.period, 0)
     if meet(visit, other.period, first, route.period) {
-      family.meeting_is_mutual(visit, other.period, first, route.period)
-      falls_on_route(other, now, max(now, rotation_start), visit, slot)
       timeline.carried_route_is_the_same(other, schedule.routes[index], now, slot)
       visited_by_route(schedule, index, slot)
-    }
-  }
-
-  prove every visit in other.visits { not meet(first, route.period, visit, other.period) } by {
-    if meet(first, route.period, visit, other.period) {
-      family.meeting_is_mutual(first, route.period, visit, other.period)
     }
   }
 }
@@ -212,7 +186,6 @@ proof fn carried_task_stays(
   claim (next.timeline.owner(slot) == id) == (schedule.timeline.owner(slot) == id)
 
   visited_by_route(schedule, index, slot)
-  visited_by_route(next, next_index, slot)
   timeline.carried_route_is_the_same(next.routes[next_index], schedule.routes[index], now, slot)
 }
 

@@ -50,19 +50,12 @@ proof fn crowd_shrinks_slowly(gaps: [Int], within: [Int], count: Int, span: Int,
   }
 }
 
-pub proof fn no_span_no_crowd(gaps: [Int], within: [Int], count: Int) {
-  require is_position(gaps, within)
-  claim crowd(gaps, within, count, 0) == 0
-}
-
 proof fn crowd_fits(gaps: [Int], within: [Int], span: Int) {
   require is_position(gaps, within), span >= 0, lasts(gaps, within, span)
   claim crowd(gaps, within, gaps.size, span) <= span
   decreases span
 
-  if span == 0 {
-    no_span_no_crowd(gaps, within, gaps.size)
-  } else {
+  if span > 0 {
     prove every visited in 0..=gaps.size {
       if lasts(gaps, after_slot(gaps, within, visited), span - 1) {
         crowd(gaps, within, gaps.size, span) <= span
@@ -79,7 +72,6 @@ pub proof fn crowded_is_dead_end(gaps: [Int], within: [Int], span: Int) {
   claim is_dead_end(gaps, within)
 
   if lasts(gaps, within, span) { crowd_fits(gaps, within, span) }
-  fails_within(gaps, within, span)
 }
 
 // If a span has no slot to spare, its first can't go to a task that's due after it.
@@ -90,7 +82,6 @@ pub proof fn full_span_comes_first(gaps: [Int], within: [Int], span: Int, visite
 
   next = after_slot(gaps, within, visited)
   crowd_shrinks_slowly(gaps, within, gaps.size, span, visited)
-  overdue_is_dead_end(gaps, next)
   if is_position(gaps, next) { crowded_is_dead_end(gaps, next, span - 1) }
 }
 
@@ -112,10 +103,7 @@ proof fn crowd_has_load(gaps: [Gap], within: [Int], count: Int, times: Int) {
   if count > 0 {
     gap = gaps[count - 1]
     (above, below) = (load.numerator(gaps[..count - 1]), load.denominator(gaps[..count - 1]))
-    prove load.denominator(gaps[..count]) == below * gap
-    prove load.numerator(gaps[..count]) == above * gap + below
     span = times * load.denominator(gaps[..count])
-    prove span == times * gap * below
     crowd_has_load(gaps, within, count - 1, times * gap)
     needs_its_share(gap, within[count - 1], span, times * below)
   }

@@ -15,16 +15,6 @@ spec fn is_thinned(full: Route, thin: Route) -> Bool {
     and every slot in thin.visits { full.visits.has(slot) }
 }
 
-proof fn order_has_only_tasks(tasks: [Task], now: Int, order: Order) {
-  require order.is_safe(gaps_of(tasks), position_of(tasks, now))
-  claim (every index in order.lead_in { index < tasks.size })
-    and every index in order.cycle { index < tasks.size }
-
-  visits = order.lead_in + order.cycle + order.cycle
-  prove every at, index in order.lead_in { visits[at] == index }
-  prove every at, index in order.cycle { visits[order.lead_in.size + at] == index }
-}
-
 proof fn cycle_has_task(tasks: [Task], now: Int, order: Order, index: Int) {
   require order.is_safe(gaps_of(tasks), position_of(tasks, now)), 0 <= index < tasks.size
   claim order.cycle.has(index)
@@ -51,24 +41,10 @@ proof fn cycle_keeps_pace(
 
   (visits, gap) = (order.lead_in + order.cycle + order.cycle, tasks[index].gap)
   (skipped, length) = (order.lead_in.size, order.cycle.size)
-  prove slots.size > 0
-  prove every at in skipped..visits.size {
-    if visits[at] == index {
-      slots.has(start + at - skipped) or start + at - skipped >= slots[0] + length
-    }
-  } by {
-    if at < skipped + length {
-      prove order.cycle[at - skipped] == index
-    } else {
-      prove order.cycle[at - skipped - length] == index and slots.has(start + at - skipped - length)
-    }
-  }
 
   prove every slot in slots { is_followed(slot, slots, slots[0] + length, gap) } by {
     prove comes_within(visits, skipped + slot - start + 1, index, gap)
   }
-
-  timeline.followed_slots_keep_pace(slots[0], slots, slots[0] + length, gap)
 }
 
 proof fn lead_in_keeps_pace(
@@ -90,26 +66,11 @@ proof fn lead_in_keeps_pace(
   claim keep_pace(tasks[index].waiting_since - 1, early, repeated[0], tasks[index].gap)
 
   (visits, task) = (order.lead_in + order.cycle + order.cycle, tasks[index])
-  (skipped, length) = (lead_in.size, order.cycle.size)
-  prove every at, visited in order.cycle { visited != index or now + skipped + at >= repeated[0] }
   if lead_in == order.lead_in {
-    prove every at, visited in visits {
-      if visited == index { early.has(now + at) or now + at >= repeated[0] }
-    } by {
-      if at < skipped {
-        prove lead_in[at] == index
-      } else if at < skipped + length {
-        prove order.cycle[at - skipped] == index
-      }
-    }
-
-    prove comes_within(visits, 0, index, position_of(tasks, now)[index])
     prove every slot in early { is_followed(slot, early, repeated[0], task.gap) } by {
       prove comes_within(visits, slot - now + 1, index, task.gap)
     }
   }
-
-  timeline.followed_slots_keep_pace(task.waiting_since - 1, early, repeated[0], task.gap)
 }
 
 proof fn lanes_never_meet(
@@ -132,15 +93,4 @@ proof fn lanes_never_meet(
   require route.lead_in == a_early, every slot in route.visits { a_repeated.has(slot) }
   require other.lead_in == b_early, every slot in other.visits { b_repeated.has(slot) }
   claim route.avoids(other)
-
-  period = min(route.period, other.period)
-  family.family_divides(cycle.size, period)
-  prove every first in route.visits {
-    every other_first in other.visits { not meet(first, route.period, other_first, other.period) }
-  } by {
-    family.no_short_multiple(cycle.size, first - other_first)
-    if divides(period, first - other_first) {
-      family.divides_through(cycle.size, period, first - other_first)
-    }
-  }
 }

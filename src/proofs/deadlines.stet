@@ -4,16 +4,10 @@ part of deadlines
 pub proof fn fails_within(gaps: [Int], within: [Int], slots: Int) {
   require not lasts(gaps, within, slots)
   claim is_dead_end(gaps, within)
-
-  horizon = Horizon { slots }
-  prove not lasts(gaps, within, horizon.slots)
-  unfold is_dead_end(gaps, within)
 }
 
 pub proof fn overdue_is_dead_end(gaps: [Int], within: [Int]) {
   claim is_dead_end(gaps, within) or every left in within { left >= 1 }
-
-  if not lasts(gaps, within, 0) { fails_within(gaps, within, 0) }
 }
 
 proof fn lasts_less_long(gaps: [Int], within: [Int], slots: Int, fewer: Int) {
@@ -45,8 +39,6 @@ proof fn moves_fail_together(gaps: [Int], within: [Int], count: Int, slots: Int)
     fails_within(gaps, within, slots + 1)
   } else {
     next = after_slot(gaps, within, count - 1)
-    prove is_dead_end(gaps, next)
-    unfold is_dead_end(gaps, next)
     prove every horizon: Horizon {
       if not lasts(gaps, next, horizon.slots) { is_dead_end(gaps, within) }
     } by {
@@ -96,8 +88,6 @@ proof fn easier_lasts(
   claim lasts(gaps, within, slots)
   decreases slots
 
-  prove every task in 0..gaps.size { within[task] >= 1 }
-
   if slots > 0 {
     prove every visited in 0..=hard_gaps.size {
       if lasts(hard_gaps, after_slot(hard_gaps, hard_within, visited), slots - 1) {
@@ -122,15 +112,12 @@ pub proof fn harder_is_dead_end(
   require is_easier(gaps, within, hard_gaps, hard_within, picks), is_dead_end(gaps, within)
   claim is_dead_end(hard_gaps, hard_within)
 
-  unfold is_dead_end(gaps, within)
   prove every horizon: Horizon {
     if not lasts(gaps, within, horizon.slots) { is_dead_end(hard_gaps, hard_within) }
   } by {
     if lasts(hard_gaps, hard_within, horizon.slots) {
       easier_lasts(gaps, within, hard_gaps, hard_within, picks, horizon.slots)
     }
-
-    fails_within(hard_gaps, hard_within, horizon.slots)
   }
 }
 
@@ -155,14 +142,6 @@ pub proof fn all_moves_fail(gaps: [Int], within: [Int]) {
 pub proof fn no_move_escapes(gaps: [Int], within: [Int], visited: Int) {
   require is_position(gaps, within), is_dead_end(gaps, within), 0 <= visited <= gaps.size
   claim is_dead_end(gaps, after_slot(gaps, within, visited))
-
-  next = after_slot(gaps, within, visited)
-  unfold is_dead_end(gaps, within)
-  prove every horizon: Horizon {
-    if not lasts(gaps, within, horizon.slots) { is_dead_end(gaps, next) }
-  } by {
-    fails_within(gaps, next, horizon.slots - 1)
-  }
 }
 
 // `within` is the position after the first `done` visits.
@@ -176,13 +155,6 @@ proof fn rest_of_order_lasts(tasks: [Task], now: Int, visits: [Int], done: Int, 
 
   claim lasts(gaps_of(tasks), within, visits.size - done)
   decreases visits.size - done
-
-  prove every index, task in tasks { within[index] >= 1 } by {
-    from = now + done + within[index] - task.gap
-    if within[index] < 1 {
-      prove any at in 0..visits.size { visits[at] == index and from <= now + at < from + task.gap }
-    }
-  }
 
   if done < visits.size {
     visited = if 0 <= visits[done] < tasks.size { visits[done] } else { tasks.size }

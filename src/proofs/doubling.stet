@@ -54,70 +54,6 @@ proof fn doubled_are_free(
       }
     } by {
       family.family_is_ordered(base, claimants[index].period, period)
-      family.multiples_add(claimants[index].period, period, offset - offsets[index])
     }
   }
-}
-
-proof fn seating_meets_nobody(claimants: [Claimant], offsets: [Int], index: Int, offset: Int) {
-  require are_seated(claimants, offsets),
-    0 <= index < claimants.size,
-    offset < claimants[index].within
-  require are_free([offset], claimants[index].period, claimants, offsets)
-  claim are_seated(claimants, offsets.with_item_at(index, offset))
-
-  period = claimants[index].period
-  prove is_free(offset, claimants, offsets)
-  prove every other in 0..offsets.size {
-    if offsets[other] != unseated {
-      not meet(offsets[other], claimants[other].period, offset, period)
-    }
-  } by {
-    if meet(offsets[other], claimants[other].period, offset, period) {
-      family.meeting_is_mutual(offsets[other], claimants[other].period, offset, period)
-    }
-  }
-}
-
-proof fn others_stay_free(
-  free: [Int],
-  claimants: [Claimant],
-  offsets: [Int],
-  index: Int,
-  offset: Int,
-) {
-  require 0 <= index < claimants.size, 0 <= offset < claimants[index].period, not free.has(offset)
-  require are_free(free, claimants[index].period, claimants, offsets)
-  claim are_free(free, claimants[index].period, claimants, offsets.with_item_at(index, offset))
-
-  prove every other in free {
-    is_free(other, claimants, offsets.with_item_at(index, offset))
-  } by {
-    family.no_short_multiple(claimants[index].period, other - offset)
-  }
-}
-
-proof fn offsets_make_a_plan(
-  tasks: [Task],
-  base: Gap,
-  now: ChangeSlot,
-  claimants: [Claimant],
-  offsets: [Int],
-  routes: List<Route>,
-) {
-  require are_waiting(tasks, now), are_seated(claimants, offsets), not offsets.has(unseated)
-  require claimants.size == tasks.size, routes.size == tasks.size
-  require every index, route in routes {
-    task = tasks[index]
-    route.lead_in.is_empty()
-      and route.visits == [now + offsets[index]]
-      and route.period == claimants[index].period
-      and route.period <= task.gap
-      and in_family(base, route.period)
-      and claimants[index].within <= min(route.period, task.waiting_since + task.gap - now)
-  }
-
-  claim Plan { start: now, rotation_start: now, origin: now, lane_count: base, routes }.is_sound(
-    tasks
-  )
 }

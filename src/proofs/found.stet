@@ -27,8 +27,6 @@ proof fn visited_or_counted_down(
   decreases path.size
 
   (earlier, step) = (path[..path.size - 1], path[path.size - 1])
-  prove leads_to(gaps, start, earlier, moves[..step.first_move], step.counters)
-  prove is_position(gaps, step.counters)
   if depth < earlier.size {
     visited_or_counted_down(
       gaps,
@@ -91,8 +89,6 @@ proof fn in_time_all_along(
 
   if path.last() is some(step) {
     earlier = path[..path.size - 1]
-    prove leads_to(gaps, start, earlier, moves[..step.first_move], step.counters)
-    prove is_position(gaps, step.counters) and visits[earlier.size] == step.task
     in_time_all_along(gaps, start, earlier, moves[..step.first_move], step.counters, visits, task)
   }
 }
@@ -112,11 +108,6 @@ proof fn cycle_is_safe(
 
   visits = lead_in + cycle + cycle
   moves_are_tasks(gaps, start, path, moves, within)
-  prove every depth, step in path { visits[depth] == step.task }
-  prove every depth in lead_in.size..path.size { visits[depth + cycle.size] == path[depth].task }
-  prove every task in 0..gaps.size { comes_within(visits, path.size, task, within[task]) } by {
-    prove is_moved_within(path, lead_in.size, task, within[task])
-  }
 
   prove every task in 0..gaps.size {
     start.size == gaps.size

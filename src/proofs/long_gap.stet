@@ -37,13 +37,7 @@ proof fn goes_forward(gaps: [Int], within: [Int]) {
   claim 0 <= way_forward(gaps, within) < gaps.size
   claim is_position(gaps, next) and not is_dead_end(gaps, next)
 
-  if is_dead_end(gaps, next) {
-    prove every task in 0..gaps.size { is_dead_end(gaps, after_slot(gaps, within, task)) } by {
-      prove range_list(0, gaps.size)[task] == task
-    }
-
-    all_moves_fail(gaps, within)
-  }
+  if is_dead_end(gaps, next) { all_moves_fail(gaps, within) }
 
   overdue_is_dead_end(gaps, next)
 }
@@ -58,11 +52,6 @@ proof fn tight_leads_to_tight(gaps: [Int], within: [Int]) {
   move = way_forward(gaps, within)
   sooner = with_last(within, last_of(within) - 1)
   no_move_escapes(gaps, sooner, move)
-  if move == gaps.size - 1 {
-    prove after_slot(gaps, sooner, move) == next
-  } else {
-    prove after_slot(gaps, sooner, move) == with_last(next, last_of(next) - 1)
-  }
 }
 
 // Numbers the positions of the first `count` tasks from 0.
@@ -83,14 +72,7 @@ proof fn codes_differ(gaps: [Gap], a: [Int], b: [Int], count: Int) {
 
   decreases count
 
-  if count > 0 {
-    gap = gaps[count - 1]
-    codes_differ(gaps, a, b, count - 1)
-    index_splits(code(gaps, a, count - 1), a[count - 1] - 1, gap)
-    index_splits(code(gaps, b, count - 1), b[count - 1] - 1, gap)
-    prove load.denominator(gaps[..count]) == load.denominator(gaps[..count - 1]) * gap
-    mul_monotonic(code(gaps, a, count - 1) + 1, load.denominator(gaps[..count - 1]), gap)
-  }
+  if count > 0 { codes_differ(gaps, a, b, count - 1) }
 }
 
 // `earlier` has the tight positions that came before this one, and that left the last task longer.
@@ -133,13 +115,10 @@ proof fn need_not_wait_long(gaps: [Gap], within: [Int], cap: Int) {
   claim not is_dead_end(gaps, with_last(within, cap))
   decreases last_of(within)
 
-  if cap == last_of(within) {
-    prove with_last(within, cap) == within
-  } else {
+  if cap < last_of(within) {
     sooner = with_last(within, last_of(within) - 1)
     if is_tight(gaps, within) { tight_is_soon(gaps, within, []) }
     need_not_wait_long(gaps, sooner, cap)
-    prove with_last(sooner, cap) == with_last(within, cap)
   }
 }
 
@@ -171,13 +150,10 @@ pub proof fn longer_gap_is_no_help(others: [Gap], cap: Gap, gap: Gap) {
   claim is_dead_end(others + [gap], others + [gap])
 
   (gaps, capped) = (others + [gap], others + [cap])
-  prove gaps[..gaps.size - 1] == others and with_last(gaps, cap) == capped
   if not is_dead_end(gaps, gaps) {
     need_not_wait_long(gaps, gaps, cap)
     prove every horizon: Horizon { lasts(capped, capped, horizon.slots) } by {
       capped_lasts(gaps, capped, cap, horizon.slots)
     }
-
-    unfold is_dead_end(capped, capped)
   }
 }

@@ -32,15 +32,8 @@ proof fn renumbered_is_safe(
 
   visits = order.lead_in + order.cycle + order.cycle
   new_visits = renumbered.lead_in + renumbered.cycle + renumbered.cycle
-  prove every slot, at in visits { at < by_gap.size and new_visits[slot] == by_gap[at] }
   prove every slot, index in new_visits { index < tasks.size } by {
     prove visits[slot] < by_gap.size
-  }
-
-  prove every at, index in by_gap {
-    comes_within(new_visits, 0, index, position_of(tasks, now)[index])
-  } by {
-    prove comes_within(visits, 0, at, within[at])
   }
 
   prove every at, index in by_gap {

@@ -50,32 +50,9 @@ proof fn writing_keeps_others(word: u64, field: Field, value: u64, other: Field)
   claim is_written(word, word | (value <<% field.shift), field, value, other)
 
   after = word | (value <<% field.shift)
-  unfold counter_in(after, field)
-  unfold counter_in(after, other)
-  unfold counter_in(word, other)
   prove (after >> field.shift) & ((u64(1) << field.bits) - 1) == value by bits
-  prove if field.shift + field.bits <= other.shift { after >> other.shift == 0 } by bits
   prove if other.shift + other.bits <= field.shift {
     (after >> other.shift) & ((u64(1) << other.bits) - 1)
       == (word >> other.shift) & ((u64(1) << other.bits) - 1)
   } by bits
-}
-
-proof fn same_words_same_counters(
-  words: [u64],
-  first: Int,
-  second: Int,
-  width: Int,
-  fields: [Field],
-  a: [Int],
-  b: [Int],
-) {
-  require 0 <= first <= words.size - width, 0 <= second <= words.size - width, width >= 0
-  require words[first..first + width] == words[second..second + width], are_apart(fields, width)
-  require is_packed(words, first, fields, a), is_packed(words, second, fields, b)
-  claim a == b
-
-  prove every index, field in fields { a[index] == b[index] } by {
-    prove words[first..first + width][field.word] == words[second..second + width][field.word]
-  }
 }

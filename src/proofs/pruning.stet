@@ -76,7 +76,6 @@ proof fn repeat_is_no_help(gaps: [Gap], within: [Int], fresh: Int, other: Int) {
   decreases within[other]
 
   next = after_slot(gaps, within, fresh)
-  deadlines.overdue_is_dead_end(gaps, next)
   if is_position(gaps, next) {
     prove every task in 0..gaps.size {
       if task != fresh { is_dead_end(gaps, after_slot(gaps, next, task)) }
@@ -98,12 +97,6 @@ proof fn urgent_move_is_in_time(gaps: [Gap], within: [Int], urgent: Int, move: I
   require is_position(gaps, within), is_urgent(gaps, within, urgent)
   require 0 <= move < gaps.size, within[move] <= urgent
   claim is_position(gaps, after_slot(gaps, within, move))
-
-  prove every task in 0..gaps.size {
-    if task != move { within[task] > 1 }
-  } by {
-    deadlines.due_now_are_counted(gaps, within, gaps.size, move, task)
-  }
 }
 
 proof fn pruning_is_safe(gaps: [Gap], within: [Int], moves: [Size], urgent: Int, has_moved: Bool) {
@@ -142,7 +135,4 @@ proof fn pruning_is_safe(gaps: [Gap], within: [Int], moves: [Size], urgent: Int,
 proof fn any_order_is_enough(gaps: [Gap], within: [Int], moves: [Size], sorted: [Size]) {
   require are_enough(gaps, within, moves), is_permutation(sorted, moves)
   claim are_enough(gaps, within, sorted)
-
-  prove every move in moves { sorted.has(move) }
-  prove every move in sorted { moves.has(move) }
 }

@@ -6,25 +6,13 @@ pub spec fn is_followed(slot: Int, slots: [Int], next: Int, gap: Int) -> Bool {
   next <= slot + gap or any later in slots { slot < later <= slot + gap }
 }
 
-pub proof fn followed_slots_keep_pace(previous: Int, slots: [Int], next: Int, gap: Int) {
-  require rise_between(slots, previous, next), is_followed(previous, slots, next, gap)
-  require every slot in slots { is_followed(slot, slots, next, gap) }
-  claim keep_pace(previous, slots, next, gap)
-}
-
 proof fn recurs_for_ever(rota: Rotation, id: TaskId, first: Int, period: Int, slot: Int) {
   require rota.recurs(id, first, period), slot >= first, divides(period, slot - first)
   claim rota.owner(slot) == id
   decreases slot - first
 
-  family.quotient(period, slot - first)
   rotation.beat_goes_on(rota, id, first, period)
-  if slot > first {
-    family.no_short_multiple(period, min(slot - first, period - 1))
-    family.multiple(period, -1)
-    family.multiples_add(period, -period, slot - first)
-    recurs_for_ever(rota, id, first + period, period, slot)
-  }
+  if slot > first { recurs_for_ever(rota, id, first + period, period, slot) }
 }
 
 pub proof fn shown_visit_is_made(timeline: Timeline, id: TaskId, route: Route, slot: Int) {
@@ -43,21 +31,6 @@ pub proof fn falls_on_route(route: Route, start: Int, rotation_start: Int, first
   require route.is_orderly(start, rotation_start), route.visits.has(first)
   require slot >= rotation_start, divides(route.period, slot - first)
   claim route.has(slot)
-
-  if slot < first { family.no_short_multiple(route.period, slot - first) }
-}
-
-proof fn is_latest_repeat(first: Int, period: Int, now: Int, previous: Int) {
-  require first < now, now - period <= previous < now, divides(period, previous + period - first)
-  claim previous >= first and divides(period, previous - first)
-  claim every slot in previous + 1..now { not divides(period, slot - first) } by {
-    family.multiples_add(period, previous - first, slot - previous)
-    family.no_short_multiple(period, slot - previous)
-  }
-
-  family.multiple(period, 1)
-  family.multiples_add(period, period, previous - first)
-  if previous < first { family.no_short_multiple(period, previous - first) }
 }
 
 spec fn is_next_repeat(visit: Int, first: Int, period: Int, now: Int) -> Bool {
@@ -87,22 +60,12 @@ proof fn sorted_repeats_carry_on(route: Route, now: ChangeSlot, unsorted: [Slot]
   claim are_next_repeats(visits, route, now)
 
   prove every at, first in route.visits {
-    is_next_repeat(unsorted[at], first, route.period, now)
-  } by {
-    if first >= now { family.no_short_multiple(route.period, unsorted[at] - first) }
-  }
-
-  prove every at, first in route.visits {
     every earlier in 0..at { unsorted[earlier] != unsorted[at] }
   } by {
     family.multiples_add(route.period, unsorted[at] - first, first - route.visits[earlier])
-    family.no_short_multiple(route.period, first - route.visits[earlier])
   }
 
-  prove unsorted.all_distinct(visit => visit)
-  prove visits.all_distinct(visit => visit)
   prove every visit in visits { unsorted.has(visit) }
-  prove every visit in unsorted { visits.has(visit) }
 }
 
 pub proof fn carried_route_is_orderly(
@@ -114,25 +77,11 @@ pub proof fn carried_route_is_orderly(
 ) {
   require route.carries_on(before, now), before.is_orderly(start, rotation_start)
   claim route.is_orderly(now, max(now, rotation_start))
-
-  prove any visit in route.visits { is_next_repeat(visit, before.visits[0], before.period, now) }
 }
 
 pub proof fn carried_route_is_the_same(route: Route, before: Route, now: Int, slot: Int) {
   require route.carries_on(before, now)
   claim route.has(slot) == (slot >= now and before.has(slot))
-
-  prove every first in before.visits {
-    every visit in route.visits {
-      if is_next_repeat(visit, first, route.period, now) {
-        (slot >= visit and divides(route.period, slot - visit))
-          == (slot >= now and slot >= first and divides(route.period, slot - first))
-      }
-    }
-  } by {
-    family.multiples_add(route.period, visit - first, slot - visit)
-    if now <= slot < visit and first < now { family.no_short_multiple(route.period, slot - visit) }
-  }
 }
 
 pub proof fn carried_routes_still_avoid(
@@ -161,7 +110,6 @@ pub proof fn carried_routes_still_avoid(
           family.meets_the_whole(
             base, first, route.period, visit, route.period, other_visit, other.period,
           )
-          family.meeting_is_mutual(first, route.period, other_visit, other.period)
           family.meets_the_whole(
             base, other_first, other.period, other_visit, other.period, first, route.period,
           )
@@ -192,11 +140,6 @@ pub proof fn suited_route_serves(route: Route, task: Task, from: Int) {
   decreases from
 
   (first, period) = (route.visits[0], route.period)
-  family.multiple(period, 0)
-  family.multiple(period, 1)
-  prove route.has(first)
-    and route.has(first + period)
-    and every slot in route.visits { route.has(slot) }
   prove every slot in route.lead_in { route.has(slot) }
   if from <= first {
     pace_leaves_no_window(task.waiting_since - 1, route.lead_in, first, task.gap, from)
@@ -213,9 +156,6 @@ proof fn repeats_serve(route: Route, gap: Int, from: Int) {
   (first, period) = (route.visits[0], route.period)
   rounds = (from - first - 1) / period
   skipped = rounds * period
-  family.multiple(period, rounds)
-  family.multiple(period, rounds + 1)
-  prove skipped >= 0 and first < from - skipped <= first + period
   pace_leaves_no_window(first, route.visits, first + period, gap, from - skipped)
   prove route.has(first + period + skipped)
   prove every slot in route.visits { route.has(slot + skipped) }
@@ -230,17 +170,7 @@ pub proof fn serving_route_suits(route: Route, task: Task, start: Int, rotation_
   claim route.suits(task)
 
   (first, period) = (route.visits[0], route.period)
-  prove every slot in task.waiting_since..first + period {
-    if route.has(slot) { route.lead_in.has(slot) or route.visits.has(slot) }
-  } by {
-    prove every visit in route.visits {
-      if slot > visit { not divides(period, slot - visit) }
-    } by {
-      family.no_short_multiple(period, slot - visit)
-    }
-  }
 
-  prove route.serves_window(task.waiting_since, task.gap)
   prove every slot in route.lead_in { is_followed(slot, route.lead_in, first, task.gap) } by {
     prove route.serves_window(slot + 1, task.gap)
   }
@@ -250,7 +180,4 @@ pub proof fn serving_route_suits(route: Route, task: Task, start: Int, rotation_
   } by {
     prove route.serves_window(slot + 1, task.gap)
   }
-
-  followed_slots_keep_pace(task.waiting_since - 1, route.lead_in, first, task.gap)
-  followed_slots_keep_pace(first, route.visits, first + period, task.gap)
 }

@@ -59,45 +59,7 @@ proof fn one_more_beat(beats: [Beat], tasks: [Task], plan: Plan, index: Int, at:
   spec beat = Beat { task: tasks[index].id, first: route.visits[at], period: route.period }
   claim are_beats(beats + [beat], tasks, plan.routes, index, at + 1) and never_meet(beats + [beat])
 
-  prove every earlier in 0..at {
-    not meet(route.visits[earlier], route.period, beat.first, beat.period)
-  } by {
-    family.no_short_multiple(route.period, route.visits[earlier] - beat.first)
-  }
-
   prove every done in 0..index { plan.routes[done].avoids(route) }
-  prove every other in beats { not meet(other.first, other.period, beat.first, beat.period) }
-  prove (beats + [beat])[beats.size] == beat
-  prove every place, other in beats { (beats + [beat])[place] == other }
-}
-
-proof fn laid_out_follows(timeline: Timeline, tasks: [Task], plan: Plan, beats: [Beat]) {
-  require plan.is_sound(tasks), timeline.start == plan.start
-  require is_lead_in(timeline.lead_in, tasks, plan, tasks.size, 0),
-    are_beats(beats, tasks, plan.routes, tasks.size, 0)
-  require every beat in beats { timeline.rotation.recurs(beat.task, beat.first, beat.period) }
-  require every slot: Int {
-    if timeline.rotation.owner(slot) is some(id) {
-      any beat in beats { beat.task == id and divides(beat.period, slot - beat.first) }
-    }
-  }
-
-  claim follows(timeline, tasks, plan.routes)
-
-  prove every index, route in plan.routes { timeline.shows(tasks[index].id, route) }
-  prove every slot: Int {
-    if timeline.owner(slot) is some(id) {
-      any index, route in plan.routes { tasks[index].id == id and route.has(slot) }
-    }
-  } by {
-    prove every index, route in plan.routes {
-      every first in route.visits {
-        if slot >= plan.rotation_start and divides(route.period, slot - first) { route.has(slot) }
-      }
-    } by {
-      falls_on_route(route, plan.start, plan.rotation_start, first, slot)
-    }
-  }
 }
 
 // Tasks that have a schedule aren't at a dead end, and so don't need more than all the slots.
@@ -114,7 +76,6 @@ pub proof fn scheduled_is_possible(schedule: Schedule) {
     schedule_lasts(schedule, max(horizon.slots, 0))
   }
 
-  unfold deadlines.is_dead_end(gaps, within)
   if load.needs_more_than_all(gaps) { deadlines.overloaded_is_dead_end(gaps, within) }
 }
 

@@ -13,21 +13,6 @@ spec fn Rotation.reaches(self, at: Int, first: Int, period: Int) -> Bool {
     }
 }
 
-proof fn lane_reaches_root(rotation: Rotation, lane: Int) {
-  require 0 <= lane < rotation.used_lanes
-  claim rotation.reaches(lane, rotation.origin + lane, rotation.lane_count)
-
-  (first, period) = (rotation.origin + lane, rotation.lane_count)
-  prove every slot: Int {
-    if slot >= first and divides(period, slot - first) {
-      rotation.owner(slot) == leaf_owner(rotation.nodes, lane, (slot - first) / period)
-    }
-  } by {
-    family.quotient(period, slot - first)
-    division_is_unique(slot - rotation.origin, period, (slot - first) / period, lane)
-  }
-}
-
 proof fn half_is_reached(
   rotation: Rotation,
   at: Int,
@@ -40,18 +25,6 @@ proof fn half_is_reached(
 
   spec half = if bit == 0 { first } else { first + period }
   claim rotation.reaches(at + distance + bit, half, 2 * period)
-
-  prove every slot: Int {
-    if slot >= half and divides(2 * period, slot - half) {
-      rotation.owner(slot)
-        == leaf_owner(rotation.nodes, at + distance + bit, (slot - half) / (2 * period))
-    }
-  } by {
-    round = (slot - half) / (2 * period)
-    family.quotient(2 * period, slot - half)
-    division_is_unique(slot - first, period, 2 * round + bit, 0)
-    family.quotient(period, slot - first)
-  }
 }
 
 proof fn spare_leaf_is_spare(rotation: Rotation, at: Int, first: Int, period: Int, repeat: Int) {
@@ -62,9 +35,6 @@ proof fn spare_leaf_is_spare(rotation: Rotation, at: Int, first: Int, period: In
 
   prove every slot: Int {
     if divides(period, slot - repeat) { rotation.owner(slot) is none }
-  } by {
-    family.multiples_add(period, repeat - first, slot - repeat)
-    if rotation.origin <= slot < first { family.no_short_multiple(period, slot - first) }
   }
 }
 
@@ -91,7 +61,5 @@ proof fn unused_lane_is_spare(rotation: Rotation, first: Int, lane: Int) {
     if divides(lanes, slot - first) and slot >= rotation.origin { rotation.owner(slot) is none }
   } by {
     family.multiples_add(lanes, slot - first, first - rotation.origin - lane)
-    family.quotient(lanes, slot - rotation.origin - lane)
-    division_is_unique(slot - rotation.origin, lanes, (slot - rotation.origin - lane) / lanes, lane)
   }
 }

@@ -190,15 +190,7 @@ proof fn halves_are_on_the_way(share: Share, round: Int, rounds: Int, beat: Beat
   claim rounds % 2 == 0 and is_on_the_way(share.half(round % 2), round / 2, rounds / 2, beat)
   claim divides(share.period, beat.first - share.first) and 2 * share.period <= beat.period
 
-  mul_monotonic(2, rounds, share.period)
-  family.multiple(share.period, round)
-  family.family_divides(share.period, beat.period)
   family.family_divides(2 * share.period, beat.period)
-  family.quotient(2 * share.period, beat.period)
-  half = beat.period / (2 * share.period)
-  prove rounds * share.period == 2 * half * share.period
-  prove rounds == 2 * half
-  multiply_both_sides(round, round / 2 * 2 + round % 2, share.period)
 }
 
 // Since the beat meets no earlier one, its way leads through none of their leaves, and doesn't end
@@ -215,13 +207,10 @@ proof fn is_split_for_others(
   require every other in earlier { not meet(other.first, other.period, beat.first, beat.period) }
   claim node is :split(_) and rounds > 1
 
-  family.multiple(share.period, round)
   prove every other in earlier {
     if divides(share.period, other.first - share.first) {
       divides(share.period, other.first - beat.first)
     }
-  } by {
-    family.multiples_add(share.period, beat.first - share.first, other.first - beat.first)
   }
 }
 
@@ -244,20 +233,8 @@ proof fn leaf_is_a_beat(
 
   decreases nodes.size - at
 
-  share = shares[at]
   if nodes[at] is :split(distance) {
-    multiply_both_sides(round, round / 2 * 2 + round % 2, share.period)
-    prove shares[at + distance + round % 2] == share.half(round % 2)
     leaf_is_a_beat(nodes, shares, base, beats, at + distance + round % 2, round / 2, slot)
-  } else {
-    family.multiple(share.period, round)
-    prove every beat in beats {
-      if divides(share.period, beat.first - share.first) {
-        divides(share.period, slot - beat.first)
-      }
-    } by {
-      family.multiples_add(share.period, beat.first - share.first, slot - beat.first)
-    }
   }
 }
 
@@ -276,7 +253,6 @@ proof fn has_just_the_beats(rotation: Rotation, shares: [Share], beats: [Beat]) 
 
   claim every beat in beats { rotation.recurs(beat.task, beat.first, beat.period) } by {
     family.family_divides(lanes, beat.period)
-    family.quotient(lanes, beat.period)
   }
 
   claim every slot: Int {
