@@ -110,7 +110,11 @@ fn print_plan(scenario: Scenario, effort: Size) -> Exit {
 fn dispatch(scenario: Scenario, effort: Size, slots: SlotCount) -> Exit {
   proved require scenario.is_valid()
   claim never uses Stdout except [run_yard]
-  claim run_yard.calls.size <= 1
+  claim run_yard.calls.size <= 1 and (Yard.open failed _ or run_yard called)
+  claim before run_yard(opened, _, _, count) {
+    opened.schedule.tasks == scenario.tasks and count == slots
+  }
+
   claim never panics except [rotation.distance_of, "deep recursion"]
 
   var (yard, _) = Yard.open(scenario.tasks, effort) catch refusal {
