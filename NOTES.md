@@ -14,6 +14,7 @@
 4. A refused arrival changes nothing for the containers that are already there.
 5. A set that needs more than all the slots is called impossible, however slight the excess.
 6. Nothing is called impossible that could be done. A search that runs out of effort says undecided.
+7. A container that has left is never visited, and its leaving moves no other.
 
 ## Other rules
 - The starting tasks are admitted or refused together. If they're refused, no arrival or departure

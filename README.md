@@ -58,22 +58,42 @@ second for 1,000 tasks, and `plan` takes a second for a million tasks. Each arri
 checks the whole yard again, which takes under a millisecond for 10,000 tasks.
 
 ## What's proved, checked and tested
-**Checked on every change.** The planners aren't proved. Each schedule has to pass a check before
-it's used, and the program stops with a panic if one doesn't.
+The proofs begin with the tasks and changes as they were read. They take the standard library on
+trust, and don't show that the program finishes. Their longer arguments are in src/proofs/.
 
-**Proved,** for every input on which it doesn't panic:
-- Given that check, a task in the yard has a visit in every window of its gap from its arrival on:
-  for ever, across the rotation's end, and through any number of changeovers.
-- An arrival or a departure drops no other task, and changes no gap and no earlier slot.
-- A refused arrival changes nothing.
-- The dispatcher gives each slot the visit that the schedule has for it, and does so without
-  allocating.
-- A set that's planned afresh is refused for needing more than all the slots exactly when it does.
+**Proved**
+- **Every gap is kept.** A task in the yard has a visit in every window of its gap from its arrival
+  on: for ever, across the rotation's end, and through any number of changeovers.
+- **`run` prints those visits.** Unless its output fails or the starting tasks are refused, it prints
+  a line for each slot with just the visit that the yard has for it, and nothing else on standard
+  output. Each change before its last slot is made in its own slot, and none is made up. The
+  dispatcher doesn't allocate.
+- **An arrival** drops no other task, and changes no gap and no earlier slot. If it takes spare
+  slots, nobody moves. If it's refused, nothing changes.
+- **A departure** takes the task out and makes its later slots spare, and changes no other slot.
+  Only tasks that are in the yard are visited.
+- **"Impossible" is true,** of the starting tasks and of an arrival: from the waits as they really
+  stand, every order of visits misses a deadline sooner or later. That covers the search, its
+  shortcuts for long gaps and the gaps that a refusal names. src/deadlines.stet has the definition.
+- **The other reasons are true too.** The starting tasks, or a task that's new to the yard, are
+  refused for needing more than all the slots exactly when the set does. A task is refused as
+  already there exactly when it is. "Undecided" only comes once rounding has found no plan and the
+  search has used up the effort that it was handed.
+- **The planners can't stop `run`.** Every plan passes the check below. Once its input is read, `run`
+  doesn't panic, unless memory or the stack runs out, or a rotation's table passes 4 billion entries.
+  That also holds for the planning in `plan`, but not for its report.
+- The rows that the table is printed from have just the visits that are dispatched, and the slots
+  that are listed as spare are spare.
 
-**Only tested:**
-- That rotations and changeovers are found, and that the search's "impossible" is true. Its verdicts
-  are compared with a brute-force model's, from every position of all sets of up to 4 short gaps.
-- That the planners' schedules pass the check, and that a task isn't visited once it has left.
-- Reading the input, the printed report and its spare slots, and that `run` switches schedules in
-  the right slot. One test rebuilds the visits from the printed plan and compares them with `run`'s.
-  test/large.sh checks every wait in a yard of 10,000 tasks with 4,000 changes.
+**Checked at run time too.** Each schedule has to pass a check of every wait before it's used.
+
+**Only tested**
+- That a plan is found when there is one. The proofs would allow "undecided" for an easy set, or a
+  new rotation where a spare slot would have done. Rounding is compared with trying every family,
+  and the search with a brute-force model, from every position of all sets of up to 4 short gaps.
+- That the search gets all of `--effort`, and that no spare slot is left off the list.
+- Reading the input, the exit codes, and that changes in one slot are all made in the file's order.
+- The words and numbers that `plan` prints, and the wording of refusals. One test rebuilds the visits
+  from the printed plan and compares them with `run`'s, and checks the order, the spare rows and the
+  spare counts against the table. test/large.sh checks every wait in a yard of 10,000 tasks with
+  4,000 changes.
