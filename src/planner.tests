@@ -39,6 +39,12 @@ test "running out of effort is undecided, whether or not there's a rotation" {
   expect Refusal.out_of_effort.verdict() == :undecided
 }
 
+// The search for this set needs nearly all that's left once the look for a clash has had its share.
+test "no effort is held back" {
+  expect method_for([3, 4, 5, 8], effort: 45) == :search
+  expect method_for([3, 4, 5, 8], effort: 44) fails Refusal.out_of_effort
+}
+
 test "two tasks that are both due now have no changeover" {
   due: List<Task> = [
     Task { id: 0, gap: 5, waiting_since: 6 },
