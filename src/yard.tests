@@ -127,3 +127,10 @@ test "nor in a large yard that's full" {
   set_time_limit(120s)
   churn(2, ids: 300, longest: 400, steps: 3000, (_, _, _) => {})
 }
+
+// The 3,000 fall due one after another just as the newcomer arrives, so its period has to be longer
+// than that. The other 40 bring as many lighter families, in all of which it's too short.
+test "a light yard admits an arrival that only one of its heavier families suits" {
+  var yard = yard_of(List.filled(3000, 32_000) + List.filled_by(40, below => 32 * (1999 - below)))
+  expect yard.arrive(32_000, 3040, 3300, 10_000_000) == :replanned(:doubling(3300))
+}
