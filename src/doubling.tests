@@ -1,4 +1,6 @@
+import random
 import ./model { each_set, fresh_tasks, load_is_at_most }
+import ./planner
 import ./schedule { Schedule }
 
 // Returns the periods, once the plan has passed the check.
@@ -69,4 +71,26 @@ test "tasks that are already waiting get first visits whenever a family has them
     expect (routes is not none) == has_first_visits(tasks, base, now, [])
     if routes is some(found) { _ = Schedule.checked(tasks, Plan.at_once(now, base, found)) }
   }
+}
+
+// Many families fit these gaps, but the deadlines come in a row, which rules most of them out.
+fn tasks_due_in_a_row(seed: u64, now: ChangeSlot) -> List<Task> {
+  var rng = random.new(seed)
+  count = 100 + rng.below(100)
+  usual = 3 * count + rng.below(3 * count)
+  waiting = List.filled_by(count, index => {
+    gap = usual + rng.below(usual / 2)
+    Task { id: u32(index), gap, waiting_since: now + index + 1 - gap }
+  })
+
+  waiting + [Task { id: u32(count), gap: count + rng.below(20), arrived: now, waiting_since: now }]
+}
+
+test "with effort to spare, a changeover is rounded whenever any base at all suits it" (seed: u64) {
+  now = 10_000
+  tasks = tasks_due_in_a_row(seed, now)
+  shortest = tasks.map(task => task.gap).min() else panic("there are tasks")
+  suits = List.filled_by(shortest, below => routes_in_family(tasks, below + 1, now) is not none)
+  is_rounded = (planner.plan(tasks, now, 100_000).method is :doubling(_)) catch _ { false }
+  expect is_rounded == suits.has(true)
 }
