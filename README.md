@@ -41,9 +41,10 @@ A gap of 3 means that any 3 slots in a row have a visit. Numbers can have up to 
    add up to more than 1 is **impossible**.
 3. The gaps are rounded down to a doubling family, such as 3, 6, 12, with first visits that respect
    the waits that have already begun. With many varied gaps, this works up to about 70% of the slots.
-4. If no family fits, it searches. That suits up to about 20 tasks. If every order of visits fails,
-   the answer is **impossible**. If `--effort N` runs out first, it's **undecided**. The default,
-   10000000, takes under a second and up to about 200 MB, and both grow in step with N.
+   In a large yard, `--effort N` limits how many families are tried.
+4. If that finds no plan, it searches. That suits up to about 20 tasks. If every order of visits
+   fails, the answer is **impossible**. If `--effort N` runs out first, it's **undecided**. The
+   default, 10000000, takes under a second and up to about 200 MB, and both grow in step with N.
 
 | Exit code | Meaning |
 |-|-|

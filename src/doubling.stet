@@ -13,12 +13,14 @@ import ./timeline { Route }
 // No gap can be halved more often than this.
 const max_doublings = 60
 
-// Tasks that are already waiting can rule out a family that would fit. Each try is a pass over all
-// of them, and the lightest families are by far the likeliest.
-const max_families = 32
+// The lightest families are by far the likeliest, so this many are tried whatever the effort.
+const min_families = 32
 
-// Returns a plan that begins in the slot `now`, if one of the lightest families has one.
-pub fn plan(tasks: [Task], now: ChangeSlot) -> Plan? {
+// Returns a plan that begins in the slot `now`, from the lightest family that has one.
+//
+// Tasks that are already waiting can rule out a family that would fit. Each try is a pass over all
+// of them, so it counts as one unit of effort for each task.
+pub fn plan(tasks: [Task], now: ChangeSlot, effort: Size) -> Plan? {
   proved require are_waiting(tasks, now)
   claim never panics
   claim if result is some(plan) {
@@ -27,7 +29,8 @@ pub fn plan(tasks: [Task], now: ChangeSlot) -> Plan? {
     tasks.size > 0
   }
 
-  for base in fitting_bases(tasks).first_items(max_families) {
+  tries = max(min_families, effort / max(tasks.size, 1))
+  for base in fitting_bases(tasks).first_items(tries) {
     if routes_in_family(tasks, base, now) is some(routes) { return Plan.at_once(now, base, routes) }
   }
 

@@ -5,7 +5,7 @@ import ./schedule { Schedule }
 
 // Returns the periods, once the plan has passed the check.
 fn periods(tasks: [Task], now: ChangeSlot = 0) -> List<Gap>? {
-  Schedule.checked(copy tasks, try plan(tasks, now)).routes.map(route => route.period)
+  Schedule.checked(copy tasks, try plan(tasks, now, 0)).routes.map(route => route.period)
 }
 
 test "gaps are rounded down to the family that leaves the most spare" {

@@ -19,7 +19,7 @@ import ./yard { Arrival, Yard }
 
 // Finds an endless rotation that visits each task at least once in every window of its gap.
 data Options {
-  effort: Size = 10_000_000,  // how much each search may do: positions times tasks
+  effort: Size = 10_000_000,  // how much rounding and the search may each do: tries times tasks
   command: Command,
 }
 

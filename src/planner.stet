@@ -68,7 +68,7 @@ pub fn plan(tasks: [Task], now: ChangeSlot, effort: Size) -> Planned {
     fail Refusal.overloaded(load.approximate_percent(gaps))
   }
 
-  if doubling.plan(tasks, now) is some(rounded) {
+  if doubling.plan(tasks, now, effort) is some(rounded) {
     method = Method.doubling(rounded.lane_count)
     return Planned { schedule: Schedule.checked(copy tasks, rounded), method }
   }

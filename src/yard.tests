@@ -132,5 +132,6 @@ test "nor in a large yard that's full" {
 // than that. The other 40 bring as many lighter families, in all of which it's too short.
 test "a light yard admits an arrival that only one of its heavier families suits" {
   var yard = yard_of(List.filled(3000, 32_000) + List.filled_by(40, below => 32 * (1999 - below)))
+  expect yard.arrive(32_000, 3040, 3300, 100_000) == :refused(:out_of_effort)
   expect yard.arrive(32_000, 3040, 3300, 10_000_000) == :replanned(:doubling(3300))
 }
