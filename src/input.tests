@@ -48,3 +48,7 @@ test "a bad event is refused" {
 
   expect fault_in("at 5 arrive a 2\n{line}") == InvalidLine { number: 2, problem }
 }
+
+test "a comment doesn't swallow a file whose lines end with CR alone" {
+  expect fault_in("# cherries\rbing 2\rrainier 5\r")?.number == 1
+}
