@@ -52,3 +52,34 @@ test "a bad event is refused" {
 test "a comment doesn't swallow a file whose lines end with CR alone" {
   expect fault_in("# cherries\rbing 2\rrainier 5\r")?.number == 1
 }
+
+// Unicode ends a line at each of these, so some editor shows it that way.
+table LineEnd         | text: Str {
+  lf                  | "\n"
+  cr_lf               | "\r\n"
+  cr                  | "\r"
+  vertical_tab        | "\u{b}"
+  form_feed           | "\u{c}"
+  next_line           | "\u{85}"
+  line_separator      | "\u{2028}"
+  paragraph_separator | "\u{2029}"
+}
+
+data WrittenLine { gap: Gap?, has_comment: Bool, end: LineEnd }
+type WrittenLines = List<WrittenLine> where it.size <= 4
+
+test "however its lines end, a file is read in full or else refused" (lines: WrittenLines) {
+  var text = ""
+  for index, line in lines {
+    if line.gap is some(gap) { text.add("c{index} {gap}") }
+    if line.has_comment { text.add(" # a note") }
+    text.add(line.end.text)
+  }
+
+  scenario = parse(text) catch _ {
+    expect lines.any(line => line.end is not :lf | :cr_lf)
+    return
+  }
+
+  expect scenario.tasks.map(task => task.gap) == lines.filter_map(line => line.gap)
+}
