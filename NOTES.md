@@ -26,6 +26,7 @@
 - A departure of a task that isn't in the yard changes nothing, not even the exit code. If no
   earlier line has its name, it's an input error.
 - Names are compared byte for byte. One can't be `-`, begin with `#` or have control characters.
+- Lines end with LF or CR LF. Any other break inside a line, even in a comment, is an input error.
 - The whole input is read before anything is planned, so a mistake in it gives no output.
 - A changeover tries the doubling families with the most spare slots first: as many as `--effort`
   divided by the number of tasks, and at least 32. The search then has the whole effort again.

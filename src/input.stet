@@ -27,6 +27,7 @@ pub type Change = arrive(Gap) | leave
 
 pub table Problem | message: Str {
   not_utf8        | "the line isn't UTF-8"
+  odd_line_end    | "a line must end with LF or CR LF"
   unknown_form    | "expected NAME GAP, or at SLOT arrive NAME GAP, or at SLOT leave NAME"
   bad_name        | "a name can't be - or have control characters"
   bad_gap         | "a gap must be a whole number from 1 up, with at most 18 digits"
@@ -55,7 +56,12 @@ pub fn parse(text: [u8]) -> Scenario {
 }
 
 fn Parser.add_line(edit self, line: [u8]) {
-  words = (line.utf8() else fail Problem.not_utf8).words().list()
+  text = (line.utf8() else fail Problem.not_utf8).trim()
+
+  // What follows such a break looks like a line of its own, but a comment would hide it.
+  if text.chars.any(c => is_line_break(c)) { fail Problem.odd_line_end }
+
+  words = text.words().list()
   match words[..words.find_where(word => word.starts_with("#")) else words.size] {
     [] => {}
     [name, gap] => {
@@ -94,6 +100,8 @@ fn Parser.id_of(edit self, name: Str) -> TaskId {
   @scenario.names.push(name)
   id
 }
+
+fn is_line_break(c: Char) -> Bool { c is '\n'..='\r' | '\u{85}' | '\u{2028}' | '\u{2029}' }
 
 fn parse_gap(word: Str) -> Gap {
   number = word.parse_digits(10) else fail Problem.bad_gap

@@ -50,7 +50,8 @@ test "a bad event is refused" {
 }
 
 test "a comment doesn't swallow a file whose lines end with CR alone" {
-  expect fault_in("# cherries\rbing 2\rrainier 5\r")?.number == 1
+  expect fault_in("# cherries\rbing 2\rrainier 5\r")
+    == InvalidLine { number: 1, problem: :odd_line_end }
 }
 
 // Unicode ends a line at each of these, so some editor shows it that way.
