@@ -235,3 +235,11 @@ test "damaged input is planned or refused, and never crashes" (position: u16, by
     expect result.exit_code <= 3 and (result.exit_code == 2) == result.stdout.is_empty()
   })
 }
+
+test "one long name doesn't pad every row of the table" with scenarios {
+  input = "{"x".repeat(2000)} 5000\n" + List.filled_by(500, id => "c{id} 5000\n").join("")
+  with_tool(() => {
+    result = run_command("plan", input: input)
+    expect result.exit_code == 0 and result.stdout.size < 10 * input.size
+  })
+}
