@@ -243,3 +243,18 @@ test "one long name doesn't pad every row of the table" with scenarios {
     expect result.exit_code == 0 and result.stdout.size < 10 * input.size
   })
 }
+
+test "a name's length only adds to the lines that have it" (seed: u64, length: u8) with scenarios {
+  input = random_yard(seed).0
+  name = "c0" + "x".repeat(Int(length))
+  with_tool(() => {
+    short = run_command("plan --effort 2000", input: input).stdout.lines()
+    long = run_command("plan --effort 2000", input: input.replace("c0", name)).stdout.lines()
+    expect long.size == short.size
+    for at, line in long {
+      renamed = line.replace(name, "c0")
+      expect renamed.words().list() == short[at].words().list()
+      expect renamed.size <= short[at].size + 40
+    }
+  })
+}
