@@ -30,6 +30,7 @@
 - The whole input is read before anything is planned, so a mistake in it gives no output.
 - A changeover tries the doubling families with the most spare slots first: as many as `--effort`
   divided by the number of tasks, and at least 32. The search then has the whole effort again.
+- The table's column of names is at most 40 wide. A longer name is printed whole, and sticks out.
 - `plan` ends with the final rotation, unless the last one that it printed still holds.
 - `run` prints refusals on standard error, and ignores changes after its last slot.
 - Output that can't be written exits with 101, or with 141 if the reader has gone.

@@ -10,6 +10,9 @@ import ./yard { Arrival }
 // A longer rotation isn't spelled out slot by slot. Its table still says all that it does.
 const longest_order = 100
 
+// A longer name sticks out of its column, so that it doesn't add to every other row.
+const widest_name_column = 40
+
 pub fn opening(schedule: Schedule, how: Method, names: [Text]) -> Text {
   "slot 0: {schedule.tasks.size.with_noun("task")} admitted, {method(how)}\n"
     + rotation_lines(schedule, names)
@@ -101,14 +104,33 @@ fn rotation_lines(schedule: Schedule, names: [Text]) -> Text {
     text.add("  order: {order.join(" ")}\n")
   }
 
-  var rows: List<List<Text>> = [["task", "gap", "every", "from slots"]]
+  var rows: List<Row> = [Row { name: "task", gap: "gap", period: "every", slots: "from slots" }]
   for index, task in schedule.tasks {
     route = schedule.routes[index]
-    rows.push([names[task.id], "{task.gap}", "{route.period}", slot_list(route.visits)])
+    slots = slot_list(route.visits)
+    rows.push(Row { name: names[task.id], gap: "{task.gap}", period: "{route.period}", slots })
   }
 
   rows.append(spare_rows(timeline.rotation.spare_runs(start)))
-  for line in unicode.format_table(rows, [:left, :right, :right]).lines() { text.add("  {line}\n") }
+  text + table_lines(rows)
+}
+
+data Row { name: Text, gap: Text = "", period: Text, slots: Text }
+
+fn table_lines(rows: [Row]) -> Text {
+  var name_width = 0, gap_width = 0, period_width = 0
+  for row in rows {
+    name_width = max(name_width, min(unicode.display_width(row.name), widest_name_column))
+    gap_width = max(gap_width, row.gap.size)
+    period_width = max(period_width, row.period.size)
+  }
+
+  var text = ""
+  for row in rows {
+    text.add("  {unicode.pad_end(row.name, name_width)}  {row.gap.pad_start(gap_width)}")
+    text.add("  {row.period.pad_start(period_width)}  {row.slots}\n")
+  }
+
   text
 }
 
@@ -119,7 +141,7 @@ fn spare_share(schedule: Schedule) -> Text {
 fn slot_list(slots: [Slot]) -> Text { slots.map(slot => "{slot}").join(" ") }
 
 // There's a row for each period, in which slots that follow each other are written as 4-7.
-fn spare_rows(take runs: List<SpareRun>) -> List<List<Text>> {
+fn spare_rows(take runs: List<SpareRun>) -> List<Row> {
   runs.sort_by(run => (run.period, run.first))
   runs.chunks_by(run => run.period).map(same_period => {
     var spans = List<(Slot, Slot)>()
@@ -133,6 +155,6 @@ fn spare_rows(take runs: List<SpareRun>) -> List<List<Text>> {
     }
 
     cells = spans.map(((first, last)) => if first == last { "{first}" } else { "{first}-{last}" })
-    [spare_name, "", "{same_period[0].period}", cells.join(" ")]
+    Row { name: spare_name, period: "{same_period[0].period}", slots: cells.join(" ") }
   })
 }
