@@ -67,8 +67,8 @@ trust, and don't show that the program finishes. Their longer arguments are in s
   on: for ever, across the rotation's end, and through any number of changeovers.
 - **`run` prints those visits.** Unless its output fails or the starting tasks are refused, it prints
   a line for each slot with just the visit that the yard has for it, and nothing else on standard
-  output. Each change before its last slot is made in its own slot, and none is made up. The
-  dispatcher doesn't allocate.
+  output. That yard has had each change before the last slot just once, in its own slot and in the
+  file's order, and no other. The dispatcher doesn't allocate.
 - **An arrival** drops no other task, and changes no gap and no earlier slot. If it takes spare
   slots, nobody moves. If it's refused, nothing changes.
 - **A departure** takes the task out and makes its later slots spare, and changes no other slot.
@@ -93,7 +93,7 @@ trust, and don't show that the program finishes. Their longer arguments are in s
   new rotation where a spare slot would have done. Rounding is compared with trying every family,
   and the search with a brute-force model, from every position of all sets of up to 4 short gaps.
 - That the search gets all of `--effort`, and that no spare slot is left off the list.
-- Reading the input, the exit codes, and that changes in one slot are all made in the file's order.
+- Reading the input and the options, the exit codes, and that `plan` makes the same changes as `run`.
 - The words and numbers that `plan` prints, and the wording of refusals. One test rebuilds the visits
   from the printed plan and compares them with `run`'s, and checks the order, the spare rows and the
   spare counts against the table. test/large.sh checks every wait in a yard of 10,000 tasks with

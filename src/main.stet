@@ -111,8 +111,11 @@ fn dispatch(scenario: Scenario, effort: Size, slots: SlotCount) -> Exit {
   proved require scenario.is_valid()
   claim never uses Stdout except [run_yard]
   claim run_yard.calls.size <= 1 and (Yard.open failed _ or run_yard called)
-  claim before run_yard(opened, _, _, count) {
-    opened.schedule.tasks == scenario.tasks and count == slots
+  claim before run_yard(opened, given, allowed, count) {
+    opened.schedule.tasks == scenario.tasks
+      and given == scenario
+      and allowed == effort
+      and count == slots
   }
 
   claim never panics except [rotation.distance_of, "deep recursion"]
@@ -136,7 +139,12 @@ fn run_yard(edit yard: Yard, scenario: Scenario, effort: Size, slots: SlotCount)
     io.printed() == history_lines(yard, 0, slots, scenario.names)
   }
 
-  // No change is left out, and none is made up.
+  // That yard has had each change once, in the file's order, and no other.
+  claim if succeeds {
+    identical(yard, after_changes(old yard, scenario.events, effort, slots))
+  }
+
+  // Said without `after_changes`: no change is left out, and none is made up.
   claim if succeeds {
     every event in scenario.events { event.slot >= slots or was_made(event) }
   }
@@ -153,6 +161,10 @@ fn run_yard(edit yard: Yard, scenario: Scenario, effort: Size, slots: SlotCount)
     invariant every task in yard.schedule.tasks { task.id < names.size }
     invariant io.printed() == history_lines(yard, 0, now, names)
     invariant every done in scenario.events[..at] { was_made(done) }
+    invariant identical(
+      after_changes(yard, scenario.events[at..], effort, slots),
+      after_changes(old yard, scenario.events, effort, slots),
+    )
 
     if event.slot >= slots { break }
     print_visits(yard.schedule.timeline, now, event.slot, names)
@@ -180,6 +192,27 @@ fn run_yard(edit yard: Yard, scenario: Scenario, effort: Size, slots: SlotCount)
   print_visits(yard.schedule.timeline, now, slots, names)
   proof history_goes_on(yard, now, slots, names)
   exit
+}
+
+spec fn after_changes(yard: Yard, events: [Event], effort: Size, end: Int) -> Yard {
+  decreases events.size
+
+  event = events.first() else return yard
+  if not (yard.schedule.timeline.start <= event.slot < end) { return yard }
+  after_changes(after_change(yard, event, effort), events[1..], effort, end)
+}
+
+// Only the claims call this. A spec function can't call the yard's methods itself.
+fn after_change(yard: Yard, event: Event, effort: Size) -> Yard {
+  require event.slot >= yard.schedule.timeline.start
+
+  var next = yard
+  match event.change {
+    :arrive(gap) => _ = next.arrive(event.slot, event.id, gap, effort)
+    :leave => _ = next.leave(event.slot, event.id)
+  }
+
+  next
 }
 
 spec fn was_made(event: Event) -> Bool {
