@@ -79,7 +79,7 @@ trust, and don't show that the program finishes. Their longer arguments are in s
 - **The other reasons are true too.** The starting tasks, or a task that's new to the yard, are
   refused for needing more than all the slots exactly when the set does. A task is refused as
   already there exactly when it is. "Undecided" only comes once rounding has found no plan and the
-  search has used up the effort that it was handed.
+  search has used up the effort that it was handed. The planner is handed all of `--effort`.
 - **The planners can't stop `run`.** Every plan passes the check below. Once its input is read, `run`
   doesn't panic, unless memory or the stack runs out, or a rotation's table passes 4 billion entries.
   That also holds for the planning in `plan`, but not for its report.
@@ -92,7 +92,8 @@ trust, and don't show that the program finishes. Their longer arguments are in s
 - That a plan is found when there is one. The proofs would allow "undecided" for an easy set, or a
   new rotation where a spare slot would have done. Rounding is compared with trying every family,
   and the search with a brute-force model, from every position of all sets of up to 4 short gaps.
-- That the search gets all of `--effort`, and that no spare slot is left off the list.
+- That the planner passes that effort on to rounding and the search, and that no spare slot is left
+  off the list.
 - Reading the input and the options, the exit codes, and that `plan` makes the same changes as `run`.
 - The words and numbers that `plan` prints, and the wording of refusals. One test rebuilds the visits
   from the printed plan and compares them with `run`'s, and checks the order, the spare rows and the
