@@ -51,7 +51,7 @@ spec fn has_true_wait(past: [Timeline], current: Timeline, task: Task) -> Bool {
 
 // Admits all of the tasks in slot 0, or fails with a Refusal.
 pub fn Yard.open(tasks: [Task], effort: Size) -> (Yard, Method) {
-  require every task in tasks { task.arrived == 0 and task.waiting_since == 0 }
+  proved require every task in tasks { task.arrived == 0 and task.waiting_since == 0 }
   proved require schedule.have_own_ids(tasks)
   claim if succeeds {
     result.0.schedule.tasks == tasks and result.0.schedule.timeline.start == 0
@@ -76,7 +76,7 @@ pub type Arrival = took_spare | replanned(Method) | refused(Refusal) | already_t
 // a spare slot if one comes up often enough by itself, and otherwise the whole yard is planned
 // again.
 pub fn Yard.arrive(edit self, now: ChangeSlot, id: TaskId, gap: Gap, effort: Size) -> Arrival {
-  require now >= @schedule.timeline.start
+  proved require now >= @schedule.timeline.start
   spec before = old @schedule
   spec is_new = every task in before.tasks { task.id != id }
   spec wanted = before.standing_at(now) + [Task { id, gap, arrived: now, waiting_since: now }]
@@ -122,7 +122,7 @@ pub fn Yard.arrive(edit self, now: ChangeSlot, id: TaskId, gap: Gap, effort: Siz
 
 // Makes a task's slots spare from `now` on. Returns false if it isn't in the yard.
 pub fn Yard.leave(edit self, now: ChangeSlot, id: TaskId) -> Bool {
-  require now >= @schedule.timeline.start
+  proved require now >= @schedule.timeline.start
   claim result == (old @schedule.tasks).any(task => task.id == id)
   claim never panics except [rotation.distance_of]
   claim result or identical(self, old self)
