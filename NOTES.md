@@ -6,6 +6,16 @@
   visits, this program calls those impossible too, with a reason of their own.
 - SPEC.md doesn't say when a new container's wait begins. Here it begins in the slot of its arrival,
   so a container that can't be fitted in at once is refused, and never queued.
+- Should an arrival be able to use several spare slots together, or a lead-in's? It can't, so in a
+  searched rotation even a like-for-like swap can be refused as undecided, although the slots that
+  were just freed would do. Try gaps of 10 11 12 15 16 17 18 18 20 20 22 39 41 42 51 53 53 63 66 73,
+  and swap the last for another 73 in slot 225. Using those slots would admit it and move nobody.
+- Should a rotation spread its visits out? Rounding puts them in a row, so their deadlines come in a
+  row too, and an arrival just then can be impossible in a yard that's nearly idle. With 100 gaps of
+  100000, which need 0.1% of the slots, a gap of 100 is refused in slot 100000 and admitted in the
+  next. Spreading would make that rarer, but would change every printed rotation.
+- Should a container keep its wait if it leaves and comes back? It starts afresh, even in the same
+  slot, and it's out of the yard if it's then refused. That's also the only way to change a gap.
 
 ## Rules that must always hold
 1. No admitted container goes unchecked for a whole gap, including across the rotation's end.

@@ -44,7 +44,7 @@ A gap of 3 means that any 3 slots in a row have a visit. Numbers can have up to 
    In a large yard, `--effort N` limits how many families are tried.
 4. If that finds no plan, it searches. That suits up to about 20 tasks. If every order of visits
    fails, the answer is **impossible**. If `--effort N` runs out first, it's **undecided**. The
-   default, 10000000, takes under a second and up to about 200 MB, and both grow in step with N.
+   default, 10000000, takes about a second and up to about 200 MB, and both grow in step with N.
 
 | Exit code | Meaning |
 |-|-|
@@ -56,7 +56,9 @@ A gap of 3 means that any 3 slots in a row have a visit. Numbers can have up to 
 The dispatcher has three counters (slot, lane and round), and reads a table that grows with the
 tasks and not with a doubling rotation's length. On one core, `run` prints about 100 million slots a
 second for 1,000 tasks, and `plan` takes a second for a million tasks. Each arrival or departure
-checks the whole yard again, which takes under a millisecond for 10,000 tasks.
+checks the whole yard again, which takes about a millisecond for 10,000 tasks, so 20,000 arrivals
+into an empty yard take half a minute. Planning and changes can be ten times slower when the gaps
+are far apart, such as one of 2 and the rest of 17 digits.
 
 ## What's proved, checked and tested
 The proofs begin with the tasks and changes as they were read. They take the standard library on
@@ -91,7 +93,8 @@ trust, and don't show that the program finishes. Their longer arguments are in s
 **Only tested**
 - That a plan is found when there is one. The proofs would allow "undecided" for an easy set, or a
   new rotation where a spare slot would have done. Rounding is compared with trying every family,
-  and the search with a brute-force model, from every position of all sets of up to 4 short gaps.
+  also in a changeover, and the search with a brute-force model, from every position of all sets of
+  up to 4 short gaps.
 - That the planner passes that effort on to rounding and the search, and that no spare slot is left
   off the list.
 - Reading the input and the options, the exit codes, and that `plan` makes the same changes as `run`.
