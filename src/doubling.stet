@@ -133,6 +133,7 @@ fn first_offsets(take claimants: List<Claimant>, base: Gap) -> List<Int>? {
   var free = List.filled_by(min(base, claimants.size), offset => offset)
   var period = base, done = 0, offsets = List.filled(claimants.size, unseated)
   while done < claimants.size {
+    // No two claimants ever meet, and none meets a slot that's still free.
     invariant are_seated(listed, offsets) and are_free(free, period, listed, offsets)
     invariant every at, claimant in claimants {
       if at < done { offsets[claimant.index] != unseated } else { period <= claimant.period }

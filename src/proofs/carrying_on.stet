@@ -134,6 +134,7 @@ proof fn spare_route_meets_nobody(
     slot = if other.period < route.period { first } else { visit }
     family.multiple(route.period, 0)
     if meet(visit, other.period, first, route.period) {
+      // The slot would be on that task's old route too, so it wouldn't have been spare.
       timeline.carried_route_is_the_same(other, schedule.routes[index], now, slot)
       visited_by_route(schedule, index, slot)
     }
