@@ -1,21 +1,10 @@
 # Notes
 
 ## Open questions
-- SPEC.md calls a set impossible when it needs more than all the slots. Some lighter sets have no
-  rotation either, such as gaps of 2, 3 and 100. When the search has ruled out every order of
-  visits, this program calls those impossible too, with a reason of their own.
-- SPEC.md doesn't say when a new container's wait begins. Here it begins in the slot of its arrival,
-  so a container that can't be fitted in at once is refused, and never queued.
 - Should an arrival be able to use several spare slots together, or a lead-in's? It can't, so in a
   searched rotation even a like-for-like swap can be refused as undecided, although the slots that
   were just freed would do. Try gaps of 10 11 12 15 16 17 18 18 20 20 22 39 41 42 51 53 53 63 66 73,
   and swap the last for another 73 in slot 225. Using those slots would admit it and move nobody.
-- Should a rotation spread its visits out? Rounding puts them in a row, so their deadlines come in a
-  row too, and an arrival just then can be impossible in a yard that's nearly idle. With 100 gaps of
-  100000, which need 0.1% of the slots, a gap of 100 is refused in slot 100000 and admitted in the
-  next. Spreading would make that rarer, but would change every printed rotation.
-- Should a container keep its wait if it leaves and comes back? It starts afresh, even in the same
-  slot, and it's out of the yard if it's then refused. That's also the only way to change a gap.
 
 ## Rules that must always hold
 1. No admitted container goes unchecked for a whole gap, including across the rotation's end.
@@ -27,6 +16,13 @@
 7. A container that has left is never visited, and its leaving moves no other.
 
 ## Other rules
+- A set that needs no more than all the slots, such as gaps of 2, 3 and 100, is called impossible
+  too once every order of visits has been ruled out. It has a reason of its own.
+- A newcomer's wait begins in the slot of its arrival, so one that can't be fitted in at once is
+  refused, and never queued.
+- A container that leaves and comes back starts its wait afresh, even in the same slot, and it's out
+  of the yard if it's then refused. That's also the only way to change a gap.
+- A rotation needn't spread its visits out.
 - The starting tasks are admitted or refused together. If they're refused, no arrival or departure
   is looked at, and `run` prints no visits. To have them judged one by one, write arrivals at slot 0.
 - A change takes effect before its slot's visit. Changes in one slot go in the file's order, so list

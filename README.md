@@ -46,6 +46,10 @@ A gap of 3 means that any 3 slots in a row have a visit. Numbers can have up to 
    fails, the answer is **impossible**. If `--effort N` runs out first, it's **undecided**. The
    default, 10000000, takes about a second and up to about 200 MB, and both grow in step with N.
 
+Rotations don't spread their visits out. Rounding puts them in a row, so their deadlines come in a
+row too, and an arrival can be impossible in one slot of a nearly idle yard and admitted in the
+next. Beside 100 gaps of 100000, a gap of 100 is impossible in slot 100000 and admitted in 100001.
+
 | Exit code | Meaning |
 |-|-|
 | 0 | Everything was admitted |

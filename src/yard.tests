@@ -55,6 +55,12 @@ test "a refusal leaves the schedule as it was" {
   expect yard.schedule == before
 }
 
+test "an arrival can be impossible in one slot of a nearly idle yard, and admitted in the next" {
+  var yard = yard_of(List.filled(100, 100_000))
+  expect yard.arrive(100_000, 100, 100, 10_000_000) == :refused(:no_changeover)
+  expect yard.arrive(100_001, 100, 100, 10_000_000) == :replanned(:doubling(100))
+}
+
 // Keeps its own count of each task's wait, from the dispatcher's visits alone.
 type Watcher { now: Slot = 0, gaps: Map<TaskId, Int> = Map(), within: Map<TaskId, Int> = Map() }
 
