@@ -245,15 +245,12 @@ pub fn Schedule.spare_route(self, now: ChangeSlot, gap: Gap) -> Route? {
   Route { visits: [chosen.first], period }
 }
 
-// The route has one visit in each period, which is spare and comes in time.
-pub spec fn Schedule.has_room_for(self, route: Route, now: Int, gap: Int) -> Bool {
-  from = max(now, @timeline.start + @timeline.lead_in.size)
-  route.lead_in.is_empty()
-    and route.visits.size == 1
-    and from <= route.visits[0] < min(from + route.period, now + gap)
-    and route.period <= gap
+// The route's slots are all spare, and would keep this gap for a task that arrives in `now`.
+pub spec fn Schedule.has_room_for(self, route: Route, now: Slot, gap: Gap) -> Bool {
+  route.is_orderly(now, max(now, @timeline.start + @timeline.lead_in.size))
+    and route.suits(Task { id: 0, gap, waiting_since: now })
     and in_family(@timeline.rotation.lane_count, route.period)
-    and @timeline.rotation.is_always_spare(route.visits[0], route.period)
+    and every slot: Int { not route.has(slot) or @timeline.owner(slot) is none }
 }
 
 // The schedule from `now` on, with one more task in a route that was spare.

@@ -49,3 +49,11 @@ test "carrying on from any slot changes no visit" {
     expect carried.timeline.visit_at(slot) == schedule.timeline.visit_at(slot)
   }
 }
+
+test "a task can be given several spare slots, and a lead-in's" {
+  emptier = Schedule.checked(two_tasks(), two_routes()).without_task(5, 0)
+  route = Route { lead_in: [5], visits: [8, 9], period: 4 }
+  schedule = emptier.with_task(5, Task { id: 9, gap: 3, arrived: 5, waiting_since: 5 }, route)
+  visits = List.filled_by(10, i => schedule.timeline.visit_at(5 + i))
+  expect visits == [9, 8, none, 9, 9, 8, none, 9, 9, 8]
+}

@@ -116,7 +116,7 @@ proof fn rarer_slots_are_spare(rotation: Rotation, first: Int, period: Int, long
   family.family_divides(period, longer)
 }
 
-// If they met, the first visit of the one with the longer period would be both spare and taken.
+// A slot that they shared would be both spare and taken.
 proof fn spare_route_meets_nobody(
   schedule: Schedule,
   route: Route,
@@ -129,16 +129,18 @@ proof fn spare_route_meets_nobody(
   require other.carries_on(schedule.routes[index], now)
   claim route.avoids(other) and other.avoids(route)
 
-  first = route.visits[0]
-  prove every visit in other.visits { not meet(visit, other.period, first, route.period) } by {
-    slot = if other.period < route.period { first } else { visit }
-    family.multiple(route.period, 0)
-    if meet(visit, other.period, first, route.period) {
-      // The slot would be on that task's old route too, so it wouldn't have been spare.
-      timeline.carried_route_is_the_same(other, schedule.routes[index], now, slot)
+  (before, from) =
+    (schedule.routes[index], schedule.timeline.start + schedule.timeline.lead_in.size)
+  timeline.carried_route_is_orderly(other, before, schedule.timeline.start, from, now)
+  prove every slot: Int { not (route.has(slot) and other.has(slot)) } by {
+    if other.has(slot) {
+      timeline.carried_route_is_the_same(other, before, now, slot)
       visited_by_route(schedule, index, slot)
     }
   }
+
+  timeline.separate_routes_avoid(route, other, now, max(now, from))
+  timeline.separate_routes_avoid(other, route, now, max(now, from))
 }
 
 proof fn sound_with(

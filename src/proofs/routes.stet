@@ -33,6 +33,26 @@ pub proof fn falls_on_route(route: Route, start: Int, rotation_start: Int, first
   claim route.has(slot)
 }
 
+// If two visits met, the one with the longer period would be on both routes.
+pub proof fn separate_routes_avoid(route: Route, other: Route, start: Int, rotation_start: Int) {
+  require route.is_orderly(start, rotation_start), other.is_orderly(start, rotation_start)
+  require every slot: Int { not (route.has(slot) and other.has(slot)) }
+  claim route.avoids(other)
+
+  prove every slot in route.lead_in { route.has(slot) and not other.lead_in.has(slot) }
+  prove every first in route.visits {
+    every other_first in other.visits { not meet(first, route.period, other_first, other.period) }
+  } by {
+    if meet(first, route.period, other_first, other.period) {
+      family.meeting_is_mutual(first, route.period, other_first, other.period)
+      family.multiple(max(route.period, other.period), 0)
+      slot = if other.period < route.period { first } else { other_first }
+      falls_on_route(route, start, rotation_start, first, slot)
+      falls_on_route(other, start, rotation_start, other_first, slot)
+    }
+  }
+}
+
 spec fn is_next_repeat(visit: Int, first: Int, period: Int, now: Int) -> Bool {
   divides(period, visit - first)
     and if first >= now { visit == first } else { now <= visit < now + period }
