@@ -8,7 +8,7 @@ import ./rotation
 import ./schedule { Plan }
 import ./search { Order, comes_within }
 import ./task { ChangeSlot, Gap, Slot, Task, max_number }
-import ./timeline { Route, is_followed, keep_pace, rise_between }
+import ./timeline { Route, is_followed, keep_pace, needed_visits, rise_between }
 
 // The order's numbers are indexes of `tasks`. Each slot of its cycle becomes a lane.
 pub fn plan(tasks: [Task], now: ChangeSlot, order: Order) -> Plan {
@@ -93,32 +93,14 @@ fn slots_by_task(order: [Size], start: Slot, task_count: Size) -> List<List<Slot
 // Keeps only the visits that the task needs.
 fn thinned(take route: Route, task: Task) -> Route {
   proved require route.suits(task) and rise_between(route.visits, 0, 3 * max_number)
+  proved require rise_between(route.visits, route.visits[0], route.visits[0] + route.period)
   claim result.suits(task) and is_thinned(old route, result)
 
-  length = route.period
-  visits = needed_visits(route.visits, task.gap, length)
+  // The first is always kept, since a wait from before the rotation may rely on it.
+  (first, length) = (route.visits[0], route.period)
+  visits = [first] + needed_visits(first, route.visits[1..], first + length, task.gap)
 
   // A task that needs just one visit in a pass may not need every pass.
   period = if visits.size == 1 { rotation.round_down(task.gap, length) } else { length }
   Route { lead_in: take route.lead_in, visits, period }
-}
-
-// Drops each visit whose neighbors are within a gap of each other. The first is always kept, since
-// a wait from before the rotation may rely on it.
-fn needed_visits(visits: [Slot], gap: Gap, length: Gap) -> List<Slot> {
-  proved require visits.size > 0 and rise_between(visits, 0, 3 * max_number)
-  proved require keep_pace(visits[0], visits, visits[0] + length, gap)
-  claim result.size > 0 and result[0] == visits[0] and every slot in result { visits.has(slot) }
-  claim rise_between(result, 0, 3 * max_number)
-  claim keep_pace(visits[0], result, visits[0] + length, gap)
-
-  var needed: List<Slot> = [visits[0]]
-  for at in 1..visits.size {
-    invariant keep_pace(visits[0], needed, visits.get(at) else (visits[0] + length), gap)
-
-    next = visits.get(at + 1) else (visits[0] + length)
-    if next - needed[needed.size - 1] > gap { needed.push(visits[at]) }
-  }
-
-  needed
 }

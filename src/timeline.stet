@@ -43,6 +43,36 @@ pub spec fn keep_pace(previous: Int, slots: [Int], next: Int, gap: Int) -> Bool 
   }
 }
 
+// The visits on either side of each slot are more than a gap apart.
+pub spec fn are_all_needed(previous: Int, slots: [Int], next: Int, gap: Int) -> Bool {
+  every at in 0..slots.size {
+    (if at + 1 < slots.size { slots[at + 1] } else { next })
+        - (if at > 0 { slots[at - 1] } else { previous })
+      > gap
+  }
+}
+
+// Of the visits between `previous` and `next`, drops each whose neighbors are within a gap of each
+// other.
+pub fn needed_visits(previous: Int, visits: [Slot], next: Slot, gap: Gap) -> List<Slot> {
+  proved require -1 <= previous < next <= 5 * max_number
+  proved require rise_between(visits, previous + 1, next) and keep_pace(previous, visits, next, gap)
+  claim rise_between(result, previous + 1, next) and every slot in result { visits.has(slot) }
+  claim keep_pace(previous, result, next, gap) and are_all_needed(previous, result, next, gap)
+
+  var needed = List<Slot>()
+  for at, visit in visits {
+    invariant rise_between(needed, previous + 1, visits.get(at) else next)
+    invariant keep_pace(previous, needed, visits.get(at) else next, gap)
+    invariant are_all_needed(previous, needed, visits.get(at) else next, gap)
+
+    following = visits.get(at + 1) else next
+    if following - (needed.last() else previous) > gap { needed.push(visit) }
+  }
+
+  needed
+}
+
 // No wait is too long, in the lead-in, in the rotation or across its end.
 pub spec fn Route.suits(self, task: Task) -> Bool {
   first = @visits.first() else return false

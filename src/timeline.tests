@@ -42,3 +42,8 @@ test "a route can't claim a shorter period than its leaf has" {
   expect timeline.keeps(Task { id: 1, gap: 4 }, Route { visits: [0], period: 4 })
   expect not timeline.keeps(Task { id: 1, gap: 4 }, Route { visits: [0], period: 2 })
 }
+
+test "a visit is dropped if its neighbors are within a gap of each other" {
+  expect needed_visits(-1, [0, 1, 2, 4, 5, 7], 8, 3) == [2, 5]
+  expect needed_visits(-1, [0, 1], 2, 3) == []
+}
