@@ -48,3 +48,12 @@ pub fn all_positions(gaps: [Int]) -> List<List<Int>> {
 pub fn after_visit(gaps: [Int], position: [Int], visited: Int) -> List<Int> {
   List.filled_by(gaps.size, task => if task == visited { gaps[task] } else { position[task] - 1 })
 }
+
+// Whether every window of the gap's length, from `from` until just before `until`, has a visit.
+pub fn fills_windows(from: Int, until: Int, gap: Int, is_visit: fn(Int) -> Bool) -> Bool {
+  for start in from..=until - gap {
+    if not List.filled_by(gap, offset => is_visit(start + offset)).has(true) { return false }
+  }
+
+  true
+}

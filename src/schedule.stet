@@ -1,7 +1,7 @@
 // A timeline that's safe for all of its tasks. The only way to get one is to have a plan checked.
 part proofs/carrying_on, proofs/schedule
 
-import ./deadlines { are_waiting, gaps_of, position_of }
+import ./deadlines { Horizon, are_waiting, gaps_of, position_of }
 import ./family { divides, in_family, meet }
 import ./load
 import ./rotation { Beat, Rotation, SpareRun }
@@ -243,6 +243,15 @@ pub fn Schedule.spare_route(self, now: ChangeSlot, gap: Gap) -> Route? {
   period = rotation.round_down(gap, chosen.period)
   proof rarer_slots_are_spare(@timeline.rotation, chosen.first, chosen.period, period)
   Route { visits: [chosen.first], period }
+}
+
+// From the slot `now` on, every window of this gap has a spare slot.
+pub spec fn Schedule.spare_slots_serve(self, now: Int, gap: Int) -> Bool {
+  every later: Horizon { later.slots < 0 or @has_spare_slot(now + later.slots, gap) }
+}
+
+pub spec fn Schedule.has_spare_slot(self, from: Int, gap: Int) -> Bool {
+  any slot in from..from + gap { @timeline.owner(slot) is none }
 }
 
 // The route's slots are all spare, and would keep this gap for a task that arrives in `now`.

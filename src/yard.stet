@@ -97,6 +97,12 @@ pub fn Yard.arrive(edit self, now: ChangeSlot, id: TaskId, gap: Gap, effort: Siz
     == (is_new and load.needs_more_than_all(gaps_of(before.tasks) + [gap]))
   claim if result is :refused(:out_of_effort) { planner.has_tried_everything() }
 
+  // Nobody is turned away while the spare slots would do, unless there are too many to look at.
+  spec lead_in_left = max(before.timeline.start + before.timeline.lead_in.size - now, 0)
+  claim if result is :refused(_) and lead_in_left + before.length() <= 1_000_000 {
+    not before.spare_slots_serve(now, gap)
+  }
+
   // Taking spare slots moves nobody.
   claim if result is :took_spare {
     every slot: Slot {

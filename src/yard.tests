@@ -1,6 +1,7 @@
 import random
 import ./dispatcher { Dispatcher }
-import ./model { fresh_tasks, load_is_at_most, safe_positions }
+import ./model { fills_windows, fresh_tasks, load_is_at_most, safe_positions }
+import ./timeline { Route }
 
 fn yard_of(gaps: [Int]) -> Yard { Yard.open(fresh_tasks(gaps), 100_000).0 }
 
@@ -132,6 +133,61 @@ test "nobody waits beyond their gap as tasks come and go" (seed: u64) {
 test "nor in a large yard that's full" {
   set_time_limit(120s)
   churn(2, ids: 300, longest: 400, steps: 3000, (_, _, _) => {})
+}
+
+// Offers a newcomer to a yard, and judges the answer by looking at each slot in turn.
+fn Yard.judged_arrival(edit self, now: Slot, id: TaskId, gap: Gap, effort: Size) -> Arrival {
+  before = copy @schedule
+  arrival = @arrive(now, id, gap, effort)
+  end = max(now, before.timeline.rotation_start()) + before.length() + gap
+  if arrival is :refused(_) {
+    expect not fills_windows(now, end, gap, slot => before.timeline.visit_at(slot) is none)
+  }
+
+  if arrival is :took_spare {
+    for slot in now..end {
+      (was, visit) = (before.timeline.visit_at(slot), @schedule.timeline.visit_at(slot))
+      expect visit == was or (visit == id and was is none)
+    }
+
+    route = @schedule.routes[@schedule.routes.size - 1]
+    expect_no_slot_to_spare(route, now, gap)
+    expect before.spare_route(now, gap) == route or before.length() % route.period == 0
+  }
+
+  arrival
+}
+
+fn expect_no_slot_to_spare(route: Route, now: Slot, gap: Gap) {
+  expect keeps_gap_without(route, none, now, gap)
+  for dropped in route.lead_in + route.visits {
+    expect not keeps_gap_without(route, dropped, now, gap)
+  }
+}
+
+fn keeps_gap_without(route: Route, dropped: Slot?, now: Slot, gap: Gap) -> Bool {
+  fills_windows(now, route.visits[0] + 2 * route.period + gap, gap, slot => {
+    route.lead_in.any(early => early != dropped and early == slot) or route.visits.any(first => {
+      first != dropped and slot >= first and (slot - first) % route.period == 0
+    })
+  })
+}
+
+// With so little effort, many arrivals are undecided, and many others bring a lead-in.
+test "a newcomer is admitted if the spare slots would serve it, and takes no more than it needs" (
+  seed: u64,
+) {
+  var rng = random.new(seed), yard = yard_of([]), watcher = Watcher {}
+  for _ in 0..100 {
+    watcher.watch(yard, rng.below(3) * rng.below(3))
+    (id, gap, effort) = (TaskId(rng.below(14)), 3 + rng.below(14), 1000 * rng.below(2))
+    if watcher.gaps.swap_remove(id) is not none {
+      expect yard.leave(watcher.now, id)
+    } else if yard.judged_arrival(watcher.now, id, gap, effort) is :took_spare | :replanned(_) {
+      watcher.gaps[id] = gap
+      watcher.within[id] = gap
+    }
+  }
 }
 
 // The 3,000 fall due one after another just as the newcomer arrives, so its period has to be longer
