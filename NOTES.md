@@ -1,10 +1,7 @@
 # Notes
 
 ## Open questions
-- Should an arrival be able to use several spare slots together, or a lead-in's? It can't, so in a
-  searched rotation even a like-for-like swap can be refused as undecided, although the slots that
-  were just freed would do. Try gaps of 10 11 12 15 16 17 18 18 20 20 22 39 41 42 51 53 53 63 66 73,
-  and swap the last for another 73 in slot 225. Using those slots would admit it and move nobody.
+None.
 
 ## Rules that must always hold
 1. No admitted container goes unchecked for a whole gap, including across the rotation's end.
@@ -14,6 +11,9 @@
 5. A set that needs more than all the slots is called impossible, however slight the excess.
 6. Nothing is called impossible that could be done. A search that runs out of effort says undecided.
 7. A container that has left is never visited, and its leaving moves no other.
+8. No newcomer is refused when the spare slots would serve it, so long as the lead-in and the
+   rotation together are no longer than 1,000,000 slots.
+9. A container that takes spare slots moves nobody, and has no slot that it could do without.
 
 ## Other rules
 - A set that needs no more than all the slots, such as gaps of 2, 3 and 100, is called impossible

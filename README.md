@@ -35,16 +35,21 @@ A gap of 3 means that any 3 slots in a row have a visit. Numbers can have up to 
 ## How it decides
 1. A departure frees its slots, and nobody else moves. Nor does anybody move if an arrival can take
    one spare slot of the rotation: one whose row in the table repeats at least as often as the
-   newcomer's gap, and that comes up in time. Rarer spare slots are never put together, and a
-   lead-in's aren't used. So beside `a 120`, a gap of 120 takes a spare slot, but a gap of 60 doesn't.
+   newcomer's gap, and that comes up in time. So beside `a 120`, a gap of 120 takes a spare slot,
+   but a gap of 60 goes on to the next step.
 2. Otherwise the whole yard is planned again, and any task may move. A set whose shares 1/gap
    add up to more than 1 is **impossible**.
 3. The gaps are rounded down to a doubling family, such as 3, 6, 12, with first visits that respect
    the waits that have already begun. With many varied gaps, this works up to about 70% of the slots.
    In a large yard, `--effort N` limits how many families are tried.
 4. If that finds no plan, it searches. That suits up to about 20 tasks. If every order of visits
-   fails, the answer is **impossible**. If `--effort N` runs out first, it's **undecided**. The
+   fails, the answer is **impossible**. The search stops when `--effort N` runs out. The
    default, 10000000, takes about a second and up to about 200 MB, and both grow in step with N.
+5. If the effort ran out, an arrival tries the spare slots together, a lead-in's included. They will
+   do if every window of its gap has one. It takes only those that it needs, and nobody moves:
+   `in spare slots: once in 6 9, then every 8 from slots 15 18`. This is tried when what's left of
+   the lead-in and the rotation together are at most 1,000,000 slots long.
+6. Otherwise the answer is **undecided**.
 
 Rotations don't spread their visits out. Rounding puts them in a row, so their deadlines come in a
 row too, and an arrival can be impossible in one slot of a nearly idle yard and admitted in the

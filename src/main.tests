@@ -452,11 +452,12 @@ fn random_yard(seed: u64) -> (Text, Int) {
 
 test "run does what plan printed, and that visits everyone in every window" (seed: u64)
     with scenarios {
+  effort = each(300, 20_000)
   (input, last_slot) = random_yard(seed)
   end = last_slot + 150
   with_tool(() => {
-    plan = run_command("plan --effort 20000", input: input)
-    run = run_command("run --effort 20000 --slots {end}", input: input)
+    plan = run_command("plan --effort {effort}", input: input)
+    run = run_command("run --effort {effort} --slots {end}", input: input)
     expected = reader.follow(plan.stdout, end)
     expect run.stdout == List.filled_by(end, slot => "{slot} {expected.visits[slot]}\n").join("")
     expect run.exit_code == plan.exit_code

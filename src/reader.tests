@@ -25,7 +25,7 @@ type Reader {
 }
 
 fn number(word: Str) -> Int {
-  word.trim_chars(ascii_set(":)")).to_int() else panic("not a number")
+  word.trim_chars(ascii_set(":),")).to_int() else panic("not a number")
 }
 
 // No event in the plan may come after `end`.
@@ -40,7 +40,7 @@ pub fn follow(plan: Str, end: Int) -> Reading {
       ["slot", now, name, "(gap", gap, "admitted,", ..] => {
         reader.reading.stays.push(Stay { name, gap: number(gap), from: number(now), until: end })
         if words[6] == "in" {
-          reader.rows.push(Row { name, period: number(words[10]), first: number(words[13]) })
+          reader.add_spare_slots(name, words[9..])
         } else {
           reader.forget_table()
         }
@@ -88,6 +88,21 @@ pub fn follow(plan: Str, end: Int) -> Reading {
   reader.check_summary()
   reader.advance(end)
   take reader.reading
+}
+
+// The words are such as "once in 6 9, then every 8 from slots 15 17".
+fn Reader.add_spare_slots(edit self, name: Str, words: [Str]) {
+  at = words.find("every") else panic("spare slots that don't repeat")
+  if at > 0 {
+    expect words[..2] == ["once", "in"] and words[at - 1] == "then"
+    for slot in words[2..at - 1] { @lead_in[number(slot)] = name }
+  }
+
+  firsts = words[at + 4..].map(number)
+  expect firsts.is_sorted() and words[at + 3] == if firsts.size == 1 { "slot" } else { "slots" }
+  for first in firsts {
+    @rows.push(Row { name, period: number(words[at + 1]), first })
+  }
 }
 
 fn names_in(rows: [Row], slot: Int) -> List<Text> {

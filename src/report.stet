@@ -5,6 +5,7 @@ import ./planner { Method, Refusal }
 import ./rotation { SpareRun }
 import ./schedule { Schedule }
 import ./task { Gap, Slot, TaskId }
+import ./timeline { Route }
 import ./yard { Arrival }
 
 // A longer rotation isn't spelled out slot by slot. Its table still says all that it does.
@@ -33,14 +34,17 @@ pub fn arrival(
 ) -> Text {
   heading = arrival_heading(now, name, gap)
   match answer {
-    :took_spare => {
-      route = schedule.routes[schedule.routes.size - 1]
-      "{heading} admitted, in spare slots: every {route.period} from slot {slot_list(route.visits)}\n"
-    }
+    :took_spare => "{heading} admitted, in spare slots: {route_text(schedule.routes[schedule.routes.size - 1])}\n"
     :replanned(how) => "{heading} admitted, {method(how)}\n" + rotation_lines(schedule, names)
     :refused(refusal) => refused_arrival(now, name, gap, refusal)
     :already_there => repeated_arrival(now, name, gap)
   }
+}
+
+fn route_text(route: Route) -> Text {
+  once = if route.lead_in.is_empty() { "" } else { "once in {slot_list(route.lead_in)}, then " }
+  noun = if route.visits.size == 1 { "slot" } else { "slots" }
+  "{once}every {route.period} from {noun} {slot_list(route.visits)}"
 }
 
 pub fn refused_arrival(now: Slot, name: Str, gap: Gap, refusal: Refusal) -> Text {

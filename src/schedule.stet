@@ -268,6 +268,7 @@ pub fn Schedule.with_task(self, now: ChangeSlot, task: Task, route: Route) -> Sc
   proved require @has_room_for(route, now, task.gap)
     and every other in @tasks { other.id != task.id }
   claim result.timeline.start == now and result.tasks == @standing_at(now) + [task]
+  claim result.routes.last() == route
   claim every index, kept in @tasks { @hands_over(kept, result.tasks[index], now) }
   claim every slot: Slot {
     if slot >= now {
@@ -334,6 +335,11 @@ pub fn Schedule.length(self) -> Gap {
   var length = @timeline.rotation.lane_count
   for route in @routes { length = max(length, route.period) }
   length
+}
+
+// How many slots there are in what's left of the lead-in, and in one length of the rotation.
+pub fn Schedule.span_from(self, now: ChangeSlot) -> Int {
+  max(@timeline.rotation_start() - now, 0) + @length()
 }
 
 // How many of the slots in one length of the rotation are spare.

@@ -80,6 +80,17 @@ pub spec fn Route.suits(self, task: Task) -> Bool {
     and keep_pace(first, @visits, first + @period, task.gap)
 }
 
+// Without any one of its listed slots, it wouldn't suit a task that arrives in `now` with this gap.
+pub spec fn Route.is_lean(self, now: Slot, gap: Gap) -> Bool {
+  task = Task { id: 0, gap, waiting_since: now }
+  (every at in 0..@lead_in.size {
+    not Route { ..self, lead_in: @lead_in.without(at) }.suits(task)
+  })
+    and every at in 0..@visits.size {
+      not Route { ..self, visits: @visits.without(at) }.suits(task)
+    }
+}
+
 pub spec fn Route.avoids(self, other: Route) -> Bool {
   (every slot in @lead_in { not other.lead_in.has(slot) }) and every first in @visits {
     every other_first in other.visits { not meet(first, @period, other_first, other.period) }

@@ -6,6 +6,7 @@ import ./load
 import ./planner { Method, Refusal }
 import ./rotation
 import ./schedule { Schedule }
+import ./spare_slots
 import ./task { ChangeSlot, Gap, Slot, Task, TaskId }
 import ./timeline { Timeline }
 
@@ -74,7 +75,7 @@ pub type Arrival = took_spare | replanned(Method) | refused(Refusal) | already_t
 
 // Admits a task whose wait begins in the slot `now`, as the last of the schedule's tasks. It gets
 // a spare slot if one comes up often enough by itself, and otherwise the whole yard is planned
-// again.
+// again. If that's undecided, the spare slots are tried together.
 pub fn Yard.arrive(edit self, now: ChangeSlot, id: TaskId, gap: Gap, effort: Size) -> Arrival {
   proved require now >= @schedule.timeline.start
   spec before = old @schedule
@@ -111,6 +112,13 @@ pub fn Yard.arrive(edit self, now: ChangeSlot, id: TaskId, gap: Gap, effort: Siz
     }
   }
 
+  // It takes none that it could do without, and only puts them together as a last resort.
+  claim if result is :took_spare {
+    @schedule.routes.last() is some(route) and route.is_lean(now, gap)
+  }
+
+  claim before spare_slots.together(_, _, _) { planner.has_tried_everything() }
+
   if @schedule.tasks.any(task => task.id == id) { return :already_there }
   newcomer = Task { id, gap, arrived: now, waiting_since: now }
   prove gaps_of(@schedule.standing_at(now) + [newcomer]) == gaps_of(@schedule.tasks) + [gap]
@@ -121,7 +129,13 @@ pub fn Yard.arrive(edit self, now: ChangeSlot, id: TaskId, gap: Gap, effort: Siz
   }
 
   tasks = @schedule.tasks_at(now) + [newcomer]
-  planned = planner.plan(tasks, now, effort) catch refusal { return :refused(refusal) }
+  planned = planner.plan(tasks, now, effort) catch refusal {
+    if refusal is not :out_of_effort { return :refused(refusal) }
+    route = spare_slots.together(@schedule, now, gap) else return :refused(refusal)
+    @change_over(@schedule.with_task(now, newcomer, route))
+    return :took_spare
+  }
+
   @change_over(take planned.schedule)
   :replanned(planned.method)
 }

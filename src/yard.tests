@@ -39,7 +39,7 @@ test "an arrival that no spare slot suits brings a new rotation" {
   expect yard.arrive(3, 2, 3, 0) == :replanned(:doubling(3))
 }
 
-test "spare slots that are each too rare aren't put together, so others may move" {
+test "rounding comes before putting spare slots together, so others may move" {
   var patient = yard_of([120]), hurried = yard_of([120])
   expect patient.arrive(1, 1, 120, 0) == :took_spare and patient.visits(120, 3) == "01-"
   expect hurried.arrive(1, 1, 60, 0) == :replanned(:doubling(60))
@@ -194,6 +194,7 @@ test "a newcomer is admitted if the spare slots would serve it, and takes no mor
 // than that. The other 40 bring as many lighter families, in all of which it's too short.
 test "a light yard admits an arrival that only one of its heavier families suits" {
   var yard = yard_of(List.filled(3000, 32_000) + List.filled_by(40, below => 32 * (1999 - below)))
-  expect yard.arrive(32_000, 3040, 3300, 100_000) == :refused(:out_of_effort)
+  var hurried = copy yard
+  expect hurried.arrive(32_000, 3040, 3300, 100_000) == :took_spare
   expect yard.arrive(32_000, 3040, 3300, 10_000_000) == :replanned(:doubling(3300))
 }

@@ -1,0 +1,30 @@
+import ./schedule { Plan }
+
+// One task has the rotation's first slot, and the lead-in is all spare.
+fn nearly_idle(lead_in: Size, length: Gap) -> Schedule {
+  routes: List<Route> = [Route { visits: [lead_in], period: length }]
+  plan = Plan { start: 0, rotation_start: lead_in, origin: lead_in, lane_count: length, routes }
+  Schedule.checked([Task { id: 0, gap: lead_in + length }], plan)
+}
+
+test "the limit is a million slots, in the rotation and in what's left of the lead-in" {
+  expect together(nearly_idle(0, 1_000_000), 0, 400_000)?.visits == [399_999, 799_999, 999_999]
+  expect together(nearly_idle(0, 1_000_001), 0, 400_000) is none
+  expect together(nearly_idle(10, 999_991), 0, 400_000) is none
+  expect together(nearly_idle(10, 999_991), 1, 400_000) is not none
+}
+
+test "the wait across the rotation's end counts" {
+  expect together(nearly_idle(0, 4), 1, 1) is none
+  expect together(nearly_idle(0, 4), 1, 2) == Route { visits: [1, 3], period: 4 }
+}
+
+test "a lead-in's spare slots won't do if the rotation has none" {
+  expect together(nearly_idle(10, 1), 0, 1000) is none
+}
+
+test "a lead-in's slots are only taken as they're needed" {
+  schedule = nearly_idle(8, 2)
+  expect together(schedule, 0, 4) == Route { lead_in: [3, 7], visits: [9], period: 2 }
+  expect together(schedule, 0, 10) == Route { visits: [9], period: 2 }
+}
