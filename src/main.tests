@@ -431,6 +431,19 @@ test "an arrival can take a lead-in's spare slots" with scenarios {
   })
 }
 
+test "a swap is admitted however long the rotation is" with scenarios {
+  with_tool(() => {
+    input = two_of_five_leave
+      + "at 5 leave e\nat 5 arrive slow 100000000\nat 6 leave f\nat 9 arrive g 3\n"
+    result = run_command("plan --effort 0", input: input)
+    expect result.stdout.lines().filter(line => line.starts_with("slot")).last_items(2) == [
+      "slot 6: f left, which makes 50331647 of every 83886080 slots spare",
+      "slot 9: g (gap 3) admitted, in spare slots: every 5 from slots 11 13",
+    ]
+    expect result.exit_code == 0
+  })
+}
+
 // Returns a yard's description, and its last slot.
 fn random_yard(seed: u64) -> (Text, Int) {
   var rng = random.new(seed), text = "", slot = 0
