@@ -190,6 +190,35 @@ test "a newcomer is admitted if the spare slots would serve it, and takes no mor
   }
 }
 
+// While one of the first three tasks is in the yard, the rotation has billions of slots.
+test "until another is admitted, whoever left makes room for any gap that's as long" (seed: u64) {
+  var rng = random.new(seed), yard = yard_of([]), watcher = Watcher {}, vacated = List<Int>()
+  for _ in 0..300 {
+    watcher.watch(yard, rng.below(3) * rng.below(3))
+    (id, effort) = (TaskId(rng.below(16)), 1000 * rng.below(2))
+    if watcher.gaps.swap_remove(id) is some(left) {
+      expect yard.leave(watcher.now, id)
+      vacated.push(left)
+      continue
+    }
+
+    gap = if id < 3 { 1 << (32 + rng.below(28)) } else { 3 + rng.below(14) }
+    arrival = yard.arrive(watcher.now, id, gap, effort)
+    if arrival is :refused(_) {
+      expect vacated.all(left => left > gap)
+      continue
+    }
+
+    if arrival is :took_spare and id >= 3 {
+      expect_no_slot_to_spare(yard.schedule.routes[watcher.gaps.size], watcher.now, gap)
+    }
+
+    watcher.gaps[id] = gap
+    watcher.within[id] = gap
+    vacated.clear()
+  }
+}
+
 // The 3,000 fall due one after another just as the newcomer arrives, so its period has to be longer
 // than that. The other 40 bring as many lighter families, in all of which it's too short.
 test "a light yard admits an arrival that only one of its heavier families suits" {
