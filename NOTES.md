@@ -13,7 +13,9 @@ None.
 7. A container that has left is never visited, and its leaving moves no other.
 8. No newcomer is refused when the spare slots would serve it, so long as the lead-in and the
    rotation together are no longer than 1,000,000 slots.
-9. A container that takes spare slots moves nobody, and has no slot that it could do without.
+9. Once a container has left, and until another is admitted, a newcomer whose gap is as long or
+   longer is never refused, however long the rotation is.
+10. A container that takes spare slots moves nobody, and has no slot that it could do without.
 
 ## Other rules
 - A set that needs no more than all the slots, such as gaps of 2, 3 and 100, is called impossible

@@ -48,7 +48,9 @@ A gap of 3 means that any 3 slots in a row have a visit. Numbers can have up to 
 5. If the effort ran out, an arrival tries the spare slots together, a lead-in's included. They will
    do if every window of its gap has one. It takes only those that it needs, and nobody moves:
    `in spare slots: once in 6 9, then every 8 from slots 15 18`. This is tried when what's left of
-   the lead-in and the rotation together are at most 1,000,000 slots long.
+   the lead-in and the rotation together are at most 1,000,000 slots long. A swap has no such
+   limit: once a task has left, and until another is admitted, its slots are there for any gap that's
+   as long as its own.
 6. Otherwise the answer is **undecided**.
 
 Rotations don't spread their visits out. Rounding puts them in a row, so their deadlines come in a

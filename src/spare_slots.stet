@@ -9,23 +9,39 @@ import ./timeline { Route, keep_pace, needed_visits, rise_between }
 // The most slots, in a lead-in and a rotation together, that are looked at one by one.
 const longest_scan = 1_000_000
 
+// The slots that a task left behind, which keep its gap or any longer one.
+pub data Vacancy { gap: Gap, route: Route }
+
+pub spec fn Vacancy.is_open_in(self, schedule: Schedule) -> Bool {
+  schedule.has_room_for(@route, schedule.timeline.start, @gap)
+}
+
 // A route for a task that arrives in the slot `now`, with just the spare slots that it needs.
-pub fn together(schedule: Schedule, now: ChangeSlot, gap: Gap) -> Route? {
+pub fn together(schedule: Schedule, vacancy: Vacancy?, now: ChangeSlot, gap: Gap) -> Route? {
   proved require now >= schedule.timeline.start
+  proved require if vacancy is some(left) { left.is_open_in(schedule) }
   claim if result is some(route) {
-    schedule.has_room_for(route, now, gap)
-      and route.is_lean(now, gap)
-      and route.period == schedule.length()
+    schedule.has_room_for(route, now, gap) and route.is_lean(now, gap)
   }
 
+  claim if vacancy is some(left) and left.gap <= gap { result is not none }
   claim if result is none and schedule.span_from(now) <= longest_scan {
     not schedule.spare_slots_serve(now, gap)
   }
 
-  if schedule.span_from(now) > longest_scan { return none }
-  all = try all_spare(schedule, now, gap)
-  route = trimmed(all, now, gap, proof_only(max(now, schedule.timeline.rotation_start())))
-  route
+  spec rotation_start = max(now, schedule.timeline.rotation_start())
+  can_scan = schedule.span_from(now) <= longest_scan
+
+  // A vacancy needs no scan, however long the rotation is. But the rotation may have got shorter
+  // when its task left, and a scan then keeps it so.
+  if vacancy is some(left) and left.gap <= gap {
+    if left.route.period <= schedule.length() or not can_scan {
+      return trimmed(left.route.from(now), now, gap, proof_only(rotation_start))
+    }
+  }
+
+  if not can_scan { return none }
+  trimmed(try all_spare(schedule, now, gap), now, gap, proof_only(rotation_start))
 }
 
 // The route that has every spare slot from `now` on, if that keeps the gap.

@@ -6,12 +6,20 @@ import ./load
 import ./planner { Method, Refusal }
 import ./rotation
 import ./schedule { Schedule }
-import ./spare_slots
+import ./spare_slots { Vacancy }
 import ./task { ChangeSlot, Gap, Slot, Task, TaskId }
 import ./timeline { Timeline }
 
-// `past` has each timeline that has been replaced, oldest first. Only the proofs use it.
-pub type Yard { pub readonly schedule: Schedule, past: ProofOnly<List<Timeline>> = proof_only([]) }
+// Of the tasks that have left since the last admission, `vacancy` has the slots of the one with the
+// shortest gap. `past` has each timeline that has been replaced, oldest first, for the proofs
+// alone.
+pub type Yard {
+  pub readonly schedule: Schedule,
+  vacancy: Vacancy? = none,
+  past: ProofOnly<List<Timeline>> = proof_only([]),
+}
+  claim if @vacancy is some(left) { left.is_open_in(@schedule) }
+
   // From its arrival on, through every changeover, no task goes a whole gap without a visit.
   claim every task in @schedule.tasks { is_always_served(@past, @schedule.timeline, task) }
   claim every task in @schedule.tasks { has_true_wait(@past, @schedule.timeline, task) }
@@ -104,6 +112,9 @@ pub fn Yard.arrive(edit self, now: ChangeSlot, id: TaskId, gap: Gap, effort: Siz
     not before.spare_slots_serve(now, gap)
   }
 
+  // Nor is anybody, in a rotation of any length, if a departure has made room.
+  claim if (old self).has_vacancy_for(gap) { result is not :refused(_) }
+
   // Taking spare slots moves nobody.
   claim if result is :took_spare {
     every slot: Slot {
@@ -117,7 +128,7 @@ pub fn Yard.arrive(edit self, now: ChangeSlot, id: TaskId, gap: Gap, effort: Siz
     @schedule.routes.last() is some(route) and route.is_lean(now, gap)
   }
 
-  claim before spare_slots.together(_, _, _) { planner.has_tried_everything() }
+  claim before spare_slots.together(_, _, _, _) { planner.has_tried_everything() }
 
   if @schedule.tasks.any(task => task.id == id) { return :already_there }
   newcomer = Task { id, gap, arrived: now, waiting_since: now }
@@ -131,7 +142,7 @@ pub fn Yard.arrive(edit self, now: ChangeSlot, id: TaskId, gap: Gap, effort: Siz
   tasks = @schedule.tasks_at(now) + [newcomer]
   planned = planner.plan(tasks, now, effort) catch refusal {
     if refusal is not :out_of_effort { return :refused(refusal) }
-    route = spare_slots.together(@schedule, now, gap) else return :refused(refusal)
+    route = spare_slots.together(@schedule, @vacancy, now, gap) else return :refused(refusal)
     @change_over(@schedule.with_task(now, newcomer, route))
     return :took_spare
   }
@@ -159,9 +170,22 @@ pub fn Yard.leave(edit self, now: ChangeSlot, id: TaskId) -> Bool {
     }
   }
 
+  // It makes room for any gap that's as long as its own, and takes away no room that there was.
+  claim every gap: Gap {
+    is_as_long = any task in old @schedule.tasks { task.id == id and task.gap <= gap }
+    if is_as_long or (old self).has_vacancy_for(gap) { @has_vacancy_for(gap) }
+  }
+
   index = @schedule.tasks.find_where(task => task.id == id) else return false
-  @change_over(@schedule.without_task(now, index))
+  freed = Vacancy { gap: @schedule.tasks[index].gap, route: @schedule.routes[index] }
+  best = if @vacancy is some(earlier) and earlier.gap < freed.gap { earlier } else { freed }
+  vacancy = Vacancy { gap: best.gap, route: best.route.from(now) }
+  @change_over(@schedule.without_task(now, index), vacancy)
   true
+}
+
+pub spec fn Yard.has_vacancy_for(self, gap: Int) -> Bool {
+  @vacancy is some(left) and left.gap <= gap
 }
 
 // Whether a task is in the yard, on the terms that it was admitted with.
@@ -172,10 +196,11 @@ pub spec fn Yard.holds(self, task: Task) -> Bool {
 }
 
 // Every change of schedule goes through here.
-fn Yard.change_over(edit self, take next: Schedule) {
+fn Yard.change_over(edit self, take next: Schedule, take vacancy: Vacancy? = none) {
   proved require next.timeline.start >= @schedule.timeline.start
   proved require every task in next.tasks { may_join(@schedule, task, next.timeline.start) }
-  claim @schedule == old next
+  proved require if vacancy is some(left) { left.is_open_in(next) }
+  claim @schedule == old next and @vacancy == old vacancy
   claim every slot in 0..@schedule.timeline.start { @owner(slot) == (old self).owner(slot) }
 
   // The new schedule serves each window that begins in a task's current wait or later. An earlier
@@ -187,7 +212,7 @@ fn Yard.change_over(edit self, take next: Schedule) {
     changeover_keeps_gap(self, next, task)
   }
 
-  self = Yard { schedule: next, past: proof_only(@past + [@schedule.timeline]) }
+  self = Yard { schedule: next, vacancy, past: proof_only(@past + [@schedule.timeline]) }
 }
 
 // A task either arrives now, or brings its wait with it from the old schedule.
