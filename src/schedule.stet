@@ -1,5 +1,5 @@
 // A timeline that's safe for all of its tasks. The only way to get one is to have a plan checked.
-part proofs/carrying_on, proofs/schedule
+part proofs/carrying_on, proofs/room, proofs/schedule
 
 import ./deadlines { Horizon, are_waiting, gaps_of, position_of }
 import ./family { divides, in_family, meet }
@@ -90,6 +90,8 @@ pub fn Schedule.checked(take tasks: List<Task>, take plan: Plan) -> Schedule {
   proved require plan.is_sound(tasks) and have_own_ids(tasks)
   claim result.tasks == old tasks and result.timeline.start == old plan.start
   claim result.routes == old plan.routes
+  claim result.timeline.start + result.timeline.lead_in.size == old plan.rotation_start
+  claim result.timeline.rotation.lane_count == old plan.lane_count
   claim never panics except [rotation.distance_of]
 
   timeline = lay_out(tasks, plan)
@@ -245,13 +247,17 @@ pub fn Schedule.spare_route(self, now: ChangeSlot, gap: Gap) -> Route? {
   Route { visits: [chosen.first], period }
 }
 
-// From the slot `now` on, every window of this gap has a spare slot.
+// From the slot `now` on, every window of this gap has a slot that's on nobody's route.
 pub spec fn Schedule.spare_slots_serve(self, now: Int, gap: Int) -> Bool {
   every later: Horizon { later.slots < 0 or @has_spare_slot(now + later.slots, gap) }
 }
 
 pub spec fn Schedule.has_spare_slot(self, from: Int, gap: Int) -> Bool {
-  any slot in from..from + gap { @timeline.owner(slot) is none }
+  any slot in from..from + gap { @is_spare(slot) }
+}
+
+pub spec fn Schedule.is_spare(self, slot: Int) -> Bool {
+  every route in @routes { not route.has(slot) }
 }
 
 // The route's slots are all spare, and would keep this gap for a task that arrives in `now`.
@@ -300,6 +306,7 @@ pub fn Schedule.with_task(self, now: ChangeSlot, task: Task, route: Route) -> Sc
 pub fn Schedule.without_task(self, now: ChangeSlot, index: Size) -> Schedule {
   proved require now >= @timeline.start and index < @tasks.size
   claim result.timeline.start == now and result.tasks == @standing_at(now).without(index)
+  claim result.has_shape_of(self)
   claim every at, kept in result.tasks {
     @hands_over(@tasks[if at < index { at } else { at + 1 }], kept, now)
   }
@@ -330,8 +337,19 @@ pub fn Schedule.without_task(self, now: ChangeSlot, index: Size) -> Schedule {
   next
 }
 
+// It has the same lanes, and what's left of the same lead-in.
+pub spec fn Schedule.has_shape_of(self, earlier: Schedule) -> Bool {
+  @timeline.rotation.lane_count == earlier.timeline.rotation.lane_count
+    and @timeline.start + @timeline.lead_in.size
+      == max(@timeline.start, earlier.timeline.start + earlier.timeline.lead_in.size)
+}
+
 // The number of slots after which the whole rotation repeats.
 pub fn Schedule.length(self) -> Gap {
+  claim result == @timeline.rotation.lane_count or any route in @routes { route.period == result }
+  claim result >= @timeline.rotation.lane_count
+    and every route in @routes { route.period <= result }
+
   var length = @timeline.rotation.lane_count
   for route in @routes { length = max(length, route.period) }
   length

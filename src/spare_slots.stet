@@ -4,7 +4,7 @@ part proofs/spare_slots
 import ./family { divides, in_family }
 import ./schedule { Schedule }
 import ./task { ChangeSlot, Gap, Slot, Task, max_number }
-import ./timeline { Route, keep_pace, needed_visits, rise_between }
+import ./timeline { Route, are_all_needed, keep_pace, needed_visits, rise_between }
 
 // The most slots, in a lead-in and a rotation together, that are looked at one by one.
 const longest_scan = 1_000_000
@@ -25,27 +25,46 @@ pub fn together(schedule: Schedule, vacancy: Vacancy?, now: ChangeSlot, gap: Gap
   }
 
   claim if vacancy is some(left) and left.gap <= gap { result is not none }
-  claim if result is none and schedule.span_from(now) <= longest_scan {
-    not schedule.spare_slots_serve(now, gap)
-  }
-
-  spec rotation_start = max(now, schedule.timeline.rotation_start())
-  can_scan = schedule.span_from(now) <= longest_scan
-
-  // A vacancy needs no scan, however long the rotation is. But the rotation may have got shorter
-  // when its task left, and a scan then keeps it so.
-  if vacancy is some(left) and left.gap <= gap {
-    if left.route.period <= schedule.length() or not can_scan {
-      return trimmed(left.route.from(now), now, gap, proof_only(rotation_start))
+  claim if schedule.span_from(now) <= longest_scan {
+    match result {
+      some(route) => route.period <= schedule.length()
+      none => not schedule.spare_slots_serve(now, gap)
     }
   }
 
-  if not can_scan { return none }
-  trimmed(try all_spare(schedule, now, gap), now, gap, proof_only(rotation_start))
+  route = try all_that_serve(schedule, vacancy, now, gap)
+  spec rotation_start = max(now, schedule.timeline.start + schedule.timeline.lead_in.size)
+  needed = trimmed(route, now, gap, proof_only(rotation_start))
+  proof part_has_no_other_slot(needed, route)
+  needed
+}
+
+// A vacancy needs no scan, however long the rotation is. But the rotation may have got shorter when
+// its task left, and a scan then keeps it so.
+fn all_that_serve(schedule: Schedule, vacancy: Vacancy?, now: ChangeSlot, gap: Gap) -> Route? {
+  proved require now >= schedule.timeline.start
+  proved require if vacancy is some(left) { left.is_open_in(schedule) }
+  claim if result is some(route) { schedule.has_room_for(route, now, gap) }
+  claim if vacancy is some(left) and left.gap <= gap { result is not none }
+  claim if schedule.span_from(now) <= longest_scan {
+    match result {
+      some(route) => route.period <= schedule.length()
+      none => not schedule.spare_slots_serve(now, gap)
+    }
+  }
+
+  can_scan = schedule.span_from(now) <= longest_scan
+  if vacancy is some(left) and left.gap <= gap {
+    route = left.route.from(now)
+    proof vacancy_serves(schedule, left, route, now, gap)
+    if route.period <= schedule.length() or not can_scan { return route }
+  }
+
+  if can_scan { scan(schedule, now, gap) } else { none }
 }
 
 // The route that has every spare slot from `now` on, if that keeps the gap.
-fn all_spare(schedule: Schedule, now: ChangeSlot, gap: Gap) -> Route? {
+fn scan(schedule: Schedule, now: ChangeSlot, gap: Gap) -> Route? {
   proved require now >= schedule.timeline.start
   claim match result {
     some(route) => schedule.has_room_for(route, now, gap) and route.period == schedule.length()
@@ -55,17 +74,39 @@ fn all_spare(schedule: Schedule, now: ChangeSlot, gap: Gap) -> Route? {
   (rotation_start, length) = (max(now, schedule.timeline.rotation_start()), schedule.length())
   var lead_in = List<Slot>(), visits = List<Slot>(), previous = now - 1
   for slot in now..rotation_start + length {
-    if slot - previous > gap { return none }
+    invariant previous == (visits.last() else (lead_in.last() else (now - 1))) and previous < slot
+    invariant rise_between(lead_in, now, min(slot, rotation_start))
+    invariant rise_between(visits, rotation_start, slot)
+    invariant keep_pace(now - 1, lead_in, visits.first() else previous, gap)
+    invariant visits.is_empty() or keep_pace(visits[0], visits, previous, gap)
+    invariant every found in lead_in { schedule.timeline.owner(found) is none }
+    invariant every found in visits { schedule.timeline.owner(found) is none }
+    invariant are_taken(schedule, previous + 1, slot)
+    invariant visits.is_empty() or are_taken(schedule, rotation_start, visits[0])
+
+    if slot - previous > gap {
+      proof taken_window_rules_out(schedule, now, gap, previous + 1)
+      return none
+    }
+
     if schedule.timeline.visit_at(slot) is none {
       if slot < rotation_start { lead_in.push(slot) } else { visits.push(slot) }
       previous = slot
     }
   }
 
-  // This is the wait across the rotation's end.
+  proof if visits.is_empty() { full_rotation_rules_out(schedule, now, gap, length) }
   first = try visits.first()
-  if first + length - previous > gap { return none }
-  Route { lead_in, visits, period: length }
+
+  // This is the wait across the rotation's end.
+  if first + length - previous > gap {
+    proof long_wrap_rules_out(schedule, now, gap, length, first, previous)
+    return none
+  }
+
+  route = Route { lead_in, visits, period: length }
+  proof repeats_are_spare(schedule, now, route)
+  route
 }
 
 // Drops visits until each that's left is needed. The rotation's go first, since they come up again.
@@ -80,9 +121,13 @@ fn trimmed(route: Route, now: ChangeSlot, gap: Gap, rotation_start: ProofOnly<In
   previous = min(route.lead_in.last() else (now - 1), last - route.period)
   in_time = route.visits.find_where(slot => slot - previous > gap) else route.visits.size
   first = route.visits[in_time - 1]
-  Route {
+  later = needed_visits(first, route.visits[in_time..], first + route.period, gap)
+  needed = Route {
     lead_in: needed_visits(now - 1, route.lead_in, first, gap),
-    visits: [first] + needed_visits(first, route.visits[in_time..], first + route.period, gap),
+    visits: [first] + later,
     period: route.period,
   }
+
+  proof needed_are_lean(needed, now, gap)
+  needed
 }

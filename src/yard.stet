@@ -141,6 +141,7 @@ pub fn Yard.arrive(edit self, now: ChangeSlot, id: TaskId, gap: Gap, effort: Siz
 
   tasks = @schedule.tasks_at(now) + [newcomer]
   planned = planner.plan(tasks, now, effort) catch refusal {
+    proof if refusal is not :out_of_effort { impossible_has_no_room(self, newcomer, now) }
     if refusal is not :out_of_effort { return :refused(refusal) }
     route = spare_slots.together(@schedule, @vacancy, now, gap) else return :refused(refusal)
     @change_over(@schedule.with_task(now, newcomer, route))
@@ -180,7 +181,9 @@ pub fn Yard.leave(edit self, now: ChangeSlot, id: TaskId) -> Bool {
   freed = Vacancy { gap: @schedule.tasks[index].gap, route: @schedule.routes[index] }
   best = if @vacancy is some(earlier) and earlier.gap < freed.gap { earlier } else { freed }
   vacancy = Vacancy { gap: best.gap, route: best.route.from(now) }
-  @change_over(@schedule.without_task(now, index), vacancy)
+  next = @schedule.without_task(now, index)
+  proof vacancy_is_open(@schedule, next, index, best, vacancy)
+  @change_over(next, vacancy)
   true
 }
 

@@ -33,6 +33,57 @@ pub proof fn falls_on_route(route: Route, start: Int, rotation_start: Int, first
   claim route.has(slot)
 }
 
+// In the rotation, a route has the same slots after any longer period of its family.
+pub proof fn route_repeats(
+  route: Route,
+  start: Int,
+  rotation_start: Int,
+  length: Int,
+  slot: Int,
+  other: Int,
+) {
+  require route.is_orderly(start, rotation_start), in_family(route.period, length)
+  require slot >= rotation_start, other >= rotation_start, divides(length, other - slot)
+  claim if route.has(slot) { route.has(other) }
+
+  family.family_divides(route.period, length)
+  prove divides(route.period, other - slot)
+  prove every first in route.visits {
+    if divides(route.period, slot - first) { route.has(other) }
+  } by {
+    family.multiples_add(route.period, slot - first, other - slot)
+    falls_on_route(route, start, rotation_start, first, other)
+  }
+}
+
+// A route that suits one task goes on to suit a later arrival whose gap is as long.
+pub proof fn carried_route_suits_newcomer(
+  route: Route,
+  before: Route,
+  task: Task,
+  start: Int,
+  rotation_start: Int,
+  now: ChangeSlot,
+  gap: Gap,
+) {
+  require before.is_orderly(start, rotation_start), before.suits(task)
+  require route.carries_on(before, now), task.waiting_since <= now, task.gap <= gap
+  claim route.is_orderly(now, max(now, rotation_start))
+  claim route.suits(Task { id: 0, gap, waiting_since: now })
+
+  carried_route_is_orderly(route, before, start, rotation_start, now)
+  prove every from in now..=max(now, rotation_start) + route.period {
+    route.serves_window(from, gap)
+  } by {
+    suited_route_serves(before, task, from)
+    prove every slot in from..from + gap { route.has(slot) == before.has(slot) } by {
+      carried_route_is_the_same(route, before, now, slot)
+    }
+  }
+
+  serving_route_suits(route, Task { id: 0, gap, waiting_since: now }, now, max(now, rotation_start))
+}
+
 // If two visits met, the one with the longer period would be on both routes.
 pub proof fn separate_routes_avoid(route: Route, other: Route, start: Int, rotation_start: Int) {
   require route.is_orderly(start, rotation_start), other.is_orderly(start, rotation_start)

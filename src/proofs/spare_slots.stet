@@ -1,7 +1,156 @@
+// A scan finds the spare slots if they serve, and trimming leaves just those that are needed.
 part of spare_slots
 
 spec fn is_part_of(route: Route, whole: Route) -> Bool {
   route.period == whole.period
     and (every slot in route.lead_in { whole.lead_in.has(slot) })
     and every slot in route.visits { whole.visits.has(slot) }
+}
+
+proof fn part_has_no_other_slot(route: Route, whole: Route) {
+  require is_part_of(route, whole)
+  claim every slot: Int { not route.has(slot) or whole.has(slot) }
+}
+
+proof fn vacancy_serves(
+  within: Schedule,
+  vacancy: Vacancy,
+  route: Route,
+  now: ChangeSlot,
+  gap: Gap,
+) {
+  require vacancy.is_open_in(within), route.carries_on(vacancy.route, now)
+  require now >= within.timeline.start, gap >= vacancy.gap
+  claim within.has_room_for(route, now, gap) and within.spare_slots_serve(now, gap)
+
+  schedule.room_goes_on(within, vacancy.route, vacancy.gap, route, now, gap)
+  schedule.room_serves(within, route, now, gap)
+}
+
+spec fn are_taken(within: Schedule, from: Int, until: Int) -> Bool {
+  every slot in from..until { within.timeline.owner(slot) is not none }
+}
+
+spec fn rotation_from(within: Schedule, now: Int) -> Int {
+  max(now, within.timeline.start + within.timeline.lead_in.size)
+}
+
+proof fn taken_window_rules_out(within: Schedule, now: ChangeSlot, gap: Gap, from: Slot) {
+  require now <= from <= 3 * max_number, are_taken(within, from, from + gap)
+  claim not within.spare_slots_serve(now, gap)
+
+  prove every slot in from..from + gap { not within.is_spare(slot) } by {
+    schedule.spare_has_no_owner(within, slot)
+  }
+
+  schedule.one_window_is_enough(within, now, gap, from)
+}
+
+proof fn full_rotation_rules_out(within: Schedule, now: ChangeSlot, gap: Gap, length: Gap) {
+  spec from = rotation_from(within, now)
+
+  require within.repeats_after(length), are_taken(within, from, from + length)
+
+  claim not within.spare_slots_serve(now, gap)
+
+  prove every slot in from..from + gap { within.timeline.owner(slot) is not none } by {
+    early = from + (slot - from) % length
+    prove divides(length, early - slot)
+    owner_repeats(within, length, slot, early)
+  }
+
+  taken_window_rules_out(within, now, gap, from)
+}
+
+proof fn long_wrap_rules_out(
+  within: Schedule,
+  now: ChangeSlot,
+  gap: Gap,
+  length: Gap,
+  first: Int,
+  last: Int,
+) {
+  spec from = rotation_from(within, now)
+
+  require within.repeats_after(length),
+    from <= first <= last < from + length,
+    first + length - last > gap
+  require are_taken(within, from, first), are_taken(within, last + 1, from + length)
+
+  claim not within.spare_slots_serve(now, gap)
+
+  family.multiple(length, 1)
+  prove every slot in from + length..first + length { within.timeline.owner(slot) is not none } by {
+    owner_repeats(within, length, slot - length, slot)
+  }
+
+  taken_window_rules_out(within, now, gap, last + 1)
+}
+
+proof fn owner_repeats(within: Schedule, length: Int, slot: Slot, other: Slot) {
+  require within.repeats_after(length), divides(length, other - slot)
+  require min(slot, other) >= within.timeline.start + within.timeline.lead_in.size
+  claim (within.timeline.owner(slot) is none) == (within.timeline.owner(other) is none)
+
+  schedule.spare_repeats(within, length, slot, other)
+  schedule.spare_has_no_owner(within, slot)
+  schedule.spare_has_no_owner(within, other)
+}
+
+proof fn repeats_are_spare(within: Schedule, now: ChangeSlot, route: Route) {
+  require within.repeats_after(route.period), route.is_orderly(now, rotation_from(within, now))
+  require every slot in route.lead_in { within.timeline.owner(slot) is none }
+  require every slot in route.visits { within.timeline.owner(slot) is none }
+  claim every slot: Int { not route.has(slot) or within.timeline.owner(slot) is none } by {
+    prove every first in route.visits {
+      if slot >= first and divides(route.period, slot - first) {
+        within.timeline.owner(slot) is none
+      }
+    } by {
+      owner_repeats(within, route.period, first, slot)
+    }
+  }
+}
+
+proof fn dropping_breaks_pace(previous: Int, slots: [Int], next: Int, gap: Int, at: Int) {
+  require 0 <= at < slots.size
+  require (slots.get(at + 1) else next) - (if at > 0 { slots[at - 1] } else { previous }) > gap
+  claim not keep_pace(previous, slots.without(at), next, gap)
+
+  rest = slots.without(at)
+  prove (if at < rest.size { rest[at] } else { next })
+      - (if at > 0 { rest[at - 1] } else { previous })
+    > gap
+}
+
+// The rotation's first visit is needed if the second would be late, after the lead-in or after the
+// pass before it.
+proof fn needed_are_lean(route: Route, now: Slot, gap: Gap) {
+  require route.visits.size > 0
+
+  spec (first, last) = (route.visits[0], route.visits[route.visits.size - 1])
+
+  require are_all_needed(now - 1, route.lead_in, first, gap)
+  require are_all_needed(first, route.visits[1..], first + route.period, gap)
+  require if route.visits.size > 1 {
+    route.visits[1] - min(route.lead_in.last() else (now - 1), last - route.period) > gap
+  }
+
+  claim route.is_lean(now, gap)
+
+  task = Task { id: 0, gap, waiting_since: now }
+  prove every at in 0..route.lead_in.size {
+    not Route { ..route, lead_in: route.lead_in.without(at) }.suits(task)
+  } by {
+    dropping_breaks_pace(now - 1, route.lead_in, first, gap, at)
+  }
+
+  prove every at in 0..route.visits.size {
+    not Route { ..route, visits: route.visits.without(at) }.suits(task)
+  } by {
+    if at > 0 {
+      prove route.visits[1..][at - 1] == route.visits[at]
+      dropping_breaks_pace(first, route.visits, first + route.period, gap, at)
+    }
+  }
 }

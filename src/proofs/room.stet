@@ -1,0 +1,179 @@
+// What it takes for the spare slots to serve a newcomer, and what follows if they do.
+part of schedule
+
+pub proof fn spare_has_no_owner(schedule: Schedule, slot: Slot) {
+  claim schedule.is_spare(slot) == (schedule.timeline.owner(slot) is none)
+
+  prove every index, route in schedule.routes {
+    route.has(slot) == (schedule.timeline.owner(slot) == schedule.tasks[index].id)
+  } by {
+    visited_by_route(schedule, index, slot)
+  }
+}
+
+// Every route repeats after this many slots.
+pub spec fn Schedule.repeats_after(self, length: Int) -> Bool {
+  in_family(@timeline.rotation.lane_count, length)
+    and every route in @routes { route.period <= length }
+}
+
+pub proof fn spare_repeats(schedule: Schedule, length: Int, slot: Int, other: Int) {
+  spec (start, rotation_start) =
+    (schedule.timeline.start, schedule.timeline.start + schedule.timeline.lead_in.size)
+
+  require schedule.repeats_after(length), divides(length, other - slot)
+  require slot >= rotation_start, other >= rotation_start
+
+  claim schedule.is_spare(slot) == schedule.is_spare(other)
+
+  family.multiples_add(length, other - slot, 0)
+  prove every route in schedule.routes { route.has(slot) == route.has(other) } by {
+    family.family_is_ordered(schedule.timeline.rotation.lane_count, route.period, length)
+    timeline.route_repeats(route, start, rotation_start, length, slot, other)
+    timeline.route_repeats(route, start, rotation_start, length, other, slot)
+  }
+}
+
+pub proof fn one_window_is_enough(schedule: Schedule, now: Int, gap: Int, from: Int) {
+  require from >= now
+  claim if schedule.spare_slots_serve(now, gap) { schedule.has_spare_slot(from, gap) }
+
+  later = Horizon { slots: from - now }
+  prove if schedule.spare_slots_serve(now, gap) { schedule.has_spare_slot(now + later.slots, gap) }
+}
+
+pub proof fn service_goes_on(schedule: Schedule, start: Int, gap: Int, now: Int, longer: Int) {
+  require schedule.spare_slots_serve(start, gap), now >= start, longer >= gap
+  claim schedule.spare_slots_serve(now, longer)
+
+  prove every later: Horizon {
+    if later.slots >= 0 { schedule.has_spare_slot(now + later.slots, longer) }
+  } by {
+    one_window_is_enough(schedule, start, gap, now + later.slots)
+  }
+}
+
+// A route that there's room for is spare for ever, even beyond the slots that fit in 64 bits.
+proof fn room_is_spare(schedule: Schedule, route: Route, now: ChangeSlot, gap: Gap, slot: Int) {
+  require schedule.has_room_for(route, now, gap), route.has(slot)
+  claim schedule.is_spare(slot)
+
+  from = max(now, schedule.timeline.start + schedule.timeline.lead_in.size)
+  if slot < from {
+    spare_has_no_owner(schedule, slot)
+  } else {
+    length = max(schedule.length(), route.period)
+    early = from + (slot - from) % length
+    prove divides(length, early - slot)
+    family.family_is_ordered(schedule.timeline.rotation.lane_count, route.period, length)
+    timeline.route_repeats(route, now, from, length, slot, early)
+    spare_has_no_owner(schedule, early)
+    spare_repeats(schedule, length, slot, early)
+  }
+}
+
+pub proof fn room_serves(schedule: Schedule, route: Route, now: ChangeSlot, gap: Gap) {
+  require schedule.has_room_for(route, now, gap)
+  claim schedule.spare_slots_serve(now, gap)
+
+  prove every later: Horizon {
+    if later.slots >= 0 { schedule.has_spare_slot(now + later.slots, gap) }
+  } by {
+    from = now + later.slots
+    timeline.suited_route_serves(route, Task { id: 0, gap, waiting_since: now }, from)
+    prove every slot in from..from + gap {
+      if route.has(slot) { schedule.is_spare(slot) }
+    } by {
+      room_is_spare(schedule, route, now, gap, slot)
+    }
+  }
+}
+
+// The room that there was is still there later, and for a longer gap.
+pub proof fn room_goes_on(
+  schedule: Schedule,
+  before: Route,
+  gap: Gap,
+  route: Route,
+  now: ChangeSlot,
+  longer: Gap,
+) {
+  spec start = schedule.timeline.start
+
+  require schedule.has_room_for(before, start, gap), route.carries_on(before, now)
+  require now >= start, longer >= gap
+
+  claim schedule.has_room_for(route, now, longer)
+
+  task = Task { id: 0, gap, waiting_since: start }
+  timeline.carried_route_suits_newcomer(
+    route,
+    before,
+    task,
+    start,
+    start + schedule.timeline.lead_in.size,
+    now,
+    longer,
+  )
+  prove every slot: Int { not route.has(slot) or before.has(slot) } by {
+    timeline.carried_route_is_the_same(route, before, now, slot)
+  }
+}
+
+// The task whose route has the slot, or else the newcomer, which comes after them all.
+spec fn index_or_newcomer(schedule: Schedule, slot: Int) -> Int {
+  schedule.routes.find_where(route => route.has(slot)) else schedule.tasks.size
+}
+
+// If the spare slots serve a newcomer, giving it all of them is an order that goes on for ever.
+pub proof fn served_is_possible(
+  schedule: Schedule,
+  tasks: [Task],
+  newcomer: Task,
+  now: ChangeSlot,
+) {
+  require now >= schedule.timeline.start, newcomer.waiting_since == now
+  require tasks.size == schedule.tasks.size, are_waiting(tasks, now)
+  require every index, task in tasks { schedule.hands_over(schedule.tasks[index], task, now) }
+  require schedule.spare_slots_serve(now, newcomer.gap)
+  claim not deadlines.is_impossible(tasks + [newcomer], now)
+
+  all = tasks + [newcomer]
+  prove every horizon: Horizon {
+    deadlines.lasts(gaps_of(all), position_of(all, now), horizon.slots)
+  } by {
+    visits = range_list(0, max(horizon.slots, 0)).map(at => index_or_newcomer(schedule, now + at))
+    prove every index, task in all {
+      every from in task.waiting_since..=now + visits.size - task.gap {
+        any at in 0..visits.size { visits[at] == index and from <= now + at < from + task.gap }
+      }
+    } by {
+      if index < tasks.size {
+        stayer_is_visited(schedule, index, task, now, from)
+      } else {
+        one_window_is_enough(schedule, now, task.gap, from)
+      }
+
+      prove every slot in max(from, now)..from + task.gap {
+        visits[slot - now] == index_or_newcomer(schedule, slot)
+      }
+    }
+
+    deadlines.every_order_is_counted(all, now, visits)
+  }
+}
+
+proof fn stayer_is_visited(schedule: Schedule, index: Int, task: Task, now: ChangeSlot, from: Int) {
+  require 0 <= index < schedule.tasks.size, schedule.hands_over(schedule.tasks[index], task, now)
+  require from >= task.waiting_since
+  claim any slot in max(from, now)..from + task.gap { index_or_newcomer(schedule, slot) == index }
+
+  timeline.suited_route_serves(schedule.routes[index], schedule.tasks[index], from)
+  prove every slot in from..from + task.gap {
+    every at, route in schedule.routes {
+      if route.has(slot) { schedule.timeline.owner(slot) == schedule.tasks[at].id }
+    }
+  } by {
+    timeline.shown_visit_is_made(schedule.timeline, schedule.tasks[at].id, route, slot)
+  }
+}
