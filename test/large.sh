@@ -57,3 +57,16 @@ code=0
 "$PROGRAM" plan full > plan || code=$?
 [ "$code" -eq 1 ]
 grep -q '^slot 7: extra .* impossible: the set needs more than all the slots' plan
+
+# Every third container leaves, and a slow one stretches the rotation to 999,424 slots. Only all
+# those spare slots together suit `quick`. A slower one stretches it further, and `quick` is swapped.
+awk 'BEGIN {
+  for (i = 0; i < 61; i++) print "c" i, 61
+  for (i = 0; i < 61; i++) if (i % 3 == 1 || i % 60 == 0) print "at 61 leave c" i
+  print "at 61 arrive slow 999424\nat 61 arrive quick 4\nat 62 arrive slower 999999999999999999"
+  print "at 1500000 leave quick\nat 1500007 arrive next 4"
+}' > sparse
+"$PROGRAM" plan sparse --effort 0 > plan
+[ "$(grep -c '(gap 4) admitted, in spare slots: every 999424 from slots' plan)" -eq 2 ]
+"$PROGRAM" run sparse --effort 0 --slots 3000000 > visits
+check_waits sparse 3000000 < visits
