@@ -34,9 +34,7 @@ pub fn together(schedule: Schedule, vacancy: Vacancy?, now: ChangeSlot, gap: Gap
 
   route = try all_that_serve(schedule, vacancy, now, gap)
   spec rotation_start = max(now, schedule.timeline.start + schedule.timeline.lead_in.size)
-  needed = trimmed(route, now, gap, proof_only(rotation_start))
-  proof part_has_no_other_slot(needed, route)
-  needed
+  trimmed(route, now, gap, proof_only(rotation_start))
 }
 
 // A vacancy needs no scan, however long the rotation is. But the rotation may have got shorter when
@@ -79,8 +77,8 @@ fn scan(schedule: Schedule, now: ChangeSlot, gap: Gap) -> Route? {
     invariant rise_between(visits, rotation_start, slot)
     invariant keep_pace(now - 1, lead_in, visits.first() else previous, gap)
     invariant visits.is_empty() or keep_pace(visits[0], visits, previous, gap)
-    invariant every found in lead_in { schedule.timeline.owner(found) is none }
-    invariant every found in visits { schedule.timeline.owner(found) is none }
+
+    // No spare slot has been passed over, so a wait that's too long rules them all out.
     invariant are_taken(schedule, previous + 1, slot)
     invariant visits.is_empty() or are_taken(schedule, rotation_start, visits[0])
 

@@ -62,7 +62,6 @@ pub fn needed_visits(previous: Int, visits: [Slot], next: Slot, gap: Gap) -> Lis
 
   var needed = List<Slot>()
   for at, visit in visits {
-    invariant rise_between(needed, previous + 1, visits.get(at) else next)
     invariant keep_pace(previous, needed, visits.get(at) else next, gap)
     invariant are_all_needed(previous, needed, visits.get(at) else next, gap)
 

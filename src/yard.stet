@@ -11,8 +11,9 @@ import ./task { ChangeSlot, Gap, Slot, Task, TaskId }
 import ./timeline { Timeline }
 
 // Of the tasks that have left since the last admission, `vacancy` has the slots of the one with the
-// shortest gap. `past` has each timeline that has been replaced, oldest first, for the proofs
-// alone.
+// shortest gap.
+//
+// `past` has each timeline that has been replaced, oldest first. Only the proofs use it.
 pub type Yard {
   pub readonly schedule: Schedule,
   vacancy: Vacancy? = none,
@@ -141,8 +142,11 @@ pub fn Yard.arrive(edit self, now: ChangeSlot, id: TaskId, gap: Gap, effort: Siz
 
   tasks = @schedule.tasks_at(now) + [newcomer]
   planned = planner.plan(tasks, now, effort) catch refusal {
-    proof if refusal is not :out_of_effort { impossible_has_no_room(self, newcomer, now) }
-    if refusal is not :out_of_effort { return :refused(refusal) }
+    if refusal.verdict() == :impossible {
+      proof impossible_has_no_room(self, newcomer, now)
+      return :refused(refusal)
+    }
+
     route = spare_slots.together(@schedule, @vacancy, now, gap) else return :refused(refusal)
     @change_over(@schedule.with_task(now, newcomer, route))
     return :took_spare

@@ -131,7 +131,6 @@ proof fn spare_route_meets_nobody(
 
   (before, from) =
     (schedule.routes[index], schedule.timeline.start + schedule.timeline.lead_in.size)
-  timeline.carried_route_is_orderly(other, before, schedule.timeline.start, from, now)
   prove every slot: Int { not (route.has(slot) and other.has(slot)) } by {
     if other.has(slot) {
       timeline.carried_route_is_the_same(other, before, now, slot)
@@ -140,7 +139,6 @@ proof fn spare_route_meets_nobody(
   }
 
   timeline.separate_routes_avoid(route, other, now, max(now, from))
-  timeline.separate_routes_avoid(other, route, now, max(now, from))
 }
 
 proof fn sound_with(

@@ -26,7 +26,6 @@ pub proof fn spare_repeats(schedule: Schedule, length: Int, slot: Int, other: In
 
   claim schedule.is_spare(slot) == schedule.is_spare(other)
 
-  family.multiples_add(length, other - slot, 0)
   prove every route in schedule.routes { route.has(slot) == route.has(other) } by {
     family.family_is_ordered(schedule.timeline.rotation.lane_count, route.period, length)
     timeline.route_repeats(route, start, rotation_start, length, slot, other)
@@ -37,20 +36,6 @@ pub proof fn spare_repeats(schedule: Schedule, length: Int, slot: Int, other: In
 pub proof fn one_window_is_enough(schedule: Schedule, now: Int, gap: Int, from: Int) {
   require from >= now
   claim if schedule.spare_slots_serve(now, gap) { schedule.has_spare_slot(from, gap) }
-
-  later = Horizon { slots: from - now }
-  prove if schedule.spare_slots_serve(now, gap) { schedule.has_spare_slot(now + later.slots, gap) }
-}
-
-pub proof fn service_goes_on(schedule: Schedule, start: Int, gap: Int, now: Int, longer: Int) {
-  require schedule.spare_slots_serve(start, gap), now >= start, longer >= gap
-  claim schedule.spare_slots_serve(now, longer)
-
-  prove every later: Horizon {
-    if later.slots >= 0 { schedule.has_spare_slot(now + later.slots, longer) }
-  } by {
-    one_window_is_enough(schedule, start, gap, now + later.slots)
-  }
 }
 
 // A route that there's room for is spare for ever, even beyond the slots that fit in 64 bits.
@@ -64,10 +49,8 @@ proof fn room_is_spare(schedule: Schedule, route: Route, now: ChangeSlot, gap: G
   } else {
     length = max(schedule.length(), route.period)
     early = from + (slot - from) % length
-    prove divides(length, early - slot)
     family.family_is_ordered(schedule.timeline.rotation.lane_count, route.period, length)
     timeline.route_repeats(route, now, from, length, slot, early)
-    spare_has_no_owner(schedule, early)
     spare_repeats(schedule, length, slot, early)
   }
 }

@@ -48,12 +48,6 @@ pub proof fn route_repeats(
 
   family.family_divides(route.period, length)
   prove divides(route.period, other - slot)
-  prove every first in route.visits {
-    if divides(route.period, slot - first) { route.has(other) }
-  } by {
-    family.multiples_add(route.period, slot - first, other - slot)
-    falls_on_route(route, start, rotation_start, first, other)
-  }
 }
 
 // A route that suits one task goes on to suit a later arrival whose gap is as long.
@@ -71,7 +65,6 @@ pub proof fn carried_route_suits_newcomer(
   claim route.is_orderly(now, max(now, rotation_start))
   claim route.suits(Task { id: 0, gap, waiting_since: now })
 
-  carried_route_is_orderly(route, before, start, rotation_start, now)
   prove every from in now..=max(now, rotation_start) + route.period {
     route.serves_window(from, gap)
   } by {
@@ -95,11 +88,8 @@ pub proof fn separate_routes_avoid(route: Route, other: Route, start: Int, rotat
     every other_first in other.visits { not meet(first, route.period, other_first, other.period) }
   } by {
     if meet(first, route.period, other_first, other.period) {
-      family.meeting_is_mutual(first, route.period, other_first, other.period)
-      family.multiple(max(route.period, other.period), 0)
       slot = if other.period < route.period { first } else { other_first }
       falls_on_route(route, start, rotation_start, first, slot)
-      falls_on_route(other, start, rotation_start, other_first, slot)
     }
   }
 }

@@ -7,11 +7,6 @@ spec fn is_part_of(route: Route, whole: Route) -> Bool {
     and every slot in route.visits { whole.visits.has(slot) }
 }
 
-proof fn part_has_no_other_slot(route: Route, whole: Route) {
-  require is_part_of(route, whole)
-  claim every slot: Int { not route.has(slot) or whole.has(slot) }
-}
-
 proof fn vacancy_serves(
   within: Schedule,
   vacancy: Vacancy,
@@ -39,10 +34,6 @@ proof fn taken_window_rules_out(within: Schedule, now: ChangeSlot, gap: Gap, fro
   require now <= from <= 3 * max_number, are_taken(within, from, from + gap)
   claim not within.spare_slots_serve(now, gap)
 
-  prove every slot in from..from + gap { not within.is_spare(slot) } by {
-    schedule.spare_has_no_owner(within, slot)
-  }
-
   schedule.one_window_is_enough(within, now, gap, from)
 }
 
@@ -55,7 +46,6 @@ proof fn full_rotation_rules_out(within: Schedule, now: ChangeSlot, gap: Gap, le
 
   prove every slot in from..from + gap { within.timeline.owner(slot) is not none } by {
     early = from + (slot - from) % length
-    prove divides(length, early - slot)
     owner_repeats(within, length, slot, early)
   }
 
@@ -79,7 +69,6 @@ proof fn long_wrap_rules_out(
 
   claim not within.spare_slots_serve(now, gap)
 
-  family.multiple(length, 1)
   prove every slot in from + length..first + length { within.timeline.owner(slot) is not none } by {
     owner_repeats(within, length, slot - length, slot)
   }
@@ -94,7 +83,6 @@ proof fn owner_repeats(within: Schedule, length: Int, slot: Slot, other: Slot) {
 
   schedule.spare_repeats(within, length, slot, other)
   schedule.spare_has_no_owner(within, slot)
-  schedule.spare_has_no_owner(within, other)
 }
 
 proof fn repeats_are_spare(within: Schedule, now: ChangeSlot, route: Route) {
@@ -112,17 +100,6 @@ proof fn repeats_are_spare(within: Schedule, now: ChangeSlot, route: Route) {
   }
 }
 
-proof fn dropping_breaks_pace(previous: Int, slots: [Int], next: Int, gap: Int, at: Int) {
-  require 0 <= at < slots.size
-  require (slots.get(at + 1) else next) - (if at > 0 { slots[at - 1] } else { previous }) > gap
-  claim not keep_pace(previous, slots.without(at), next, gap)
-
-  rest = slots.without(at)
-  prove (if at < rest.size { rest[at] } else { next })
-      - (if at > 0 { rest[at - 1] } else { previous })
-    > gap
-}
-
 // The rotation's first visit is needed if the second would be late, after the lead-in or after the
 // pass before it.
 proof fn needed_are_lean(route: Route, now: Slot, gap: Gap) {
@@ -137,20 +114,4 @@ proof fn needed_are_lean(route: Route, now: Slot, gap: Gap) {
   }
 
   claim route.is_lean(now, gap)
-
-  task = Task { id: 0, gap, waiting_since: now }
-  prove every at in 0..route.lead_in.size {
-    not Route { ..route, lead_in: route.lead_in.without(at) }.suits(task)
-  } by {
-    dropping_breaks_pace(now - 1, route.lead_in, first, gap, at)
-  }
-
-  prove every at in 0..route.visits.size {
-    not Route { ..route, visits: route.visits.without(at) }.suits(task)
-  } by {
-    if at > 0 {
-      prove route.visits[1..][at - 1] == route.visits[at]
-      dropping_breaks_pace(first, route.visits, first + route.period, gap, at)
-    }
-  }
 }

@@ -84,7 +84,6 @@ proof fn impossible_has_no_room(yard: Yard, newcomer: Task, now: ChangeSlot) {
 
   if yard.vacancy is some(left) and left.gap <= newcomer.gap {
     schedule.room_serves(current, left.route, current.timeline.start, left.gap)
-    schedule.service_goes_on(current, current.timeline.start, left.gap, now, newcomer.gap)
   }
 
   if current.spare_slots_serve(now, newcomer.gap) {
