@@ -463,26 +463,43 @@ fn random_yard(seed: u64) -> (Text, Int) {
   (text, slot)
 }
 
+fn expect_run_follows_plan(input: Str, last_slot: Int, effort: Int) {
+  end = last_slot + 150
+  plan = run_command("plan --effort {effort}", input: input)
+  run = run_command("run --effort {effort} --slots {end}", input: input)
+  expected = reader.follow(plan.stdout, end)
+  expect run.stdout == List.filled_by(end, slot => "{slot} {expected.visits[slot]}\n").join("")
+  expect run.exit_code == plan.exit_code
+  expect run.stderr.lines() == plan.stdout.lines().filter(line => line.contains("refused"))
+
+  expect expected.stays.size >= 3
+  for stay in expected.stays {
+    for from in stay.from..=stay.until - stay.gap {
+      expect expected.visits[from..from + stay.gap].has(stay.name)
+    }
+  }
+}
+
 test "run does what plan printed, and that visits everyone in every window" (seed: u64)
     with scenarios {
-  effort = each(300, 20_000)
   (input, last_slot) = random_yard(seed)
-  end = last_slot + 150
-  with_tool(() => {
-    plan = run_command("plan --effort {effort}", input: input)
-    run = run_command("run --effort {effort} --slots {end}", input: input)
-    expected = reader.follow(plan.stdout, end)
-    expect run.stdout == List.filled_by(end, slot => "{slot} {expected.visits[slot]}\n").join("")
-    expect run.exit_code == plan.exit_code
-    expect run.stderr.lines() == plan.stdout.lines().filter(line => line.contains("refused"))
+  with_tool(() => expect_run_follows_plan(input, last_slot, 20_000))
+}
 
-    expect expected.stays.size >= 3
-    for stay in expected.stays {
-      for from in stay.from..=stay.until - stay.gap {
-        expect expected.visits[from..from + stay.gap].has(stay.name)
-      }
-    }
-  })
+// A random yard seldom puts spare slots together, so these begin that way and then go on at random.
+test "it does so too once spare slots have been put together" (seed: u64) with scenarios {
+  (start, effort) = each(
+    (two_of_five_leave, 0),
+    ("a 4\nb 10\nc 3\nd 8\nat 5 arrive f 11\nat 5 leave b\nat 5 arrive g 10\n", 100),
+  )
+  var rng = random.new(seed), input: Text = start, slot = 5
+  for _ in 0..6 {
+    slot += rng.below(4)
+    name = ["a", "b", "c", "d", "f"][rng.below(5)]
+    input.add("at {slot} leave {name}\nat {slot} arrive {name} {3 + rng.below(9)}\n")
+  }
+
+  with_tool(() => expect_run_follows_plan(input, slot, effort))
 }
 
 test "damaged input is planned or refused, and never crashes" (position: u16, byte: u8?)
