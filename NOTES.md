@@ -38,6 +38,9 @@ None.
 - The whole input is read before anything is planned, so a mistake in it gives no output.
 - A changeover tries the doubling families with the most spare slots first: as many as `--effort`
   divided by the number of tasks, and at least 32. The search then has the whole effort again.
+- When spare slots are put together, a newcomer gets those of the shortest gap that has left since
+  the last admission, if its own is as long. Otherwise it chooses among them all, over the rotation's
+  whole length. It gives up the rotation's slots before the lead-in's.
 - The table's column of names is at most 40 wide. A longer name is printed whole, and sticks out.
 - `plan` ends with the final rotation, unless the last one that it printed still holds.
 - `run` prints refusals on standard error, and ignores changes after its last slot.

@@ -43,14 +43,15 @@ A gap of 3 means that any 3 slots in a row have a visit. Numbers can have up to 
    the waits that have already begun. With many varied gaps, this works up to about 70% of the slots.
    In a large yard, `--effort N` limits how many families are tried.
 4. If that finds no plan, it searches. That suits up to about 20 tasks. If every order of visits
-   fails, the answer is **impossible**. The search stops when `--effort N` runs out. The
-   default, 10000000, takes about a second and up to about 200 MB, and both grow in step with N.
+   fails, the answer is **impossible**. The search stops when `--effort N` runs out. The default,
+   10000000, takes about a second and up to about 200 MB, and both grow in step with N.
 5. If the effort ran out, an arrival tries the spare slots together, a lead-in's included. They will
-   do if every window of its gap has one. It takes only those that it needs, and nobody moves:
-   `in spare slots: once in 6 9, then every 8 from slots 15 18`. This is tried when what's left of
-   the lead-in and the rotation together are at most 1,000,000 slots long. A swap has no such
-   limit: once a task has left, and until another is admitted, its slots are there for any gap that's
-   as long as its own.
+   do if every window of its gap has one. It takes only those that it needs, and nobody moves. Its
+   line ends like `in spare slots: once in 6 9, then every 8 from slot 15`.
+   - The limit is **1,000,000 slots**, in the rotation and what's left of the lead-in together. One
+     task with a longer gap can take a rotation past that.
+   - A swap has no limit. Once a task has left, and until another is admitted, its slots are there
+     for any gap that's as long as its own.
 6. Otherwise the answer is **undecided**.
 
 Rotations don't spread their visits out. Rounding puts them in a row, so their deadlines come in a
@@ -69,7 +70,8 @@ tasks and not with a doubling rotation's length. On one core, `run` prints about
 second for 1,000 tasks, and `plan` takes a second for a million tasks. Each arrival or departure
 checks the whole yard again, which takes about a millisecond for 10,000 tasks, so 20,000 arrivals
 into an empty yard take half a minute. Planning and changes can be ten times slower when the gaps
-are far apart, such as one of 2 and the rest of 17 digits.
+are far apart, such as one of 2 and the rest of 17 digits. A task that puts spare slots together in
+a long rotation can have very many: with 330,000, each later change takes about 40 milliseconds.
 
 ## What's proved, checked and tested
 The proofs begin with the tasks and changes as they were read. They take the standard library on
@@ -83,7 +85,12 @@ trust, and don't show that the program finishes. Their longer arguments are in s
   output. That yard has had each change before the last slot just once, in its own slot and in the
   file's order, and no other. The dispatcher doesn't allocate.
 - **An arrival** drops no other task, and changes no gap and no earlier slot. If it takes spare
-  slots, nobody moves. If it's refused, nothing changes.
+  slots, nobody moves, and dropping any one of them would break its gap. If it's refused, nothing
+  changes.
+- **Spare slots aren't overlooked.** Within the limit of 1,000,000 slots, no newcomer is refused if
+  every window of its gap has a spare slot. In a rotation of any length, once a task has left and
+  until another is admitted, no newcomer is refused whose gap is as long. Spare slots are only put
+  together once rounding and the search have given up.
 - **A departure** takes the task out and makes its later slots spare, and changes no other slot.
   Only tasks that are in the yard are visited.
 - **"Impossible" is true,** of the starting tasks and of an arrival: from the waits as they really
@@ -108,8 +115,9 @@ trust, and don't show that the program finishes. Their longer arguments are in s
   up to 4 short gaps.
 - That the planner passes that effort on to rounding and the search, and that no spare slot is left
   off the list.
+- That `every` divides the rotation's length, when spare slots are put together.
 - Reading the input and the options, the exit codes, and that `plan` makes the same changes as `run`.
 - The words and numbers that `plan` prints, and the wording of refusals. One test rebuilds the visits
   from the printed plan and compares them with `run`'s, and checks the order, the spare rows and the
   spare counts against the table. test/large.sh checks every wait in a yard of 10,000 tasks with
-  4,000 changes.
+  4,000 changes, and in one whose spare slots are put together at the limit.
