@@ -6,16 +6,22 @@ None.
 ## Rules that must always hold
 1. No admitted container goes unchecked for a whole gap, including across the rotation's end.
 2. That holds during a changeover too, both for the containers that stay and for the one that arrives.
+   A break's slots count towards a container's wait.
 3. The dispatcher visits exactly what the printed rotation says, one container at most in each slot.
-4. A refused arrival changes nothing for the containers that are already there.
+4. A refused arrival or break changes nothing for the containers and breaks that are already there.
 5. A set that needs more than all the slots is called impossible, however slight the excess.
 6. Nothing is called impossible that could be done. A search that runs out of effort says undecided.
 7. A container that has left is never visited, and its leaving moves no other.
 8. No newcomer is refused when the spare slots would serve it, so long as the lead-in and the
-   rotation together are no longer than 1,000,000 slots.
-9. Once a container has left, and until another is admitted, a newcomer whose gap is as long or
-   longer is never refused, however long the rotation is.
+   rotation together are no longer than 1,000,000 slots. A break's slots aren't spare.
+9. Once a container has left, and until another is admitted or a break is granted, a newcomer whose
+   gap is as long or longer is never refused, however long the rotation is.
 10. A container that takes spare slots moves nobody, and has no slot that it could do without.
+11. Nobody is visited in a granted break unless it's cancelled, whatever arrives, leaves or is booked
+    later. The rotation never holds a break, so the lead-in reaches at least to the last one's end.
+12. A break whose slots have no visit is granted and moves nobody. Nor does cancelling move anybody.
+13. Until the last break is over, a newcomer that the spare slots would serve, within the limit of
+    rule 8, takes them before any replanning.
 
 ## Other rules
 - A set that needs no more than all the slots, such as gaps of 2, 3 and 100, is called impossible
@@ -25,8 +31,8 @@ None.
 - A container that leaves and comes back starts its wait afresh, even in the same slot, and it's out
   of the yard if it's then refused. That's also the only way to change a gap.
 - A rotation needn't spread its visits out.
-- The starting tasks are admitted or refused together. If they're refused, no arrival or departure
-  is looked at, and `run` prints no visits. To have them judged one by one, write arrivals at slot 0.
+- The starting tasks are admitted or refused together. If they're refused, no change is looked at,
+  and `run` prints no visits. To have them judged one by one, write arrivals at slot 0.
 - A change takes effect before its slot's visit. Changes in one slot go in the file's order, so list
   a departure before the arrival that needs its room.
 - A refused task can arrive again later. A reason that begins "starting from this slot" is about
@@ -41,6 +47,13 @@ None.
 - When spare slots are put together, a newcomer gets those of the shortest gap that has left since
   the last admission, if its own is as long. Otherwise it chooses among them all, over the rotation's
   whole length. It gives up the rotation's slots before the lead-in's.
+- A break may be booked again, in whole or in part. Cancelling takes slots out of whatever breaks
+  have them, however they were booked, and may split one in two.
+- A break granted in spare slots lengthens the lead-in just to its end, and cancelling doesn't
+  shorten it. Once every break is over or cancelled, arrivals are judged as if there had been none.
+- A cancellation that finds no break changes nothing, so it brings no final table either.
+- A newcomer that has several reasons to be refused gets the first of these: it's already there, the
+  set needs more than all the slots, its gap can't span a break.
 - The table's column of names is at most 40 wide. A longer name is printed whole, and sticks out.
 - `plan` ends with the final rotation, unless the last one that it printed still holds.
 - `run` prints refusals on standard error, and ignores changes after its last slot.
