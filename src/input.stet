@@ -18,12 +18,18 @@ pub spec fn Scenario.is_valid(self) -> Bool {
     and (every task in @tasks {
       task.id < @names.size and task.arrived == 0 and task.waiting_since == 0
     })
-    and (every event in @events { event.id < @names.size })
+    and (every event in @events { event.is_valid(@names.size) })
     and every at, event in @events { at == 0 or @events[at - 1].slot <= event.slot }
 }
 
-pub data Event { slot: ChangeSlot, id: TaskId, change: Change }
-pub type Change = arrive(Gap) | leave
+pub data Event { slot: ChangeSlot, change: Change }
+pub type Change = arrive(TaskId, Gap) | leave(TaskId)
+
+pub spec fn Event.is_valid(self, name_count: Int) -> Bool {
+  match @change {
+    :arrive(id, _) | :leave(id) => id < name_count
+  }
+}
 
 pub table Problem | message: Str {
   not_utf8        | "the line isn't UTF-8"
@@ -72,23 +78,22 @@ fn Parser.add_line(edit self, line: [u8]) {
     }
     ["at", slot, "arrive", name, gap] => {
       id = @id_of(name)
-      @add_event(slot, id, :arrive(parse_gap(gap)))
+      change = Change.arrive(id, parse_gap(gap))
+      @add_event(Event { slot: parse_slot(slot), change })
     }
     ["at", slot, "leave", name] => {
       id = @ids.get(name) else fail Problem.unknown_name
-      @add_event(slot, id, :leave)
+      @add_event(Event { slot: parse_slot(slot), change: :leave(id) })
     }
     else => fail Problem.unknown_form
   }
 }
 
-fn Parser.add_event(edit self, word: Str, id: TaskId, change: Change) {
-  proved require id < @scenario.names.size
+fn Parser.add_event(edit self, event: Event) {
+  proved require event.is_valid(@scenario.names.size)
 
-  number = word.parse_digits(10) else fail Problem.bad_slot
-  slot = ChangeSlot.of(number) else fail Problem.bad_slot
-  if @scenario.events.last() is some(last) and slot < last.slot { fail Problem.out_of_order }
-  @scenario.events.push(Event { slot, id, change })
+  if @scenario.events.last() is some(last) and event.slot < last.slot { fail Problem.out_of_order }
+  @scenario.events.push(event)
 }
 
 // Gives a name the next id if it's new.
@@ -102,6 +107,11 @@ fn Parser.id_of(edit self, name: Str) -> TaskId {
 }
 
 fn is_line_break(c: Char) -> Bool { c is '\n'..='\r' | '\u{85}' | '\u{2028}' | '\u{2029}' }
+
+fn parse_slot(word: Str) -> ChangeSlot {
+  number = word.parse_digits(10) else fail Problem.bad_slot
+  ChangeSlot.of(number) else fail Problem.bad_slot
+}
 
 fn parse_gap(word: Str) -> Gap {
   number = word.parse_digits(10) else fail Problem.bad_gap

@@ -23,9 +23,9 @@ test "arrivals and departures follow the starting tasks" {
   scenario = parse("at 4\nat 0 arrive b 3\nat 7 leave at\nat 7 arrive at 9")
   expect scenario.names == ["at", "b"] and scenario.tasks == [Task { id: 0, gap: 4 }]
   expect scenario.events == [
-    Event { slot: 0, id: 1, change: :arrive(3) },
-    Event { slot: 7, id: 0, change: :leave },
-    Event { slot: 7, id: 0, change: :arrive(9) },
+    Event { slot: 0, change: :arrive(1, 3) },
+    Event { slot: 7, change: :leave(0) },
+    Event { slot: 7, change: :arrive(0, 9) },
   ]
 }
 

@@ -87,17 +87,16 @@ fn print_plan(scenario: Scenario, effort: Size) -> Exit {
   io.write_stdout(report.opening(yard.schedule, method, names))
   var exit = Exit.admitted, is_table_current = true
   for event in scenario.events {
-    name = names[event.id]
     match event.change {
-      :arrive(gap) => {
-        answer = yard.arrive(event.slot, event.id, gap, effort)
-        io.write_stdout(report.arrival(event.slot, name, gap, answer, yard.schedule, names))
+      :arrive(id, gap) => {
+        answer = yard.arrive(event.slot, id, gap, effort)
+        io.write_stdout(report.arrival(event.slot, names[id], gap, answer, yard.schedule, names))
         exit = after_arrival(exit, answer)
         is_table_current = answer is :replanned(_) or (is_table_current and answer != :took_spare)
       }
-      :leave => {
-        was_there = yard.leave(event.slot, event.id)
-        io.write_stdout(report.departure(event.slot, name, was_there, yard.schedule))
+      :leave(id) => {
+        was_there = yard.leave(event.slot, id)
+        io.write_stdout(report.departure(event.slot, names[id], was_there, yard.schedule))
         if was_there { is_table_current = false }
       }
     }
@@ -152,10 +151,10 @@ fn run_yard(edit yard: Yard, scenario: Scenario, effort: Size, slots: SlotCount)
   }
 
   claim before Yard.arrive(_, slot, id, gap, _) {
-    scenario.events.has(Event { slot, id, change: :arrive(gap) })
+    scenario.events.has(Event { slot, change: :arrive(id, gap) })
   }
 
-  claim before Yard.leave(_, slot, id) { scenario.events.has(Event { slot, id, change: :leave }) }
+  claim before Yard.leave(_, slot, id) { scenario.events.has(Event { slot, change: :leave(id) }) }
 
   names = scenario.names
   var exit = Exit.admitted, now: Slot = 0
@@ -174,10 +173,10 @@ fn run_yard(edit yard: Yard, scenario: Scenario, effort: Size, slots: SlotCount)
     now = event.slot
     spec before = yard
     match event.change {
-      :arrive(gap) => {
-        answer = yard.arrive(event.slot, event.id, gap, effort)
+      :arrive(id, gap) => {
+        answer = yard.arrive(event.slot, id, gap, effort)
         exit = after_arrival(exit, answer)
-        name = names[event.id]
+        name = names[id]
         match answer {
           :took_spare | :replanned(_) => {}
           :refused(refusal) =>
@@ -185,7 +184,7 @@ fn run_yard(edit yard: Yard, scenario: Scenario, effort: Size, slots: SlotCount)
           :already_there => io.print_error(report.repeated_arrival(now, name, gap).trim_end())
         }
       }
-      :leave => _ = yard.leave(event.slot, event.id)
+      :leave(id) => _ = yard.leave(event.slot, id)
     }
 
     proof history_is_unchanged(before, yard, now, names)
@@ -210,8 +209,8 @@ fn after_change(yard: Yard, event: Event, effort: Size) -> Yard {
 
   var next = yard
   match event.change {
-    :arrive(gap) => _ = next.arrive(event.slot, event.id, gap, effort)
-    :leave => _ = next.leave(event.slot, event.id)
+    :arrive(id, gap) => _ = next.arrive(event.slot, id, gap, effort)
+    :leave(id) => _ = next.leave(event.slot, id)
   }
 
   next
@@ -219,10 +218,10 @@ fn after_change(yard: Yard, event: Event, effort: Size) -> Yard {
 
 spec fn was_made(event: Event) -> Bool {
   match event.change {
-    :arrive(gap) => any Yard.arrive(_, slot, id, asked, _) returned _ {
-      slot == event.slot and id == event.id and asked == gap
+    :arrive(id, gap) => any Yard.arrive(_, slot, named, asked, _) returned _ {
+      slot == event.slot and named == id and asked == gap
     }
-    :leave => any Yard.leave(_, slot, id) returned _ { slot == event.slot and id == event.id }
+    :leave(id) => any Yard.leave(_, slot, named) returned _ { slot == event.slot and named == id }
   }
 }
 
