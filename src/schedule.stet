@@ -5,7 +5,7 @@ import ./deadlines { Horizon, are_waiting, gaps_of, position_of }
 import ./family { divides, in_family, meet }
 import ./load
 import ./rotation { Beat, Rotation, SpareRun }
-import ./task { ChangeSlot, Gap, Slot, Task, TaskId, max_number, ruled_out }
+import ./task { ChangeSlot, Gap, PlanSlot, Slot, Task, TaskId, max_number, ruled_out }
 import ./timeline { Route, Timeline, falls_on_route }
 
 // What a planner proposes, with a route for each task. The lead-in runs from `start` until
@@ -335,6 +335,27 @@ pub fn Schedule.without_task(self, now: ChangeSlot, index: Size) -> Schedule {
   }
 
   next
+}
+
+// The same visits from `now` on, with a lead-in that reaches at least until just before `until`.
+pub fn Schedule.carried_on(self, now: ChangeSlot, until: PlanSlot) -> Schedule {
+  proved require now >= @timeline.start
+  claim result.timeline.start == now and result.tasks == @standing_at(now)
+  claim result.timeline.rotation.lane_count == @timeline.rotation.lane_count
+  claim now + result.timeline.lead_in.size
+    == max(max(now, until), @timeline.start + @timeline.lead_in.size)
+  claim every index, kept in @tasks { @hands_over(kept, result.tasks[index], now) }
+  claim every slot: Slot {
+    if slot >= now { result.timeline.owner(slot) == @timeline.owner(slot) }
+  }
+
+  tasks = @tasks_at(now)
+  plan = @plan_at(now)
+  proof carrying_on_is_sound(self, tasks, plan, now)
+  if until <= plan.rotation_start { return Schedule.checked(tasks, plan) }
+
+  routes = plan.routes.map(route => route.unrolled(until))
+  Schedule.checked(tasks, Plan { ..plan, rotation_start: until, routes })
 }
 
 // It has the same lanes, and what's left of the same lead-in.

@@ -57,3 +57,17 @@ test "a task can be given several spare slots, and a lead-in's" {
   visits = List.filled_by(10, i => schedule.timeline.visit_at(5 + i))
   expect visits == [9, 8, none, 9, 9, 8, none, 9, 9, 8]
 }
+
+test "a lead-in is lengthened just as far as it's asked to be, and no visit changes" {
+  several = Route { lead_in: [5], visits: [8, 9], period: 4 }
+  schedule = Schedule.checked(two_tasks(), two_routes())
+    .without_task(5, 0)
+    .with_task(5, Task { id: 9, gap: 3, arrived: 5, waiting_since: 5 }, several)
+  now = each(5, 6, 7, 9, 12, task.max_number - 20)
+  until = now + each(0..=21)
+  carried = schedule.carried_on(now, until)
+  expect carried.timeline.start == now and carried.timeline.rotation_start() == max(until, 7)
+  for slot in now..now + 40 {
+    expect carried.timeline.visit_at(slot) == schedule.timeline.visit_at(slot)
+  }
+}

@@ -11,6 +11,9 @@ pub type Slot = Int where 0 <= it
 // A slot in which tasks may arrive or leave. Visits go on beyond the last of these.
 pub type ChangeSlot = Int where 0 <= it <= max_number
 
+// A slot from which a rotation may be planned: a change's, or the one after a break.
+pub type PlanSlot = Int where 0 <= it <= max_number + 1
+
 pub type TaskId = u32
 
 // waiting_since is the slot in which the task arrived, or else the one after its latest visit.

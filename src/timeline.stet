@@ -6,7 +6,7 @@ part proofs/routes
 
 import ./family { divides, in_family, meet }
 import ./rotation { Rotation }
-import ./task { ChangeSlot, Gap, Slot, Task, TaskId, max_number }
+import ./task { ChangeSlot, Gap, PlanSlot, Slot, Task, TaskId, max_number }
 
 // The lead-in is a run of one-off slots that begins at `start`. The rotation takes over after it.
 pub data Timeline { start: Slot, lead_in: List<TaskId?>, rotation: Rotation }
@@ -113,7 +113,7 @@ pub fn Route.last_visit_before(self, now: ChangeSlot) -> Slot? {
 }
 
 // The same visits, without those before `now`.
-pub fn Route.from(self, now: ChangeSlot) -> Route {
+pub fn Route.from(self, now: PlanSlot) -> Route {
   proved require @visits.size > 0 and rise_between(@visits, @visits[0], @visits[0] + @period)
   proved require rise_between(@lead_in, 0, 2 * max_number) and @visits[0] <= 3 * max_number
   claim result.carries_on(self, now)
@@ -123,6 +123,22 @@ pub fn Route.from(self, now: ChangeSlot) -> Route {
   visits.sort()
   proof sorted_repeats_carry_on(self, now, unsorted, visits)
   Route { lead_in: @lead_in.filter(slot => slot >= now), visits, period: @period }
+}
+
+// The same visits, with those before `until` spelled out in the lead-in.
+pub fn Route.unrolled(self, until: PlanSlot) -> Route {
+  proved require @visits.size > 0 and @is_orderly(0, min(@visits[0], until))
+  claim result.period == @period and result.is_orderly(0, until)
+  claim every slot: Int { result.has(slot) == @has(slot) }
+
+  var lead_in = copy @lead_in, rest = Route { visits: @visits, period: @period }
+  while rest.visits[0] < until {
+    pass_end = min(rest.visits[0] + @period, until)
+    lead_in.append(rest.visits.filter(slot => slot < pass_end))
+    rest = rest.from(pass_end)
+  }
+
+  Route { lead_in, visits: take rest.visits, period: @period }
 }
 
 // Each of its visits is the first repeat, from `now` on, of one in the route before.

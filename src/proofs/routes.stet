@@ -109,7 +109,7 @@ spec fn are_next_repeats(visits: [Slot], before: Route, now: Int) -> Bool {
     }
 }
 
-proof fn sorted_repeats_carry_on(route: Route, now: ChangeSlot, unsorted: [Slot], visits: [Slot]) {
+proof fn sorted_repeats_carry_on(route: Route, now: PlanSlot, unsorted: [Slot], visits: [Slot]) {
   require route.visits.size > 0, route.visits[0] <= 3 * max_number
   require rise_between(route.visits, route.visits[0], route.visits[0] + route.period)
   require unsorted.size == route.visits.size, is_permutation(visits, unsorted), visits.is_sorted()
