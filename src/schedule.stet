@@ -1,6 +1,7 @@
 // A timeline that's safe for all of its tasks. The only way to get one is to have a plan checked.
 part proofs/carrying_on, proofs/room, proofs/schedule
 
+import ./breaks { Breaks }
 import ./deadlines { Horizon, are_waiting, gaps_of, position_of }
 import ./family { divides, in_family, meet }
 import ./load
@@ -247,17 +248,25 @@ pub fn Schedule.spare_route(self, now: ChangeSlot, gap: Gap) -> Route? {
   Route { visits: [chosen.first], period }
 }
 
-// From the slot `now` on, every window of this gap has a slot that's on nobody's route.
-pub spec fn Schedule.spare_slots_serve(self, now: Int, gap: Int) -> Bool {
-  every later: Horizon { later.slots < 0 or @has_spare_slot(now + later.slots, gap) }
+// From the slot `now` on, every window of this gap has a slot that's on nobody's route, and isn't
+// a break's.
+pub spec fn Schedule.spare_slots_serve(self, booked: Breaks, now: Int, gap: Int) -> Bool {
+  every later: Horizon {
+    later.slots < 0 or @has_spare_slot(booked, now + later.slots, gap)
+  }
 }
 
-pub spec fn Schedule.has_spare_slot(self, from: Int, gap: Int) -> Bool {
-  any slot in from..from + gap { @is_spare(slot) }
+pub spec fn Schedule.has_spare_slot(self, booked: Breaks, from: Int, gap: Int) -> Bool {
+  any slot in from..from + gap { @is_spare(slot) and not booked.has(slot) }
 }
 
 pub spec fn Schedule.is_spare(self, slot: Int) -> Bool {
   every route in @routes { not route.has(slot) }
+}
+
+// The breaks were booked by the time that it began, and its lead-in reaches to the end of the last.
+pub spec fn Schedule.spans(self, booked: Breaks) -> Bool {
+  booked.start <= @timeline.start and booked.end() <= @timeline.start + @timeline.lead_in.size
 }
 
 // The route's slots are all spare, and would keep this gap for a task that arrives in `now`.

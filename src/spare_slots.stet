@@ -1,6 +1,7 @@
 // Puts spare slots together, for a newcomer that no single row of them suits.
 part proofs/spare_slots
 
+import ./breaks { Breaks }
 import ./family { divides, in_family }
 import ./schedule { Schedule }
 import ./task { ChangeSlot, Gap, Slot, Task, max_number }
@@ -12,61 +13,78 @@ const longest_scan = 1_000_000
 // The slots that a task left behind, which keep its gap or any longer one.
 pub data Vacancy { gap: Gap, route: Route }
 
-pub spec fn Vacancy.is_open_in(self, schedule: Schedule) -> Bool {
-  schedule.has_room_for(@route, schedule.timeline.start, @gap)
+pub spec fn Vacancy.is_open_in(self, schedule: Schedule, booked: Breaks) -> Bool {
+  schedule.has_room_for(@route, schedule.timeline.start, @gap) and @route.misses(booked)
 }
 
 // A route for a task that arrives in the slot `now`, with just the spare slots that it needs.
-pub fn together(schedule: Schedule, vacancy: Vacancy?, now: ChangeSlot, gap: Gap) -> Route? {
-  proved require now >= schedule.timeline.start
-  proved require if vacancy is some(left) { left.is_open_in(schedule) }
+pub fn together(
+  schedule: Schedule,
+  booked: Breaks,
+  vacancy: Vacancy?,
+  now: ChangeSlot,
+  gap: Gap,
+) -> Route? {
+  proved require now >= schedule.timeline.start and schedule.spans(booked)
+  proved require if vacancy is some(left) { left.is_open_in(schedule, booked) }
   claim if result is some(route) {
-    schedule.has_room_for(route, now, gap) and route.is_lean(now, gap)
+    schedule.has_room_for(route, now, gap) and route.misses(booked) and route.is_lean(now, gap)
   }
 
   claim if vacancy is some(left) and left.gap <= gap { result is not none }
   claim if schedule.span_from(now) <= longest_scan {
     match result {
       some(route) => route.period <= schedule.length()
-      none => not schedule.spare_slots_serve(now, gap)
+      none => not schedule.spare_slots_serve(booked, now, gap)
     }
   }
 
-  route = try all_that_serve(schedule, vacancy, now, gap)
+  route = try all_that_serve(schedule, booked, vacancy, now, gap)
   spec rotation_start = max(now, schedule.timeline.start + schedule.timeline.lead_in.size)
   trimmed(route, now, gap, proof_only(rotation_start))
 }
 
 // A vacancy needs no scan, however long the rotation is. But the rotation may have got shorter when
 // its task left, and a scan then keeps it so.
-fn all_that_serve(schedule: Schedule, vacancy: Vacancy?, now: ChangeSlot, gap: Gap) -> Route? {
-  proved require now >= schedule.timeline.start
-  proved require if vacancy is some(left) { left.is_open_in(schedule) }
-  claim if result is some(route) { schedule.has_room_for(route, now, gap) }
+fn all_that_serve(
+  schedule: Schedule,
+  booked: Breaks,
+  vacancy: Vacancy?,
+  now: ChangeSlot,
+  gap: Gap,
+) -> Route? {
+  proved require now >= schedule.timeline.start and schedule.spans(booked)
+  proved require if vacancy is some(left) { left.is_open_in(schedule, booked) }
+  claim if result is some(route) {
+    schedule.has_room_for(route, now, gap) and route.misses(booked)
+  }
+
   claim if vacancy is some(left) and left.gap <= gap { result is not none }
   claim if schedule.span_from(now) <= longest_scan {
     match result {
       some(route) => route.period <= schedule.length()
-      none => not schedule.spare_slots_serve(now, gap)
+      none => not schedule.spare_slots_serve(booked, now, gap)
     }
   }
 
   can_scan = schedule.span_from(now) <= longest_scan
   if vacancy is some(left) and left.gap <= gap {
     route = left.route.from(now)
-    proof vacancy_serves(schedule, left, route, now, gap)
+    proof vacancy_serves(schedule, booked, left, route, now, gap)
     if route.period <= schedule.length() or not can_scan { return route }
   }
 
-  if can_scan { scan(schedule, now, gap) } else { none }
+  if can_scan { scan(schedule, booked, now, gap) } else { none }
 }
 
 // The route that has every spare slot from `now` on, if that keeps the gap.
-fn scan(schedule: Schedule, now: ChangeSlot, gap: Gap) -> Route? {
-  proved require now >= schedule.timeline.start
+fn scan(schedule: Schedule, booked: Breaks, now: ChangeSlot, gap: Gap) -> Route? {
+  proved require now >= schedule.timeline.start and schedule.spans(booked)
   claim match result {
-    some(route) => schedule.has_room_for(route, now, gap) and route.period == schedule.length()
-    none => not schedule.spare_slots_serve(now, gap)
+    some(route) => schedule.has_room_for(route, now, gap)
+      and route.misses(booked)
+      and route.period == schedule.length()
+    none => not schedule.spare_slots_serve(booked, now, gap)
   }
 
   (rotation_start, length) = (max(now, schedule.timeline.rotation_start()), schedule.length())
@@ -79,26 +97,26 @@ fn scan(schedule: Schedule, now: ChangeSlot, gap: Gap) -> Route? {
     invariant visits.is_empty() or keep_pace(visits[0], visits, previous, gap)
 
     // No spare slot has been passed over, so a wait that's too long rules them all out.
-    invariant are_taken(schedule, previous + 1, slot)
-    invariant visits.is_empty() or are_taken(schedule, rotation_start, visits[0])
+    invariant are_taken(schedule, booked, previous + 1, slot)
+    invariant visits.is_empty() or are_taken(schedule, booked, rotation_start, visits[0])
 
     if slot - previous > gap {
-      proof taken_window_rules_out(schedule, now, gap, previous + 1)
+      proof taken_window_rules_out(schedule, booked, now, gap, previous + 1)
       return none
     }
 
-    if schedule.timeline.visit_at(slot) is none {
+    if schedule.timeline.visit_at(slot) is none and not booked.covers(slot) {
       if slot < rotation_start { lead_in.push(slot) } else { visits.push(slot) }
       previous = slot
     }
   }
 
-  proof if visits.is_empty() { full_rotation_rules_out(schedule, now, gap, length) }
+  proof if visits.is_empty() { full_rotation_rules_out(schedule, booked, now, gap, length) }
   first = try visits.first()
 
   // This is the wait across the rotation's end.
   if first + length - previous > gap {
-    proof long_wrap_rules_out(schedule, now, gap, length, first, previous)
+    proof long_wrap_rules_out(schedule, booked, now, gap, length, first, previous)
     return none
   }
 

@@ -1,3 +1,4 @@
+import ./breaks { Span }
 import ./schedule { Plan }
 
 // One task has the rotation's first slot, and the lead-in is all spare.
@@ -8,39 +9,47 @@ fn nearly_idle(lead_in: Size, length: Gap) -> Schedule {
 }
 
 test "the limit is a million slots, in the rotation and in what's left of the lead-in" {
-  expect together(nearly_idle(0, 1_000_000), none, 0, 400_000)?.visits
+  expect together(nearly_idle(0, 1_000_000), Breaks(), none, 0, 400_000)?.visits
     == [399_999, 799_999, 999_999]
-  expect together(nearly_idle(0, 1_000_001), none, 0, 400_000) is none
-  expect together(nearly_idle(10, 999_991), none, 0, 400_000) is none
-  expect together(nearly_idle(10, 999_991), none, 1, 400_000) is not none
+  expect together(nearly_idle(0, 1_000_001), Breaks(), none, 0, 400_000) is none
+  expect together(nearly_idle(10, 999_991), Breaks(), none, 0, 400_000) is none
+  expect together(nearly_idle(10, 999_991), Breaks(), none, 1, 400_000) is not none
 }
 
 test "the wait across the rotation's end counts" {
-  expect together(nearly_idle(0, 4), none, 1, 1) is none
-  expect together(nearly_idle(0, 4), none, 1, 2) == Route { visits: [1, 3], period: 4 }
+  expect together(nearly_idle(0, 4), Breaks(), none, 1, 1) is none
+  expect together(nearly_idle(0, 4), Breaks(), none, 1, 2) == Route { visits: [1, 3], period: 4 }
 }
 
 test "a lead-in's spare slots won't do if the rotation has none" {
-  expect together(nearly_idle(10, 1), none, 0, 1000) is none
+  expect together(nearly_idle(10, 1), Breaks(), none, 0, 1000) is none
 }
 
 test "a lead-in's slots are only taken as they're needed" {
   schedule = nearly_idle(8, 2)
-  expect together(schedule, none, 0, 4) == Route { lead_in: [3, 7], visits: [9], period: 2 }
-  expect together(schedule, none, 0, 10) == Route { visits: [9], period: 2 }
+  expect together(schedule, Breaks(), none, 0, 4)
+    == Route { lead_in: [3, 7], visits: [9], period: 2 }
+  expect together(schedule, Breaks(), none, 0, 10) == Route { visits: [9], period: 2 }
 }
 
 test "a vacancy serves beyond the limit, for gaps as long as its own, and is trimmed" {
   schedule = nearly_idle(2_000_000, 4)
   route = Route { lead_in: [700_000, 1_400_000], visits: [2_000_001, 2_000_003], period: 4 }
   vacancy = Vacancy { gap: 700_001, route }
-  expect together(schedule, vacancy, 5, 700_000) is none
-  expect together(schedule, vacancy, 5, 700_001) == Route { ..route, visits: [2_000_003] }
-  expect together(schedule, vacancy, 5, 1_400_000)
+  expect together(schedule, Breaks(), vacancy, 5, 700_000) is none
+  expect together(schedule, Breaks(), vacancy, 5, 700_001) == Route { ..route, visits: [2_000_003] }
+  expect together(schedule, Breaks(), vacancy, 5, 1_400_000)
     == Route { lead_in: [1_400_000], visits: [2_000_003], period: 4 }
 }
 
 test "a vacancy doesn't make the rotation longer again" {
   vacancy = Vacancy { gap: 8, route: Route { lead_in: [6], visits: [11], period: 8 } }
-  expect together(nearly_idle(10, 4), vacancy, 0, 8)?.period == 4
+  expect together(nearly_idle(10, 4), Breaks(), vacancy, 0, 8)?.period == 4
+}
+
+test "a break's slots aren't spare" {
+  schedule = nearly_idle(8, 2)
+  short = Breaks().plus(0, Span { first: 2, last: 3 })
+  expect together(schedule, short, none, 0, 4) == Route { lead_in: [1, 5], visits: [9], period: 2 }
+  expect together(schedule, short, none, 0, 2) is none
 }

@@ -4,6 +4,7 @@
 // proved to answer for all of time.
 part proofs/routes
 
+import ./breaks { Breaks }
 import ./family { divides, in_family, meet }
 import ./rotation { Rotation }
 import ./task { ChangeSlot, Gap, PlanSlot, Slot, Task, TaskId, max_number }
@@ -94,6 +95,11 @@ pub spec fn Route.avoids(self, other: Route) -> Bool {
   (every slot in @lead_in { not other.lead_in.has(slot) }) and every first in @visits {
     every other_first in other.visits { not meet(first, @period, other_first, other.period) }
   }
+}
+
+// The rotation never holds a break, so only the lead-in could meet one.
+pub spec fn Route.misses(self, booked: Breaks) -> Bool {
+  every slot in @lead_in { not booked.has(slot) }
 }
 
 pub fn Route.last_visit_before(self, now: ChangeSlot) -> Slot? {

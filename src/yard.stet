@@ -1,6 +1,7 @@
 // The tasks that are in the yard now, and the changeovers from one schedule to the next.
 part proofs/yard
 
+import ./breaks { Breaks }
 import ./deadlines { gaps_of }
 import ./load
 import ./planner { Method, Refusal }
@@ -16,10 +17,12 @@ import ./timeline { Timeline }
 // `past` has each timeline that has been replaced, oldest first. Only the proofs use it.
 pub type Yard {
   pub readonly schedule: Schedule,
+  pub readonly breaks: Breaks = Breaks(),
   vacancy: Vacancy? = none,
   past: ProofOnly<List<Timeline>> = proof_only([]),
 }
-  claim if @vacancy is some(left) { left.is_open_in(@schedule) }
+  claim if @vacancy is some(left) { left.is_open_in(@schedule, @breaks) }
+  claim @schedule.spans(@breaks)
 
   // From its arrival on, through every changeover, no task goes a whole gap without a visit.
   claim every task in @schedule.tasks { is_always_served(@past, @schedule.timeline, task) }
@@ -110,7 +113,7 @@ pub fn Yard.arrive(edit self, now: ChangeSlot, id: TaskId, gap: Gap, effort: Siz
   // Nobody is turned away while the spare slots would do, unless there are too many to look at.
   spec lead_in_left = max(before.timeline.start + before.timeline.lead_in.size - now, 0)
   claim if result is :refused(_) and lead_in_left + before.length() <= 1_000_000 {
-    not before.spare_slots_serve(now, gap)
+    not before.spare_slots_serve(old @breaks, now, gap)
   }
 
   // Nor is anybody, in a rotation of any length, if a departure has made room.
@@ -129,7 +132,7 @@ pub fn Yard.arrive(edit self, now: ChangeSlot, id: TaskId, gap: Gap, effort: Siz
     @schedule.routes.last() is some(route) and route.is_lean(now, gap)
   }
 
-  claim before spare_slots.together(_, _, _, _) { planner.has_tried_everything() }
+  claim before spare_slots.together(_, _, _, _, _) { planner.has_tried_everything() }
 
   if @schedule.tasks.any(task => task.id == id) { return :already_there }
   newcomer = Task { id, gap, arrived: now, waiting_since: now }
@@ -147,7 +150,8 @@ pub fn Yard.arrive(edit self, now: ChangeSlot, id: TaskId, gap: Gap, effort: Siz
       return :refused(refusal)
     }
 
-    route = spare_slots.together(@schedule, @vacancy, now, gap) else return :refused(refusal)
+    route =
+      spare_slots.together(@schedule, @breaks, @vacancy, now, gap) else return :refused(refusal)
     @change_over(@schedule.with_task(now, newcomer, route))
     return :took_spare
   }
@@ -186,7 +190,7 @@ pub fn Yard.leave(edit self, now: ChangeSlot, id: TaskId) -> Bool {
   best = if @vacancy is some(earlier) and earlier.gap < freed.gap { earlier } else { freed }
   vacancy = Vacancy { gap: best.gap, route: best.route.from(now) }
   next = @schedule.without_task(now, index)
-  proof vacancy_is_open(@schedule, next, index, best, vacancy)
+  proof vacancy_is_open(@schedule, next, @breaks, index, best, vacancy)
   @change_over(next, vacancy)
   true
 }
@@ -206,7 +210,7 @@ pub spec fn Yard.holds(self, task: Task) -> Bool {
 fn Yard.change_over(edit self, take next: Schedule, take vacancy: Vacancy? = none) {
   proved require next.timeline.start >= @schedule.timeline.start
   proved require every task in next.tasks { may_join(@schedule, task, next.timeline.start) }
-  proved require if vacancy is some(left) { left.is_open_in(next) }
+  proved require if vacancy is some(left) { left.is_open_in(next, @breaks) }
   claim @schedule == old next and @vacancy == old vacancy
   claim every slot in 0..@schedule.timeline.start { @owner(slot) == (old self).owner(slot) }
 
@@ -219,7 +223,12 @@ fn Yard.change_over(edit self, take next: Schedule, take vacancy: Vacancy? = non
     changeover_keeps_gap(self, next, task)
   }
 
-  self = Yard { schedule: next, vacancy, past: proof_only(@past + [@schedule.timeline]) }
+  self = Yard {
+    schedule: next,
+    breaks: @breaks,
+    vacancy,
+    past: proof_only(@past + [@schedule.timeline]),
+  }
 }
 
 // A task either arrives now, or brings its wait with it from the old schedule.

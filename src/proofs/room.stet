@@ -33,9 +33,17 @@ pub proof fn spare_repeats(schedule: Schedule, length: Int, slot: Int, other: In
   }
 }
 
-pub proof fn one_window_is_enough(schedule: Schedule, now: Int, gap: Int, from: Int) {
+pub proof fn one_window_is_enough(
+  schedule: Schedule,
+  booked: Breaks,
+  now: Int,
+  gap: Int,
+  from: Int,
+) {
   require from >= now
-  claim if schedule.spare_slots_serve(now, gap) { schedule.has_spare_slot(from, gap) }
+  claim if schedule.spare_slots_serve(booked, now, gap) {
+    schedule.has_spare_slot(booked, from, gap)
+  }
 }
 
 // A route that there's room for is spare for ever, even beyond the slots that fit in 64 bits.
@@ -55,17 +63,23 @@ proof fn room_is_spare(schedule: Schedule, route: Route, now: ChangeSlot, gap: G
   }
 }
 
-pub proof fn room_serves(schedule: Schedule, route: Route, now: ChangeSlot, gap: Gap) {
-  require schedule.has_room_for(route, now, gap)
-  claim schedule.spare_slots_serve(now, gap)
+pub proof fn room_serves(
+  schedule: Schedule,
+  booked: Breaks,
+  route: Route,
+  now: ChangeSlot,
+  gap: Gap,
+) {
+  require schedule.has_room_for(route, now, gap), schedule.spans(booked), route.misses(booked)
+  claim schedule.spare_slots_serve(booked, now, gap)
 
   prove every later: Horizon {
-    if later.slots >= 0 { schedule.has_spare_slot(now + later.slots, gap) }
+    if later.slots >= 0 { schedule.has_spare_slot(booked, now + later.slots, gap) }
   } by {
     from = now + later.slots
     timeline.suited_route_serves(route, Task { id: 0, gap, waiting_since: now }, from)
     prove every slot in from..from + gap {
-      if route.has(slot) { schedule.is_spare(slot) }
+      if route.has(slot) { schedule.is_spare(slot) and not booked.has(slot) }
     } by {
       room_is_spare(schedule, route, now, gap, slot)
     }
@@ -111,6 +125,7 @@ spec fn index_or_newcomer(schedule: Schedule, slot: Int) -> Int {
 // If the spare slots serve a newcomer, giving it all of them is an order that goes on for ever.
 pub proof fn served_is_possible(
   schedule: Schedule,
+  booked: Breaks,
   tasks: [Task],
   newcomer: Task,
   now: ChangeSlot,
@@ -118,7 +133,7 @@ pub proof fn served_is_possible(
   require now >= schedule.timeline.start, newcomer.waiting_since == now
   require tasks.size == schedule.tasks.size, are_waiting(tasks, now)
   require every index, task in tasks { schedule.hands_over(schedule.tasks[index], task, now) }
-  require schedule.spare_slots_serve(now, newcomer.gap)
+  require schedule.spare_slots_serve(booked, now, newcomer.gap)
   claim not deadlines.is_impossible(tasks + [newcomer], now)
 
   all = tasks + [newcomer]
@@ -134,7 +149,7 @@ pub proof fn served_is_possible(
       if index < tasks.size {
         stayer_is_visited(schedule, index, task, now, from)
       } else {
-        one_window_is_enough(schedule, now, task.gap, from)
+        one_window_is_enough(schedule, booked, now, task.gap, from)
       }
 
       prove every slot in max(from, now)..from + task.gap {

@@ -9,51 +9,71 @@ spec fn is_part_of(route: Route, whole: Route) -> Bool {
 
 proof fn vacancy_serves(
   within: Schedule,
+  booked: Breaks,
   vacancy: Vacancy,
   route: Route,
   now: ChangeSlot,
   gap: Gap,
 ) {
-  require vacancy.is_open_in(within), route.carries_on(vacancy.route, now)
+  require vacancy.is_open_in(within, booked),
+    within.spans(booked),
+    route.carries_on(vacancy.route, now)
   require now >= within.timeline.start, gap >= vacancy.gap
-  claim within.has_room_for(route, now, gap) and within.spare_slots_serve(now, gap)
+  claim within.has_room_for(route, now, gap)
+    and route.misses(booked)
+    and within.spare_slots_serve(booked, now, gap)
 
   schedule.room_goes_on(within, vacancy.route, vacancy.gap, route, now, gap)
-  schedule.room_serves(within, route, now, gap)
+  schedule.room_serves(within, booked, route, now, gap)
 }
 
-spec fn are_taken(within: Schedule, from: Int, until: Int) -> Bool {
-  every slot in from..until { within.timeline.owner(slot) is not none }
+spec fn are_taken(within: Schedule, booked: Breaks, from: Int, until: Int) -> Bool {
+  every slot in from..until { within.timeline.owner(slot) is not none or booked.has(slot) }
 }
 
 spec fn rotation_from(within: Schedule, now: Int) -> Int {
   max(now, within.timeline.start + within.timeline.lead_in.size)
 }
 
-proof fn taken_window_rules_out(within: Schedule, now: ChangeSlot, gap: Gap, from: Slot) {
-  require now <= from <= 3 * max_number, are_taken(within, from, from + gap)
-  claim not within.spare_slots_serve(now, gap)
+proof fn taken_window_rules_out(
+  within: Schedule,
+  booked: Breaks,
+  now: ChangeSlot,
+  gap: Gap,
+  from: Slot,
+) {
+  require now <= from <= 3 * max_number, are_taken(within, booked, from, from + gap)
+  claim not within.spare_slots_serve(booked, now, gap)
 
-  schedule.one_window_is_enough(within, now, gap, from)
+  schedule.one_window_is_enough(within, booked, now, gap, from)
 }
 
-proof fn full_rotation_rules_out(within: Schedule, now: ChangeSlot, gap: Gap, length: Gap) {
+proof fn full_rotation_rules_out(
+  within: Schedule,
+  booked: Breaks,
+  now: ChangeSlot,
+  gap: Gap,
+  length: Gap,
+) {
   spec from = rotation_from(within, now)
 
-  require within.repeats_after(length), are_taken(within, from, from + length)
+  require within.spans(booked),
+    within.repeats_after(length),
+    are_taken(within, booked, from, from + length)
 
-  claim not within.spare_slots_serve(now, gap)
+  claim not within.spare_slots_serve(booked, now, gap)
 
   prove every slot in from..from + gap { within.timeline.owner(slot) is not none } by {
     early = from + (slot - from) % length
     owner_repeats(within, length, slot, early)
   }
 
-  taken_window_rules_out(within, now, gap, from)
+  taken_window_rules_out(within, booked, now, gap, from)
 }
 
 proof fn long_wrap_rules_out(
   within: Schedule,
+  booked: Breaks,
   now: ChangeSlot,
   gap: Gap,
   length: Gap,
@@ -62,18 +82,19 @@ proof fn long_wrap_rules_out(
 ) {
   spec from = rotation_from(within, now)
 
-  require within.repeats_after(length),
+  require within.spans(booked),
+    within.repeats_after(length),
     from <= first <= last < from + length,
     first + length - last > gap
-  require are_taken(within, from, first), are_taken(within, last + 1, from + length)
+  require are_taken(within, booked, from, first), are_taken(within, booked, last + 1, from + length)
 
-  claim not within.spare_slots_serve(now, gap)
+  claim not within.spare_slots_serve(booked, now, gap)
 
   prove every slot in from + length..first + length { within.timeline.owner(slot) is not none } by {
     owner_repeats(within, length, slot - length, slot)
   }
 
-  taken_window_rules_out(within, now, gap, last + 1)
+  taken_window_rules_out(within, booked, now, gap, last + 1)
 }
 
 proof fn owner_repeats(within: Schedule, length: Int, slot: Slot, other: Slot) {

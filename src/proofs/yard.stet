@@ -31,6 +31,7 @@ proof fn changeover_keeps_gap(yard: Yard, next: Schedule, task: Task) {
 proof fn vacancy_is_open(
   before: Schedule,
   next: Schedule,
+  booked: Breaks,
   index: Int,
   best: Vacancy,
   vacancy: Vacancy,
@@ -38,10 +39,10 @@ proof fn vacancy_is_open(
   spec now = next.timeline.start
 
   require 0 <= index < before.tasks.size, now >= before.timeline.start
-  require best.is_open_in(before)
+  require best.is_open_in(before, booked)
     or best == Vacancy { gap: before.tasks[index].gap, route: before.routes[index] }
   require vacancy.gap == best.gap, vacancy.route.carries_on(best.route, now)
-  require next.has_shape_of(before)
+  require next.has_shape_of(before), best.route.misses(booked)
   require every slot: Slot {
     if slot >= now {
       visit = before.timeline.owner(slot)
@@ -49,10 +50,10 @@ proof fn vacancy_is_open(
     }
   }
 
-  claim vacancy.is_open_in(next)
+  claim vacancy.is_open_in(next, booked)
 
   (route, gap, start) = (vacancy.route, vacancy.gap, before.timeline.start)
-  task = if best.is_open_in(before) {
+  task = if best.is_open_in(before, booked) {
     Task { id: 0, gap, waiting_since: start }
   } else {
     before.tasks[index]
@@ -80,13 +81,14 @@ proof fn impossible_has_no_room(yard: Yard, newcomer: Task, now: ChangeSlot) {
   require now >= current.timeline.start, newcomer.waiting_since == now
   require deadlines.is_impossible(current.standing_at(now) + [newcomer], now)
 
-  claim not current.spare_slots_serve(now, newcomer.gap) and not yard.has_vacancy_for(newcomer.gap)
+  claim not current.spare_slots_serve(yard.breaks, now, newcomer.gap)
+    and not yard.has_vacancy_for(newcomer.gap)
 
   if yard.vacancy is some(left) and left.gap <= newcomer.gap {
-    schedule.room_serves(current, left.route, current.timeline.start, left.gap)
+    schedule.room_serves(current, yard.breaks, left.route, current.timeline.start, left.gap)
   }
 
-  if current.spare_slots_serve(now, newcomer.gap) {
-    schedule.served_is_possible(current, current.tasks_at(now), newcomer, now)
+  if current.spare_slots_serve(yard.breaks, now, newcomer.gap) {
+    schedule.served_is_possible(current, yard.breaks, current.tasks_at(now), newcomer, now)
   }
 }
