@@ -57,6 +57,20 @@ pub spec fn is_impossible(tasks: [Task], now: Int) -> Bool {
   is_dead_end(gaps_of(tasks), position_of(tasks, now))
 }
 
+// The position after these visits, one in each slot.
+pub spec fn position_after(gaps: [Int], within: [Int], visits: [Size]) -> [Int] {
+  visited = visits.last() else return within
+  after_slot(gaps, position_after(gaps, within, visits[..visits.size - 1]), visited)
+}
+
+// None of the visits is in a slot that's closed for a break, and nobody is overdue along the way.
+pub spec fn is_in_time(gaps: [Int], within: [Int], closed: [Bool], visits: [Size]) -> Bool {
+  (every at, visited in visits { visited >= gaps.size or closed.get(at) == false })
+    and every done in 0..=visits.size {
+      is_position(gaps, position_after(gaps, within, visits[..done]))
+    }
+}
+
 // Whether visits from the slot `now` on, which are indexes of tasks, leave no window without one.
 // Only the windows that are over when the visits run out count.
 pub spec fn covers_windows(tasks: [Task], now: Int, visits: [Int]) -> Bool {

@@ -22,10 +22,16 @@ pub data Plan {
 
 // What each planner is proved to propose. Such a plan always passes the check.
 pub spec fn Plan.is_sound(self, tasks: [Task]) -> Bool {
-  @start <= max_number
-    and @start <= @rotation_start <= 2 * max_number
+  @start <= @rotation_start <= 2 * max_number
     and @origin <= @rotation_start
     and are_sound(@routes, tasks, @start, @rotation_start, @lane_count)
+}
+
+// It has no visit in a break, and its lead-in outlasts them. `closed` begins at its start.
+pub spec fn Plan.keeps_clear(self, closed: [Bool]) -> Bool {
+  @start + closed.size <= @rotation_start and every route in @routes {
+    every slot in route.lead_in { closed.get(slot - @start) != true }
+  }
 }
 
 spec fn are_sound(
@@ -88,7 +94,7 @@ spec fn follows(timeline: Timeline, tasks: [Task], routes: [Route]) -> Bool {
 // The check is proved to pass. It still runs, as a second line of defense.
 pub fn Schedule.checked(take tasks: List<Task>, take plan: Plan) -> Schedule {
   require tasks.size == plan.routes.size
-  proved require plan.is_sound(tasks) and have_own_ids(tasks)
+  proved require plan.start <= max_number and plan.is_sound(tasks) and have_own_ids(tasks)
   claim result.tasks == old tasks and result.timeline.start == old plan.start
   claim result.routes == old plan.routes
   claim result.timeline.start + result.timeline.lead_in.size == old plan.rotation_start
