@@ -7,11 +7,11 @@ import ./family { divides, in_family, meet }
 import ./rotation
 import ./schedule { Plan }
 import ./search { Order, comes_within }
-import ./task { ChangeSlot, Gap, Slot, Task, max_number }
+import ./task { Gap, PlanSlot, Slot, Task, max_number }
 import ./timeline { Route, is_followed, keep_pace, needed_visits, rise_between }
 
 // The order's numbers are indexes of `tasks`. Each slot of its cycle becomes a lane.
-pub fn plan(tasks: [Task], now: ChangeSlot, order: Order) -> Plan {
+pub fn plan(tasks: [Task], now: PlanSlot, order: Order) -> Plan {
   proved require tasks.size > 0 and are_waiting(tasks, now)
   proved require order.is_safe(gaps_of(tasks), position_of(tasks, now))
   claim result.start == now and result.is_sound(tasks)
@@ -62,7 +62,7 @@ pub fn plan(tasks: [Task], now: ChangeSlot, order: Order) -> Plan {
 }
 
 // Whether the cycle would be in time for every task if it began now.
-fn can_join(tasks: [Task], now: ChangeSlot, cycle: [Size]) -> Bool {
+fn can_join(tasks: [Task], now: PlanSlot, cycle: [Size]) -> Bool {
   proved require (every index in 0..tasks.size { cycle.has(index) })
     and every index in cycle { index < tasks.size }
   proved require are_waiting(tasks, now)

@@ -7,7 +7,7 @@ import ./deadlines { are_waiting }
 import ./family { divides, in_family, meet }
 import ./rotation
 import ./schedule { Plan }
-import ./task { ChangeSlot, Gap, Task }
+import ./task { Gap, PlanSlot, Task }
 import ./timeline { Route }
 
 // No gap can be halved more often than this.
@@ -20,7 +20,7 @@ const min_families = 32
 //
 // Tasks that are already waiting can rule out a family that would fit. Each try is a pass over all
 // of them, so it counts as one unit of effort for each task.
-pub fn plan(tasks: [Task], now: ChangeSlot, effort: Size) -> Plan? {
+pub fn plan(tasks: [Task], now: PlanSlot, effort: Size) -> Plan? {
   proved require are_waiting(tasks, now)
   claim never panics
   claim if result is some(plan) {
@@ -93,7 +93,7 @@ data Claimant { index: Size, period: Gap, within: Int }
 // Gives each task its first visit, shortest periods first. Each gets the latest free slot that's in
 // time, which leaves the early ones to the longer periods. So if any choice of first visits suits
 // this family, one is found.
-fn routes_in_family(tasks: [Task], base: Gap, now: ChangeSlot) -> List<Route>? {
+fn routes_in_family(tasks: [Task], base: Gap, now: PlanSlot) -> List<Route>? {
   proved require are_waiting(tasks, now)
   proved require every task in tasks { base <= task.gap }
   claim result is not none or tasks.size > 0

@@ -4,7 +4,7 @@ import ./planner
 import ./schedule { Schedule }
 
 // Returns the periods, once the plan has passed the check.
-fn periods(tasks: [Task], now: ChangeSlot = 0) -> List<Gap>? {
+fn periods(tasks: [Task], now: task.ChangeSlot = 0) -> List<Gap>? {
   Schedule.checked(copy tasks, try plan(tasks, now, 0)).routes.map(route => route.period)
 }
 
@@ -74,7 +74,7 @@ test "tasks that are already waiting get first visits whenever a family has them
 }
 
 // Many families fit these gaps, but the deadlines come in a row, which rules most of them out.
-fn tasks_due_in_a_row(seed: u64, now: ChangeSlot) -> List<Task> {
+fn tasks_due_in_a_row(seed: u64, now: task.ChangeSlot) -> List<Task> {
   var rng = random.new(seed)
   count = 100 + rng.below(100)
   usual = 3 * count + rng.below(3 * count)

@@ -8,7 +8,7 @@ import ./load
 import ./rotation
 import ./schedule { Schedule }
 import ./search { Order, comes_within }
-import ./task { ChangeSlot, Gap, Task }
+import ./task { ChangeSlot, Gap, PlanSlot, Task }
 
 pub type Method = doubling(base: Gap) | search
 
@@ -78,46 +78,70 @@ pub fn plan(tasks: [Task], now: ChangeSlot, effort: Size) -> Planned {
 }
 
 fn find_order(tasks: [Task], now: ChangeSlot, effort: Size) -> Order {
-  proved require are_waiting(tasks, now)
+  proved require are_waiting(tasks, now) and tasks.size > 0
   claim if succeeds { result.is_safe(gaps_of(tasks), position_of(tasks, now)) }
   claim never (fails Refusal.overloaded(_))
   claim if fails Refusal(refusal) { refusal.is_true(tasks, now) }
 
-  by_gap = List.filled_by(tasks.size, index => Size(index)).sorted_by(index => tasks[index].gap)
-  gaps = by_gap.map(index => tasks[index].gap)
-  within = by_gap.map(index => tasks[index].deadline() - now)
-
-  // Sorting has lost no task, so a verdict on these is a verdict on the tasks.
-  prove by_gap.all_distinct(index => index) and every index in by_gap { index < tasks.size }
-
-  // A quarter of the effort may go on looking for a few tasks that clash by themselves.
-  reserved = effort - effort / 4
-  var left: Int = effort / 4
-  if shortest_clash(gaps, edit left) is some(count) {
-    proof some_rule_out_all(tasks, now, by_gap[..count], gaps[..count], gaps[..count])
-    fail Refusal.no_rotation(gaps[..count])
-  }
-
-  left += reserved
-  outcome = search.explore(gaps, within, edit left)
-  proof if outcome is :exhausted { some_rule_out_all(tasks, now, by_gap, gaps, within) }
-  match outcome {
-    :found(order) => {
-      renumbered = Order {
-        lead_in: order.lead_in.map(at => by_gap[at]),
-        cycle: order.cycle.map(at => by_gap[at]),
-      }
-
-      proof renumbered_is_safe(tasks, now, by_gap, gaps, within, order, renumbered)
-      renumbered
-    }
+  var left: Int = effort
+  if clashing_gaps(tasks, now, edit left) is some(gaps) { fail Refusal.no_rotation(gaps) }
+  match search_from(tasks, now, edit left) {
+    :found(order) => order
     :exhausted if tasks.all(task => task.waiting_since == now) => {
-      prove within == gaps
-      fail Refusal.no_rotation(gaps)
+      fail Refusal.no_rotation(in_order_of_gaps(tasks).map(index => tasks[index].gap))
     }
     :exhausted => fail Refusal.no_changeover
     :out_of_effort => fail Refusal.out_of_effort
   }
+}
+
+// Returns the tasks' indexes. Sorting loses no task, so a verdict on these is one on the tasks.
+fn in_order_of_gaps(tasks: [Task]) -> List<Size> {
+  claim result.size == tasks.size and result.all_distinct(index => index)
+  claim every index in result { index < tasks.size }
+  claim result.map(index => tasks[index].gap).is_sorted()
+
+  List.filled_by(tasks.size, index => Size(index)).sorted_by(index => tasks[index].gap)
+}
+
+// A quarter of the effort may go on looking for a few tasks that clash by themselves.
+pub fn clashing_gaps(tasks: [Task], now: ChangeSlot, edit effort: Int) -> List<Gap>? {
+  proved require are_waiting(tasks, now) and effort >= 0
+  claim 0 <= effort <= old effort
+  claim if result is some(gaps) { Refusal.no_rotation(gaps).is_true(tasks, now) }
+
+  by_gap = in_order_of_gaps(tasks)
+  gaps = by_gap.map(index => tasks[index].gap)
+  var share = effort / 4
+  effort -= share
+  clash = shortest_clash(gaps, edit share)
+  effort += share
+  count = try clash
+  proof some_rule_out_all(tasks, now, by_gap[..count], gaps[..count], gaps[..count])
+  copy gaps[..count]
+}
+
+// Searches from the waits as they stand in the slot `now`. An order holds indexes of `tasks`.
+pub fn search_from(tasks: [Task], now: PlanSlot, edit effort: Int) -> search.Outcome {
+  proved require are_waiting(tasks, now) and tasks.size > 0 and effort >= 0
+  claim 0 <= effort <= old effort
+  claim if result is :found(order) { order.is_safe(gaps_of(tasks), position_of(tasks, now)) }
+  claim if result is :exhausted { is_impossible(tasks, now) }
+  claim if result is :out_of_effort { last search.explore returned :out_of_effort }
+
+  by_gap = in_order_of_gaps(tasks)
+  gaps = by_gap.map(index => tasks[index].gap)
+  within = by_gap.map(index => tasks[index].deadline() - now)
+  outcome = search.explore(gaps, within, edit effort)
+  proof if outcome is :exhausted { some_rule_out_all(tasks, now, by_gap, gaps, within) }
+  :found(order) = outcome else return outcome
+  renumbered = Order {
+    lead_in: order.lead_in.map(at => by_gap[at]),
+    cycle: order.cycle.map(at => by_gap[at]),
+  }
+
+  proof renumbered_is_safe(tasks, now, by_gap, gaps, within, order, renumbered)
+  :found(renumbered)
 }
 
 // Returns how many of the shortest gaps are enough to rule out any rotation, if it can tell.

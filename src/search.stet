@@ -257,27 +257,7 @@ fn Search.urgent_span(edit self) -> Int? {
     is_dead_end(@gaps, @within)
   }
 
-  @visits_due.fill(0)
-  for task, gap in @gaps {
-    invariant @visits_due.size == old @visits_due.size
-      and every count in @visits_due { 0 <= count <= task }
-    invariant every span in 0..=@visits_due.size {
-      @visits_due[..span].sum() == crowd(@gaps, @within, task, span)
-    }
-
-    var slot = @within[task] - 1
-    while slot < @visits_due.size {
-      invariant every at, count in @visits_due { 0 <= count <= task + Int(at < slot) }
-      invariant every span in 0..=@visits_due.size {
-        @visits_due[..span].sum() + visits_needed(gap, slot + 1, span)
-          == crowd(@gaps, @within, task + 1, span)
-      }
-
-      @visits_due[slot] += 1
-      slot += gap
-    }
-  }
-
+  count_visits_due(@gaps, @within, edit @visits_due)
   var due = 0, urgent = Int.max_value()
   for slot, count in @visits_due {
     invariant 0 <= due <= slot and due == @visits_due[..slot].sum()
@@ -294,6 +274,37 @@ fn Search.urgent_span(edit self) -> Int? {
   }
 
   urgent
+}
+
+// Counts the visits that fall due in each coming slot, if every visit is left as late as it can be.
+pub inline fn count_visits_due(gaps: [Gap], within: [Int], edit visits_due: List<Int>) {
+  proved require is_position(gaps, within)
+  claim visits_due.size == old visits_due.size
+  claim every count in visits_due { 0 <= count <= gaps.size }
+  claim every span in 0..=visits_due.size {
+    visits_due[..span].sum() == crowd(gaps, within, gaps.size, span)
+  }
+
+  visits_due.fill(0)
+  for task, gap in gaps {
+    invariant visits_due.size == old visits_due.size
+      and every count in visits_due { 0 <= count <= task }
+    invariant every span in 0..=visits_due.size {
+      visits_due[..span].sum() == crowd(gaps, within, task, span)
+    }
+
+    var slot = within[task] - 1
+    while slot < visits_due.size {
+      invariant every at, count in visits_due { 0 <= count <= task + Int(at < slot) }
+      invariant every span in 0..=visits_due.size {
+        visits_due[..span].sum() + visits_needed(gap, slot + 1, span)
+          == crowd(gaps, within, task + 1, span)
+      }
+
+      visits_due[slot] += 1
+      slot += gap
+    }
+  }
 }
 
 // Makes the next untried move, backing up as far as it must. Returns false if there's none.
