@@ -36,6 +36,18 @@ pub spec fn is_dead_end(gaps: [Int], within: [Int]) -> Bool {
   any horizon: Horizon { not lasts(gaps, within, horizon.slots) }
 }
 
+// The same with breaks ahead: `closed` says whether each coming slot is a break's. Whoever is
+// visited in the others, someone is overdue on the way, or else it ends in a dead end.
+pub spec fn is_blocked(gaps: [Int], within: [Int], closed: [Bool]) -> Bool {
+  decreases closed.size
+
+  is_closed = closed.first() else return is_dead_end(gaps, within)
+  (any left in within { left < 1 }) or every visited in 0..=gaps.size {
+    (is_closed and visited < gaps.size)
+      or is_blocked(gaps, after_slot(gaps, within, visited), closed[1..])
+  }
+}
+
 // Nobody is overdue, and nobody has longer than their gap.
 pub spec fn is_position(gaps: [Int], within: [Int]) -> Bool {
   within.size == gaps.size and every task in 0..gaps.size { 1 <= within[task] <= gaps[task] }

@@ -57,3 +57,22 @@ pub fn fills_windows(from: Int, until: Int, gap: Int, is_visit: fn(Int) -> Bool)
 
   true
 }
+
+// Whether some order of visits from this position goes on for ever, with none in a closed slot.
+// This lists every position that each slot can begin with.
+pub fn can_get_past(gaps: [Int], position: [Int], closed: [Bool]) -> Bool {
+  var reached = Set.of([copy position])
+  for is_closed in closed {
+    var next = Set<List<Int>>()
+    for before in reached {
+      for visited in -1..(if is_closed { 0 } else { gaps.size }) {
+        after = after_visit(gaps, before, visited)
+        if after.all(left => left > 0) { next.add(after) }
+      }
+    }
+
+    reached = next
+  }
+
+  not reached.is_empty() and safe_positions(gaps).has_any(reached)
+}

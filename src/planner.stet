@@ -1,8 +1,9 @@
 // Finds a schedule for a set of tasks, or says why there's none.
 part proofs/planner
 
+import ./breaks { Span, are_closed }
 import ./cycle
-import ./deadlines { are_waiting, gaps_of, is_dead_end, is_impossible, position_of }
+import ./deadlines { are_waiting, gaps_of, is_blocked, is_dead_end, is_impossible, position_of }
 import ./doubling
 import ./load
 import ./rotation
@@ -10,13 +11,14 @@ import ./schedule { Schedule }
 import ./search { Order, comes_within }
 import ./task { ChangeSlot, Gap, PlanSlot, Task }
 
-pub type Method = doubling(base: Gap) | search
+pub type Method = doubling(base: Gap) | search | around_breaks
 
 pub data Planned { schedule: Schedule, method: Method }
 
 pub type Refusal =
   | overloaded(percent: F64)  // The tasks need more than all the slots.
   | no_rotation(gaps: List<Gap>)  // Even these of the gaps have no rotation among themselves.
+  | cannot_span(gap: Gap, span: Span)  // A break is as long as the shortest gap.
   | no_changeover  // With the waits that have already begun, every order of visits fails.
   | out_of_effort
 
@@ -26,13 +28,14 @@ pub fn Refusal.verdict(self) -> Verdict {
   claim (result == :undecided) == (self is :out_of_effort)
 
   match self {
-    :overloaded(_) | :no_rotation(_) | :no_changeover => :impossible
+    :overloaded(_) | :no_rotation(_) | :cannot_span(_, _) | :no_changeover => :impossible
     :out_of_effort => :undecided
   }
 }
 
-// Whether a refusal says only what's so, of these tasks in the slot `now`.
-pub spec fn Refusal.is_true(self, tasks: [Task], now: Int) -> Bool {
+// Whether a refusal says only what's so, of these tasks in the slot `now`. `closed` says whether
+// each slot from then on is a break's.
+pub spec fn Refusal.is_true(self, tasks: [Task], now: Int, closed: [Bool]) -> Bool {
   match self {
     :overloaded(_) => is_impossible(tasks, now) and load.needs_more_than_all(gaps_of(tasks))
     :no_rotation(gaps) => is_impossible(tasks, now)
@@ -40,7 +43,14 @@ pub spec fn Refusal.is_true(self, tasks: [Task], now: Int) -> Bool {
       and every gap in gaps {
         any task in tasks { task.gap == gap }
       }
-    :no_changeover => is_impossible(tasks, now)
+    :cannot_span(gap, span) => is_blocked(gaps_of(tasks), position_of(tasks, now), closed)
+      and (any task in tasks { task.gap == gap })
+      and (every task in tasks { task.gap >= gap })
+      and span.last + 1 - span.first >= gap
+      and are_closed(closed, span.first - now, span.last + 1 - span.first)
+      and closed.get(span.last + 1 - now) != true
+      and every from in 0..span.first - now { not are_closed(closed, from, gap) }
+    :no_changeover => is_blocked(gaps_of(tasks), position_of(tasks, now), closed)
     :out_of_effort => true
   }
 }
@@ -58,7 +68,7 @@ pub fn plan(tasks: [Task], now: ChangeSlot, effort: Size) -> Planned {
   }
 
   claim (fails Refusal.overloaded(_)) == load.needs_more_than_all(gaps_of(tasks))
-  claim if fails Refusal(refusal) { refusal.is_true(tasks, now) }
+  claim if fails Refusal(refusal) { refusal.is_true(tasks, now, []) }
   claim if fails Refusal.out_of_effort { has_tried_everything() }
   claim never panics except [rotation.distance_of, "deep recursion"]
 
@@ -81,7 +91,7 @@ fn find_order(tasks: [Task], now: ChangeSlot, effort: Size) -> Order {
   proved require are_waiting(tasks, now) and tasks.size > 0
   claim if succeeds { result.is_safe(gaps_of(tasks), position_of(tasks, now)) }
   claim never (fails Refusal.overloaded(_))
-  claim if fails Refusal(refusal) { refusal.is_true(tasks, now) }
+  claim if fails Refusal(refusal) { refusal.is_true(tasks, now, []) }
 
   var left: Int = effort
   if clashing_gaps(tasks, now, edit left) is some(gaps) { fail Refusal.no_rotation(gaps) }
@@ -108,7 +118,7 @@ fn in_order_of_gaps(tasks: [Task]) -> List<Size> {
 pub fn clashing_gaps(tasks: [Task], now: ChangeSlot, edit effort: Int) -> List<Gap>? {
   proved require are_waiting(tasks, now) and effort >= 0
   claim 0 <= effort <= old effort
-  claim if result is some(gaps) { Refusal.no_rotation(gaps).is_true(tasks, now) }
+  claim if result is some(gaps) { Refusal.no_rotation(gaps).is_true(tasks, now, []) }
 
   by_gap = in_order_of_gaps(tasks)
   gaps = by_gap.map(index => tasks[index].gap)

@@ -1,5 +1,6 @@
 // Words a schedule or a refusal for people. Each text ends with a newline.
 import unicode
+import ./breaks { Span }
 import ./input { spare_name }
 import ./planner { Method, Refusal }
 import ./rotation { SpareRun }
@@ -73,6 +74,7 @@ fn method(how: Method) -> Text {
   match how {
     :doubling(base) => "by rounding gaps down to {base}, {2 * base}, {4 * base}, ..."
     :search => "by search"
+    :around_breaks => "in a new plan"
   }
 }
 
@@ -80,6 +82,7 @@ fn reason(refusal: Refusal) -> Text {
   why = match refusal {
     :overloaded(percent) => "the set needs more than all the slots (about {percent.to_fixed(1)}%)"
     :no_rotation(gaps) => "no rotation can serve gaps of {gaps.map(gap => "{gap}").join(", ")}"
+    :cannot_span(gap, span) => "a gap of {gap} can't span the break in slots {span_text(span)}"
     :no_changeover =>
       "starting from this slot, every order of visits leaves a task waiting too long"
     :out_of_effort => "rounding found no plan, and the search ran out of effort"
@@ -87,6 +90,8 @@ fn reason(refusal: Refusal) -> Text {
 
   "{refusal.verdict().name}: {why}"
 }
+
+fn span_text(span: Span) -> Text { "{span.first}-{span.last}" }
 
 pub fn name_of(visit: TaskId?, names: [Text]) -> Str {
   if visit is some(id) { names[id] } else { spare_name }

@@ -138,7 +138,7 @@ fn depth_first(gaps: [Gap], within: [Int], edit effort: Int) -> Outcome {
 }
 
 // How many slots ahead the search looks for a crowd of deadlines.
-fn horizon(gaps: [Gap]) -> Size { 3 * gaps.size + 8 }
+pub fn horizon(gaps: [Gap]) -> Size { 3 * gaps.size + 8 }
 
 // The path's moves, with the cycle beginning at this depth.
 fn Search.order(self, depth: Size, start: ProofOnly<List<Int>>) -> Order {

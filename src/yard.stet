@@ -72,7 +72,7 @@ pub fn Yard.open(tasks: [Task], effort: Size) -> (Yard, Method) {
 
   claim never panics except [rotation.distance_of, "deep recursion"]
   claim (fails Refusal.overloaded(_)) == load.needs_more_than_all(gaps_of(tasks))
-  claim if fails Refusal(refusal) { refusal.is_true(tasks, 0) }
+  claim if fails Refusal(refusal) { refusal.is_true(tasks, 0, []) }
   claim if fails Refusal.out_of_effort { planner.has_tried_everything() }
 
   planned = planner.plan(tasks, 0, effort)
@@ -105,7 +105,7 @@ pub fn Yard.arrive(edit self, now: ChangeSlot, id: TaskId, gap: Gap, effort: Siz
 
   // It's only refused for a reason that's true.
   claim (result is :already_there) == not is_new
-  claim if result is :refused(refusal) { refusal.is_true(wanted, now) }
+  claim if result is :refused(refusal) { refusal.is_true(wanted, now, []) }
   claim (result is :refused(:overloaded(_)))
     == (is_new and load.needs_more_than_all(gaps_of(before.tasks) + [gap]))
   claim if result is :refused(:out_of_effort) { planner.has_tried_everything() }

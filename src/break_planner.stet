@@ -1,0 +1,61 @@
+// Finds a schedule that visits nobody in a break, or says why there's none.
+import ./break_search
+import ./breaks
+import ./deadlines { are_waiting, gaps_of, position_of }
+import ./load
+import ./planner { Planned, Refusal }
+import ./rotation
+import ./schedule { Plan, Schedule }
+import ./task { ChangeSlot, Task, max_number }
+
+// Plans from the slot `now`. `closed` says whether each slot is a break's, until the last is over.
+pub fn plan(tasks: [Task], now: ChangeSlot, closed: [Bool], effort: Size) -> Planned {
+  proved require are_waiting(tasks, now) and schedule.have_own_ids(tasks) and tasks.size > 0
+  proved require now + closed.size <= max_number + 1
+  claim if succeeds {
+    result.schedule.tasks == tasks
+      and result.schedule.timeline.start == now
+      and result.schedule.timeline.lead_in.size >= closed.size
+      and every at, is_closed in closed {
+        if is_closed { result.schedule.timeline.owner(now + at) is none }
+      }
+  }
+
+  claim (fails Refusal.overloaded(_)) == load.needs_more_than_all(gaps_of(tasks))
+  claim if fails Refusal(refusal) { refusal.is_true(tasks, now, closed) }
+  claim if fails Refusal.out_of_effort { has_tried_everything() }
+  claim never panics except [rotation.distance_of, "deep recursion"]
+
+  gaps = tasks.map(task => task.gap)
+  if load.is_overloaded(gaps) {
+    proof deadlines.overloaded_is_dead_end(gaps, position_of(tasks, now))
+    fail Refusal.overloaded(load.approximate_percent(gaps))
+  }
+
+  if gaps.min() is some(gap) and breaks.first_as_long(closed, now, gap) is some(span) {
+    fail Refusal.cannot_span(gap, span)
+  }
+
+  found = searched(tasks, now, closed, effort)
+  Planned { schedule: Schedule.checked(copy tasks, found), method: :around_breaks }
+}
+
+pub spec fn has_tried_everything() -> Bool { last break_search.explore returned :out_of_effort }
+
+fn searched(tasks: [Task], now: ChangeSlot, closed: [Bool], effort: Size) -> Plan {
+  proved require are_waiting(tasks, now) and tasks.size > 0 and now + closed.size <= max_number + 1
+  claim if succeeds {
+    result.start == now and result.is_sound(tasks) and result.keeps_clear(closed)
+  }
+
+  claim never (fails Refusal.overloaded(_))
+  claim if fails Refusal(refusal) { refusal.is_true(tasks, now, closed) }
+
+  var left: Int = effort
+  if planner.clashing_gaps(tasks, now, edit left) is some(gaps) { fail Refusal.no_rotation(gaps) }
+  match break_search.explore(tasks, now, closed, edit left) {
+    :found(found) => found
+    :exhausted => fail Refusal.no_changeover
+    :out_of_effort => fail Refusal.out_of_effort
+  }
+}
