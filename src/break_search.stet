@@ -47,7 +47,7 @@ pub fn explore(tasks: [Task], now: ChangeSlot, closed: [Bool], edit effort: Int)
           if outcome is not :exhausted { return outcome }
         }
 
-        path.push(Step { number, moves: moves_from(gaps, within, ahead), within })
+        path.push(Step { number, moves: moves_from(gaps, within, ahead), within: copy within })
       }
     }
 

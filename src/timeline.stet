@@ -4,7 +4,7 @@
 // proved to answer for all of time.
 part proofs/routes
 
-import ./breaks { Breaks }
+import ./breaks { Breaks, Span }
 import ./family { divides, in_family, meet }
 import ./rotation { Rotation }
 import ./task { ChangeSlot, Gap, PlanSlot, Slot, Task, TaskId, max_number }
@@ -188,6 +188,17 @@ pub fn Timeline.visit_at(self, slot: Slot) -> TaskId? {
   claim result == @owner(slot)
 
   if slot < @rotation_start() { @lead_in[slot - @start] } else { @rotation.visit_at(slot) }
+}
+
+pub fn Timeline.is_idle_in(self, span: Span) -> Bool {
+  require span.first >= @start
+  claim result == every slot in span.first..=span.last { @owner(slot) is none }
+
+  for slot in span.first..span.last + 1 {
+    if @visit_at(slot) is not none { return false }
+  }
+
+  true
 }
 
 // Checks that the route's visits really are the task's, and that they never leave it too long.

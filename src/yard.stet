@@ -1,7 +1,8 @@
 // The tasks that are in the yard now, and the changeovers from one schedule to the next.
 part proofs/yard
 
-import ./breaks { Breaks }
+import ./break_planner
+import ./breaks { Breaks, Span }
 import ./deadlines { gaps_of }
 import ./load
 import ./planner { Method, Refusal }
@@ -11,8 +12,8 @@ import ./spare_slots { Vacancy }
 import ./task { ChangeSlot, Gap, Slot, Task, TaskId }
 import ./timeline { Timeline }
 
-// Of the tasks that have left since the last admission, `vacancy` has the slots of the one with the
-// shortest gap.
+// Of the tasks that have left since the last admission or granted break, `vacancy` has the slots of
+// the one with the shortest gap.
 //
 // `past` has each timeline that has been replaced, oldest first. Only the proofs use it.
 pub type Yard {
@@ -27,6 +28,11 @@ pub type Yard {
   // From its arrival on, through every changeover, no task goes a whole gap without a visit.
   claim every task in @schedule.tasks { is_always_served(@past, @schedule.timeline, task) }
   claim every task in @schedule.tasks { has_true_wait(@past, @schedule.timeline, task) }
+
+  // Nobody has been, or will be, visited in a break.
+  claim every slot: Slot {
+    if @breaks.has(slot) { owner_of(@past, @schedule.timeline, slot) is none }
+  }
 
   // Only the tasks that are in the yard are visited.
   claim every slot: Slot {
@@ -70,6 +76,7 @@ pub fn Yard.open(tasks: [Task], effort: Size) -> (Yard, Method) {
     result.0.schedule.tasks == tasks and result.0.schedule.timeline.start == 0
   }
 
+  claim if succeeds { result.0.breaks.end() == 0 }
   claim never panics except [rotation.distance_of, "deep recursion"]
   claim (fails Refusal.overloaded(_)) == load.needs_more_than_all(gaps_of(tasks))
   claim if fails Refusal(refusal) { refusal.is_true(tasks, 0, []) }
@@ -87,12 +94,14 @@ pub type Arrival = took_spare | replanned(Method) | refused(Refusal) | already_t
 
 // Admits a task whose wait begins in the slot `now`, as the last of the schedule's tasks. It gets
 // a spare slot if one comes up often enough by itself, and otherwise the whole yard is planned
-// again. If that's undecided, the spare slots are tried together.
+// again. The spare slots are tried together first if there's a break ahead, and otherwise only if
+// planning is undecided.
 pub fn Yard.arrive(edit self, now: ChangeSlot, id: TaskId, gap: Gap, effort: Size) -> Arrival {
   proved require now >= @schedule.timeline.start
   spec before = old @schedule
   spec is_new = every task in before.tasks { task.id != id }
   spec wanted = before.standing_at(now) + [Task { id, gap, arrived: now, waiting_since: now }]
+  spec has_breaks = old @breaks.end() > now
   claim never panics except [rotation.distance_of, "deep recursion"]
   claim match result {
     :took_spare | :replanned(_) => @schedule.tasks == wanted and @schedule.timeline.start == now
@@ -102,17 +111,22 @@ pub fn Yard.arrive(edit self, now: ChangeSlot, id: TaskId, gap: Gap, effort: Siz
   claim if result is :took_spare | :replanned(_) { @holds(Task { id, gap, arrived: now }) }
   claim every task in old @schedule.tasks { @holds(task) }
   claim every slot in 0..now { @owner(slot) == (old self).owner(slot) }
+  claim identical(@breaks, old @breaks)
 
   // It's only refused for a reason that's true.
   claim (result is :already_there) == not is_new
-  claim if result is :refused(refusal) { refusal.is_true(wanted, now, []) }
+  claim if result is :refused(refusal) { refusal.is_true(wanted, now, (old @breaks).ahead(now)) }
   claim (result is :refused(:overloaded(_)))
     == (is_new and load.needs_more_than_all(gaps_of(before.tasks) + [gap]))
-  claim if result is :refused(:out_of_effort) { planner.has_tried_everything() }
+  claim if result is :refused(:out_of_effort) {
+    if has_breaks { break_planner.has_tried_everything() } else { planner.has_tried_everything() }
+  }
 
-  // Nobody is turned away while the spare slots would do, unless there are too many to look at.
+  // Nobody is turned away while the spare slots would do, unless there are too many to look at. Nor
+  // is anybody moved then, if there's a break ahead.
   spec lead_in_left = max(before.timeline.start + before.timeline.lead_in.size - now, 0)
-  claim if result is :refused(_) and lead_in_left + before.length() <= 1_000_000 {
+  spec is_passed_over = result is :refused(_) or (has_breaks and result is :replanned(_))
+  claim if is_passed_over and lead_in_left + before.length() <= 1_000_000 {
     not before.spare_slots_serve(old @breaks, now, gap)
   }
 
@@ -127,23 +141,41 @@ pub fn Yard.arrive(edit self, now: ChangeSlot, id: TaskId, gap: Gap, effort: Siz
     }
   }
 
-  // It takes none that it could do without, and only puts them together as a last resort.
+  // It takes none that it could do without, and with no break ahead it only puts them together as a
+  // last resort.
   claim if result is :took_spare {
     @schedule.routes.last() is some(route) and route.is_lean(now, gap)
   }
 
-  claim before spare_slots.together(_, _, _, _, _) { planner.has_tried_everything() }
+  claim before spare_slots.together(_, _, _, _, _) { has_breaks or planner.has_tried_everything() }
 
   if @schedule.tasks.any(task => task.id == id) { return :already_there }
   newcomer = Task { id, gap, arrived: now, waiting_since: now }
   prove gaps_of(@schedule.standing_at(now) + [newcomer]) == gaps_of(@schedule.tasks) + [gap]
-  if @schedule.spare_route(now, gap) is some(route) {
-    @change_over(@schedule.with_task(now, newcomer, route))
+  is_clear = @breaks.ahead(now).is_empty()
+  spare = @schedule.spare_route(now, gap)
+    else (if is_clear {
+      none
+    } else {
+      spare_slots.together(@schedule, @breaks, @vacancy, now, gap)
+    })
+
+  if spare is some(route) {
+    @change_over(@schedule.with_task(now, newcomer, route), @breaks)
     proof schedule.scheduled_is_possible(@schedule)
     return :took_spare
   }
 
   tasks = @schedule.tasks_at(now) + [newcomer]
+  if not is_clear {
+    planned = break_planner.plan(tasks, now, @breaks.ahead(now), effort) catch refusal {
+      return :refused(refusal)
+    }
+
+    @change_over(take planned.schedule, @breaks)
+    return :replanned(planned.method)
+  }
+
   planned = planner.plan(tasks, now, effort) catch refusal {
     if refusal.verdict() == :impossible {
       proof impossible_has_no_room(self, newcomer, now)
@@ -152,11 +184,11 @@ pub fn Yard.arrive(edit self, now: ChangeSlot, id: TaskId, gap: Gap, effort: Siz
 
     route =
       spare_slots.together(@schedule, @breaks, @vacancy, now, gap) else return :refused(refusal)
-    @change_over(@schedule.with_task(now, newcomer, route))
+    @change_over(@schedule.with_task(now, newcomer, route), @breaks)
     return :took_spare
   }
 
-  @change_over(take planned.schedule)
+  @change_over(take planned.schedule, @breaks)
   :replanned(planned.method)
 }
 
@@ -168,7 +200,7 @@ pub fn Yard.leave(edit self, now: ChangeSlot, id: TaskId) -> Bool {
   claim result or identical(self, old self)
   claim every task in old @schedule.tasks { task.id == id or @holds(task) }
   claim every slot in 0..now { @owner(slot) == (old self).owner(slot) }
-  claim @schedule.timeline.start <= now
+  claim @schedule.timeline.start <= now and identical(@breaks, old @breaks)
 
   // The task is gone, its slots are spare, and nobody else moves or comes in.
   claim every task in @schedule.tasks { task.id != id and (old self).holds(task) }
@@ -191,7 +223,85 @@ pub fn Yard.leave(edit self, now: ChangeSlot, id: TaskId) -> Bool {
   vacancy = Vacancy { gap: best.gap, route: best.route.from(now) }
   next = @schedule.without_task(now, index)
   proof vacancy_is_open(@schedule, next, @breaks, index, best, vacancy)
-  @change_over(next, vacancy)
+  @change_over(next, @breaks, vacancy)
+  true
+}
+
+pub type Booking = took_spare | replanned | refused(Refusal)
+
+// Books a break, which is judged on the yard as it stands in the slot `now`.
+pub fn Yard.book(edit self, now: ChangeSlot, span: Span, effort: Size) -> Booking {
+  proved require now >= @schedule.timeline.start and span.is_in_reach(now)
+  spec before = old @schedule
+  claim never panics except [rotation.distance_of, "deep recursion"]
+  claim every task in before.tasks { @holds(task) }
+  claim every slot in 0..now { @owner(slot) == (old self).owner(slot) }
+  claim if result is :refused(_) {
+    identical(self, old self)
+  } else {
+    @schedule.tasks == before.standing_at(now)
+      and @schedule.timeline.start == now
+      and every slot: Int {
+        @breaks.has(slot) == ((old @breaks).has(slot) or span.has(slot))
+      }
+  }
+
+  // If its slots have no visit, nobody moves, and the lead-in is lengthened just to its end.
+  claim (result is :took_spare)
+    == every slot in span.first..=span.last { (old self).owner(slot) is none }
+  claim if result is :took_spare {
+    (every slot: Slot { @owner(slot) == (old self).owner(slot) })
+      and now + @schedule.timeline.lead_in.size
+        == max(span.last + 1, before.timeline.start + before.timeline.lead_in.size)
+  }
+
+  // It's only refused for a reason that's true.
+  claim if result is :refused(refusal) {
+    refusal.is_true(before.standing_at(now), now, (old @breaks).plus(now, span).ahead(now))
+      and refusal is :cannot_span(_, _) | :no_changeover | :out_of_effort
+  }
+
+  claim if result is :refused(:out_of_effort) { break_planner.has_tried_everything() }
+
+  booked = @breaks.plus(now, span)
+  if @schedule.timeline.is_idle_in(span) {
+    @change_over(@schedule.carried_on(now, span.last + 1), booked)
+    return :took_spare
+  }
+
+  planned = break_planner.plan(
+    @schedule.tasks_at(now),
+    now,
+    booked.ahead(now),
+    effort,
+  ) catch refusal {
+    return :refused(refusal)
+  }
+
+  @change_over(take planned.schedule, booked)
+  :replanned
+}
+
+// Makes any of these slots that are a break's spare. Returns false if there are none.
+pub fn Yard.cancel(edit self, now: ChangeSlot, span: Span) -> Bool {
+  proved require now >= @schedule.timeline.start and span.is_in_reach(now)
+  claim result == any slot in span.first..=span.last { (old @breaks).has(slot) }
+  claim never panics except [rotation.distance_of]
+  claim result or identical(self, old self)
+  claim every slot: Int {
+    @breaks.has(slot) == ((old @breaks).has(slot) and not span.has(slot))
+  }
+
+  // Nobody moves, the lead-in is no shorter, and no room that a departure made is lost.
+  claim every task in old @schedule.tasks { @holds(task) }
+  claim every task in @schedule.tasks { (old self).holds(task) }
+  claim every slot: Slot { @owner(slot) == (old self).owner(slot) }
+  claim @schedule.timeline.start <= now and @schedule.has_shape_of(old @schedule)
+  claim every gap: Gap { @has_vacancy_for(gap) == (old self).has_vacancy_for(gap) }
+
+  booked = @breaks.minus(now, span) else return false
+  vacancy = @vacancy.map(left => Vacancy { gap: left.gap, route: left.route.from(now) })
+  @change_over(@schedule.carried_on(now, now), booked, vacancy)
   true
 }
 
@@ -207,11 +317,22 @@ pub spec fn Yard.holds(self, task: Task) -> Bool {
 }
 
 // Every change of schedule goes through here.
-fn Yard.change_over(edit self, take next: Schedule, take vacancy: Vacancy? = none) {
+fn Yard.change_over(
+  edit self,
+  take next: Schedule,
+  take booked: Breaks,
+  take vacancy: Vacancy? = none,
+) {
   proved require next.timeline.start >= @schedule.timeline.start
   proved require every task in next.tasks { may_join(@schedule, task, next.timeline.start) }
-  proved require if vacancy is some(left) { left.is_open_in(next, @breaks) }
-  claim @schedule == old next and @vacancy == old vacancy
+  proved require if vacancy is some(left) { left.is_open_in(next, booked) }
+  proved require next.spans(booked) and every slot: Slot {
+    if booked.has(slot) {
+      if slot < next.timeline.start { @breaks.has(slot) } else { next.timeline.owner(slot) is none }
+    }
+  }
+
+  claim @schedule == old next and identical(@breaks, old booked) and @vacancy == old vacancy
   claim every slot in 0..@schedule.timeline.start { @owner(slot) == (old self).owner(slot) }
 
   // The new schedule serves each window that begins in a task's current wait or later. An earlier
@@ -225,7 +346,7 @@ fn Yard.change_over(edit self, take next: Schedule, take vacancy: Vacancy? = non
 
   self = Yard {
     schedule: next,
-    breaks: @breaks,
+    breaks: booked,
     vacancy,
     past: proof_only(@past + [@schedule.timeline]),
   }

@@ -1,6 +1,6 @@
 import random
 import ./dispatcher { Dispatcher }
-import ./model { fills_windows, fresh_tasks, load_is_at_most, safe_positions }
+import ./model { can_get_past, fills_windows, fresh_tasks, load_is_at_most, safe_positions }
 import ./timeline { Route }
 
 fn yard_of(gaps: [Int]) -> Yard { Yard.open(fresh_tasks(gaps), 100_000).0 }
@@ -63,12 +63,20 @@ test "an arrival can be impossible in one slot of a nearly idle yard, and admitt
 }
 
 // Keeps its own count of each task's wait, from the dispatcher's visits alone.
-type Watcher { now: Slot = 0, gaps: Map<TaskId, Int> = Map(), within: Map<TaskId, Int> = Map() }
+type Watcher {
+  now: Slot = 0,
+  gaps: Map<TaskId, Int> = Map(),
+  within: Map<TaskId, Int> = Map(),
+  resting: Set<Int> = Set(),
+}
 
 fn Watcher.watch(edit self, yard: Yard, slots: Size) {
   var dispatcher = Dispatcher.new(yard.schedule.timeline, @now)
   for _ in 0..slots {
+    is_break = @resting.has(dispatcher.slot)
+    expect yard.breaks.covers(dispatcher.slot) == is_break
     visit = dispatcher.next()
+    expect visit is none or not is_break
     expect visit is none or @gaps.any((id, _) => id == visit)
     for id, gap in @gaps {
       @within[id] = if visit == id { gap } else { @within[id] - 1 }
@@ -140,8 +148,13 @@ fn Yard.judged_arrival(edit self, now: Slot, id: TaskId, gap: Gap, effort: Size)
   before = copy @schedule
   arrival = @arrive(now, id, gap, effort)
   end = max(now, before.timeline.rotation_start()) + before.length() + gap
-  if arrival is :refused(_) {
-    expect not fills_windows(now, end, gap, slot => before.timeline.visit_at(slot) is none)
+  if arrival is :refused(_) or (arrival is :replanned(_) and @breaks.end() > now) {
+    expect not fills_windows(
+      now,
+      end,
+      gap,
+      slot => before.timeline.visit_at(slot) is none and not @breaks.covers(slot),
+    )
   }
 
   if arrival is :took_spare {
@@ -226,4 +239,91 @@ test "a light yard admits an arrival that only one of its heavier families suits
   var hurried = copy yard
   expect hurried.arrive(32_000, 3040, 3300, 100_000) == :took_spare
   expect yard.arrive(32_000, 3040, 3300, 10_000_000) == :replanned(:doubling(3300))
+}
+
+fn slots(first: ChangeSlot, last: ChangeSlot) -> Span { Span { first, last } }
+
+test "a refused break changes nothing, and keeps the room that a departure made" {
+  var yard = yard_of([3, 3, 1000])
+  expect yard.leave(1, 2) and yard.book(1, slots(6, 6), 1000) == :took_spare
+  expect yard.vacancy is none and yard.leave(2, 1)
+  before = copy yard
+  expect yard.book(4, slots(4, 4), 1000) == :refused(:no_changeover)
+  expect yard.book(4, slots(7, 8), 1000) == :refused(:cannot_span(3, slots(6, 8)))
+  expect yard.schedule == before.schedule and yard.vacancy == before.vacancy
+  expect yard.breaks.ahead(4) == before.breaks.ahead(4)
+}
+
+test "in a rotation of any length, a swap is admitted around a break and after a cancellation" {
+  var yard = yard_of([4, 4, 1 << 40])
+  expect yard.book(1, slots(9, 10), 1000) == :replanned and yard.schedule.length() > 1_000_000
+  expect yard.leave(2, 0) and yard.cancel(3, slots(10, 10))
+  expect yard.arrive(4, 3, 4, 0) == :took_spare and yard.visits(9, 1) == "-"
+}
+
+// Whether any order of visits at all would serve the yard with these breaks, and these newcomers.
+fn Watcher.could_rest(self, resting: Set<Int>, newcomers: [Int]) -> Bool {
+  end = (resting.keys().max() else 0) + 1
+  closed = List.filled_by(max(end - @now, 0), offset => resting.has(@now + offset))
+  can_get_past(@gaps.values() + newcomers, @gaps.keys().map(id => @within[id]) + newcomers, closed)
+}
+
+// Tasks and breaks come and go at random. Returns the kinds of answer that the breaks got.
+fn churn_with_breaks(seed: u64, ids: Int, longest: Int, steps: Int, is_small: Bool) -> Set<Text> {
+  var rng = random.new(seed), yard = yard_of([]), watcher = Watcher {}, kinds = Set<Text>()
+  effort = if is_small { 10_000_000 } else { 20_000 }
+  for _ in 0..steps {
+    watcher.watch(yard, rng.below(4) * rng.below(4))
+    (now, id, gap) =
+      (watcher.now, TaskId(rng.below(ids)), longest - rng.below(1 + rng.below(longest)))
+    first = now + rng.below(1 + rng.below(48))
+    span = slots(first, first + rng.below(4))
+    named = Set.of(List.filled_by(span.last + 1 - first, offset => first + offset))
+    before = yard.visits(now, 80)
+    match rng.below(5) {
+      0 => {
+        expect yard.cancel(now, span) == watcher.resting.has_any(named)
+        expect yard.visits(now, 80) == before
+        watcher.resting = watcher.resting.difference(named)
+      }
+      1 | 2 => {
+        is_idle = yard.visits(first, named.size) == "-".repeat(named.size)
+        booking = yard.book(now, span, effort)
+        expect (booking is :took_spare) == is_idle
+        expect booking is :replanned or yard.visits(now, 80) == before
+        if booking is :refused(refusal) {
+          expect not is_small or refusal.verdict() == :impossible
+          expect not is_small or not watcher.could_rest(watcher.resting.union(named), [])
+        } else {
+          watcher.resting.add_all(named)
+        }
+
+        kinds.add("{booking}")
+      }
+      else => if watcher.gaps.swap_remove(id) is not none {
+        expect yard.leave(now, id)
+      } else if yard.judged_arrival(now, id, gap, effort) is :refused(refusal) {
+        expect not is_small or refusal.verdict() == :impossible
+        expect not is_small or not watcher.could_rest(watcher.resting, [gap])
+      } else {
+        watcher.gaps[id] = gap
+        watcher.within[id] = gap
+      }
+    }
+  }
+
+  watcher.watch(yard, 60 + 3 * longest)
+  kinds
+}
+
+test "in a small yard, a break or an arrival is only refused if the model can't serve it" {
+  set_time_limit(120s)
+  kinds = churn_with_breaks(1, ids: 4, longest: 8, steps: 3000, is_small: true)
+  expect kinds.has("took_spare") and kinds.has("replanned") and kinds.has("refused(no_changeover)")
+}
+
+test "nobody is visited in a break, or waits beyond their gap, as tasks and breaks come and go" (
+  seed: u64,
+) {
+  _ = churn_with_breaks(seed, ids: 14, longest: 24, steps: 60, is_small: false)
 }
