@@ -39,7 +39,7 @@ pub fn explore(tasks: [Task], now: ChangeSlot, closed: [Bool], edit effort: Int)
     effort -= tasks.size + longest
     ahead = closed[visits.size..]
     if not is_crowded(gaps, within, ahead, edit visits_due) {
-      number = seen.number_of(within + [ahead.size])
+      number = seen.number_of((copy within) + [ahead.size])
       is_dead.grow_to(seen.size, false)
       if not is_dead[number] {
         if ahead.is_empty() {
@@ -47,7 +47,7 @@ pub fn explore(tasks: [Task], now: ChangeSlot, closed: [Bool], edit effort: Int)
           if outcome is not :exhausted { return outcome }
         }
 
-        path.push(Step { number, moves: moves_from(gaps, within, ahead), within: copy within })
+        path.push(Step { number, moves: moves_from(gaps, within, ahead), within })
       }
     }
 

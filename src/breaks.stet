@@ -35,7 +35,7 @@ pub spec fn Breaks.has(self, slot: Int) -> Bool {
 }
 
 pub fn Breaks.covers(self, slot: Slot) -> Bool {
-  proved require slot >= @start
+  require slot >= @start
   claim result == @has(slot)
 
   @closed.get(slot - @start) == true

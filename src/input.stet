@@ -4,6 +4,9 @@
 //     NAME GAP
 //     at SLOT arrive NAME GAP
 //     at SLOT leave NAME
+//     at SLOT break FIRST LAST
+//     at SLOT cancel FIRST LAST
+import ./breaks { Span }
 import ./task { ChangeSlot, Gap, Task, TaskId }
 
 // This stands for a spare slot in the output, so no task can have it as its name.
@@ -23,18 +26,24 @@ pub spec fn Scenario.is_valid(self) -> Bool {
 }
 
 pub data Event { slot: ChangeSlot, change: Change }
-pub type Change = arrive(TaskId, Gap) | leave(TaskId)
+pub type Change = arrive(TaskId, Gap) | leave(TaskId) | book(Span) | cancel(Span)
 
 pub spec fn Event.is_valid(self, name_count: Int) -> Bool {
   match @change {
     :arrive(id, _) | :leave(id) => id < name_count
+    :book(_) | :cancel(_) => @is_in_reach()
   }
+}
+
+pub fn Event.is_in_reach(self) -> Bool {
+  if @change is :book(span) | :cancel(span) { span.is_in_reach(@slot) } else { true }
 }
 
 pub table Problem | message: Str {
   not_utf8        | "the line isn't UTF-8"
   odd_line_end    | "a line must end with LF or CR LF"
   unknown_form    | "expected NAME GAP, or at SLOT arrive NAME GAP, or at SLOT leave NAME"
+  unknown_break   | "expected at SLOT break FIRST LAST, or at SLOT cancel FIRST LAST"
   bad_name        | "a name can't be - or have control characters"
   bad_gap         | "a gap must be a whole number from 1 up, with at most 18 digits"
   bad_slot        | "a slot must be a whole number from 0 up, with at most 18 digits"
@@ -42,6 +51,9 @@ pub table Problem | message: Str {
   unknown_name    | "no earlier line has this name"
   late_task       | "the starting tasks must come before the arrivals and departures"
   out_of_order    | "this slot is earlier than the one before it"
+  past_break      | "a break's first slot can't be before the slot of its line"
+  reversed_break  | "a break's last slot can't be before its first"
+  distant_break   | "a break's last slot can't be more than 20,000 after the slot of its line"
 }
 
 pub data InvalidLine { number: Int, problem: Problem }
@@ -85,6 +97,15 @@ fn Parser.add_line(edit self, line: [u8]) {
       id = @ids.get(name) else fail Problem.unknown_name
       @add_event(Event { slot: parse_slot(slot), change: :leave(id) })
     }
+    ["at", word, "break", first, last] => {
+      slot = parse_slot(word)
+      @add_event(Event { slot, change: :book(parse_span(first, last, slot)) })
+    }
+    ["at", word, "cancel", first, last] => {
+      slot = parse_slot(word)
+      @add_event(Event { slot, change: :cancel(parse_span(first, last, slot)) })
+    }
+    ["at", _, "break" | "cancel", ..] => fail Problem.unknown_break
     else => fail Problem.unknown_form
   }
 }
@@ -111,6 +132,16 @@ fn is_line_break(c: Char) -> Bool { c is '\n'..='\r' | '\u{85}' | '\u{2028}' | '
 fn parse_slot(word: Str) -> ChangeSlot {
   number = word.parse_digits(10) else fail Problem.bad_slot
   ChangeSlot.of(number) else fail Problem.bad_slot
+}
+
+fn parse_span(first: Str, last: Str, now: ChangeSlot) -> Span {
+  claim if succeeds { result.is_in_reach(now) }
+
+  span = Span { first: parse_slot(first), last: parse_slot(last) }
+  if span.first < now { fail Problem.past_break }
+  if span.last < span.first { fail Problem.reversed_break }
+  if span.last - now > breaks.longest_notice { fail Problem.distant_break }
+  span
 }
 
 fn parse_gap(word: Str) -> Gap {

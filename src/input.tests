@@ -29,6 +29,13 @@ test "arrivals and departures follow the starting tasks" {
   ]
 }
 
+test "a break may begin at once, and end 20,000 slots later" {
+  expect parse("break 4\nat 5 break 5 20005\nat 6 cancel 7 7").events == [
+    Event { slot: 5, change: :book(Span { first: 5, last: 20_005 }) },
+    Event { slot: 6, change: :cancel(Span { first: 7, last: 7 }) },
+  ]
+}
+
 fn fault_in(text: Str) -> InvalidLine? {
   _ = parse(text) catch fault { return fault }
   none
@@ -43,6 +50,17 @@ test "a bad event is refused" {
     ("at 5 arrive b 0", Problem.bad_gap),
     ("at 5 arrive - 3", Problem.bad_name),
     ("at 5 arrive b", Problem.unknown_form),
+    ("at 4 break 6 7", Problem.out_of_order),
+    ("at 5 break 4 7", Problem.past_break),
+    ("at 5 cancel 4 7", Problem.past_break),
+    ("at 5 break 7 6", Problem.reversed_break),
+    ("at 5 cancel 7 6", Problem.reversed_break),
+    ("at 5 break 5 20006", Problem.distant_break),
+    ("at 5 cancel 20006 20006", Problem.distant_break),
+    ("at 5 break 6 x", Problem.bad_slot),
+    ("at 999999999999999999 break 999999999999999999 1000000000000000000", Problem.bad_slot),
+    ("at 5 break 6", Problem.unknown_break),
+    ("at 5 cancel 6 7 8", Problem.unknown_break),
     ("b 3", Problem.late_task),
   )
 

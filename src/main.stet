@@ -1,13 +1,14 @@
 // pinwheel plan [FILE]
 // pinwheel run [FILE] --slots N
 //
-// Reads a yard's tasks, arrivals and departures, and prints the rotations that visit each task in
-// time, or the visits themselves.
+// Reads a yard's tasks, arrivals, departures and breaks, and prints the rotations that visit each
+// task in time, or the visits themselves.
 part proofs/main
 
 import cli
 import io
 import system
+import ./breaks { Breaks }
 import ./dispatcher { Dispatcher }
 import ./input { Event, Scenario }
 import ./planner { Refusal }
@@ -55,10 +56,14 @@ fn exit_for(refusal: Refusal) -> Exit {
 }
 
 // A definite refusal outranks an undecided one, whichever came first.
+fn after_refusal(so_far: Exit, refusal: Refusal) -> Exit {
+  if so_far == :refused { so_far } else { exit_for(refusal) }
+}
+
 fn after_arrival(so_far: Exit, answer: Arrival) -> Exit {
   match answer {
     :took_spare | :replanned(_) => so_far
-    :refused(refusal) => if so_far == :refused { so_far } else { exit_for(refusal) }
+    :refused(refusal) => after_refusal(so_far, refusal)
     :already_there => :refused
   }
 }
@@ -84,13 +89,13 @@ fn print_plan(scenario: Scenario, effort: Size) -> Exit {
     return exit_for(refusal)
   }
 
-  io.write_stdout(report.opening(yard.schedule, method, names))
+  io.write_stdout(report.opening(yard, method, names))
   var exit = Exit.admitted, is_table_current = true
   for event in scenario.events {
     match event.change {
       :arrive(id, gap) => {
         answer = yard.arrive(event.slot, id, gap, effort)
-        io.write_stdout(report.arrival(event.slot, names[id], gap, answer, yard.schedule, names))
+        io.write_stdout(report.arrival(event.slot, names[id], gap, answer, yard, names))
         exit = after_arrival(exit, answer)
         is_table_current = answer is :replanned(_) or (is_table_current and answer != :took_spare)
       }
@@ -99,10 +104,24 @@ fn print_plan(scenario: Scenario, effort: Size) -> Exit {
         io.write_stdout(report.departure(event.slot, names[id], was_there, yard.schedule))
         if was_there { is_table_current = false }
       }
+      :book(span) => {
+        answer = yard.book(event.slot, span, effort)
+        io.write_stdout(report.booking(event.slot, span, answer, yard, names))
+        match answer {
+          :took_spare => is_table_current = false
+          :replanned => is_table_current = true
+          :refused(refusal) => exit = after_refusal(exit, refusal)
+        }
+      }
+      :cancel(span) => {
+        was_booked = yard.cancel(event.slot, span)
+        io.write_stdout(report.cancellation(event.slot, span, was_booked))
+        if was_booked { is_table_current = false }
+      }
     }
   }
 
-  if not is_table_current { io.write_stdout(report.closing(yard.schedule, names)) }
+  if not is_table_current { io.write_stdout(report.closing(yard, names)) }
   exit
 }
 
@@ -155,6 +174,13 @@ fn run_yard(edit yard: Yard, scenario: Scenario, effort: Size, slots: SlotCount)
   }
 
   claim before Yard.leave(_, slot, id) { scenario.events.has(Event { slot, change: :leave(id) }) }
+  claim before Yard.book(_, slot, span, _) {
+    scenario.events.has(Event { slot, change: :book(span) })
+  }
+
+  claim before Yard.cancel(_, slot, span) {
+    scenario.events.has(Event { slot, change: :cancel(span) })
+  }
 
   names = scenario.names
   var exit = Exit.admitted, now: Slot = 0
@@ -168,7 +194,7 @@ fn run_yard(edit yard: Yard, scenario: Scenario, effort: Size, slots: SlotCount)
     )
 
     if event.slot >= slots { break }
-    print_visits(yard.schedule.timeline, now, event.slot, names)
+    print_visits(yard.schedule.timeline, yard.breaks, now, event.slot, names)
     proof history_goes_on(yard, now, event.slot, names)
     now = event.slot
     spec before = yard
@@ -185,12 +211,17 @@ fn run_yard(edit yard: Yard, scenario: Scenario, effort: Size, slots: SlotCount)
         }
       }
       :leave(id) => _ = yard.leave(event.slot, id)
+      :book(span) => if yard.book(event.slot, span, effort) is :refused(refusal) {
+        exit = after_refusal(exit, refusal)
+        io.print_error(report.refused_break(now, span, refusal).trim_end())
+      }
+      :cancel(span) => _ = yard.cancel(event.slot, span)
     }
 
     proof history_is_unchanged(before, yard, now, names)
   }
 
-  print_visits(yard.schedule.timeline, now, slots, names)
+  print_visits(yard.schedule.timeline, yard.breaks, now, slots, names)
   proof history_goes_on(yard, now, slots, names)
   exit
 }
@@ -199,18 +230,21 @@ spec fn after_changes(yard: Yard, events: [Event], effort: Size, end: Int) -> Ya
   decreases events.size
 
   event = events.first() else return yard
-  if not (yard.schedule.timeline.start <= event.slot < end) { return yard }
+  if not (yard.schedule.timeline.start <= event.slot < end and event.is_in_reach()) { return yard }
   after_changes(after_change(yard, event, effort), events[1..], effort, end)
 }
 
 // Only the claims call this. A spec function can't call the yard's methods itself.
 fn after_change(yard: Yard, event: Event, effort: Size) -> Yard {
   require event.slot >= yard.schedule.timeline.start
+  require event.is_in_reach()
 
   var next = yard
   match event.change {
     :arrive(id, gap) => _ = next.arrive(event.slot, id, gap, effort)
     :leave(id) => _ = next.leave(event.slot, id)
+    :book(span) => _ = next.book(event.slot, span, effort)
+    :cancel(span) => _ = next.cancel(event.slot, span)
   }
 
   next
@@ -222,6 +256,12 @@ spec fn was_made(event: Event) -> Bool {
       slot == event.slot and named == id and asked == gap
     }
     :leave(id) => any Yard.leave(_, slot, named) returned _ { slot == event.slot and named == id }
+    :book(span) => any Yard.book(_, slot, asked, _) returned _ {
+      slot == event.slot and asked == span
+    }
+    :cancel(span) => any Yard.cancel(_, slot, asked) returned _ {
+      slot == event.slot and asked == span
+    }
   }
 }
 
@@ -229,17 +269,25 @@ spec fn history_lines(yard: Yard, start: Int, end: Int, names: [Text]) -> [u8] {
   decreases end - start
 
   if end <= start { return [] }
-  history_lines(yard, start, end - 1, names) + visit_line(end - 1, yard.owner(end - 1), names)
+  history_lines(yard, start, end - 1, names)
+    + visit_line(end - 1, yard.owner(end - 1), yard.breaks.has(end - 1), names)
 }
 
-spec fn visit_line(slot: Int, visit: TaskId?, names: [Text]) -> [u8] {
-  name: [u8] = if visit is some(id) and id < names.size { names[id].bytes } else { ['-'] }
+spec fn visit_line(slot: Int, visit: TaskId?, is_break: Bool, names: [Text]) -> [u8] {
+  name: [u8] = if visit is some(id) and id < names.size {
+    names[id].bytes
+  } else if is_break {
+    "#break".bytes
+  } else {
+    ['-']
+  }
+
   signed_decimal(slot) + [' '] + name + ['\n']
 }
 
 // Prints a line for each slot from `start` until just before `end`.
-fn print_visits(timeline: Timeline, start: Slot, end: Slot, names: [Text]) {
-  proved require timeline.start <= start and end <= task.max_number
+fn print_visits(timeline: Timeline, booked: Breaks, start: Slot, end: Slot, names: [Text]) {
+  proved require booked.start <= timeline.start <= start and end <= task.max_number
   proved require timeline.rotation.origin
     <= timeline.start + timeline.lead_in.size
     <= 2 * task.max_number
@@ -248,21 +296,24 @@ fn print_visits(timeline: Timeline, start: Slot, end: Slot, names: [Text]) {
   }
 
   claim never panics
-  claim if succeeds { io.printed() == timeline_lines(timeline, start, end, names) }
+  claim if succeeds {
+    io.printed() == timeline_lines(timeline, booked, start, end, names)
+  }
 
   var dispatcher = Dispatcher.new(timeline, start), chunk = List<u8>()
   while dispatcher.slot < end {
     invariant dispatcher.timeline == timeline and start <= dispatcher.slot <= max(start, end)
     invariant io.printed() is some(out)
-      and out + chunk == timeline_lines(timeline, start, dispatcher.slot, names)
+      and out + chunk == timeline_lines(timeline, booked, start, dispatcher.slot, names)
     invariant dispatcher.slot < end or chunk.is_empty()
 
-    spec (slot, earlier) = (dispatcher.slot, chunk)
-    chunk.extend_number(dispatcher.slot, 10)
+    spec earlier = chunk
+    slot = dispatcher.slot
+    chunk.extend_number(slot, 10)
     chunk.push(' ')
-    chunk.extend(report.name_of(dispatcher.next(), names))
+    chunk.extend(report.name_of(dispatcher.next(), slot, booked, names))
     chunk.push('\n')
-    prove chunk == earlier + visit_line(slot, timeline.owner(slot), names)
+    prove chunk == earlier + visit_line(slot, timeline.owner(slot), booked.has(slot), names)
     if chunk.size >= chunk_bytes or dispatcher.slot == end {
       io.write_stdout(chunk)
       chunk.clear()

@@ -444,6 +444,174 @@ test "a swap is admitted however long the rotation is" with scenarios {
   })
 }
 
+test "a break in spare slots moves nobody, and lengthens the lead-in to its end" with scenarios {
+  with_tool(() => {
+    input = "a 4\nb 4\nat 1 break 6 7\n"
+    expect run_command("plan", input: input) == printed(0, """
+      slot 0: 2 tasks admitted, by rounding gaps down to 4, 8, 16, ...
+        rotation from slot 0: 2 of every 4 slots spare
+        order: a b - -
+        task  gap  every  from slots
+        a       4      4  0
+        b       4      4  1
+        -              4  2-3
+      slot 1: break 6-7 granted, in spare slots
+      in the end: 2 tasks
+        lead-in from slot 1: b - - a b #break #break
+        rotation from slot 8: 2 of every 4 slots spare
+        order: a b - -
+        task  gap  every  from slots
+        a       4      4  8
+        b       4      4  9
+        -              4  10-11
+      """)
+  })
+}
+
+test "run shows a break, and the visits that were moved for it" with scenarios {
+  with_tool(() => {
+    input = "a 3\nb 3\nat 2 break 3 3\n"
+    expect run_command("run --slots 6", input: input)
+      == printed(0, "0 a\n1 b\n2 a\n3 #break\n4 b\n5 a")
+  })
+}
+
+test "a break is refused if it's impossible from this slot, or as long as a gap" with scenarios {
+  with_tool(() => {
+    input = "a 3\nb 3\nat 3 break 3 3\nat 4 break 10 12\n"
+    expect run_command("plan", input: input) == printed(1, """
+      slot 0: 2 tasks admitted, by rounding gaps down to 3, 6, 12, ...
+        rotation from slot 0: 1 of every 3 slots spare
+        order: a b -
+        task  gap  every  from slots
+        a       3      3  0
+        b       3      3  1
+        -              3  2
+      slot 3: break 3-3 refused, impossible: starting from this slot, every order of visits leaves a task waiting too long
+      slot 4: break 10-12 refused, impossible: a gap of 3 can't span the break in slots 10-12
+      """)
+  })
+}
+
+test "breaks that touch or overlap count as one, for a break and for a newcomer" with scenarios {
+  with_tool(() => {
+    input = "a 4\nat 1 break 5 6\nat 1 break 6 7\nat 1 break 8 8\nat 1 arrive x 3\n"
+    expect run_command("plan", input: input) == printed(1, """
+      slot 0: 1 task admitted, by rounding gaps down to 4, 8, 16, ...
+        rotation from slot 0: 3 of every 4 slots spare
+        order: a - - -
+        task  gap  every  from slots
+        a       4      4  0
+        -              4  1-3
+      slot 1: break 5-6 granted, in spare slots
+      slot 1: break 6-7 granted, in spare slots
+      slot 1: break 8-8 refused, impossible: a gap of 4 can't span the break in slots 5-8
+      slot 1: x (gap 3) refused, impossible: a gap of 3 can't span the break in slots 5-7
+      in the end: 1 task
+        lead-in from slot 1: - - - a #break #break #break
+        rotation from slot 8: 3 of every 4 slots spare
+        order: a - - -
+        task  gap  every  from slots
+        a       4      4  8
+        -              4  9-11
+      """)
+  })
+}
+
+test "with a break ahead, a newcomer takes spare slots before any replanning" with scenarios {
+  with_tool(() => {
+    input = "a 4\nb 4\nat 1 break 6 6\nat 2 arrive x 4\n"
+    expect run_command("plan", input: input) == printed(0, """
+      slot 0: 2 tasks admitted, by rounding gaps down to 4, 8, 16, ...
+        rotation from slot 0: 2 of every 4 slots spare
+        order: a b - -
+        task  gap  every  from slots
+        a       4      4  0
+        b       4      4  1
+        -              4  2-3
+      slot 1: break 6-6 granted, in spare slots
+      slot 2: x (gap 4) admitted, in spare slots: once in 3, then every 4 from slot 7
+      in the end: 3 tasks
+        lead-in from slot 2: - x a b #break
+        rotation from slot 7: 1 of every 4 slots spare
+        order: x a b -
+        task  gap  every  from slots
+        a       4      4  8
+        b       4      4  9
+        x       4      4  7
+        -              4  10
+      """)
+  })
+}
+
+test "a departure leaves a break standing, and cancelling doesn't shorten the lead-in"
+    with scenarios {
+  with_tool(() => {
+    input = "a 4\nb 4\nat 1 break 6 7\nat 2 leave b\nat 3 cancel 7 9\nat 3 cancel 7 9\n"
+    expect run_command("plan", input: input) == printed(0, """
+      slot 0: 2 tasks admitted, by rounding gaps down to 4, 8, 16, ...
+        rotation from slot 0: 2 of every 4 slots spare
+        order: a b - -
+        task  gap  every  from slots
+        a       4      4  0
+        b       4      4  1
+        -              4  2-3
+      slot 1: break 6-7 granted, in spare slots
+      slot 2: b left, which makes 3 of every 4 slots spare
+      slot 3: break 7-9 cancelled
+      slot 3: no break in 7-9, so nothing changes
+      in the end: 1 task
+        lead-in from slot 3: - a - #break -
+        rotation from slot 8: 3 of every 4 slots spare
+        order: a - - -
+        task  gap  every  from slots
+        a       4      4  8
+        -              4  9-11
+      """)
+  })
+}
+
+test "a newcomer can't have a break's slot" with scenarios {
+  with_tool(() => {
+    input = "a 2\nat 0 break 3 3\nat 2 arrive x 3\n"
+    result = run_command("run --slots 6", input: input)
+    expect result.exit_code == 1 and result.stdout == "0 a\n1 -\n2 a\n3 #break\n4 a\n5 -\n"
+    expect result.stderr.contains("impossible")
+  })
+}
+
+test "a break can't end more than 20,000 slots ahead" with scenarios {
+  with_tool(() => {
+    input = "a 4\nat 5 break 20005 20005\nat 5 break 20005 20006\n"
+    result = run_command("plan", input: input)
+    expect result.exit_code == 2 and result.stdout == ""
+    expect result.stderr.contains("line 3")
+  })
+}
+
+test "a refused break counts as a refused arrival does, and a cancellation doesn't count"
+    with scenarios {
+  with_tool(() => {
+    input = "a 3\nb 3\nat 1 cancel 1 9\nat 2 break 9 10\nat 3 break 3 5\n"
+    results = [2, 3, 4].map(slots => run_command("run --effort 0 --slots {slots}", input: input))
+    expect results.map(result => result.exit_code) == [0, 3, 1]
+    expect results[2].stderr.lines() == [
+      "slot 2: break 9-10 refused, undecided: rounding found no plan, and the search ran out of effort",
+      "slot 3: break 3-5 refused, impossible: a gap of 3 can't span the break in slots 3-5",
+    ]
+  })
+}
+
+test "a break that ends in the last slot with a number is granted, in either way" with scenarios {
+  with_tool(() => {
+    last = task.max_number
+    (gap, how) = each((2, "in spare slots"), (3, "in a new plan"))
+    result = run_command("plan", input: "a {gap}\nat {last - 5} break {last} {last}\n")
+    expect result.exit_code == 0 and result.stdout.contains("{last}-{last} granted, {how}\n")
+    expect result.stdout.contains("#break\n  rotation from slot {last + 1}:")
+  })
+}
+
 // Returns a yard's description, and its last slot.
 fn random_yard(seed: u64) -> (Text, Int) {
   var rng = random.new(seed), text = "", slot = 0

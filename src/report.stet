@@ -1,13 +1,16 @@
 // Words a schedule or a refusal for people. Each text ends with a newline.
 import unicode
-import ./breaks { Span }
+import ./breaks { Breaks, Span }
 import ./input { spare_name }
 import ./planner { Method, Refusal }
 import ./rotation { SpareRun }
 import ./schedule { Schedule }
 import ./task { Gap, Slot, TaskId }
 import ./timeline { Route }
-import ./yard { Arrival }
+import ./yard { Arrival, Booking, Yard }
+
+// No task can have this as its name, since it would begin a comment.
+pub const break_name = "#break"
 
 // A longer rotation isn't spelled out slot by slot. Its table still says all that it does.
 const longest_order = 100
@@ -15,28 +18,21 @@ const longest_order = 100
 // A longer name sticks out of its column, so that it doesn't add to every other row.
 const widest_name_column = 40
 
-pub fn opening(schedule: Schedule, how: Method, names: [Text]) -> Text {
-  "slot 0: {schedule.tasks.size.with_noun("task")} admitted, {method(how)}\n"
-    + rotation_lines(schedule, names)
+pub fn opening(yard: Yard, how: Method, names: [Text]) -> Text {
+  "slot 0: {yard.schedule.tasks.size.with_noun("task")} admitted, {method(how)}\n"
+    + rotation_lines(yard, names)
 }
 
 pub fn refused_opening(count: Size, refusal: Refusal) -> Text {
   "slot 0: {count.with_noun("task")} refused, {reason(refusal)}\n"
 }
 
-// The schedule is the one that's in force after the arrival.
-pub fn arrival(
-  now: Slot,
-  name: Str,
-  gap: Gap,
-  answer: Arrival,
-  schedule: Schedule,
-  names: [Text],
-) -> Text {
-  heading = arrival_heading(now, name, gap)
+// The yard is as it stands after the arrival.
+pub fn arrival(now: Slot, name: Str, gap: Gap, answer: Arrival, yard: Yard, names: [Text]) -> Text {
+  (heading, routes) = (arrival_heading(now, name, gap), yard.schedule.routes)
   match answer {
-    :took_spare => "{heading} admitted, in spare slots: {route_text(schedule.routes[schedule.routes.size - 1])}\n"
-    :replanned(how) => "{heading} admitted, {method(how)}\n" + rotation_lines(schedule, names)
+    :took_spare => "{heading} admitted, in spare slots: {route_text(routes[routes.size - 1])}\n"
+    :replanned(how) => "{heading} admitted, {method(how)}\n" + rotation_lines(yard, names)
     :refused(refusal) => refused_arrival(now, name, gap, refusal)
     :already_there => repeated_arrival(now, name, gap)
   }
@@ -66,8 +62,32 @@ pub fn departure(now: Slot, name: Str, was_there: Bool, schedule: Schedule) -> T
   "slot {now}: {name} left, which makes {spare_share(schedule)}\n"
 }
 
-pub fn closing(schedule: Schedule, names: [Text]) -> Text {
-  "in the end: {schedule.tasks.size.with_noun("task")}\n" + rotation_lines(schedule, names)
+// The yard is as it stands after the booking.
+pub fn booking(now: Slot, span: Span, answer: Booking, yard: Yard, names: [Text]) -> Text {
+  heading = break_heading(now, span)
+  match answer {
+    :took_spare => "{heading} granted, in spare slots\n"
+    :replanned => "{heading} granted, {method(:around_breaks)}\n" + rotation_lines(yard, names)
+    :refused(refusal) => refused_break(now, span, refusal)
+  }
+}
+
+pub fn refused_break(now: Slot, span: Span, refusal: Refusal) -> Text {
+  "{break_heading(now, span)} refused, {reason(refusal)}\n"
+}
+
+pub fn cancellation(now: Slot, span: Span, was_booked: Bool) -> Text {
+  if not was_booked {
+    return "slot {now}: no break in {span_text(span)}, so nothing changes\n"
+  }
+
+  "{break_heading(now, span)} cancelled\n"
+}
+
+fn break_heading(now: Slot, span: Span) -> Text { "slot {now}: break {span_text(span)}" }
+
+pub fn closing(yard: Yard, names: [Text]) -> Text {
+  "in the end: {yard.schedule.tasks.size.with_noun("task")}\n" + rotation_lines(yard, names)
 }
 
 fn method(how: Method) -> Text {
@@ -93,24 +113,24 @@ fn reason(refusal: Refusal) -> Text {
 
 fn span_text(span: Span) -> Text { "{span.first}-{span.last}" }
 
-pub fn name_of(visit: TaskId?, names: [Text]) -> Str {
-  if visit is some(id) { names[id] } else { spare_name }
+pub fn name_of(visit: TaskId?, slot: Slot, booked: Breaks, names: [Text]) -> Str {
+  if visit is some(id) { names[id] } else if booked.covers(slot) { break_name } else { spare_name }
 }
 
-fn rotation_lines(schedule: Schedule, names: [Text]) -> Text {
+fn rotation_lines(yard: Yard, names: [Text]) -> Text {
+  schedule = yard.schedule
   timeline = schedule.timeline
   start = timeline.rotation_start()
   length = schedule.length()
   var text = ""
   if not timeline.lead_in.is_empty() {
-    visits = timeline.lead_in.map(visit => name_of(visit, names))
-    text.add("  lead-in from slot {timeline.start}: {visits.join(" ")}\n")
+    visits = slot_names(yard, timeline.start, timeline.lead_in.size, names)
+    text.add("  lead-in from slot {timeline.start}: {visits}\n")
   }
 
   text.add("  rotation from slot {start}: {spare_share(schedule)}\n")
   if length <= longest_order {
-    order = List.filled_by(length, offset => name_of(timeline.visit_at(start + offset), names))
-    text.add("  order: {order.join(" ")}\n")
+    text.add("  order: {slot_names(yard, start, length, names)}\n")
   }
 
   var rows: List<Row> = [Row { name: "task", gap: "gap", period: "every", slots: "from slots" }]
@@ -122,6 +142,14 @@ fn rotation_lines(schedule: Schedule, names: [Text]) -> Text {
 
   rows.append(spare_rows(timeline.rotation.spare_runs(start)))
   text + table_lines(rows)
+}
+
+fn slot_names(yard: Yard, from: Slot, count: Size, names: [Text]) -> Text {
+  List
+    .filled_by(count, offset => {
+      name_of(yard.schedule.timeline.visit_at(from + offset), from + offset, yard.breaks, names)
+    })
+    .join(" ")
 }
 
 data Row { name: Text, gap: Text = "", period: Text, slots: Text }
