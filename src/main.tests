@@ -670,6 +670,24 @@ test "it does so too once spare slots have been put together" (seed: u64) with s
   with_tool(() => expect_run_follows_plan(input, slot, effort))
 }
 
+test "it does so too as breaks are booked and cancelled" (seed: u64) with scenarios {
+  var rng = random.new(seed), input = "c0 9\nc1 12\nc2 20\nc3 20\nc4 7\n", slot = 0
+  for _ in 0..40 {
+    slot += rng.below(4)
+    (name, first) = ("c{rng.below(5)}", slot + rng.below(30))
+    change = match rng.below(6) {
+      0 => "cancel {first} {first + rng.below(6)}"
+      1 | 2 => "break {first} {first + rng.below(4)}"
+      3 => "leave {name}"
+      else => "arrive {name} {2 + rng.below(20)}"
+    }
+
+    input.add("at {slot} {change}\n")
+  }
+
+  with_tool(() => expect_run_follows_plan(input, slot, 20_000))
+}
+
 test "damaged input is planned or refused, and never crashes" (position: u16, byte: u8?)
     with scenarios {
   var input = copy sample_yard

@@ -21,11 +21,18 @@ type Reader {
   reading: Reading = Reading {},
   rows: List<Row> = [],
   lead_in: Map<Int, Text> = Map(),
+  resting: Set<Int> = Set(),
   summary: Summary? = none,
 }
 
 fn number(word: Str) -> Int {
   word.trim_chars(ascii_set(":),")).to_int() else panic("not a number")
+}
+
+// The word is such as 4-7, or just 4.
+fn slots_in(word: Str) -> List<Int> {
+  (first, last) = word.cut('-')
+  List.filled_by(number(last else first) + 1 - number(first), offset => number(first) + offset)
 }
 
 // No event in the plan may come after `end`.
@@ -39,7 +46,7 @@ pub fn follow(plan: Str, end: Int) -> Reading {
     match words[..] {
       ["slot", now, name, "(gap", gap, "admitted,", ..] => {
         reader.reading.stays.push(Stay { name, gap: number(gap), from: number(now), until: end })
-        if words[6] == "in" {
+        if words[7] == "spare" {
           reader.add_spare_slots(name, words[9..])
         } else {
           reader.forget_table()
@@ -49,9 +56,18 @@ pub fn follow(plan: Str, end: Int) -> Reading {
         reader.remove(name, number(now))
         reader.check_spare_count(number(spare), number(length))
       }
+      ["slot", _, "break", span, "granted,", "in", how, ..] => {
+        reader.resting.extend(slots_in(span))
+        if how != "spare" { reader.forget_table() }
+      }
+      ["slot", _, "break", span, "cancelled"] => {
+        for slot in slots_in(span) { _ = reader.resting.swap_remove(slot) }
+      }
       ["in", "the", "end:", ..] => reader.forget_table()
       ["lead-in", _, _, start, ..] => for offset, name in words[4..] {
-        reader.lead_in[number(start) + offset] = name
+        slot = number(start) + offset
+        expect (name == "#break") == reader.resting.has(slot)
+        if name != "#break" { reader.lead_in[slot] = name }
       }
       ["rotation", _, _, start, spare, _, _, length, ..] => reader.summary = Summary {
         start: number(start),
@@ -65,8 +81,7 @@ pub fn follow(plan: Str, end: Int) -> Reading {
       ["-", period, ..] => {
         edit summary = reader.summary else panic("spare slots without a rotation")
         for span in words[2..] {
-          (first, last) = span.cut('-')
-          for slot in number(first)..=number(last else first) {
+          for slot in slots_in(span) {
             summary.spare_rows.push(Row { name: "-", period: number(period), first: slot })
           }
         }
@@ -116,6 +131,7 @@ fn Reader.check_summary(edit self) {
   summary = @summary.take() else return
   @check_spare_count(summary.spare_count, summary.length)
   expect summary.order.size == if summary.length <= 100 { summary.length } else { 0 }
+  expect @resting.all(slot => slot < summary.start)
   rows = @rows + summary.spare_rows
   for offset in 0..summary.length {
     names = names_in(rows, summary.start + offset)
@@ -146,6 +162,7 @@ fn Reader.advance(edit self, end: Int) {
   for slot in @reading.visits.size..end {
     var names = names_in(@rows, slot)
     if @lead_in.get(slot) is some(name) and name != "-" { names.push(name) }
+    if @resting.has(slot) { names.push("#break") }
     if names.size > 1 { panic("the plan has two visits in one slot") }
     @reading.visits.push(names.first() else "-")
   }
