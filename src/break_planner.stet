@@ -2,6 +2,9 @@
 import ./break_search
 import ./breaks
 import ./deadlines { are_waiting, gaps_of, position_of }
+import ./detour
+import ./doubling
+import ./fitting
 import ./load
 import ./planner { Planned, Refusal }
 import ./rotation
@@ -36,11 +39,26 @@ pub fn plan(tasks: [Task], now: ChangeSlot, closed: [Bool], effort: Size) -> Pla
     fail Refusal.cannot_span(gap, span)
   }
 
-  found = searched(tasks, now, closed, effort)
+  found = rounded(tasks, now, closed, effort) else searched(tasks, now, closed, effort)
   Planned { schedule: Schedule.checked(copy tasks, found), method: :around_breaks }
 }
 
-pub spec fn has_tried_everything() -> Bool { last break_search.explore returned :out_of_effort }
+// Rounding found no plan, and the search stopped with too little effort left to go on.
+pub spec fn has_tried_everything() -> Bool {
+  last rounded returned none and last break_search.explore returned :out_of_effort
+}
+
+// Fits visits around the breaks, and rounds the gaps for the rotation that follows them.
+fn rounded(tasks: [Task], now: ChangeSlot, closed: [Bool], effort: Size) -> Plan? {
+  proved require are_waiting(tasks, now) and now + closed.size <= max_number + 1
+  claim if result is some(found) {
+    found.start == now and found.is_sound(tasks) and found.keeps_clear(closed)
+  }
+
+  followed = try detour.follow(tasks, now, closed, try fitting.visits(tasks, now, closed))
+  onward = try doubling.plan(followed.waiting, followed.end, effort)
+  followed.join(tasks, onward, proof_only(closed))
+}
 
 fn searched(tasks: [Task], now: ChangeSlot, closed: [Bool], effort: Size) -> Plan {
   proved require are_waiting(tasks, now) and tasks.size > 0 and now + closed.size <= max_number + 1

@@ -26,6 +26,17 @@ test "the reasons come in order" {
   expect lead_in_for([3, 3], "---##", effort: 5) fails Refusal.out_of_effort
 }
 
+test "a large yard and a long break need no search" {
+  closed = closed_in("-".repeat(5000) + "#".repeat(15_000))
+  planned = plan(fresh_tasks(List.filled(2000, 18_000)), 0, closed, 0)
+  expect planned.schedule.timeline.rotation_start() == 20_000
+}
+
+test "the search finds a way past a break for a set that rounding doesn't suit" {
+  expect lead_in_for([3, 5, 5, 9], "------#", effort: 0) fails Refusal.out_of_effort
+  expect lead_in_for([3, 5, 5, 9], "------#").size >= 7
+}
+
 test "a break may end in the last slot that has a number" {
   now = task.max_number - 2
   waiting = [Task { id: 0, gap: 3, waiting_since: now }, Task { id: 1, gap: 3, waiting_since: now }]

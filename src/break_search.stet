@@ -31,7 +31,7 @@ pub fn explore(tasks: [Task], now: ChangeSlot, closed: [Bool], edit effort: Int)
 
   gaps = tasks.map(task => task.gap)
   longest = longest_break(closed)
-  var visits_due = List.filled(search.horizon(gaps) + longest, 0)
+  var visits_due = List.filled(search.horizon(gaps.size) + longest, 0)
   var seen = Positions.new(gaps + [Gap(closed.size + 1)]), is_dead = List<Bool>()
   var path = List<Step>(), visits = List<Size>(), within = tasks.map(task => task.deadline() - now)
   loop {

@@ -102,7 +102,7 @@ fn depth_first(gaps: [Gap], within: [Int], edit effort: Int) -> Outcome {
   claim never panics
 
   var seen = Positions.new(gaps), longest_path = 0
-  var search = Search { gaps, within: copy within, visits_due: List.filled(horizon(gaps), 0) }
+  var search = Search { gaps, within: copy within, visits_due: List.filled(horizon(gaps.size), 0) }
   loop {
     invariant leads_to(gaps, within, search.path, search.moves, search.within)
     invariant accounts_for(gaps, search.path, seen.known)
@@ -138,7 +138,7 @@ fn depth_first(gaps: [Gap], within: [Int], edit effort: Int) -> Outcome {
 }
 
 // How many slots ahead the search looks for a crowd of deadlines.
-pub fn horizon(gaps: [Gap]) -> Size { 3 * gaps.size + 8 }
+pub fn horizon(task_count: Size) -> Size { 3 * task_count + 8 }
 
 // The path's moves, with the cycle beginning at this depth.
 fn Search.order(self, depth: Size, start: ProofOnly<List<Int>>) -> Order {

@@ -327,3 +327,44 @@ test "nobody is visited in a break, or waits beyond their gap, as tasks and brea
 ) {
   _ = churn_with_breaks(seed, ids: 14, longest: 24, steps: 60, is_small: false)
 }
+
+// The ticket's week. Arrivals keep the load at 60%, which is 864 parts in 1440.
+test "in a drawn week, 99 in 100 breaks are granted and 99 in 100 arrivals admitted" {
+  set_time_limit(120s)
+  gaps: List<Int> = [120, 180, 240, 360, 480]
+  var rng = random.new(each(1, 2, 3)), yard = yard_of([]), watcher = Watcher {}
+  var departures = Map<TaskId, Int>(), gap = 120, next_break = 480, arrivals = 0, refusals = 0
+  for now in 0..10_080 {
+    for id, slot in departures {
+      if slot == now {
+        expect yard.leave(now, id) and watcher.gaps.swap_remove(id) is not none
+      }
+    }
+
+    departures.retain((_, slot) => slot > now)
+
+    // There are fewer than 100 breaks, so none may be refused.
+    if next_break == now + 480 {
+      expect yard.book(now, slots(next_break, next_break + 29), 10_000_000) is not :refused(_)
+      for offset in 0..30 { watcher.resting.add(next_break + offset) }
+      next_break += 240 + rng.below(61)
+    }
+
+    while watcher.gaps.values().sum(held => 1440 / held) + 1440 / gap <= 864 {
+      id = TaskId(arrivals)
+      arrivals += 1
+      if yard.arrive(now, id, gap, 10_000_000) is :refused(_) {
+        refusals += 1
+        break
+      }
+
+      (watcher.gaps[id], watcher.within[id]) = (gap, gap)
+      departures[id] = now + 720 + rng.below(2161)
+      gap = gaps[rng.below(gaps.size)]
+    }
+
+    watcher.watch(yard, 1)
+  }
+
+  expect arrivals > 700 and 100 * refusals <= arrivals
+}

@@ -25,9 +25,11 @@ check_waits() {
     }
     NR == FNR && NF == 2 { since[$1] = 0; gap[$1] = $2; next }
     NR == FNR && $3 == "arrive" { since[$4] = $2; gap[$4] = $5; next }
+    NR == FNR && $3 == "break" { for (slot = $4; slot <= $5; slot++) resting[slot] = 1; next }
     NR == FNR { left[$4] = $2; next }
     $1 != seen++ { print "slot", $1, "is out of order"; exit 1 }
-    $2 == "-" { next }
+    ($1 in resting) != ($2 == "#break") { print "slot", $1, "has", $2; exit 1 }
+    $2 == "-" || $2 == "#break" { next }
     $1 < since[$2] || ($2 in left && $1 >= left[$2]) { print $2, "is not here in slot", $1; exit 1 }
     { check($2, $1); since[$2] = $1 + 1 }
     END {
@@ -70,3 +72,9 @@ awk 'BEGIN {
 [ "$(grep -c '(gap 4) admitted, in spare slots: every 999424 from slots' plan)" -eq 2 ]
 "$PROGRAM" run sparse --effort 0 --slots 3000000 > visits
 check_waits sparse 3000000 < visits
+
+# A break may be as long, and as far off, as this.
+make_yard 100000 0 > resting
+printf 'at 9 break 15000 20009\nat 10 arrive late 6000\nat 30000 break 50000 50000\n' >> resting
+"$PROGRAM" run resting --slots 700000 > visits
+check_waits resting 700000 < visits
