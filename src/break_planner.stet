@@ -36,6 +36,14 @@ pub fn plan(tasks: [Task], now: ChangeSlot, closed: [Bool], effort: Size) -> Pla
   }
 
   if gaps.min() is some(gap) and breaks.first_as_long(closed, now, gap) is some(span) {
+    spec shortest = gaps.find_where(each => each == gap) else 0
+    proof deadlines.long_break_blocks(
+      gaps,
+      position_of(tasks, now),
+      closed,
+      shortest,
+      span.first - now,
+    )
     fail Refusal.cannot_span(gap, span)
   }
 

@@ -1,20 +1,25 @@
 // A depth-first search for visits that get past the breaks, to a position that has a rotation.
 //
-// A position is as in search.stet, with one more counter for how far off the last break's end is.
-// So no path comes back to a position of its own, and the ordinary search takes over at that end.
+// Positions and moves are as in search.stet. Each step of the path is one slot, as far as the last
+// break's end, where that search takes over.
+part proofs/break_search
+
 import ./cycle
-import ./deadlines { after_slot, are_waiting, gaps_of, is_blocked, is_position, position_of }
+import ./deadlines {
+  after_slot, are_waiting, crowd, gaps_of, is_blocked, is_dead_end, is_in_time, is_position,
+  position_after, position_of,
+}
 import ./detour
 import ./planner
-import ./positions { Positions }
 import ./schedule { Plan }
 import ./search
 import ./task { ChangeSlot, Gap, Task, max_number, ruled_out }
 
 pub type Outcome = found(Plan) | exhausted | out_of_effort
 
-// A position on the path, and the moves that are still to be tried from it.
-data Step { number: Size, within: List<Int>, moves: List<Size> }
+// A position on the path, the move that's being tried from it, and those that are still to be
+// tried.
+data Step { within: List<Int>, moves: List<Size>, visited: Size = 0 }
 
 // Each position that's looked at uses up one unit of effort for each task, and one for each slot of
 // the longest break.
@@ -32,40 +37,71 @@ pub fn explore(tasks: [Task], now: ChangeSlot, closed: [Bool], edit effort: Int)
   gaps = tasks.map(task => task.gap)
   longest = longest_break(closed)
   var visits_due = List.filled(search.horizon(gaps.size) + longest, 0)
-  var seen = Positions.new(gaps + [Gap(closed.size + 1)]), is_dead = List<Bool>()
-  var path = List<Step>(), visits = List<Size>(), within = tasks.map(task => task.deadline() - now)
+  var within = tasks.map(task => task.deadline() - now), path = List<Step>()
+  spec start = within
+  prove gaps == gaps_of(tasks) and start == position_of(tasks, now)
+
+  // These are the positions that have been ruled out, at each depth of the path.
+  var dead_ends = List.filled(closed.size + 1, Set<List<Int>>())
   loop {
+    invariant effort >= 0 and leads_to(gaps, start, closed, path, within)
+    invariant are_blocked(gaps, closed, dead_ends)
+
     if effort < tasks.size + longest { return :out_of_effort }
     effort -= tasks.size + longest
-    ahead = closed[visits.size..]
-    if not is_crowded(gaps, within, ahead, edit visits_due) {
-      number = seen.number_of((copy within) + [ahead.size])
-      is_dead.grow_to(seen.size, false)
-      if not is_dead[number] {
-        if ahead.is_empty() {
-          outcome = carry_on(tasks, now, closed, visits, edit effort)
-          if outcome is not :exhausted { return outcome }
-        }
-
-        path.push(Step { number, moves: moves_from(gaps, within, ahead), within })
-      }
-    }
-
-    while path.last() is some(step) and step.moves.is_empty() {
-      is_dead[step.number] = true
-      _ = path.pop()
-    }
-
-    edit step = path.last() else return :exhausted
-    visited = step.moves.pop() else ruled_out("a step with no moves is still on the path")
-    within = List.filled_by(gaps.size, task => if task == visited {
-      gaps[task]
+    ahead = closed[path.size..]
+    if dead_ends[path.size].has(within) or is_crowded(gaps, within, ahead, edit visits_due) {
+      proof blocked_move_is_done(gaps, start, closed, path, within)
     } else {
-      step.within[task] - 1
-    })
+      if ahead.is_empty() {
+        visits = path.map(step => step.visited)
+        proof path_is_in_time(gaps, start, closed, path, within, visits)
+        outcome = carry_on(tasks, now, closed, visits, edit effort)
+        if outcome is not :exhausted { return outcome }
+      }
 
-    visits.truncate(path.size - 1)
-    visits.push(visited)
+      path.push(Step { moves: moves_from(gaps, within, ahead), within })
+    }
+
+    within = next_move(gaps, edit path, edit dead_ends, proof_only(start), proof_only(closed))
+      else return :exhausted
+  }
+}
+
+// Makes the next untried move, backing up as far as it must, and returns the position after it.
+fn next_move(
+  gaps: [Gap],
+  edit path: List<Step>,
+  edit dead_ends: List<Set<List<Int>>>,
+  start: ProofOnly<List<Int>>,
+  closed: ProofOnly<List<Bool>>,
+) -> List<Int>? {
+  proved require rests(gaps, start, closed, path) and are_blocked(gaps, closed, dead_ends)
+  claim are_blocked(gaps, closed, dead_ends)
+  claim match result {
+    some(within) => leads_to(gaps, start, closed, path, within)
+    none => is_blocked(gaps, start, closed)
+  }
+
+  claim never panics
+
+  loop {
+    invariant rests(gaps, start, closed, path) and are_blocked(gaps, closed, dead_ends)
+
+    var step = try path.pop()
+    if step.moves.pop() is some(visited) {
+      within = List.filled_by(gaps.size, task => {
+        if task == visited { gaps[task] } else { step.within[task] - 1 }
+      })
+
+      prove within == after_slot(gaps, step.within, visited)
+      step.visited = visited
+      path.push(step)
+      return within
+    }
+
+    proof blocked_move_is_done(gaps, start, closed, path, step.within)
+    dead_ends[path.size].add(take step.within)
   }
 }
 
@@ -83,12 +119,23 @@ fn longest_break(closed: [Bool]) -> Size {
 
 // Whether someone is overdue, or some coming span has more visits due than slots to make them in.
 fn is_crowded(gaps: [Gap], within: [Int], ahead: [Bool], edit visits_due: List<Int>) -> Bool {
+  proved require is_within(gaps, within)
+  claim if result { is_blocked(gaps, within, ahead) } else { is_position(gaps, within) }
+  claim never panics
+
+  proof deadlines.overdue_is_dead_end(gaps, within)
   if within.any(slots => slots < 1) { return true }
   search.count_visits_due(gaps, within, edit visits_due)
   var taken = 0
   for slot, count in visits_due {
+    invariant 0 <= taken <= slot
+    invariant taken == visits_due[..slot].sum() + deadlines.closed_count(ahead, slot)
+
     taken += count + Int(ahead.get(slot) == true)
-    if taken > slot + 1 { return true }
+    if taken > slot + 1 {
+      proof deadlines.crowded_is_blocked(gaps, within, ahead, slot + 1)
+      return true
+    }
   }
 
   false
@@ -97,8 +144,18 @@ fn is_crowded(gaps: [Gap], within: [Int], ahead: [Bool], edit visits_due: List<I
 // A break's slot goes to nobody, and any other to a task, since a visit can't hurt. The one that
 // has waited longest is last in the list, and is tried first.
 fn moves_from(gaps: [Gap], within: [Int], ahead: [Bool]) -> List<Size> {
+  proved require gaps.size > 0 and is_position(gaps, within)
+  proved require ahead.size > 0 or is_dead_end(gaps, within)
+  claim are_enough(gaps, within, ahead, result)
+
   is_closed = ahead.first() else return []
   if is_closed { return [gaps.size] }
+  proof deadlines.sooner_is_blocked(
+    gaps,
+    after_slot(gaps, within, 0),
+    after_slot(gaps, within, gaps.size),
+    ahead[1..],
+  )
   List
     .filled_by(gaps.size, task => Size(task))
     .sorted_by(task => (gaps[task] - within[task], -task))
@@ -112,9 +169,22 @@ fn carry_on(
   visits: [Size],
   edit effort: Int,
 ) -> Outcome {
+  spec gaps = gaps_of(tasks)
+  spec start = position_of(tasks, now)
+  proved require are_waiting(tasks, now) and tasks.size > 0 and effort >= 0
+  proved require visits.size == closed.size and now + closed.size <= max_number + 1
+  proved require is_in_time(gaps, start, closed, visits)
+  claim effort >= 0
+  claim match result {
+    :found(plan) => plan.start == now and plan.is_sound(tasks) and plan.keeps_clear(closed)
+    :exhausted => is_dead_end(gaps, position_after(gaps, start, visits))
+    :out_of_effort => effort < tasks.size + closed.size
+  }
+
   if effort < closed.size { return :out_of_effort }
   effort -= closed.size
   followed = detour.follow(tasks, now, closed, visits) else ruled_out("the search's path is late")
+  prove gaps_of(followed.waiting) == gaps
   match planner.search_from(followed.waiting, followed.end, edit effort) {
     :found(order) => {
       onward = cycle.plan(followed.waiting, followed.end, order)

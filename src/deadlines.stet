@@ -2,8 +2,9 @@
 //
 // A position says, for each task, within how many slots it has to be visited. It's a dead end if
 // every order of visits from it, spare slots and all, misses a deadline sooner or later.
-part proofs/crowding, proofs/deadlines, proofs/long_gap
+part proofs/blocking, proofs/crowding, proofs/deadlines, proofs/long_gap
 
+import ./breaks { are_closed }
 import ./load
 import ./task { Gap, Task }
 

@@ -2,6 +2,8 @@
 //
 // Here `closed` says whether each of those slots is a break's. Visits are indexes of tasks, and any
 // larger number stands for nobody.
+part proofs/detour
+
 import ./deadlines { are_waiting, gaps_of, is_in_time, position_after, position_of }
 import ./schedule { Plan }
 import ./task { ChangeSlot, PlanSlot, Slot, Task, max_number }
@@ -75,12 +77,32 @@ pub fn Detour.join(self, tasks: [Task], onward: Plan, closed: ProofOnly<List<Boo
   claim result.start == @start and result.is_sound(tasks) and result.keeps_clear(closed)
   claim never panics
 
+  prove every index, task in tasks { can_join(task, @slots[index], onward.routes[index]) } by {
+    paces_join(
+      task,
+      @waiting[index],
+      @slots[index],
+      onward.routes[index],
+      @start,
+      @end,
+      onward.rotation_start,
+    )
+  }
+
   routes = List.filled_by(tasks.size, index => {
-    (task, route) = (tasks[index], onward.routes[index])
-    early = @slots[index] + route.lead_in
-    lead_in = needed_visits(task.waiting_since - 1, early, route.visits[0], task.gap)
-    Route { lead_in, visits: route.visits, period: route.period }
+    joined(tasks[index], @slots[index], onward.routes[index])
   })
 
-  Plan { ..onward, start: @start, routes }
+  plan = Plan { ..onward, start: @start, routes }
+  proof joining_is_sound(self, tasks, closed, onward, plan)
+  plan
+}
+
+fn joined(task: Task, slots: [Slot], onward: Route) -> Route {
+  proved require can_join(task, slots, onward)
+  claim is_joined(result, task, slots, onward)
+
+  lead_in =
+    needed_visits(task.waiting_since - 1, slots + onward.lead_in, onward.visits[0], task.gap)
+  Route { lead_in, visits: onward.visits, period: onward.period }
 }

@@ -137,7 +137,9 @@ pub fn search_from(tasks: [Task], now: PlanSlot, edit effort: Int) -> search.Out
   claim 0 <= effort <= old effort
   claim if result is :found(order) { order.is_safe(gaps_of(tasks), position_of(tasks, now)) }
   claim if result is :exhausted { is_impossible(tasks, now) }
-  claim if result is :out_of_effort { last search.explore returned :out_of_effort }
+  claim if result is :out_of_effort {
+    effort < tasks.size and last search.explore returned :out_of_effort
+  }
 
   by_gap = in_order_of_gaps(tasks)
   gaps = by_gap.map(index => tasks[index].gap)

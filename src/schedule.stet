@@ -235,7 +235,7 @@ pub spec fn Schedule.is_carried_on(self, plan: Plan, now: Int) -> Bool {
 // It takes the rarest spare slot that will do, to keep the frequent ones for shorter gaps. Among
 // equals it takes the lowest lane, which keeps the rotation small.
 pub fn Schedule.spare_route(self, now: ChangeSlot, gap: Gap) -> Route? {
-  claim if result is some(route) { @has_room_for(route, now, gap) }
+  claim if result is some(route) { @has_room_for(route, now, gap) and route.lead_in.is_empty() }
 
   from = max(now, @timeline.rotation_start())
   var best: SpareRun? = none
@@ -289,7 +289,7 @@ pub fn Schedule.with_task(self, now: ChangeSlot, task: Task, route: Route) -> Sc
   proved require @has_room_for(route, now, task.gap)
     and every other in @tasks { other.id != task.id }
   claim result.timeline.start == now and result.tasks == @standing_at(now) + [task]
-  claim result.routes.last() == route
+  claim result.routes.last() == route and result.has_shape_of(self)
   claim every index, kept in @tasks { @hands_over(kept, result.tasks[index], now) }
   claim every slot: Slot {
     if slot >= now {
@@ -365,12 +365,28 @@ pub fn Schedule.carried_on(self, now: ChangeSlot, until: PlanSlot) -> Schedule {
   }
 
   tasks = @tasks_at(now)
-  plan = @plan_at(now)
+  var plan = @plan_at(now)
   proof carrying_on_is_sound(self, tasks, plan, now)
-  if until <= plan.rotation_start { return Schedule.checked(tasks, plan) }
+  spec before = plan
+  if until > plan.rotation_start {
+    plan = Plan {
+      ..plan,
+      rotation_start: until,
+      routes: plan.routes.map(route => route.unrolled(until)),
+    }
 
-  routes = plan.routes.map(route => route.unrolled(until))
-  Schedule.checked(tasks, Plan { ..plan, rotation_start: until, routes })
+    proof unrolling_is_sound(before, tasks, plan)
+  }
+
+  prove have_same_slots(before.routes, plan.routes)
+  next = Schedule.checked(tasks, plan)
+  prove every slot: Slot {
+    if slot >= now { next.timeline.owner(slot) == @timeline.owner(slot) }
+  } by {
+    carrying_on_moves_nobody(self, before, next, now, slot)
+  }
+
+  next
 }
 
 // It has the same lanes, and what's left of the same lead-in.

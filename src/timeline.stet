@@ -138,10 +138,18 @@ pub fn Route.unrolled(self, until: PlanSlot) -> Route {
   claim every slot: Int { result.has(slot) == @has(slot) }
 
   var lead_in = copy @lead_in, rest = Route { visits: @visits, period: @period }
+  spec var reached = min(@visits[0], until)
   while rest.visits[0] < until {
+    invariant reached <= until and rest.lead_in.is_empty() and rest.period == @period
+    invariant is_respelled(self, lead_in, rest, reached)
+
     pass_end = min(rest.visits[0] + @period, until)
-    lead_in.append(rest.visits.filter(slot => slot < pass_end))
-    rest = rest.from(pass_end)
+    passed = rest.visits.filter(slot => slot < pass_end)
+    later = rest.from(pass_end)
+    proof pass_is_spelled_out(self, lead_in, rest, reached, pass_end, passed, later)
+    lead_in.extend(passed)
+    rest = later
+    spec reached = pass_end
   }
 
   Route { lead_in, visits: take rest.visits, period: @period }
@@ -191,7 +199,9 @@ pub fn Timeline.visit_at(self, slot: Slot) -> TaskId? {
 }
 
 pub fn Timeline.is_idle_in(self, span: Span) -> Bool {
-  require span.first >= @start
+  proved require span.first >= @start
+  proved require @rotation.origin <= @start + @lead_in.size <= 2 * max_number
+  claim never panics
   claim result == every slot in span.first..=span.last { @owner(slot) is none }
 
   for slot in span.first..span.last + 1 {

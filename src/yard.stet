@@ -10,7 +10,7 @@ import ./rotation
 import ./schedule { Schedule }
 import ./spare_slots { Vacancy }
 import ./task { ChangeSlot, Gap, Slot, Task, TaskId }
-import ./timeline { Timeline }
+import ./timeline { Route, Timeline }
 
 // Of the tasks that have left since the last admission or granted break, `vacancy` has the slots of
 // the one with the shortest gap.
@@ -152,16 +152,15 @@ pub fn Yard.arrive(edit self, now: ChangeSlot, id: TaskId, gap: Gap, effort: Siz
   if @schedule.tasks.any(task => task.id == id) { return :already_there }
   newcomer = Task { id, gap, arrived: now, waiting_since: now }
   prove gaps_of(@schedule.standing_at(now) + [newcomer]) == gaps_of(@schedule.tasks) + [gap]
-  is_clear = @breaks.ahead(now).is_empty()
-  spare = @schedule.spare_route(now, gap)
-    else (if is_clear {
-      none
-    } else {
-      spare_slots.together(@schedule, @breaks, @vacancy, now, gap)
-    })
+  is_clear = @breaks.end() <= now
+  var spare = @schedule.spare_route(now, gap)
+  if spare is none and not is_clear {
+    spare = spare_slots.together(@schedule, @breaks, @vacancy, now, gap)
+  }
 
   if spare is some(route) {
-    @change_over(@schedule.with_task(now, newcomer, route), @breaks)
+    prove route.misses(@breaks)
+    @give_spare_slots(now, newcomer, route)
     proof schedule.scheduled_is_possible(@schedule)
     return :took_spare
   }
@@ -182,14 +181,39 @@ pub fn Yard.arrive(edit self, now: ChangeSlot, id: TaskId, gap: Gap, effort: Siz
       return :refused(refusal)
     }
 
-    route =
-      spare_slots.together(@schedule, @breaks, @vacancy, now, gap) else return :refused(refusal)
-    @change_over(@schedule.with_task(now, newcomer, route), @breaks)
+    spare = spare_slots.together(@schedule, @breaks, @vacancy, now, gap)
+    route = spare else return :refused(refusal)
+    @give_spare_slots(now, newcomer, route)
     return :took_spare
   }
 
   @change_over(take planned.schedule, @breaks)
   :replanned(planned.method)
+}
+
+fn Yard.give_spare_slots(edit self, now: ChangeSlot, newcomer: Task, route: Route) {
+  proved require now >= @schedule.timeline.start and route.misses(@breaks)
+  proved require newcomer.arrived == now and newcomer.waiting_since == now
+  proved require @schedule.has_room_for(route, now, newcomer.gap)
+  proved require every task in @schedule.tasks { task.id != newcomer.id }
+  claim @schedule.timeline.start == now and identical(@breaks, old @breaks)
+  claim @schedule.tasks == (old @schedule).standing_at(now) + [newcomer]
+  claim @schedule.routes.last() == route
+  claim every slot in 0..now { @owner(slot) == (old self).owner(slot) }
+  claim every slot: Slot {
+    visit = (old self).owner(slot)
+    @owner(slot) == visit or (@owner(slot) == newcomer.id and visit is none)
+  }
+
+  next = @schedule.with_task(now, newcomer, route)
+  prove every slot: Slot {
+    if slot >= now and @breaks.has(slot) { next.timeline.owner(slot) is none }
+  } by {
+    schedule.visited_by_route(next, next.tasks.size - 1, slot)
+    prove not route.has(slot) and @owner(slot) is none
+  }
+
+  @change_over(next, @breaks)
 }
 
 // Makes a task's slots spare from `now` on. Returns false if it isn't in the yard.
@@ -269,12 +293,9 @@ pub fn Yard.book(edit self, now: ChangeSlot, span: Span, effort: Size) -> Bookin
     return :took_spare
   }
 
-  planned = break_planner.plan(
-    @schedule.tasks_at(now),
-    now,
-    booked.ahead(now),
-    effort,
-  ) catch refusal {
+  tasks = @schedule.tasks_at(now)
+  planned = break_planner.plan(tasks, now, booked.ahead(now), effort) catch refusal {
+    proof schedule.standing_is_possible(@schedule, tasks, now)
     return :refused(refusal)
   }
 

@@ -229,3 +229,73 @@ proof fn departure_moves_nobody(
     prove is_carried(schedule, index, next, if index < gone { index } else { index - 1 }, now)
   }
 }
+
+spec fn have_same_slots(routes: [Route], others: [Route]) -> Bool {
+  routes.size == others.size and every index, route in routes {
+    others[index].period == route.period
+      and every slot: Int { others[index].has(slot) == route.has(slot) }
+  }
+}
+
+proof fn unrolling_is_sound(plan: Plan, tasks: [Task], longer: Plan) {
+  spec until = longer.rotation_start
+
+  require plan.is_sound(tasks), have_same_slots(plan.routes, longer.routes)
+  require longer == Plan { ..plan, rotation_start: until, routes: longer.routes }
+  require plan.rotation_start <= until <= max_number + 1
+  require every route in longer.routes { route.is_orderly(0, until) }
+
+  claim longer.is_sound(tasks)
+
+  prove every index, route in longer.routes {
+    route.is_orderly(plan.start, until) and route.suits(tasks[index])
+  } by {
+    timeline.same_slots_suit(
+      route,
+      plan.routes[index],
+      tasks[index],
+      plan.start,
+      plan.rotation_start,
+      until,
+    )
+  }
+
+  prove every a, route in longer.routes {
+    every b, other in longer.routes { a == b or route.avoids(other) }
+  } by {
+    if a != b {
+      prove every slot: Int { not (route.has(slot) and other.has(slot)) } by {
+        timeline.avoiding_routes_are_separate(
+          plan.routes[a],
+          plan.routes[b],
+          plan.start,
+          plan.rotation_start,
+          plan.lane_count,
+          slot,
+        )
+      }
+
+      timeline.separate_routes_avoid(route, other, plan.start, until)
+    }
+  }
+}
+
+proof fn carrying_on_moves_nobody(
+  schedule: Schedule,
+  plan: Plan,
+  next: Schedule,
+  now: Int,
+  slot: Slot,
+) {
+  require schedule.is_carried_on(plan, now), have_same_slots(plan.routes, next.routes), slot >= now
+  require every index, task in schedule.tasks { next.tasks[index].id == task.id }
+
+  spec (before, after) = (schedule.timeline.owner(slot), next.timeline.owner(slot))
+  claim after == before
+
+  prove every index, task in schedule.tasks { (after == task.id) == (before == task.id) } by {
+    visited_by_route(schedule, index, slot)
+    visited_by_route(next, index, slot)
+    timeline.carried_route_is_the_same(plan.routes[index], schedule.routes[index], now, slot)
+  }
+}

@@ -161,6 +161,31 @@ pub proof fn served_is_possible(
   }
 }
 
+// Tasks that have a schedule can carry on with it from any later slot.
+pub proof fn standing_is_possible(schedule: Schedule, tasks: [Task], now: ChangeSlot) {
+  require now >= schedule.timeline.start, tasks.size == schedule.tasks.size, are_waiting(tasks, now)
+  require every index, task in tasks { schedule.hands_over(schedule.tasks[index], task, now) }
+  claim not deadlines.is_impossible(tasks, now)
+
+  prove every horizon: Horizon {
+    deadlines.lasts(gaps_of(tasks), position_of(tasks, now), horizon.slots)
+  } by {
+    visits = range_list(0, max(horizon.slots, 0)).map(at => index_or_newcomer(schedule, now + at))
+    prove every index, task in tasks {
+      every from in task.waiting_since..=now + visits.size - task.gap {
+        any at in 0..visits.size { visits[at] == index and from <= now + at < from + task.gap }
+      }
+    } by {
+      stayer_is_visited(schedule, index, task, now, from)
+      prove every slot in max(from, now)..from + task.gap {
+        visits[slot - now] == index_or_newcomer(schedule, slot)
+      }
+    }
+
+    deadlines.every_order_is_counted(tasks, now, visits)
+  }
+}
+
 proof fn stayer_is_visited(schedule: Schedule, index: Int, task: Task, now: ChangeSlot, from: Int) {
   require 0 <= index < schedule.tasks.size, schedule.hands_over(schedule.tasks[index], task, now)
   require from >= task.waiting_since

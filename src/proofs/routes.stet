@@ -242,3 +242,87 @@ pub proof fn serving_route_suits(route: Route, task: Task, start: Int, rotation_
     prove route.serves_window(slot + 1, task.gap)
   }
 }
+
+// The lead-in has the route's slots before `reached`, and `rest` has its later ones.
+spec fn is_respelled(route: Route, lead_in: [Slot], rest: Route, reached: Int) -> Bool {
+  reached >= 0
+    and rise_between(lead_in, 0, reached)
+    and rest.is_orderly(0, reached)
+    and every slot: Int {
+      route.has(slot) == ((any early in lead_in { early == slot }) or rest.has(slot))
+    }
+}
+
+proof fn pass_is_spelled_out(
+  route: Route,
+  lead_in: [Slot],
+  rest: Route,
+  reached: Int,
+  pass_end: Int,
+  passed: [Slot],
+  later: Route,
+) {
+  require is_respelled(route, lead_in, rest, reached), rest.lead_in.is_empty()
+  require rest.visits[0] < pass_end <= rest.visits[0] + rest.period
+  require passed == rest.visits.filter(slot => slot < pass_end), later.carries_on(rest, pass_end)
+  claim is_respelled(route, lead_in + passed, later, pass_end) and later.lead_in.is_empty()
+
+  carried_route_is_orderly(later, rest, 0, reached, pass_end)
+  prove rise_between(passed, reached, pass_end)
+  prove every slot: Int {
+    rest.has(slot) == ((any early in passed { early == slot }) or later.has(slot))
+  } by {
+    carried_route_is_the_same(later, rest, pass_end, slot)
+    family.multiple(rest.period, 0)
+  }
+}
+
+pub proof fn same_slots_suit(
+  route: Route,
+  before: Route,
+  task: Task,
+  start: Int,
+  rotation_start: Int,
+  until: Int,
+) {
+  require before.is_orderly(start, rotation_start), before.suits(task), route.is_orderly(0, until)
+  require 0 <= task.waiting_since <= start <= rotation_start <= until <= 2 * max_number
+  require every slot: Int { route.has(slot) == before.has(slot) }
+  claim route.is_orderly(start, until) and route.suits(task)
+
+  prove every slot in route.lead_in { route.has(slot) and slot >= start }
+  prove every from in task.waiting_since..=until + route.period {
+    route.serves_window(from, task.gap)
+  } by {
+    suited_route_serves(before, task, from)
+    prove every slot in from..from + task.gap { route.has(slot) == before.has(slot) }
+  }
+
+  serving_route_suits(route, task, start, until)
+}
+
+pub proof fn avoiding_routes_are_separate(
+  route: Route,
+  other: Route,
+  start: Int,
+  rotation_start: Int,
+  base: Int,
+  slot: Int,
+) {
+  require route.is_orderly(start, rotation_start), other.is_orderly(start, rotation_start)
+  require in_family(base, route.period), in_family(base, other.period), route.avoids(other)
+  claim not (route.has(slot) and other.has(slot))
+
+  (short, long) = (min(route.period, other.period), max(route.period, other.period))
+  family.family_is_ordered(base, short, long)
+  prove every first in route.visits {
+    every other_first in other.visits {
+      not (divides(route.period, slot - first) and divides(other.period, slot - other_first))
+    }
+  } by {
+    if divides(route.period, slot - first) and divides(other.period, slot - other_first) {
+      prove divides(short, slot - first) and divides(short, slot - other_first)
+      family.multiples_add(short, slot - first, first - other_first)
+    }
+  }
+}

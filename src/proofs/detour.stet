@@ -1,0 +1,69 @@
+// A sound detour and a sound plan from its end make a sound plan.
+part of detour
+
+spec fn can_join(task: Task, slots: [Slot], onward: Route) -> Bool {
+  first = onward.visits.first() else return false
+  task.waiting_since <= first <= 3 * max_number
+    and rise_between(slots + onward.lead_in, task.waiting_since, first)
+    and keep_pace(task.waiting_since - 1, slots + onward.lead_in, first, task.gap)
+    and keep_pace(first, onward.visits, first + onward.period, task.gap)
+}
+
+spec fn is_joined(route: Route, task: Task, slots: [Slot], onward: Route) -> Bool {
+  route.visits == onward.visits
+    and route.period == onward.period
+    and route.suits(task)
+    and rise_between(route.lead_in, 0, 3 * max_number)
+    and every slot in route.lead_in { slots.has(slot) or onward.lead_in.has(slot) }
+}
+
+proof fn paces_join(
+  task: Task,
+  waiting: Task,
+  slots: [Slot],
+  onward: Route,
+  start: Int,
+  end: Int,
+  rotation_start: Int,
+) {
+  spec latest = slots.last() else (task.waiting_since - 1)
+
+  require task.waiting_since <= start <= end <= rotation_start <= 2 * max_number
+  require waiting.gap == task.gap, waiting.waiting_since == latest + 1
+  require rise_between(slots, start, end),
+    keep_pace(task.waiting_since - 1, slots, latest, task.gap)
+  require onward.is_orderly(end, rotation_start), onward.suits(waiting)
+
+  claim can_join(task, slots, onward)
+}
+
+proof fn joining_is_sound(detour: Detour, tasks: [Task], closed: [Bool], onward: Plan, plan: Plan) {
+  require detour.is_sound(tasks, closed),
+    onward.start == detour.end,
+    onward.is_sound(detour.waiting)
+  require plan == Plan { ..onward, start: detour.start, routes: plan.routes }
+  require plan.routes.size == tasks.size
+  require every index, route in plan.routes {
+    is_joined(route, tasks[index], detour.slots[index], onward.routes[index])
+  }
+
+  claim plan.is_sound(tasks) and plan.keeps_clear(closed)
+
+  prove every index, route in plan.routes {
+    every slot in route.lead_in {
+      detour.start <= slot < plan.rotation_start
+        and if slot < detour.end {
+          detour.slots[index].has(slot)
+        } else {
+          onward.routes[index].lead_in.has(slot)
+        }
+    }
+  }
+
+  prove every route in plan.routes { route.is_orderly(plan.start, plan.rotation_start) }
+  prove every a, route in plan.routes {
+    every b, other in plan.routes { a == b or route.avoids(other) }
+  } by {
+    if a != b { prove onward.routes[a].avoids(onward.routes[b]) }
+  }
+}
