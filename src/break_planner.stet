@@ -26,6 +26,16 @@ pub fn plan(tasks: [Task], now: ChangeSlot, closed: [Bool], effort: Size) -> Pla
 
   claim (fails Refusal.overloaded(_)) == load.needs_more_than_all(gaps_of(tasks))
   claim if fails Refusal(refusal) { refusal.is_true(tasks, now, closed) }
+
+  // A break that's as long as a gap is never given a vaguer reason.
+  claim if fails Refusal.no_rotation(_)
+      or fails Refusal.no_changeover
+      or fails Refusal.out_of_effort {
+    every task in tasks {
+      every from in 0..closed.size { not breaks.are_closed(closed, from, task.gap) }
+    }
+  }
+
   claim if fails Refusal.out_of_effort { has_tried_everything() }
   claim never panics except [rotation.distance_of, "deep recursion"]
 

@@ -102,3 +102,13 @@ pub proof fn every_order_is_counted(tasks: [Task], now: Int, visits: [Int]) {
 
   rest_of_order_lasts(tasks, now, visits, 0, position_of(tasks, now))
 }
+
+// This checks `is_blocked` in the same way. If any visits at all get past the breaks with nobody
+// overdue, a blocked position has only led them to a dead end.
+pub proof fn every_detour_is_counted(gaps: [Int], within: [Int], closed: [Bool], visits: [Size]) {
+  require visits.size == closed.size, is_in_time(gaps, within, closed, visits)
+  require is_blocked(gaps, within, closed)
+  claim is_dead_end(gaps, position_after(gaps, within, visits))
+
+  stays_blocked(gaps, within, closed, visits, visits.size)
+}

@@ -8,6 +8,7 @@ part proofs/main
 import cli
 import io
 import system
+import ./break_planner
 import ./breaks { Breaks }
 import ./dispatcher { Dispatcher }
 import ./input { Event, Scenario }
@@ -82,6 +83,7 @@ fn read_scenario(file: cli.FileOrDash?) -> Scenario {
 fn print_plan(scenario: Scenario, effort: Size) -> Exit {
   proved require scenario.is_valid()
   claim before planner.plan(_, _, allowed) { allowed == effort }
+  claim before break_planner.plan(_, _, _, allowed) { allowed == effort }
 
   names = scenario.names
   var (yard, method) = Yard.open(scenario.tasks, effort) catch refusal {
@@ -129,6 +131,7 @@ fn print_plan(scenario: Scenario, effort: Size) -> Exit {
 fn dispatch(scenario: Scenario, effort: Size, slots: SlotCount) -> Exit {
   proved require scenario.is_valid()
   claim before planner.plan(_, _, allowed) { allowed == effort }
+  claim before break_planner.plan(_, _, _, allowed) { allowed == effort }
   claim never uses Stdout except [run_yard]
   claim run_yard.calls.size <= 1 and (Yard.open failed _ or run_yard called)
   claim before run_yard(opened, given, allowed, count) {

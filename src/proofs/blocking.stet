@@ -115,3 +115,19 @@ pub proof fn long_break_blocks(gaps: [Int], within: [Int], closed: [Bool], task:
     }
   }
 }
+
+proof fn stays_blocked(gaps: [Int], within: [Int], closed: [Bool], visits: [Size], done: Int) {
+  require visits.size == closed.size, is_in_time(gaps, within, closed, visits)
+  require is_blocked(gaps, within, closed), 0 <= done <= visits.size
+  claim is_blocked(gaps, position_after(gaps, within, visits[..done]), closed[done..])
+  decreases done
+
+  if done > 0 {
+    stays_blocked(gaps, within, closed, visits, done - 1)
+    before = position_after(gaps, within, visits[..done - 1])
+    prove visits[..done][..done - 1] == visits[..done - 1]
+      and closed[done - 1..][1..] == closed[done..]
+    prove position_after(gaps, within, visits[..done])
+      == after_slot(gaps, before, min(visits[done - 1], gaps.size))
+  }
+}
