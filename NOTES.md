@@ -45,15 +45,17 @@ None.
 - A changeover tries the doubling families with the most spare slots first: as many as `--effort`
   divided by the number of tasks, and at least 32. The search then has the whole effort again.
 - When spare slots are put together, a newcomer gets those of the shortest gap that has left since
-  the last admission, if its own is as long. Otherwise it chooses among them all, over the rotation's
-  whole length. It gives up the rotation's slots before the lead-in's.
+  the last admission or granted break, if its own is as long. Otherwise it chooses among them all,
+  over the rotation's whole length. It gives up the rotation's slots before the lead-in's.
 - A break may be booked again, in whole or in part. Cancelling takes slots out of whatever breaks
   have them, however they were booked, and may split one in two.
 - A break granted in spare slots lengthens the lead-in just to its end, and cancelling doesn't
-  shorten it. Once every break is over or cancelled, arrivals are judged as if there had been none.
+  shorten it. Once every break is over or cancelled, replanning comes before putting spare slots
+  together again, even if that lead-in is still running.
 - A cancellation that finds no break changes nothing, so it brings no final table either.
 - A newcomer that has several reasons to be refused gets the first of these: it's already there, the
-  set needs more than all the slots, its gap can't span a break.
+  set needs more than all the slots, its gap can't span a break. After those, gaps that have no
+  rotation at all are named as they are with no break ahead.
 - The table's column of names is at most 40 wide. A longer name is printed whole, and sticks out.
 - `plan` ends with the final rotation, unless the last one that it printed still holds.
 - `run` prints refusals on standard error, and ignores changes after its last slot.

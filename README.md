@@ -1,12 +1,12 @@
 # pinwheel
 
 Finds an endless rotation that visits one task in each time slot, and each task at least once in
-every window of its own length, which is its *gap*. It keeps that promise as tasks arrive and leave.
-It was made for a yard controller that checks refrigerated containers.
+every window of its own length, which is its *gap*. It keeps that promise as tasks arrive and leave,
+and around booked breaks. It was made for a yard controller that checks refrigerated containers.
 
     stet build -o tmp/pinwheel
     tmp/pinwheel plan yard.txt             # the rotations, spare slots and refusals
-    tmp/pinwheel run yard.txt --slots 20   # a line for each slot: its number, and a task or -
+    tmp/pinwheel run yard.txt --slots 20   # a line for each slot: its number, and a task, - or #break
 
 With no file, it reads standard input:
 
@@ -28,11 +28,15 @@ visits.
     NAME GAP                  # a task that's there from slot 0. These come first
     at SLOT arrive NAME GAP   # changes, in order of their slots
     at SLOT leave NAME
+    at SLOT break FIRST LAST  # nobody is visited from FIRST to LAST, both included
+    at SLOT cancel FIRST LAST # any break slots among these become spare
 
 A gap of 3 means that any 3 slots in a row have a visit. Numbers can have up to 18 digits.
 [yard.txt](yard.txt) is a sample with a changeover and a refusal.
 
 ## How it decides
+This is with no break ahead. [Breaks](#breaks) says what they change.
+
 1. A departure frees its slots, and nobody else moves. Nor does anybody move if an arrival can take
    one spare slot of the rotation: one whose row in the table repeats at least as often as the
    newcomer's gap, and that comes up in time. So beside `a 120`, a gap of 120 takes a spare slot,
@@ -50,8 +54,8 @@ A gap of 3 means that any 3 slots in a row have a visit. Numbers can have up to 
    line ends like `in spare slots: once in 6 9, then every 8 from slot 15`.
    - The limit is **1,000,000 slots**, in the rotation and what's left of the lead-in together. One
      task with a longer gap can take a rotation past that.
-   - A swap has no limit. Once a task has left, and until another is admitted, its slots are there
-     for any gap that's as long as its own.
+   - A swap has no limit. Once a task has left, and until another is admitted or a break is granted,
+     its slots are there for any gap that's as long as its own.
 6. Otherwise the answer is **undecided**.
 
 Rotations don't spread their visits out. Rounding puts them in a row, so their deadlines come in a
@@ -60,7 +64,7 @@ next. Beside 100 gaps of 100000, a gap of 100 is impossible in slot 100000 and a
 
 | Exit code | Meaning |
 |-|-|
-| 0 | Everything was admitted |
+| 0 | Every task was admitted, and every break granted |
 | 1 | Something was refused as impossible, or was already in the yard |
 | 2 | The input or the command line is wrong, and nothing was planned |
 | 3 | Something was refused as undecided, and nothing for the reasons under 1 |
@@ -73,32 +77,84 @@ into an empty yard take half a minute. Planning and changes can be ten times slo
 are far apart, such as one of 2 and the rest of 17 digits. A task that puts spare slots together in
 a long rotation can have very many: with 330,000, each later change takes about 40 milliseconds.
 
+## Breaks
+    $ printf 'a 3\nb 3\nat 2 break 3 3\nat 4 break 10 12\n' | tmp/pinwheel plan
+    slot 0: 2 tasks admitted, by rounding gaps down to 3, 6, 12, ...
+      rotation from slot 0: 1 of every 3 slots spare
+      order: a b -
+      task  gap  every  from slots
+      a       3      3  0
+      b       3      3  1
+      -              3  2
+    slot 2: break 3-3 granted, in a new plan
+      lead-in from slot 2: a #break
+      rotation from slot 4: 1 of every 3 slots spare
+      order: b a -
+      task  gap  every  from slots
+      a       3      3  5
+      b       3      3  4
+      -              3  6
+    slot 4: break 10-12 refused, impossible: a gap of 3 can't span the break in slots 10-12
+
+A break's slots count towards every wait, and breaks that touch or overlap are one. The rotation
+never holds a break, so the lead-in reaches at least to the last one's end.
+
+1. If none of its slots has a visit, a break is granted **in spare slots**, and nobody moves.
+2. If it would be as long as someone's gap, counted from SLOT on, it's **impossible**.
+3. Otherwise anyone may move, and it's granted **in a new plan**. Visits are fitted around the breaks
+   as late as they can be, shortest gaps first, and the gaps are rounded for the rotation after them.
+4. If that finds no plan, it searches, and the answer may be **impossible** or **undecided**.
+
+Until the last break is over, a newcomer first tries the spare slots together, within the same limit
+of 1,000,000 slots. If they won't do, and the set doesn't need more than all the slots, it goes
+through steps 2 to 4. Cancelling moves nobody.
+
+**Limits**
+- FIRST can't be before SLOT, nor LAST before FIRST, nor LAST more than **20,000 slots** after SLOT.
+  Each is an input error, in a cancellation too.
+- At the default effort, nothing is undecided with up to 4 tasks, gaps up to 8 and breaks that end
+  within 50 slots.
+- In a week of 10,080 slots, with gaps of 120 to 480, a load of 60% and a 30-slot break every 240 to
+  300 slots, booked 480 ahead, at least 99 in 100 breaks and arrivals get through. In 1,400 drawn
+  weeks no break was refused, and 8 of 1.3 million arrivals were. A week takes about 0.1 seconds.
+- Step 3 takes under a second for a million tasks and a break of 20,000 slots. The search uses up
+  effort for each task and each slot of the longest break, at every slot on its way. So a far-off
+  break that doesn't fit, or one in a nearly full yard, is often undecided.
+
 ## What's proved, checked and tested
 The proofs begin with the tasks and changes as they were read. They take the standard library on
 trust, and don't show that the program finishes. Their longer arguments are in src/proofs/.
 
 **Proved**
 - **Every gap is kept.** A task in the yard has a visit in every window of its gap from its arrival
-  on: for ever, across the rotation's end, and through any number of changeovers.
+  on: for ever, across the rotation's end, and through any number of changeovers and breaks.
+- **Nobody is visited in a break,** whatever arrives, leaves or is booked later. A slot becomes a
+  break's only by a booking that's granted, and stops being one only by a cancellation that names it.
 - **`run` prints those visits.** Unless its output fails or the starting tasks are refused, it prints
-  a line for each slot with just the visit that the yard has for it, and nothing else on standard
-  output. That yard has had each change before the last slot just once, in its own slot and in the
-  file's order, and no other. The dispatcher doesn't allocate.
+  a line for each slot with just the visit or the break that the yard has for it, and nothing else on
+  standard output. That yard has had each change before the last slot just once, in its own slot and
+  in the file's order, and no other. The dispatcher doesn't allocate.
 - **An arrival** drops no other task, and changes no gap and no earlier slot. If it takes spare
   slots, nobody moves, and dropping any one of them would break its gap. If it's refused, nothing
   changes.
 - **Spare slots aren't overlooked.** Within the limit of 1,000,000 slots, no newcomer is refused if
-  every window of its gap has a spare slot. In a rotation of any length, once a task has left and
-  until another is admitted, no newcomer is refused whose gap is as long. Spare slots are only put
-  together once rounding and the search have given up.
+  every window of its gap has a spare slot, and with a break ahead it takes them. In a rotation of
+  any length, once a task has left and until another is admitted or a break is granted, no newcomer
+  is refused whose gap is as long. With no break ahead, spare slots are only put together once
+  rounding and the search have given up.
+- **A booking** drops no task, and changes no gap and no earlier slot. It's granted in spare slots
+  exactly when they have no visit. Then nobody moves, and the lead-in grows no further than its end.
+  If it's refused, nothing changes. **A cancellation** moves nobody, and doesn't shorten the lead-in.
 - **A departure** takes the task out and makes its later slots spare, and changes no other slot.
   Only tasks that are in the yard are visited.
-- **"Impossible" is true,** of the starting tasks and of an arrival: from the waits as they really
-  stand, every order of visits misses a deadline sooner or later. That covers the search, its
-  shortcuts for long gaps and the gaps that a refusal names. src/deadlines.stet has the definition.
+- **"Impossible" is true,** of the starting tasks, an arrival and a break: from the waits as they
+  really stand, every order of visits that keeps the breaks misses a deadline sooner or later. That
+  covers the searches, their shortcuts and the gaps that a refusal names. src/deadlines.stet has the
+  definitions.
 - **The other reasons are true too.** The starting tasks, or a task that's new to the yard, are
   refused for needing more than all the slots exactly when the set does. A task is refused as
-  already there exactly when it is. "Undecided" only comes once rounding has found no plan and the
+  already there exactly when it is. "Can't span" names the shortest gap, and the whole of the
+  earliest break that's as long. "Undecided" only comes once rounding has found no plan and the
   search has used up the effort that it was handed. The planner is handed all of `--effort`.
 - **The planners can't stop `run`.** Every plan passes the check below. Once its input is read, `run`
   doesn't panic, unless memory or the stack runs out, or a rotation's table passes 4 billion entries.
@@ -113,6 +169,8 @@ trust, and don't show that the program finishes. Their longer arguments are in s
   new rotation where a spare slot would have done. Rounding is compared with trying every family,
   also in a changeover, and the search with a brute-force model, from every position of all sets of
   up to 4 short gaps.
+- How well breaks are planned. Drawn yards of up to 4 tasks are compared with a brute-force model,
+  and three drawn weeks are run in full.
 - That the planner passes that effort on to rounding and the search, and that no spare slot is left
   off the list.
 - That `every` divides the rotation's length, when spare slots are put together.
@@ -120,4 +178,5 @@ trust, and don't show that the program finishes. Their longer arguments are in s
 - The words and numbers that `plan` prints, and the wording of refusals. One test rebuilds the visits
   from the printed plan and compares them with `run`'s, and checks the order, the spare rows and the
   spare counts against the table. test/large.sh checks every wait in a yard of 10,000 tasks with
-  4,000 changes, and in one whose spare slots are put together at the limit.
+  4,000 changes, in one whose spare slots are put together at the limit, and in one of 100,000 tasks
+  with breaks that end 20,000 slots ahead.
