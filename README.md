@@ -117,7 +117,7 @@ through steps 2 to 4. Cancelling moves nobody.
 - In a week of 10,080 slots, with gaps of 120 to 480, a load of 60% and a 30-slot break every 240 to
   300 slots, booked 480 ahead, at least 99 in 100 breaks and arrivals get through. In 1,400 drawn
   weeks no break was refused, and 8 of 1.3 million arrivals were. A week takes about 0.1 seconds.
-- Step 3 takes under a second for a million tasks and a break of 20,000 slots. The search uses up
+- Step 3 takes about a second for a million tasks and a break of 20,000 slots. The search uses up
   effort for each task and each slot of the longest break, at every slot on its way. So a far-off
   break that doesn't fit, or one in a nearly full yard, is often undecided.
 

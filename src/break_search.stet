@@ -94,7 +94,6 @@ fn next_move(
         if task == visited { gaps[task] } else { step.within[task] - 1 }
       })
 
-      prove within == after_slot(gaps, step.within, visited)
       step.visited = visited
       path.push(step)
       return within
@@ -123,12 +122,10 @@ fn is_crowded(gaps: [Gap], within: [Int], ahead: [Bool], edit visits_due: List<I
   claim if result { is_blocked(gaps, within, ahead) } else { is_position(gaps, within) }
   claim never panics
 
-  proof deadlines.overdue_is_dead_end(gaps, within)
   if within.any(slots => slots < 1) { return true }
   search.count_visits_due(gaps, within, edit visits_due)
   var taken = 0
   for slot, count in visits_due {
-    invariant 0 <= taken <= slot
     invariant taken == visits_due[..slot].sum() + deadlines.closed_count(ahead, slot)
 
     taken += count + Int(ahead.get(slot) == true)
@@ -184,7 +181,6 @@ fn carry_on(
   if effort < closed.size { return :out_of_effort }
   effort -= closed.size
   followed = detour.follow(tasks, now, closed, visits) else ruled_out("the search's path is late")
-  prove gaps_of(followed.waiting) == gaps
   match planner.search_from(followed.waiting, followed.end, edit effort) {
     :found(order) => {
       onward = cycle.plan(followed.waiting, followed.end, order)

@@ -103,9 +103,7 @@ pub fn first_as_long(closed: [Bool], now: ChangeSlot, gap: Gap) -> Span? {
 
   var from = 0
   for at, is_closed in closed {
-    invariant are_closed(closed, from, at - from)
     invariant at - from < gap or closed.get(at) == true
-    invariant every earlier in 0..from { not are_closed(closed, earlier, gap) }
 
     if not is_closed {
       from = at + 1

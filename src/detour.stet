@@ -77,18 +77,6 @@ pub fn Detour.join(self, tasks: [Task], onward: Plan, closed: ProofOnly<List<Boo
   claim result.start == @start and result.is_sound(tasks) and result.keeps_clear(closed)
   claim never panics
 
-  prove every index, task in tasks { can_join(task, @slots[index], onward.routes[index]) } by {
-    paces_join(
-      task,
-      @waiting[index],
-      @slots[index],
-      onward.routes[index],
-      @start,
-      @end,
-      onward.rotation_start,
-    )
-  }
-
   routes = List.filled_by(tasks.size, index => {
     joined(tasks[index], @slots[index], onward.routes[index])
   })

@@ -378,7 +378,6 @@ pub fn Schedule.carried_on(self, now: ChangeSlot, until: PlanSlot) -> Schedule {
     proof unrolling_is_sound(before, tasks, plan)
   }
 
-  prove have_same_slots(before.routes, plan.routes)
   next = Schedule.checked(tasks, plan)
   prove every slot: Slot {
     if slot >= now { next.timeline.owner(slot) == @timeline.owner(slot) }

@@ -289,6 +289,8 @@ pub inline fn count_visits_due(gaps: [Gap], within: [Int], edit visits_due: List
   for task, gap in gaps {
     invariant visits_due.size == old visits_due.size
       and every count in visits_due { 0 <= count <= task }
+
+    // The counts so far are the crowd of the tasks before this one.
     invariant every span in 0..=visits_due.size {
       visits_due[..span].sum() == crowd(gaps, within, task, span)
     }

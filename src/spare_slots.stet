@@ -98,6 +98,8 @@ fn scan(schedule: Schedule, booked: Breaks, now: ChangeSlot, gap: Gap) -> Route?
 
     // No spare slot has been passed over, so a wait that's too long rules them all out.
     invariant are_taken(schedule, booked, previous + 1, slot)
+
+    // Those before the rotation's first spare slot count towards the wait across its end.
     invariant visits.is_empty() or are_taken(schedule, booked, rotation_start, visits[0])
 
     if slot - previous > gap {

@@ -141,6 +141,8 @@ pub fn Route.unrolled(self, until: PlanSlot) -> Route {
   spec var reached = min(@visits[0], until)
   while rest.visits[0] < until {
     invariant reached <= until and rest.lead_in.is_empty() and rest.period == @period
+
+    // Each pass moves slots from the rotation to the lead-in, and neither adds nor loses any.
     invariant is_respelled(self, lead_in, rest, reached)
 
     pass_end = min(rest.visits[0] + @period, until)

@@ -159,7 +159,6 @@ pub fn Yard.arrive(edit self, now: ChangeSlot, id: TaskId, gap: Gap, effort: Siz
   }
 
   if spare is some(route) {
-    prove route.misses(@breaks)
     @give_spare_slots(now, newcomer, route)
     proof schedule.scheduled_is_possible(@schedule)
     return :took_spare
@@ -205,15 +204,7 @@ fn Yard.give_spare_slots(edit self, now: ChangeSlot, newcomer: Task, route: Rout
     @owner(slot) == visit or (@owner(slot) == newcomer.id and visit is none)
   }
 
-  next = @schedule.with_task(now, newcomer, route)
-  prove every slot: Slot {
-    if slot >= now and @breaks.has(slot) { next.timeline.owner(slot) is none }
-  } by {
-    schedule.visited_by_route(next, next.tasks.size - 1, slot)
-    prove not route.has(slot) and @owner(slot) is none
-  }
-
-  @change_over(next, @breaks)
+  @change_over(@schedule.with_task(now, newcomer, route), @breaks)
 }
 
 // Makes a task's slots spare from `now` on. Returns false if it isn't in the yard.

@@ -47,14 +47,6 @@ proof fn count_from_the_front(closed: [Bool], span: Int) {
   if span > 1 { count_from_the_front(closed, span - 1) }
 }
 
-proof fn nobody_is_due_at_once(gaps: [Int], within: [Int], count: Int) {
-  require is_position(gaps, within)
-  claim crowd(gaps, within, count, 0) == 0
-  decreases count
-
-  if count > 0 { nobody_is_due_at_once(gaps, within, count - 1) }
-}
-
 // A span can't hold more visits than it has working slots.
 pub proof fn crowded_is_blocked(gaps: [Int], within: [Int], closed: [Bool], span: Int) {
   require is_position(gaps, within)
@@ -62,7 +54,6 @@ pub proof fn crowded_is_blocked(gaps: [Int], within: [Int], closed: [Bool], span
   claim is_blocked(gaps, within, closed)
   decreases span
 
-  nobody_is_due_at_once(gaps, within, gaps.size)
   count_from_the_front(closed, span)
   if closed.is_empty() {
     crowded_is_dead_end(gaps, within, span)
@@ -92,7 +83,6 @@ proof fn due_in_break_is_blocked(
   claim is_blocked(gaps, within, closed)
   decreases count
 
-  overdue_is_dead_end(gaps, within)
   if count > 0 {
     due_in_break_is_blocked(gaps, after_slot(gaps, within, gaps.size), closed[1..], task, count - 1)
   }
@@ -122,12 +112,5 @@ proof fn stays_blocked(gaps: [Int], within: [Int], closed: [Bool], visits: [Size
   claim is_blocked(gaps, position_after(gaps, within, visits[..done]), closed[done..])
   decreases done
 
-  if done > 0 {
-    stays_blocked(gaps, within, closed, visits, done - 1)
-    before = position_after(gaps, within, visits[..done - 1])
-    prove visits[..done][..done - 1] == visits[..done - 1]
-      and closed[done - 1..][1..] == closed[done..]
-    prove position_after(gaps, within, visits[..done])
-      == after_slot(gaps, before, min(visits[done - 1], gaps.size))
-  }
+  if done > 0 { stays_blocked(gaps, within, closed, visits, done - 1) }
 }

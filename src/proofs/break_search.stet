@@ -51,8 +51,6 @@ proof fn blocked_move_is_done(
 ) {
   require leads_to(gaps, start, closed, path, within), is_blocked(gaps, within, closed[path.size..])
   claim rests(gaps, start, closed, path)
-
-  if path.size > 0 { prove closed[path.size - 1..][1..] == closed[path.size..] }
 }
 
 proof fn path_is_in_time(
@@ -71,7 +69,5 @@ proof fn path_is_in_time(
   if path.last() is some(step) {
     earlier = visits[..path.size - 1]
     path_is_in_time(gaps, start, closed, path[..path.size - 1], step.within, earlier)
-    prove every done in 0..path.size { earlier[..done] == visits[..done] }
-    prove visits[..visits.size] == visits
   }
 }

@@ -295,7 +295,6 @@ proof fn carrying_on_moves_nobody(
 
   prove every index, task in schedule.tasks { (after == task.id) == (before == task.id) } by {
     visited_by_route(schedule, index, slot)
-    visited_by_route(next, index, slot)
     timeline.carried_route_is_the_same(plan.routes[index], schedule.routes[index], now, slot)
   }
 }

@@ -17,26 +17,6 @@ spec fn is_joined(route: Route, task: Task, slots: [Slot], onward: Route) -> Boo
     and every slot in route.lead_in { slots.has(slot) or onward.lead_in.has(slot) }
 }
 
-proof fn paces_join(
-  task: Task,
-  waiting: Task,
-  slots: [Slot],
-  onward: Route,
-  start: Int,
-  end: Int,
-  rotation_start: Int,
-) {
-  spec latest = slots.last() else (task.waiting_since - 1)
-
-  require task.waiting_since <= start <= end <= rotation_start <= 2 * max_number
-  require waiting.gap == task.gap, waiting.waiting_since == latest + 1
-  require rise_between(slots, start, end),
-    keep_pace(task.waiting_since - 1, slots, latest, task.gap)
-  require onward.is_orderly(end, rotation_start), onward.suits(waiting)
-
-  claim can_join(task, slots, onward)
-}
-
 proof fn joining_is_sound(detour: Detour, tasks: [Task], closed: [Bool], onward: Plan, plan: Plan) {
   require detour.is_sound(tasks, closed),
     onward.start == detour.end,
@@ -48,22 +28,4 @@ proof fn joining_is_sound(detour: Detour, tasks: [Task], closed: [Bool], onward:
   }
 
   claim plan.is_sound(tasks) and plan.keeps_clear(closed)
-
-  prove every index, route in plan.routes {
-    every slot in route.lead_in {
-      detour.start <= slot < plan.rotation_start
-        and if slot < detour.end {
-          detour.slots[index].has(slot)
-        } else {
-          onward.routes[index].lead_in.has(slot)
-        }
-    }
-  }
-
-  prove every route in plan.routes { route.is_orderly(plan.start, plan.rotation_start) }
-  prove every a, route in plan.routes {
-    every b, other in plan.routes { a == b or route.avoids(other) }
-  } by {
-    if a != b { prove onward.routes[a].avoids(onward.routes[b]) }
-  }
 }

@@ -267,13 +267,10 @@ proof fn pass_is_spelled_out(
   require passed == rest.visits.filter(slot => slot < pass_end), later.carries_on(rest, pass_end)
   claim is_respelled(route, lead_in + passed, later, pass_end) and later.lead_in.is_empty()
 
-  carried_route_is_orderly(later, rest, 0, reached, pass_end)
-  prove rise_between(passed, reached, pass_end)
   prove every slot: Int {
     rest.has(slot) == ((any early in passed { early == slot }) or later.has(slot))
   } by {
     carried_route_is_the_same(later, rest, pass_end, slot)
-    family.multiple(rest.period, 0)
   }
 }
 
@@ -295,7 +292,6 @@ pub proof fn same_slots_suit(
     route.serves_window(from, task.gap)
   } by {
     suited_route_serves(before, task, from)
-    prove every slot in from..from + task.gap { route.has(slot) == before.has(slot) }
   }
 
   serving_route_suits(route, task, start, until)
@@ -322,7 +318,6 @@ pub proof fn avoiding_routes_are_separate(
   } by {
     if divides(route.period, slot - first) and divides(other.period, slot - other_first) {
       prove divides(short, slot - first) and divides(short, slot - other_first)
-      family.multiples_add(short, slot - first, first - other_first)
     }
   }
 }
