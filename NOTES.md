@@ -1,7 +1,10 @@
 # Notes
 
 ## Open questions
-None.
+1. Should a newcomer that puts spare slots together skip whole passes of a short rotation? Today
+   `every` has to divide the rotation's length, and that was kept. With a break ahead it shows more
+   often: in an empty yard with a break in 10-12, a gap of 5 gets `once in 4 9, then every 1 from
+   slot 13`. No listed slot could be dropped, but `every 4` would do, and would leave slots spare.
 
 ## Rules that must always hold
 1. No admitted container goes unchecked for a whole gap, including across the rotation's end.
