@@ -612,6 +612,139 @@ test "a break that ends in the last slot with a number is granted, in either way
   })
 }
 
+// What `run` prints for these visits, from slot 0 on.
+fn dispatched(visits: Str) -> CommandResult {
+  names = visits.words().list()
+  printed(0, List.filled_by(names.size, slot => "{slot} {names[slot]}").join("\n"))
+}
+
+test "a container isn't checked in every slot because lunch is booked" with scenarios {
+  with_tool(() => {
+    input = "at 0 break 240 269\nat 5 arrive a 120\n"
+    expect run_command("plan", input: input).stdout.lines()[6]
+      == "slot 5: a (gap 120) admitted, in spare slots: once in 124 239, then every 64 from slot 270"
+
+    var visits = List<Text>.filled(400, "-")
+    visits[240..=269].fill("#break")
+    for slot in [124, 239, 270, 334, 398] { visits[slot] = "a" }
+    expect run_command("run --slots 400", input: input) == dispatched(visits.join(" "))
+  })
+}
+
+test "a newcomer skips passes of a short rotation, which grows" with scenarios {
+  with_tool(() => {
+    input = "at 0 break 10 12\nat 0 arrive a 5\n"
+    expect run_command("plan", input: input) == printed(0, """
+      slot 0: 0 tasks admitted, by rounding gaps down to 1, 2, 4, ...
+        rotation from slot 0: 1 of every 1 slots spare
+        order: -
+        task  gap  every  from slots
+        -              1  0
+      slot 0: break 10-12 granted, in spare slots
+      slot 0: a (gap 5) admitted, in spare slots: once in 4 9, then every 4 from slot 13
+      in the end: 1 task
+        lead-in from slot 0: - - - - a - - - - a #break #break #break
+        rotation from slot 13: 3 of every 4 slots spare
+        order: a - - -
+        task  gap  every  from slots
+        a       5      4  13
+        -              2  14
+        -              4  15
+      """)
+  })
+}
+
+test "the slots that a newcomer skips are there for the next" with scenarios {
+  with_tool(() => {
+    input = "a 2\nat 0 break 5 5\nat 0 arrive b 4\nat 6 arrive c 4\n"
+    expect run_command("plan", input: input) == printed(0, """
+      slot 0: 1 task admitted, by rounding gaps down to 2, 4, 8, ...
+        rotation from slot 0: 1 of every 2 slots spare
+        order: a -
+        task  gap  every  from slots
+        a       2      2  0
+        -              2  1
+      slot 0: break 5-5 granted, in spare slots
+      slot 0: b (gap 4) admitted, in spare slots: once in 3, then every 4 from slot 7
+      slot 6: c (gap 4) admitted, in spare slots: every 4 from slot 9
+      in the end: 3 tasks
+        rotation from slot 6: 0 of every 4 slots spare
+        order: a b a c
+        task  gap  every  from slots
+        a       2      2  6
+        b       4      4  7
+        c       4      4  9
+      """)
+  })
+}
+
+test "a newcomer skips no pass if its gap is short of two" with scenarios {
+  with_tool(() => {
+    input = "a 4\nat 0 break 9 11\nat 0 arrive b 7\n"
+    expect run_command("plan", input: input) == printed(0, """
+      slot 0: 1 task admitted, by rounding gaps down to 4, 8, 16, ...
+        rotation from slot 0: 3 of every 4 slots spare
+        order: a - - -
+        task  gap  every  from slots
+        a       4      4  0
+        -              4  1-3
+      slot 0: break 9-11 granted, in spare slots
+      slot 0: b (gap 7) admitted, in spare slots: once in 6 7, then every 4 from slot 14
+      in the end: 2 tasks
+        lead-in from slot 0: a - - - a - b b a #break #break #break
+        rotation from slot 12: 2 of every 4 slots spare
+        order: a - b -
+        task  gap  every  from slots
+        a       4      4  12
+        b       7      4  14
+        -              4  13 15
+      """)
+  })
+}
+
+test "a newcomer skips every other pass if its gap is just two" with scenarios {
+  with_tool(() => {
+    input = "a 4\nat 0 break 9 11\nat 0 arrive b 8\n"
+    expect run_command("plan", input: input) == printed(0, """
+      slot 0: 1 task admitted, by rounding gaps down to 4, 8, 16, ...
+        rotation from slot 0: 3 of every 4 slots spare
+        order: a - - -
+        task  gap  every  from slots
+        a       4      4  0
+        -              4  1-3
+      slot 0: break 9-11 granted, in spare slots
+      slot 0: b (gap 8) admitted, in spare slots: once in 7, then every 8 from slot 15
+      in the end: 2 tasks
+        lead-in from slot 0: a - - - a - - b a #break #break #break
+        rotation from slot 12: 5 of every 8 slots spare
+        order: a - - b a - - -
+        task  gap  every  from slots
+        a       4      4  12
+        b       8      8  15
+        -              4  13-14
+        -              8  19
+      """)
+  })
+}
+
+test "a newcomer skips passes in the slots of a container that has left" with scenarios {
+  with_tool(() => {
+    input = "a 3\nb 3\nat 0 break 14 14\nat 1 leave b\nat 1 arrive c 12\n"
+    expect run_command("run --slots 42", input: input) == dispatched(
+      "a - - a - - a - - a c - a - #break a c - a - - a - - a - - a c - a - - a - - a - - a c -"
+    )
+  })
+}
+
+test "a newcomer that skips passes keeps its slots after a cancellation, until it leaves"
+    with scenarios {
+  with_tool(() => {
+    input = "a 2\nat 0 break 9 9\nat 0 arrive b 8\nat 1 cancel 9 9\nat 20 leave b\n"
+    expect run_command("run --slots 30", input: input)
+      == dispatched("a - a - a - a b a - a b a - a - a - a b a - a - a - a - a -")
+  })
+}
+
 // Returns a yard's description, and its last slot.
 fn random_yard(seed: u64) -> (Text, Int) {
   var rng = random.new(seed), text = "", slot = 0
