@@ -147,6 +147,11 @@ pub fn Yard.arrive(edit self, now: ChangeSlot, id: TaskId, gap: Gap, effort: Siz
     @schedule.routes.last() is some(route) and route.is_lean(now, gap)
   }
 
+  // If it takes just one slot of the rotation, that isn't checked twice as often as it needs.
+  claim if result is :took_spare and @schedule.routes.last() is some(route) {
+    route.visits.size > 1 or 2 * route.period > gap
+  }
+
   claim before spare_slots.together(_, _, _, _, _) { has_breaks or planner.has_tried_everything() }
 
   if @schedule.tasks.any(task => task.id == id) { return :already_there }

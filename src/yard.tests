@@ -165,7 +165,11 @@ fn Yard.judged_arrival(edit self, now: Slot, id: TaskId, gap: Gap, effort: Size)
 
     route = @schedule.routes[@schedule.routes.size - 1]
     expect_no_slot_to_spare(route, now, gap)
-    expect before.spare_route(now, gap) == route or before.length() % route.period == 0
+    if route.visits.size == 1 {
+      expect 2 * route.period > gap
+    } else {
+      expect before.length() % route.period == 0
+    }
   }
 
   arrival
@@ -326,6 +330,36 @@ test "nobody is visited in a break, or waits beyond their gap, as tasks and brea
   seed: u64,
 ) {
   _ = churn_with_breaks(seed, ids: 14, longest: 24, steps: 60, is_small: false)
+}
+
+// A busy yard's rotation is seldom shorter than a newcomer's gap, so this one has few containers.
+test "on a quiet day, nobody with one slot in the rotation is checked twice as often as they need" (
+  seed: u64,
+) {
+  gaps: List<Int> = [60, 120, 180, 240, 480]
+  var rng = random.new(seed), yard = yard_of([]), watcher = Watcher {}
+  for _ in 0..12 {
+    watcher.watch(yard, rng.below(120))
+    (now, id, gap) = (watcher.now, TaskId(rng.below(4)), gaps[rng.below(gaps.size)])
+    if rng.below(3) == 0 {
+      first = now + rng.below(480)
+      if yard.book(now, slots(first, first + 29), 20_000) is not :refused(_) {
+        for offset in 0..30 { watcher.resting.add(first + offset) }
+      }
+    } else if watcher.gaps.swap_remove(id) is not none {
+      expect yard.leave(now, id)
+    } else if yard.arrive(now, id, gap, 20_000) is not :refused(_) {
+      (watcher.gaps[id], watcher.within[id]) = (gap, gap)
+    }
+
+    // Any three checks within one gap have one in the middle that isn't needed.
+    timeline = yard.schedule.timeline
+    for index, task in yard.schedule.tasks {
+      [first] = yard.schedule.routes[index].visits else continue
+      window = List.filled_by(task.gap + 1, offset => timeline.visit_at(first + offset))
+      expect window.count(visit => visit == task.id) == 2
+    }
+  }
 }
 
 // The ticket's week. Arrivals keep the load at 60%, which is 864 parts in 1440.
