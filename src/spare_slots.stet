@@ -3,6 +3,7 @@ part proofs/spare_slots
 
 import ./breaks { Breaks }
 import ./family { divides, in_family }
+import ./rotation
 import ./schedule { Schedule }
 import ./task { ChangeSlot, Gap, Slot, Task, max_number }
 import ./timeline { Route, are_all_needed, keep_pace, needed_visits, rise_between }
@@ -31,17 +32,22 @@ pub fn together(
     schedule.has_room_for(route, now, gap) and route.misses(booked) and route.is_lean(now, gap)
   }
 
+  claim if result is some(route) and route.visits.size == 1 { 2 * route.period > gap }
   claim if vacancy is some(left) and left.gap <= gap { result is not none }
   claim if schedule.span_from(now) <= longest_scan {
     match result {
-      some(route) => route.period <= schedule.length()
+      some(route) => route.visits.size == 1 or route.period <= schedule.length()
       none => not schedule.spare_slots_serve(booked, now, gap)
     }
   }
 
   route = try all_that_serve(schedule, booked, vacancy, now, gap)
   spec rotation_start = max(now, schedule.timeline.start + schedule.timeline.lead_in.size)
-  trimmed(route, now, gap, proof_only(rotation_start))
+  var needed = trimmed(route, now, gap, proof_only(rotation_start))
+
+  // A task that needs just one visit in a pass may not need every pass.
+  if needed.visits.size == 1 { needed.period = rotation.round_down(gap, needed.period) }
+  needed
 }
 
 // A vacancy needs no scan, however long the rotation is. But the rotation may have got shorter when

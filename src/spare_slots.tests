@@ -28,8 +28,8 @@ test "a lead-in's spare slots won't do if the rotation has none" {
 test "a lead-in's slots are only taken as they're needed" {
   schedule = nearly_idle(8, 2)
   expect together(schedule, Breaks(), none, 0, 4)
-    == Route { lead_in: [3, 7], visits: [9], period: 2 }
-  expect together(schedule, Breaks(), none, 0, 10) == Route { visits: [9], period: 2 }
+    == Route { lead_in: [3, 7], visits: [9], period: 4 }
+  expect together(schedule, Breaks(), none, 0, 10) == Route { visits: [9], period: 8 }
 }
 
 test "a vacancy serves beyond the limit, for gaps as long as its own, and is trimmed" {
@@ -37,19 +37,26 @@ test "a vacancy serves beyond the limit, for gaps as long as its own, and is tri
   route = Route { lead_in: [700_000, 1_400_000], visits: [2_000_001, 2_000_003], period: 4 }
   vacancy = Vacancy { gap: 700_001, route }
   expect together(schedule, Breaks(), vacancy, 5, 700_000) is none
-  expect together(schedule, Breaks(), vacancy, 5, 700_001) == Route { ..route, visits: [2_000_003] }
+  expect together(schedule, Breaks(), vacancy, 5, 700_001)
+    == Route { ..route, visits: [2_000_003], period: 524_288 }
   expect together(schedule, Breaks(), vacancy, 5, 1_400_000)
-    == Route { lead_in: [1_400_000], visits: [2_000_003], period: 4 }
+    == Route { lead_in: [1_400_000], visits: [2_000_003], period: 1_048_576 }
 }
 
-test "a vacancy doesn't make the rotation longer again" {
+test "a vacancy doesn't make the rotation longer again, for a newcomer with several slots in it" {
+  route = Route { lead_in: [2, 5, 8], visits: [11, 13, 16], period: 8 }
+  expect together(nearly_idle(10, 4), Breaks(), Vacancy { gap: 3, route }, 0, 3)?.period == 4
+}
+
+test "a vacancy that's longer than the rotation is passed over by a newcomer with one slot too" {
   vacancy = Vacancy { gap: 8, route: Route { lead_in: [6], visits: [11], period: 8 } }
-  expect together(nearly_idle(10, 4), Breaks(), vacancy, 0, 8)?.period == 4
+  expect together(nearly_idle(10, 4), Breaks(), vacancy, 0, 8)
+    == Route { lead_in: [7], visits: [13], period: 8 }
 }
 
 test "a break's slots aren't spare" {
   schedule = nearly_idle(8, 2)
   short = Breaks().plus(0, Span { first: 2, last: 3 })
-  expect together(schedule, short, none, 0, 4) == Route { lead_in: [1, 5], visits: [9], period: 2 }
+  expect together(schedule, short, none, 0, 4) == Route { lead_in: [1, 5], visits: [9], period: 4 }
   expect together(schedule, short, none, 0, 2) is none
 }
