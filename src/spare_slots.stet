@@ -83,7 +83,8 @@ fn all_that_serve(
   if can_scan { scan(schedule, booked, now, gap) } else { none }
 }
 
-// The route that has every spare slot from `now` on, if that keeps the gap.
+// A route through the spare slots from `now` on, if they keep the gap. It leaves out only slots
+// that trimming would drop.
 fn scan(schedule: Schedule, booked: Breaks, now: ChangeSlot, gap: Gap) -> Route? {
   proved require now >= schedule.timeline.start and schedule.spans(booked)
   claim match result {
@@ -94,43 +95,85 @@ fn scan(schedule: Schedule, booked: Breaks, now: ChangeSlot, gap: Gap) -> Route?
   }
 
   (rotation_start, length) = (max(now, schedule.timeline.rotation_start()), schedule.length())
-  var lead_in = List<Slot>(), visits = List<Slot>(), previous = now - 1
-  for slot in now..rotation_start + length {
-    invariant previous == (visits.last() else (lead_in.last() else (now - 1))) and previous < slot
-    invariant rise_between(lead_in, now, min(slot, rotation_start))
-    invariant rise_between(visits, rotation_start, slot)
-    invariant keep_pace(now - 1, lead_in, visits.first() else previous, gap)
-    invariant visits.is_empty() or keep_pace(visits[0], visits, previous, gap)
-
-    // No spare slot has been passed over, so a wait that's too long rules them all out.
-    invariant are_taken(schedule, booked, previous + 1, slot)
-
-    // Those before the rotation's first spare slot count towards the wait across its end.
-    invariant visits.is_empty() or are_taken(schedule, booked, rotation_start, visits[0])
-
-    if slot - previous > gap {
-      proof taken_window_rules_out(schedule, booked, now, gap, previous + 1)
-      return none
+  end = rotation_start + length
+  last = latest_spare(schedule, booked, max(rotation_start, end - gap), end) else {
+    proof if gap < length {
+      taken_window_rules_out(schedule, booked, now, gap, end - gap)
+    } else {
+      full_rotation_rules_out(schedule, booked, now, gap, length)
     }
 
-    if schedule.timeline.visit_at(slot) is none and not booked.covers(slot) {
-      if slot < rotation_start { lead_in.push(slot) } else { visits.push(slot) }
-      previous = slot
-    }
+    return none
   }
 
-  proof if visits.is_empty() { full_rotation_rules_out(schedule, booked, now, gap, length) }
-  first = try visits.first()
+  // The rotation's first visit has to be in time after the lead-in, and after the pass before it.
+  lead_in = leaps(schedule, booked, now - 1, now, rotation_start, gap)
+  joined = lead_in.last() else (now - 1)
+  visits = leaps(schedule, booked, min(joined, last - length), rotation_start, end, gap)
+  if visits.last() != last {
+    proof if visits.last() is some(stuck) {
+      taken_window_rules_out(schedule, booked, now, gap, stuck + 1)
+    } else if joined <= last - length {
+      taken_window_rules_out(schedule, booked, now, gap, joined + 1)
+    } else {
+      first = max(rotation_start, last - length + gap + 1)
+      long_wrap_rules_out(schedule, booked, now, gap, length, first, last)
+    }
 
-  // This is the wait across the rotation's end.
-  if first + length - previous > gap {
-    proof long_wrap_rules_out(schedule, booked, now, gap, length, first, previous)
     return none
   }
 
   route = Route { lead_in, visits, period: length }
   proof repeats_are_spare(schedule, now, route)
   route
+}
+
+// Goes from a visit in `previous` to the latest spare slot that's in time, and on from there until
+// there's none. It only looks from `from` until just before `until`.
+fn leaps(
+  schedule: Schedule,
+  booked: Breaks,
+  previous: Int,
+  from: Slot,
+  until: Slot,
+  gap: Gap,
+) -> List<Slot> {
+  proved require schedule.spans(booked) and from >= schedule.timeline.start
+  proved require -max_number <= previous < from <= until <= 3 * max_number
+  claim rise_between(result, from, until)
+    and every slot in result { is_free(schedule, booked, slot) }
+  claim keep_pace(previous, result, result.last() else previous, gap)
+  claim are_taken(
+    schedule,
+    booked,
+    max(from, (result.last() else previous) + 1),
+    min(until, (result.last() else previous) + gap + 1),
+  )
+
+  var slots = List<Slot>(), reached = previous
+  loop {
+    invariant reached == (slots.last() else previous) and reached < until
+    invariant rise_between(slots, from, reached + 1) and keep_pace(previous, slots, reached, gap)
+    invariant every slot in slots { is_free(schedule, booked, slot) }
+
+    next = latest_spare(schedule, booked, max(from, reached + 1), min(until, reached + gap + 1))
+    reached = next else return slots
+    slots.push(reached)
+  }
+}
+
+fn latest_spare(schedule: Schedule, booked: Breaks, from: Slot, until: Int) -> Slot? {
+  proved require schedule.spans(booked) and from >= schedule.timeline.start
+  claim if result is some(slot) { from <= slot < until and is_free(schedule, booked, slot) }
+  claim are_taken(schedule, booked, (result else (from - 1)) + 1, until)
+
+  for slot in reverse from..until {
+    invariant are_taken(schedule, booked, slot + 1, until)
+
+    if schedule.timeline.visit_at(slot) is none and not booked.covers(slot) { return slot }
+  }
+
+  none
 }
 
 // Drops visits until each that's left is needed. The rotation's go first, since they come up again.

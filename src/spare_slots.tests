@@ -1,4 +1,6 @@
+import random
 import ./breaks { Span }
+import ./model { fills_windows }
 import ./schedule { Plan }
 
 // One task has the rotation's first slot, and the lead-in is all spare.
@@ -59,4 +61,51 @@ test "a break's slots aren't spare" {
   short = Breaks().plus(0, Span { first: 2, last: 3 })
   expect together(schedule, short, none, 0, 4) == Route { lead_in: [1, 5], visits: [9], period: 4 }
   expect together(schedule, short, none, 0, 2) is none
+}
+
+// One task has a drawn share of the slots, and one slot of the lead-in is a break's.
+test "a scan comes to the same slots as trimming all the spare ones" (seed: u64) {
+  var rng = random.new(seed)
+  (start, length, busy) = (1 + rng.below(30), 1 + rng.below(20), rng.below(4))
+  taken = List
+    .filled_by(start + length, slot => Slot(slot))
+    .filter(slot => { slot == start or rng.below(4) < busy })
+
+  route = Route {
+    lead_in: taken.filter(slot => slot < start),
+    visits: taken.filter(slot => slot >= start),
+    period: length,
+  }
+
+  plan = Plan {
+    start: 0,
+    rotation_start: start,
+    origin: start,
+    lane_count: length,
+    routes: [route],
+  }
+
+  schedule = Schedule.checked([Task { id: 0, gap: start + length }], plan)
+  resting = rng.below(start)
+  booked = Breaks().plus(0, Span { first: resting, last: resting })
+  now = rng.below(start + 5)
+  from = max(now, start)
+  spare = List.filled_by(from + 2 * length + 30, slot => Slot(slot)).filter(slot => {
+    slot >= now and slot != resting and schedule.timeline.visit_at(slot) is none
+  })
+
+  all = Route {
+    lead_in: spare.filter(slot => slot < from),
+    visits: spare.filter(slot => from <= slot < from + length),
+    period: length,
+  }
+
+  for gap in 1..=30 {
+    found = scan(schedule, booked, now, gap)
+    expect (found is not none)
+      == fills_windows(now, from + length + gap, gap, slot => spare.has(slot))
+    if found is some(enough) {
+      expect trimmed(enough, now, gap, proof_only(from)) == trimmed(all, now, gap, proof_only(from))
+    }
+  }
 }

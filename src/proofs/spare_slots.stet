@@ -27,6 +27,10 @@ proof fn vacancy_serves(
   schedule.room_serves(within, booked, route, now, gap)
 }
 
+spec fn is_free(within: Schedule, booked: Breaks, slot: Int) -> Bool {
+  within.timeline.owner(slot) is none and not booked.has(slot)
+}
+
 spec fn are_taken(within: Schedule, booked: Breaks, from: Int, until: Int) -> Bool {
   every slot in from..until { within.timeline.owner(slot) is not none or booked.has(slot) }
 }
