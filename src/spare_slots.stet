@@ -43,11 +43,13 @@ pub fn together(
 
   route = try all_that_serve(schedule, booked, vacancy, now, gap)
   spec rotation_start = max(now, schedule.timeline.start + schedule.timeline.lead_in.size)
-  var needed = trimmed(route, now, gap, proof_only(rotation_start))
+  needed = trimmed(route, now, gap, proof_only(rotation_start))
+  if needed.visits.size > 1 { return needed }
 
   // A task that needs just one visit in a pass may not need every pass.
-  if needed.visits.size == 1 { needed.period = rotation.round_down(gap, needed.period) }
-  needed
+  period = rotation.round_down(gap, needed.period)
+  proof skipping_keeps_room(schedule, needed, now, gap, period)
+  Route { ..needed, period }
 }
 
 // A vacancy needs no scan, however long the rotation is. But the rotation may have got shorter when

@@ -27,6 +27,25 @@ proof fn vacancy_serves(
   schedule.room_serves(within, booked, route, now, gap)
 }
 
+// Fewer passes use only slots that the route had, and its lead-in is needed as much as before.
+proof fn skipping_keeps_room(
+  within: Schedule,
+  route: Route,
+  now: ChangeSlot,
+  gap: Gap,
+  period: Gap,
+) {
+  require within.has_room_for(route, now, gap), route.is_lean(now, gap), route.visits.size == 1
+  require in_family(route.period, period), period <= gap
+
+  spec rarer = Route { ..route, period }
+  claim within.has_room_for(rarer, now, gap) and rarer.is_lean(now, gap)
+
+  family.family_goes_on(within.timeline.rotation.lane_count, route.period, period)
+  family.family_divides(route.period, period)
+  prove every slot: Int { not rarer.has(slot) or route.has(slot) }
+}
+
 spec fn is_free(within: Schedule, booked: Breaks, slot: Int) -> Bool {
   within.timeline.owner(slot) is none and not booked.has(slot)
 }
