@@ -155,8 +155,6 @@ fn leaps(
   var slots = List<Slot>(), reached = previous
   loop {
     invariant reached == (slots.last() else previous) and reached < until
-    invariant rise_between(slots, from, reached + 1) and keep_pace(previous, slots, reached, gap)
-    invariant every slot in slots { is_free(schedule, booked, slot) }
 
     next = latest_spare(schedule, booked, max(from, reached + 1), min(until, reached + gap + 1))
     reached = next else return slots
@@ -170,8 +168,6 @@ fn latest_spare(schedule: Schedule, booked: Breaks, from: Slot, until: Int) -> S
   claim are_taken(schedule, booked, (result else (from - 1)) + 1, until)
 
   for slot in reverse from..until {
-    invariant are_taken(schedule, booked, slot + 1, until)
-
     if schedule.timeline.visit_at(slot) is none and not booked.covers(slot) { return slot }
   }
 

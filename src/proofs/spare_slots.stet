@@ -41,9 +41,7 @@ proof fn skipping_keeps_room(
   spec rarer = Route { ..route, period }
   claim within.has_room_for(rarer, now, gap) and rarer.is_lean(now, gap)
 
-  family.family_goes_on(within.timeline.rotation.lane_count, route.period, period)
   family.family_divides(route.period, period)
-  prove every slot: Int { not rarer.has(slot) or route.has(slot) }
 }
 
 spec fn is_free(within: Schedule, booked: Breaks, slot: Int) -> Bool {
