@@ -78,3 +78,13 @@ make_yard 100000 0 > resting
 printf 'at 9 break 15000 20009\nat 10 arrive late 6000\nat 30000 break 50000 50000\n' >> resting
 "$PROGRAM" run resting --slots 700000 > visits
 check_waits resting 700000 < visits
+
+# The furthest break doesn't make anyone in a quiet yard be checked more often than they need.
+awk 'BEGIN {
+  print "at 0 break 19990 20000"
+  for (i = 0; i < 1000; i++) print "at 0 arrive c" i, 19000
+}' > quiet
+"$PROGRAM" plan quiet > plan
+[ "$(grep -c 'admitted, in spare slots: .*every 16384 from slot [0-9]*$' plan)" -eq 1000 ]
+"$PROGRAM" run quiet --slots 100000 > visits
+check_waits quiet 100000 < visits
