@@ -1,10 +1,11 @@
 # Notes
 
 ## Open questions
-1. Should a newcomer that puts spare slots together skip whole passes of a short rotation? Today
-   `every` has to divide the rotation's length, and that was kept. With a break ahead it shows more
-   often: in an empty yard with a break in 10-12, a gap of 5 gets `once in 4 9, then every 1 from
-   slot 13`. No listed slot could be dropped, but `every 4` would do, and would leave slots spare.
+1. Should a short gap be given fewer slots once a long one has made the rotation grow? A newcomer
+   with several slots lists them over the rotation's whole length, as the owner asked, and each later
+   change takes time for each of them. After `at 0 break 20000 20000` and a gap of 19000, a gap of 3
+   lists about 5,500 slots, and a change takes half a millisecond until it leaves or there's a new
+   plan. Planning again would take microseconds, but would move somebody.
 
 ## Rules that must always hold
 1. No admitted container goes unchecked for a whole gap, including across the rotation's end.
@@ -25,6 +26,8 @@
 12. A break whose slots have no visit is granted and moves nobody. Nor does cancelling move anybody.
 13. Until the last break is over, a newcomer that the spare slots would serve, within the limit of
     rule 8, takes them before any replanning.
+14. A newcomer that takes just one spare slot of the rotation has an `every` of more than half its
+    gap. The slots that it skips stay spare.
 
 ## Other rules
 - A set that needs no more than all the slots, such as gaps of 2, 3 and 100, is called impossible
@@ -49,7 +52,9 @@
   divided by the number of tasks, and at least 32. The search then has the whole effort again.
 - When spare slots are put together, a newcomer gets those of the shortest gap that has left since
   the last admission or granted break, if its own is as long. Otherwise it chooses among them all,
-  over the rotation's whole length. It gives up the rotation's slots before the lead-in's.
+  over the rotation's whole length. So it does too if that departure shortened the rotation, within
+  the limit of rule 8. It gives up the rotation's slots before the lead-in's. Its slots are chosen
+  before its `every` is doubled.
 - A break may be booked again, in whole or in part. Cancelling takes slots out of whatever breaks
   have them, however they were booked, and may split one in two.
 - A break granted in spare slots lengthens the lead-in just to its end, and cancelling doesn't

@@ -52,6 +52,8 @@ This is with no break ahead. [Breaks](#breaks) says what they change.
 5. If the effort ran out, an arrival tries the spare slots together, a lead-in's included. They will
    do if every window of its gap has one. It takes only those that it needs, and nobody moves. Its
    line ends like `in spare slots: once in 6 9, then every 8 from slot 15`.
+   - If it needs just one slot of the rotation, it skips passes: `every` is doubled as often as its
+     gap allows, and the rotation may grow. The slots that it skips stay spare.
    - The limit is **1,000,000 slots**, in the rotation and what's left of the lead-in together. One
      task with a longer gap can take a rotation past that.
    - A swap has no limit. Once a task has left, and until another is admitted or a break is granted,
@@ -135,8 +137,8 @@ trust, and don't show that the program finishes. Their longer arguments are in s
   standard output. That yard has had each change before the last slot just once, in its own slot and
   in the file's order, and no other. The dispatcher doesn't allocate.
 - **An arrival** drops no other task, and changes no gap and no earlier slot. If it takes spare
-  slots, nobody moves, and dropping any one of them would break its gap. If it's refused, nothing
-  changes.
+  slots, nobody moves, and dropping any one of them would break its gap. If just one of them is in
+  the rotation, its `every` is more than half its gap. If it's refused, nothing changes.
 - **Spare slots aren't overlooked.** Within the limit of 1,000,000 slots, no newcomer is refused if
   every window of its gap has a spare slot, and with a break ahead it takes them. In a rotation of
   any length, once a task has left and until another is admitted or a break is granted, no newcomer
@@ -173,7 +175,8 @@ trust, and don't show that the program finishes. Their longer arguments are in s
   and three drawn weeks are run in full.
 - That the planner passes that effort on to rounding and the search, and that no spare slot is left
   off the list.
-- That `every` divides the rotation's length, when spare slots are put together.
+- Which spare slots a newcomer gets when they're put together, and that `every` divides the
+  rotation's length if it has several in the rotation.
 - Reading the input and the options, the exit codes, and that `plan` makes the same changes as `run`.
 - The words and numbers that `plan` prints, and the wording of refusals. One test rebuilds the visits
   from the printed plan and compares them with `run`'s, and checks the order, the spare rows and the

@@ -53,7 +53,7 @@ pub fn together(
 }
 
 // A vacancy needs no scan, however long the rotation is. But the rotation may have got shorter when
-// its task left, and a scan then keeps it so.
+// its task left, and a scan then keeps it so, unless the newcomer goes on to skip passes.
 fn all_that_serve(
   schedule: Schedule,
   booked: Breaks,
