@@ -1,11 +1,11 @@
 # Notes
 
 ## Open questions
-1. Should a short gap be given fewer slots once a long one has made the rotation grow? A newcomer
-   with several slots lists them over the rotation's whole length, as the owner asked, and each later
-   change takes time for each of them. After `at 0 break 20000 20000` and a gap of 19000, a gap of 3
-   lists about 5,500 slots, and a change takes half a millisecond until it leaves or there's a new
-   plan. Planning again would take microseconds, but would move somebody.
+1. May a change of gap start a container's wait afresh? The ticket places it "as a newcomer would
+   be", and a newcomer's wait begins as it arrives. Then `a 8` and `b 8`, with `at 8 gap a 5`, would
+   leave a unchecked in slots 1 to 8, which breaks rules 1 and 2 under either gap. So
+   the visit that was due under the old gap stays due (rule 17). Only where a newcomer's first visit
+   would miss it is the container placed differently, which may move others or be refused.
 
 ## Rules that must always hold
 1. No admitted container goes unchecked for a whole gap, including across the rotation's end.
@@ -28,6 +28,11 @@
     rule 8, takes them before any replanning.
 14. A newcomer that takes just one spare slot of the rotation has an `every` of more than half its
     gap. The slots that it skips stay spare.
+15. A refused change of gap changes nothing: the container stays in the yard, with its old gap and
+    its slots.
+16. A gap that's as long or longer is never refused, and moves nobody.
+17. A change of gap doesn't start a wait afresh. After a shorter gap, the next visit comes within
+    that gap of SLOT, and no later than it was due. A longer gap is counted from the last visit.
 
 ## Other rules
 - A set that needs no more than all the slots, such as gaps of 2, 3 and 100, is called impossible
@@ -35,7 +40,15 @@
 - A newcomer's wait begins in the slot of its arrival, so one that can't be fitted in at once is
   refused, and never queued.
 - A container that leaves and comes back starts its wait afresh, even in the same slot, and it's out
-  of the yard if it's then refused. That's also the only way to change a gap.
+  of the yard if it's then refused.
+- A container keeps its slots if every window of its new gap from SLOT on has one, however long it
+  has already waited. That isn't an admission, so the room that a departure made is still there.
+- A longer gap never brings a visit forward. If it follows a shorter one with no visit in between,
+  the visit is due at the later of the two: as it was, or the new gap after the last visit.
+- A container that has to give up its slots gets just what it would by leaving and arriving, if
+  that's a refusal or has a visit in time for rule 17. Otherwise it goes through an arrival's steps
+  again, with that visit due. The slots of a container that has left only count if they're in time.
+- A short gap that arrives in a long rotation keeps its many slots, since moving nobody matters more.
 - A rotation needn't spread its visits out.
 - The starting tasks are admitted or refused together. If they're refused, no change is looked at,
   and `run` prints no visits. To have them judged one by one, write arrivals at slot 0.
@@ -43,8 +56,8 @@
   a departure before the arrival that needs its room.
 - A refused task can arrive again later. A reason that begins "starting from this slot" is about
   the waits at that moment, so another slot may do.
-- A departure of a task that isn't in the yard changes nothing, not even the exit code. If no
-  earlier line has its name, it's an input error.
+- A departure or a change of gap of a task that isn't in the yard changes nothing, not even the exit
+  code, and brings no final table. If no earlier line has its name, it's an input error.
 - Names are compared byte for byte. One can't be `-`, begin with `#` or have control characters.
 - Lines end with LF or CR LF. Any other break inside a line, even in a comment, is an input error.
 - The whole input is read before anything is planned, so a mistake in it gives no output.
