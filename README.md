@@ -79,6 +79,11 @@ into an empty yard take half a minute. Planning and changes can be ten times slo
 are far apart, such as one of 2 and the rest of 17 digits. A task that puts spare slots together in
 a long rotation can have very many: with 330,000, each later change takes about 40 milliseconds.
 
+So can a short gap that arrives once a long one has made the rotation grow. It keeps its many slots,
+since moving nobody matters more. After `at 0 break 20000 20000` and a gap of 19000, a gap of 3 lists
+about 5,500 slots in the rotation. Each later change then takes about half a millisecond, rather than
+microseconds, until that task leaves or there's a new plan.
+
 ## Breaks
     $ printf 'a 3\nb 3\nat 2 break 3 3\nat 4 break 10 12\n' | tmp/pinwheel plan
     slot 0: 2 tasks admitted, by rounding gaps down to 3, 6, 12, ...
