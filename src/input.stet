@@ -42,7 +42,9 @@ pub fn Event.is_in_reach(self) -> Bool {
 pub table Problem | message: Str {
   not_utf8        | "the line isn't UTF-8"
   odd_line_end    | "a line must end with LF or CR LF"
-  unknown_form    | "expected NAME GAP, or at SLOT arrive NAME GAP, or at SLOT leave NAME"
+  unknown_form
+    | "expected NAME GAP, or at SLOT arrive NAME GAP, or at SLOT leave NAME, "
+      + "or at SLOT break FIRST LAST, or at SLOT cancel FIRST LAST"
   unknown_break   | "expected at SLOT break FIRST LAST, or at SLOT cancel FIRST LAST"
   bad_name        | "a name can't be - or have control characters"
   bad_gap         | "a gap must be a whole number from 1 up, with at most 18 digits"

@@ -81,6 +81,16 @@ test "bad input exits with 2, and prints no plan" with scenarios {
   })
 }
 
+test "the error for a line of no known form lists every form" with scenarios {
+  with_tool(() => {
+    stderr =
+      "pinwheel: line 2: expected NAME GAP, or at SLOT arrive NAME GAP, or at SLOT leave NAME, "
+        + "or at SLOT break FIRST LAST, or at SLOT cancel FIRST LAST\n"
+    expect run_command("plan", input: "a 4\nat 1 pause a\n")
+      == CommandResult { exit_code: 2, stderr }
+  })
+}
+
 test "run prints the visit in each slot" with scenarios {
   with_tool(() => {
     expect run_command("run yard --slots 10") == printed(
