@@ -234,17 +234,25 @@ pub spec fn Schedule.is_carried_on(self, plan: Plan, now: Int) -> Bool {
 // A route for a task that arrives in the slot `now`, which uses only spare slots of the rotation.
 // It takes the rarest spare slot that will do, to keep the frequent ones for shorter gaps. Among
 // equals it takes the lowest lane, which keeps the rotation small.
-pub fn Schedule.spare_route(self, now: ChangeSlot, gap: Gap) -> Route? {
-  claim if result is some(route) { @has_room_for(route, now, gap) and route.lead_in.is_empty() }
+//
+// `waited` is how much of the task's gap has gone by already, which brings its first visit forward.
+pub fn Schedule.spare_route(self, now: ChangeSlot, gap: Gap, waited: Slot = 0) -> Route? {
+  claim if result is some(route) {
+    @has_room_for(route, now, gap)
+      and route.lead_in.is_empty()
+      and route.visits[0] < now + gap - waited
+  }
 
   from = max(now, @timeline.rotation_start())
   var best: SpareRun? = none
   for run in @timeline.rotation.spare_runs(from) {
     invariant if best is some(kept) {
-      @timeline.rotation.leaves_spare(kept, from) and kept.period <= gap and kept.first < now + gap
+      @timeline.rotation.leaves_spare(kept, from)
+        and kept.period <= gap
+        and kept.first < now + gap - waited
     }
 
-    will_do = run.period <= gap and run.first < now + gap
+    will_do = run.period <= gap and run.first < now + gap - waited
     if will_do and run.period > (best?.period else 0) { best = run }
   }
 
@@ -260,6 +268,18 @@ pub spec fn Schedule.spare_slots_serve(self, booked: Breaks, now: Int, gap: Int)
   every later: Horizon {
     later.slots < 0 or @has_spare_slot(booked, now + later.slots, gap)
   }
+}
+
+// They do so, and one comes in time for a task that has already waited this much of its gap.
+pub spec fn Schedule.spare_slots_suit(
+  self,
+  booked: Breaks,
+  now: Int,
+  gap: Int,
+  waited: Int,
+) -> Bool {
+  @spare_slots_serve(booked, now, gap)
+    and (waited == 0 or @has_spare_slot(booked, now, gap - waited))
 }
 
 pub spec fn Schedule.has_spare_slot(self, booked: Breaks, from: Int, gap: Int) -> Bool {
@@ -285,7 +305,7 @@ pub spec fn Schedule.has_room_for(self, route: Route, now: Slot, gap: Gap) -> Bo
 
 // The schedule from `now` on, with one more task in a route that was spare.
 pub fn Schedule.with_task(self, now: ChangeSlot, task: Task, route: Route) -> Schedule {
-  proved require now >= @timeline.start and task.waiting_since == now
+  proved require now >= @timeline.start and task.waiting_since <= now and route.suits(task)
   proved require @has_room_for(route, now, task.gap)
     and every other in @tasks { other.id != task.id }
   claim result.timeline.start == now and result.tasks == @standing_at(now) + [task]

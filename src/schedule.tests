@@ -50,6 +50,12 @@ test "carrying on from any slot changes no visit" {
   }
 }
 
+test "a wait that has begun rules out the spare slots that come too late" {
+  schedule = Schedule.checked(two_tasks(), two_routes())
+  routes = [0, 1, 2].map(waited => schedule.spare_route(6, 4, waited))
+  expect routes == [Route { visits: [8], period: 4 }, Route { visits: [8], period: 4 }, none]
+}
+
 test "a task can be given several spare slots, and a lead-in's" {
   emptier = Schedule.checked(two_tasks(), two_routes()).without_task(5, 0)
   route = Route { lead_in: [5], visits: [8, 9], period: 4 }

@@ -19,36 +19,42 @@ pub spec fn Vacancy.is_open_in(self, schedule: Schedule, booked: Breaks) -> Bool
 }
 
 // A route for a task that arrives in the slot `now`, with just the spare slots that it needs.
+// `waited` is how much of its gap has gone by already, which brings its first visit forward.
 pub fn together(
   schedule: Schedule,
   booked: Breaks,
   vacancy: Vacancy?,
   now: ChangeSlot,
   gap: Gap,
+  waited: Slot = 0,
 ) -> Route? {
   proved require now >= schedule.timeline.start and schedule.spans(booked)
+  proved require waited <= now and waited < gap
   proved require if vacancy is some(left) { left.is_open_in(schedule, booked) }
   claim if result is some(route) {
-    schedule.has_room_for(route, now, gap) and route.misses(booked) and route.is_lean(now, gap)
+    schedule.has_room_for(route, now, gap)
+      and route.misses(booked)
+      and route.is_lean(now - waited, gap)
   }
 
+  claim if result is some(route) { route.first_visit() < now + gap - waited }
   claim if result is some(route) and route.visits.size == 1 { 2 * route.period > gap }
-  claim if vacancy is some(left) and left.gap <= gap { result is not none }
+  claim if vacancy is some(left) and left.gap <= gap and waited == 0 { result is not none }
   claim if schedule.span_from(now) <= longest_scan {
     match result {
       some(route) => route.visits.size == 1 or route.period <= schedule.length()
-      none => not schedule.spare_slots_serve(booked, now, gap)
+      none => not schedule.spare_slots_suit(booked, now, gap, waited)
     }
   }
 
-  route = try all_that_serve(schedule, booked, vacancy, now, gap)
+  route = try all_that_serve(schedule, booked, vacancy, now, gap, waited)
   spec rotation_start = max(now, schedule.timeline.start + schedule.timeline.lead_in.size)
-  needed = trimmed(route, now, gap, proof_only(rotation_start))
+  needed = trimmed(route, now - waited, gap, proof_only(rotation_start))
   if needed.visits.size > 1 { return needed }
 
   // A task that needs just one visit in a pass may not need every pass.
   period = rotation.round_down(gap, needed.period)
-  proof skipping_keeps_room(schedule, needed, now, gap, period)
+  proof skipping_keeps_room(schedule, needed, now, gap, now - waited, period)
   Route { ..needed, period }
 }
 
@@ -60,18 +66,22 @@ fn all_that_serve(
   vacancy: Vacancy?,
   now: ChangeSlot,
   gap: Gap,
+  waited: Slot,
 ) -> Route? {
   proved require now >= schedule.timeline.start and schedule.spans(booked)
+  proved require waited <= now and waited < gap
   proved require if vacancy is some(left) { left.is_open_in(schedule, booked) }
   claim if result is some(route) {
-    schedule.has_room_for(route, now, gap) and route.misses(booked)
+    schedule.has_room_for(route, now, gap)
+      and route.misses(booked)
+      and route.first_visit() < now + gap - waited
   }
 
-  claim if vacancy is some(left) and left.gap <= gap { result is not none }
+  claim if vacancy is some(left) and left.gap <= gap and waited == 0 { result is not none }
   claim if schedule.span_from(now) <= longest_scan {
     match result {
       some(route) => route.period <= schedule.length()
-      none => not schedule.spare_slots_serve(booked, now, gap)
+      none => not schedule.spare_slots_suit(booked, now, gap, waited)
     }
   }
 
@@ -79,21 +89,24 @@ fn all_that_serve(
   if vacancy is some(left) and left.gap <= gap {
     route = left.route.from(now)
     proof vacancy_serves(schedule, booked, left, route, now, gap)
-    if route.period <= schedule.length() or not can_scan { return route }
+    is_in_time = route.first_visit() < now + gap - waited
+    if is_in_time and (route.period <= schedule.length() or not can_scan) { return route }
   }
 
-  if can_scan { scan(schedule, booked, now, gap) } else { none }
+  if can_scan { scan(schedule, booked, now, gap, waited) } else { none }
 }
 
 // A route through the spare slots from `now` on, if they keep the gap. It leaves out only slots
 // that trimming would drop.
-fn scan(schedule: Schedule, booked: Breaks, now: ChangeSlot, gap: Gap) -> Route? {
+fn scan(schedule: Schedule, booked: Breaks, now: ChangeSlot, gap: Gap, waited: Slot = 0) -> Route? {
   proved require now >= schedule.timeline.start and schedule.spans(booked)
+  proved require waited <= now and waited < gap
   claim match result {
     some(route) => schedule.has_room_for(route, now, gap)
       and route.misses(booked)
+      and route.first_visit() < now + gap - waited
       and route.period == schedule.length()
-    none => not schedule.spare_slots_serve(booked, now, gap)
+    none => not schedule.spare_slots_suit(booked, now, gap, waited)
   }
 
   (rotation_start, length) = (max(now, schedule.timeline.rotation_start()), schedule.length())
@@ -109,8 +122,8 @@ fn scan(schedule: Schedule, booked: Breaks, now: ChangeSlot, gap: Gap) -> Route?
   }
 
   // The rotation's first visit has to be in time after the lead-in, and after the pass before it.
-  lead_in = leaps(schedule, booked, now - 1, now, rotation_start, gap)
-  joined = lead_in.last() else (now - 1)
+  lead_in = leaps(schedule, booked, now - waited - 1, now, rotation_start, gap)
+  joined = lead_in.last() else (now - waited - 1)
   visits = leaps(schedule, booked, min(joined, last - length), rotation_start, end, gap)
   if visits.last() != last {
     proof if visits.last() is some(stuck) {
@@ -175,24 +188,25 @@ fn latest_spare(schedule: Schedule, booked: Breaks, from: Slot, until: Int) -> S
 }
 
 // Drops visits until each that's left is needed. The rotation's go first, since they come up again.
-fn trimmed(route: Route, now: ChangeSlot, gap: Gap, rotation_start: ProofOnly<Int>) -> Route {
-  proved require now <= rotation_start <= 2 * max_number and route.is_orderly(now, rotation_start)
-  proved require route.suits(Task { id: 0, gap, waiting_since: now })
-  claim result.is_orderly(now, rotation_start) and is_part_of(result, route)
-  claim result.suits(Task { id: 0, gap, waiting_since: now }) and result.is_lean(now, gap)
+fn trimmed(route: Route, since: ChangeSlot, gap: Gap, rotation_start: ProofOnly<Int>) -> Route {
+  proved require since <= rotation_start <= 2 * max_number
+    and route.is_orderly(since, rotation_start)
+  proved require route.suits(Task { id: 0, gap, waiting_since: since })
+  claim result.is_orderly(since, rotation_start) and is_part_of(result, route)
+  claim result.suits(Task { id: 0, gap, waiting_since: since }) and result.is_lean(since, gap)
 
   // The first visit has to be in time after the lead-in, and after the pass before it.
   last = route.visits[route.visits.size - 1]
-  previous = min(route.lead_in.last() else (now - 1), last - route.period)
+  previous = min(route.lead_in.last() else (since - 1), last - route.period)
   in_time = route.visits.find_where(slot => slot - previous > gap) else route.visits.size
   first = route.visits[in_time - 1]
   later = needed_visits(first, route.visits[in_time..], first + route.period, gap)
   needed = Route {
-    lead_in: needed_visits(now - 1, route.lead_in, first, gap),
+    lead_in: needed_visits(since - 1, route.lead_in, first, gap),
     visits: [first] + later,
     period: route.period,
   }
 
-  proof needed_are_lean(needed, now, gap)
+  proof needed_are_lean(needed, since, gap)
   needed
 }

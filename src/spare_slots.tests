@@ -63,6 +63,20 @@ test "a break's slots aren't spare" {
   expect together(schedule, short, none, 0, 2) is none
 }
 
+test "a wait that has begun brings the first visit forward, and no other" {
+  schedule = nearly_idle(8, 2)
+  expect together(schedule, Breaks(), none, 2, 4) == Route { lead_in: [5], visits: [9], period: 4 }
+  expect together(schedule, Breaks(), none, 2, 4, waited: 2)
+    == Route { lead_in: [3, 7], visits: [9], period: 4 }
+  expect together(schedule, Breaks(), none, 8, 4, waited: 3) is none
+}
+
+test "a vacancy is passed over if its first visit is too late for a wait that has begun" {
+  vacancy = Vacancy { gap: 4, route: Route { visits: [7], period: 4 } }
+  expect together(nearly_idle(0, 4), Breaks(), vacancy, 5, 4, waited: 1)?.visits == [7]
+  expect together(nearly_idle(0, 4), Breaks(), vacancy, 5, 4, waited: 2)?.visits == [6]
+}
+
 // One task has a drawn share of the slots, and one slot of the lead-in is a break's.
 test "a scan comes to the same slots as trimming all the spare ones" (seed: u64) {
   var rng = random.new(seed)
@@ -101,11 +115,14 @@ test "a scan comes to the same slots as trimming all the spare ones" (seed: u64)
   }
 
   for gap in 1..=30 {
-    found = scan(schedule, booked, now, gap)
-    expect (found is not none)
-      == fills_windows(now, from + length + gap, gap, slot => spare.has(slot))
-    if found is some(enough) {
-      expect trimmed(enough, now, gap, proof_only(from)) == trimmed(all, now, gap, proof_only(from))
+    for waited in [0, rng.below(min(now + 1, gap))] {
+      (found, since) = (scan(schedule, booked, now, gap, waited), now - waited)
+      expect (found is not none)
+        == fills_windows(since, from + length + gap, gap, slot => spare.has(slot))
+      if found is some(enough) {
+        expect trimmed(enough, since, gap, proof_only(from))
+          == trimmed(all, since, gap, proof_only(from))
+      }
     }
   }
 }

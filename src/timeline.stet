@@ -80,9 +80,9 @@ pub spec fn Route.suits(self, task: Task) -> Bool {
     and keep_pace(first, @visits, first + @period, task.gap)
 }
 
-// Without any one of its listed slots, it wouldn't suit a task that arrives in `now` with this gap.
-pub spec fn Route.is_lean(self, now: Slot, gap: Gap) -> Bool {
-  task = Task { id: 0, gap, waiting_since: now }
+// Without any one of its listed slots, it wouldn't suit a task with this gap and this wait.
+pub spec fn Route.is_lean(self, waiting_since: Slot, gap: Gap) -> Bool {
+  task = Task { id: 0, gap, waiting_since }
   (every at in 0..@lead_in.size {
     not Route { ..self, lead_in: @lead_in.without(at) }.suits(task)
   })
@@ -100,6 +100,12 @@ pub spec fn Route.avoids(self, other: Route) -> Bool {
 // The rotation never holds a break, so only the lead-in could meet one.
 pub spec fn Route.misses(self, booked: Breaks) -> Bool {
   every slot in @lead_in { not booked.has(slot) }
+}
+
+pub fn Route.first_visit(self) -> Slot {
+  proved require @visits.size > 0
+
+  @lead_in.first() else @visits[0]
 }
 
 pub fn Route.last_visit_before(self, now: ChangeSlot) -> Slot? {

@@ -152,7 +152,9 @@ pub fn Yard.arrive(edit self, now: ChangeSlot, id: TaskId, gap: Gap, effort: Siz
     route.visits.size > 1 or 2 * route.period > gap
   }
 
-  claim before spare_slots.together(_, _, _, _, _) { has_breaks or planner.has_tried_everything() }
+  claim before spare_slots.together(_, _, _, _, _, _) {
+    has_breaks or planner.has_tried_everything()
+  }
 
   if @schedule.tasks.any(task => task.id == id) { return :already_there }
   newcomer = Task { id, gap, arrived: now, waiting_since: now }

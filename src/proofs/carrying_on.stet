@@ -151,7 +151,7 @@ proof fn sound_with(
   more: Plan,
 ) {
   require schedule.is_carried_on(plan, now), plan.is_sound(tasks)
-  require schedule.has_room_for(route, now, task.gap), task.waiting_since == now
+  require schedule.has_room_for(route, now, task.gap), task.waiting_since <= now, route.suits(task)
   require more == Plan { ..plan, routes: plan.routes + [route] }
   claim more.is_sound(tasks + [task])
 

@@ -33,13 +33,14 @@ proof fn skipping_keeps_room(
   route: Route,
   now: ChangeSlot,
   gap: Gap,
+  since: Slot,
   period: Gap,
 ) {
-  require within.has_room_for(route, now, gap), route.is_lean(now, gap), route.visits.size == 1
+  require within.has_room_for(route, now, gap), route.is_lean(since, gap), route.visits.size == 1
   require in_family(route.period, period), period <= gap
 
   spec rarer = Route { ..route, period }
-  claim within.has_room_for(rarer, now, gap) and rarer.is_lean(now, gap)
+  claim within.has_room_for(rarer, now, gap) and rarer.is_lean(since, gap)
 
   family.family_divides(route.period, period)
 }
