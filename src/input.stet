@@ -19,7 +19,7 @@ pub data Scenario { names: List<Text> = [], tasks: List<Task> = [], events: List
 pub spec fn Scenario.is_valid(self) -> Bool {
   @tasks.all_distinct(task => task.id)
     and (every task in @tasks {
-      task.id < @names.size and task.arrived == 0 and task.waiting_since == 0
+      task.id < @names.size and task == Task { id: task.id, gap: task.gap }
     })
     and (every event in @events { event.is_valid(@names.size) })
     and every at, event in @events { at == 0 or @events[at - 1].slot <= event.slot }

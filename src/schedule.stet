@@ -182,7 +182,7 @@ pub fn Schedule.tasks_at(self, now: ChangeSlot) -> List<Task> {
   tasks
 }
 
-fn Schedule.task_at(self, index: Size, now: ChangeSlot) -> Task {
+pub fn Schedule.task_at(self, index: Size, now: ChangeSlot) -> Task {
   proved require index < @tasks.size and now >= @timeline.start
   claim @hands_over(@tasks[index], result, now)
   claim result.waiting_since <= now < result.waiting_since + result.gap
@@ -370,6 +370,21 @@ pub fn Schedule.without_task(self, now: ChangeSlot, index: Size) -> Schedule {
   }
 
   next
+}
+
+// Gives one task another gap or wait, if its route serves that. Otherwise it returns false.
+pub fn Schedule.amend(edit self, index: Size, task: Task) -> Bool {
+  proved require index < @tasks.size and task.id == @tasks[index].id
+  proved require task.waiting_since <= @timeline.start
+  claim result == @timeline.serves(task)
+  claim @timeline == old @timeline and @routes == old @routes
+  claim @tasks.size == old @tasks.size and every at, held in @tasks {
+    held == if result and at == index { task } else { (old @tasks)[at] }
+  }
+
+  if not @timeline.keeps(task, @routes[index]) { return false }
+  @tasks[index] = task
+  true
 }
 
 // The same visits from `now` on, with a lead-in that reaches at least until just before `until`.

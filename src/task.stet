@@ -17,10 +17,46 @@ pub type PlanSlot = Int where 0 <= it <= max_number + 1
 pub type TaskId = u32
 
 // waiting_since is the slot in which the task arrived, or else the one after its latest visit.
-pub data Task { id: TaskId, gap: Gap, arrived: Slot = 0, waiting_since: Slot = 0 }
+//
+// A gap that has been changed is counted from gap_since, which is also waiting_since until the next
+// visit. The wait that the change found under way really began in carried_since.
+pub data Task {
+  id: TaskId,
+  gap: Gap,
+  arrived: Slot = 0,
+  waiting_since: Slot = 0,
+  gap_since: Slot = 0,
+  carried_since: Slot = 0,
+}
 
 // The first slot in which a visit would come too late.
 pub fn Task.deadline(self) -> Slot { @waiting_since + @gap }
+
+// The slot in which its wait really began, whatever has happened to its gap since.
+pub fn Task.unvisited_since(self) -> Slot {
+  if @waiting_since == @gap_since { @carried_since } else { @waiting_since }
+}
+
+// The same task, in the same wait, with another gap from the slot `now` on.
+pub fn Task.with_gap(self, now: ChangeSlot, gap: Gap) -> Task {
+  proved require @unvisited_since() <= @waiting_since <= now < @waiting_since + @gap
+  claim result.id == @id and result.arrived == @arrived and result.gap == gap
+  claim result.unvisited_since() == @unvisited_since()
+  claim @unvisited_since() <= result.gap_since
+    and result.gap_since == result.waiting_since <= now < result.deadline()
+
+  // A shorter gap is counted from now, but the visit that was due stays due.
+  claim if gap <= @gap { result.deadline() == min(@deadline(), now + gap) }
+
+  // A longer one is counted from the latest visit, but brings no visit forward.
+  claim if gap >= @gap {
+    result.deadline() == max(@deadline(), @unvisited_since() + gap)
+  }
+
+  carried_since = @unvisited_since()
+  gap_since = (@deadline() - gap).clamp(carried_since, now)
+  Task { ..self, gap, waiting_since: gap_since, gap_since, carried_since }
+}
 
 // Stands where a check would fail. Each call is proved to be out of reach.
 pub fn ruled_out(why: Str) -> never {

@@ -25,9 +25,12 @@ pub type Yard {
   claim if @vacancy is some(left) { left.is_open_in(@schedule, @breaks) }
   claim @schedule.spans(@breaks)
 
-  // From its arrival on, through every changeover, no task goes a whole gap without a visit.
+  // From its arrival or its last change of gap on, through every changeover, no task goes a whole
+  // gap without a visit.
   claim every task in @schedule.tasks { is_always_served(@past, @schedule.timeline, task) }
-  claim every task in @schedule.tasks { has_true_wait(@past, @schedule.timeline, task) }
+  claim every task in @schedule.tasks {
+    has_true_wait(@past, @schedule.timeline, task, @schedule.timeline.start)
+  }
 
   // Nobody has been, or will be, visited in a break.
   claim every slot: Slot {
@@ -56,21 +59,28 @@ spec fn is_served(past: [Timeline], current: Timeline, task: Task, from: Int) ->
 
 spec fn is_always_served(past: [Timeline], current: Timeline, task: Task) -> Bool {
   every from: Int {
-    if from >= task.arrived { is_served(past, current, task, from) }
+    if from >= max(task.arrived, task.gap_since) { is_served(past, current, task, from) }
   }
 }
 
-// A wait began when the task arrived, or else just after its latest visit.
-spec fn has_true_wait(past: [Timeline], current: Timeline, task: Task) -> Bool {
-  since = task.waiting_since
+// A wait began when the task arrived, or else just after its latest visit before `now`.
+spec fn has_true_wait(past: [Timeline], current: Timeline, task: Task, now: Int) -> Bool {
+  since = task.unvisited_since()
   (since == task.arrived or owner_of(past, current, since - 1) == task.id)
-    and since <= current.start
-    and every slot in since..current.start { owner_of(past, current, slot) != task.id }
+    and max(since, task.gap_since) <= task.waiting_since <= now
+    and every slot in since..now { owner_of(past, current, slot) != task.id }
+}
+
+// A task that has just arrived, or just had its gap changed, and has had no visit since.
+spec fn Yard.is_starting(self, task: Task, now: Int) -> Bool {
+  task.waiting_since == max(task.arrived, task.gap_since)
+    and now < task.waiting_since + task.gap
+    and has_true_wait(@past, @schedule.timeline, task, now)
 }
 
 // Admits all of the tasks in slot 0, or fails with a Refusal.
 pub fn Yard.open(tasks: [Task], effort: Size) -> (Yard, Method) {
-  proved require every task in tasks { task.arrived == 0 and task.waiting_since == 0 }
+  proved require every task in tasks { task == Task { id: task.id, gap: task.gap } }
   proved require schedule.have_own_ids(tasks)
   claim if succeeds {
     result.0.schedule.tasks == tasks and result.0.schedule.timeline.start == 0
@@ -92,15 +102,27 @@ pub fn Yard.open(tasks: [Task], effort: Size) -> (Yard, Method) {
 
 pub type Arrival = took_spare | replanned(Method) | refused(Refusal) | already_there
 
-// Admits a task whose wait begins in the slot `now`, as the last of the schedule's tasks. It gets
-// a spare slot if one comes up often enough by itself, and otherwise the whole yard is planned
-// again. The spare slots are tried together first if there's a break ahead, and otherwise only if
-// planning is undecided.
+// Admits a task whose wait begins in the slot `now`. All that `place` claims holds of it.
 pub fn Yard.arrive(edit self, now: ChangeSlot, id: TaskId, gap: Gap, effort: Size) -> Arrival {
   proved require now >= @schedule.timeline.start
+  claim if result is :took_spare | :replanned(_) {
+    @schedule.tasks
+      == (old @schedule).standing_at(now) + [Task { id, gap, arrived: now, waiting_since: now }]
+  }
+
+  @place(now, Task { id, gap, arrived: now, waiting_since: now }, effort)
+}
+
+// Admits a task as the last of the schedule's. It gets a spare slot if one comes up often enough by
+// itself, and otherwise the whole yard is planned again. The spare slots are tried together first
+// if there's a break ahead, and otherwise only if planning is undecided.
+fn Yard.place(edit self, now: ChangeSlot, newcomer: Task, effort: Size) -> Arrival {
+  proved require now >= @schedule.timeline.start and @is_starting(newcomer, now)
   spec before = old @schedule
+  spec id = newcomer.id
+  spec since = newcomer.waiting_since
   spec is_new = every task in before.tasks { task.id != id }
-  spec wanted = before.standing_at(now) + [Task { id, gap, arrived: now, waiting_since: now }]
+  spec wanted = before.standing_at(now) + [newcomer]
   spec has_breaks = old @breaks.end() > now
   claim never panics except [rotation.distance_of, "deep recursion"]
   claim match result {
@@ -108,7 +130,7 @@ pub fn Yard.arrive(edit self, now: ChangeSlot, id: TaskId, gap: Gap, effort: Siz
     :refused(_) | :already_there => identical(self, old self)
   }
 
-  claim if result is :took_spare | :replanned(_) { @holds(Task { id, gap, arrived: now }) }
+  claim if result is :took_spare | :replanned(_) { @holds(newcomer) }
   claim every task in old @schedule.tasks { @holds(task) }
   claim every slot in 0..now { @owner(slot) == (old self).owner(slot) }
   claim identical(@breaks, old @breaks)
@@ -117,7 +139,7 @@ pub fn Yard.arrive(edit self, now: ChangeSlot, id: TaskId, gap: Gap, effort: Siz
   claim (result is :already_there) == not is_new
   claim if result is :refused(refusal) { refusal.is_true(wanted, now, (old @breaks).ahead(now)) }
   claim (result is :refused(:overloaded(_)))
-    == (is_new and load.needs_more_than_all(gaps_of(before.tasks) + [gap]))
+    == (is_new and load.needs_more_than_all(gaps_of(before.tasks) + [newcomer.gap]))
   claim if result is :refused(:out_of_effort) {
     if has_breaks { break_planner.has_tried_everything() } else { planner.has_tried_everything() }
   }
@@ -127,11 +149,12 @@ pub fn Yard.arrive(edit self, now: ChangeSlot, id: TaskId, gap: Gap, effort: Siz
   spec lead_in_left = max(before.timeline.start + before.timeline.lead_in.size - now, 0)
   spec is_passed_over = result is :refused(_) or (has_breaks and result is :replanned(_))
   claim if is_passed_over and lead_in_left + before.length() <= 1_000_000 {
-    not before.spare_slots_serve(old @breaks, now, gap)
+    not before.spare_slots_suit(old @breaks, now, newcomer.gap, now - since)
   }
 
-  // Nor is anybody, in a rotation of any length, if a departure has made room.
-  claim if (old self).has_vacancy_for(gap) { result is not :refused(_) }
+  // Nor is anybody whose wait begins now, in a rotation of any length, if a departure has made
+  // room.
+  claim if since == now and (old self).has_vacancy_for(newcomer.gap) { result is not :refused(_) }
 
   // Taking spare slots moves nobody.
   claim if result is :took_spare {
@@ -144,25 +167,25 @@ pub fn Yard.arrive(edit self, now: ChangeSlot, id: TaskId, gap: Gap, effort: Siz
   // It takes none that it could do without, and with no break ahead it only puts them together as a
   // last resort.
   claim if result is :took_spare {
-    @schedule.routes.last() is some(route) and route.is_lean(now, gap)
+    @schedule.routes.last() is some(route) and route.is_lean(since, newcomer.gap)
   }
 
   // If it takes just one slot of the rotation, that isn't checked twice as often as it needs.
   claim if result is :took_spare and @schedule.routes.last() is some(route) {
-    route.visits.size > 1 or 2 * route.period > gap
+    route.visits.size > 1 or 2 * route.period > newcomer.gap
   }
 
   claim before spare_slots.together(_, _, _, _, _, _) {
     has_breaks or planner.has_tried_everything()
   }
 
-  if @schedule.tasks.any(task => task.id == id) { return :already_there }
-  newcomer = Task { id, gap, arrived: now, waiting_since: now }
+  if @schedule.tasks.any(task => task.id == newcomer.id) { return :already_there }
+  (gap, waited) = (newcomer.gap, now - newcomer.waiting_since)
   prove gaps_of(@schedule.standing_at(now) + [newcomer]) == gaps_of(@schedule.tasks) + [gap]
   is_clear = @breaks.end() <= now
-  var spare = @schedule.spare_route(now, gap)
+  var spare = @schedule.spare_route(now, gap, waited)
   if spare is none and not is_clear {
-    spare = spare_slots.together(@schedule, @breaks, @vacancy, now, gap)
+    spare = spare_slots.together(@schedule, @breaks, @vacancy, now, gap, waited)
   }
 
   if spare is some(route) {
@@ -187,7 +210,7 @@ pub fn Yard.arrive(edit self, now: ChangeSlot, id: TaskId, gap: Gap, effort: Siz
       return :refused(refusal)
     }
 
-    spare = spare_slots.together(@schedule, @breaks, @vacancy, now, gap)
+    spare = spare_slots.together(@schedule, @breaks, @vacancy, now, gap, waited)
     route = spare else return :refused(refusal)
     @give_spare_slots(now, newcomer, route)
     return :took_spare
@@ -199,7 +222,7 @@ pub fn Yard.arrive(edit self, now: ChangeSlot, id: TaskId, gap: Gap, effort: Siz
 
 fn Yard.give_spare_slots(edit self, now: ChangeSlot, newcomer: Task, route: Route) {
   proved require now >= @schedule.timeline.start and route.misses(@breaks)
-  proved require newcomer.arrived == now and newcomer.waiting_since == now
+  proved require @is_starting(newcomer, now) and route.first_visit() < newcomer.deadline()
   proved require @schedule.has_room_for(route, now, newcomer.gap)
   proved require every task in @schedule.tasks { task.id != newcomer.id }
   claim @schedule.timeline.start == now and identical(@breaks, old @breaks)
@@ -240,13 +263,66 @@ pub fn Yard.leave(edit self, now: ChangeSlot, id: TaskId) -> Bool {
   }
 
   index = @schedule.tasks.find_where(task => task.id == id) else return false
+  @free_slots(now, index)
+  true
+}
+
+fn Yard.free_slots(edit self, now: ChangeSlot, index: Size) {
+  proved require now >= @schedule.timeline.start and index < @schedule.tasks.size
+
   freed = Vacancy { gap: @schedule.tasks[index].gap, route: @schedule.routes[index] }
   best = if @vacancy is some(earlier) and earlier.gap < freed.gap { earlier } else { freed }
   vacancy = Vacancy { gap: best.gap, route: best.route.from(now) }
   next = @schedule.without_task(now, index)
   proof vacancy_is_open(@schedule, next, @breaks, index, best, vacancy)
   @change_over(next, @breaks, vacancy)
+}
+
+pub type GapChange = same_slots | placed(Arrival) | absent
+
+// Gives a task another gap from `now` on. If its slots don't serve that, it's placed as a newcomer
+// would be. But it stays in the yard meanwhile, so the visit that was due stays due.
+pub fn Yard.change_gap(
+  edit self,
+  now: ChangeSlot,
+  id: TaskId,
+  gap: Gap,
+  effort: Size,
+) -> GapChange {
+  proved require now >= @schedule.timeline.start
+
+  index = @schedule.tasks.find_where(task => task.id == id) else return :absent
+  changed = @schedule.task_at(index, now).with_gap(now, gap)
+  if @keep_slots(now, index, changed) { return :same_slots }
+
+  var freed = copy self
+  freed.free_slots(now, index)
+  var next = copy freed
+  var answer = next.place(now, Task { id, gap, arrived: now, waiting_since: now }, effort)
+
+  // A newcomer's wait starts afresh, so its first visit may be too late for this one's.
+  if answer is not :refused(_) and not next.keep_slots(now, freed.schedule.tasks.size, changed) {
+    next = freed
+    answer = next.place(now, changed, effort)
+  }
+
+  if answer is not :refused(_) { self = next }
+  :placed(answer)
+}
+
+// Has `changed` take over from the task at this index, if its slots will do.
+fn Yard.keep_slots(edit self, now: ChangeSlot, index: Size, changed: Task) -> Bool {
+  proved require now >= @schedule.timeline.start and @is_starting(changed, now)
+  proved require index < @schedule.tasks.size and @schedule.tasks[index].id == changed.id
+
+  var next = @schedule.carried_on(now, now)
+  if not next.amend(index, changed) { return false }
+  @change_over(next, @breaks, @vacancy_at(now))
   true
+}
+
+fn Yard.vacancy_at(self, now: ChangeSlot) -> Vacancy? {
+  @vacancy.map(left => Vacancy { gap: left.gap, route: left.route.from(now) })
 }
 
 pub type Booking = took_spare | replanned | refused(Refusal)
@@ -319,8 +395,7 @@ pub fn Yard.cancel(edit self, now: ChangeSlot, span: Span) -> Bool {
   claim every gap: Gap { @has_vacancy_for(gap) == (old self).has_vacancy_for(gap) }
 
   booked = @breaks.minus(now, span) else return false
-  vacancy = @vacancy.map(left => Vacancy { gap: left.gap, route: left.route.from(now) })
-  @change_over(@schedule.carried_on(now, now), booked, vacancy)
+  @change_over(@schedule.carried_on(now, now), booked, @vacancy_at(now))
   true
 }
 
@@ -328,11 +403,9 @@ pub spec fn Yard.has_vacancy_for(self, gap: Int) -> Bool {
   @vacancy is some(left) and left.gap <= gap
 }
 
-// Whether a task is in the yard, on the terms that it was admitted with.
+// Whether a task is in the yard, on the terms that it was admitted with or last changed to.
 pub spec fn Yard.holds(self, task: Task) -> Bool {
-  any held in @schedule.tasks {
-    held.id == task.id and held.gap == task.gap and held.arrived == task.arrived
-  }
+  any held in @schedule.tasks { held == Task { ..task, waiting_since: held.waiting_since } }
 }
 
 // Every change of schedule goes through here.
@@ -343,7 +416,7 @@ fn Yard.change_over(
   take vacancy: Vacancy? = none,
 ) {
   proved require next.timeline.start >= @schedule.timeline.start
-  proved require every task in next.tasks { may_join(@schedule, task, next.timeline.start) }
+  proved require every task in next.tasks { may_join(self, task, next.timeline.start) }
   proved require if vacancy is some(left) { left.is_open_in(next, booked) }
   proved require next.spans(booked) and every slot: Slot {
     if booked.has(slot) {
@@ -358,7 +431,7 @@ fn Yard.change_over(
   // window has the visit just before that wait, or else ended before the changeover.
   prove every task in next.tasks {
     is_always_served(@past + [@schedule.timeline], next.timeline, task)
-      and has_true_wait(@past + [@schedule.timeline], next.timeline, task)
+      and has_true_wait(@past + [@schedule.timeline], next.timeline, task, next.timeline.start)
   } by {
     changeover_keeps_gap(self, next, task)
   }
@@ -371,8 +444,8 @@ fn Yard.change_over(
   }
 }
 
-// A task either arrives now, or brings its wait with it from the old schedule.
-spec fn may_join(previous: Schedule, task: Task, now: Slot) -> Bool {
-  (task.arrived == now and task.waiting_since == now)
-    or any before in previous.tasks { previous.hands_over(before, task, now) }
+// A task's gap either starts to count, or goes on counting from the old schedule.
+spec fn may_join(yard: Yard, task: Task, now: Slot) -> Bool {
+  yard.is_starting(task, now)
+    or any before in yard.schedule.tasks { yard.schedule.hands_over(before, task, now) }
 }

@@ -402,3 +402,36 @@ test "in a drawn week, 99 in 100 breaks are granted and 99 in 100 arrivals admit
 
   expect arrivals > 700 and 100 * refusals <= arrivals
 }
+
+test "a task keeps the slots that serve its new gap, and later changes are judged with that" {
+  var yard = yard_of([2, 2])
+  expect yard.arrive(0, 2, 4, 1000) is :refused(:overloaded(_))
+  expect yard.change_gap(1, 1, 4, 0) == :same_slots and yard.visits(1, 4) == "1010"
+  expect yard.change_gap(1, 1, 2, 0) == :same_slots and yard.change_gap(1, 2, 2, 0) == :absent
+  expect yard.arrive(1, 2, 4, 1000) is :refused(:overloaded(_))
+  expect yard.change_gap(1, 1, 4, 0) == :same_slots and yard.arrive(1, 2, 4, 1000) is :replanned(_)
+}
+
+test "a refused change of gap changes nothing, and keeps the room that a departure made" {
+  var yard = yard_of([2, 4, 8, 8])
+  expect yard.leave(1, 3)
+  before = copy yard
+  expect yard.change_gap(3, 2, 2, 1000) is :placed(:refused(:overloaded(_)))
+  expect yard.change_gap(3, 1, 3, 1000) == :placed(:refused(:no_rotation([2, 3, 8])))
+  expect yard.change_gap(3, 1, 3, 0) == :placed(:refused(:out_of_effort))
+  expect yard.schedule == before.schedule and yard.vacancy == before.vacancy
+}
+
+test "a change of gap is only an admission if the task gives up its slots" {
+  var yard = yard_of([4, 8, 8])
+  expect yard.leave(1, 2)
+  expect yard.change_gap(2, 1, 9, 0) == :same_slots and yard.vacancy?.gap == 8
+  expect yard.change_gap(2, 1, 4, 0) == :placed(:took_spare) and yard.vacancy is none
+}
+
+test "a shorter gap doesn't put off the visit that was due" {
+  var yard = yard_of([8, 8]), returning = yard_of([8, 8])
+  expect returning.leave(8, 0) and returning.arrive(8, 0, 5, 1000) is :replanned(_)
+  expect returning.visits(8, 2) == "10"
+  expect yard.change_gap(8, 0, 5, 1000) is :placed(:replanned(_)) and yard.visits(8, 2) == "01"
+}

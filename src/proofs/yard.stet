@@ -9,10 +9,10 @@ proof fn first_schedule_serves(timeline: Timeline, task: Task) {
 proof fn changeover_keeps_gap(yard: Yard, next: Schedule, task: Task) {
   spec (current, now) = (yard.schedule.timeline, next.timeline.start)
 
-  require now >= current.start, next.timeline.serves(task), may_join(yard.schedule, task, now)
+  require now >= current.start, next.timeline.serves(task), may_join(yard, task, now)
 
   claim is_always_served(yard.past + [current], next.timeline, task)
-  claim has_true_wait(yard.past + [current], next.timeline, task)
+  claim has_true_wait(yard.past + [current], next.timeline, task, now)
 
   past = yard.past + [current]
   prove every slot: Int {
@@ -21,7 +21,7 @@ proof fn changeover_keeps_gap(yard: Yard, next: Schedule, task: Task) {
   }
 
   prove every from: Int {
-    if from >= task.arrived { is_served(past, next.timeline, task, from) }
+    if from >= max(task.arrived, task.gap_since) { is_served(past, next.timeline, task, from) }
   } by {
     if from >= task.waiting_since { prove next.timeline.serves_window(task, from) }
   }
