@@ -4,6 +4,7 @@
 //     NAME GAP
 //     at SLOT arrive NAME GAP
 //     at SLOT leave NAME
+//     at SLOT gap NAME GAP
 //     at SLOT break FIRST LAST
 //     at SLOT cancel FIRST LAST
 import ./breaks { Span }
@@ -26,11 +27,17 @@ pub spec fn Scenario.is_valid(self) -> Bool {
 }
 
 pub data Event { slot: ChangeSlot, change: Change }
-pub type Change = arrive(TaskId, Gap) | leave(TaskId) | book(Span) | cancel(Span)
+
+pub type Change =
+  | arrive(TaskId, Gap)
+  | leave(TaskId)
+  | change_gap(TaskId, Gap)
+  | book(Span)
+  | cancel(Span)
 
 pub spec fn Event.is_valid(self, name_count: Int) -> Bool {
   match @change {
-    :arrive(id, _) | :leave(id) => id < name_count
+    :arrive(id, _) | :leave(id) | :change_gap(id, _) => id < name_count
     :book(_) | :cancel(_) => @is_in_reach()
   }
 }
@@ -44,7 +51,7 @@ pub table Problem | message: Str {
   odd_line_end    | "a line must end with LF or CR LF"
   unknown_form
     | "expected NAME GAP, or at SLOT arrive NAME GAP, or at SLOT leave NAME, "
-      + "or at SLOT break FIRST LAST, or at SLOT cancel FIRST LAST"
+      + "or at SLOT gap NAME GAP, or at SLOT break FIRST LAST, or at SLOT cancel FIRST LAST"
   unknown_break   | "expected at SLOT break FIRST LAST, or at SLOT cancel FIRST LAST"
   bad_name        | "a name can't be - or have control characters"
   bad_gap         | "a gap must be a whole number from 1 up, with at most 18 digits"
@@ -98,6 +105,11 @@ fn Parser.add_line(edit self, line: [u8]) {
     ["at", slot, "leave", name] => {
       id = @ids.get(name) else fail Problem.unknown_name
       @add_event(Event { slot: parse_slot(slot), change: :leave(id) })
+    }
+    ["at", slot, "gap", name, gap] => {
+      id = @ids.get(name) else fail Problem.unknown_name
+      change = Change.change_gap(id, parse_gap(gap))
+      @add_event(Event { slot: parse_slot(slot), change })
     }
     ["at", word, "break", first, last] => {
       slot = parse_slot(word)

@@ -29,6 +29,11 @@ test "arrivals and departures follow the starting tasks" {
   ]
 }
 
+test "a gap can be changed for any name that an earlier line has" {
+  expect parse("gap 4\nat 1 leave gap\nat 1 gap gap 9").events[1]
+    == Event { slot: 1, change: :change_gap(0, 9) }
+}
+
 test "a break may begin at once, and end 20,000 slots later" {
   expect parse("break 4\nat 5 break 5 20005\nat 6 cancel 7 7").events == [
     Event { slot: 5, change: :book(Span { first: 5, last: 20_005 }) },
@@ -50,6 +55,12 @@ test "a bad event is refused" {
     ("at 5 arrive b 0", Problem.bad_gap),
     ("at 5 arrive - 3", Problem.bad_name),
     ("at 5 arrive b", Problem.unknown_form),
+    ("at 4 gap a 3", Problem.out_of_order),
+    ("at x gap a 3", Problem.bad_slot),
+    ("at 5 gap b 3", Problem.unknown_name),
+    ("at 5 gap a 0", Problem.bad_gap),
+    ("at 5 gap a 1000000000000000000", Problem.bad_gap),
+    ("at 5 gap a", Problem.unknown_form),
     ("at 4 break 6 7", Problem.out_of_order),
     ("at 5 break 4 7", Problem.past_break),
     ("at 5 cancel 4 7", Problem.past_break),

@@ -1,8 +1,8 @@
 // pinwheel plan [FILE]
 // pinwheel run [FILE] --slots N
 //
-// Reads a yard's tasks, arrivals, departures and breaks, and prints the rotations that visit each
-// task in time, or the visits themselves.
+// Reads a yard's tasks, arrivals, departures, changes of gap and breaks, and prints the rotations
+// that visit each task in time, or the visits themselves.
 part proofs/main
 
 import cli
@@ -106,6 +106,16 @@ fn print_plan(scenario: Scenario, effort: Size) -> Exit {
         io.write_stdout(report.departure(event.slot, names[id], was_there, yard.schedule))
         if was_there { is_table_current = false }
       }
+      :change_gap(id, gap) => {
+        answer = yard.change_gap(event.slot, id, gap, effort)
+        io.write_stdout(report.gap_change(event.slot, names[id], gap, answer, yard, names))
+        match answer {
+          :same_slots | :placed(:took_spare) => is_table_current = false
+          :placed(:replanned(_)) => is_table_current = true
+          :placed(:refused(refusal)) => exit = after_refusal(exit, refusal)
+          :placed(:already_there) | :absent => {}
+        }
+      }
       :book(span) => {
         answer = yard.book(event.slot, span, effort)
         io.write_stdout(report.booking(event.slot, span, answer, yard, names))
@@ -177,6 +187,10 @@ fn run_yard(edit yard: Yard, scenario: Scenario, effort: Size, slots: SlotCount)
   }
 
   claim before Yard.leave(_, slot, id) { scenario.events.has(Event { slot, change: :leave(id) }) }
+  claim before Yard.change_gap(_, slot, id, gap, _) {
+    scenario.events.has(Event { slot, change: :change_gap(id, gap) })
+  }
+
   claim before Yard.book(_, slot, span, _) {
     scenario.events.has(Event { slot, change: :book(span) })
   }
@@ -214,6 +228,11 @@ fn run_yard(edit yard: Yard, scenario: Scenario, effort: Size, slots: SlotCount)
         }
       }
       :leave(id) => _ = yard.leave(event.slot, id)
+      :change_gap(id, gap) => if yard.change_gap(event.slot, id, gap, effort)
+          is :placed(:refused(refusal)) {
+        exit = after_refusal(exit, refusal)
+        io.print_error(report.refused_arrival(now, names[id], gap, refusal).trim_end())
+      }
       :book(span) => if yard.book(event.slot, span, effort) is :refused(refusal) {
         exit = after_refusal(exit, refusal)
         io.print_error(report.refused_break(now, span, refusal).trim_end())
@@ -246,6 +265,7 @@ fn after_change(yard: Yard, event: Event, effort: Size) -> Yard {
   match event.change {
     :arrive(id, gap) => _ = next.arrive(event.slot, id, gap, effort)
     :leave(id) => _ = next.leave(event.slot, id)
+    :change_gap(id, gap) => _ = next.change_gap(event.slot, id, gap, effort)
     :book(span) => _ = next.book(event.slot, span, effort)
     :cancel(span) => _ = next.cancel(event.slot, span)
   }
@@ -259,6 +279,9 @@ spec fn was_made(event: Event) -> Bool {
       slot == event.slot and named == id and asked == gap
     }
     :leave(id) => any Yard.leave(_, slot, named) returned _ { slot == event.slot and named == id }
+    :change_gap(id, gap) => any Yard.change_gap(_, slot, named, asked, _) returned _ {
+      slot == event.slot and named == id and asked == gap
+    }
     :book(span) => any Yard.book(_, slot, asked, _) returned _ {
       slot == event.slot and asked == span
     }

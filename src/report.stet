@@ -7,7 +7,7 @@ import ./rotation { SpareRun }
 import ./schedule { Schedule }
 import ./task { Gap, Slot, TaskId }
 import ./timeline { Route }
-import ./yard { Arrival, Booking, Yard }
+import ./yard { Arrival, Booking, GapChange, Yard }
 
 // No task can have this as its name, since it would begin a comment.
 pub const break_name = "#break"
@@ -29,10 +29,38 @@ pub fn refused_opening(count: Size, refusal: Refusal) -> Text {
 
 // The yard is as it stands after the arrival.
 pub fn arrival(now: Slot, name: Str, gap: Gap, answer: Arrival, yard: Yard, names: [Text]) -> Text {
+  placement(now, name, gap, "admitted", answer, yard, names)
+}
+
+// The yard is as it stands after the change.
+pub fn gap_change(
+  now: Slot,
+  name: Str,
+  gap: Gap,
+  answer: GapChange,
+  yard: Yard,
+  names: [Text],
+) -> Text {
+  match answer {
+    :same_slots => "{arrival_heading(now, name, gap)} changed, in the same slots\n"
+    :placed(placed) => placement(now, name, gap, "changed", placed, yard, names)
+    :absent => absence(now, name)
+  }
+}
+
+fn placement(
+  now: Slot,
+  name: Str,
+  gap: Gap,
+  verb: Str,
+  answer: Arrival,
+  yard: Yard,
+  names: [Text],
+) -> Text {
   (heading, routes) = (arrival_heading(now, name, gap), yard.schedule.routes)
   match answer {
-    :took_spare => "{heading} admitted, in spare slots: {route_text(routes[routes.size - 1])}\n"
-    :replanned(how) => "{heading} admitted, {method(how)}\n" + rotation_lines(yard, names)
+    :took_spare => "{heading} {verb}, in spare slots: {route_text(routes[routes.size - 1])}\n"
+    :replanned(how) => "{heading} {verb}, {method(how)}\n" + rotation_lines(yard, names)
     :refused(refusal) => refused_arrival(now, name, gap, refusal)
     :already_there => repeated_arrival(now, name, gap)
   }
@@ -55,11 +83,12 @@ pub fn repeated_arrival(now: Slot, name: Str, gap: Gap) -> Text {
 fn arrival_heading(now: Slot, name: Str, gap: Gap) -> Text { "slot {now}: {name} (gap {gap})" }
 
 pub fn departure(now: Slot, name: Str, was_there: Bool, schedule: Schedule) -> Text {
-  if not was_there {
-    return "slot {now}: {name} wasn't in the yard, so nothing changes\n"
-  }
-
+  if not was_there { return absence(now, name) }
   "slot {now}: {name} left, which makes {spare_share(schedule)}\n"
+}
+
+fn absence(now: Slot, name: Str) -> Text {
+  "slot {now}: {name} wasn't in the yard, so nothing changes\n"
 }
 
 // The yard is as it stands after the booking.
