@@ -67,6 +67,7 @@ type Watcher {
   now: Slot = 0,
   gaps: Map<TaskId, Int> = Map(),
   within: Map<TaskId, Int> = Map(),
+  waited: Map<TaskId, Int> = Map(),
   resting: Set<Int> = Set(),
 }
 
@@ -80,6 +81,7 @@ fn Watcher.watch(edit self, yard: Yard, slots: Size) {
     expect visit is none or @gaps.any((id, _) => id == visit)
     for id, gap in @gaps {
       @within[id] = if visit == id { gap } else { @within[id] - 1 }
+      @waited[id] = if visit == id { 0 } else { (@waited.get(id) else 0) + 1 }
       expect @within[id] > 0
     }
   }
@@ -434,4 +436,112 @@ test "a shorter gap doesn't put off the visit that was due" {
   expect returning.leave(8, 0) and returning.arrive(8, 0, 5, 1000) is :replanned(_)
   expect returning.visits(8, 2) == "10"
   expect yard.change_gap(8, 0, 5, 1000) is :placed(:replanned(_)) and yard.visits(8, 2) == "01"
+}
+
+// Changes a gap, and judges the answer by the slots, and by what leaving and arriving would give.
+// Returns the kind of answer.
+fn Watcher.change_gap(
+  edit self,
+  edit yard: Yard,
+  id: TaskId,
+  gap: Gap,
+  effort: Size,
+  is_small: Bool,
+) -> Text {
+  (now, before, old_gap) = (@now, copy yard, @gaps[id])
+  within = if gap < old_gap { min(@within[id], gap) } else { max(@within[id], gap - @waited[id]) }
+  end = max(now, before.schedule.timeline.rotation_start()) + before.schedule.length() + gap
+  is_served = fills_windows(now, end, gap, slot => before.schedule.timeline.visit_at(slot) == id)
+  var returning = copy before
+  expect returning.leave(now, id)
+  freed = copy returning.schedule.timeline
+  arrival = returning.arrive(now, id, gap, effort)
+  is_late =
+    not List.filled_by(within, offset => returning.schedule.timeline.visit_at(now + offset)).has(id)
+
+  answer = yard.change_gap(now, id, gap, effort)
+  expect (answer is :same_slots) == is_served and (is_served or gap < old_gap)
+  if answer is :placed(:refused(refusal)) {
+    expect yard.schedule == before.schedule and yard.vacancy == before.vacancy
+    expect not fills_windows(
+      now,
+      end,
+      gap,
+      slot => freed.visit_at(slot) is none and not @resting.has(slot),
+    )
+    if is_small {
+      var wanted = copy self
+      (wanted.gaps[id], wanted.within[id]) = (gap, within)
+      expect refusal.verdict() == :impossible and not wanted.could_rest(@resting, [])
+    }
+  } else {
+    (@gaps[id], @within[id]) = (gap, within)
+  }
+
+  if is_served {
+    expect yard.visits(now, end - now) == before.visits(now, end - now)
+    return "same_slots"
+  }
+
+  if answer is :placed(:took_spare) {
+    for slot in now..end {
+      expect freed.visit_at(slot) is none
+        or yard.schedule.timeline.visit_at(slot) == freed.visit_at(slot)
+    }
+  }
+
+  if is_late and arrival is not :refused(_) { return "late, so {answer}" }
+  expect answer == :placed(arrival)
+  if arrival is not :refused(_) {
+    expect yard.schedule.timeline == returning.schedule.timeline
+      and yard.schedule.routes == returning.schedule.routes
+  }
+
+  "{answer}"
+}
+
+// Tasks and breaks come and go at random, and gaps change. Returns the kinds of answer to those.
+fn churn_with_gaps(seed: u64, ids: Int, longest: Int, steps: Int, is_small: Bool) -> Set<Text> {
+  var rng = random.new(seed), yard = yard_of([]), watcher = Watcher {}, kinds = Set<Text>()
+  for _ in 0..steps {
+    watcher.watch(yard, rng.below(3) * rng.below(4))
+    (now, id, gap) =
+      (watcher.now, TaskId(rng.below(ids)), longest - rng.below(1 + rng.below(longest)))
+    effort = if is_small { 10_000_000 } else { 2000 * rng.below(2) }
+    match rng.below(16) {
+      0 => {
+        first = now + rng.below(20)
+        if yard.book(now, slots(first, first + 1), effort) is not :refused(_) {
+          watcher.resting.extend([first, first + 1])
+        }
+      }
+      1 => expect yard.leave(now, id) == (watcher.gaps.swap_remove(id) is not none)
+      else => if watcher.gaps.has(id) {
+        kinds.add(watcher.change_gap(edit yard, id, gap, effort, is_small))
+      } else if yard.arrive(now, id, gap, effort) is :refused(refusal) {
+        expect not is_small or refusal.verdict() == :impossible
+        expect not is_small or not watcher.could_rest(watcher.resting, [gap])
+      } else {
+        (watcher.gaps[id], watcher.within[id], watcher.waited[id]) = (gap, gap, 0)
+      }
+    }
+  }
+
+  watcher.watch(yard, 30 + 3 * longest)
+  kinds
+}
+
+test "in a small yard, a change of gap is only refused if the model can't serve it" {
+  set_time_limit(120s)
+  kinds = churn_with_gaps(1, ids: 4, longest: 8, steps: 3000, is_small: true)
+  expect kinds.has("same_slots") and kinds.has("placed(took_spare)")
+  expect kinds.has("late, so placed(took_spare)")
+    and kinds.has("late, so placed(replanned(search))")
+  expect kinds.has("late, so placed(refused(no_changeover))")
+}
+
+test "a changed gap gets what a newcomer would, unless that misses the visit that's due" (
+  seed: u64,
+) {
+  _ = churn_with_gaps(seed, ids: 10, longest: 24, steps: 80, is_small: false)
 }
