@@ -993,6 +993,35 @@ test "it does so too as breaks are booked and cancelled" (seed: u64) with scenar
   with_tool(() => expect_run_follows_plan(input, slot, 20_000))
 }
 
+test "it does so too as gaps are changed" (seed: u64) with scenarios {
+  var rng = random.new(seed), input = "c0 9\nc1 12\nc2 20\nc3 20\nc4 7\n", slot = 0
+  for _ in 0..60 {
+    slot += rng.below(4)
+    (name, first) = ("c{rng.below(5)}", slot + rng.below(30))
+    change = match rng.below(12) {
+      0 => "break {first} {first + rng.below(3)}"
+      1 => "leave {name}"
+      2 | 3 => "arrive {name} {2 + rng.below(20)}"
+      else => "gap {name} {2 + rng.below(20)}"
+    }
+
+    input.add("at {slot} {change}\n")
+  }
+
+  effort = each(0, 20_000)
+  with_tool(() => expect_run_follows_plan(input, slot, effort))
+}
+
+test "a gap is changed at the largest gaps and slots without counting up to them" with scenarios {
+  with_tool(() => {
+    last = task.max_number
+    input =
+      "a {last}\nb {last}\nat {last} gap a {last - 1}\nat {last} gap b 2\nat {last} gap b {last}"
+    result = run_command("plan", input: input)
+    expect result.exit_code == 0 and result.stdout.count("changed") == 3
+  })
+}
+
 test "damaged input is planned or refused, and never crashes" (position: u16, byte: u8?)
     with scenarios {
   var input = copy sample_yard

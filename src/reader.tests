@@ -52,6 +52,15 @@ pub fn follow(plan: Str, end: Int) -> Reading {
           reader.forget_table()
         }
       }
+      ["slot", now, name, "(gap", gap, "changed,", _, how, ..] => {
+        reader.change_gap(name, number(gap), number(now), end)
+        if how == "spare" {
+          reader.forget_slots(name)
+          reader.add_spare_slots(name, words[9..])
+        } else if how != "the" {
+          reader.forget_table()
+        }
+      }
       ["slot", now, name, "left,", _, _, spare, _, _, length, ..] => {
         reader.remove(name, number(now))
         reader.check_spare_count(number(spare), number(length))
@@ -150,9 +159,26 @@ fn Reader.forget_table(edit self) {
   @lead_in.clear()
 }
 
-fn Reader.remove(edit self, name: Str, now: Int) {
+fn Reader.forget_slots(edit self, name: Str) {
   @rows.retain(row => row.name != name)
   @lead_in.retain((_, visited) => visited != name)
+}
+
+// A longer gap takes over a shorter one's windows, even those that have begun. A shorter one only
+// adds to what was promised.
+fn Reader.change_gap(edit self, name: Str, gap: Int, now: Int, end: Int) {
+  var from = now
+  for edit stay in @reading.stays {
+    if stay.name == name and stay.until == end and stay.gap < gap {
+      (from, stay.until) = (min(from, stay.from), now)
+    }
+  }
+
+  @reading.stays.push(Stay { name, gap, from, until: end })
+}
+
+fn Reader.remove(edit self, name: Str, now: Int) {
+  @forget_slots(name)
   for edit stay in @reading.stays {
     if stay.name == name { stay.until = min(stay.until, now) }
   }

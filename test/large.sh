@@ -17,14 +17,17 @@ make_yard() {
     }'
 }
 
-# Checks $2 slots of visits on standard input against the yard $1, all of which was admitted.
+# Checks $2 slots of visits on standard input against the yard $1, all of which was admitted. Each
+# container's gap may be shortened once.
 check_waits() {
   awk -v slots="$2" '
     function check(name, until) {
-      if (until - since[name] >= gap[name]) { print name, "waited too long by slot", until; exit 1 }
+      late = name in changed && until - changed[name] >= new_gap[name] && until - since[name] >= new_gap[name]
+      if (late || until - since[name] >= gap[name]) { print name, "waited too long by slot", until; exit 1 }
     }
     NR == FNR && NF == 2 { since[$1] = 0; gap[$1] = $2; next }
     NR == FNR && $3 == "arrive" { since[$4] = $2; gap[$4] = $5; next }
+    NR == FNR && $3 == "gap" { changed[$4] = $2; new_gap[$4] = $5; next }
     NR == FNR && $3 == "break" { for (slot = $4; slot <= $5; slot++) resting[slot] = 1; next }
     NR == FNR { left[$4] = $2; next }
     $1 != seen++ { print "slot", $1, "is out of order"; exit 1 }
@@ -43,6 +46,17 @@ make_yard 10000 2000 > busy
 [ "$(grep -c 'admitted, by rounding' plan)" -gt 1 ] || { echo "there was no changeover"; exit 1; }
 "$PROGRAM" run busy --slots 1200000 > visits
 check_waits busy 1200000 < visits
+
+# The first 1,000 containers start to run warm, one after another.
+make_yard 10000 0 | awk '
+  { print; gap[NR - 1] = $2 }
+  END { for (i = 0; i < 1000; i++) print "at", 500 * i, "gap", "c" i, int(0.7 * gap[i]) }' > warm
+"$PROGRAM" plan warm > plan
+for how in 'in the same slots' 'in spare slots' 'by rounding'; do
+  grep -q "changed, $how" plan || { echo "no gap was changed $how"; exit 1; }
+done
+"$PROGRAM" run warm --slots 700000 > visits
+check_waits warm 700000 < visits
 
 make_yard 1000000 0 > huge
 "$PROGRAM" plan huge > plan
