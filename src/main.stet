@@ -203,6 +203,7 @@ fn run_yard(edit yard: Yard, scenario: Scenario, effort: Size, slots: SlotCount)
   var exit = Exit.admitted, now: Slot = 0
   for at, event in scenario.events {
     invariant every task in yard.schedule.tasks { task.id < names.size }
+    invariant yard.schedule.timeline.start <= now
     invariant io.printed() == history_lines(yard, 0, now, names)
     invariant every done in scenario.events[..at] { was_made(done) }
     invariant identical(

@@ -185,6 +185,10 @@ pub fn Schedule.tasks_at(self, now: ChangeSlot) -> List<Task> {
 pub fn Schedule.task_at(self, index: Size, now: ChangeSlot) -> Task {
   proved require index < @tasks.size and now >= @timeline.start
   claim @hands_over(@tasks[index], result, now)
+  claim result == @standing_at(now)[index] by {
+    handed_wait_is_exact(self, @tasks[index], result, now)
+  }
+
   claim result.waiting_since <= now < result.waiting_since + result.gap
 
   task = @tasks[index]
@@ -376,12 +380,16 @@ pub fn Schedule.without_task(self, now: ChangeSlot, index: Size) -> Schedule {
 pub fn Schedule.amend(edit self, index: Size, task: Task) -> Bool {
   proved require index < @tasks.size and task.id == @tasks[index].id
   proved require task.waiting_since <= @timeline.start
-  claim result == @timeline.serves(task)
+
+  // By then any route has been through its lead-in and a whole period.
+  claim result
+    == every from in task.waiting_since..=3 * max_number { @timeline.serves_window(task, from) }
   claim @timeline == old @timeline and @routes == old @routes
   claim @tasks.size == old @tasks.size and every at, held in @tasks {
     held == if result and at == index { task } else { (old @tasks)[at] }
   }
 
+  proof served_is_suited(self, index, task)
   if not @timeline.keeps(task, @routes[index]) { return false }
   @tasks[index] = task
   true

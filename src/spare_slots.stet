@@ -129,7 +129,7 @@ fn scan(schedule: Schedule, booked: Breaks, now: ChangeSlot, gap: Gap, waited: S
     proof if visits.last() is some(stuck) {
       taken_window_rules_out(schedule, booked, now, gap, stuck + 1)
     } else if joined <= last - length {
-      taken_window_rules_out(schedule, booked, now, gap, joined + 1)
+      first_window_rules_out(schedule, booked, now, gap, waited, joined + 1)
     } else {
       first = max(rotation_start, last - length + gap + 1)
       long_wrap_rules_out(schedule, booked, now, gap, length, first, last)

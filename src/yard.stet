@@ -67,6 +67,7 @@ spec fn is_always_served(past: [Timeline], current: Timeline, task: Task) -> Boo
 spec fn has_true_wait(past: [Timeline], current: Timeline, task: Task, now: Int) -> Bool {
   since = task.unvisited_since()
   (since == task.arrived or owner_of(past, current, since - 1) == task.id)
+    and task.arrived <= since
     and max(since, task.gap_since) <= task.waiting_since <= now
     and every slot in since..now { owner_of(past, current, slot) != task.id }
 }
@@ -124,6 +125,8 @@ fn Yard.place(edit self, now: ChangeSlot, newcomer: Task, effort: Size) -> Arriv
   spec is_new = every task in before.tasks { task.id != id }
   spec wanted = before.standing_at(now) + [newcomer]
   spec has_breaks = old @breaks.end() > now
+  claim before planner.plan(_, _, allowed) { allowed == effort }
+  claim before break_planner.plan(_, _, _, allowed) { allowed == effort }
   claim never panics except [rotation.distance_of, "deep recursion"]
   claim match result {
     :took_spare | :replanned(_) => @schedule.tasks == wanted and @schedule.timeline.start == now
@@ -269,6 +272,20 @@ pub fn Yard.leave(edit self, now: ChangeSlot, id: TaskId) -> Bool {
 
 fn Yard.free_slots(edit self, now: ChangeSlot, index: Size) {
   proved require now >= @schedule.timeline.start and index < @schedule.tasks.size
+  spec before = old @schedule
+  spec gone = before.tasks[index]
+  claim if before.without_task(now, index) returns emptier { identical(@schedule, emptier) }
+  claim @schedule.tasks == before.standing_at(now).without(index)
+  claim every task in @schedule.tasks { task.id != gone.id }
+  claim @schedule.timeline.start == now and identical(@breaks, old @breaks)
+  claim every slot: Slot {
+    visit = (old self).owner(slot)
+    @owner(slot) == if slot >= now and visit == gone.id { none } else { visit }
+  }
+
+  claim every gap: Gap {
+    if gone.gap <= gap or (old self).has_vacancy_for(gap) { @has_vacancy_for(gap) }
+  }
 
   freed = Vacancy { gap: @schedule.tasks[index].gap, route: @schedule.routes[index] }
   best = if @vacancy is some(earlier) and earlier.gap < freed.gap { earlier } else { freed }
@@ -290,23 +307,106 @@ pub fn Yard.change_gap(
   effort: Size,
 ) -> GapChange {
   proved require now >= @schedule.timeline.start
+  spec before = old @schedule
+  spec standing = before.standing_at(now)
+  spec found = before.tasks.find_where(held => held.id == id)
+  claim never panics except [rotation.distance_of, "deep recursion"]
+  claim (result is :absent) == every task in before.tasks { task.id != id }
+  claim result is not :placed(:already_there)
+  claim before planner.plan(_, _, allowed) { allowed == effort }
+  claim before break_planner.plan(_, _, _, allowed) { allowed == effort }
+  claim if result is :absent | :placed(:refused(_)) { identical(self, old self) }
+  claim every slot in 0..now { @owner(slot) == (old self).owner(slot) }
+  claim @schedule.timeline.start <= now and identical(@breaks, old @breaks)
+  claim every task in @schedule.tasks { task.id == id or (old self).holds(task) }
 
-  index = @schedule.tasks.find_where(task => task.id == id) else return :absent
-  changed = @schedule.task_at(index, now).with_gap(now, gap)
-  if @keep_slots(now, index, changed) { return :same_slots }
+  // Only this task's gap changes. It goes to the end of the table if it gives up its slots.
+  claim if found is some(index) {
+    changed = standing[index].with_gap(now, gap)
+    match result {
+      :same_slots => @schedule.tasks == standing[..index] + [changed] + standing[index + 1..]
+      :placed(:took_spare | :replanned(_)) => @schedule.tasks == standing.without(index) + [changed]
+      else => true
+    }
+  }
+
+  // A task that needs more visits never waits longer for it: the old gap is still kept too.
+  claim if found is some(index) and gap <= before.tasks[index].gap {
+    is_always_served(@past, @schedule.timeline, before.tasks[index])
+  }
+
+  // It keeps its slots if they serve the new gap from now on, as they do any that's as long.
+  claim if found is not none and before.timeline.serves(Task { id, gap, waiting_since: now }) {
+    result is :same_slots
+  }
+
+  claim every task in before.tasks {
+    if task.id == id and task.gap <= gap { result is :same_slots }
+  }
+
+  // Then nobody moves, and no room that a departure made is lost.
+  claim if result is :same_slots {
+    (every slot: Slot { @owner(slot) == (old self).owner(slot) })
+      and every other: Gap { @has_vacancy_for(other) == (old self).has_vacancy_for(other) }
+  }
+
+  // If it takes spare slots, nobody else moves.
+  claim if result is :placed(:took_spare) {
+    every slot: Slot {
+      (was, visit) = ((old self).owner(slot), @owner(slot))
+      visit == was or (was == id and visit is none) or (was is none and visit == id)
+    }
+  }
+
+  // It isn't refused while the spare slots and its own would do, unless there are too many to look
+  // at.
+  claim if found is some(index) and result is :placed(:refused(_)) {
+    if before.without_task(now, index) returns emptier {
+      emptier.span_from(now) > 1_000_000 or not emptier.spare_slots_serve(old @breaks, now, gap)
+    }
+  }
+
+  // It's only refused for a reason that's true, even of a newcomer or else of the wait that it has.
+  claim if found is some(index) and result is :placed(:refused(refusal)) {
+    (others, closed) = (standing.without(index), (old @breaks).ahead(now))
+    refusal.is_true(others + [Task { id, gap, arrived: now, waiting_since: now }], now, closed)
+      or refusal.is_true(others + [standing[index].with_gap(now, gap)], now, closed)
+  }
+
+  index = @schedule.tasks.find_where(held => held.id == id) else return :absent
+  task = @schedule.task_at(index, now)
+  proof handed_wait_is_true(self, index, task, now)
+  changed = task.with_gap(now, gap)
+  proof same_slots_are_in_time(@schedule.timeline, task, changed, now)
+  if @keep_slots(now, index, changed) {
+    proof if gap <= task.gap { old_gap_is_kept(old self, self, index, task, changed) }
+    return :same_slots
+  }
 
   var freed = copy self
   freed.free_slots(now, index)
+  proof freed_slot_is_in_time(self, freed, task, now)
   var next = copy freed
   var answer = next.place(now, Task { id, gap, arrived: now, waiting_since: now }, effort)
 
+  prove answer is not :already_there
+  prove freed.schedule.standing_at(now) == standing.without(index) by {
+    schedule.standing_at_start(freed.schedule)
+  }
+
   // A newcomer's wait starts afresh, so its first visit may be too late for this one's.
+  proof schedule.standing_at_start(next.schedule)
   if answer is not :refused(_) and not next.keep_slots(now, freed.schedule.tasks.size, changed) {
     next = freed
     answer = next.place(now, changed, effort)
   }
 
-  if answer is not :refused(_) { self = next }
+  if answer is not :refused(_) {
+    prove next.schedule.tasks == standing.without(index) + [changed]
+    proof old_gap_is_kept(self, next, index, task, changed)
+    self = next
+  }
+
   :placed(answer)
 }
 
@@ -314,15 +414,24 @@ pub fn Yard.change_gap(
 fn Yard.keep_slots(edit self, now: ChangeSlot, index: Size, changed: Task) -> Bool {
   proved require now >= @schedule.timeline.start and @is_starting(changed, now)
   proved require index < @schedule.tasks.size and @schedule.tasks[index].id == changed.id
+  spec standing = (old @schedule).standing_at(now)
+  claim if (old @schedule).timeline.serves(changed) { result }
+  claim if result {
+    @schedule.tasks == standing[..index] + [changed] + standing[index + 1..]
+      and @schedule.timeline.start == now
+  } else {
+    identical(self, old self)
+  }
+
+  claim identical(@breaks, old @breaks)
+    and every slot: Slot { @owner(slot) == (old self).owner(slot) }
+  claim every gap: Gap { @has_vacancy_for(gap) == (old self).has_vacancy_for(gap) }
 
   var next = @schedule.carried_on(now, now)
   if not next.amend(index, changed) { return false }
-  @change_over(next, @breaks, @vacancy_at(now))
+  vacancy = @vacancy_in(next)
+  @change_over(next, @breaks, vacancy)
   true
-}
-
-fn Yard.vacancy_at(self, now: ChangeSlot) -> Vacancy? {
-  @vacancy.map(left => Vacancy { gap: left.gap, route: left.route.from(now) })
 }
 
 pub type Booking = took_spare | replanned | refused(Refusal)
@@ -395,7 +504,9 @@ pub fn Yard.cancel(edit self, now: ChangeSlot, span: Span) -> Bool {
   claim every gap: Gap { @has_vacancy_for(gap) == (old self).has_vacancy_for(gap) }
 
   booked = @breaks.minus(now, span) else return false
-  @change_over(@schedule.carried_on(now, now), booked, @vacancy_at(now))
+  next = @schedule.carried_on(now, now)
+  vacancy = @vacancy_in(next)
+  @change_over(next, booked, vacancy)
   true
 }
 
@@ -406,6 +517,24 @@ pub spec fn Yard.has_vacancy_for(self, gap: Int) -> Bool {
 // Whether a task is in the yard, on the terms that it was admitted with or last changed to.
 pub spec fn Yard.holds(self, task: Task) -> Bool {
   any held in @schedule.tasks { held == Task { ..task, waiting_since: held.waiting_since } }
+}
+
+// The room that a departure made, as it stands after a changeover that moves nobody.
+fn Yard.vacancy_in(self, next: Schedule) -> Vacancy? {
+  spec current = @schedule.timeline
+  spec now = next.timeline.start
+  proved require now >= current.start and next.has_shape_of(@schedule)
+  proved require every slot: Slot {
+    if slot >= now { next.timeline.owner(slot) == current.owner(slot) }
+  }
+
+  claim result?.gap == @vacancy?.gap
+  claim if result is some(later) { later.is_open_in(next, @breaks) }
+
+  left = try @vacancy
+  route = left.route.from(next.timeline.start)
+  proof schedule.room_goes_on(@schedule, left.route, left.gap, route, now, left.gap)
+  Vacancy { gap: left.gap, route }
 }
 
 // Every change of schedule goes through here.

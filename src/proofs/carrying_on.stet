@@ -17,6 +17,35 @@ pub proof fn visited_by_route(schedule: Schedule, index: Int, slot: Slot) {
   }
 }
 
+// So its route suits whatever gap and wait the timeline serves.
+proof fn served_is_suited(schedule: Schedule, index: Int, task: Task) {
+  require 0 <= index < schedule.tasks.size, task.id == schedule.tasks[index].id
+  require task.waiting_since <= schedule.timeline.start
+
+  spec (current, route) = (schedule.timeline, schedule.routes[index])
+  spec is_served = every from in task.waiting_since..=3 * max_number {
+    current.serves_window(task, from)
+  }
+
+  claim if is_served { route.suits(task) }
+
+  if is_served {
+    rotation_start = current.start + current.lead_in.size
+    prove every from in task.waiting_since..=rotation_start + route.period {
+      route.serves_window(from, task.gap)
+    } by {
+      prove current.serves_window(task, from)
+      prove every slot in from..from + task.gap {
+        (current.owner(slot) == task.id) == route.has(slot)
+      } by {
+        visited_by_route(schedule, index, slot)
+      }
+    }
+
+    timeline.serving_route_suits(route, task, current.start, rotation_start)
+  }
+}
+
 proof fn wait_begins_after(schedule: Schedule, index: Int, now: ChangeSlot, latest: Slot?) {
   require 0 <= index < schedule.tasks.size, now >= schedule.timeline.start
 
@@ -45,6 +74,17 @@ proof fn handed_wait_is_exact(schedule: Schedule, before: Task, after: Task, now
   decreases now
 
   if now > after.waiting_since { handed_wait_is_exact(schedule, before, after, now - 1) }
+}
+
+// In a schedule's first slot, its tasks stand as they were handed to it.
+pub proof fn standing_at_start(schedule: Schedule) {
+  claim schedule.standing_at(schedule.timeline.start) == schedule.tasks
+
+  prove every task in schedule.tasks {
+    schedule.wait_start(task, schedule.timeline.start) == task.waiting_since
+  } by {
+    handed_wait_is_exact(schedule, task, task, schedule.timeline.start)
+  }
 }
 
 proof fn carried_route_suits(

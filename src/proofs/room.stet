@@ -130,10 +130,10 @@ pub proof fn served_is_possible(
   newcomer: Task,
   now: ChangeSlot,
 ) {
-  require now >= schedule.timeline.start, newcomer.waiting_since == now
+  require now >= schedule.timeline.start, are_waiting([newcomer], now)
   require tasks.size == schedule.tasks.size, are_waiting(tasks, now)
   require every index, task in tasks { schedule.hands_over(schedule.tasks[index], task, now) }
-  require schedule.spare_slots_serve(booked, now, newcomer.gap)
+  require schedule.spare_slots_suit(booked, now, newcomer.gap, now - newcomer.waiting_since)
   claim not deadlines.is_impossible(tasks + [newcomer], now)
 
   all = tasks + [newcomer]
@@ -148,7 +148,7 @@ pub proof fn served_is_possible(
     } by {
       if index < tasks.size {
         stayer_is_visited(schedule, index, task, now, from)
-      } else {
+      } else if from >= now {
         one_window_is_enough(schedule, booked, now, task.gap, from)
       }
 

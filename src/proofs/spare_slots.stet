@@ -70,6 +70,28 @@ proof fn taken_window_rules_out(
   schedule.one_window_is_enough(within, booked, now, gap, from)
 }
 
+// The window may have begun with the wait, before `now`.
+proof fn first_window_rules_out(
+  within: Schedule,
+  booked: Breaks,
+  now: ChangeSlot,
+  gap: Gap,
+  waited: Slot,
+  from: Slot,
+) {
+  require from == now - waited or now <= from <= 3 * max_number
+  require are_taken(within, booked, max(from, now), from + gap)
+  claim not within.spare_slots_suit(booked, now, gap, waited)
+
+  if from >= now {
+    taken_window_rules_out(within, booked, now, gap, from)
+  } else {
+    prove every slot in now..from + gap { not within.is_spare(slot) or booked.has(slot) } by {
+      schedule.spare_has_no_owner(within, slot)
+    }
+  }
+}
+
 proof fn full_rotation_rules_out(
   within: Schedule,
   booked: Breaks,

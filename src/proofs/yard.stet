@@ -77,18 +77,106 @@ proof fn vacancy_is_open(
 // So an arrival that's impossible needn't try the spare slots.
 proof fn impossible_has_no_room(yard: Yard, newcomer: Task, now: ChangeSlot) {
   spec current = yard.schedule
+  spec waited = now - newcomer.waiting_since
 
-  require now >= current.timeline.start, newcomer.waiting_since == now
+  require now >= current.timeline.start, deadlines.are_waiting([newcomer], now)
   require deadlines.is_impossible(current.standing_at(now) + [newcomer], now)
 
-  claim not current.spare_slots_serve(yard.breaks, now, newcomer.gap)
-    and not yard.has_vacancy_for(newcomer.gap)
+  claim not current.spare_slots_suit(yard.breaks, now, newcomer.gap, waited)
+    and not (waited == 0 and yard.has_vacancy_for(newcomer.gap))
 
   if yard.vacancy is some(left) and left.gap <= newcomer.gap {
     schedule.room_serves(current, yard.breaks, left.route, current.timeline.start, left.gap)
   }
 
-  if current.spare_slots_serve(yard.breaks, now, newcomer.gap) {
+  if current.spare_slots_suit(yard.breaks, now, newcomer.gap, waited) {
     schedule.served_is_possible(current, yard.breaks, current.tasks_at(now), newcomer, now)
+  }
+}
+
+// The wait that a schedule hands over is the one that the task really has.
+proof fn handed_wait_is_true(yard: Yard, index: Int, task: Task, now: Slot) {
+  require 0 <= index < yard.schedule.tasks.size, now >= yard.schedule.timeline.start
+  require yard.schedule.hands_over(yard.schedule.tasks[index], task, now)
+  claim has_true_wait(yard.past, yard.schedule.timeline, task, now)
+}
+
+// Slots that serve a changed gap from now on also have the visit that was due.
+proof fn same_slots_are_in_time(current: Timeline, task: Task, changed: Task, now: Slot) {
+  require current.serves(task), changed.id == task.id, task.waiting_since <= now
+  require every slot in task.waiting_since..now { current.owner(slot) != task.id }
+  require changed.waiting_since + changed.gap
+    >= min(task.waiting_since + task.gap, now + changed.gap)
+
+  spec fresh = Task { id: task.id, gap: changed.gap, waiting_since: now }
+  claim if changed.gap >= task.gap { current.serves(fresh) }
+  claim if current.serves(fresh) { current.serves(changed) }
+
+  prove current.serves_window(task, task.waiting_since)
+  if changed.gap >= task.gap {
+    prove every from: Int {
+      if from >= now { current.serves_window(fresh, from) }
+    } by {
+      prove current.serves_window(task, from)
+    }
+  }
+
+  if current.serves(fresh) {
+    prove every from: Int {
+      if from >= changed.waiting_since { current.serves_window(changed, from) }
+    } by {
+      prove current.serves_window(fresh, max(from, now))
+    }
+  }
+}
+
+// A task whose gap is no longer, and whose next visit is due no later, has all that it was
+// promised.
+proof fn old_gap_is_kept(yard: Yard, next: Yard, index: Int, task: Task, changed: Task) {
+  spec now = next.schedule.timeline.start
+
+  require 0 <= index < yard.schedule.tasks.size, now >= yard.schedule.timeline.start
+  require yard.schedule.hands_over(yard.schedule.tasks[index], task, now)
+  require every slot in 0..now { next.owner(slot) == yard.owner(slot) }
+  require next.schedule.timeline.serves(changed), changed.id == task.id, changed.gap <= task.gap
+  require changed.waiting_since + changed.gap <= task.waiting_since + task.gap
+
+  spec held = yard.schedule.tasks[index]
+  claim is_always_served(next.past, next.schedule.timeline, held)
+
+  handed_wait_is_true(yard, index, task, now)
+  prove every from: Int {
+    if from >= max(task.arrived, task.gap_since) {
+      is_served(next.past, next.schedule.timeline, held, from)
+    }
+  } by {
+    if from >= task.waiting_since {
+      prove next.schedule.timeline.serves_window(changed, max(from, changed.waiting_since))
+    } else if from + task.gap <= now {
+      prove is_served(yard.past, yard.schedule.timeline, held, from)
+    }
+  }
+}
+
+// The slot of the visit that was due is spare once the task has given it up.
+proof fn freed_slot_is_in_time(yard: Yard, freed: Yard, task: Task, now: ChangeSlot) {
+  require yard.schedule.timeline.start <= now, freed.schedule.timeline.start == now
+  require yard.schedule.timeline.serves(task), task.waiting_since <= now
+  require every slot in task.waiting_since..now { yard.schedule.timeline.owner(slot) != task.id }
+  require every slot: Slot {
+    if slot >= now and yard.owner(slot) == task.id { freed.owner(slot) is none }
+  }
+
+  claim freed.schedule.has_spare_slot(yard.breaks, now, task.waiting_since + task.gap - now)
+
+  prove yard.schedule.timeline.serves_window(task, task.waiting_since)
+  prove every slot in now..task.waiting_since + task.gap {
+    if yard.schedule.timeline.owner(slot) == task.id {
+      freed.schedule.is_spare(slot) and not yard.breaks.has(slot)
+    }
+  } by {
+    prove yard.owner(slot) == yard.schedule.timeline.owner(slot)
+    prove freed.owner(slot) == freed.schedule.timeline.owner(slot)
+    schedule.spare_has_no_owner(freed.schedule, slot)
   }
 }
