@@ -174,12 +174,7 @@ pub fn Schedule.tasks_at(self, now: ChangeSlot) -> List<Task> {
   claim every index, task in result { @hands_over(@tasks[index], task, now) }
   claim result == @standing_at(now)
 
-  tasks = List.filled_by(@tasks.size, index => @task_at(index, now))
-  prove every index, task in tasks { task.waiting_since == @wait_start(@tasks[index], now) } by {
-    handed_wait_is_exact(self, @tasks[index], task, now)
-  }
-
-  tasks
+  List.filled_by(@tasks.size, index => @task_at(index, now))
 }
 
 pub fn Schedule.task_at(self, index: Size, now: ChangeSlot) -> Task {

@@ -30,19 +30,7 @@ proof fn served_is_suited(schedule: Schedule, index: Int, task: Task) {
   claim if is_served { route.suits(task) }
 
   if is_served {
-    rotation_start = current.start + current.lead_in.size
-    prove every from in task.waiting_since..=rotation_start + route.period {
-      route.serves_window(from, task.gap)
-    } by {
-      prove current.serves_window(task, from)
-      prove every slot in from..from + task.gap {
-        (current.owner(slot) == task.id) == route.has(slot)
-      } by {
-        visited_by_route(schedule, index, slot)
-      }
-    }
-
-    timeline.serving_route_suits(route, task, current.start, rotation_start)
+    timeline.serving_route_suits(route, task, current.start, current.start + current.lead_in.size)
   }
 }
 

@@ -83,13 +83,7 @@ proof fn first_window_rules_out(
   require are_taken(within, booked, max(from, now), from + gap)
   claim not within.spare_slots_suit(booked, now, gap, waited)
 
-  if from >= now {
-    taken_window_rules_out(within, booked, now, gap, from)
-  } else {
-    prove every slot in now..from + gap { not within.is_spare(slot) or booked.has(slot) } by {
-      schedule.spare_has_no_owner(within, slot)
-    }
-  }
+  if from >= now { taken_window_rules_out(within, booked, now, gap, from) }
 }
 
 proof fn full_rotation_rules_out(

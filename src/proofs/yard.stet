@@ -113,21 +113,6 @@ proof fn same_slots_are_in_time(current: Timeline, task: Task, changed: Task, no
   claim if current.serves(fresh) { current.serves(changed) }
 
   prove current.serves_window(task, task.waiting_since)
-  if changed.gap >= task.gap {
-    prove every from: Int {
-      if from >= now { current.serves_window(fresh, from) }
-    } by {
-      prove current.serves_window(task, from)
-    }
-  }
-
-  if current.serves(fresh) {
-    prove every from: Int {
-      if from >= changed.waiting_since { current.serves_window(changed, from) }
-    } by {
-      prove current.serves_window(fresh, max(from, now))
-    }
-  }
 }
 
 // A task whose gap is no longer, and whose next visit is due no later, has all that it was
@@ -176,7 +161,6 @@ proof fn freed_slot_is_in_time(yard: Yard, freed: Yard, task: Task, now: ChangeS
     }
   } by {
     prove yard.owner(slot) == yard.schedule.timeline.owner(slot)
-    prove freed.owner(slot) == freed.schedule.timeline.owner(slot)
     schedule.spare_has_no_owner(freed.schedule, slot)
   }
 }
