@@ -1,8 +1,9 @@
 # pinwheel
 
 Finds an endless rotation that visits one task in each time slot, and each task at least once in
-every window of its own length, which is its *gap*. It keeps that promise as tasks arrive and leave,
-and around booked breaks. It was made for a yard controller that checks refrigerated containers.
+every window of its own length, which is its *gap*. It keeps that promise as tasks arrive, leave and
+change their gaps, and around booked breaks. It was made for a yard controller that checks
+refrigerated containers.
 
     stet build -o tmp/pinwheel
     tmp/pinwheel plan yard.txt             # the rotations, spare slots and refusals
@@ -28,6 +29,7 @@ visits.
     NAME GAP                  # a task that's there from slot 0. These come first
     at SLOT arrive NAME GAP   # changes, in order of their slots
     at SLOT leave NAME
+    at SLOT gap NAME GAP      # from SLOT on, that's the task's gap
     at SLOT break FIRST LAST  # nobody is visited from FIRST to LAST, both included
     at SLOT cancel FIRST LAST # any break slots among these become spare
 
@@ -66,7 +68,7 @@ next. Beside 100 gaps of 100000, a gap of 100 is impossible in slot 100000 and a
 
 | Exit code | Meaning |
 |-|-|
-| 0 | Every task was admitted, and every break granted |
+| 0 | Every task was admitted, and every break and change of gap granted |
 | 1 | Something was refused as impossible, or was already in the yard |
 | 2 | The input or the command line is wrong, and nothing was planned |
 | 3 | Something was refused as undecided, and nothing for the reasons under 1 |
@@ -83,6 +85,27 @@ So can a short gap that arrives once a long one has made the rotation grow. It k
 since moving nobody matters more. After `at 0 break 20000 20000` and a gap of 19000, a gap of 3 lists
 about 5,500 slots in the rotation. Each later change then takes about half a millisecond, rather than
 microseconds, until that task leaves or there's a new plan.
+
+## Changing a gap
+With `a 4` and `b 8` in the yard, `at 1 gap b 4` and `at 3 gap b 9` print:
+
+    slot 1: b (gap 4) changed, in spare slots: every 4 from slot 4
+    slot 3: b (gap 9) changed, in the same slots
+
+1. If its slots serve the new gap from SLOT on, the task keeps them, and nobody moves. That's always
+   so for a gap that's as long or longer. Later changes are judged with the new gap.
+2. Otherwise its slots are freed, and it's placed as a newcomer would be, last in the table. That
+   counts as an admission.
+3. If it's refused, the reason and the exit code are an arrival's, and the task stays in the yard with
+   its old gap and its slots.
+
+**Its wait doesn't start afresh,** as it would if it left and came back. A shorter gap is counted from
+SLOT, but the visit that was due under the old gap stays due. If a newcomer's first visit would be too
+late for that, the task is placed again with that deadline, which may move others or be refused. A
+longer gap is counted from the last visit, and never brings a visit forward.
+
+A change in the same slots costs about as much as a departure. Otherwise it costs about half as much
+again as leaving and arriving, and if the task is placed again, the planner has the whole effort again.
 
 ## Breaks
     $ printf 'a 3\nb 3\nat 2 break 3 3\nat 4 break 10 12\n' | tmp/pinwheel plan
@@ -133,8 +156,9 @@ The proofs begin with the tasks and changes as they were read. They take the sta
 trust, and don't show that the program finishes. Their longer arguments are in src/proofs/.
 
 **Proved**
-- **Every gap is kept.** A task in the yard has a visit in every window of its gap from its arrival
-  on: for ever, across the rotation's end, and through any number of changeovers and breaks.
+- **Every gap is kept.** A task in the yard has a visit in every window of its gap from its arrival,
+  or its last change of gap, on: for ever, across the rotation's end, and through any number of
+  changeovers and breaks.
 - **Nobody is visited in a break,** whatever arrives, leaves or is booked later. A slot becomes a
   break's only by a booking that's granted, and stops being one only by a cancellation that names it.
 - **`run` prints those visits.** Unless its output fails or the starting tasks are refused, it prints
@@ -152,12 +176,18 @@ trust, and don't show that the program finishes. Their longer arguments are in s
 - **A booking** drops no task, and changes no gap and no earlier slot. It's granted in spare slots
   exactly when they have no visit. Then nobody moves, and the lead-in grows no further than its end.
   If it's refused, nothing changes. **A cancellation** moves nobody, and doesn't shorten the lead-in.
+- **A change of gap** drops no task, and changes no other gap and no earlier slot. If it's refused,
+  nothing changes. A task keeps its slots if they serve the new gap, as they do any that's as long,
+  and then nobody moves. If it takes spare slots, nobody else moves. Within the limit of 1,000,000
+  slots, it isn't refused if the spare slots and its own would do.
+- **A change of gap doesn't restart a wait.** A shorter gap keeps every window of the old one too. A
+  longer one makes the next visit due that gap after the last, or when it was due if that's later.
 - **A departure** takes the task out and makes its later slots spare, and changes no other slot.
   Only tasks that are in the yard are visited.
 - **"Impossible" is true,** of the starting tasks, an arrival and a break: from the waits as they
-  really stand, every order of visits that keeps the breaks misses a deadline sooner or later. That
-  covers the searches, their shortcuts and the gaps that a refusal names. src/deadlines.stet has the
-  definitions.
+  really stand, every order of visits that keeps the breaks misses a deadline sooner or later. Of a
+  change of gap, it's true either from the task's own wait or even from a newcomer's. That covers the
+  searches, their shortcuts and the gaps that a refusal names. src/deadlines.stet has the definitions.
 - **The other reasons are true too.** The starting tasks, or a task that's new to the yard, are
   refused for needing more than all the slots exactly when the set does. A task is refused as
   already there exactly when it is. "Can't span" names the shortest gap, and the whole of the
@@ -178,6 +208,8 @@ trust, and don't show that the program finishes. Their longer arguments are in s
   up to 4 short gaps.
 - How well breaks are planned. Drawn yards of up to 4 tasks are compared with a brute-force model,
   and three drawn weeks are run in full.
+- That a changed task gets just what leaving and arriving would give it, unless that misses the visit
+  that's due. Drawn changes are compared with doing so, and their refusals with a brute-force model.
 - That the planner passes that effort on to rounding and the search, and that no spare slot is left
   off the list.
 - Which spare slots a newcomer gets when they're put together, and that `every` divides the
@@ -186,5 +218,5 @@ trust, and don't show that the program finishes. Their longer arguments are in s
 - The words and numbers that `plan` prints, and the wording of refusals. One test rebuilds the visits
   from the printed plan and compares them with `run`'s, and checks the order, the spare rows and the
   spare counts against the table. test/large.sh checks every wait in a yard of 10,000 tasks with
-  4,000 changes, in one whose spare slots are put together at the limit, and in one of 100,000 tasks
-  with breaks that end 20,000 slots ahead.
+  4,000 changes, in one where 1,000 gaps are shortened, in one whose spare slots are put together at
+  the limit, and in one of 100,000 tasks with breaks that end 20,000 slots ahead.
