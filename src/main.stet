@@ -93,7 +93,10 @@ fn print_plan(scenario: Scenario, effort: Size) -> Exit {
 
   io.write_stdout(report.opening(yard, method, names))
   var exit = Exit.admitted, is_table_current = true
-  for event in scenario.events {
+  for at, event in scenario.events {
+    // No change comes before the schedule that it's made to.
+    invariant yard.schedule.timeline.start <= if at == 0 { 0 } else { scenario.events[at - 1].slot }
+
     match event.change {
       :arrive(id, gap) => {
         answer = yard.arrive(event.slot, id, gap, effort)

@@ -106,6 +106,8 @@ pub type Arrival = took_spare | replanned(Method) | refused(Refusal) | already_t
 // Admits a task whose wait begins in the slot `now`. All that `place` claims holds of it.
 pub fn Yard.arrive(edit self, now: ChangeSlot, id: TaskId, gap: Gap, effort: Size) -> Arrival {
   proved require now >= @schedule.timeline.start
+  claim before planner.plan(_, _, allowed) { allowed == effort }
+  claim before break_planner.plan(_, _, _, allowed) { allowed == effort }
   claim if result is :took_spare | :replanned(_) {
     @schedule.tasks
       == (old @schedule).standing_at(now) + [Task { id, gap, arrived: now, waiting_since: now }]
@@ -440,6 +442,7 @@ pub type Booking = took_spare | replanned | refused(Refusal)
 pub fn Yard.book(edit self, now: ChangeSlot, span: Span, effort: Size) -> Booking {
   proved require now >= @schedule.timeline.start and span.is_in_reach(now)
   spec before = old @schedule
+  claim before break_planner.plan(_, _, _, allowed) { allowed == effort }
   claim never panics except [rotation.distance_of, "deep recursion"]
   claim every task in before.tasks { @holds(task) }
   claim every slot in 0..now { @owner(slot) == (old self).owner(slot) }
