@@ -153,7 +153,8 @@ through steps 2 to 4. Cancelling moves nobody.
 
 ## What's proved, checked and tested
 The proofs begin with the tasks and changes as they were read. They take the standard library on
-trust, and don't show that the program finishes. Their longer arguments are in src/proofs/.
+trust. They don't show that the program finishes, or how much time or memory it needs: REVIEWS.md has
+a yard of three tasks that runs out of memory. Their longer arguments are in src/proofs/.
 
 **Proved**
 - **Every gap is kept.** A task in the yard has a visit in every window of its gap from its arrival,
@@ -177,27 +178,29 @@ trust, and don't show that the program finishes. Their longer arguments are in s
   exactly when they have no visit. Then nobody moves, and the lead-in grows no further than its end.
   If it's refused, nothing changes. **A cancellation** moves nobody, and doesn't shorten the lead-in.
 - **A change of gap** drops no task, and changes no other gap and no earlier slot. If it's refused,
-  nothing changes. A task keeps its slots if they serve the new gap, as they do any that's as long,
-  and then nobody moves. If it takes spare slots, nobody else moves. Within the limit of 1,000,000
-  slots, it isn't refused if the spare slots and its own would do.
-- **A change of gap doesn't restart a wait.** A shorter gap keeps every window of the old one too. A
-  longer one makes the next visit due that gap after the last, or when it was due if that's later.
+  nothing changes. If the task's slots serve the new gap, it keeps them and nobody moves. That's
+  always so for a gap that's as long or longer. If it takes spare slots, nobody else moves. Within
+  the limit of 1,000,000 slots, it isn't refused if the spare slots and its own would do.
+- **A change of gap doesn't restart a wait.** After a shorter gap, the visit that was due stays due.
+  A longer gap is counted from the last visit, and never brings a visit forward.
 - **A departure** takes the task out and makes its later slots spare, and changes no other slot.
   Only tasks that are in the yard are visited.
-- **"Impossible" is true,** of the starting tasks, an arrival and a break: from the waits as they
-  really stand, every order of visits that keeps the breaks misses a deadline sooner or later. Of a
-  change of gap, it's true either from the task's own wait or even from a newcomer's. That covers the
-  searches, their shortcuts and the gaps that a refusal names. src/deadlines.stet has the definitions.
-- **The other reasons are true too.** The starting tasks, or a task that's new to the yard, are
-  refused for needing more than all the slots exactly when the set does. A task is refused as
-  already there exactly when it is. "Can't span" names the shortest gap, and the whole of the
-  earliest break that's as long. "Undecided" only comes once rounding has found no plan and the
-  search has used up the effort that it was handed. The planner is handed all of `--effort`.
-- **The planners can't stop `run`.** Every plan passes the check below. Once its input is read, `run`
-  doesn't panic, unless memory or the stack runs out, or a rotation's table passes 4 billion entries.
-  That also holds for the planning in `plan`, but not for its report.
-- The rows that the table is printed from have just the visits that are dispatched, and the slots
-  that are listed as spare are spare.
+- **"Impossible" is true.** From the waits as they stand in that slot, every order of visits that
+  keeps the breaks misses a deadline sooner or later. Another rotation, chosen earlier, might have
+  left room. A change of gap is judged on the task's own wait, or on a fresh one, which gives it more
+  time. src/deadlines.stet has the definitions.
+- **The reasons are true too.** Gaps that are said to have no rotation have none. A task is refused
+  as already there exactly when it is. "Can't span" names the shortest gap, and the whole of the
+  earliest break that's as long. A set that's said to need more than all the slots does.
+- **"Undecided" is a last resort** for the starting tasks, an arrival and a break. A set that needs
+  more than all the slots is always called impossible. Otherwise, "undecided" only comes once
+  rounding has found no plan and the search has used up the effort that it was handed. The planner is
+  handed all of `--effort`. For a change of gap, see below.
+- **`run` only crashes for lack of room.** Once its input is read, it doesn't panic, unless memory or
+  the stack runs out, or a rotation's table passes 4 billion entries. That also holds for the
+  planning in `plan`, but not for its report. Every plan passes the check below.
+- **The data behind the printed table** has just the visits that are dispatched, and calls no slot
+  spare that has a visit. Printing it is only tested.
 
 **Checked at run time too.** Each schedule has to pass a check of every wait before it's used.
 
@@ -209,7 +212,8 @@ trust, and don't show that the program finishes. Their longer arguments are in s
 - How well breaks are planned. Drawn yards of up to 4 tasks are compared with a brute-force model,
   and three drawn weeks are run in full.
 - That a changed task gets just what leaving and arriving would give it, unless that misses the visit
-  that's due. Drawn changes are compared with doing so, and their refusals with a brute-force model.
+  that's due. That includes being called "undecided" only as a last resort. Drawn changes are
+  compared with leaving and arriving, and their refusals with a brute-force model.
 - That the planner passes that effort on to rounding and the search, and that no spare slot is left
   off the list.
 - Which spare slots a newcomer gets when they're put together, and that `every` divides the
