@@ -53,3 +53,55 @@ README.md or NOTES.md allows each of these, but they could hurt a user.
   slots ahead, and changes in the last slot that can be named.
 - Empty and repeated input, lines cut short, names like `at`, odd spaces, CR LF, a link, a folder, a
   full disk, and the program's own output as its input.
+
+## 2027-01-09, a second look, where the first didn't
+One more bug was found, and it's only about time. The one above is still open. No wrong visit or
+wrong "impossible" was seen.
+
+### Bug: one arrival with a break ahead makes every later change slow, in a yard of three containers
+    a 990000
+    at 0 break 10 10
+    at 0 arrive b 330000
+
+Then 25,000 times `at 20 arrive d 4000000` and `at 20 leave d`. Unlike the bug above, there's no `gap`
+line.
+
+**The right answer** takes well under a second. With the second and third lines swapped, it takes
+0.04 s. README.md says that the table "grows with the tasks and not with a doubling rotation's length",
+and gives a millisecond a change for 10,000 tasks. Its exception, a task with very many slots, doesn't
+apply: b has three in the rotation, and the break is over.
+
+**What it did:** `plan` took 79 s, and `run --slots 21` took 78 s, though every change was admitted.
+That's 1.6 ms a change. With `a 604800` and a gap of 302400 for b, which are a week and half a week in
+seconds, 10,000 changes took about 10 s, against 0.01 s.
+
+### For the owner to decide
+README.md or NOTES.md allows each of these, but they could hurt a user.
+1. **Correcting a mistyped gap can hide a missed check.** With `a 8`, `at 7 break 7 13` is impossible.
+   After `at 7 gap a 80` and `at 7 gap a 8`, it's granted: a is unchecked in slots 1 to 13, and the exit
+   code is 0, though its gap was 8 in every slot. NOTES.md's rule 17 allows that, but rule 1 reads as if
+   it didn't. Should changes of gap in one slot count as just the last?
+2. **Booking a break early can get it refused.** Eight gaps of 20 and four of 23 need 57% of the slots.
+   `at 0 break 480 488` is undecided, and `at 451 break 480 488` is granted, so the break fits. README.md
+   warns only of a far-off break "that doesn't fit, or one in a nearly full yard". This happened in 112
+   of 30,000 drawn yards at loads of 30% to 70%, with breaks up to half the shortest gap. Should the
+   planner try leaving the rotation alone until the break is near?
+3. **A refusal can suggest another slot when none will do.** With gaps of 3, 9, 9, 14 and 3,
+   `at 30 arrive z 1000` gets "no rotation can serve gaps of ...". With 100000 for z, it gets "starting
+   from this slot", of which NOTES.md says that "another slot may do". A controller could retry for
+   ever, at 0.6 s a try. Should the wording allow for that?
+4. **The table can be very large.** One gap of 2 and 100,000 of 17 digits make `plan` print 48 MB, which
+   is about 480 bytes a task, and use 250 MB. README.md mentions only the time. Should long rows of
+   spare slots be cut short?
+
+### What was tried
+- README.md's figures. The week held in 408 drawn weeks, with 19 mixes of gaps and short, long and equal
+  stays: nothing was refused. With stays of 60 to 300 slots and a few short gaps, a week took up to
+  9 s. Nothing was undecided in 30,000 yards of up to 4 tasks with many breaks. In 25,000 yards of up to
+  20,000 tasks, no run with one change took more than 2.2 s or 125 MB.
+- On those 30,000 yards: deleting the refused lines changed nothing else, a shorter `run` was the start
+  of a longer one, and a change of gap differed from leaving and arriving only where a visit was due.
+- 109,000 drawn yards with no `gap` line and gaps of up to 17 digits, for crashes, long output and slow
+  later changes. Yards of up to 3,000 tasks with 2,000 swaps and breaks. Arrivals sorted by gap.
+- Missing, repeated, negative and huge options. Closed or full standard error, closed input and output,
+  non-blocking pipes, input a byte at a time, UTF-16, NULs, odd numerals, and `#` in odd places.
