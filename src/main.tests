@@ -917,6 +917,65 @@ test "changing a gap doesn't start the container's wait afresh" with scenarios {
   })
 }
 
+test "a gap that's corrected in the same slot makes no room for a break" with scenarios {
+  with_tool(() => {
+    input = "a 8\nat 7 gap a 80\nat 7 gap a 8\nat 7 break 7 13\n"
+    expect run_command("plan", input: input) == printed(1, """
+      slot 0: 1 task admitted, by rounding gaps down to 8, 16, 32, ...
+        rotation from slot 0: 7 of every 8 slots spare
+        order: a - - - - - - -
+        task  gap  every  from slots
+        a       8      8  0
+        -              8  1-7
+      slot 7: a (gap 80) changed, in the same slots
+      slot 7: a (gap 8) changed, in the same slots
+      slot 7: break 7-13 refused, impossible: starting from this slot, every order of visits leaves a task waiting too long
+      in the end: 1 task
+        rotation from slot 7: 7 of every 8 slots spare
+        order: - a - - - - - -
+        task  gap  every  from slots
+        a       8      8  8
+        -              8  7 9-14
+      """)
+
+    stderr = "slot 7: break 7-10 refused, impossible: starting from this slot, every order of visits leaves a task waiting too long\n"
+    input_of_10 = "a 8\nat 7 gap a 80\nat 7 gap a 10\nat 7 break 7 10\n"
+    expect run_command("run --slots 12", input: input_of_10)
+      == CommandResult { ..dispatched("a - - - - - - - a - - -"), exit_code: 1, stderr }
+  })
+}
+
+test "a gap can't be corrected once a break has taken the visit that was due" with scenarios {
+  with_tool(() => {
+    input = "a 8\nat 7 gap a 80\nat 7 break 7 13\nat 7 gap a 8\n"
+    expect run_command("plan", input: input) == printed(1, """
+      slot 0: 1 task admitted, by rounding gaps down to 8, 16, 32, ...
+        rotation from slot 0: 7 of every 8 slots spare
+        order: a - - - - - - -
+        task  gap  every  from slots
+        a       8      8  0
+        -              8  1-7
+      slot 7: a (gap 80) changed, in the same slots
+      slot 7: break 7-13 granted, in a new plan
+        lead-in from slot 7: #break #break #break #break #break #break #break
+        rotation from slot 14: 79 of every 80 slots spare
+        order: a{" -".repeat(79)}
+        task  gap  every  from slots
+        a      80     80  14
+        -             80  15-93
+      slot 7: a (gap 8) refused, impossible: starting from this slot, every order of visits leaves a task waiting too long
+      """)
+  })
+}
+
+test "a gap that lasts into a later slot does put off the visit that was due" with scenarios {
+  with_tool(() => {
+    input = "a 8\nat 6 gap a 80\nat 7 gap a 8\nat 7 break 7 13\n"
+    expect run_command("run --slots 16", input: input)
+      == dispatched("a - - - - - - {"#break ".repeat(7)}a -")
+  })
+}
+
 // Returns a yard's description, and its last slot.
 fn random_yard(seed: u64) -> (Text, Int) {
   var rng = random.new(seed), text = "", slot = 0
