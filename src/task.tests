@@ -18,3 +18,15 @@ test "shortening a gap and lengthening it again gains no time, and loses none" {
   expect hurried.with_gap(51, 12).deadline() == 60
   expect Task { ..hurried, waiting_since: 56 }.with_gap(57, 100).deadline() == 156
 }
+
+type ShortGap = Int where 1 <= it <= 300
+
+test "the gaps that a slot's last one replaces never put off the visit that's due" (
+  earlier: List<ShortGap>,
+  last: ShortGap,
+) {
+  now = each(1, 50, 100)
+  var changed = slow_task()
+  for gap in earlier { changed = changed.with_gap(now, gap) }
+  expect changed.with_gap(now, last).deadline() <= slow_task().with_gap(now, last).deadline()
+}

@@ -62,12 +62,14 @@ test "an arrival can be impossible in one slot of a nearly idle yard, and admitt
   expect yard.arrive(100_001, 100, 100, 10_000_000) == :replanned(:doubling(100))
 }
 
-// Keeps its own count of each task's wait, from the dispatcher's visits alone.
+// Keeps its own count of each task's wait, from the dispatcher's visits alone. `unchanged` has the
+// gap, and the slots left, that a task had before this slot's changes of gap.
 type Watcher {
   now: Slot = 0,
   gaps: Map<TaskId, Int> = Map(),
   within: Map<TaskId, Int> = Map(),
   waited: Map<TaskId, Int> = Map(),
+  unchanged: Map<TaskId, (Int, Int)> = Map(),
   resting: Set<Int> = Set(),
 }
 
@@ -87,6 +89,7 @@ fn Watcher.watch(edit self, yard: Yard, slots: Size) {
   }
 
   @now += slots
+  if slots > 0 { @unchanged.clear() }
 }
 
 // Whether any order of visits at all would serve the yard with one more task.
@@ -438,6 +441,11 @@ test "a shorter gap doesn't put off the visit that was due" {
   expect yard.change_gap(8, 0, 5, 1000) is :placed(:replanned(_)) and yard.visits(8, 2) == "01"
 }
 
+// Within how many slots a visit is due, once one line has changed the gap.
+fn within_after(old_gap: Int, within: Int, waited: Int, gap: Int) -> Int {
+  if gap < old_gap { min(within, gap) } else { max(within, gap - waited) }
+}
+
 // Changes a gap, and judges the answer by the slots, and by what leaving and arriving would give.
 // Returns the kind of answer.
 fn Watcher.change_gap(
@@ -449,9 +457,17 @@ fn Watcher.change_gap(
   is_small: Bool,
 ) -> Text {
   (now, before, old_gap) = (@now, copy yard, @gaps[id])
-  within = if gap < old_gap { min(@within[id], gap) } else { max(@within[id], gap - @waited[id]) }
+  (first_gap, first_within) = @unchanged.get_or_insert(id, (old_gap, @within[id]))
+  within = min(
+    within_after(old_gap, @within[id], @waited[id], gap),
+    within_after(first_gap, first_within, @waited[id], gap),
+  )
   end = max(now, before.schedule.timeline.rotation_start()) + before.schedule.length() + gap
-  is_served = fills_windows(now, end, gap, slot => before.schedule.timeline.visit_at(slot) == id)
+  since = now + within - gap
+  is_served = fills_windows(since, end, gap, slot => {
+    slot >= now and before.schedule.timeline.visit_at(slot) == id
+  })
+
   var returning = copy before
   expect returning.leave(now, id)
   freed = copy returning.schedule.timeline
@@ -464,10 +480,10 @@ fn Watcher.change_gap(
   if answer is :placed(:refused(refusal)) {
     expect yard.schedule == before.schedule and yard.vacancy == before.vacancy
     expect not fills_windows(
-      now,
+      since,
       end,
       gap,
-      slot => freed.visit_at(slot) is none and not @resting.has(slot),
+      slot => slot >= now and freed.visit_at(slot) is none and not @resting.has(slot),
     )
     if is_small {
       var wanted = copy self
@@ -523,6 +539,7 @@ fn churn_with_gaps(seed: u64, ids: Int, longest: Int, steps: Int, is_small: Bool
         expect not is_small or not watcher.could_rest(watcher.resting, [gap])
       } else {
         (watcher.gaps[id], watcher.within[id], watcher.waited[id]) = (gap, gap, 0)
+        watcher.unchanged[id] = (gap, gap)
       }
     }
   }
@@ -544,4 +561,29 @@ test "a changed gap gets what a newcomer would, unless that misses the visit tha
   seed: u64,
 ) {
   _ = churn_with_gaps(seed, ids: 10, longest: 24, steps: 80, is_small: false)
+}
+
+// In each slot, one task's gap is mistyped and corrected, with whatever might use the room between.
+test "a gap that's replaced in its own slot never lets a task wait longer" (seed: u64) {
+  var rng = random.new(seed), yard = yard_of([]), watcher = Watcher {}
+  for _ in 0..20 {
+    watcher.watch(yard, 1 + rng.below(6))
+    (now, id) = (watcher.now, TaskId(rng.below(4)))
+    for _ in 0..2 + rng.below(3) {
+      (other, gap, length) = (TaskId(rng.below(6)), 3 + rng.below(12), 1 + rng.below(6))
+      if watcher.gaps.has(id) {
+        _ = watcher.change_gap(edit yard, id, gap << (2 * rng.below(2)), 2000, is_small: false)
+      }
+
+      if rng.below(3) == 0 {
+        if yard.book(now, slots(now, now + length - 1), 2000) is not :refused(_) {
+          for offset in 0..length { watcher.resting.add(now + offset) }
+        }
+      } else if yard.arrive(now, other, gap, 2000) is :took_spare | :replanned(_) {
+        (watcher.gaps[other], watcher.within[other], watcher.waited[other]) = (gap, gap, 0)
+      }
+    }
+  }
+
+  watcher.watch(yard, 120)
 }
