@@ -1,11 +1,7 @@
 # Notes
 
 ## Open questions
-1. May a change of gap start a container's wait afresh? The ticket places it "as a newcomer would
-   be", and a newcomer's wait begins as it arrives. Then `a 8` and `b 8`, with `at 8 gap a 5`, would
-   leave a unchecked in slots 1 to 8, which breaks rules 1 and 2 under either gap. So
-   the visit that was due under the old gap stays due (rule 17). Only where a newcomer's first visit
-   would miss it is the container placed differently, which may move others or be refused.
+None.
 
 ## Rules that must always hold
 1. No admitted container goes unchecked for a whole gap, including across the rotation's end.
@@ -33,6 +29,9 @@
 16. A gap that's as long or longer is never refused, and moves nobody.
 17. A change of gap doesn't start a wait afresh. After a shorter gap, the next visit comes within
     that gap of SLOT, and no later than it was due. A longer gap is counted from the last visit.
+18. A gap that's replaced in the slot in which it was set never lets a container wait longer. After a
+    change of gap, the next visit is due no later than it would be without that slot's earlier `gap`
+    lines for the container.
 
 ## Other rules
 - A set that needs no more than all the slots, such as gaps of 2, 3 and 100, is called impossible
@@ -41,13 +40,16 @@
   refused, and never queued.
 - A container that leaves and comes back starts its wait afresh, even in the same slot, and it's out
   of the yard if it's then refused.
-- A container keeps its slots if every window of its new gap from SLOT on has one, however long it
-  has already waited. That isn't an admission, so the room that a departure made is still there.
+- A container keeps its slots if every window of its new gap from SLOT on has one, and one of them
+  is in time for rule 18. That isn't an admission, so the room that a departure made is still there.
+- Rule 18 leaves out all of the slot's earlier `gap` lines together. So after gaps of 10, 200 and 20
+  in one slot, the visit is due as it would be after 20 alone, and not as after 10 and 20.
 - A longer gap never brings a visit forward. If it follows a shorter one with no visit in between,
   the visit is due at the later of the two: as it was, or the new gap after the last visit.
 - A container that has to give up its slots gets just what it would by leaving and arriving, if
-  that's a refusal or has a visit in time for rule 17. Otherwise it goes through an arrival's steps
-  again, with that visit due. The slots of a container that has left only count if they're in time.
+  that's a refusal or has a visit in time for rules 17 and 18. Otherwise it goes through an arrival's
+  steps again, with that visit due. The slots of a container that has left only count if they're in
+  time.
 - A short gap that arrives in a long rotation keeps its many slots, since moving nobody matters more.
 - A rotation needn't spread its visits out.
 - The starting tasks are admitted or refused together. If they're refused, no change is looked at,

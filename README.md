@@ -92,8 +92,9 @@ With `a 4` and `b 8` in the yard, `at 1 gap b 4` and `at 3 gap b 9` print:
     slot 1: b (gap 4) changed, in spare slots: every 4 from slot 4
     slot 3: b (gap 9) changed, in the same slots
 
-1. If its slots serve the new gap from SLOT on, the task keeps them, and nobody moves. That's always
-   so for a gap that's as long or longer. Later changes are judged with the new gap.
+1. If its slots serve the new gap from SLOT on, and have the visit that's due, the task keeps them,
+   and nobody moves. That's always so for a gap that's as long or longer. Later changes are judged
+   with the new gap.
 2. Otherwise its slots are freed, and it's placed as a newcomer would be, last in the table. That
    counts as an admission.
 3. If it's refused, the reason and the exit code are an arrival's, and the task stays in the yard with
@@ -103,6 +104,11 @@ With `a 4` and `b 8` in the yard, `at 1 gap b 4` and `at 3 gap b 9` print:
 SLOT, but the visit that was due under the old gap stays due. If a newcomer's first visit would be too
 late for that, the task is placed again with that deadline, which may move others or be refused. A
 longer gap is counted from the last visit, and never brings a visit forward.
+
+**A gap that's replaced in the same slot gains no time.** The next visit is also due no later than it
+would be without that slot's earlier `gap` lines for the task. So with `a 8`, `at 7 break 7 13` is
+impossible, even after `at 7 gap a 80` and `at 7 gap a 8`. Each line is still judged in turn: if the
+break comes between those two, it's granted, the correction is impossible, and the gap stays 80.
 
 A change in the same slots costs about as much as a departure. Otherwise it costs about half as much
 again as leaving and arriving, and if the task is placed again, the planner has the whole effort again.
@@ -178,11 +184,13 @@ a yard of three tasks that runs out of memory. Their longer arguments are in src
   exactly when they have no visit. Then nobody moves, and the lead-in grows no further than its end.
   If it's refused, nothing changes. **A cancellation** moves nobody, and doesn't shorten the lead-in.
 - **A change of gap** drops no task, and changes no other gap and no earlier slot. If it's refused,
-  nothing changes. If the task's slots serve the new gap, it keeps them and nobody moves. That's
-  always so for a gap that's as long or longer. If it takes spare slots, nobody else moves. Within
-  the limit of 1,000,000 slots, it isn't refused if the spare slots and its own would do.
+  nothing changes. If the task's slots serve the new gap and have the visit that's due, it keeps them
+  and nobody moves. That's always so for a gap that's as long or longer. If it takes spare slots,
+  nobody else moves. Within the limit of 1,000,000 slots, it isn't refused if the spare slots and its
+  own would do.
 - **A change of gap doesn't restart a wait.** After a shorter gap, the visit that was due stays due.
-  A longer gap is counted from the last visit, and never brings a visit forward.
+  A longer gap is counted from the last visit, and never brings a visit forward. However many changes
+  a task's gap has in one slot, its visit is due no later than after the last one alone.
 - **A departure** takes the task out and makes its later slots spare, and changes no other slot.
   Only tasks that are in the yard are visited.
 - **"Impossible" is true.** From the waits as they stand in that slot, every order of visits that

@@ -27,7 +27,11 @@ pub data Task {
   waiting_since: Slot = 0,
   gap_since: Slot = 0,
   carried_since: Slot = 0,
+  last_changes: GapChanges? = none,
 }
+
+// A slot in which a task's gap was changed, and the deadline that the first of those changes found.
+pub data GapChanges { slot: Slot, deadline: Slot } where slot < deadline
 
 // The first slot in which a visit would come too late.
 pub fn Task.deadline(self) -> Slot { @waiting_since + @gap }
@@ -37,6 +41,24 @@ pub fn Task.unvisited_since(self) -> Slot {
   if @waiting_since == @gap_since { @carried_since } else { @waiting_since }
 }
 
+// The deadline that it had before any change of its gap in the slot `now`.
+pub fn Task.deadline_before_changes(self, now: ChangeSlot) -> Slot {
+  proved require @waiting_since <= now
+
+  if @last_changes is some(changes) and changes.slot == now {
+    changes.deadline
+  } else {
+    @deadline()
+  }
+}
+
+// Whether the changes of its gap in the slot `now` have made its deadline later.
+pub spec fn Task.was_put_off(self, now: ChangeSlot) -> Bool {
+  @last_changes is some(changes)
+    and changes.slot == now
+    and changes.deadline < @waiting_since + @gap
+}
+
 // The same task, in the same wait, with another gap from the slot `now` on.
 pub fn Task.with_gap(self, now: ChangeSlot, gap: Gap) -> Task {
   proved require @unvisited_since() <= @waiting_since <= now < @waiting_since + @gap
@@ -44,9 +66,14 @@ pub fn Task.with_gap(self, now: ChangeSlot, gap: Gap) -> Task {
   claim result.unvisited_since() == @unvisited_since()
   claim @unvisited_since() <= result.gap_since
     and result.gap_since == result.waiting_since <= now < result.deadline()
+  claim result.deadline_before_changes(now) == @deadline_before_changes(now)
 
-  // A shorter gap is counted from now, but the visit that was due stays due.
-  claim if gap <= @gap { result.deadline() == min(@deadline(), now + gap) }
+  // A shorter gap is counted from now, but the visit that was due stays due. So does the one that
+  // was due before this slot's changes, unless the gap allows longer since the latest visit.
+  claim if gap < @gap {
+    earlier = max(@deadline_before_changes(now), @unvisited_since() + gap)
+    result.deadline() == min(min(@deadline(), now + gap), earlier)
+  }
 
   // A longer one is counted from the latest visit, but brings no visit forward.
   claim if gap >= @gap {
@@ -54,8 +81,27 @@ pub fn Task.with_gap(self, now: ChangeSlot, gap: Gap) -> Task {
   }
 
   carried_since = @unvisited_since()
-  gap_since = (@deadline() - gap).clamp(carried_since, now)
-  Task { ..self, gap, waiting_since: gap_since, gap_since, carried_since }
+  last_changes = GapChanges { slot: now, deadline: @deadline_before_changes(now) }
+  deadline = if gap < @gap { min(@deadline(), last_changes.deadline) } else { @deadline() }
+  gap_since = (deadline - gap).clamp(carried_since, now)
+  Task { ..self, gap, waiting_since: gap_since, gap_since, carried_since, last_changes }
+}
+
+// The gaps that are replaced in the slot in which they were set never let a task wait longer. This
+// is only here to be proved.
+pub fn replaced_gaps_gain_no_time(task: Task, now: ChangeSlot, replaced: [Gap], gap: Gap) -> Bool {
+  proved require task.unvisited_since() <= task.waiting_since <= now < task.waiting_since + task.gap
+  proved require task.last_changes?.slot != now
+  claim result
+
+  var changed = task
+  for earlier in replaced {
+    invariant changed.deadline() <= task.with_gap(now, changed.gap).deadline()
+
+    changed = changed.with_gap(now, earlier)
+  }
+
+  changed.with_gap(now, gap).deadline() <= task.with_gap(now, gap).deadline()
 }
 
 // Stands where a check would fail. Each call is proved to be out of reach.

@@ -337,9 +337,13 @@ pub fn Yard.change_gap(
     is_always_served(@past, @schedule.timeline, before.tasks[index])
   }
 
-  // It keeps its slots if they serve the new gap from now on, as they do any that's as long.
-  claim if found is not none and before.timeline.serves(Task { id, gap, waiting_since: now }) {
+  // It keeps its slots if they serve the new gap from now on, as they do any that's as long. If an
+  // earlier change in this slot put its visit off, they also have to have the one that's now due.
+  claim if found is some(index) and before.timeline.serves(Task { id, gap, waiting_since: now }) {
+    changed = standing[index].with_gap(now, gap)
     result is :same_slots
+      or (standing[index].was_put_off(now)
+        and not before.timeline.serves_window(changed, changed.waiting_since))
   }
 
   claim every task in before.tasks {
@@ -364,7 +368,10 @@ pub fn Yard.change_gap(
   // at.
   claim if found is some(index) and result is :placed(:refused(_)) {
     if before.without_task(now, index) returns emptier {
-      emptier.span_from(now) > 1_000_000 or not emptier.spare_slots_serve(old @breaks, now, gap)
+      changed = standing[index].with_gap(now, gap)
+      waited = if standing[index].was_put_off(now) { now - changed.waiting_since } else { 0 }
+      emptier.span_from(now) > 1_000_000
+        or not emptier.spare_slots_suit(old @breaks, now, gap, waited)
     }
   }
 

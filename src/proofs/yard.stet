@@ -101,16 +101,23 @@ proof fn handed_wait_is_true(yard: Yard, index: Int, task: Task, now: Slot) {
   claim has_true_wait(yard.past, yard.schedule.timeline, task, now)
 }
 
-// Slots that serve a changed gap from now on also have the visit that was due.
+// Slots that serve a changed gap from now on also have the visit that was due. Only one that's due
+// earlier still can be missing.
 proof fn same_slots_are_in_time(current: Timeline, task: Task, changed: Task, now: Slot) {
   require current.serves(task), changed.id == task.id, task.waiting_since <= now
-  require every slot in task.waiting_since..now { current.owner(slot) != task.id }
-  require changed.waiting_since + changed.gap
-    >= min(task.waiting_since + task.gap, now + changed.gap)
+  require every slot in min(task.waiting_since, changed.waiting_since)..now {
+    current.owner(slot) != task.id
+  }
 
   spec fresh = Task { id: task.id, gap: changed.gap, waiting_since: now }
+  spec is_no_earlier =
+    changed.waiting_since + changed.gap >= min(task.waiting_since + task.gap, now + changed.gap)
   claim if changed.gap >= task.gap { current.serves(fresh) }
-  claim if current.serves(fresh) { current.serves(changed) }
+  claim if current.serves(fresh) {
+    if is_no_earlier or current.serves_window(changed, changed.waiting_since) {
+      current.serves(changed)
+    }
+  }
 
   prove current.serves_window(task, task.waiting_since)
 }
