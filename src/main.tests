@@ -1081,6 +1081,62 @@ test "a gap is changed at the largest gaps and slots without counting up to them
   })
 }
 
+test "a visit far into a long rotation takes no more memory than one at its start" with scenarios {
+  with_tool(() => {
+    input = """
+      a 100000000000000000
+      b 200000000000000000
+      at 0 arrive c 400000000000000000
+      at 350000000000000000 gap b 100000000000000000
+      """
+
+    expect run_command("plan", input: input) == printed(0, """
+      slot 0: 2 tasks admitted, by rounding gaps down to 100000000000000000, 200000000000000000, 400000000000000000, ...
+        rotation from slot 0: 199999999999999997 of every 200000000000000000 slots spare
+        task                 gap               every  from slots
+        a     100000000000000000  100000000000000000  1
+        b     200000000000000000  200000000000000000  0
+        -                         100000000000000000  2-99999999999999999
+        -                         200000000000000000  100000000000000000
+      slot 0: c (gap 400000000000000000) admitted, in spare slots: every 400000000000000000 from slot 100000000000000000
+      slot 350000000000000000: b (gap 100000000000000000) changed, in spare slots: every 100000000000000000 from slot 350000000000000000
+      in the end: 3 tasks
+        rotation from slot 350000000000000000: 399999999999999991 of every 400000000000000000 slots spare
+        task                 gap               every  from slots
+        a     100000000000000000  100000000000000000  400000000000000001
+        c     400000000000000000  400000000000000000  500000000000000000
+        b     100000000000000000  100000000000000000  350000000000000000
+        -                         100000000000000000  350000000000000001-399999999999999999 400000000000000002-449999999999999999
+        -                         200000000000000000  400000000000000000
+        -                         400000000000000000  700000000000000000
+      """)
+  })
+}
+
+test "the spare slots between far-apart visits are listed, and the lowest is taken" with scenarios {
+  with_tool(() => {
+    input =
+      "a 990000\nat 0 break 10 10\nat 0 arrive b 330000\nat 20 arrive d 4000000\nat 20 leave d\n"
+    expect run_command("plan", input: input) == printed(0, """
+      slot 0: 1 task admitted, by rounding gaps down to 990000, 1980000, 3960000, ...
+        rotation from slot 0: 989999 of every 990000 slots spare
+        task     gap   every  from slots
+        a     990000  990000  0
+        -             990000  1-989999
+      slot 0: break 10-10 granted, in spare slots
+      slot 0: b (gap 330000) admitted, in spare slots: once in 9, then every 990000 from slots 330009 660009 990009
+      slot 20: d (gap 4000000) admitted, in spare slots: every 3960000 from slot 990001
+      slot 20: d left, which makes 989996 of every 990000 slots spare
+      in the end: 2 tasks
+        rotation from slot 20: 989996 of every 990000 slots spare
+        task     gap   every  from slots
+        a     990000  990000  990000
+        b     330000  990000  330009 660009 990009
+        -             990000  20-330008 330010-660008 660010-989999 990001-990008 990010-990019
+      """)
+  })
+}
+
 test "damaged input is planned or refused, and never crashes" (position: u16, byte: u8?)
     with scenarios {
   var input = copy sample_yard

@@ -102,3 +102,15 @@ awk 'BEGIN {
 [ "$(grep -c 'admitted, in spare slots: .*every 16384 from slot [0-9]*$' plan)" -eq 1000 ]
 "$PROGRAM" run quiet --slots 100000 > visits
 check_waits quiet 100000 < visits
+
+# Adds the lines $2 to the yard $1 25,000 times. The table stays small, so that takes a fraction of a
+# second. The limit is only there to tell that from minutes.
+expect_quick_changes() {
+  { printf "$1"; awk -v lines="$2" 'BEGIN { for (i = 0; i < 25000; i++) print lines }'; } > changing
+  timeout 20 "$PROGRAM" plan changing > plan || { echo "slow or refused after: $1"; exit 1; }
+  [ "$(grep -c '^slot 20: ' plan)" -eq 50000 ]
+}
+
+# The visits of b are spread over the whole of a long rotation.
+expect_quick_changes 'a 990000\nat 0 break 10 10\nat 0 arrive b 330000\n' \
+  'at 20 arrive d 4000000\nat 20 leave d'
