@@ -37,6 +37,9 @@ pub fn Rotation.new(origin: Slot, lane_count: Gap, beats: [Beat]) -> Rotation {
 
   claim result.origin == origin and result.lane_count == lane_count
 
+  // Its size depends on how many beats there are, and not on their periods or where they fall.
+  claim result.nodes.size <= 128 * beats.size
+
   // It has every beat, and no other visit.
   claim every beat in beats { result.recurs(beat.task, beat.first, beat.period) }
   claim every slot: Int {

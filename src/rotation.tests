@@ -1,3 +1,5 @@
+import random
+
 fn visits(rotation: Rotation, count: Int) -> Text {
   List
     .filled_by(count, i => rotation.visit_at(rotation.origin + i))
@@ -68,4 +70,27 @@ test "the spare runs cover each spare slot once, and no other" (
     covering = runs.count(run => (slot - run.first).floor_mod(run.period) < run.count)
     expect covering == Int(rotation.visit_at(slot) is none)
   }
+}
+
+// Each change builds the rotation again, and an arrival reads all of its spare runs.
+test "however many lanes there are, and wherever the beats fall, there's little to store or list" (
+  seed: u64,
+) {
+  var rng = random.new(seed), beats = List<Beat>()
+  lane_count = each(1000, 100_000, task.max_number / 8)
+  for id in 0..rng.below(20) {
+    period = lane_count << rng.below(4)
+    beat = Beat { task: u32(id), first: rng.below(period), period }
+    if beats.all(other => (other.first - beat.first) % lane_count != 0) { beats.push(beat) }
+  }
+
+  rotation = Rotation.new(0, lane_count, beats)
+  runs = rotation.spare_runs(rng.below(task.max_number))
+  expect rotation.nodes.size + runs.size <= 2 + 30 * beats.size
+
+  // Nothing is left out for that.
+  length = 8 * lane_count
+  expect beats.all(beat => rotation.visit_at(beat.first + length) == beat.task)
+  expect runs.sum(run => run.count * (length / run.period))
+    == length - beats.sum(beat => length / beat.period)
 }
