@@ -32,6 +32,8 @@ None.
 18. A gap that's replaced in the slot in which it was set never lets a container wait longer. After a
     change of gap, the next visit is due no later than it would be without that slot's earlier `gap`
     lines for the container.
+19. What it costs to keep a rotation through later changes depends on the entries in its table and
+    lead-in, and not on how large the gaps are or where the visits fall.
 
 ## Other rules
 - A set that needs no more than all the slots, such as gaps of 2, 3 and 100, is called impossible

@@ -73,8 +73,8 @@ next. Beside 100 gaps of 100000, a gap of 100 is impossible in slot 100000 and a
 | 2 | The input or the command line is wrong, and nothing was planned |
 | 3 | Something was refused as undecided, and nothing for the reasons under 1 |
 
-The dispatcher has three counters (slot, lane and round), and reads a table that grows with the
-tasks and not with a doubling rotation's length. On one core, `run` prints about 100 million slots a
+The dispatcher has four counters, and reads a table that grows with the tasks' listed slots, and not
+with the rotation's length or where they fall in it. On one core, `run` prints about 100 million slots a
 second for 1,000 tasks, and `plan` takes a second for a million tasks. Each arrival or departure
 checks the whole yard again, which takes about a millisecond for 10,000 tasks, so 20,000 arrivals
 into an empty yard take half a minute. Planning and changes can be ten times slower when the gaps
@@ -159,8 +159,8 @@ through steps 2 to 4. Cancelling moves nobody.
 
 ## What's proved, checked and tested
 The proofs begin with the tasks and changes as they were read. They take the standard library on
-trust. They don't show that the program finishes, or how much time or memory it needs: REVIEWS.md has
-a yard of three tasks that runs out of memory. Their longer arguments are in src/proofs/.
+trust. They don't show that the program finishes, or how much time it needs, and of its memory they
+only bound a rotation's size. Their longer arguments are in src/proofs/.
 
 **Proved**
 - **Every gap is kept.** A task in the yard has a visit in every window of its gap from its arrival,
@@ -207,6 +207,8 @@ a yard of three tasks that runs out of memory. Their longer arguments are in src
 - **`run` only crashes for lack of room.** Once its input is read, it doesn't panic, unless memory or
   the stack runs out, or a rotation's table passes 4 billion entries. That also holds for the
   planning in `plan`, but not for its report. Every plan passes the check below.
+- **A rotation stays small.** It's stored in at most 128 nodes for each slot that the tasks' rows list,
+  however large the gaps are and wherever those slots fall.
 - **The data behind the printed table** has just the visits that are dispatched, and calls no slot
   spare that has a visit. Printing it is only tested.
 

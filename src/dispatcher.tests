@@ -22,3 +22,20 @@ test "it can take up a rotation that's already running" {
   timeline = Timeline { start: 600_000_000_014, lead_in: [], rotation: rotation() }
   expect visits(timeline, 7) == [2, none, 1, none, none, 1, 2]
 }
+
+test "it finds visits that are far apart, from whichever slot it starts in" {
+  sparse = Rotation.new(0, 100, [
+    Beat { task: 1, first: 199, period: 200 },
+    Beat { task: 2, first: 2, period: 100 },
+    Beat { task: 3, first: 60, period: 100 },
+  ])
+
+  start = each(0, 2, 3, 59, 60, 61, 99)
+  expect visits(Timeline { start, lead_in: [], rotation: sparse }, 400)
+    == List.filled_by(400, offset => match (start + offset) % 200 {
+      199 => TaskId(1)
+      2 | 102 => TaskId(2)
+      60 | 160 => TaskId(3)
+      else => none
+    })
+}

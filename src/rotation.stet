@@ -7,6 +7,7 @@
 part proofs/spare, proofs/tree
 
 import ./family { divides, in_family, meet }
+import ./lane_index { Lanes }
 import ./task { Gap, Slot, TaskId, max_number }
 
 // A visit to a task in the first slot, and again in each period after it.
@@ -16,18 +17,17 @@ pub data Beat { task: TaskId, first: Slot, period: Gap }
 type Node = spare | visit(TaskId) | split(Distance)
 type Distance = u32 where it >= 1
 
-// Round 0 begins in the slot `origin`. The first used_lanes nodes are the roots of the first lanes,
-// and every later lane is spare.
+// Round 0 begins in the slot `origin`. The first nodes are the roots of the stored lanes, and every
+// other lane is spare.
 pub type Rotation {
   pub readonly origin: Slot,
   pub readonly lane_count: Gap,
-  used_lanes: Size,
+  pub readonly stored: Lanes,
   nodes: List<Node>,
 }
-  claim @used_lanes <= @lane_count
-  claim every lane in 0..@used_lanes { is_subtree(@nodes, lane, @lane_count) }
+  claim @stored.are_below(@lane_count)
+  claim every root in 0..@stored.count() { is_subtree(@nodes, root, @lane_count) }
 
-// Memory is needed for each lane up to the highest that has a beat, so fill the low lanes first.
 pub fn Rotation.new(origin: Slot, lane_count: Gap, beats: [Beat]) -> Rotation {
   proved require every at, beat in beats {
     beat.first >= origin and in_family(lane_count, beat.period) and every other in beats[..at] {
@@ -50,53 +50,42 @@ pub fn Rotation.new(origin: Slot, lane_count: Gap, beats: [Beat]) -> Rotation {
     }
   }
 
-  var used_lanes = 0
-  for at, beat in beats {
-    invariant 0 <= used_lanes <= lane_count
-    invariant every done in beats[..at] { (done.first - origin) % lane_count < used_lanes }
-
-    used_lanes = max(used_lanes, (beat.first - origin) % lane_count + 1)
-  }
-
-  var nodes = List.filled(used_lanes, Node.spare)
+  stored = Lanes(beats.map(beat => (beat.first - origin) % lane_count), lane_count)
+  var nodes = List.filled(stored.count(), Node.spare)
   var shares: ProofOnly<List<Share>> = proof_only(
-    range_list(0, used_lanes).map(lane => Share { first: origin + lane, period: lane_count })
+    range_list(0, stored.count()).map(root => root_share(stored, origin, lane_count, root))
   )
   for at, beat in beats {
-    invariant is_tree(nodes, shares, lane_count)
-      and has_roots(shares, origin, lane_count, used_lanes)
+    invariant is_tree(nodes, shares, lane_count) and has_roots(shares, origin, lane_count, stored)
+    invariant nodes.size <= stored.count() + 118 * at
 
     offset = beat.first - origin
+    root = stored.find(offset % lane_count) else task.ruled_out("a beat's lane isn't stored")
     proof family.family_divides(lane_count, beat.period)
     spec before = nodes
     add_leaf(
       edit nodes,
       edit shares,
-      offset % lane_count,
+      root,
       offset / lane_count,
       beat.period / lane_count,
       beat,
       proof_only(beats[..at]),
       proof_only(lane_count),
     )
-    prove every done in beats[..at] { has_leaf(nodes, origin, lane_count, done) } by {
+    prove every done in beats[..at] { has_leaf(nodes, stored, origin, lane_count, done) } by {
       early = done.first - origin
-      leaf_stays(
-        before,
-        nodes,
-        early % lane_count,
-        done.task,
-        early / lane_count,
-        done.period / lane_count,
-      )
+      if stored.root_of(early % lane_count) is some(its_root) {
+        leaf_stays(before, nodes, its_root, done.task, early / lane_count, done.period / lane_count)
+      }
     }
   }
 
-  prove every lane in 0..used_lanes { is_subtree(nodes, lane, lane_count) } by {
-    each_node_is_a_subtree(nodes, shares, lane_count, lane)
+  prove every root in 0..stored.count() { is_subtree(nodes, root, lane_count) } by {
+    each_node_is_a_subtree(nodes, shares, lane_count, root)
   }
 
-  rotation = Rotation { origin, lane_count, used_lanes, nodes }
+  rotation = Rotation { origin, lane_count, stored, nodes }
   proof has_just_the_beats(rotation, shares, beats)
   rotation
 }
@@ -106,7 +95,7 @@ pub fn Rotation.new(origin: Slot, lane_count: Gap, beats: [Beat]) -> Rotation {
 fn add_leaf(
   edit nodes: List<Node>,
   edit shares: ProofOnly<List<Share>>,
-  lane: Int,
+  root: Int,
   round: Int,
   rounds: Int,
   beat: Beat,
@@ -114,18 +103,21 @@ fn add_leaf(
   base: ProofOnly<Int>,
 ) {
   proved require is_tree(nodes, shares, base) and comes_from(nodes, shares, earlier)
-  proved require 0 <= lane < nodes.size and is_on_the_way(shares[lane], round, rounds, beat)
+  proved require 0 <= root < nodes.size and is_on_the_way(shares[root], round, rounds, beat)
   proved require every other in earlier {
     not meet(other.first, other.period, beat.first, beat.period)
   }
 
   claim is_tree(nodes, shares, base) and comes_from(nodes, shares, earlier + [beat])
   claim has_grown(old nodes, nodes) and (old shares).is_prefix_of(shares)
-  claim leaf_recurs(nodes, lane, beat.task, round, rounds)
+  claim leaf_recurs(nodes, root, beat.task, round, rounds)
+  claim nodes.size <= old nodes.size + 118
 
-  var at = lane, bits = round, left = rounds
+  proof few_halvings(rounds)
+  var at = root, bits = round, left = rounds
   while left > 1 {
     invariant is_tree(nodes, shares, base) and comes_from(nodes, shares, earlier + [beat])
+    invariant nodes.size + 2 * halvings(left) <= old nodes.size + 118
     invariant every later in at..nodes.size {
       nodes[later] is :spare or is_explained(nodes[later], shares[later], earlier)
     }
@@ -141,11 +133,11 @@ fn add_leaf(
       nodes[at] = :split(distance_of(nodes.size - at))
       nodes.grow_by(2, :spare)
       shares = proof_only(shares + [share.half(0), share.half(1)])
-      proof way_stays(before, nodes, lane, round, rounds, at, bits, left)
+      proof way_stays(before, nodes, root, round, rounds, at, bits, left)
     }
 
     :split(distance) = nodes[at] else task.ruled_out("two beats meet")
-    proof way_goes_on(nodes, lane, round, rounds, at, bits, left)
+    proof way_goes_on(nodes, root, round, rounds, at, bits, left)
     (at, bits, left) = (at + Int(distance) + bits % 2, bits / 2, left / 2)
   }
 
@@ -158,8 +150,8 @@ fn add_leaf(
   nodes[at] = :visit(beat.task)
   proof {
     family.multiple(beat.period, bits)
-    way_stays(before, nodes, lane, round, rounds, at, bits, left)
-    way_ends_in_leaf(nodes, lane, round, rounds, at, bits, left, beat.task)
+    way_stays(before, nodes, root, round, rounds, at, bits, left)
+    way_ends_in_leaf(nodes, root, round, rounds, at, bits, left, beat.task)
   }
 }
 
@@ -173,8 +165,8 @@ fn distance_of(count: Int) -> Distance {
 // The task that a slot belongs to, or none if it's spare. This is what a rotation means.
 pub spec fn Rotation.owner(self, slot: Int) -> TaskId? {
   offset = slot - @origin
-  if offset < 0 or offset % @lane_count >= @used_lanes { return none }
-  leaf_owner(@nodes, offset % @lane_count, offset / @lane_count)
+  if offset < 0 { return none }
+  leaf_owner(@nodes, try @stored.root_of(offset % @lane_count), offset / @lane_count)
 }
 
 spec fn leaf_owner(nodes: [Node], at: Int, round: Int) -> TaskId? {
@@ -192,20 +184,20 @@ pub fn Rotation.visit_at(self, slot: Slot) -> TaskId? {
   require slot >= @origin
   claim result == @owner(slot)
 
-  @visit_in((slot - @origin) % @lane_count, (slot - @origin) / @lane_count)
+  @visit_in(try @stored.find((slot - @origin) % @lane_count), (slot - @origin) / @lane_count)
 }
 
-// Like visit_at, but it needs no division, for a caller that counts lanes and rounds itself.
-pub inline fn Rotation.visit_in(self, lane: Int, round: Int) -> TaskId? {
-  require 0 <= lane < @lane_count, round >= 0
-  claim result == @owner(@origin + round * @lane_count + lane)
+// Like visit_at, but it needs no division and no search, for a caller that counts the stored lanes
+// and the rounds itself.
+pub inline fn Rotation.visit_in(self, root: Int, round: Int) -> TaskId? {
+  proved require 0 <= root < @stored.count() and round >= 0
+  claim result == @owner(@origin + round * @lane_count + @stored.lane_of(root))
 
-  if lane >= @used_lanes { return none }
-  var at = lane, bits = round
+  var at = root, bits = round
   spec var period: Int = @lane_count
   loop {
     invariant is_subtree(@nodes, at, period)
-    invariant bits >= 0 and leaf_owner(@nodes, at, bits) == leaf_owner(@nodes, lane, round)
+    invariant bits >= 0 and leaf_owner(@nodes, at, bits) == leaf_owner(@nodes, root, round)
 
     match @nodes[at] {
       :spare => return none
@@ -259,25 +251,36 @@ pub fn Rotation.spare_runs(self, from: Slot) -> List<SpareRun> {
   proved require @origin <= from <= 2 * max_number
   claim every run in result { @leaves_spare(run, from) }
 
-  var runs = List<SpareRun>()
-  for lane in 0..@used_lanes {
-    @add_spare_leaves(lane, @origin + lane, @lane_count, from, edit runs)
+  var runs = List<SpareRun>(), unlisted = 0
+  for root in 0..@stored.count() {
+    invariant unlisted == if root == 0 { 0 } else { @stored.lane_of(root - 1) + 1 }
+
+    lane = @stored.lane_of(root)
+    if unlisted < lane { @add_spare_lanes(unlisted, lane, from, edit runs) }
+    @add_spare_leaves(root, @origin + lane, @lane_count, from, edit runs)
+    unlisted = lane + 1
   }
 
-  unused = @lane_count - @used_lanes
-  if unused > 0 {
-    // If `from` falls among the unused lanes, the later ones come up before the earlier ones.
-    first = next_repeat(@origin + @used_lanes, @lane_count, from)
-    count = min(unused, from + @lane_count - first)
-    proof unused_lanes_are_spare(self, first, count, 0)
-    runs.push(SpareRun { first, count, period: @lane_count })
-    if count < unused {
-      proof unused_lanes_are_spare(self, from, unused - count, count)
-      runs.push(SpareRun { first: from, count: unused - count, period: @lane_count })
-    }
-  }
-
+  if unlisted < @lane_count { @add_spare_lanes(unlisted, @lane_count, from, edit runs) }
   runs
+}
+
+// Adds the lanes from `lowest` until just before `until`, none of which is stored.
+fn Rotation.add_spare_lanes(self, lowest: Int, until: Int, from: Slot, edit runs: List<SpareRun>) {
+  proved require @origin <= from <= 2 * max_number and 0 <= lowest < until <= @lane_count
+  proved require every lane in lowest..until { @stored.root_of(lane) is none }
+  proved require every run in runs { @leaves_spare(run, from) }
+  claim every run in runs { @leaves_spare(run, from) }
+
+  // If `from` falls among these lanes, the later ones come up before the earlier ones.
+  first = next_repeat(@origin + lowest, @lane_count, from)
+  count = min(until - lowest, from + @lane_count - first)
+  proof unused_lanes_are_spare(self, first, count, lowest)
+  runs.push(SpareRun { first, count, period: @lane_count })
+  if lowest + count < until {
+    proof unused_lanes_are_spare(self, from, until - lowest - count, lowest + count)
+    runs.push(SpareRun { first: from, count: until - lowest - count, period: @lane_count })
+  }
 }
 
 fn Rotation.add_spare_leaves(
@@ -314,8 +317,9 @@ pub fn Rotation.has_beat(self, task: TaskId, slot: Slot, period: Gap) -> Bool {
   claim result == @recurs(task, slot, period)
 
   offset = slot - @origin
-  if offset < 0 or offset % @lane_count >= @used_lanes or period % @lane_count != 0 { return false }
-  var at = offset % @lane_count, round = offset / @lane_count, rounds = period / @lane_count
+  if offset < 0 or period % @lane_count != 0 { return false }
+  root = @stored.find(offset % @lane_count) else return false
+  var at = root, round = offset / @lane_count, rounds = period / @lane_count
   spec var node_period: Int = @lane_count
   loop {
     invariant round >= 0 and is_subtree(@nodes, at, node_period)
@@ -335,9 +339,9 @@ pub fn Rotation.has_beat(self, task: TaskId, slot: Slot, period: Gap) -> Bool {
 pub spec fn Rotation.recurs(self, task: TaskId, slot: Int, period: Int) -> Bool {
   offset = slot - @origin
   offset >= 0
-    and offset % @lane_count < @used_lanes
     and period % @lane_count == 0
-    and leaf_recurs(@nodes, offset % @lane_count, task, offset / @lane_count, period / @lane_count)
+    and @stored.root_of(offset % @lane_count) is some(root)
+    and leaf_recurs(@nodes, root, task, offset / @lane_count, period / @lane_count)
 }
 
 spec fn leaf_recurs(nodes: [Node], at: Int, task: TaskId, round: Int, rounds: Int) -> Bool {
@@ -358,8 +362,10 @@ pub proof fn beat_goes_on(rotation: Rotation, task: TaskId, slot: Int, period: I
   claim rotation.owner(slot) == task and rotation.recurs(task, slot + period, period)
 
   offset = slot - rotation.origin
-  lanes = rotation.lane_count
-  leaf_goes_on(rotation.nodes, offset % lanes, task, offset / lanes, period / lanes)
+  lane_count = rotation.lane_count
+  if rotation.stored.root_of(offset % lane_count) is some(root) {
+    leaf_goes_on(rotation.nodes, root, task, offset / lane_count, period / lane_count)
+  }
 }
 
 proof fn leaf_goes_on(nodes: [Node], at: Int, task: TaskId, round: Int, rounds: Int) {

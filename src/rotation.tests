@@ -94,3 +94,17 @@ test "however many lanes there are, and wherever the beats fall, there's little 
   expect runs.sum(run => run.count * (length / run.period))
     == length - beats.sum(beat => length / beat.period)
 }
+
+// An arrival takes the first that will do, so the order decides its slot.
+test "spare lanes are listed lowest first, whether or not they're stored" (
+  from: u16,
+  drawn: List<u8>,
+) {
+  used = Set.of(drawn.first_items(12).map(lane => Int(lane))).keys()
+  rotation = Rotation.new(0, 256, used.map(first => Beat { task: 0, first, period: 256 }))
+  listed = rotation.spare_runs(from).flat_map(run => {
+    List.filled_by(run.count, offset => (run.first + offset) % 256)
+  })
+
+  expect listed == List.filled_by(256, lane => lane).filter(lane => not used.has(lane))
+}

@@ -38,22 +38,23 @@ proof fn spare_leaf_is_spare(rotation: Rotation, at: Int, first: Int, period: In
   }
 }
 
-// `from` is in the lane that comes `skipped` after the last used one.
-proof fn unused_lanes_are_spare(rotation: Rotation, from: Int, count: Int, skipped: Int) {
+// `from` is in the lane `lowest`.
+proof fn unused_lanes_are_spare(rotation: Rotation, from: Int, count: Int, lowest: Int) {
   spec lanes = rotation.lane_count
 
-  require skipped >= 0, rotation.used_lanes + skipped + count <= lanes
-  require divides(lanes, from - rotation.origin - rotation.used_lanes - skipped)
+  require lowest >= 0, lowest + count <= lanes, divides(lanes, from - rotation.origin - lowest)
+  require every lane in lowest..lowest + count { rotation.stored.root_of(lane) is none }
 
   claim every first in from..from + count { rotation.is_always_spare(first, lanes) } by {
-    unused_lane_is_spare(rotation, first, rotation.used_lanes + skipped + first - from)
+    unused_lane_is_spare(rotation, first, lowest + first - from)
   }
 }
 
 proof fn unused_lane_is_spare(rotation: Rotation, first: Int, lane: Int) {
   spec lanes = rotation.lane_count
 
-  require rotation.used_lanes <= lane < lanes, divides(lanes, first - rotation.origin - lane)
+  require 0 <= lane < lanes, divides(lanes, first - rotation.origin - lane)
+  require rotation.stored.root_of(lane) is none
 
   claim rotation.is_always_spare(first, lanes)
 

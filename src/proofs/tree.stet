@@ -31,10 +31,29 @@ spec fn is_tree(nodes: [Node], shares: [Share], base: Int) -> Bool {
   }
 }
 
-spec fn has_roots(shares: [Share], origin: Int, lane_count: Int, used_lanes: Int) -> Bool {
-  used_lanes <= min(lane_count, shares.size) and every lane in 0..used_lanes {
-    shares[lane] == Share { first: origin + lane, period: lane_count }
+spec fn root_share(stored: Lanes, origin: Int, lane_count: Int, root: Int) -> Share {
+  require 0 <= root < stored.count()
+
+  Share { first: origin + stored.lane_of(root), period: lane_count }
+}
+
+spec fn has_roots(shares: [Share], origin: Int, lane_count: Int, stored: Lanes) -> Bool {
+  stored.count() <= shares.size and every root in 0..stored.count() {
+    shares[root] == root_share(stored, origin, lane_count, root)
   }
+}
+
+// How deep the leaf lies for a beat that comes up once in this many rounds.
+spec fn halvings(rounds: Int) -> Int {
+  claim result >= 0
+  decreases rounds
+
+  if rounds <= 1 { 0 } else { 1 + halvings(rounds / 2) }
+}
+
+proof fn few_halvings(rounds: Int) {
+  require rounds <= max_number
+  claim halvings(rounds) <= 59 by { unfold halvings(rounds) 60 }
 }
 
 proof fn each_node_is_a_subtree(nodes: [Node], shares: [Share], base: Int, at: Int) {
@@ -64,9 +83,10 @@ spec fn comes_from(nodes: [Node], shares: [Share], beats: [Beat]) -> Bool {
     and every at, node in nodes { node is :spare or is_explained(node, shares[at], beats) }
 }
 
-spec fn has_leaf(nodes: [Node], origin: Int, lane_count: Gap, beat: Beat) -> Bool {
+spec fn has_leaf(nodes: [Node], stored: Lanes, origin: Int, lane_count: Gap, beat: Beat) -> Bool {
   offset = beat.first - origin
-  leaf_recurs(nodes, offset % lane_count, beat.task, offset / lane_count, beat.period / lane_count)
+  root = stored.root_of(offset % lane_count) else return false
+  leaf_recurs(nodes, root, beat.task, offset / lane_count, beat.period / lane_count)
 }
 
 // Only spare nodes have changed.
@@ -241,14 +261,12 @@ proof fn leaf_is_a_beat(
 proof fn has_just_the_beats(rotation: Rotation, shares: [Share], beats: [Beat]) {
   spec (origin, lanes) = (rotation.origin, rotation.lane_count)
 
-  require is_tree(rotation.nodes, shares, lanes),
-    has_roots(shares, origin, lanes, rotation.used_lanes)
+  require is_tree(rotation.nodes, shares, lanes), has_roots(shares, origin, lanes, rotation.stored)
   require comes_from(rotation.nodes, shares, beats)
   require every beat in beats {
     beat.first >= origin
-      and (beat.first - origin) % lanes < rotation.used_lanes
       and in_family(lanes, beat.period)
-      and has_leaf(rotation.nodes, origin, lanes, beat)
+      and has_leaf(rotation.nodes, rotation.stored, origin, lanes, beat)
   }
 
   claim every beat in beats { rotation.recurs(beat.task, beat.first, beat.period) } by {
@@ -263,6 +281,8 @@ proof fn has_just_the_beats(rotation: Rotation, shares: [Share], beats: [Beat]) 
     }
   } by {
     offset = slot - origin
-    leaf_is_a_beat(rotation.nodes, shares, lanes, beats, offset % lanes, offset / lanes, slot)
+    if rotation.stored.root_of(offset % lanes) is some(root) {
+      leaf_is_a_beat(rotation.nodes, shares, lanes, beats, root, offset / lanes, slot)
+    }
   }
 }
