@@ -114,3 +114,7 @@ expect_quick_changes() {
 # The visits of b are spread over the whole of a long rotation.
 expect_quick_changes 'a 990000\nat 0 break 10 10\nat 0 arrive b 330000\n' \
   'at 20 arrive d 4000000\nat 20 leave d'
+
+# Here b had 330,000 slots, but it has left, and the table has just one.
+expect_quick_changes 'a 990000\nat 0 break 10 10\nat 0 arrive b 3\nat 15 leave b\n' \
+  'at 20 gap a 990001\nat 20 gap a 990000'
