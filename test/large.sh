@@ -103,18 +103,25 @@ awk 'BEGIN {
 "$PROGRAM" run quiet --slots 100000 > visits
 check_waits quiet 100000 < visits
 
-# Adds the lines $2 to the yard $1 25,000 times. The table stays small, so that takes a fraction of a
-# second. The limit is only there to tell that from minutes.
+# Makes the changes $2 to the yard $1 25,000 times, and expects the exit code $3. The table stays
+# small, so that takes a fraction of a second. The limit is only there to tell that from minutes.
 expect_quick_changes() {
   { printf "$1"; awk -v lines="$2" 'BEGIN { for (i = 0; i < 25000; i++) print lines }'; } > changing
-  timeout 20 "$PROGRAM" plan changing > plan || { echo "slow or refused after: $1"; exit 1; }
+  code=0
+  timeout 10 "$PROGRAM" plan changing > plan || code=$?
+  [ "$code" -eq "$3" ] || { printf 'exit code %s for %s after %s\n' "$code" "$2" "$1"; exit 1; }
   [ "$(grep -c '^slot 20: ' plan)" -eq 50000 ]
 }
 
-# The visits of b are spread over the whole of a long rotation.
-expect_quick_changes 'a 990000\nat 0 break 10 10\nat 0 arrive b 330000\n' \
-  'at 20 arrive d 4000000\nat 20 leave d'
-
-# Here b had 330,000 slots, but it has left, and the table has just one.
-expect_quick_changes 'a 990000\nat 0 break 10 10\nat 0 arrive b 3\nat 15 leave b\n' \
-  'at 20 gap a 990001\nat 20 gap a 990000'
+# However a yard came by its small table, no kind of change is slow. Here b's visits are spread over
+# a long rotation, or b had 330,000 slots and has left, or it has been given a shorter gap.
+for yard in \
+  'a 990000\nat 0 break 10 10\nat 0 arrive b 330000\n' \
+  'a 990000\nat 0 break 10 10\nat 0 arrive b 3\nat 15 leave b\n' \
+  'a 990000\nb 990000\nat 0 break 10 10\nat 0 gap b 500000\n'
+do
+  expect_quick_changes "$yard" 'at 20 arrive d 4000000\nat 20 leave d' 0
+  expect_quick_changes "$yard" 'at 20 gap a 990001\nat 20 gap a 990000' 0
+  expect_quick_changes "$yard" 'at 20 break 30 30\nat 20 cancel 30 30' 0
+  expect_quick_changes "c 990000\n$yard" 'at 20 arrive d 1\nat 20 gap c 1' 1
+done
