@@ -302,6 +302,17 @@ pub spec fn Schedule.has_room_for(self, route: Route, now: Slot, gap: Gap) -> Bo
     and every slot: Int { not route.has(slot) or @timeline.owner(slot) is none }
 }
 
+// The same from its own start on, of a route that may list slots which have gone by.
+pub spec fn Schedule.still_has_room_for(self, route: Route, gap: Gap) -> Bool {
+  first = route.visits.first() else return false
+  rotation_start = @timeline.start + @timeline.lead_in.size
+  route.is_orderly(0, min(first, rotation_start))
+    and (@timeline.lead_in.is_empty() or first >= rotation_start)
+    and route.suits(Task { id: 0, gap, waiting_since: @timeline.start })
+    and in_family(@timeline.rotation.lane_count, route.period)
+    and every slot: Int { not route.has(slot) or @timeline.owner(slot) is none }
+}
+
 // The schedule from `now` on, with one more task in a route that was spare.
 pub fn Schedule.with_task(self, now: ChangeSlot, task: Task, route: Route) -> Schedule {
   proved require now >= @timeline.start and task.waiting_since <= now and route.suits(task)

@@ -11,11 +11,12 @@ import ./timeline { Route, are_all_needed, keep_pace, needed_visits, rise_betwee
 // The most slots, in a lead-in and a rotation together, that are looked at one by one.
 const longest_scan = 1_000_000
 
-// The slots that a task left behind, which keep its gap or any longer one.
-pub data Vacancy { gap: Gap, route: Route }
+// The slots that a task left behind, which keep its gap or any longer one. There can be very many,
+// so they're shared, and only brought up to date for a newcomer.
+pub data Vacancy { gap: Gap, route: Frozen<Route> }
 
 pub spec fn Vacancy.is_open_in(self, schedule: Schedule, booked: Breaks) -> Bool {
-  schedule.has_room_for(@route, schedule.timeline.start, @gap) and @route.misses(booked)
+  schedule.still_has_room_for(@route.value, @gap) and @route.misses(booked)
 }
 
 // A route for a task that arrives in the slot `now`, with just the spare slots that it needs.

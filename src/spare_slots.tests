@@ -10,6 +10,8 @@ fn nearly_idle(lead_in: Size, length: Gap) -> Schedule {
   Schedule.checked([Task { id: 0, gap: lead_in + length }], plan)
 }
 
+fn vacancy_of(gap: Gap, route: Route) -> Vacancy { Vacancy { gap, route: Frozen.of(route) } }
+
 test "the limit is a million slots, in the rotation and in what's left of the lead-in" {
   expect together(nearly_idle(0, 1_000_000), Breaks(), none, 0, 400_000)?.visits
     == [399_999, 799_999, 999_999]
@@ -37,7 +39,7 @@ test "a lead-in's slots are only taken as they're needed" {
 test "a vacancy serves beyond the limit, for gaps as long as its own, and is trimmed" {
   schedule = nearly_idle(2_000_000, 4)
   route = Route { lead_in: [700_000, 1_400_000], visits: [2_000_001, 2_000_003], period: 4 }
-  vacancy = Vacancy { gap: 700_001, route }
+  vacancy = vacancy_of(700_001, route)
   expect together(schedule, Breaks(), vacancy, 5, 700_000) is none
   expect together(schedule, Breaks(), vacancy, 5, 700_001)
     == Route { ..route, visits: [2_000_003], period: 524_288 }
@@ -47,11 +49,11 @@ test "a vacancy serves beyond the limit, for gaps as long as its own, and is tri
 
 test "a vacancy doesn't make the rotation longer again, for a newcomer with several slots in it" {
   route = Route { lead_in: [2, 5, 8], visits: [11, 13, 16], period: 8 }
-  expect together(nearly_idle(10, 4), Breaks(), Vacancy { gap: 3, route }, 0, 3)?.period == 4
+  expect together(nearly_idle(10, 4), Breaks(), vacancy_of(3, route), 0, 3)?.period == 4
 }
 
 test "a vacancy that's longer than the rotation is passed over by a newcomer with one slot too" {
-  vacancy = Vacancy { gap: 8, route: Route { lead_in: [6], visits: [11], period: 8 } }
+  vacancy = vacancy_of(8, Route { lead_in: [6], visits: [11], period: 8 })
   expect together(nearly_idle(10, 4), Breaks(), vacancy, 0, 8)
     == Route { lead_in: [7], visits: [13], period: 8 }
 }
@@ -72,7 +74,7 @@ test "a wait that has begun brings the first visit forward, and no other" {
 }
 
 test "a vacancy is passed over if its first visit is too late for a wait that has begun" {
-  vacancy = Vacancy { gap: 4, route: Route { visits: [7], period: 4 } }
+  vacancy = vacancy_of(4, Route { visits: [7], period: 4 })
   expect together(nearly_idle(0, 4), Breaks(), vacancy, 5, 4, waited: 1)?.visits == [7]
   expect together(nearly_idle(0, 4), Breaks(), vacancy, 5, 4, waited: 2)?.visits == [6]
 }

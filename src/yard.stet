@@ -289,11 +289,10 @@ fn Yard.free_slots(edit self, now: ChangeSlot, index: Size) {
     if gone.gap <= gap or (old self).has_vacancy_for(gap) { @has_vacancy_for(gap) }
   }
 
-  freed = Vacancy { gap: @schedule.tasks[index].gap, route: @schedule.routes[index] }
-  best = if @vacancy is some(earlier) and earlier.gap < freed.gap { earlier } else { freed }
-  vacancy = Vacancy { gap: best.gap, route: best.route.from(now) }
+  freed = Vacancy { gap: @schedule.tasks[index].gap, route: Frozen.of(@schedule.routes[index]) }
+  vacancy = if @vacancy is some(earlier) and earlier.gap < freed.gap { earlier } else { freed }
   next = @schedule.without_task(now, index)
-  proof vacancy_is_open(@schedule, next, @breaks, index, best, vacancy)
+  proof vacancy_is_open(@schedule, next, @breaks, index, vacancy)
   @change_over(next, @breaks, vacancy)
 }
 
@@ -438,8 +437,7 @@ fn Yard.keep_slots(edit self, now: ChangeSlot, index: Size, changed: Task) -> Bo
 
   var next = @schedule.carried_on(now, now)
   if not next.amend(index, changed) { return false }
-  vacancy = @vacancy_in(next)
-  @change_over(next, @breaks, vacancy)
+  @change_over(next, @breaks, @vacancy)
   true
 }
 
@@ -514,9 +512,7 @@ pub fn Yard.cancel(edit self, now: ChangeSlot, span: Span) -> Bool {
   claim every gap: Gap { @has_vacancy_for(gap) == (old self).has_vacancy_for(gap) }
 
   booked = @breaks.minus(now, span) else return false
-  next = @schedule.carried_on(now, now)
-  vacancy = @vacancy_in(next)
-  @change_over(next, booked, vacancy)
+  @change_over(@schedule.carried_on(now, now), booked, @vacancy)
   true
 }
 
@@ -527,24 +523,6 @@ pub spec fn Yard.has_vacancy_for(self, gap: Int) -> Bool {
 // Whether a task is in the yard, on the terms that it was admitted with or last changed to.
 pub spec fn Yard.holds(self, task: Task) -> Bool {
   any held in @schedule.tasks { held == Task { ..task, waiting_since: held.waiting_since } }
-}
-
-// The room that a departure made, as it stands after a changeover that moves nobody.
-fn Yard.vacancy_in(self, next: Schedule) -> Vacancy? {
-  spec current = @schedule.timeline
-  spec now = next.timeline.start
-  proved require now >= current.start and next.has_shape_of(@schedule)
-  proved require every slot: Slot {
-    if slot >= now { next.timeline.owner(slot) == current.owner(slot) }
-  }
-
-  claim result?.gap == @vacancy?.gap
-  claim if result is some(later) { later.is_open_in(next, @breaks) }
-
-  left = try @vacancy
-  route = left.route.from(next.timeline.start)
-  proof schedule.room_goes_on(@schedule, left.route, left.gap, route, now, left.gap)
-  Vacancy { gap: left.gap, route }
 }
 
 // Every change of schedule goes through here.

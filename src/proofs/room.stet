@@ -97,7 +97,7 @@ pub proof fn room_goes_on(
 ) {
   spec start = schedule.timeline.start
 
-  require schedule.has_room_for(before, start, gap), route.carries_on(before, now)
+  require schedule.still_has_room_for(before, gap), route.carries_on(before, now)
   require now >= start, longer >= gap
 
   claim schedule.has_room_for(route, now, longer)
@@ -107,8 +107,8 @@ pub proof fn room_goes_on(
     route,
     before,
     task,
-    start,
-    start + schedule.timeline.lead_in.size,
+    0,
+    min(before.visits[0], start + schedule.timeline.lead_in.size),
     now,
     longer,
   )

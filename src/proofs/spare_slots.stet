@@ -7,7 +7,7 @@ spec fn is_part_of(route: Route, whole: Route) -> Bool {
     and every slot in route.visits { whole.visits.has(slot) }
 }
 
-proof fn vacancy_serves(
+pub proof fn vacancy_serves(
   within: Schedule,
   booked: Breaks,
   vacancy: Vacancy,
@@ -17,13 +17,13 @@ proof fn vacancy_serves(
 ) {
   require vacancy.is_open_in(within, booked),
     within.spans(booked),
-    route.carries_on(vacancy.route, now)
+    route.carries_on(vacancy.route.value, now)
   require now >= within.timeline.start, gap >= vacancy.gap
   claim within.has_room_for(route, now, gap)
     and route.misses(booked)
     and within.spare_slots_serve(booked, now, gap)
 
-  schedule.room_goes_on(within, vacancy.route, vacancy.gap, route, now, gap)
+  schedule.room_goes_on(within, vacancy.route.value, vacancy.gap, route, now, gap)
   schedule.room_serves(within, booked, route, now, gap)
 }
 

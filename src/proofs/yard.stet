@@ -33,16 +33,14 @@ proof fn vacancy_is_open(
   next: Schedule,
   booked: Breaks,
   index: Int,
-  best: Vacancy,
   vacancy: Vacancy,
 ) {
   spec now = next.timeline.start
 
   require 0 <= index < before.tasks.size, now >= before.timeline.start
-  require best.is_open_in(before, booked)
-    or best == Vacancy { gap: before.tasks[index].gap, route: before.routes[index] }
-  require vacancy.gap == best.gap, vacancy.route.carries_on(best.route, now)
-  require next.has_shape_of(before), best.route.misses(booked)
+  require vacancy.is_open_in(before, booked)
+    or (vacancy.gap == before.tasks[index].gap and vacancy.route.value == before.routes[index])
+  require next.has_shape_of(before), vacancy.route.misses(booked)
   require every slot: Slot {
     if slot >= now {
       visit = before.timeline.owner(slot)
@@ -52,24 +50,9 @@ proof fn vacancy_is_open(
 
   claim vacancy.is_open_in(next, booked)
 
-  (route, gap, start) = (vacancy.route, vacancy.gap, before.timeline.start)
-  task = if best.is_open_in(before, booked) {
-    Task { id: 0, gap, waiting_since: start }
-  } else {
-    before.tasks[index]
-  }
-
-  timeline.carried_route_suits_newcomer(
-    route,
-    best.route,
-    task,
-    start,
-    start + before.timeline.lead_in.size,
-    now,
-    gap,
-  )
-  prove every slot: Int { not route.has(slot) or next.timeline.owner(slot) is none } by {
-    timeline.carried_route_is_the_same(route, best.route, now, slot)
+  prove every slot: Int {
+    not vacancy.route.has(slot) or next.timeline.owner(slot) is none
+  } by {
     if slot >= now { schedule.visited_by_route(before, index, slot) }
   }
 }
@@ -86,7 +69,7 @@ proof fn impossible_has_no_room(yard: Yard, newcomer: Task, now: ChangeSlot) {
     and not (waited == 0 and yard.has_vacancy_for(newcomer.gap))
 
   if yard.vacancy is some(left) and left.gap <= newcomer.gap {
-    schedule.room_serves(current, yard.breaks, left.route, current.timeline.start, left.gap)
+    spare_slots.vacancy_serves(current, yard.breaks, left, left.route.from(now), now, newcomer.gap)
   }
 
   if current.spare_slots_suit(yard.breaks, now, newcomer.gap, waited) {
