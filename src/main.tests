@@ -81,6 +81,23 @@ test "bad input exits with 2, and prints no plan" with scenarios {
   })
 }
 
+test "a byte-order mark where two files were joined isn't part of a name" with scenarios {
+  with_tool(() => {
+    input = "a 4\n\u{feff}b 4\n\u{feff}# the second file\n\u{feff}at 1 leave a\n"
+    expect run_command("run --slots 6", input: input) == dispatched("a b - - - b")
+    expect run_command("plan", input: "a 4\n\u{feff}a 4\nat 1 leave a\n")
+      == CommandResult { exit_code: 2, stderr: "pinwheel: line 2: this name is already listed\n" }
+  })
+}
+
+test "a name with an invisible character is an input error" with scenarios {
+  with_tool(() => {
+    stderr = "pinwheel: line 2: a name can't have an invisible character or a no-break space\n"
+    expect run_command("plan", input: "a 4\na\u{200b} 4\nat 1 leave a\n")
+      == CommandResult { exit_code: 2, stderr }
+  })
+}
+
 test "the error for a line of no known form lists every form" with scenarios {
   with_tool(() => {
     stderr =
