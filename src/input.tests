@@ -113,3 +113,51 @@ test "however its lines end, a file is read in full or else refused" (lines: Wri
 
   expect scenario.tasks.map(task => task.gap) == lines.filter_map(line => line.gap)
 }
+
+// The ticket's list, which is kept apart from the code's.
+const unseen: List<Text> = [
+  "\u{feff}",
+  "\u{a0}",
+  "\u{200b}",
+  "\u{200c}",
+  "\u{200d}",
+  "\u{200e}",
+  "\u{200f}",
+  "\u{2060}",
+]
+
+const every_form: List<Text> = [
+  "ab 4", "cd 5 # note", "at 1 arrive ef 6", "at 2 gap ab 3", "at 3 leave cd", "at 4 break 5 6",
+  "at 4 cancel 5 5", "# note", "",
+]
+
+test "wherever an invisible character falls, it changes nothing or its line is refused" {
+  (index, mark) = (each(0..every_form.size), each(unseen))
+  line = every_form[index]
+  for at in 0..=line.size {
+    for count in 1..=2 {
+      var lines = copy every_form
+      lines[index].insert(at, mark.repeat(count))
+      if line[..at].contains("#") or (at == 0 and count == 1 and mark == "\u{feff}") {
+        expect parse(lines.join("\n")) == parse(every_form.join("\n"))
+      } else {
+        expect fault_in(lines.join("\n"))?.number == index + 1
+      }
+    }
+  }
+}
+
+test "other names are compared byte for byte" {
+  names: List<Text> = [
+    "a",
+    "A",
+    "\u{430}",
+    "\u{e9}",
+    "e\u{301}",
+    "a\u{a1}",
+    "a\u{200a}",
+    "a\u{2010}",
+    "a\u{2061}",
+  ]
+  expect parse(names.map(name => "{name} 100\n").join("")).names == names
+}
