@@ -62,7 +62,8 @@ None.
   the waits at that moment, so another slot may do.
 - A departure or a change of gap of a task that isn't in the yard changes nothing, not even the exit
   code, and brings no final table. If no earlier line has its name, it's an input error.
-- Names are compared byte for byte. One can't be `-`, begin with `#` or have control characters.
+- A name can't be `-`, begin with `#` or have control characters. A comment may have the invisible
+  characters that a name can't.
 - Lines end with LF or CR LF. Any other break inside a line, even in a comment, is an input error.
 - The whole input is read before anything is planned, so a mistake in it gives no output.
 - A changeover tries the doubling families with the most spare slots first: as many as `--effort`

@@ -36,6 +36,11 @@ visits.
 A gap of 3 means that any 3 slots in a row have a visit. Numbers can have up to 18 digits.
 [yard.txt](yard.txt) is a sample with a changeover and a refusal.
 
+One byte-order mark is skipped at the start of any line, so files can be joined. Otherwise a name with
+U+FEFF, U+00A0, U+200B to U+200F or U+2060 is an input error. **Other names are compared byte for
+byte,** so two that look the same can still be different tasks: a Latin and a Cyrillic `a`, an accent
+written in two ways, or an invisible character that isn't in that list.
+
 ## How it decides
 This is with no break ahead. [Breaks](#breaks) says what they change.
 

@@ -54,6 +54,7 @@ pub table Problem | message: Str {
       + "or at SLOT gap NAME GAP, or at SLOT break FIRST LAST, or at SLOT cancel FIRST LAST"
   unknown_break   | "expected at SLOT break FIRST LAST, or at SLOT cancel FIRST LAST"
   bad_name        | "a name can't be - or have control characters"
+  invisible_name  | "a name can't have an invisible character or a no-break space"
   bad_gap         | "a gap must be a whole number from 1 up, with at most 18 digits"
   bad_slot        | "a slot must be a whole number from 0 up, with at most 18 digits"
   repeated_name   | "this name is already listed"
@@ -74,7 +75,7 @@ pub fn parse(text: [u8]) -> Scenario {
   claim if succeeds { result.is_valid() }
 
   var parser = Parser {}, number = 0
-  for line in (text.strip_prefix("\u{feff}") else text).split('\n') {
+  for line in text.split('\n') {
     number += 1
     parser.add_line(line) catch problem { fail InvalidLine { number, problem } }
   }
@@ -83,7 +84,8 @@ pub fn parse(text: [u8]) -> Scenario {
 }
 
 fn Parser.add_line(edit self, line: [u8]) {
-  text = (line.utf8() else fail Problem.not_utf8).trim()
+  // Joining files can leave a byte-order mark at the start of any line.
+  text = (line.utf8() else fail Problem.not_utf8).trim_prefix("\u{feff}").trim()
 
   // What follows such a break looks like a line of its own, but a comment would hide it.
   if text.chars.any(c => is_line_break(c)) { fail Problem.odd_line_end }
@@ -103,11 +105,11 @@ fn Parser.add_line(edit self, line: [u8]) {
       @add_event(Event { slot: parse_slot(slot), change })
     }
     ["at", slot, "leave", name] => {
-      id = @ids.get(name) else fail Problem.unknown_name
+      id = @known_id(name)
       @add_event(Event { slot: parse_slot(slot), change: :leave(id) })
     }
     ["at", slot, "gap", name, gap] => {
-      id = @ids.get(name) else fail Problem.unknown_name
+      id = @known_id(name)
       change = Change.change_gap(id, parse_gap(gap))
       @add_event(Event { slot: parse_slot(slot), change })
     }
@@ -135,10 +137,21 @@ fn Parser.add_event(edit self, event: Event) {
 fn Parser.id_of(edit self, name: Str) -> TaskId {
   if @ids.get(name) is some(id) { return id }
   if name == spare_name or name.chars.any(c => c.is_unsafe_to_print()) { fail Problem.bad_name }
+  if has_invisible(name) { fail Problem.invisible_name }
   id = TaskId(@scenario.names.size)
   @ids[name] = id
   @scenario.names.push(name)
   id
+}
+
+fn Parser.known_id(self, name: Str) -> TaskId {
+  if @ids.get(name) is some(id) { return id }
+  fail if has_invisible(name) { Problem.invisible_name } else { Problem.unknown_name }
+}
+
+// With one of these, a name would look like another.
+fn has_invisible(name: Str) -> Bool {
+  name.chars.any(c => c is '\u{feff}' | '\u{a0}' | '\u{200b}'..='\u{200f}' | '\u{2060}')
 }
 
 fn is_line_break(c: Char) -> Bool { c is '\n'..='\r' | '\u{85}' | '\u{2028}' | '\u{2029}' }

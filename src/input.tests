@@ -52,6 +52,7 @@ test "a bad event is refused" {
     ("at -1 leave a", Problem.bad_slot),
     ("at 1000000000000000000 leave a", Problem.bad_slot),
     ("at 5 leave b", Problem.unknown_name),
+    ("at 5 leave a\u{200b}", Problem.invisible_name),
     ("at 5 arrive b 0", Problem.bad_gap),
     ("at 5 arrive - 3", Problem.bad_name),
     ("at 5 arrive b", Problem.unknown_form),
