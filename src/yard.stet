@@ -103,14 +103,67 @@ pub fn Yard.open(tasks: [Task], effort: Size) -> (Yard, Method) {
 
 pub type Arrival = took_spare | replanned(Method) | refused(Refusal) | already_there
 
-// Admits a task whose wait begins in the slot `now`. All that `place` claims holds of it.
+// Admits a task whose wait begins in the slot `now`.
 pub fn Yard.arrive(edit self, now: ChangeSlot, id: TaskId, gap: Gap, effort: Size) -> Arrival {
   proved require now >= @schedule.timeline.start
+  spec before = old @schedule
+  spec is_new = every task in before.tasks { task.id != id }
+  spec wanted = before.standing_at(now) + [Task { id, gap, arrived: now, waiting_since: now }]
+  spec has_breaks = old @breaks.end() > now
   claim before planner.plan(_, _, allowed) { allowed == effort }
   claim before break_planner.plan(_, _, _, allowed) { allowed == effort }
-  claim if result is :took_spare | :replanned(_) {
-    @schedule.tasks
-      == (old @schedule).standing_at(now) + [Task { id, gap, arrived: now, waiting_since: now }]
+  claim never panics except [rotation.distance_of, "deep recursion"]
+  claim match result {
+    :took_spare | :replanned(_) => @schedule.tasks == wanted and @schedule.timeline.start == now
+    :refused(_) | :already_there => identical(self, old self)
+  }
+
+  claim if result is :took_spare | :replanned(_) { @holds(Task { id, gap, arrived: now }) }
+  claim every task in old @schedule.tasks { @holds(task) }
+  claim every slot in 0..now { @owner(slot) == (old self).owner(slot) }
+  claim identical(@breaks, old @breaks)
+
+  // It's only refused for a reason that's true.
+  claim (result is :already_there) == not is_new
+  claim if result is :refused(refusal) { refusal.is_true(wanted, now, (old @breaks).ahead(now)) }
+  claim (result is :refused(:overloaded(_)))
+    == (is_new and load.needs_more_than_all(gaps_of(before.tasks) + [gap]))
+  claim if result is :refused(:out_of_effort) {
+    if has_breaks { break_planner.has_tried_everything() } else { planner.has_tried_everything() }
+  }
+
+  // Nobody is turned away while the spare slots would do, unless there are too many to look at. Nor
+  // is anybody moved then, if there's a break ahead.
+  spec lead_in_left = max(before.timeline.start + before.timeline.lead_in.size - now, 0)
+  spec is_passed_over = result is :refused(_) or (has_breaks and result is :replanned(_))
+  claim if is_passed_over and lead_in_left + before.length() <= 1_000_000 {
+    not before.spare_slots_serve(old @breaks, now, gap)
+  }
+
+  // Nor is anybody, in a rotation of any length, if a departure has made room.
+  claim if (old self).has_vacancy_for(gap) { result is not :refused(_) }
+
+  // Taking spare slots moves nobody.
+  claim if result is :took_spare {
+    every slot: Slot {
+      visit = (old self).owner(slot)
+      @owner(slot) == visit or (@owner(slot) == id and visit is none)
+    }
+  }
+
+  // It takes none that it could do without, and with no break ahead it only puts them together as a
+  // last resort.
+  claim if result is :took_spare {
+    @schedule.routes.last() is some(route) and route.is_lean(now, gap)
+  }
+
+  // If it takes just one slot of the rotation, that isn't checked twice as often as it needs.
+  claim if result is :took_spare and @schedule.routes.last() is some(route) {
+    route.visits.size > 1 or 2 * route.period > gap
+  }
+
+  claim before spare_slots.together(_, _, _, _, _, _) {
+    has_breaks or planner.has_tried_everything()
   }
 
   @place(now, Task { id, gap, arrived: now, waiting_since: now }, effort)
@@ -119,6 +172,8 @@ pub fn Yard.arrive(edit self, now: ChangeSlot, id: TaskId, gap: Gap, effort: Siz
 // Admits a task as the last of the schedule's. It gets a spare slot if one comes up often enough by
 // itself, and otherwise the whole yard is planned again. The spare slots are tried together first
 // if there's a break ahead, and otherwise only if planning is undecided.
+//
+// Its claims are an arrival's, for a wait that may already have begun, as a changed gap's has.
 fn Yard.place(edit self, now: ChangeSlot, newcomer: Task, effort: Size) -> Arrival {
   proved require now >= @schedule.timeline.start and @is_starting(newcomer, now)
   spec before = old @schedule
