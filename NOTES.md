@@ -55,11 +55,10 @@ None.
 - A short gap that arrives in a long rotation keeps its many slots, since moving nobody matters more.
 - A rotation needn't spread its visits out.
 - The starting tasks are admitted or refused together. If they're refused, no change is looked at,
-  and `run` prints no visits. To have them judged one by one, write arrivals at slot 0.
+  and `run` prints no visits.
 - A change takes effect before its slot's visit. Changes in one slot go in the file's order, so list
   a departure before the arrival that needs its room.
-- A refused task can arrive again later. A reason that begins "starting from this slot" is about
-  the waits at that moment, so another slot may do.
+- A refused task can arrive again later.
 - A departure or a change of gap of a task that isn't in the yard changes nothing, not even the exit
   code, and brings no final table. If no earlier line has its name, it's an input error.
 - A name can't be `-`, begin with `#` or have control characters. A comment may have the invisible

@@ -67,9 +67,14 @@ This is with no break ahead. [Breaks](#breaks) says what they change.
      its slots are there for any gap that's as long as its own.
 6. Otherwise the answer is **undecided**.
 
+Undecided starting tasks may get in as arrivals at slot 0, which are judged one by one. Gaps of 3, 4
+and 5 with ten of 1000000000 are undecided together, but as arrivals the ten are all admitted.
+
 Rotations don't spread their visits out. Rounding puts them in a row, so their deadlines come in a
 row too, and an arrival can be impossible in one slot of a nearly idle yard and admitted in the
 next. Beside 100 gaps of 100000, a gap of 100 is impossible in slot 100000 and admitted in 100001.
+But a refusal that says "starting from this slot" doesn't promise that another slot will do. It only
+speaks of that one, and there may be no slot in which the change fits.
 
 | Exit code | Meaning |
 |-|-|
@@ -79,7 +84,7 @@ next. Beside 100 gaps of 100000, a gap of 100 is impossible in slot 100000 and a
 | 3 | Something was refused as undecided, and nothing for the reasons under 1 |
 
 The dispatcher has four counters, and reads a table that grows with the tasks' listed slots, and not
-with the rotation's length or where they fall in it. On one core, `run` prints about 100 million slots a
+with the rotation's length or where they fall. On one core, `run` prints about 100 million slots a
 second for 1,000 tasks, and `plan` takes a second for a million tasks. Each arrival or departure
 checks the whole yard again, which takes about a millisecond for 10,000 tasks, so 20,000 arrivals
 into an empty yard take half a minute. Planning and changes can be ten times slower when the gaps
@@ -161,6 +166,9 @@ through steps 2 to 4. Cancelling moves nobody.
 - Step 3 takes about a second for a million tasks and a break of 20,000 slots. The search uses up
   effort for each task and each slot of the longest break, at every slot on its way. So a far-off
   break that doesn't fit, or one in a nearly full yard, is often undecided.
+- A break that fits can be undecided too when it's booked early, even in a half-full yard, and may
+  be granted if it's booked again later. With eight gaps of 20 and four of 23, `at 0 break 480 488`
+  is undecided, and `at 451 break 480 488` is granted.
 
 ## What's proved, checked and tested
 The proofs begin with the tasks and changes as they were read. They take the standard library on
@@ -212,8 +220,8 @@ only bound a rotation's size. Their longer arguments are in src/proofs/.
 - **`run` only crashes for lack of room.** Once its input is read, it doesn't panic, unless memory or
   the stack runs out, or a rotation's table passes 4 billion entries. That also holds for the
   planning in `plan`, but not for its report. Every plan passes the check below.
-- **A rotation stays small.** It's stored in at most 128 nodes for each slot that the tasks' rows list,
-  however large the gaps are and wherever those slots fall.
+- **A rotation stays small.** It's stored in at most 128 nodes for each repeating visit that it's
+  built from, however large the gaps are and wherever those visits fall.
 - **The data behind the printed table** has just the visits that are dispatched, and calls no slot
   spare that has a visit. Printing it is only tested.
 
@@ -233,6 +241,8 @@ only bound a rotation's size. Their longer arguments are in src/proofs/.
   off the list.
 - Which spare slots a newcomer gets when they're put together, and that `every` divides the
   rotation's length if it has several in the rotation.
+- That a small table makes for quick changes. Drawn rotations have few spare runs to look through,
+  and test/large.sh times every kind of change, 25,000 times over, in small yards with long rotations.
 - Reading the input and the options, the exit codes, and that `plan` makes the same changes as `run`.
 - The words and numbers that `plan` prints, and the wording of refusals. One test rebuilds the visits
   from the printed plan and compares them with `run`'s, and checks the order, the spare rows and the

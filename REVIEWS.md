@@ -1,4 +1,6 @@
 # Reviews
+Each review describes the program as it was then. The two bugs below have since been fixed, and the
+owner has answered the questions. README.md and NOTES.md say what holds today.
 
 ## 2027-01-09, after "Let me change a container's gap"
 One bug was found. No wait beyond a gap was seen, nor any wrong "impossible".
