@@ -57,6 +57,8 @@ pub fn Rotation.new(origin: Slot, lane_count: Gap, beats: [Beat]) -> Rotation {
   )
   for at, beat in beats {
     invariant is_tree(nodes, shares, lane_count) and has_roots(shares, origin, lane_count, stored)
+
+    // No leaf lies more than 59 splits deep, and each split adds two nodes.
     invariant nodes.size <= stored.count() + 118 * at
 
     offset = beat.first - origin

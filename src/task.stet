@@ -96,6 +96,7 @@ pub fn replaced_gaps_gain_no_time(task: Task, now: ChangeSlot, replaced: [Gap], 
 
   var changed = task
   for earlier in replaced {
+    // So far, the visit is due no later than if the latest of them had been the only one.
     invariant changed.deadline() <= task.with_gap(now, changed.gap).deadline()
 
     changed = changed.with_gap(now, earlier)

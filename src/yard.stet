@@ -441,10 +441,7 @@ pub fn Yard.change_gap(
   proof handed_wait_is_true(self, index, task, now)
   changed = task.with_gap(now, gap)
   proof same_slots_are_in_time(@schedule.timeline, task, changed, now)
-  if @keep_slots(now, index, changed) {
-    proof if gap <= task.gap { old_gap_is_kept(old self, self, index, task, changed) }
-    return :same_slots
-  }
+  if @keep_slots(now, index, changed) { return :same_slots }
 
   var freed = copy self
   freed.free_slots(now, index)
@@ -452,7 +449,6 @@ pub fn Yard.change_gap(
   var next = copy freed
   var answer = next.place(now, Task { id, gap, arrived: now, waiting_since: now }, effort)
 
-  prove answer is not :already_there
   prove freed.schedule.standing_at(now) == standing.without(index) by {
     schedule.standing_at_start(freed.schedule)
   }

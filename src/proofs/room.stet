@@ -112,9 +112,7 @@ pub proof fn room_goes_on(
     now,
     longer,
   )
-  prove every slot: Int { not route.has(slot) or before.has(slot) } by {
-    timeline.carried_route_is_the_same(route, before, now, slot)
-  }
+  prove every slot: Int { not route.has(slot) or before.has(slot) }
 }
 
 // The task whose route has the slot, or else the newcomer, which comes after them all.

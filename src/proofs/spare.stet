@@ -32,10 +32,6 @@ proof fn spare_leaf_is_spare(rotation: Rotation, at: Int, first: Int, period: In
     rotation.nodes[at] is :spare,
     divides(period, repeat - first)
   claim rotation.is_always_spare(repeat, period)
-
-  prove every slot: Int {
-    if divides(period, slot - repeat) { rotation.owner(slot) is none }
-  }
 }
 
 // `from` is in the lane `lowest`.
@@ -57,10 +53,4 @@ proof fn unused_lane_is_spare(rotation: Rotation, first: Int, lane: Int) {
   require rotation.stored.root_of(lane) is none
 
   claim rotation.is_always_spare(first, lanes)
-
-  prove every slot: Int {
-    if divides(lanes, slot - first) and slot >= rotation.origin { rotation.owner(slot) is none }
-  } by {
-    family.multiples_add(lanes, slot - first, first - rotation.origin - lane)
-  }
 }

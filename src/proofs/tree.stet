@@ -53,7 +53,7 @@ spec fn halvings(rounds: Int) -> Int {
 
 proof fn few_halvings(rounds: Int) {
   require rounds <= max_number
-  claim halvings(rounds) <= 59 by { unfold halvings(rounds) 60 }
+  claim halvings(rounds) <= 59
 }
 
 proof fn each_node_is_a_subtree(nodes: [Node], shares: [Share], base: Int, at: Int) {
