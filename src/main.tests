@@ -1188,3 +1188,87 @@ test "a name's length only adds to the lines that have it" (seed: u64, length: u
     }
   })
 }
+
+test "a set is impossible however slightly it needs more than all the slots" with scenarios {
+  with_tool(() => {
+    input = "a 2\nb 3\nc 7\nd 43\ne 1807\nf 3263443\ng 10650056950805\n"
+    expect run_command("plan", input: input) == printed(
+      1,
+      "slot 0: 7 tasks refused, impossible: the set needs more than all the slots (about 100.0%)",
+    )
+  })
+}
+
+test "a departure in slot 0 doesn't save starting tasks that are refused" with scenarios {
+  with_tool(() => {
+    stderr = "slot 0: 3 tasks refused, impossible: no rotation can serve gaps of 2, 3, 100\n"
+    expect run_command("run --slots 5", input: "a 2\nb 3\nc 100\nat 0 leave a\n")
+      == CommandResult { exit_code: 1, stderr }
+  })
+}
+
+test "plan goes on after refusals, in a file with comments and Windows line ends" with scenarios {
+  with_tool(() => {
+    write_file(
+      "day.txt",
+      "# Monday\r\na 2  # cherries\r\n\r\nat 1 arrive a 4\r\nat 2 arrive b 1\r\nat 3 arrive b 2\r\n",
+    )
+    expect run_command("plan day.txt") == printed(1, """
+      slot 0: 1 task admitted, by rounding gaps down to 2, 4, 8, ...
+        rotation from slot 0: 1 of every 2 slots spare
+        order: a -
+        task  gap  every  from slots
+        a       2      2  0
+        -              2  1
+      slot 1: a (gap 4) refused, since it's already in the yard
+      slot 2: b (gap 1) refused, impossible: the set needs more than all the slots (about 150.0%)
+      slot 3: b (gap 2) admitted, in spare slots: every 2 from slot 3
+      in the end: 2 tasks
+        rotation from slot 3: 0 of every 2 slots spare
+        order: b a
+        task  gap  every  from slots
+        a       2      2  4
+        b       2      2  3
+      """)
+  })
+}
+
+test "an undecided change of gap decides the exit code of a run that ends before a refusal"
+    with scenarios {
+  with_tool(() => {
+    input = "a 2\nb 4\nc 8\nat 3 gap b 3\nat 6 arrive d 1\n"
+    stderr = "slot 3: b (gap 3) refused, undecided: rounding found no plan, and the search ran out of effort\n"
+    expect run_command("run --slots 6 --effort 0", input: input)
+      == CommandResult { ..dispatched("c a b a - a"), exit_code: 3, stderr }
+  })
+}
+
+test "a cancellation can split a break in two" with scenarios {
+  with_tool(() => {
+    expect run_command("run --slots 10", input: "a 8\nat 1 break 2 6\nat 3 cancel 4 4\n")
+      == dispatched("a - #break #break - #break #break - a -")
+  })
+}
+
+test "after several changes of gap in one slot, the visit is due as after the last alone"
+    with scenarios {
+  with_tool(() => {
+    input = "a 12\nat 4 gap a 2\nat 4 gap a 24\nat 4 gap a 4\nat 4 break 4 6\n"
+    expect run_command("run --slots 8", input: input)
+      == dispatched("a - - - #break #break #break a")
+  })
+}
+
+test "a name that's wider than the table's column is printed whole, and sticks out" with scenarios {
+  with_tool(() => {
+    name = "x".repeat(43)
+    expect run_command("plan", input: "{name} 2\nb 2\n") == printed(0, """
+      slot 0: 2 tasks admitted, by rounding gaps down to 2, 4, 8, ...
+        rotation from slot 0: 0 of every 2 slots spare
+        order: {name} b
+        task                                      gap  every  from slots
+        {name}    2      2  0
+        b                                           2      2  1
+      """)
+  })
+}
