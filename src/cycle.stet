@@ -67,9 +67,7 @@ fn can_join(tasks: [Task], now: PlanSlot, cycle: [Size]) -> Bool {
     and every index in cycle { index < tasks.size }
   proved require are_waiting(tasks, now)
   claim if result {
-    every index, task in tasks {
-      comes_within(cycle, 0, index, task.waiting_since + task.gap - now)
-    }
+    every index, task in tasks { comes_within(cycle, 0, index, task.deadline() - now) }
   }
 
   for index, slots in slots_by_task(cycle, now, tasks.size) {

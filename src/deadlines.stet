@@ -58,12 +58,12 @@ pub spec fn gaps_of(tasks: [Task]) -> [Gap] { tasks.map(task => task.gap) }
 
 // Where the tasks stand when the slot `now` begins.
 pub spec fn position_of(tasks: [Task], now: Int) -> [Int] {
-  tasks.map(task => task.waiting_since + task.gap - now)
+  tasks.map(task => task.deadline() - now)
 }
 
 // Each task's wait has begun, and hasn't yet gone on too long.
 pub spec fn are_waiting(tasks: [Task], now: Int) -> Bool {
-  every task in tasks { task.waiting_since <= now < task.waiting_since + task.gap }
+  every task in tasks { task.window_start() <= now < task.deadline() }
 }
 
 pub spec fn is_impossible(tasks: [Task], now: Int) -> Bool {
@@ -88,7 +88,7 @@ pub spec fn is_in_time(gaps: [Int], within: [Int], closed: [Bool], visits: [Size
 // Only the windows that are over when the visits run out count.
 pub spec fn covers_windows(tasks: [Task], now: Int, visits: [Int]) -> Bool {
   every index, task in tasks {
-    every from in task.waiting_since..=now + visits.size - task.gap {
+    every from in task.window_start()..=now + visits.size - task.gap {
       any at in 0..visits.size { visits[at] == index and from <= now + at < from + task.gap }
     }
   }

@@ -30,11 +30,11 @@ spec fn are_followed(
   slots.size == tasks.size
     and waiting.size == tasks.size
     and (every index, task in tasks {
-      latest = slots[index].last() else (task.waiting_since - 1)
+      latest = slots[index].last() else (task.window_start() - 1)
       waiting[index].gap == task.gap
-        and waiting[index].waiting_since == latest + 1
+        and waiting[index].window_start() == latest + 1
         and rise_between(slots[index], now, now + closed.size)
-        and keep_pace(task.waiting_since - 1, slots[index], latest, task.gap)
+        and keep_pace(task.window_start() - 1, slots[index], latest, task.gap)
         and every slot in slots[index] { not closed[slot - now] }
     })
     and every a, own in slots {
@@ -91,6 +91,6 @@ fn joined(task: Task, slots: [Slot], onward: Route) -> Route {
   claim is_joined(result, task, slots, onward)
 
   lead_in =
-    needed_visits(task.waiting_since - 1, slots + onward.lead_in, onward.visits[0], task.gap)
+    needed_visits(task.window_start() - 1, slots + onward.lead_in, onward.visits[0], task.gap)
   Route { lead_in, visits: onward.visits, period: onward.period }
 }

@@ -83,7 +83,7 @@ fn tasks_due_in_a_row(seed: u64, now: task.ChangeSlot) -> List<Task> {
     Task { id: u32(index), gap, waiting_since: now + index + 1 - gap }
   })
 
-  waiting + [Task { id: u32(count), gap: count + rng.below(20), arrived: now, waiting_since: now }]
+  waiting + [Task.newcomer(u32(count), count + rng.below(20), now)]
 }
 
 test "with effort to spare, a changeover is rounded whenever any base at all suits it" (seed: u64) {

@@ -97,7 +97,7 @@ fn find_order(tasks: [Task], now: ChangeSlot, effort: Size) -> Order {
   if clashing_gaps(tasks, now, edit left) is some(gaps) { fail Refusal.no_rotation(gaps) }
   match search_from(tasks, now, edit left) {
     :found(order) => order
-    :exhausted if tasks.all(task => task.waiting_since == now) => {
+    :exhausted if tasks.all(task => task.window_start() == now) => {
       fail Refusal.no_rotation(in_order_of_gaps(tasks).map(index => tasks[index].gap))
     }
     :exhausted => fail Refusal.no_changeover

@@ -43,7 +43,7 @@ spec fn are_sound(
 ) -> Bool {
   routes.size == tasks.size
     and (every index, route in routes {
-      tasks[index].waiting_since <= start
+      tasks[index].window_start() <= start
         and in_family(lane_count, route.period)
         and route.is_orderly(start, rotation_start)
         and route.suits(tasks[index])
@@ -156,14 +156,14 @@ fn beats_of(tasks: [Task], plan: Plan) -> List<Beat> {
 }
 
 // The tasks as they stand when the slot `now` begins. This looks back slot by slot.
-pub spec fn Schedule.standing_at(self, now: Slot) -> [Task] {
+pub spec fn Schedule.standing_at(self, now: ChangeSlot) -> [Task] {
   @tasks.map(task => Task { ..task, waiting_since: @wait_start(task, now) })
 }
 
-spec fn Schedule.wait_start(self, task: Task, now: Slot) -> Slot {
+spec fn Schedule.wait_start(self, task: Task, now: ChangeSlot) -> PlanSlot {
   decreases now
 
-  if now <= task.waiting_since { return task.waiting_since }
+  if now <= task.window_start() { return task.waiting_since }
   if @timeline.owner(now - 1) == task.id { now } else { @wait_start(task, now - 1) }
 }
 
@@ -184,13 +184,13 @@ pub fn Schedule.task_at(self, index: Size, now: ChangeSlot) -> Task {
     handed_wait_is_exact(self, @tasks[index], result, now)
   }
 
-  claim result.waiting_since <= now < result.waiting_since + result.gap
+  claim result.window_start() <= now < result.deadline()
 
   task = @tasks[index]
   latest = @routes[index].last_visit_before(now)
   proof wait_begins_after(self, index, now, latest)
   visit = latest else return task
-  if not (task.waiting_since <= visit < now) or @timeline.visit_at(visit) != task.id {
+  if not (task.window_start() <= visit < now) or @timeline.visit_at(visit) != task.id {
     ruled_out("a route has a visit that its timeline doesn't")
   }
 
@@ -200,11 +200,11 @@ pub fn Schedule.task_at(self, index: Size, now: ChangeSlot) -> Task {
 // It's the same task. Its wait has only begun again if it really was visited, and there has been no
 // visit since.
 pub spec fn Schedule.hands_over(self, before: Task, after: Task, now: Slot) -> Bool {
-  was_visited = before.waiting_since < after.waiting_since <= now
+  was_visited = before.window_start() < after.waiting_since <= now
     and @timeline.owner(after.waiting_since - 1) == before.id
   (after == before
       or (was_visited and after == Task { ..before, waiting_since: after.waiting_since }))
-    and every slot in after.waiting_since..now { @timeline.owner(slot) != before.id }
+    and every slot in after.window_start()..now { @timeline.owner(slot) != before.id }
 }
 
 // The plan that just carries on from the slot `now`.
@@ -295,7 +295,7 @@ pub spec fn Schedule.spans(self, booked: Breaks) -> Bool {
 }
 
 // The route's slots are all spare, and would keep this gap for a task that arrives in `now`.
-pub spec fn Schedule.has_room_for(self, route: Route, now: Slot, gap: Gap) -> Bool {
+pub spec fn Schedule.has_room_for(self, route: Route, now: ChangeSlot, gap: Gap) -> Bool {
   route.is_orderly(now, max(now, @timeline.start + @timeline.lead_in.size))
     and route.suits(Task { id: 0, gap, waiting_since: now })
     and in_family(@timeline.rotation.lane_count, route.period)
@@ -315,7 +315,7 @@ pub spec fn Schedule.still_has_room_for(self, route: Route, gap: Gap) -> Bool {
 
 // The schedule from `now` on, with one more task in a route that was spare.
 pub fn Schedule.with_task(self, now: ChangeSlot, task: Task, route: Route) -> Schedule {
-  proved require now >= @timeline.start and task.waiting_since <= now and route.suits(task)
+  proved require now >= @timeline.start and task.window_start() <= now and route.suits(task)
   proved require @has_room_for(route, now, task.gap)
     and every other in @tasks { other.id != task.id }
   claim result.timeline.start == now and result.tasks == @standing_at(now) + [task]
@@ -385,11 +385,11 @@ pub fn Schedule.without_task(self, now: ChangeSlot, index: Size) -> Schedule {
 // Gives one task another gap or wait, if its route serves that. Otherwise it returns false.
 pub fn Schedule.amend(edit self, index: Size, task: Task) -> Bool {
   proved require index < @tasks.size and task.id == @tasks[index].id
-  proved require task.waiting_since <= @timeline.start
+  proved require task.window_start() <= @timeline.start
 
   // By then any route has been through its lead-in and a whole period.
   claim result
-    == every from in task.waiting_since..=3 * max_number { @timeline.serves_window(task, from) }
+    == every from in task.window_start()..=3 * max_number { @timeline.serves_window(task, from) }
   claim @timeline == old @timeline and @routes == old @routes
   claim @tasks.size == old @tasks.size and every at, held in @tasks {
     held == if result and at == index { task } else { (old @tasks)[at] }

@@ -59,7 +59,7 @@ test "a wait that has begun rules out the spare slots that come too late" {
 test "a task can be given several spare slots, and a lead-in's" {
   emptier = Schedule.checked(two_tasks(), two_routes()).without_task(5, 0)
   route = Route { lead_in: [5], visits: [8, 9], period: 4 }
-  schedule = emptier.with_task(5, Task { id: 9, gap: 3, arrived: 5, waiting_since: 5 }, route)
+  schedule = emptier.with_task(5, Task.newcomer(9, 3, 5), route)
   visits = List.filled_by(10, i => schedule.timeline.visit_at(5 + i))
   expect visits == [9, 8, none, 9, 9, 8, none, 9, 9, 8]
 }
@@ -68,7 +68,7 @@ test "a lead-in is lengthened just as far as it's asked to be, and no visit chan
   several = Route { lead_in: [5], visits: [8, 9], period: 4 }
   schedule = Schedule.checked(two_tasks(), two_routes())
     .without_task(5, 0)
-    .with_task(5, Task { id: 9, gap: 3, arrived: 5, waiting_since: 5 }, several)
+    .with_task(5, Task.newcomer(9, 3, 5), several)
   now = each(5, 6, 7, 9, 12, task.max_number - 20)
   until = now + each(0..=21)
   carried = schedule.carried_on(now, until)

@@ -5,7 +5,7 @@ import ./breaks { Breaks }
 import ./family { divides, in_family }
 import ./rotation
 import ./schedule { Schedule }
-import ./task { ChangeSlot, Gap, Slot, Task, max_number }
+import ./task { ChangeSlot, Gap, PlanSlot, Slot, Task, max_number }
 import ./timeline { Route, are_all_needed, keep_pace, needed_visits, rise_between }
 
 // The most slots, in a lead-in and a rotation together, that are looked at one by one.

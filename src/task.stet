@@ -16,37 +16,42 @@ pub type PlanSlot = Int where 0 <= it <= max_number + 1
 
 pub type TaskId = u32
 
-// waiting_since is the slot in which the task arrived, or else the one after its latest visit.
-//
-// A gap that has been changed is counted from gap_since, which is also waiting_since until the next
-// visit. The wait that the change found under way really began in carried_since.
+// A task's next visit has to come in one window of its gap's length, which runs from
+// `window_start()` until just before `deadline()`. That window opens when its wait begins, unless
+// its gap has been changed during the wait.
 pub data Task {
   id: TaskId,
   gap: Gap,
-  arrived: Slot = 0,
-  waiting_since: Slot = 0,
-  gap_since: Slot = 0,
-  carried_since: Slot = 0,
-  last_changes: GapChanges? = none,
+  arrived: ChangeSlot = 0,
+  waiting_since: PlanSlot = 0,  // The slot after its latest visit, or else that of its arrival.
+  latest_change: ChangeOfGap? = none,
 }
 
-// A slot in which a task's gap was changed, and the deadline that the first of those changes found.
-pub data GapChanges { slot: Slot, deadline: Slot } where slot < deadline
+pub data ChangeOfGap {
+  slot: ChangeSlot,
+  counted_from: ChangeSlot,  // Where the first window of the new gap begins.
+  earlier_deadline: Slot,    // The deadline before any of this slot's changes.
+} where counted_from <= slot < earlier_deadline
+
+// A task that arrives in the slot `now`.
+pub fn Task.newcomer(id: TaskId, gap: Gap, now: ChangeSlot) -> Task {
+  Task { id, gap, arrived: now, waiting_since: now }
+}
+
+// Its gap holds for every window from this slot on.
+pub fn Task.gap_since(self) -> ChangeSlot {
+  if @latest_change is some(change) { change.counted_from } else { @arrived }
+}
+
+pub fn Task.window_start(self) -> PlanSlot { max(@waiting_since, @gap_since()) }
 
 // The first slot in which a visit would come too late.
-pub fn Task.deadline(self) -> Slot { @waiting_since + @gap }
-
-// The slot in which its wait really began, whatever has happened to its gap since.
-pub fn Task.unvisited_since(self) -> Slot {
-  if @waiting_since == @gap_since { @carried_since } else { @waiting_since }
-}
+pub fn Task.deadline(self) -> Slot { @window_start() + @gap }
 
 // The deadline that it had before any change of its gap in the slot `now`.
 pub fn Task.deadline_before_changes(self, now: ChangeSlot) -> Slot {
-  proved require @waiting_since <= now
-
-  if @last_changes is some(changes) and changes.slot == now {
-    changes.deadline
+  if @latest_change is some(change) and change.slot == now {
+    change.earlier_deadline
   } else {
     @deadline()
   }
@@ -54,44 +59,42 @@ pub fn Task.deadline_before_changes(self, now: ChangeSlot) -> Slot {
 
 // Whether the changes of its gap in the slot `now` have made its deadline later.
 pub spec fn Task.was_put_off(self, now: ChangeSlot) -> Bool {
-  @last_changes is some(changes)
-    and changes.slot == now
-    and changes.deadline < @waiting_since + @gap
+  @deadline_before_changes(now) < @deadline()
 }
 
 // The same task, in the same wait, with another gap from the slot `now` on.
 pub fn Task.with_gap(self, now: ChangeSlot, gap: Gap) -> Task {
-  proved require @unvisited_since() <= @waiting_since <= now < @waiting_since + @gap
-  claim result.id == @id and result.arrived == @arrived and result.gap == gap
-  claim result.unvisited_since() == @unvisited_since()
-  claim @unvisited_since() <= result.gap_since
-    and result.gap_since == result.waiting_since <= now < result.deadline()
+  proved require @window_start() <= now < @deadline()
+  claim result == Task { ..self, gap, latest_change: result.latest_change }
+  claim @waiting_since <= result.gap_since() <= now < result.deadline()
   claim result.deadline_before_changes(now) == @deadline_before_changes(now)
 
   // A shorter gap is counted from now, but the visit that was due stays due. So does the one that
   // was due before this slot's changes, unless the gap allows longer since the latest visit.
   claim if gap < @gap {
-    earlier = max(@deadline_before_changes(now), @unvisited_since() + gap)
+    earlier = max(@deadline_before_changes(now), @waiting_since + gap)
     result.deadline() == min(min(@deadline(), now + gap), earlier)
   }
 
   // A longer one is counted from the latest visit, but brings no visit forward.
-  claim if gap >= @gap {
-    result.deadline() == max(@deadline(), @unvisited_since() + gap)
-  }
+  claim if gap >= @gap { result.deadline() == max(@deadline(), @waiting_since + gap) }
 
-  carried_since = @unvisited_since()
-  last_changes = GapChanges { slot: now, deadline: @deadline_before_changes(now) }
-  deadline = if gap < @gap { min(@deadline(), last_changes.deadline) } else { @deadline() }
-  gap_since = (deadline - gap).clamp(carried_since, now)
-  Task { ..self, gap, waiting_since: gap_since, gap_since, carried_since, last_changes }
+  earlier_deadline = @deadline_before_changes(now)
+  was_due = if gap < @gap { min(@deadline(), earlier_deadline) } else { @deadline() }
+
+  // No gap calls for a visit sooner than one gap after the latest, or allows one later than one gap
+  // from now.
+  (soonest, latest) = (@waiting_since + gap, now + gap)
+  deadline = min(max(was_due, soonest), latest)
+  change = ChangeOfGap { slot: now, counted_from: deadline - gap, earlier_deadline }
+  Task { ..self, gap, latest_change: change }
 }
 
 // The gaps that are replaced in the slot in which they were set never let a task wait longer. This
 // is only here to be proved.
 pub fn replaced_gaps_gain_no_time(task: Task, now: ChangeSlot, replaced: [Gap], gap: Gap) -> Bool {
-  proved require task.unvisited_since() <= task.waiting_since <= now < task.waiting_since + task.gap
-  proved require task.last_changes?.slot != now
+  proved require task.window_start() <= now < task.deadline()
+  proved require task.latest_change?.slot != now
   claim result
 
   var changed = task

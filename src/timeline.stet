@@ -76,12 +76,12 @@ pub fn needed_visits(previous: Int, visits: [Slot], next: Slot, gap: Gap) -> Lis
 // No wait is too long, in the lead-in, in the rotation or across its end.
 pub spec fn Route.suits(self, task: Task) -> Bool {
   first = @visits.first() else return false
-  keep_pace(task.waiting_since - 1, @lead_in, first, task.gap)
+  keep_pace(task.window_start() - 1, @lead_in, first, task.gap)
     and keep_pace(first, @visits, first + @period, task.gap)
 }
 
 // Without any one of its listed slots, it wouldn't suit a task with this gap and this wait.
-pub spec fn Route.is_lean(self, waiting_since: Slot, gap: Gap) -> Bool {
+pub spec fn Route.is_lean(self, waiting_since: PlanSlot, gap: Gap) -> Bool {
   task = Task { id: 0, gap, waiting_since }
   (every at in 0..@lead_in.size {
     not Route { ..self, lead_in: @lead_in.without(at) }.suits(task)
@@ -188,7 +188,7 @@ pub spec fn Timeline.serves_window(self, task: Task, from: Int) -> Bool {
 // The rule of the whole program: a task is visited in every window, from its wait's start for ever.
 pub spec fn Timeline.serves(self, task: Task) -> Bool {
   every from: Int {
-    if from >= task.waiting_since { @serves_window(task, from) }
+    if from >= task.window_start() { @serves_window(task, from) }
   }
 }
 
@@ -224,12 +224,12 @@ pub fn Timeline.keeps(self, task: Task, route: Route) -> Bool {
   proved require @rotation.origin <= @start + @lead_in.size <= 2 * max_number
   proved require route.is_orderly(@start, @start + @lead_in.size)
   claim if result { @serves(task) }
-  claim if @shows(task.id, route) and route.suits(task) and task.waiting_since <= @start { result }
+  claim if @shows(task.id, route) and route.suits(task) and task.window_start() <= @start { result }
 
-  var since = task.waiting_since
+  var since = task.window_start()
   for index, slot in route.lead_in {
-    invariant since == if index == 0 { task.waiting_since } else { route.lead_in[index - 1] + 1 }
-    invariant every from in task.waiting_since..since { @serves_window(task, from) }
+    invariant since == if index == 0 { task.window_start() } else { route.lead_in[index - 1] + 1 }
+    invariant every from in task.window_start()..since { @serves_window(task, from) }
 
     if slot < @start or not is_in_time(slot, since, task.gap) { return false }
     if @visit_at(slot) != task.id { return false }

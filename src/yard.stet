@@ -59,23 +59,23 @@ spec fn is_served(past: [Timeline], current: Timeline, task: Task, from: Int) ->
 
 spec fn is_always_served(past: [Timeline], current: Timeline, task: Task) -> Bool {
   every from: Int {
-    if from >= max(task.arrived, task.gap_since) { is_served(past, current, task, from) }
+    if from >= task.gap_since() { is_served(past, current, task, from) }
   }
 }
 
 // A wait began when the task arrived, or else just after its latest visit before `now`.
 spec fn has_true_wait(past: [Timeline], current: Timeline, task: Task, now: Int) -> Bool {
-  since = task.unvisited_since()
+  since = task.waiting_since
   (since == task.arrived or owner_of(past, current, since - 1) == task.id)
-    and task.arrived <= since
-    and max(since, task.gap_since) <= task.waiting_since <= now
+    and task.arrived <= min(since, task.gap_since())
+    and task.window_start() <= now
     and every slot in since..now { owner_of(past, current, slot) != task.id }
 }
 
 // A task that has just arrived, or just had its gap changed, and has had no visit since.
 spec fn Yard.is_starting(self, task: Task, now: Int) -> Bool {
-  task.waiting_since == max(task.arrived, task.gap_since)
-    and now < task.waiting_since + task.gap
+  task.window_start() == task.gap_since()
+    and now < task.deadline()
     and has_true_wait(@past, @schedule.timeline, task, now)
 }
 
@@ -108,7 +108,7 @@ pub fn Yard.arrive(edit self, now: ChangeSlot, id: TaskId, gap: Gap, effort: Siz
   proved require now >= @schedule.timeline.start
   spec before = old @schedule
   spec is_new = every task in before.tasks { task.id != id }
-  spec wanted = before.standing_at(now) + [Task { id, gap, arrived: now, waiting_since: now }]
+  spec wanted = before.standing_at(now) + [Task.newcomer(id, gap, now)]
   spec has_breaks = old @breaks.end() > now
   claim before planner.plan(_, _, allowed) { allowed == effort }
   claim before break_planner.plan(_, _, _, allowed) { allowed == effort }
@@ -166,7 +166,7 @@ pub fn Yard.arrive(edit self, now: ChangeSlot, id: TaskId, gap: Gap, effort: Siz
     has_breaks or planner.has_tried_everything()
   }
 
-  @place(now, Task { id, gap, arrived: now, waiting_since: now }, effort)
+  @place(now, Task.newcomer(id, gap, now), effort)
 }
 
 // Admits a task as the last of the schedule's. It gets a spare slot if one comes up often enough by
@@ -178,7 +178,7 @@ fn Yard.place(edit self, now: ChangeSlot, newcomer: Task, effort: Size) -> Arriv
   proved require now >= @schedule.timeline.start and @is_starting(newcomer, now)
   spec before = old @schedule
   spec id = newcomer.id
-  spec since = newcomer.waiting_since
+  spec since = newcomer.window_start()
   spec is_new = every task in before.tasks { task.id != id }
   spec wanted = before.standing_at(now) + [newcomer]
   spec has_breaks = old @breaks.end() > now
@@ -240,7 +240,7 @@ fn Yard.place(edit self, now: ChangeSlot, newcomer: Task, effort: Size) -> Arriv
   }
 
   if @schedule.tasks.any(task => task.id == newcomer.id) { return :already_there }
-  (gap, waited) = (newcomer.gap, now - newcomer.waiting_since)
+  (gap, waited) = (newcomer.gap, now - newcomer.window_start())
   prove gaps_of(@schedule.standing_at(now) + [newcomer]) == gaps_of(@schedule.tasks) + [gap]
   is_clear = @breaks.end() <= now
   var spare = @schedule.spare_route(now, gap, waited)
@@ -397,7 +397,7 @@ pub fn Yard.change_gap(
     changed = standing[index].with_gap(now, gap)
     result is :same_slots
       or (standing[index].was_put_off(now)
-        and not before.timeline.serves_window(changed, changed.waiting_since))
+        and not before.timeline.serves_window(changed, changed.window_start()))
   }
 
   claim every task in before.tasks {
@@ -423,7 +423,7 @@ pub fn Yard.change_gap(
   claim if found is some(index) and result is :placed(:refused(_)) {
     if before.without_task(now, index) returns emptier {
       changed = standing[index].with_gap(now, gap)
-      waited = if standing[index].was_put_off(now) { now - changed.waiting_since } else { 0 }
+      waited = if standing[index].was_put_off(now) { now - changed.window_start() } else { 0 }
       emptier.span_from(now) > 1_000_000
         or not emptier.spare_slots_suit(old @breaks, now, gap, waited)
     }
@@ -432,7 +432,7 @@ pub fn Yard.change_gap(
   // It's only refused for a reason that's true, even of a newcomer or else of the wait that it has.
   claim if found is some(index) and result is :placed(:refused(refusal)) {
     (others, closed) = (standing.without(index), (old @breaks).ahead(now))
-    refusal.is_true(others + [Task { id, gap, arrived: now, waiting_since: now }], now, closed)
+    refusal.is_true(others + [Task.newcomer(id, gap, now)], now, closed)
       or refusal.is_true(others + [standing[index].with_gap(now, gap)], now, closed)
   }
 
@@ -447,7 +447,7 @@ pub fn Yard.change_gap(
   freed.free_slots(now, index)
   proof freed_slot_is_in_time(self, freed, task, now)
   var next = copy freed
-  var answer = next.place(now, Task { id, gap, arrived: now, waiting_since: now }, effort)
+  var answer = next.place(now, Task.newcomer(id, gap, now), effort)
 
   prove freed.schedule.standing_at(now) == standing.without(index) by {
     schedule.standing_at_start(freed.schedule)

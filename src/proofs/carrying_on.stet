@@ -20,10 +20,10 @@ pub proof fn visited_by_route(schedule: Schedule, index: Int, slot: Slot) {
 // So its route suits whatever gap and wait the timeline serves.
 proof fn served_is_suited(schedule: Schedule, index: Int, task: Task) {
   require 0 <= index < schedule.tasks.size, task.id == schedule.tasks[index].id
-  require task.waiting_since <= schedule.timeline.start
+  require task.window_start() <= schedule.timeline.start
 
   spec (current, route) = (schedule.timeline, schedule.routes[index])
-  spec is_served = every from in task.waiting_since..=3 * max_number {
+  spec is_served = every from in task.window_start()..=3 * max_number {
     current.serves_window(task, from)
   }
 
@@ -42,7 +42,7 @@ proof fn wait_begins_after(schedule: Schedule, index: Int, now: ChangeSlot, late
   require if latest is some(visit) { visit < now and route.has(visit) }
   require every slot in (latest else -1) + 1..now { not route.has(slot) }
 
-  spec since = if latest is some(visit) { visit + 1 } else { task.waiting_since }
+  spec since = if latest is some(visit) { visit + 1 } else { task.window_start() }
   claim if latest is some(visit) {
     visit >= schedule.timeline.start and schedule.timeline.owner(visit) == task.id
   }
@@ -56,12 +56,12 @@ proof fn wait_begins_after(schedule: Schedule, index: Int, now: ChangeSlot, late
   timeline.suited_route_serves(route, task, since)
 }
 
-proof fn handed_wait_is_exact(schedule: Schedule, before: Task, after: Task, now: Slot) {
+proof fn handed_wait_is_exact(schedule: Schedule, before: Task, after: Task, now: ChangeSlot) {
   require schedule.hands_over(before, after, now)
   claim after.waiting_since == schedule.wait_start(before, now)
   decreases now
 
-  if now > after.waiting_since { handed_wait_is_exact(schedule, before, after, now - 1) }
+  if now > after.window_start() { handed_wait_is_exact(schedule, before, after, now - 1) }
 }
 
 // In a schedule's first slot, its tasks stand as they were handed to it.
@@ -91,7 +91,7 @@ proof fn carried_route_suits(
 
   before = schedule.routes[index]
   timeline.carried_route_is_orderly(route, before, schedule.timeline.start, rotation_start, now)
-  prove every slot in task.waiting_since..4 * max_number {
+  prove every slot in task.window_start()..4 * max_number {
     if before.has(slot) { route.has(slot) }
   } by {
     visited_by_route(schedule, index, slot)
@@ -179,7 +179,7 @@ proof fn sound_with(
   more: Plan,
 ) {
   require schedule.is_carried_on(plan, now), plan.is_sound(tasks)
-  require schedule.has_room_for(route, now, task.gap), task.waiting_since <= now, route.suits(task)
+  require schedule.has_room_for(route, now, task.gap), task.window_start() <= now, route.suits(task)
   require more == Plan { ..plan, routes: plan.routes + [route] }
   claim more.is_sound(tasks + [task])
 

@@ -63,7 +63,7 @@ proof fn lead_in_keeps_pace(
     or (lead_in.is_empty() and comes_within(order.cycle, 0, index, position_of(tasks, now)[index]))
   require are_slots_of(early, lead_in, now, index), repeated.size > 0
   require are_slots_of(repeated, order.cycle, now + lead_in.size, index)
-  claim keep_pace(tasks[index].waiting_since - 1, early, repeated[0], tasks[index].gap)
+  claim keep_pace(tasks[index].window_start() - 1, early, repeated[0], tasks[index].gap)
 
   (visits, task) = (order.lead_in + order.cycle + order.cycle, tasks[index])
   if lead_in == order.lead_in {

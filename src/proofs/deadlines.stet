@@ -149,7 +149,7 @@ proof fn rest_of_order_lasts(tasks: [Task], now: Int, visits: [Int], done: Int, 
   require covers_windows(tasks, now, visits), 0 <= done <= visits.size, within.size == tasks.size
   require every index, task in tasks {
     since = now + done + within[index] - task.gap
-    task.waiting_since <= since <= now + done
+    task.window_start() <= since <= now + done
       and every at in 0..done { visits[at] != index or now + at < since }
   }
 

@@ -3,9 +3,9 @@ part of detour
 
 spec fn can_join(task: Task, slots: [Slot], onward: Route) -> Bool {
   first = onward.visits.first() else return false
-  task.waiting_since <= first <= 3 * max_number
-    and rise_between(slots + onward.lead_in, task.waiting_since, first)
-    and keep_pace(task.waiting_since - 1, slots + onward.lead_in, first, task.gap)
+  task.window_start() <= first <= 3 * max_number
+    and rise_between(slots + onward.lead_in, task.window_start(), first)
+    and keep_pace(task.window_start() - 1, slots + onward.lead_in, first, task.gap)
     and keep_pace(first, onward.visits, first + onward.period, task.gap)
 }
 

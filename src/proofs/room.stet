@@ -131,7 +131,7 @@ pub proof fn served_is_possible(
   require now >= schedule.timeline.start, are_waiting([newcomer], now)
   require tasks.size == schedule.tasks.size, are_waiting(tasks, now)
   require every index, task in tasks { schedule.hands_over(schedule.tasks[index], task, now) }
-  require schedule.spare_slots_suit(booked, now, newcomer.gap, now - newcomer.waiting_since)
+  require schedule.spare_slots_suit(booked, now, newcomer.gap, now - newcomer.window_start())
   claim not deadlines.is_impossible(tasks + [newcomer], now)
 
   all = tasks + [newcomer]
@@ -140,7 +140,7 @@ pub proof fn served_is_possible(
   } by {
     visits = range_list(0, max(horizon.slots, 0)).map(at => index_or_newcomer(schedule, now + at))
     prove every index, task in all {
-      every from in task.waiting_since..=now + visits.size - task.gap {
+      every from in task.window_start()..=now + visits.size - task.gap {
         any at in 0..visits.size { visits[at] == index and from <= now + at < from + task.gap }
       }
     } by {
@@ -170,7 +170,7 @@ pub proof fn standing_is_possible(schedule: Schedule, tasks: [Task], now: Change
   } by {
     visits = range_list(0, max(horizon.slots, 0)).map(at => index_or_newcomer(schedule, now + at))
     prove every index, task in tasks {
-      every from in task.waiting_since..=now + visits.size - task.gap {
+      every from in task.window_start()..=now + visits.size - task.gap {
         any at in 0..visits.size { visits[at] == index and from <= now + at < from + task.gap }
       }
     } by {
@@ -186,7 +186,7 @@ pub proof fn standing_is_possible(schedule: Schedule, tasks: [Task], now: Change
 
 proof fn stayer_is_visited(schedule: Schedule, index: Int, task: Task, now: ChangeSlot, from: Int) {
   require 0 <= index < schedule.tasks.size, schedule.hands_over(schedule.tasks[index], task, now)
-  require from >= task.waiting_since
+  require from >= task.window_start()
   claim any slot in max(from, now)..from + task.gap { index_or_newcomer(schedule, slot) == index }
 
   timeline.suited_route_serves(schedule.routes[index], schedule.tasks[index], from)

@@ -61,7 +61,7 @@ pub proof fn carried_route_suits_newcomer(
   gap: Gap,
 ) {
   require before.is_orderly(start, rotation_start), before.suits(task)
-  require route.carries_on(before, now), task.waiting_since <= now, task.gap <= gap
+  require route.carries_on(before, now), task.window_start() <= now, task.gap <= gap
   claim route.is_orderly(now, max(now, rotation_start))
   claim route.suits(Task { id: 0, gap, waiting_since: now })
 
@@ -196,14 +196,14 @@ proof fn pace_leaves_no_window(previous: Int, slots: [Int], next: Int, gap: Int,
 }
 
 pub proof fn suited_route_serves(route: Route, task: Task, from: Int) {
-  require route.suits(task), from >= task.waiting_since
+  require route.suits(task), from >= task.window_start()
   claim route.serves_window(from, task.gap)
   decreases from
 
   (first, period) = (route.visits[0], route.period)
   prove every slot in route.lead_in { route.has(slot) }
   if from <= first {
-    pace_leaves_no_window(task.waiting_since - 1, route.lead_in, first, task.gap, from)
+    pace_leaves_no_window(task.window_start() - 1, route.lead_in, first, task.gap, from)
   } else {
     repeats_serve(route, task.gap, from)
   }
@@ -223,8 +223,8 @@ proof fn repeats_serve(route: Route, gap: Int, from: Int) {
 }
 
 pub proof fn serving_route_suits(route: Route, task: Task, start: Int, rotation_start: Int) {
-  require route.is_orderly(start, rotation_start), task.waiting_since <= start <= rotation_start
-  require every from in task.waiting_since..=rotation_start + route.period {
+  require route.is_orderly(start, rotation_start), task.window_start() <= start <= rotation_start
+  require every from in task.window_start()..=rotation_start + route.period {
     route.serves_window(from, task.gap)
   }
 
@@ -283,12 +283,12 @@ pub proof fn same_slots_suit(
   until: Int,
 ) {
   require before.is_orderly(start, rotation_start), before.suits(task), route.is_orderly(0, until)
-  require 0 <= task.waiting_since <= start <= rotation_start <= until <= 2 * max_number
+  require 0 <= task.window_start() <= start <= rotation_start <= until <= 2 * max_number
   require every slot: Int { route.has(slot) == before.has(slot) }
   claim route.is_orderly(start, until) and route.suits(task)
 
   prove every slot in route.lead_in { route.has(slot) and slot >= start }
-  prove every from in task.waiting_since..=until + route.period {
+  prove every from in task.window_start()..=until + route.period {
     route.serves_window(from, task.gap)
   } by {
     suited_route_serves(before, task, from)

@@ -68,8 +68,8 @@ pub proof fn scheduled_is_possible(schedule: Schedule) {
   claim not deadlines.is_impossible(tasks, now) and not load.needs_more_than_all(gaps_of(tasks))
 
   (gaps, within) = (gaps_of(tasks), position_of(tasks, now))
-  prove every index, task in tasks { now < task.waiting_since + task.gap } by {
-    timeline.suited_route_serves(schedule.routes[index], task, task.waiting_since)
+  prove every index, task in tasks { now < task.deadline() } by {
+    timeline.suited_route_serves(schedule.routes[index], task, task.window_start())
   }
 
   prove every horizon: deadlines.Horizon { deadlines.lasts(gaps, within, horizon.slots) } by {
@@ -92,7 +92,7 @@ proof fn schedule_lasts(schedule: Schedule, slots: Int) {
 
   visits = range_list(0, slots).map(at => visited_index(schedule, now + at))
   prove every index, task in tasks {
-    every from in task.waiting_since..=now + visits.size - task.gap {
+    every from in task.window_start()..=now + visits.size - task.gap {
       any at in 0..visits.size { visits[at] == index and from <= now + at < from + task.gap }
     }
   } by {

@@ -33,7 +33,7 @@ proof fn skipping_keeps_room(
   route: Route,
   now: ChangeSlot,
   gap: Gap,
-  since: Slot,
+  since: PlanSlot,
   period: Gap,
 ) {
   require within.has_room_for(route, now, gap), route.is_lean(since, gap), route.visits.size == 1
@@ -161,7 +161,7 @@ proof fn repeats_are_spare(within: Schedule, now: ChangeSlot, route: Route) {
 
 // The rotation's first visit is needed if the second would be late, after the lead-in or after the
 // pass before it.
-proof fn needed_are_lean(route: Route, now: Slot, gap: Gap) {
+proof fn needed_are_lean(route: Route, now: PlanSlot, gap: Gap) {
   require route.visits.size > 0
 
   spec (first, last) = (route.visits[0], route.visits[route.visits.size - 1])

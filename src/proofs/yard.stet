@@ -2,7 +2,7 @@
 part of yard
 
 proof fn first_schedule_serves(timeline: Timeline, task: Task) {
-  require timeline.serves(task), task.arrived == task.waiting_since
+  require timeline.serves(task), task.gap_since() == task.window_start()
   claim is_always_served([], timeline, task)
 }
 
@@ -21,9 +21,9 @@ proof fn changeover_keeps_gap(yard: Yard, next: Schedule, task: Task) {
   }
 
   prove every from: Int {
-    if from >= max(task.arrived, task.gap_since) { is_served(past, next.timeline, task, from) }
+    if from >= task.gap_since() { is_served(past, next.timeline, task, from) }
   } by {
-    if from >= task.waiting_since { prove next.timeline.serves_window(task, from) }
+    if from >= task.window_start() { prove next.timeline.serves_window(task, from) }
   }
 }
 
@@ -60,7 +60,7 @@ proof fn vacancy_is_open(
 // So an arrival that's impossible needn't try the spare slots.
 proof fn impossible_has_no_room(yard: Yard, newcomer: Task, now: ChangeSlot) {
   spec current = yard.schedule
-  spec waited = now - newcomer.waiting_since
+  spec waited = now - newcomer.window_start()
 
   require now >= current.timeline.start, deadlines.are_waiting([newcomer], now)
   require deadlines.is_impossible(current.standing_at(now) + [newcomer], now)
@@ -86,23 +86,22 @@ proof fn handed_wait_is_true(yard: Yard, index: Int, task: Task, now: Slot) {
 
 // Slots that serve a changed gap from now on also have the visit that was due. Only one that's due
 // earlier still can be missing.
-proof fn same_slots_are_in_time(current: Timeline, task: Task, changed: Task, now: Slot) {
-  require current.serves(task), changed.id == task.id, task.waiting_since <= now
-  require every slot in min(task.waiting_since, changed.waiting_since)..now {
+proof fn same_slots_are_in_time(current: Timeline, task: Task, changed: Task, now: ChangeSlot) {
+  require current.serves(task), changed.id == task.id, task.window_start() <= now
+  require every slot in min(task.window_start(), changed.window_start())..now {
     current.owner(slot) != task.id
   }
 
   spec fresh = Task { id: task.id, gap: changed.gap, waiting_since: now }
-  spec is_no_earlier =
-    changed.waiting_since + changed.gap >= min(task.waiting_since + task.gap, now + changed.gap)
+  spec is_no_earlier = changed.deadline() >= min(task.deadline(), now + changed.gap)
   claim if changed.gap >= task.gap { current.serves(fresh) }
   claim if current.serves(fresh) {
-    if is_no_earlier or current.serves_window(changed, changed.waiting_since) {
+    if is_no_earlier or current.serves_window(changed, changed.window_start()) {
       current.serves(changed)
     }
   }
 
-  prove current.serves_window(task, task.waiting_since)
+  prove current.serves_window(task, task.window_start())
 }
 
 // A task whose gap is no longer, and whose next visit is due no later, has all that it was
@@ -114,19 +113,17 @@ proof fn old_gap_is_kept(yard: Yard, next: Yard, index: Int, task: Task, changed
   require yard.schedule.hands_over(yard.schedule.tasks[index], task, now)
   require every slot in 0..now { next.owner(slot) == yard.owner(slot) }
   require next.schedule.timeline.serves(changed), changed.id == task.id, changed.gap <= task.gap
-  require changed.waiting_since + changed.gap <= task.waiting_since + task.gap
+  require changed.deadline() <= task.deadline()
 
   spec held = yard.schedule.tasks[index]
   claim is_always_served(next.past, next.schedule.timeline, held)
 
   handed_wait_is_true(yard, index, task, now)
   prove every from: Int {
-    if from >= max(task.arrived, task.gap_since) {
-      is_served(next.past, next.schedule.timeline, held, from)
-    }
+    if from >= task.gap_since() { is_served(next.past, next.schedule.timeline, held, from) }
   } by {
-    if from >= task.waiting_since {
-      prove next.schedule.timeline.serves_window(changed, max(from, changed.waiting_since))
+    if from >= task.window_start() {
+      prove next.schedule.timeline.serves_window(changed, max(from, changed.window_start()))
     } else if from + task.gap <= now {
       prove is_served(yard.past, yard.schedule.timeline, held, from)
     }
@@ -136,16 +133,16 @@ proof fn old_gap_is_kept(yard: Yard, next: Yard, index: Int, task: Task, changed
 // The slot of the visit that was due is spare once the task has given it up.
 proof fn freed_slot_is_in_time(yard: Yard, freed: Yard, task: Task, now: ChangeSlot) {
   require yard.schedule.timeline.start <= now, freed.schedule.timeline.start == now
-  require yard.schedule.timeline.serves(task), task.waiting_since <= now
-  require every slot in task.waiting_since..now { yard.schedule.timeline.owner(slot) != task.id }
+  require yard.schedule.timeline.serves(task), task.window_start() <= now
+  require every slot in task.window_start()..now { yard.schedule.timeline.owner(slot) != task.id }
   require every slot: Slot {
     if slot >= now and yard.owner(slot) == task.id { freed.owner(slot) is none }
   }
 
-  claim freed.schedule.has_spare_slot(yard.breaks, now, task.waiting_since + task.gap - now)
+  claim freed.schedule.has_spare_slot(yard.breaks, now, task.deadline() - now)
 
-  prove yard.schedule.timeline.serves_window(task, task.waiting_since)
-  prove every slot in now..task.waiting_since + task.gap {
+  prove yard.schedule.timeline.serves_window(task, task.window_start())
+  prove every slot in now..task.deadline() {
     if yard.schedule.timeline.owner(slot) == task.id {
       freed.schedule.is_spare(slot) and not yard.breaks.has(slot)
     }
