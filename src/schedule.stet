@@ -230,33 +230,32 @@ pub spec fn Schedule.is_carried_on(self, plan: Plan, now: Int) -> Bool {
     and every index, route in plan.routes { route.carries_on(@routes[index], now) }
 }
 
-// A route for a task that arrives in the slot `now`, which uses only spare slots of the rotation.
+// A route for a task that's placed in the slot `now`, which uses only spare slots of the rotation.
 // It takes the rarest spare slot that will do, to keep the frequent ones for shorter gaps. Among
 // equals it takes the lowest lane, which keeps the rotation small.
-//
-// `waited` is how much of the task's gap has gone by already, which brings its first visit forward.
-pub fn Schedule.spare_route(self, now: ChangeSlot, gap: Gap, waited: Slot = 0) -> Route? {
+pub fn Schedule.spare_route(self, now: ChangeSlot, task: Task) -> Route? {
+  proved require task.window_start() <= now
   claim if result is some(route) {
-    @has_room_for(route, now, gap)
+    @has_room_for(route, now, task.gap)
       and route.lead_in.is_empty()
-      and route.visits[0] < now + gap - waited
+      and route.visits[0] < task.deadline()
   }
 
-  from = max(now, @timeline.rotation_start())
+  (from, deadline) = (max(now, @timeline.rotation_start()), task.deadline())
   var best: SpareRun? = none
   for run in @timeline.rotation.spare_runs(from) {
     invariant if best is some(kept) {
       @timeline.rotation.leaves_spare(kept, from)
-        and kept.period <= gap
-        and kept.first < now + gap - waited
+        and kept.period <= task.gap
+        and kept.first < deadline
     }
 
-    will_do = run.period <= gap and run.first < now + gap - waited
+    will_do = run.period <= task.gap and run.first < deadline
     if will_do and run.period > (best?.period else 0) { best = run }
   }
 
   chosen = try best
-  period = rotation.round_down(gap, chosen.period)
+  period = rotation.round_down(task.gap, chosen.period)
   proof rarer_slots_are_spare(@timeline.rotation, chosen.first, chosen.period, period)
   Route { visits: [chosen.first], period }
 }
@@ -269,16 +268,10 @@ pub spec fn Schedule.spare_slots_serve(self, booked: Breaks, now: Int, gap: Int)
   }
 }
 
-// They do so, and one comes in time for a task that has already waited this much of its gap.
-pub spec fn Schedule.spare_slots_suit(
-  self,
-  booked: Breaks,
-  now: Int,
-  gap: Int,
-  waited: Int,
-) -> Bool {
-  @spare_slots_serve(booked, now, gap)
-    and (waited == 0 or @has_spare_slot(booked, now, gap - waited))
+// They do so for this task's gap, and one of them comes before its deadline.
+pub spec fn Schedule.spare_slots_suit(self, booked: Breaks, now: Int, task: Task) -> Bool {
+  @spare_slots_serve(booked, now, task.gap)
+    and (task.window_start() == now or @has_spare_slot(booked, now, task.deadline() - now))
 }
 
 pub spec fn Schedule.has_spare_slot(self, booked: Breaks, from: Int, gap: Int) -> Bool {

@@ -52,7 +52,8 @@ test "carrying on from any slot changes no visit" {
 
 test "a wait that has begun rules out the spare slots that come too late" {
   schedule = Schedule.checked(two_tasks(), two_routes())
-  routes = [0, 1, 2].map(waited => schedule.spare_route(6, 4, waited))
+  routes =
+    [6, 5, 4].map(waiting_since => schedule.spare_route(6, Task { id: 9, gap: 4, waiting_since }))
   expect routes == [Route { visits: [8], period: 4 }, Route { visits: [8], period: 4 }, none]
 }
 

@@ -5,7 +5,7 @@ import ./breaks { Breaks }
 import ./family { divides, in_family }
 import ./rotation
 import ./schedule { Schedule }
-import ./task { ChangeSlot, Gap, PlanSlot, Slot, Task, max_number }
+import ./task { ChangeSlot, Gap, Slot, Task, max_number }
 import ./timeline { Route, are_all_needed, keep_pace, needed_visits, rise_between }
 
 // The most slots, in a lead-in and a rotation together, that are looked at one by one.
@@ -19,43 +19,42 @@ pub spec fn Vacancy.is_open_in(self, schedule: Schedule, booked: Breaks) -> Bool
   schedule.still_has_room_for(@route.value, @gap) and @route.misses(booked)
 }
 
-// A route for a task that arrives in the slot `now`, with just the spare slots that it needs.
-// `waited` is how much of its gap has gone by already, which brings its first visit forward.
+// A route for a task that's placed in the slot `now`, with just the spare slots that it needs.
 pub fn together(
   schedule: Schedule,
   booked: Breaks,
   vacancy: Vacancy?,
   now: ChangeSlot,
-  gap: Gap,
-  waited: Slot = 0,
+  task: Task,
 ) -> Route? {
   proved require now >= schedule.timeline.start and schedule.spans(booked)
-  proved require waited <= now and waited < gap
+  proved require task.window_start() <= now < task.deadline()
   proved require if vacancy is some(left) { left.is_open_in(schedule, booked) }
   claim if result is some(route) {
-    schedule.has_room_for(route, now, gap)
-      and route.misses(booked)
-      and route.is_lean(now - waited, gap)
+    schedule.has_room_for(route, now, task.gap) and route.misses(booked) and route.is_lean(task)
   }
 
-  claim if result is some(route) { route.first_visit() < now + gap - waited }
-  claim if result is some(route) and route.visits.size == 1 { 2 * route.period > gap }
-  claim if vacancy is some(left) and left.gap <= gap and waited == 0 { result is not none }
+  claim if result is some(route) { route.first_visit() < task.deadline() }
+  claim if result is some(route) and route.visits.size == 1 { 2 * route.period > task.gap }
+  claim if vacancy is some(left) and left.gap <= task.gap and task.window_start() == now {
+    result is not none
+  }
+
   claim if schedule.span_from(now) <= longest_scan {
     match result {
       some(route) => route.visits.size == 1 or route.period <= schedule.length()
-      none => not schedule.spare_slots_suit(booked, now, gap, waited)
+      none => not schedule.spare_slots_suit(booked, now, task)
     }
   }
 
-  route = try all_that_serve(schedule, booked, vacancy, now, gap, waited)
+  route = try all_that_serve(schedule, booked, vacancy, now, task)
   spec rotation_start = max(now, schedule.timeline.start + schedule.timeline.lead_in.size)
-  needed = trimmed(route, now - waited, gap, proof_only(rotation_start))
+  needed = trimmed(route, task, proof_only(rotation_start))
   if needed.visits.size > 1 { return needed }
 
   // A task that needs just one visit in a pass may not need every pass.
-  period = rotation.round_down(gap, needed.period)
-  proof skipping_keeps_room(schedule, needed, now, gap, now - waited, period)
+  period = rotation.round_down(task.gap, needed.period)
+  proof skipping_keeps_room(schedule, needed, now, task, period)
   Route { ..needed, period }
 }
 
@@ -66,52 +65,54 @@ fn all_that_serve(
   booked: Breaks,
   vacancy: Vacancy?,
   now: ChangeSlot,
-  gap: Gap,
-  waited: Slot,
+  task: Task,
 ) -> Route? {
   proved require now >= schedule.timeline.start and schedule.spans(booked)
-  proved require waited <= now and waited < gap
+  proved require task.window_start() <= now < task.deadline()
   proved require if vacancy is some(left) { left.is_open_in(schedule, booked) }
   claim if result is some(route) {
-    schedule.has_room_for(route, now, gap)
+    schedule.has_room_for(route, now, task.gap)
       and route.misses(booked)
-      and route.first_visit() < now + gap - waited
+      and route.first_visit() < task.deadline()
   }
 
-  claim if vacancy is some(left) and left.gap <= gap and waited == 0 { result is not none }
+  claim if vacancy is some(left) and left.gap <= task.gap and task.window_start() == now {
+    result is not none
+  }
+
   claim if schedule.span_from(now) <= longest_scan {
     match result {
       some(route) => route.period <= schedule.length()
-      none => not schedule.spare_slots_suit(booked, now, gap, waited)
+      none => not schedule.spare_slots_suit(booked, now, task)
     }
   }
 
   can_scan = schedule.span_from(now) <= longest_scan
-  if vacancy is some(left) and left.gap <= gap {
+  if vacancy is some(left) and left.gap <= task.gap {
     route = left.route.from(now)
-    proof vacancy_serves(schedule, booked, left, route, now, gap)
-    is_in_time = route.first_visit() < now + gap - waited
+    proof vacancy_serves(schedule, booked, left, route, now, task.gap)
+    is_in_time = route.first_visit() < task.deadline()
     if is_in_time and (route.period <= schedule.length() or not can_scan) { return route }
   }
 
-  if can_scan { scan(schedule, booked, now, gap, waited) } else { none }
+  if can_scan { scan(schedule, booked, now, task) } else { none }
 }
 
 // A route through the spare slots from `now` on, if they keep the gap. It leaves out only slots
 // that trimming would drop.
-fn scan(schedule: Schedule, booked: Breaks, now: ChangeSlot, gap: Gap, waited: Slot = 0) -> Route? {
+fn scan(schedule: Schedule, booked: Breaks, now: ChangeSlot, task: Task) -> Route? {
   proved require now >= schedule.timeline.start and schedule.spans(booked)
-  proved require waited <= now and waited < gap
+  proved require task.window_start() <= now < task.deadline()
   claim match result {
-    some(route) => schedule.has_room_for(route, now, gap)
+    some(route) => schedule.has_room_for(route, now, task.gap)
       and route.misses(booked)
-      and route.first_visit() < now + gap - waited
+      and route.first_visit() < task.deadline()
       and route.period == schedule.length()
-    none => not schedule.spare_slots_suit(booked, now, gap, waited)
+    none => not schedule.spare_slots_suit(booked, now, task)
   }
 
   (rotation_start, length) = (max(now, schedule.timeline.rotation_start()), schedule.length())
-  end = rotation_start + length
+  (gap, end) = (task.gap, rotation_start + length)
   last = latest_spare(schedule, booked, max(rotation_start, end - gap), end) else {
     proof if gap < length {
       taken_window_rules_out(schedule, booked, now, gap, end - gap)
@@ -123,14 +124,15 @@ fn scan(schedule: Schedule, booked: Breaks, now: ChangeSlot, gap: Gap, waited: S
   }
 
   // The rotation's first visit has to be in time after the lead-in, and after the pass before it.
-  lead_in = leaps(schedule, booked, now - waited - 1, now, rotation_start, gap)
-  joined = lead_in.last() else (now - waited - 1)
+  before_window = task.window_start() - 1
+  lead_in = leaps(schedule, booked, before_window, now, rotation_start, gap)
+  joined = lead_in.last() else before_window
   visits = leaps(schedule, booked, min(joined, last - length), rotation_start, end, gap)
   if visits.last() != last {
     proof if visits.last() is some(stuck) {
       taken_window_rules_out(schedule, booked, now, gap, stuck + 1)
     } else if joined <= last - length {
-      first_window_rules_out(schedule, booked, now, gap, waited, joined + 1)
+      first_window_rules_out(schedule, booked, now, task, joined + 1)
     } else {
       first = max(rotation_start, last - length + gap + 1)
       long_wrap_rules_out(schedule, booked, now, gap, length, first, last)
@@ -189,25 +191,25 @@ fn latest_spare(schedule: Schedule, booked: Breaks, from: Slot, until: Int) -> S
 }
 
 // Drops visits until each that's left is needed. The rotation's go first, since they come up again.
-fn trimmed(route: Route, since: ChangeSlot, gap: Gap, rotation_start: ProofOnly<Int>) -> Route {
-  proved require since <= rotation_start <= 2 * max_number
-    and route.is_orderly(since, rotation_start)
-  proved require route.suits(Task { id: 0, gap, waiting_since: since })
-  claim result.is_orderly(since, rotation_start) and is_part_of(result, route)
-  claim result.suits(Task { id: 0, gap, waiting_since: since }) and result.is_lean(since, gap)
+fn trimmed(route: Route, task: Task, rotation_start: ProofOnly<Int>) -> Route {
+  proved require task.window_start() <= rotation_start <= 2 * max_number
+  proved require route.is_orderly(task.window_start(), rotation_start) and route.suits(task)
+  claim result.is_orderly(task.window_start(), rotation_start) and is_part_of(result, route)
+  claim result.suits(task) and result.is_lean(task)
 
   // The first visit has to be in time after the lead-in, and after the pass before it.
+  (gap, before_window) = (task.gap, task.window_start() - 1)
   last = route.visits[route.visits.size - 1]
-  previous = min(route.lead_in.last() else (since - 1), last - route.period)
+  previous = min(route.lead_in.last() else before_window, last - route.period)
   in_time = route.visits.find_where(slot => slot - previous > gap) else route.visits.size
   first = route.visits[in_time - 1]
   later = needed_visits(first, route.visits[in_time..], first + route.period, gap)
   needed = Route {
-    lead_in: needed_visits(since - 1, route.lead_in, first, gap),
+    lead_in: needed_visits(before_window, route.lead_in, first, gap),
     visits: [first] + later,
     period: route.period,
   }
 
-  proof needed_are_lean(needed, since, gap)
+  proof needed_are_lean(needed, task)
   needed
 }

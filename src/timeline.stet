@@ -80,9 +80,8 @@ pub spec fn Route.suits(self, task: Task) -> Bool {
     and keep_pace(first, @visits, first + @period, task.gap)
 }
 
-// Without any one of its listed slots, it wouldn't suit a task with this gap and this wait.
-pub spec fn Route.is_lean(self, waiting_since: PlanSlot, gap: Gap) -> Bool {
-  task = Task { id: 0, gap, waiting_since }
+// Without any one of its listed slots, it wouldn't suit the task.
+pub spec fn Route.is_lean(self, task: Task) -> Bool {
   (every at in 0..@lead_in.size {
     not Route { ..self, lead_in: @lead_in.without(at) }.suits(task)
   })
@@ -266,7 +265,7 @@ pub fn Timeline.keeps(self, task: Task, route: Route) -> Bool {
   true
 }
 
-fn is_in_time(slot: Slot, waiting_since: Slot, gap: Gap) -> Bool { 0 <= slot - waiting_since < gap }
+fn is_in_time(slot: Slot, since: Slot, gap: Gap) -> Bool { 0 <= slot - since < gap }
 
 spec fn Timeline.recurs_in_window(self, task: Task, period: Int, from: Int) -> Bool {
   any slot in from..from + task.gap {

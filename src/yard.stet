@@ -154,7 +154,7 @@ pub fn Yard.arrive(edit self, now: ChangeSlot, id: TaskId, gap: Gap, effort: Siz
   // It takes none that it could do without, and with no break ahead it only puts them together as a
   // last resort.
   claim if result is :took_spare {
-    @schedule.routes.last() is some(route) and route.is_lean(now, gap)
+    @schedule.routes.last() is some(route) and route.is_lean(Task.newcomer(id, gap, now))
   }
 
   // If it takes just one slot of the rotation, that isn't checked twice as often as it needs.
@@ -162,9 +162,7 @@ pub fn Yard.arrive(edit self, now: ChangeSlot, id: TaskId, gap: Gap, effort: Siz
     route.visits.size > 1 or 2 * route.period > gap
   }
 
-  claim before spare_slots.together(_, _, _, _, _, _) {
-    has_breaks or planner.has_tried_everything()
-  }
+  claim before spare_slots.together(_, _, _, _, _) { has_breaks or planner.has_tried_everything() }
 
   @place(now, Task.newcomer(id, gap, now), effort)
 }
@@ -209,7 +207,7 @@ fn Yard.place(edit self, now: ChangeSlot, newcomer: Task, effort: Size) -> Arriv
   spec lead_in_left = max(before.timeline.start + before.timeline.lead_in.size - now, 0)
   spec is_passed_over = result is :refused(_) or (has_breaks and result is :replanned(_))
   claim if is_passed_over and lead_in_left + before.length() <= 1_000_000 {
-    not before.spare_slots_suit(old @breaks, now, newcomer.gap, now - since)
+    not before.spare_slots_suit(old @breaks, now, newcomer)
   }
 
   // Nor is anybody whose wait begins now, in a rotation of any length, if a departure has made
@@ -227,7 +225,7 @@ fn Yard.place(edit self, now: ChangeSlot, newcomer: Task, effort: Size) -> Arriv
   // It takes none that it could do without, and with no break ahead it only puts them together as a
   // last resort.
   claim if result is :took_spare {
-    @schedule.routes.last() is some(route) and route.is_lean(since, newcomer.gap)
+    @schedule.routes.last() is some(route) and route.is_lean(newcomer)
   }
 
   // If it takes just one slot of the rotation, that isn't checked twice as often as it needs.
@@ -235,17 +233,15 @@ fn Yard.place(edit self, now: ChangeSlot, newcomer: Task, effort: Size) -> Arriv
     route.visits.size > 1 or 2 * route.period > newcomer.gap
   }
 
-  claim before spare_slots.together(_, _, _, _, _, _) {
-    has_breaks or planner.has_tried_everything()
-  }
+  claim before spare_slots.together(_, _, _, _, _) { has_breaks or planner.has_tried_everything() }
 
   if @schedule.tasks.any(task => task.id == newcomer.id) { return :already_there }
-  (gap, waited) = (newcomer.gap, now - newcomer.window_start())
-  prove gaps_of(@schedule.standing_at(now) + [newcomer]) == gaps_of(@schedule.tasks) + [gap]
+  prove gaps_of(@schedule.standing_at(now) + [newcomer])
+    == gaps_of(@schedule.tasks) + [newcomer.gap]
   is_clear = @breaks.end() <= now
-  var spare = @schedule.spare_route(now, gap, waited)
+  var spare = @schedule.spare_route(now, newcomer)
   if spare is none and not is_clear {
-    spare = spare_slots.together(@schedule, @breaks, @vacancy, now, gap, waited)
+    spare = spare_slots.together(@schedule, @breaks, @vacancy, now, newcomer)
   }
 
   if spare is some(route) {
@@ -270,7 +266,7 @@ fn Yard.place(edit self, now: ChangeSlot, newcomer: Task, effort: Size) -> Arriv
       return :refused(refusal)
     }
 
-    spare = spare_slots.together(@schedule, @breaks, @vacancy, now, gap, waited)
+    spare = spare_slots.together(@schedule, @breaks, @vacancy, now, newcomer)
     route = spare else return :refused(refusal)
     @give_spare_slots(now, newcomer, route)
     return :took_spare
@@ -422,10 +418,10 @@ pub fn Yard.change_gap(
   // at.
   claim if found is some(index) and result is :placed(:refused(_)) {
     if before.without_task(now, index) returns emptier {
-      changed = standing[index].with_gap(now, gap)
-      waited = if standing[index].was_put_off(now) { now - changed.window_start() } else { 0 }
+      (held, fresh) = (standing[index], Task.newcomer(id, gap, now))
+      wanted_now = if held.was_put_off(now) { held.with_gap(now, gap) } else { fresh }
       emptier.span_from(now) > 1_000_000
-        or not emptier.spare_slots_suit(old @breaks, now, gap, waited)
+        or not emptier.spare_slots_suit(old @breaks, now, wanted_now)
     }
   }
 

@@ -131,7 +131,7 @@ pub proof fn served_is_possible(
   require now >= schedule.timeline.start, are_waiting([newcomer], now)
   require tasks.size == schedule.tasks.size, are_waiting(tasks, now)
   require every index, task in tasks { schedule.hands_over(schedule.tasks[index], task, now) }
-  require schedule.spare_slots_suit(booked, now, newcomer.gap, now - newcomer.window_start())
+  require schedule.spare_slots_suit(booked, now, newcomer)
   claim not deadlines.is_impossible(tasks + [newcomer], now)
 
   all = tasks + [newcomer]

@@ -32,15 +32,14 @@ proof fn skipping_keeps_room(
   within: Schedule,
   route: Route,
   now: ChangeSlot,
-  gap: Gap,
-  since: PlanSlot,
+  task: Task,
   period: Gap,
 ) {
-  require within.has_room_for(route, now, gap), route.is_lean(since, gap), route.visits.size == 1
-  require in_family(route.period, period), period <= gap
+  require within.has_room_for(route, now, task.gap), route.is_lean(task), route.visits.size == 1
+  require in_family(route.period, period), period <= task.gap
 
   spec rarer = Route { ..route, period }
-  claim within.has_room_for(rarer, now, gap) and rarer.is_lean(since, gap)
+  claim within.has_room_for(rarer, now, task.gap) and rarer.is_lean(task)
 
   family.family_divides(route.period, period)
 }
@@ -70,20 +69,19 @@ proof fn taken_window_rules_out(
   schedule.one_window_is_enough(within, booked, now, gap, from)
 }
 
-// The window may have begun with the wait, before `now`.
+// The task's own window may have begun before `now`.
 proof fn first_window_rules_out(
   within: Schedule,
   booked: Breaks,
   now: ChangeSlot,
-  gap: Gap,
-  waited: Slot,
+  task: Task,
   from: Slot,
 ) {
-  require from == now - waited or now <= from <= 3 * max_number
-  require are_taken(within, booked, max(from, now), from + gap)
-  claim not within.spare_slots_suit(booked, now, gap, waited)
+  require from == task.window_start() or now <= from <= 3 * max_number
+  require are_taken(within, booked, max(from, now), from + task.gap)
+  claim not within.spare_slots_suit(booked, now, task)
 
-  if from >= now { taken_window_rules_out(within, booked, now, gap, from) }
+  if from >= now { taken_window_rules_out(within, booked, now, task.gap, from) }
 }
 
 proof fn full_rotation_rules_out(
@@ -161,16 +159,17 @@ proof fn repeats_are_spare(within: Schedule, now: ChangeSlot, route: Route) {
 
 // The rotation's first visit is needed if the second would be late, after the lead-in or after the
 // pass before it.
-proof fn needed_are_lean(route: Route, now: PlanSlot, gap: Gap) {
+proof fn needed_are_lean(route: Route, task: Task) {
   require route.visits.size > 0
 
+  spec (gap, before_window) = (task.gap, task.window_start() - 1)
   spec (first, last) = (route.visits[0], route.visits[route.visits.size - 1])
 
-  require are_all_needed(now - 1, route.lead_in, first, gap)
+  require are_all_needed(before_window, route.lead_in, first, gap)
   require are_all_needed(first, route.visits[1..], first + route.period, gap)
   require if route.visits.size > 1 {
-    route.visits[1] - min(route.lead_in.last() else (now - 1), last - route.period) > gap
+    route.visits[1] - min(route.lead_in.last() else before_window, last - route.period) > gap
   }
 
-  claim route.is_lean(now, gap)
+  claim route.is_lean(task)
 }

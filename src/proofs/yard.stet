@@ -60,19 +60,18 @@ proof fn vacancy_is_open(
 // So an arrival that's impossible needn't try the spare slots.
 proof fn impossible_has_no_room(yard: Yard, newcomer: Task, now: ChangeSlot) {
   spec current = yard.schedule
-  spec waited = now - newcomer.window_start()
 
   require now >= current.timeline.start, deadlines.are_waiting([newcomer], now)
   require deadlines.is_impossible(current.standing_at(now) + [newcomer], now)
 
-  claim not current.spare_slots_suit(yard.breaks, now, newcomer.gap, waited)
-    and not (waited == 0 and yard.has_vacancy_for(newcomer.gap))
+  claim not current.spare_slots_suit(yard.breaks, now, newcomer)
+    and not (newcomer.window_start() == now and yard.has_vacancy_for(newcomer.gap))
 
   if yard.vacancy is some(left) and left.gap <= newcomer.gap {
     spare_slots.vacancy_serves(current, yard.breaks, left, left.route.from(now), now, newcomer.gap)
   }
 
-  if current.spare_slots_suit(yard.breaks, now, newcomer.gap, waited) {
+  if current.spare_slots_suit(yard.breaks, now, newcomer) {
     schedule.served_is_possible(current, yard.breaks, current.tasks_at(now), newcomer, now)
   }
 }
