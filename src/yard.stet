@@ -5,7 +5,7 @@ import ./break_planner
 import ./breaks { Breaks, Span }
 import ./deadlines { gaps_of }
 import ./load
-import ./planner { Method, Refusal }
+import ./planner { Method, Planned, Refusal }
 import ./rotation
 import ./schedule { Schedule }
 import ./spare_slots { Vacancy }
@@ -106,191 +106,167 @@ pub type Arrival = took_spare | replanned(Method) | refused(Refusal) | already_t
 // Admits a task whose wait begins in the slot `now`.
 pub fn Yard.arrive(edit self, now: ChangeSlot, id: TaskId, gap: Gap, effort: Size) -> Arrival {
   proved require now >= @schedule.timeline.start
-  spec before = old @schedule
-  spec is_new = every task in before.tasks { task.id != id }
-  spec wanted = before.standing_at(now) + [Task.newcomer(id, gap, now)]
-  spec has_breaks = old @breaks.end() > now
+  spec newcomer = Task.newcomer(id, gap, now)
+  claim never panics except [rotation.distance_of, "deep recursion"]
+  claim (result is :already_there) == any task in old @schedule.tasks { task.id == id }
+  claim match result {
+    :took_spare | :replanned(_) => (old self).may_admit(now, newcomer, result, @schedule)
+      and @holds(Task { id, gap, arrived: now })
+    :refused(refusal) => (old self).may_refuse(now, newcomer, refusal) and identical(self, old self)
+    :already_there => identical(self, old self)
+  }
+
+  // It drops no other task, and changes no break and no earlier slot.
+  claim every task in old @schedule.tasks { @holds(task) }
+  claim identical(@breaks, old @breaks)
+  claim every slot in 0..now { @owner(slot) == (old self).owner(slot) }
+
   claim before planner.plan(_, _, allowed) { allowed == effort }
   claim before break_planner.plan(_, _, _, allowed) { allowed == effort }
-  claim never panics except [rotation.distance_of, "deep recursion"]
-  claim match result {
-    :took_spare | :replanned(_) => @schedule.tasks == wanted and @schedule.timeline.start == now
-    :refused(_) | :already_there => identical(self, old self)
+  claim before spare_slots.together(_, _, _, _, _) { (old self).may_put_together(now) }
+
+  if @schedule.tasks.any(task => task.id == id) { return :already_there }
+  room = @find_room(now, Task.newcomer(id, gap, now), effort) catch refusal {
+    return :refused(refusal)
   }
 
-  claim if result is :took_spare | :replanned(_) { @holds(Task { id, gap, arrived: now }) }
-  claim every task in old @schedule.tasks { @holds(task) }
-  claim every slot in 0..now { @owner(slot) == (old self).owner(slot) }
-  claim identical(@breaks, old @breaks)
-
-  // It's only refused for a reason that's true.
-  claim (result is :already_there) == not is_new
-  claim if result is :refused(refusal) { refusal.is_true(wanted, now, (old @breaks).ahead(now)) }
-  claim (result is :refused(:overloaded(_)))
-    == (is_new and load.needs_more_than_all(gaps_of(before.tasks) + [gap]))
-  claim if result is :refused(:out_of_effort) {
-    if has_breaks { break_planner.has_tried_everything() } else { planner.has_tried_everything() }
-  }
-
-  // Nobody is turned away while the spare slots would do, unless there are too many to look at. Nor
-  // is anybody moved then, if there's a break ahead.
-  spec lead_in_left = max(before.timeline.start + before.timeline.lead_in.size - now, 0)
-  spec is_passed_over = result is :refused(_) or (has_breaks and result is :replanned(_))
-  claim if is_passed_over and lead_in_left + before.length() <= 1_000_000 {
-    not before.spare_slots_serve(old @breaks, now, gap)
-  }
-
-  // Nor is anybody, in a rotation of any length, if a departure has made room.
-  claim if (old self).has_vacancy_for(gap) { result is not :refused(_) }
-
-  // Taking spare slots moves nobody.
-  claim if result is :took_spare {
-    every slot: Slot {
-      visit = (old self).owner(slot)
-      @owner(slot) == visit or (@owner(slot) == id and visit is none)
-    }
-  }
-
-  // It takes none that it could do without, and with no break ahead it only puts them together as a
-  // last resort.
-  claim if result is :took_spare {
-    @schedule.routes.last() is some(route) and route.is_lean(Task.newcomer(id, gap, now))
-  }
-
-  // If it takes just one slot of the rotation, that isn't checked twice as often as it needs.
-  claim if result is :took_spare and @schedule.routes.last() is some(route) {
-    route.visits.size > 1 or 2 * route.period > gap
-  }
-
-  claim before spare_slots.together(_, _, _, _, _) { has_breaks or planner.has_tried_everything() }
-
-  @place(now, Task.newcomer(id, gap, now), effort)
+  @change_over(take room.schedule, @breaks)
+  room.answer
 }
 
-// Admits a task as the last of the schedule's. It gets a spare slot if one comes up often enough by
-// itself, and otherwise the whole yard is planned again. The spare slots are tried together first
-// if there's a break ahead, and otherwise only if planning is undecided.
-//
-// Its claims are an arrival's, for a wait that may already have begun, as a changed gap's has.
-fn Yard.place(edit self, now: ChangeSlot, newcomer: Task, effort: Size) -> Arrival {
-  proved require now >= @schedule.timeline.start and @is_starting(newcomer, now)
-  spec before = old @schedule
-  spec id = newcomer.id
-  spec since = newcomer.window_start()
-  spec is_new = every task in before.tasks { task.id != id }
-  spec wanted = before.standing_at(now) + [newcomer]
-  spec has_breaks = old @breaks.end() > now
-  claim before planner.plan(_, _, allowed) { allowed == effort }
-  claim before break_planner.plan(_, _, _, allowed) { allowed == effort }
-  claim never panics except [rotation.distance_of, "deep recursion"]
-  claim match result {
-    :took_spare | :replanned(_) => @schedule.tasks == wanted and @schedule.timeline.start == now
-    :refused(_) | :already_there => identical(self, old self)
+// What an admission promises, where `next` is the schedule that takes over.
+pub spec fn Yard.may_admit(
+  self,
+  now: ChangeSlot,
+  task: Task,
+  answer: Arrival,
+  next: Schedule,
+) -> Bool {
+  if next.timeline.start != now or next.tasks != @schedule.standing_at(now) + [task] {
+    return false
   }
 
-  claim if result is :took_spare | :replanned(_) { @holds(newcomer) }
-  claim every task in old @schedule.tasks { @holds(task) }
-  claim every slot in 0..now { @owner(slot) == (old self).owner(slot) }
-  claim identical(@breaks, old @breaks)
+  not @is_overloaded_by(task) and match answer {
+    :took_spare => @gives_only_spare_slots(task, next)
 
-  // It's only refused for a reason that's true.
-  claim (result is :already_there) == not is_new
-  claim if result is :refused(refusal) { refusal.is_true(wanted, now, (old @breaks).ahead(now)) }
-  claim (result is :refused(:overloaded(_)))
-    == (is_new and load.needs_more_than_all(gaps_of(before.tasks) + [newcomer.gap]))
-  claim if result is :refused(:out_of_effort) {
-    if has_breaks { break_planner.has_tried_everything() } else { planner.has_tried_everything() }
+    // With a break ahead, nobody is moved while the spare slots would do.
+    :replanned(_) => not (@has_break_ahead(now) and @spare_slots_will_do(now, task))
+    :refused(_) | :already_there => false
   }
+}
 
-  // Nobody is turned away while the spare slots would do, unless there are too many to look at. Nor
-  // is anybody moved then, if there's a break ahead.
-  spec lead_in_left = max(before.timeline.start + before.timeline.lead_in.size - now, 0)
-  spec is_passed_over = result is :refused(_) or (has_breaks and result is :replanned(_))
-  claim if is_passed_over and lead_in_left + before.length() <= 1_000_000 {
-    not before.spare_slots_suit(old @breaks, now, newcomer)
-  }
-
-  // Nor is anybody whose wait begins now, in a rotation of any length, if a departure has made
-  // room.
-  claim if since == now and (old self).has_vacancy_for(newcomer.gap) { result is not :refused(_) }
-
-  // Taking spare slots moves nobody.
-  claim if result is :took_spare {
-    every slot: Slot {
-      visit = (old self).owner(slot)
-      @owner(slot) == visit or (@owner(slot) == id and visit is none)
-    }
-  }
-
-  // It takes none that it could do without, and with no break ahead it only puts them together as a
-  // last resort.
-  claim if result is :took_spare {
-    @schedule.routes.last() is some(route) and route.is_lean(newcomer)
+spec fn Yard.gives_only_spare_slots(self, task: Task, next: Schedule) -> Bool {
+  route = next.routes.last() else return false
+  moves_nobody = every slot: Slot {
+    (was, visit) = (@owner(slot), next.timeline.owner(slot))
+    slot < next.timeline.start or visit == was or (visit == task.id and was is none)
   }
 
   // If it takes just one slot of the rotation, that isn't checked twice as often as it needs.
-  claim if result is :took_spare and @schedule.routes.last() is some(route) {
-    route.visits.size > 1 or 2 * route.period > newcomer.gap
+  is_rare_enough = route.visits.size > 1 or 2 * route.period > task.gap
+  moves_nobody and route.is_lean(task) and is_rare_enough
+}
+
+// What a refusal promises.
+pub spec fn Yard.may_refuse(self, now: ChangeSlot, task: Task, refusal: Refusal) -> Bool {
+  is_true = now >= @breaks.start
+    and refusal.is_true(@schedule.standing_at(now) + [task], now, @breaks.ahead(now))
+  names_any_overload = (refusal is :overloaded(_)) == @is_overloaded_by(task)
+  is_undecided_last = refusal is not :out_of_effort
+    or if @has_break_ahead(now) {
+      break_planner.has_tried_everything()
+    } else {
+      planner.has_tried_everything()
+    }
+
+  // A departure's room is there for a wait that begins now, in a rotation of any length.
+  overlooks_room =
+    @spare_slots_will_do(now, task) or (task.window_start() == now and @has_vacancy_for(task.gap))
+  is_true and names_any_overload and is_undecided_last and not overlooks_room
+}
+
+// With no break ahead, spare slots are only put together as a last resort.
+pub spec fn Yard.may_put_together(self, now: ChangeSlot) -> Bool {
+  @has_break_ahead(now) or planner.has_tried_everything()
+}
+
+spec fn Yard.has_break_ahead(self, now: ChangeSlot) -> Bool { @breaks.end() > now }
+
+spec fn Yard.is_overloaded_by(self, task: Task) -> Bool {
+  load.needs_more_than_all(gaps_of(@schedule.tasks) + [task.gap])
+}
+
+// The spare slots would serve the task, and there aren't too many to look at.
+spec fn Yard.spare_slots_will_do(self, now: ChangeSlot, task: Task) -> Bool {
+  lead_in_left = max(@schedule.timeline.start + @schedule.timeline.lead_in.size - now, 0)
+  lead_in_left + @schedule.length() <= 1_000_000 and @schedule.spare_slots_suit(@breaks, now, task)
+}
+
+// A schedule that has one more task, last in its table, and how that task got its slots.
+type Room { schedule: Schedule, answer: Arrival }
+
+// Finds room for a task that isn't in the yard, or fails with a Refusal. Its wait may have begun
+// already, as a changed gap's has.
+fn Yard.find_room(self, now: ChangeSlot, task: Task, effort: Size) -> Room {
+  proved require now >= @schedule.timeline.start and task.window_start() <= now < task.deadline()
+  proved require every other in @schedule.tasks { other.id != task.id }
+  claim never panics except [rotation.distance_of, "deep recursion"]
+  claim if succeeds {
+    @may_admit(now, task, result.answer, result.schedule) and @can_hand_over_to(result.schedule)
   }
 
-  claim before spare_slots.together(_, _, _, _, _) { has_breaks or planner.has_tried_everything() }
+  claim if fails Refusal(refusal) { @may_refuse(now, task, refusal) }
+  claim before spare_slots.together(_, _, _, _, _) { @may_put_together(now) }
 
-  if @schedule.tasks.any(task => task.id == newcomer.id) { return :already_there }
-  prove gaps_of(@schedule.standing_at(now) + [newcomer])
-    == gaps_of(@schedule.tasks) + [newcomer.gap]
+  prove gaps_of(@schedule.standing_at(now) + [task]) == gaps_of(@schedule.tasks) + [task.gap]
+  if @schedule.spare_route(now, task) is some(route) { return @room_in(route, now, task) }
+
+  // With no break ahead, a new plan comes before putting spare slots together. With one, it's last.
   is_clear = @breaks.end() <= now
-  var spare = @schedule.spare_route(now, newcomer)
-  if spare is none and not is_clear {
-    spare = spare_slots.together(@schedule, @breaks, @vacancy, now, newcomer)
-  }
+  if is_clear {
+    planned: Planned? = planner.plan(@schedule.tasks_at(now) + [task], now, effort) catch refusal {
+      if refusal.verdict() == :impossible {
+        proof impossible_has_no_room(self, task, now)
+        fail refusal
+      }
 
-  if spare is some(route) {
-    @give_spare_slots(now, newcomer, route)
-    proof schedule.scheduled_is_possible(@schedule)
-    return :took_spare
-  }
-
-  tasks = @schedule.tasks_at(now) + [newcomer]
-  if not is_clear {
-    planned = break_planner.plan(tasks, now, @breaks.ahead(now), effort) catch refusal {
-      return :refused(refusal)
+      none
     }
 
-    @change_over(take planned.schedule, @breaks)
-    return :replanned(planned.method)
+    if take planned is some(found) { return room_by(found) }
   }
 
-  planned = planner.plan(tasks, now, effort) catch refusal {
-    if refusal.verdict() == :impossible {
-      proof impossible_has_no_room(self, newcomer, now)
-      return :refused(refusal)
-    }
-
-    spare = spare_slots.together(@schedule, @breaks, @vacancy, now, newcomer)
-    route = spare else return :refused(refusal)
-    @give_spare_slots(now, newcomer, route)
-    return :took_spare
+  if spare_slots.together(@schedule, @breaks, @vacancy, now, task) is some(route) {
+    return @room_in(route, now, task)
   }
 
-  @change_over(take planned.schedule, @breaks)
-  :replanned(planned.method)
+  if is_clear { fail Refusal.out_of_effort }
+  room_by(break_planner.plan(@schedule.tasks_at(now) + [task], now, @breaks.ahead(now), effort))
 }
 
-fn Yard.give_spare_slots(edit self, now: ChangeSlot, newcomer: Task, route: Route) {
+fn Yard.room_in(self, route: Route, now: ChangeSlot, task: Task) -> Room {
   proved require now >= @schedule.timeline.start and route.misses(@breaks)
-  proved require @is_starting(newcomer, now) and route.first_visit() < newcomer.deadline()
-  proved require @schedule.has_room_for(route, now, newcomer.gap)
-  proved require every task in @schedule.tasks { task.id != newcomer.id }
-  claim @schedule.timeline.start == now and identical(@breaks, old @breaks)
-  claim @schedule.tasks == (old @schedule).standing_at(now) + [newcomer]
-  claim @schedule.routes.last() == route
-  claim every slot in 0..now { @owner(slot) == (old self).owner(slot) }
-  claim every slot: Slot {
-    visit = (old self).owner(slot)
-    @owner(slot) == visit or (@owner(slot) == newcomer.id and visit is none)
-  }
+  proved require task.window_start() <= now and route.first_visit() < task.deadline()
+  proved require @schedule.has_room_for(route, now, task.gap)
+  proved require every other in @schedule.tasks { other.id != task.id }
 
-  @change_over(@schedule.with_task(now, newcomer, route), @breaks)
+  next = @schedule.with_task(now, task, route)
+  proof schedule.scheduled_is_possible(next)
+  Room { schedule: next, answer: :took_spare }
+}
+
+fn room_by(take planned: Planned) -> Room {
+  Room { schedule: take planned.schedule, answer: :replanned(planned.method) }
+}
+
+// The next schedule keeps clear of the breaks, and takes up each task's wait where it stands.
+spec fn Yard.can_hand_over_to(self, next: Schedule) -> Bool {
+  now = next.timeline.start
+  next.spans(@breaks)
+    and (every slot: Slot { not @breaks.has(slot) or next.timeline.owner(slot) is none })
+    and every index, task in @schedule.tasks {
+      index < next.tasks.size and @schedule.hands_over(task, next.tasks[index], now)
+    }
 }
 
 // Makes a task's slots spare from `now` on. Returns false if it isn't in the yard.
@@ -419,9 +395,8 @@ pub fn Yard.change_gap(
   claim if found is some(index) and result is :placed(:refused(_)) {
     if before.without_task(now, index) returns emptier {
       (held, fresh) = (standing[index], Task.newcomer(id, gap, now))
-      wanted_now = if held.was_put_off(now) { held.with_gap(now, gap) } else { fresh }
-      emptier.span_from(now) > 1_000_000
-        or not emptier.spare_slots_suit(old @breaks, now, wanted_now)
+      placed = if held.was_put_off(now) { held.with_gap(now, gap) } else { fresh }
+      emptier.span_from(now) > 1_000_000 or not emptier.spare_slots_suit(old @breaks, now, placed)
     }
   }
 
@@ -439,30 +414,42 @@ pub fn Yard.change_gap(
   proof same_slots_are_in_time(@schedule.timeline, task, changed, now)
   if @keep_slots(now, index, changed) { return :same_slots }
 
-  var freed = copy self
-  freed.free_slots(now, index)
-  proof freed_slot_is_in_time(self, freed, task, now)
-  var next = copy freed
-  var answer = next.place(now, Task.newcomer(id, gap, now), effort)
-
-  prove freed.schedule.standing_at(now) == standing.without(index) by {
-    schedule.standing_at_start(freed.schedule)
+  // The task gives up its slots in a copy of the yard, so that a refusal changes nothing.
+  var next = copy self
+  next.free_slots(now, index)
+  proof freed_slot_is_in_time(self, next, task, now)
+  prove next.schedule.standing_at(now) == standing.without(index) by {
+    schedule.standing_at_start(next.schedule)
   }
 
-  // A newcomer's wait starts afresh, so its first visit may be too late for this one's.
-  proof schedule.standing_at_start(next.schedule)
-  if answer is not :refused(_) and not next.keep_slots(now, freed.schedule.tasks.size, changed) {
-    next = freed
-    answer = next.place(now, changed, effort)
+  room = next.find_room_again(now, changed, effort) catch refusal {
+    return :placed(:refused(refusal))
   }
 
-  if answer is not :refused(_) {
-    prove next.schedule.tasks == standing.without(index) + [changed]
-    proof old_gap_is_kept(self, next, index, task, changed)
-    self = next
+  next.change_over(take room.schedule, @breaks)
+  prove next.schedule.tasks == standing.without(index) + [changed]
+  proof old_gap_is_kept(self, next, index, task, changed)
+  self = next
+  :placed(room.answer)
+}
+
+// Finds room for a task that has given up its slots in the middle of a wait.
+//
+// It has to get just what leaving and arriving would give it, unless that misses the visit that's
+// due. So it's tried with a newcomer's wait first, since its own deadline could lead to other slots
+// even where the newcomer's are in time. A refusal then stands, as its own wait has no more time.
+fn Yard.find_room_again(self, now: ChangeSlot, task: Task, effort: Size) -> Room {
+  proved require now >= @schedule.timeline.start and task.window_start() <= now < task.deadline()
+  proved require every other in @schedule.tasks { other.id != task.id }
+  claim if succeeds {
+    result.schedule.tasks == @schedule.standing_at(now) + [task]
+      and result.schedule.timeline.start == now
+      and @can_hand_over_to(result.schedule)
   }
 
-  :placed(answer)
+  var room = @find_room(now, Task.newcomer(task.id, task.gap, now), effort)
+  is_in_time = room.schedule.amend(@schedule.tasks.size, task)
+  if is_in_time { room } else { @find_room(now, task, effort) }
 }
 
 // Has `changed` take over from the task at this index, if its slots will do.
