@@ -10,6 +10,7 @@ import io
 import system
 import ./break_planner
 import ./breaks { Breaks }
+import ./changes { Outcome }
 import ./dispatcher { Dispatcher }
 import ./input { Event, Scenario }
 import ./planner { Refusal }
@@ -17,7 +18,7 @@ import ./report
 import ./rotation
 import ./task { Slot, TaskId }
 import ./timeline { Timeline }
-import ./yard { Arrival, Yard }
+import ./yard { Yard }
 
 // Finds an endless rotation that visits each task at least once in every window of its gap.
 data Options {
@@ -57,15 +58,11 @@ fn exit_for(refusal: Refusal) -> Exit {
 }
 
 // A definite refusal outranks an undecided one, whichever came first.
-fn after_refusal(so_far: Exit, refusal: Refusal) -> Exit {
-  if so_far == :refused { so_far } else { exit_for(refusal) }
-}
-
-fn after_arrival(so_far: Exit, answer: Arrival) -> Exit {
-  match answer {
-    :took_spare | :replanned(_) => so_far
-    :refused(refusal) => after_refusal(so_far, refusal)
-    :already_there => :refused
+fn Exit.after(self, outcome: Outcome) -> Exit {
+  :refused(objection) = outcome else return self
+  match objection {
+    :no_room(refusal) if self != :refused => exit_for(refusal)
+    :no_room(_) | :already_there => :refused
   }
 }
 
@@ -97,42 +94,13 @@ fn print_plan(scenario: Scenario, effort: Size) -> Exit {
     // No change comes before the schedule that it's made to.
     invariant yard.schedule.timeline.start <= if at == 0 { 0 } else { scenario.events[at - 1].slot }
 
-    match event.change {
-      :arrive(id, gap) => {
-        answer = yard.arrive(event.slot, id, gap, effort)
-        io.write_stdout(report.arrival(event.slot, names[id], gap, answer, yard, names))
-        exit = after_arrival(exit, answer)
-        is_table_current = answer is :replanned(_) or (is_table_current and answer != :took_spare)
-      }
-      :leave(id) => {
-        was_there = yard.leave(event.slot, id)
-        io.write_stdout(report.departure(event.slot, names[id], was_there, yard.schedule))
-        if was_there { is_table_current = false }
-      }
-      :change_gap(id, gap) => {
-        answer = yard.change_gap(event.slot, id, gap, effort)
-        io.write_stdout(report.gap_change(event.slot, names[id], gap, answer, yard, names))
-        match answer {
-          :same_slots | :placed(:took_spare) => is_table_current = false
-          :placed(:replanned(_)) => is_table_current = true
-          :placed(:refused(refusal)) => exit = after_refusal(exit, refusal)
-          :placed(:already_there) | :absent => {}
-        }
-      }
-      :book(span) => {
-        answer = yard.book(event.slot, span, effort)
-        io.write_stdout(report.booking(event.slot, span, answer, yard, names))
-        match answer {
-          :took_spare => is_table_current = false
-          :replanned => is_table_current = true
-          :refused(refusal) => exit = after_refusal(exit, refusal)
-        }
-      }
-      :cancel(span) => {
-        was_booked = yard.cancel(event.slot, span)
-        io.write_stdout(report.cancellation(event.slot, span, was_booked))
-        if was_booked { is_table_current = false }
-      }
+    outcome = changes.make(edit yard, event, effort)
+    io.write_stdout(report.change(event, outcome, yard, names))
+    exit = exit.after(outcome)
+    is_table_current = match outcome {
+      :replanned(_) => true
+      :amended(_) => false
+      :refused(_) | :no_such_task(_) | :no_such_break(_) => is_table_current
     }
   }
 
@@ -219,29 +187,10 @@ fn run_yard(edit yard: Yard, scenario: Scenario, effort: Size, slots: SlotCount)
     proof history_goes_on(yard, now, event.slot, names)
     now = event.slot
     spec before = yard
-    match event.change {
-      :arrive(id, gap) => {
-        answer = yard.arrive(event.slot, id, gap, effort)
-        exit = after_arrival(exit, answer)
-        name = names[id]
-        match answer {
-          :took_spare | :replanned(_) => {}
-          :refused(refusal) =>
-            io.print_error(report.refused_arrival(now, name, gap, refusal).trim_end())
-          :already_there => io.print_error(report.repeated_arrival(now, name, gap).trim_end())
-        }
-      }
-      :leave(id) => _ = yard.leave(event.slot, id)
-      :change_gap(id, gap) => if yard.change_gap(event.slot, id, gap, effort)
-          is :placed(:refused(refusal)) {
-        exit = after_refusal(exit, refusal)
-        io.print_error(report.refused_arrival(now, names[id], gap, refusal).trim_end())
-      }
-      :book(span) => if yard.book(event.slot, span, effort) is :refused(refusal) {
-        exit = after_refusal(exit, refusal)
-        io.print_error(report.refused_break(now, span, refusal).trim_end())
-      }
-      :cancel(span) => _ = yard.cancel(event.slot, span)
+    outcome = changes.make(edit yard, event, effort)
+    exit = exit.after(outcome)
+    if outcome is :refused(objection) {
+      io.print_error(report.refused_change(event, objection, names).trim_end())
     }
 
     proof history_is_unchanged(before, yard, now, names)

@@ -1,13 +1,14 @@
 // Words a schedule or a refusal for people. Each text ends with a newline.
 import unicode
 import ./breaks { Breaks, Span }
-import ./input { spare_name }
+import ./changes { Amendment, Objection, Outcome }
+import ./input { Event, spare_name }
 import ./planner { Method, Refusal }
 import ./rotation { SpareRun }
 import ./schedule { Schedule }
-import ./task { Gap, Slot, TaskId }
+import ./task { Slot, TaskId }
 import ./timeline { Route }
-import ./yard { Arrival, Booking, GapChange, Yard }
+import ./yard { Yard }
 
 // No task can have this as its name, since it would begin a comment.
 pub const break_name = "#break"
@@ -27,42 +28,59 @@ pub fn refused_opening(count: Size, refusal: Refusal) -> Text {
   "slot 0: {count.with_noun("task")} refused, {reason(refusal)}\n"
 }
 
-// The yard is as it stands after the arrival.
-pub fn arrival(now: Slot, name: Str, gap: Gap, answer: Arrival, yard: Yard, names: [Text]) -> Text {
-  placement(now, name, gap, "admitted", answer, yard, names)
-}
-
 // The yard is as it stands after the change.
-pub fn gap_change(
-  now: Slot,
-  name: Str,
-  gap: Gap,
-  answer: GapChange,
-  yard: Yard,
-  names: [Text],
-) -> Text {
-  match answer {
-    :same_slots => "{arrival_heading(now, name, gap)} changed, in the same slots\n"
-    :placed(placed) => placement(now, name, gap, "changed", placed, yard, names)
-    :absent => absence(now, name)
+pub fn change(event: Event, outcome: Outcome, yard: Yard, names: [Text]) -> Text {
+  proved require event.is_valid(names.size)
+
+  match outcome {
+    :amended(how) => "{heading(event, names)} {verb(event)}{amendment(how, yard.schedule)}\n"
+    :replanned(how) =>
+      "{heading(event, names)} {verb(event)}, {method(how)}\n" + rotation_lines(yard, names)
+    :refused(objection) => refused_change(event, objection, names)
+    :no_such_task(id) => "slot {event.slot}: {names[id]} wasn't in the yard, so nothing changes\n"
+    :no_such_break(span) => "slot {event.slot}: no break in {span_text(span)}, so nothing changes\n"
   }
 }
 
-fn placement(
-  now: Slot,
-  name: Str,
-  gap: Gap,
-  verb: Str,
-  answer: Arrival,
-  yard: Yard,
-  names: [Text],
-) -> Text {
-  (heading, routes) = (arrival_heading(now, name, gap), yard.schedule.routes)
-  match answer {
-    :took_spare => "{heading} {verb}, in spare slots: {route_text(routes[routes.size - 1])}\n"
-    :replanned(how) => "{heading} {verb}, {method(how)}\n" + rotation_lines(yard, names)
-    :refused(refusal) => refused_arrival(now, name, gap, refusal)
-    :already_there => repeated_arrival(now, name, gap)
+pub fn refused_change(event: Event, objection: Objection, names: [Text]) -> Text {
+  proved require event.is_valid(names.size)
+
+  why = match objection {
+    :already_there => "since it's already in the yard"
+    :no_room(refusal) => reason(refusal)
+  }
+
+  "{heading(event, names)} refused, {why}\n"
+}
+
+fn heading(event: Event, names: [Text]) -> Text {
+  proved require event.is_valid(names.size)
+
+  match event.change {
+    :arrive(id, gap) | :change_gap(id, gap) => "slot {event.slot}: {names[id]} (gap {gap})"
+    :leave(id) => "slot {event.slot}: {names[id]}"
+    :book(span) | :cancel(span) => "slot {event.slot}: break {span_text(span)}"
+  }
+}
+
+fn verb(event: Event) -> Str {
+  match event.change {
+    :arrive(_, _) => "admitted"
+    :leave(_) => "left"
+    :change_gap(_, _) => "changed"
+    :book(_) => "granted"
+    :cancel(_) => "cancelled"
+  }
+}
+
+// The rest of the line, after its verb.
+fn amendment(how: Amendment, schedule: Schedule) -> Text {
+  match how {
+    :freed_slots => ", which makes {spare_share(schedule)}"
+    :kept_slots => ", in the same slots"
+    :took_spare_slots => ", in spare slots: {route_text(schedule.routes[schedule.routes.size - 1])}"
+    :break_in_spare_slots => ", in spare slots"
+    :cancelled_break => ""
   }
 }
 
@@ -71,49 +89,6 @@ fn route_text(route: Route) -> Text {
   noun = if route.visits.size == 1 { "slot" } else { "slots" }
   "{once}every {route.period} from {noun} {slot_list(route.visits)}"
 }
-
-pub fn refused_arrival(now: Slot, name: Str, gap: Gap, refusal: Refusal) -> Text {
-  "{arrival_heading(now, name, gap)} refused, {reason(refusal)}\n"
-}
-
-pub fn repeated_arrival(now: Slot, name: Str, gap: Gap) -> Text {
-  "{arrival_heading(now, name, gap)} refused, since it's already in the yard\n"
-}
-
-fn arrival_heading(now: Slot, name: Str, gap: Gap) -> Text { "slot {now}: {name} (gap {gap})" }
-
-pub fn departure(now: Slot, name: Str, was_there: Bool, schedule: Schedule) -> Text {
-  if not was_there { return absence(now, name) }
-  "slot {now}: {name} left, which makes {spare_share(schedule)}\n"
-}
-
-fn absence(now: Slot, name: Str) -> Text {
-  "slot {now}: {name} wasn't in the yard, so nothing changes\n"
-}
-
-// The yard is as it stands after the booking.
-pub fn booking(now: Slot, span: Span, answer: Booking, yard: Yard, names: [Text]) -> Text {
-  heading = break_heading(now, span)
-  match answer {
-    :took_spare => "{heading} granted, in spare slots\n"
-    :replanned => "{heading} granted, {method(:around_breaks)}\n" + rotation_lines(yard, names)
-    :refused(refusal) => refused_break(now, span, refusal)
-  }
-}
-
-pub fn refused_break(now: Slot, span: Span, refusal: Refusal) -> Text {
-  "{break_heading(now, span)} refused, {reason(refusal)}\n"
-}
-
-pub fn cancellation(now: Slot, span: Span, was_booked: Bool) -> Text {
-  if not was_booked {
-    return "slot {now}: no break in {span_text(span)}, so nothing changes\n"
-  }
-
-  "{break_heading(now, span)} cancelled\n"
-}
-
-fn break_heading(now: Slot, span: Span) -> Text { "slot {now}: break {span_text(span)}" }
 
 pub fn closing(yard: Yard, names: [Text]) -> Text {
   "in the end: {yard.schedule.tasks.size.with_noun("task")}\n" + rotation_lines(yard, names)
