@@ -1,13 +1,12 @@
 import random
 import ./breaks { Span }
 import ./model { can_get_past, fills_windows, fresh_tasks }
+import ./spelling { spelled }
 
 fn closed_in(picture: Str) -> List<Bool> { picture.bytes.map(byte => byte == '#') }
 
 fn lead_in_for(gaps: [Int], picture: Str, effort: Size = 10_000_000) -> Text {
-  plan(fresh_tasks(gaps), 0, closed_in(picture), effort).schedule.timeline.lead_in
-    .map(visit => if visit is some(id) { "{id}" } else { "-" })
-    .join("")
+  spelled(plan(fresh_tasks(gaps), 0, closed_in(picture), effort).schedule.timeline.lead_in)
 }
 
 test "the shortest gap is visited on either side of a break that it only just spans" {

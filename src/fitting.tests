@@ -1,8 +1,9 @@
 import ./model { fresh_tasks }
+import ./spelling { spelled }
 
 fn fitted(gaps: [Int], picture: Str) -> Text? {
   found = try visits(fresh_tasks(gaps), 0, picture.bytes.map(byte => byte == '#'))
-  found.map(index => if index < gaps.size { "{index}" } else { "-" }).join("")
+  spelled(found.map(index => if index < gaps.size { u32(index) } else { none }))
 }
 
 test "the shortest gap gets the latest slots that are in time" {

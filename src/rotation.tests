@@ -1,10 +1,8 @@
 import random
+import ./spelling { spelled }
 
 fn visits(rotation: Rotation, count: Int) -> Text {
-  List
-    .filled_by(count, i => rotation.visit_at(rotation.origin + i))
-    .map(visit => if visit is some(task) { "{task}" } else { "-" })
-    .join("")
+  spelled(List.filled_by(count, i => rotation.visit_at(rotation.origin + i)))
 }
 
 test "a lane can be whole, shared or spare" {

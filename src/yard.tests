@@ -1,15 +1,13 @@
 import random
 import ./dispatcher { Dispatcher }
 import ./model { can_get_past, fills_windows, fresh_tasks, load_is_at_most, safe_positions }
+import ./spelling { spelled }
 import ./timeline { Route }
 
 fn yard_of(gaps: [Int]) -> Yard { Yard.open(fresh_tasks(gaps), 100_000).0 }
 
 fn Yard.visits(self, from: Slot, count: Size) -> Text {
-  List
-    .filled_by(count, offset => @schedule.timeline.visit_at(from + offset))
-    .map(visit => if visit is some(id) { "{id}" } else { "-" })
-    .join("")
+  spelled(List.filled_by(count, offset => @schedule.timeline.visit_at(from + offset)))
 }
 
 test "a task that leaves frees its slots, and moves nobody else" {
