@@ -13,7 +13,7 @@ test "the shortest gap is visited on either side of a break that it only just sp
   expect lead_in_for([3], "--##").starts_with("-0--")
 }
 
-test "the reasons come in order" {
+test "a set with several reasons to be refused around a break gets the first of them" {
   expect lead_in_for([2, 2, 9], "-##") fails Refusal.overloaded(_)
   expect lead_in_for([9, 3, 2], "-#-##-###") fails Refusal.cannot_span(2, Span {
     first: 3,

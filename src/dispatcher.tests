@@ -18,12 +18,12 @@ test "the lead-in comes first, and then the rotation" {
   expect visits(timeline, 14) == [2, none, 1, 1, none, none, 1, 2, none, 1, none, none, 1, 2]
 }
 
-test "it can take up a rotation that's already running" {
+test "the dispatcher can take up a rotation that's already running" {
   timeline = Timeline { start: 600_000_000_014, lead_in: [], rotation: rotation() }
   expect visits(timeline, 7) == [2, none, 1, none, none, 1, 2]
 }
 
-test "it finds visits that are far apart, from whichever slot it starts in" {
+test "the dispatcher finds visits that are far apart, from whichever slot it starts in" {
   sparse = Rotation.new(0, 100, [
     Beat { task: 1, first: 199, period: 200 },
     Beat { task: 2, first: 2, period: 100 },

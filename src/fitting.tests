@@ -15,4 +15,6 @@ test "a task that's due just after the breaks makes way for another" {
   expect fitted([4, 4], "--#") == "-1-"
 }
 
-test "it gives up when a task has no free slot in time" { expect fitted([3, 3], "---##") is none }
+test "fitting gives up when a task has no free slot in time" {
+  expect fitted([3, 3], "---##") is none
+}

@@ -115,7 +115,7 @@ test "however its lines end, a file is read in full or else refused" (lines: Wri
   expect scenario.tasks.map(task => task.gap) == lines.filter_map(line => line.gap)
 }
 
-// The ticket's list, which is kept apart from the code's.
+// The characters that README.md rules out of a name. This list is kept apart from the code's.
 const unseen: List<Text> = [
   "\u{feff}",
   "\u{a0}",

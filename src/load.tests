@@ -21,7 +21,7 @@ test "an excess that the estimate can't see is found" {
   expect is_overloaded(halves + [n - 1, n + 1])
 }
 
-test "it agrees with counting visits, on every small set" {
+test "the load test agrees with counting visits, on every small set" {
   for count in 1..=5 {
     each_set(count, 10, gaps => {
       expect is_overloaded(gaps.map(gap => Gap(gap))) != load_is_at_most(gaps, 1, 1)

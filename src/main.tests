@@ -705,7 +705,7 @@ test "the slots that a newcomer skips are there for the next" with scenarios {
   })
 }
 
-test "a newcomer skips no pass if its gap is short of two" with scenarios {
+test "a newcomer skips no pass if its gap is shorter than two passes" with scenarios {
   with_tool(() => {
     input = "a 4\nat 0 break 9 11\nat 0 arrive b 7\n"
     expect run_command("plan", input: input) == printed(0, """
@@ -729,7 +729,7 @@ test "a newcomer skips no pass if its gap is short of two" with scenarios {
   })
 }
 
-test "a newcomer skips every other pass if its gap is just two" with scenarios {
+test "a newcomer skips every other pass if its gap is just two passes" with scenarios {
   with_tool(() => {
     input = "a 4\nat 0 break 9 11\nat 0 arrive b 8\n"
     expect run_command("plan", input: input) == printed(0, """
@@ -796,7 +796,7 @@ test "a container keeps the slots that serve its new gap, shorter or longer" wit
   })
 }
 
-test "a container whose slots won't do takes spare ones" with scenarios {
+test "a container whose slots won't do for its new gap takes spare ones" with scenarios {
   with_tool(() => {
     input = "a 4\nb 8\nat 1 gap b 4\n"
     expect run_command("plan", input: input) == printed(0, """
@@ -820,7 +820,8 @@ test "a container whose slots won't do takes spare ones" with scenarios {
   })
 }
 
-test "if none will do it's planned with the rest, last in the table" with scenarios {
+test "a changed gap that no spare slots suit is planned with the rest, last in the table"
+    with scenarios {
   with_tool(() => {
     input = "a 6\nb 5\nat 0 gap a 2\n"
     expect run_command("plan", input: input) == printed(0, """
@@ -1036,7 +1037,8 @@ test "run does what plan printed, and that visits everyone in every window" (see
 }
 
 // A random yard seldom puts spare slots together, so these begin that way and then go on at random.
-test "it does so too once spare slots have been put together" (seed: u64) with scenarios {
+test "run does what plan printed once spare slots have been put together" (seed: u64)
+    with scenarios {
   (start, effort) = each(
     (two_of_five_leave, 0),
     ("a 4\nb 10\nc 3\nd 8\nat 5 arrive f 11\nat 5 leave b\nat 5 arrive g 10\n", 100),
@@ -1051,7 +1053,7 @@ test "it does so too once spare slots have been put together" (seed: u64) with s
   with_tool(() => expect_run_follows_plan(input, slot, effort))
 }
 
-test "it does so too as breaks are booked and cancelled" (seed: u64) with scenarios {
+test "run does what plan printed as breaks are booked and cancelled" (seed: u64) with scenarios {
   var rng = random.new(seed), input = "c0 9\nc1 12\nc2 20\nc3 20\nc4 7\n", slot = 0
   for _ in 0..40 {
     slot += rng.below(4)
@@ -1069,7 +1071,7 @@ test "it does so too as breaks are booked and cancelled" (seed: u64) with scenar
   with_tool(() => expect_run_follows_plan(input, slot, 20_000))
 }
 
-test "it does so too as gaps are changed" (seed: u64) with scenarios {
+test "run does what plan printed as gaps are changed" (seed: u64) with scenarios {
   var rng = random.new(seed), input = "c0 9\nc1 12\nc2 20\nc3 20\nc4 7\n", slot = 0
   for _ in 0..60 {
     slot += rng.below(4)

@@ -16,20 +16,20 @@ fn is_safe(order: Order, gaps: [Int], within: [Int]) -> Bool {
   Set.of(order.cycle).size == gaps.size
 }
 
-test "it finds rotations that no doubling family has" {
+test "the search finds rotations that no doubling family has" {
   awkward: List<List<Int>> = [[3, 4, 5, 8], [3, 5, 5, 5], [4, 4, 6, 6, 6], [3, 4, 5, 1 << 59]]
   for gaps in awkward {
     expect outcome(gaps, gaps) is :found(order) and is_safe(order, gaps, gaps)
   }
 }
 
-test "it rules out sets that are light enough but have no rotation" {
+test "the search rules out sets that are light enough but have no rotation" {
   expect outcome([2, 3, 100], [2, 3, 100]) == :exhausted
   expect outcome([3, 4, 4, 50], [3, 4, 4, 50]) == :exhausted
   expect outcome([3, 3, 5, 9], [3, 3, 5, 9]) == :exhausted
 }
 
-test "from every position of every small set, it gives the model's verdict" {
+test "from every position of every small set, the search gives the model's verdict" {
   set_time_limit(120s)
   for (count, longest) in [(1, 4), (2, 8), (3, 8), (4, 6)] {
     each_set(count, longest, gaps => {
@@ -46,7 +46,7 @@ test "from every position of every small set, it gives the model's verdict" {
 }
 
 // Kawamura proved in 2024 that each of these has a rotation.
-test "it finds a rotation for each small set that needs at most 5/6 of the slots" {
+test "the search finds a rotation for each small set that needs at most 5/6 of the slots" {
   set_time_limit(120s)
   for count in 1..=6 {
     each_set(count, 13, gaps => {
@@ -69,13 +69,13 @@ test "too little effort never gives a different verdict" {
   }
 }
 
-test "it spends no more effort than it has" {
+test "the search spends no more effort than it has" {
   var effort = 1000
   expect explore([2, 3, 1 << 40], [2, 3, 1 << 40], edit effort) == :out_of_effort
   expect effort == 1
 }
 
-test "long gaps don't trap it in a pattern that has no slot for them" {
+test "long gaps don't trap the search in a pattern that has no slot for them" {
   set_time_limit(120s)
   long = [1_000_000_000, 100_000_000_000, 100_000_000_000]
   for count in 1..=5 {

@@ -14,7 +14,7 @@ fn waiting(gap: Gap, since: ChangeSlot) -> Task { Task { id: 1, gap, waiting_sin
 
 fn vacancy_of(gap: Gap, route: Route) -> Vacancy { Vacancy { gap, route: Frozen.of(route) } }
 
-test "the limit is a million slots, in the rotation and in what's left of the lead-in" {
+test "a scan's limit is a million slots, in the rotation and in what's left of the lead-in" {
   expect together(nearly_idle(0, 1_000_000), Breaks(), none, 0, waiting(400_000, since: 0))?.visits
     == [399_999, 799_999, 999_999]
   expect together(nearly_idle(0, 1_000_001), Breaks(), none, 0, waiting(400_000, since: 0)) is none
@@ -23,7 +23,7 @@ test "the limit is a million slots, in the rotation and in what's left of the le
     is not none
 }
 
-test "the wait across the rotation's end counts" {
+test "spare slots have to serve the wait across the rotation's end" {
   expect together(nearly_idle(0, 4), Breaks(), none, 1, waiting(1, since: 1)) is none
   expect together(nearly_idle(0, 4), Breaks(), none, 1, waiting(2, since: 1))
     == Route { visits: [1, 3], period: 4 }

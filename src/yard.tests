@@ -141,7 +141,7 @@ test "nobody waits beyond their gap as tasks come and go" (seed: u64) {
   churn(seed, ids: 16, longest: 24, steps: 40, (_, _, _) => {})
 }
 
-test "nor in a large yard that's full" {
+test "nobody waits beyond their gap as tasks come and go in a large yard that's full" {
   set_time_limit(120s)
   churn(2, ids: 300, longest: 400, steps: 3000, (_, _, _) => {})
 }
@@ -365,7 +365,8 @@ test "on a quiet day, nobody with one slot in the rotation is checked twice as o
   }
 }
 
-// The ticket's week. Arrivals keep the load at 60%, which is 864 parts in 1440.
+// This is the week that README.md describes. Arrivals keep the load at 60%, which is 864 parts in
+// 1440.
 test "in a drawn week, 99 in 100 breaks are granted and 99 in 100 arrivals admitted" {
   set_time_limit(120s)
   gaps: List<Int> = [120, 180, 240, 360, 480]
