@@ -12,7 +12,7 @@ pub type Dispatcher {
   round: Int,
   root: Int,
 } where slot >= timeline.start, 0 <= lane < timeline.rotation.lane_count, round >= 0
-  claim max(@slot, @timeline.start + @timeline.lead_in.size)
+  claim max(@slot, @timeline.rotation_start())
     == @timeline.rotation.origin + @round * @timeline.rotation.lane_count + @lane
   claim @timeline.rotation.stored.is_count_below(@root, @lane)
 

@@ -267,9 +267,7 @@ spec fn visit_line(slot: Int, visit: TaskId?, is_break: Bool, names: [Text]) -> 
 // Prints a line for each slot from `start` until just before `end`.
 fn print_visits(timeline: Timeline, booked: Breaks, start: Slot, end: Slot, names: [Text]) {
   proved require booked.start <= timeline.start <= start and end <= task.max_number
-  proved require timeline.rotation.origin
-    <= timeline.start + timeline.lead_in.size
-    <= 2 * task.max_number
+  proved require timeline.rotation.origin <= timeline.rotation_start()
   proved require every slot: Int {
     if timeline.owner(slot) is some(id) { id < names.size }
   }

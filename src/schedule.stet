@@ -69,13 +69,12 @@ pub type Schedule {
   // The timeline, which is dispatched, has just the visits of the routes, which are printed.
   claim follows(@timeline, @tasks, @routes)
   claim have_own_ids(@tasks)
-  claim @timeline.start <= max_number and @timeline.start + @timeline.lead_in.size <= 2 * max_number
-  claim @timeline.rotation.origin <= @timeline.start + @timeline.lead_in.size
+  claim @timeline.rotation.origin <= @timeline.rotation_start()
   claim are_sound(
     @routes,
     @tasks,
     @timeline.start,
-    @timeline.start + @timeline.lead_in.size,
+    @timeline.rotation_start(),
     @timeline.rotation.lane_count,
   )
 
@@ -97,7 +96,7 @@ pub fn Schedule.checked(take tasks: List<Task>, take plan: Plan) -> Schedule {
   proved require plan.start <= max_number and plan.is_sound(tasks) and have_own_ids(tasks)
   claim result.tasks == old tasks and result.timeline.start == old plan.start
   claim result.routes == old plan.routes
-  claim result.timeline.start + result.timeline.lead_in.size == old plan.rotation_start
+  claim result.timeline.rotation_start() == old plan.rotation_start
   claim result.timeline.rotation.lane_count == old plan.lane_count
   claim never panics except [rotation.distance_of]
 
@@ -112,8 +111,8 @@ pub fn Schedule.checked(take tasks: List<Task>, take plan: Plan) -> Schedule {
 }
 
 fn lay_out(tasks: [Task], plan: Plan) -> Timeline {
-  proved require plan.is_sound(tasks)
-  claim result.start == plan.start and result.start + result.lead_in.size == plan.rotation_start
+  proved require plan.start <= max_number and plan.is_sound(tasks)
+  claim result.start == plan.start and result.rotation_start() == plan.rotation_start
   claim result.rotation.origin == plan.origin and result.rotation.lane_count == plan.lane_count
   claim follows(result, tasks, plan.routes)
 
@@ -223,7 +222,7 @@ pub fn Schedule.plan_at(self, now: ChangeSlot) -> Plan {
 
 pub spec fn Schedule.is_carried_on(self, plan: Plan, now: Int) -> Bool {
   plan.start == now
-    and plan.rotation_start == max(now, @timeline.start + @timeline.lead_in.size)
+    and plan.rotation_start == max(now, @timeline.rotation_start())
     and plan.origin == @timeline.rotation.origin
     and plan.lane_count == @timeline.rotation.lane_count
     and plan.routes.size == @routes.size
@@ -284,12 +283,12 @@ pub spec fn Schedule.is_spare(self, slot: Int) -> Bool {
 
 // The breaks were booked by the time that it began, and its lead-in reaches to the end of the last.
 pub spec fn Schedule.spans(self, booked: Breaks) -> Bool {
-  booked.start <= @timeline.start and booked.end() <= @timeline.start + @timeline.lead_in.size
+  booked.start <= @timeline.start and booked.end() <= @timeline.rotation_start()
 }
 
 // The route's slots are all spare, and would keep this gap for a task that arrives in `now`.
 pub spec fn Schedule.has_room_for(self, route: Route, now: ChangeSlot, gap: Gap) -> Bool {
-  route.is_orderly(now, max(now, @timeline.start + @timeline.lead_in.size))
+  route.is_orderly(now, max(now, @timeline.rotation_start()))
     and route.suits(Task { id: 0, gap, waiting_since: now })
     and in_family(@timeline.rotation.lane_count, route.period)
     and every slot: Int { not route.has(slot) or @timeline.owner(slot) is none }
@@ -298,7 +297,7 @@ pub spec fn Schedule.has_room_for(self, route: Route, now: ChangeSlot, gap: Gap)
 // The same from its own start on, of a route that may list slots which have gone by.
 pub spec fn Schedule.still_has_room_for(self, route: Route, gap: Gap) -> Bool {
   first = route.visits.first() else return false
-  rotation_start = @timeline.start + @timeline.lead_in.size
+  rotation_start = @timeline.rotation_start()
   route.is_orderly(0, min(first, rotation_start))
     and (@timeline.lead_in.is_empty() or first >= rotation_start)
     and route.suits(Task { id: 0, gap, waiting_since: @timeline.start })
@@ -399,8 +398,7 @@ pub fn Schedule.carried_on(self, now: ChangeSlot, until: PlanSlot) -> Schedule {
   proved require now >= @timeline.start
   claim result.timeline.start == now and result.tasks == @standing_at(now)
   claim result.timeline.rotation.lane_count == @timeline.rotation.lane_count
-  claim now + result.timeline.lead_in.size
-    == max(max(now, until), @timeline.start + @timeline.lead_in.size)
+  claim result.timeline.rotation_start() == max(max(now, until), @timeline.rotation_start())
   claim every index, kept in @tasks { @hands_over(kept, result.tasks[index], now) }
   claim every slot: Slot {
     if slot >= now { result.timeline.owner(slot) == @timeline.owner(slot) }
@@ -433,8 +431,7 @@ pub fn Schedule.carried_on(self, now: ChangeSlot, until: PlanSlot) -> Schedule {
 // It has the same lanes, and what's left of the same lead-in.
 pub spec fn Schedule.has_shape_of(self, earlier: Schedule) -> Bool {
   @timeline.rotation.lane_count == earlier.timeline.rotation.lane_count
-    and @timeline.start + @timeline.lead_in.size
-      == max(@timeline.start, earlier.timeline.start + earlier.timeline.lead_in.size)
+    and @timeline.rotation_start() == max(@timeline.start, earlier.timeline.rotation_start())
 }
 
 // The number of slots after which the whole rotation repeats.

@@ -48,7 +48,7 @@ pub fn together(
   }
 
   route = try all_that_serve(schedule, booked, vacancy, now, task)
-  spec rotation_start = max(now, schedule.timeline.start + schedule.timeline.lead_in.size)
+  spec rotation_start = max(now, schedule.timeline.rotation_start())
   needed = trimmed(route, task, proof_only(rotation_start))
   if needed.visits.size > 1 { return needed }
 

@@ -10,7 +10,7 @@ import ./rotation { Rotation }
 import ./task { ChangeSlot, Gap, PlanSlot, Slot, Task, TaskId, max_number }
 
 // The lead-in is a run of one-off slots that begins at `start`. The rotation takes over after it.
-pub data Timeline { start: Slot, lead_in: List<TaskId?>, rotation: Rotation }
+pub data Timeline { start: ChangeSlot, lead_in: List<TaskId?>, rotation: Rotation }
 
 // The slots in which one task is visited, in order: those of the lead-in, and then those of its
 // first period in the rotation, which repeat for ever.
@@ -171,12 +171,13 @@ pub spec fn Route.carries_on(self, before: Route, now: Int) -> Bool {
     and are_next_repeats(@visits, before, now)
 }
 
+// The range of `start` keeps this from overflowing, so claims can call it too.
 pub fn Timeline.rotation_start(self) -> Slot { @start + @lead_in.size }
 
 // The task that's visited in a slot. Slots before the start aren't this timeline's to give.
 pub spec fn Timeline.owner(self, slot: Int) -> TaskId? {
   if slot < @start { return none }
-  if slot < @start + @lead_in.size { @lead_in[slot - @start] } else { @rotation.owner(slot) }
+  if slot < @rotation_start() { @lead_in[slot - @start] } else { @rotation.owner(slot) }
 }
 
 // Whether a task is visited in the window of its gap's length that begins at `from`.
@@ -193,7 +194,7 @@ pub spec fn Timeline.serves(self, task: Task) -> Bool {
 
 // Each visit of the route is the task's in this timeline.
 pub spec fn Timeline.shows(self, id: TaskId, route: Route) -> Bool {
-  route.is_orderly(@start, @start + @lead_in.size)
+  route.is_orderly(@start, @rotation_start())
     and (every slot in route.lead_in { @owner(slot) == id })
     and every first in route.visits { @rotation.recurs(id, first, route.period) }
 }
@@ -207,7 +208,7 @@ pub fn Timeline.visit_at(self, slot: Slot) -> TaskId? {
 
 pub fn Timeline.is_idle_in(self, span: Span) -> Bool {
   proved require span.first >= @start
-  proved require @rotation.origin <= @start + @lead_in.size <= 2 * max_number
+  proved require @rotation.origin <= @rotation_start()
   claim never panics
   claim result == every slot in span.first..=span.last { @owner(slot) is none }
 
@@ -220,8 +221,8 @@ pub fn Timeline.is_idle_in(self, span: Span) -> Bool {
 
 // Checks that the route's visits really are the task's, and that they never leave it too long.
 pub fn Timeline.keeps(self, task: Task, route: Route) -> Bool {
-  proved require @rotation.origin <= @start + @lead_in.size <= 2 * max_number
-  proved require route.is_orderly(@start, @start + @lead_in.size)
+  proved require @rotation.origin <= @rotation_start()
+  proved require route.is_orderly(@start, @rotation_start())
   claim if result { @serves(task) }
   claim if @shows(task.id, route) and route.suits(task) and task.window_start() <= @start { result }
 
@@ -269,7 +270,7 @@ fn is_in_time(slot: Slot, since: Slot, gap: Gap) -> Bool { 0 <= slot - since < g
 
 spec fn Timeline.recurs_in_window(self, task: Task, period: Int, from: Int) -> Bool {
   any slot in from..from + task.gap {
-    slot >= @start + @lead_in.size and @rotation.recurs(task.id, slot, period)
+    slot >= @rotation_start() and @rotation.recurs(task.id, slot, period)
   }
 }
 

@@ -198,7 +198,7 @@ spec fn Yard.is_overloaded_by(self, task: Task) -> Bool {
 
 // The spare slots would serve the task, and there aren't too many to look at.
 spec fn Yard.spare_slots_will_do(self, now: ChangeSlot, task: Task) -> Bool {
-  lead_in_left = max(@schedule.timeline.start + @schedule.timeline.lead_in.size - now, 0)
+  lead_in_left = max(@schedule.timeline.rotation_start() - now, 0)
   lead_in_left + @schedule.length() <= 1_000_000 and @schedule.spare_slots_suit(@breaks, now, task)
 }
 
@@ -428,6 +428,7 @@ pub fn Yard.change_gap(
 
   next.change_over(take room.schedule, @breaks)
   prove next.schedule.tasks == standing.without(index) + [changed]
+  prove every other in standing.without(index) { @holds(other) }
   proof old_gap_is_kept(self, next, index, task, changed)
   self = next
   :placed(room.answer)
@@ -442,7 +443,8 @@ fn Yard.find_room_again(self, now: ChangeSlot, task: Task, effort: Size) -> Room
   proved require now >= @schedule.timeline.start and task.window_start() <= now < task.deadline()
   proved require every other in @schedule.tasks { other.id != task.id }
   claim if succeeds {
-    result.schedule.tasks == @schedule.standing_at(now) + [task]
+    result.answer is :took_spare | :replanned(_)
+      and result.schedule.tasks == @schedule.standing_at(now) + [task]
       and result.schedule.timeline.start == now
       and @can_hand_over_to(result.schedule)
   }
@@ -500,8 +502,8 @@ pub fn Yard.book(edit self, now: ChangeSlot, span: Span, effort: Size) -> Bookin
     == every slot in span.first..=span.last { (old self).owner(slot) is none }
   claim if result is :took_spare {
     (every slot: Slot { @owner(slot) == (old self).owner(slot) })
-      and now + @schedule.timeline.lead_in.size
-        == max(span.last + 1, before.timeline.start + before.timeline.lead_in.size)
+      and @schedule.timeline.rotation_start()
+        == max(span.last + 1, before.timeline.rotation_start())
   }
 
   // It's only refused for a reason that's true.

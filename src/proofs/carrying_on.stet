@@ -30,7 +30,7 @@ proof fn served_is_suited(schedule: Schedule, index: Int, task: Task) {
   claim if is_served { route.suits(task) }
 
   if is_served {
-    timeline.serving_route_suits(route, task, current.start, current.start + current.lead_in.size)
+    timeline.serving_route_suits(route, task, current.start, current.rotation_start())
   }
 }
 
@@ -86,7 +86,7 @@ proof fn carried_route_suits(
   require schedule.hands_over(schedule.tasks[index], task, now),
     route.carries_on(schedule.routes[index], now)
 
-  spec rotation_start = schedule.timeline.start + schedule.timeline.lead_in.size
+  spec rotation_start = schedule.timeline.rotation_start()
   claim route.is_orderly(now, max(now, rotation_start)) and route.suits(task)
 
   before = schedule.routes[index]
@@ -157,8 +157,7 @@ proof fn spare_route_meets_nobody(
   require other.carries_on(schedule.routes[index], now)
   claim route.avoids(other) and other.avoids(route)
 
-  (before, from) =
-    (schedule.routes[index], schedule.timeline.start + schedule.timeline.lead_in.size)
+  (before, from) = (schedule.routes[index], schedule.timeline.rotation_start())
   prove every slot: Int { not (route.has(slot) and other.has(slot)) } by {
     if other.has(slot) {
       timeline.carried_route_is_the_same(other, before, now, slot)

@@ -18,8 +18,7 @@ pub spec fn Schedule.repeats_after(self, length: Int) -> Bool {
 }
 
 pub proof fn spare_repeats(schedule: Schedule, length: Int, slot: Int, other: Int) {
-  spec (start, rotation_start) =
-    (schedule.timeline.start, schedule.timeline.start + schedule.timeline.lead_in.size)
+  spec (start, rotation_start) = (schedule.timeline.start, schedule.timeline.rotation_start())
 
   require schedule.repeats_after(length), divides(length, other - slot)
   require slot >= rotation_start, other >= rotation_start
@@ -51,7 +50,7 @@ proof fn room_is_spare(schedule: Schedule, route: Route, now: ChangeSlot, gap: G
   require schedule.has_room_for(route, now, gap), route.has(slot)
   claim schedule.is_spare(slot)
 
-  from = max(now, schedule.timeline.start + schedule.timeline.lead_in.size)
+  from = max(now, schedule.timeline.rotation_start())
   if slot < from {
     spare_has_no_owner(schedule, slot)
   } else {
@@ -108,7 +107,7 @@ pub proof fn room_goes_on(
     before,
     task,
     0,
-    min(before.visits[0], start + schedule.timeline.lead_in.size),
+    min(before.visits[0], schedule.timeline.rotation_start()),
     now,
     longer,
   )

@@ -53,7 +53,7 @@ spec fn are_taken(within: Schedule, booked: Breaks, from: Int, until: Int) -> Bo
 }
 
 spec fn rotation_from(within: Schedule, now: Int) -> Int {
-  max(now, within.timeline.start + within.timeline.lead_in.size)
+  max(now, within.timeline.rotation_start())
 }
 
 proof fn taken_window_rules_out(
@@ -135,7 +135,7 @@ proof fn long_wrap_rules_out(
 
 proof fn owner_repeats(within: Schedule, length: Int, slot: Slot, other: Slot) {
   require within.repeats_after(length), divides(length, other - slot)
-  require min(slot, other) >= within.timeline.start + within.timeline.lead_in.size
+  require min(slot, other) >= within.timeline.rotation_start()
   claim (within.timeline.owner(slot) is none) == (within.timeline.owner(other) is none)
 
   schedule.spare_repeats(within, length, slot, other)
