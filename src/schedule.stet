@@ -231,11 +231,11 @@ pub spec fn Schedule.is_carried_on(self, plan: Plan, now: Int) -> Bool {
 
 // A route for a task that's placed in the slot `now`, which uses only spare slots of the rotation.
 // It takes the rarest spare slot that will do, to keep the frequent ones for shorter gaps. Among
-// equals it takes the lowest lane, which keeps the rotation small.
+// equals it takes the lowest lane, since a visit in a low lane is found without a search.
 pub fn Schedule.spare_route(self, now: ChangeSlot, task: Task) -> Route? {
   proved require task.window_start() <= now
   claim if result is some(route) {
-    @has_room_for(route, now, task.gap)
+    @has_room_for_current(route, now, task.gap)
       and route.lead_in.is_empty()
       and route.visits[0] < task.deadline()
   }
@@ -261,15 +261,20 @@ pub fn Schedule.spare_route(self, now: ChangeSlot, task: Task) -> Route? {
 
 // From the slot `now` on, every window of this gap has a slot that's on nobody's route, and isn't
 // a break's.
-pub spec fn Schedule.spare_slots_serve(self, booked: Breaks, now: Int, gap: Int) -> Bool {
+pub spec fn Schedule.spare_slots_keep_gap(self, booked: Breaks, now: Int, gap: Int) -> Bool {
   every later: Horizon {
     later.slots < 0 or @has_spare_slot(booked, now + later.slots, gap)
   }
 }
 
 // They do so for this task's gap, and one of them comes before its deadline.
-pub spec fn Schedule.spare_slots_suit(self, booked: Breaks, now: Int, task: Task) -> Bool {
-  @spare_slots_serve(booked, now, task.gap)
+pub spec fn Schedule.spare_slots_keep_gap_and_deadline(
+  self,
+  booked: Breaks,
+  now: Int,
+  task: Task,
+) -> Bool {
+  @spare_slots_keep_gap(booked, now, task.gap)
     and (task.window_start() == now or @has_spare_slot(booked, now, task.deadline() - now))
 }
 
@@ -286,16 +291,18 @@ pub spec fn Schedule.spans(self, booked: Breaks) -> Bool {
   booked.start <= @timeline.start and booked.end() <= @timeline.rotation_start()
 }
 
-// The route's slots are all spare, and would keep this gap for a task that arrives in `now`.
-pub spec fn Schedule.has_room_for(self, route: Route, now: ChangeSlot, gap: Gap) -> Bool {
+// The route lists only slots from `now` on. They're all spare, and would keep this gap for a task
+// that arrives then.
+pub spec fn Schedule.has_room_for_current(self, route: Route, now: ChangeSlot, gap: Gap) -> Bool {
   route.is_orderly(now, max(now, @timeline.rotation_start()))
     and route.suits(Task { id: 0, gap, waiting_since: now })
     and in_family(@timeline.rotation.lane_count, route.period)
     and every slot: Int { not route.has(slot) or @timeline.owner(slot) is none }
 }
 
-// The same from its own start on, of a route that may list slots which have gone by.
-pub spec fn Schedule.still_has_room_for(self, route: Route, gap: Gap) -> Bool {
+// The same from the schedule's own start on, for a route that may still list slots which have gone
+// by, as a vacancy's does.
+pub spec fn Schedule.has_room_for_stale(self, route: Route, gap: Gap) -> Bool {
   first = route.visits.first() else return false
   rotation_start = @timeline.rotation_start()
   route.is_orderly(0, min(first, rotation_start))
@@ -308,7 +315,7 @@ pub spec fn Schedule.still_has_room_for(self, route: Route, gap: Gap) -> Bool {
 // The schedule from `now` on, with one more task in a route that was spare.
 pub fn Schedule.with_task(self, now: ChangeSlot, task: Task, route: Route) -> Schedule {
   proved require now >= @timeline.start and task.window_start() <= now and route.suits(task)
-  proved require @has_room_for(route, now, task.gap)
+  proved require @has_room_for_current(route, now, task.gap)
     and every other in @tasks { other.id != task.id }
   claim result.timeline.start == now and result.tasks == @standing_at(now) + [task]
   claim result.routes.last() == route and result.has_shape_of(self)

@@ -16,7 +16,7 @@ const longest_scan = 1_000_000
 pub data Vacancy { gap: Gap, route: Frozen<Route> }
 
 pub spec fn Vacancy.is_open_in(self, schedule: Schedule, booked: Breaks) -> Bool {
-  schedule.still_has_room_for(@route.value, @gap) and @route.misses(booked)
+  schedule.has_room_for_stale(@route.value, @gap) and @route.misses(booked)
 }
 
 // A route for a task that's placed in the slot `now`, with just the spare slots that it needs.
@@ -31,7 +31,9 @@ pub fn together(
   proved require task.window_start() <= now < task.deadline()
   proved require if vacancy is some(left) { left.is_open_in(schedule, booked) }
   claim if result is some(route) {
-    schedule.has_room_for(route, now, task.gap) and route.misses(booked) and route.is_lean(task)
+    schedule.has_room_for_current(route, now, task.gap)
+      and route.misses(booked)
+      and route.is_lean(task)
   }
 
   claim if result is some(route) { route.first_visit() < task.deadline() }
@@ -43,7 +45,7 @@ pub fn together(
   claim if schedule.span_from(now) <= longest_scan {
     match result {
       some(route) => route.visits.size == 1 or route.period <= schedule.length()
-      none => not schedule.spare_slots_suit(booked, now, task)
+      none => not schedule.spare_slots_keep_gap_and_deadline(booked, now, task)
     }
   }
 
@@ -71,7 +73,7 @@ fn all_that_serve(
   proved require task.window_start() <= now < task.deadline()
   proved require if vacancy is some(left) { left.is_open_in(schedule, booked) }
   claim if result is some(route) {
-    schedule.has_room_for(route, now, task.gap)
+    schedule.has_room_for_current(route, now, task.gap)
       and route.misses(booked)
       and route.first_visit() < task.deadline()
   }
@@ -83,7 +85,7 @@ fn all_that_serve(
   claim if schedule.span_from(now) <= longest_scan {
     match result {
       some(route) => route.period <= schedule.length()
-      none => not schedule.spare_slots_suit(booked, now, task)
+      none => not schedule.spare_slots_keep_gap_and_deadline(booked, now, task)
     }
   }
 
@@ -104,11 +106,11 @@ fn scan(schedule: Schedule, booked: Breaks, now: ChangeSlot, task: Task) -> Rout
   proved require now >= schedule.timeline.start and schedule.spans(booked)
   proved require task.window_start() <= now < task.deadline()
   claim match result {
-    some(route) => schedule.has_room_for(route, now, task.gap)
+    some(route) => schedule.has_room_for_current(route, now, task.gap)
       and route.misses(booked)
       and route.first_visit() < task.deadline()
       and route.period == schedule.length()
-    none => not schedule.spare_slots_suit(booked, now, task)
+    none => not schedule.spare_slots_keep_gap_and_deadline(booked, now, task)
   }
 
   (rotation_start, length) = (max(now, schedule.timeline.rotation_start()), schedule.length())

@@ -199,7 +199,8 @@ spec fn Yard.is_overloaded_by(self, task: Task) -> Bool {
 // The spare slots would serve the task, and there aren't too many to look at.
 spec fn Yard.spare_slots_will_do(self, now: ChangeSlot, task: Task) -> Bool {
   lead_in_left = max(@schedule.timeline.rotation_start() - now, 0)
-  lead_in_left + @schedule.length() <= 1_000_000 and @schedule.spare_slots_suit(@breaks, now, task)
+  lead_in_left + @schedule.length() <= 1_000_000
+    and @schedule.spare_slots_keep_gap_and_deadline(@breaks, now, task)
 }
 
 // A schedule that has one more task, last in its table, and how that task got its slots.
@@ -247,7 +248,7 @@ fn Yard.find_room(self, now: ChangeSlot, task: Task, effort: Size) -> Room {
 fn Yard.room_in(self, route: Route, now: ChangeSlot, task: Task) -> Room {
   proved require now >= @schedule.timeline.start and route.misses(@breaks)
   proved require task.window_start() <= now and route.first_visit() < task.deadline()
-  proved require @schedule.has_room_for(route, now, task.gap)
+  proved require @schedule.has_room_for_current(route, now, task.gap)
   proved require every other in @schedule.tasks { other.id != task.id }
 
   next = @schedule.with_task(now, task, route)
@@ -396,7 +397,8 @@ pub fn Yard.change_gap(
     if before.without_task(now, index) returns emptier {
       (held, fresh) = (standing[index], Task.newcomer(id, gap, now))
       placed = if held.was_put_off(now) { held.with_gap(now, gap) } else { fresh }
-      emptier.span_from(now) > 1_000_000 or not emptier.spare_slots_suit(old @breaks, now, placed)
+      emptier.span_from(now) > 1_000_000
+        or not emptier.spare_slots_keep_gap_and_deadline(old @breaks, now, placed)
     }
   }
 

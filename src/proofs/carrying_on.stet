@@ -153,7 +153,7 @@ proof fn spare_route_meets_nobody(
   index: Int,
   other: Route,
 ) {
-  require schedule.has_room_for(route, now, gap), 0 <= index < schedule.routes.size
+  require schedule.has_room_for_current(route, now, gap), 0 <= index < schedule.routes.size
   require other.carries_on(schedule.routes[index], now)
   claim route.avoids(other) and other.avoids(route)
 
@@ -178,7 +178,9 @@ proof fn sound_with(
   more: Plan,
 ) {
   require schedule.is_carried_on(plan, now), plan.is_sound(tasks)
-  require schedule.has_room_for(route, now, task.gap), task.window_start() <= now, route.suits(task)
+  require schedule.has_room_for_current(route, now, task.gap),
+    task.window_start() <= now,
+    route.suits(task)
   require more == Plan { ..plan, routes: plan.routes + [route] }
   claim more.is_sound(tasks + [task])
 

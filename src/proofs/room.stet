@@ -40,14 +40,14 @@ pub proof fn one_window_is_enough(
   from: Int,
 ) {
   require from >= now
-  claim if schedule.spare_slots_serve(booked, now, gap) {
+  claim if schedule.spare_slots_keep_gap(booked, now, gap) {
     schedule.has_spare_slot(booked, from, gap)
   }
 }
 
 // A route that there's room for is spare for ever, even beyond the slots that fit in 64 bits.
 proof fn room_is_spare(schedule: Schedule, route: Route, now: ChangeSlot, gap: Gap, slot: Int) {
-  require schedule.has_room_for(route, now, gap), route.has(slot)
+  require schedule.has_room_for_current(route, now, gap), route.has(slot)
   claim schedule.is_spare(slot)
 
   from = max(now, schedule.timeline.rotation_start())
@@ -69,8 +69,10 @@ pub proof fn room_serves(
   now: ChangeSlot,
   gap: Gap,
 ) {
-  require schedule.has_room_for(route, now, gap), schedule.spans(booked), route.misses(booked)
-  claim schedule.spare_slots_serve(booked, now, gap)
+  require schedule.has_room_for_current(route, now, gap),
+    schedule.spans(booked),
+    route.misses(booked)
+  claim schedule.spare_slots_keep_gap(booked, now, gap)
 
   prove every later: Horizon {
     if later.slots >= 0 { schedule.has_spare_slot(booked, now + later.slots, gap) }
@@ -96,10 +98,10 @@ pub proof fn room_goes_on(
 ) {
   spec start = schedule.timeline.start
 
-  require schedule.still_has_room_for(before, gap), route.carries_on(before, now)
+  require schedule.has_room_for_stale(before, gap), route.carries_on(before, now)
   require now >= start, longer >= gap
 
-  claim schedule.has_room_for(route, now, longer)
+  claim schedule.has_room_for_current(route, now, longer)
 
   task = Task { id: 0, gap, waiting_since: start }
   timeline.carried_route_suits_newcomer(
@@ -130,7 +132,7 @@ pub proof fn served_is_possible(
   require now >= schedule.timeline.start, are_waiting([newcomer], now)
   require tasks.size == schedule.tasks.size, are_waiting(tasks, now)
   require every index, task in tasks { schedule.hands_over(schedule.tasks[index], task, now) }
-  require schedule.spare_slots_suit(booked, now, newcomer)
+  require schedule.spare_slots_keep_gap_and_deadline(booked, now, newcomer)
   claim not deadlines.is_impossible(tasks + [newcomer], now)
 
   all = tasks + [newcomer]

@@ -19,9 +19,9 @@ pub proof fn vacancy_serves(
     within.spans(booked),
     route.carries_on(vacancy.route.value, now)
   require now >= within.timeline.start, gap >= vacancy.gap
-  claim within.has_room_for(route, now, gap)
+  claim within.has_room_for_current(route, now, gap)
     and route.misses(booked)
-    and within.spare_slots_serve(booked, now, gap)
+    and within.spare_slots_keep_gap(booked, now, gap)
 
   schedule.room_goes_on(within, vacancy.route.value, vacancy.gap, route, now, gap)
   schedule.room_serves(within, booked, route, now, gap)
@@ -35,11 +35,13 @@ proof fn skipping_keeps_room(
   task: Task,
   period: Gap,
 ) {
-  require within.has_room_for(route, now, task.gap), route.is_lean(task), route.visits.size == 1
+  require within.has_room_for_current(route, now, task.gap),
+    route.is_lean(task),
+    route.visits.size == 1
   require in_family(route.period, period), period <= task.gap
 
   spec rarer = Route { ..route, period }
-  claim within.has_room_for(rarer, now, task.gap) and rarer.is_lean(task)
+  claim within.has_room_for_current(rarer, now, task.gap) and rarer.is_lean(task)
 
   family.family_divides(route.period, period)
 }
@@ -64,7 +66,7 @@ proof fn taken_window_rules_out(
   from: Slot,
 ) {
   require now <= from <= 3 * max_number, are_taken(within, booked, from, from + gap)
-  claim not within.spare_slots_serve(booked, now, gap)
+  claim not within.spare_slots_keep_gap(booked, now, gap)
 
   schedule.one_window_is_enough(within, booked, now, gap, from)
 }
@@ -79,7 +81,7 @@ proof fn first_window_rules_out(
 ) {
   require from == task.window_start() or now <= from <= 3 * max_number
   require are_taken(within, booked, max(from, now), from + task.gap)
-  claim not within.spare_slots_suit(booked, now, task)
+  claim not within.spare_slots_keep_gap_and_deadline(booked, now, task)
 
   if from >= now { taken_window_rules_out(within, booked, now, task.gap, from) }
 }
@@ -97,7 +99,7 @@ proof fn full_rotation_rules_out(
     within.repeats_after(length),
     are_taken(within, booked, from, from + length)
 
-  claim not within.spare_slots_serve(booked, now, gap)
+  claim not within.spare_slots_keep_gap(booked, now, gap)
 
   prove every slot in from..from + gap { within.timeline.owner(slot) is not none } by {
     early = from + (slot - from) % length
@@ -124,7 +126,7 @@ proof fn long_wrap_rules_out(
     first + length - last > gap
   require are_taken(within, booked, from, first), are_taken(within, booked, last + 1, from + length)
 
-  claim not within.spare_slots_serve(booked, now, gap)
+  claim not within.spare_slots_keep_gap(booked, now, gap)
 
   prove every slot in from + length..first + length { within.timeline.owner(slot) is not none } by {
     owner_repeats(within, length, slot - length, slot)

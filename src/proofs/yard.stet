@@ -64,14 +64,14 @@ proof fn impossible_has_no_room(yard: Yard, newcomer: Task, now: ChangeSlot) {
   require now >= current.timeline.start, deadlines.are_waiting([newcomer], now)
   require deadlines.is_impossible(current.standing_at(now) + [newcomer], now)
 
-  claim not current.spare_slots_suit(yard.breaks, now, newcomer)
+  claim not current.spare_slots_keep_gap_and_deadline(yard.breaks, now, newcomer)
     and not (newcomer.window_start() == now and yard.has_vacancy_for(newcomer.gap))
 
   if yard.vacancy is some(left) and left.gap <= newcomer.gap {
     spare_slots.vacancy_serves(current, yard.breaks, left, left.route.from(now), now, newcomer.gap)
   }
 
-  if current.spare_slots_suit(yard.breaks, now, newcomer) {
+  if current.spare_slots_keep_gap_and_deadline(yard.breaks, now, newcomer) {
     schedule.served_is_possible(current, yard.breaks, current.tasks_at(now), newcomer, now)
   }
 }
