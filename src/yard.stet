@@ -524,7 +524,7 @@ pub fn Yard.book(edit self, now: ChangeSlot, span: Span, effort: Size) -> Bookin
 
   tasks = @schedule.tasks_at(now)
   planned = break_planner.plan(tasks, now, booked.ahead(now), effort) catch refusal {
-    proof schedule.standing_is_possible(@schedule, tasks, now)
+    proof schedule.carrying_on_is_possible(@schedule, @breaks, tasks, none, now)
     return :refused(refusal)
   }
 

@@ -121,21 +121,25 @@ spec fn index_or_newcomer(schedule: Schedule, slot: Int) -> Int {
   schedule.routes.find_where(route => route.has(slot)) else schedule.tasks.size
 }
 
-// If the spare slots serve a newcomer, giving it all of them is an order that goes on for ever.
-pub proof fn served_is_possible(
+// Tasks that have a schedule can carry on with it from any later slot. So can a newcomer that the
+// spare slots serve, if there is one, by taking them all.
+pub proof fn carrying_on_is_possible(
   schedule: Schedule,
   booked: Breaks,
   tasks: [Task],
-  newcomer: Task,
+  newcomer: Task?,
   now: ChangeSlot,
 ) {
-  require now >= schedule.timeline.start, are_waiting([newcomer], now)
-  require tasks.size == schedule.tasks.size, are_waiting(tasks, now)
-  require every index, task in tasks { schedule.hands_over(schedule.tasks[index], task, now) }
-  require schedule.spare_slots_keep_gap_and_deadline(booked, now, newcomer)
-  claim not deadlines.is_impossible(tasks + [newcomer], now)
+  spec all = if newcomer is some(task) { tasks + [task] } else { tasks }
 
-  all = tasks + [newcomer]
+  require now >= schedule.timeline.start, tasks.size == schedule.tasks.size, are_waiting(all, now)
+  require every index, task in tasks { schedule.hands_over(schedule.tasks[index], task, now) }
+  require if newcomer is some(task) {
+    schedule.spare_slots_keep_gap_and_deadline(booked, now, task)
+  }
+
+  claim not deadlines.is_impossible(all, now)
+
   prove every horizon: Horizon {
     deadlines.lasts(gaps_of(all), position_of(all, now), horizon.slots)
   } by {
@@ -157,31 +161,6 @@ pub proof fn served_is_possible(
     }
 
     deadlines.every_order_is_counted(all, now, visits)
-  }
-}
-
-// Tasks that have a schedule can carry on with it from any later slot.
-pub proof fn standing_is_possible(schedule: Schedule, tasks: [Task], now: ChangeSlot) {
-  require now >= schedule.timeline.start, tasks.size == schedule.tasks.size, are_waiting(tasks, now)
-  require every index, task in tasks { schedule.hands_over(schedule.tasks[index], task, now) }
-  claim not deadlines.is_impossible(tasks, now)
-
-  prove every horizon: Horizon {
-    deadlines.lasts(gaps_of(tasks), position_of(tasks, now), horizon.slots)
-  } by {
-    visits = range_list(0, max(horizon.slots, 0)).map(at => index_or_newcomer(schedule, now + at))
-    prove every index, task in tasks {
-      every from in task.window_start()..=now + visits.size - task.gap {
-        any at in 0..visits.size { visits[at] == index and from <= now + at < from + task.gap }
-      }
-    } by {
-      stayer_is_visited(schedule, index, task, now, from)
-      prove every slot in max(from, now)..from + task.gap {
-        visits[slot - now] == index_or_newcomer(schedule, slot)
-      }
-    }
-
-    deadlines.every_order_is_counted(tasks, now, visits)
   }
 }
 

@@ -72,38 +72,6 @@ pub proof fn scheduled_is_possible(schedule: Schedule) {
     timeline.suited_route_serves(schedule.routes[index], task, task.window_start())
   }
 
-  prove every horizon: deadlines.Horizon { deadlines.lasts(gaps, within, horizon.slots) } by {
-    schedule_lasts(schedule, max(horizon.slots, 0))
-  }
-
+  carrying_on_is_possible(schedule, Breaks(), tasks, none, now)
   if load.needs_more_than_all(gaps) { deadlines.overloaded_is_dead_end(gaps, within) }
-}
-
-spec fn visited_index(schedule: Schedule, slot: Int) -> Int {
-  schedule.tasks.find_where(task => schedule.timeline.owner(slot) == task.id) else -1
-}
-
-proof fn schedule_lasts(schedule: Schedule, slots: Int) {
-  spec (tasks, now) = (schedule.tasks, schedule.timeline.start)
-
-  require are_waiting(tasks, now), slots >= 0
-
-  claim deadlines.lasts(gaps_of(tasks), position_of(tasks, now), slots)
-
-  visits = range_list(0, slots).map(at => visited_index(schedule, now + at))
-  prove every index, task in tasks {
-    every from in task.window_start()..=now + visits.size - task.gap {
-      any at in 0..visits.size { visits[at] == index and from <= now + at < from + task.gap }
-    }
-  } by {
-    route = schedule.routes[index]
-    timeline.suited_route_serves(route, task, from)
-    prove every slot in from..from + task.gap {
-      if route.has(slot) { slot >= now and visits[slot - now] == index }
-    } by {
-      timeline.shown_visit_is_made(schedule.timeline, task.id, route, slot)
-    }
-  }
-
-  deadlines.every_order_is_counted(tasks, now, visits)
 }

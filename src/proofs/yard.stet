@@ -72,7 +72,7 @@ proof fn impossible_has_no_room(yard: Yard, newcomer: Task, now: ChangeSlot) {
   }
 
   if current.spare_slots_keep_gap_and_deadline(yard.breaks, now, newcomer) {
-    schedule.served_is_possible(current, yard.breaks, current.tasks_at(now), newcomer, now)
+    schedule.carrying_on_is_possible(current, yard.breaks, current.tasks_at(now), newcomer, now)
   }
 }
 
