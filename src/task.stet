@@ -35,6 +35,8 @@ pub data ChangeOfGap {
 
 // A task that arrives in the slot `now`.
 pub fn Task.newcomer(id: TaskId, gap: Gap, now: ChangeSlot) -> Task {
+  claim result.id == id and result.gap_since() == now and result.deadline() == now + gap
+
   Task { id, gap, arrived: now, waiting_since: now }
 }
 
@@ -46,7 +48,11 @@ pub fn Task.gap_since(self) -> ChangeSlot {
 pub fn Task.window_start(self) -> PlanSlot { max(@waiting_since, @gap_since()) }
 
 // The first slot in which a visit would come too late.
-pub fn Task.deadline(self) -> Slot { @window_start() + @gap }
+pub fn Task.deadline(self) -> Slot {
+  claim result == max(@waiting_since, @gap_since()) + @gap
+
+  @window_start() + @gap
+}
 
 // The deadline that it had before any change of its gap in the slot `now`.
 pub fn Task.deadline_before_changes(self, now: ChangeSlot) -> Slot {

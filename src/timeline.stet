@@ -172,7 +172,11 @@ pub spec fn Route.carries_on(self, before: Route, now: Int) -> Bool {
 }
 
 // The range of `start` keeps this from overflowing, so claims can call it too.
-pub fn Timeline.rotation_start(self) -> Slot { @start + @lead_in.size }
+pub fn Timeline.rotation_start(self) -> Slot {
+  claim result - @start == @lead_in.size
+
+  @start + @lead_in.size
+}
 
 // The task that's visited in a slot. Slots before the start aren't this timeline's to give.
 pub spec fn Timeline.owner(self, slot: Int) -> TaskId? {
