@@ -3,6 +3,7 @@
 import server/scenarios { CommandResult, run_command, start_command, write_file }
 
 const sample_yard: [u8] = embed "../yard.txt"
+const readme: [u8] = embed "../README.md"
 
 pub fn with_tool(scene: fn()) {
   scenarios.run(main, autostart: false, files: [("yard", "bing 2\nrainier 5\nlapins 9\n")], scene)
@@ -17,6 +18,8 @@ pub fn dispatched(visits: Str) -> CommandResult {
   names = visits.words().list()
   printed(0, List.filled_by(names.size, slot => "{slot} {names[slot]}").join("\n"))
 }
+
+fn indented(text: Str) -> Text { text.lines().map(line => "    {line}\n").join("") }
 
 // What plan prints
 
@@ -146,6 +149,18 @@ test "one long name doesn't pad every row of the table" with scenarios {
   with_tool(() => {
     result = run_command("plan", input: input)
     expect result.exit_code == 0 and result.stdout.size < 10 * input.size
+  })
+}
+
+test "the example in README.md runs as shown" with scenarios {
+  with_tool(() => {
+    input = "bing 3\nrainier 6\n"
+      + "at 2 arrive lapins 6\nat 4 break 8 8\nat 9 gap rainier 3\nat 10 arrive skeena 2\n"
+    (plan, run) = (run_command("plan", input: input), run_command("run --slots 10", input: input))
+    expect plan.exit_code == 1 and run.exit_code == 0
+    expect readme.contains(indented(input))
+    expect readme.contains("monday.txt\n{indented(plan.stdout)}\n")
+    expect readme.contains("--slots 10\n{indented(run.stdout)}\n")
   })
 }
 
