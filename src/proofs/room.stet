@@ -113,7 +113,6 @@ pub proof fn room_goes_on(
     now,
     longer,
   )
-  prove every slot: Int { not route.has(slot) or before.has(slot) }
 }
 
 // The task whose route has the slot, or else the newcomer, which comes after them all.

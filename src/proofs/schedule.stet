@@ -68,10 +68,6 @@ pub proof fn scheduled_is_possible(schedule: Schedule) {
   claim not deadlines.is_impossible(tasks, now) and not load.needs_more_than_all(gaps_of(tasks))
 
   (gaps, within) = (gaps_of(tasks), position_of(tasks, now))
-  prove every index, task in tasks { now < task.deadline() } by {
-    timeline.suited_route_serves(schedule.routes[index], task, task.window_start())
-  }
-
   carrying_on_is_possible(schedule, Breaks(), tasks, none, now)
   if load.needs_more_than_all(gaps) { deadlines.overloaded_is_dead_end(gaps, within) }
 }
